@@ -1,0 +1,4 @@
+// A range of positions, which includes `start` and leaves out `end`.
+pub data Span { start: Size, end: Size }
+
+pub fn Span.has(self, at: Int) -> Bool { @start <= at < @end }

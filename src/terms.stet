@@ -1,0 +1,126 @@
+// Works out the final terms of every stretch of the notes, from what was agreed and in what order.
+import ./spans { Span }
+
+// The two things that a source can ask for. They're independent, so that "don't name me" never
+// releases what was off the record, and going back on the record never gives a name back.
+pub type Restriction = off_record | unnamed
+
+// What one mark settled about one restriction, for some bytes of the notes.
+pub data Ruling { span: Span, restriction: Restriction, applies: Bool, mark_at: Size }
+
+pub table Terms | label: Str            | strictness: Int {
+  on_record     | "on the record"       | 0
+  unnamed       | "not for attribution" | 1
+  off_record    | "off the record"      | 2
+}
+
+// The ruling that has the last word on each restriction, if any does.
+pub data Standing { off_record: Ruling?, unnamed: Ruling? }
+
+pub data Stretch { span: Span, standing: Standing }
+
+pub fn Standing.has(self, restriction: Restriction) -> Bool {
+  deciding = match restriction {
+    :off_record => @off_record
+    :unnamed => @unnamed
+  }
+
+  deciding is some(ruling) and ruling.applies
+}
+
+pub fn Standing.terms(self) -> Terms {
+  if @has(:off_record) { :off_record } else if @has(:unnamed) { :unnamed } else { :on_record }
+}
+
+fn last_ruling(rulings: [Ruling], restriction: Restriction, at: Int) -> Ruling? {
+  rulings.last_where(ruling => ruling.restriction == restriction and ruling.span.has(at))
+}
+
+// `rulings` are in the order in which they were agreed.
+pub fn standing_at(rulings: [Ruling], at: Int) -> Standing {
+  Standing {
+    off_record: last_ruling(rulings, :off_record, at),
+    unnamed: last_ruling(rulings, :unnamed, at),
+  }
+}
+
+// The latest ruling decides its own restriction in its own passage, and changes nothing else.
+pub proof fn overrides_only_its_passage(rulings: [Ruling], restriction: Restriction, at: Size) {
+  require rulings.size > 0
+
+  spec latest = rulings[rulings.size - 1]
+  spec is_named = latest.restriction == restriction and latest.span.start <= at < latest.span.end
+  claim if is_named {
+    standing_at(rulings, at).has(restriction) == latest.applies
+  } else {
+    standing_at(rulings, at).has(restriction)
+      == standing_at(rulings[..rulings.size - 1], at).has(restriction)
+  }
+}
+
+// A source never loses a protection unless a later ruling gave up that very one, for that very
+// byte.
+pub proof fn protection_lasts_until_released(rulings: [Ruling], asked: Size, at: Size) {
+  require asked < rulings.size, rulings[asked].applies
+  require rulings[asked].span.start <= at < rulings[asked].span.end
+  require every later in asked + 1..rulings.size {
+    rulings[later].applies
+      or rulings[later].restriction != rulings[asked].restriction
+      or not rulings[later].span.has(at)
+  }
+
+  claim standing_at(rulings, at).has(rulings[asked].restriction)
+  claim standing_at(rulings, at).terms() != :on_record
+}
+
+// Returns the first place after `from` where a ruling starts or ends, or `limit` if that's sooner.
+fn next_boundary(rulings: [Ruling], from: Size, limit: Size) -> Size {
+  require from < limit
+  claim from < result <= limit
+  claim every ruling in rulings {
+    not (from < ruling.span.start < result) and not (from < ruling.span.end < result)
+  }
+
+  var boundary = limit
+  for ruling in rulings {
+    if from < ruling.span.start < boundary { boundary = ruling.span.start }
+    if from < ruling.span.end < boundary { boundary = ruling.span.end }
+  }
+
+  boundary
+}
+
+// Divides `spans` wherever their standing changes.
+pub fn divide(spans: [Span], rulings: [Ruling]) -> List<Stretch> {
+  claim every stretch in result {
+    every at in stretch.span.start..stretch.span.end {
+      standing_at(rulings, at) == stretch.standing
+    }
+  }
+
+  var stretches = List<Stretch>()
+  for span in spans {
+    var start = span.start
+    while start < span.end {
+      stretch = first_stretch(Span { start, end: span.end }, rulings)
+      stretches.push(stretch)
+      start = stretch.span.end
+    }
+  }
+
+  stretches
+}
+
+fn first_stretch(span: Span, rulings: [Ruling]) -> Stretch {
+  require span.start < span.end
+  claim span.start == result.span.start and span.start < result.span.end <= span.end
+  claim every at in span.start..result.span.end { standing_at(rulings, at) == result.standing }
+
+  standing = standing_at(rulings, span.start)
+  var end = next_boundary(rulings, span.start, span.end)
+  while end < span.end and standing_at(rulings, end) == standing {
+    end = next_boundary(rulings, end, span.end)
+  }
+
+  Stretch { span: Span { start: span.start, end }, standing }
+}
