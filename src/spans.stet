@@ -2,3 +2,5 @@
 pub data Span { start: Size, end: Size }
 
 pub fn Span.has(self, at: Int) -> Bool { @start <= at < @end }
+
+pub fn Span.of(self, text: Str) -> Str { text[@start..@end] }

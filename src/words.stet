@@ -1,0 +1,73 @@
+// Splits text into words that compare equal whatever their case, accents and punctuation.
+import unicode
+import ./spans { Span }
+
+// `span` is in bytes of the text, and `key` is the form in which the word is compared.
+pub data Word { span: Span, key: Text }
+
+fn is_alphanumeric(c: Char) -> Bool { unicode.is_letter(c) or unicode.is_digit(c) }
+
+// Combining accents and invisible characters, such as a soft hyphen, don't end a word.
+fn continues_word(c: Char) -> Bool {
+  unicode.category(c) is :nonspacing_mark or unicode.is_default_ignorable(c)
+}
+
+fn word_at(text: Str, span: Span) -> Word {
+  written = span.of(text)
+  if written.bytes.is_ascii() { return Word { span, key: written.lower_ascii() } }
+
+  var key = ""
+  for c in unicode.fold_full(unicode.nfkd(written)).chars {
+    if is_alphanumeric(c) { key.push_char(c) }
+  }
+
+  Word { span, key }
+}
+
+pub fn split_within(text: Str, span: Span) -> List<Word> {
+  var found = List<Word>(), word_start: Size? = none
+  for (offset, c) in unicode.char_indices(span.of(text)) {
+    at = span.start + offset
+    if is_alphanumeric(c) {
+      word_start = word_start else at
+    } else if word_start is some(start) and not continues_word(c) {
+      found.push(word_at(text, Span { start, end: at }))
+      word_start = none
+    }
+  }
+
+  if word_start is some(start) { found.push(word_at(text, Span { start, end: span.end })) }
+  found
+}
+
+pub fn split(text: Str) -> List<Word> { split_within(text, Span { start: 0, end: text.size }) }
+
+pub fn keys(text: Str) -> List<Text> { split(text).map(word => word.key) }
+
+// Returns each range of indexes at which `words` spell `phrase`. An empty phrase occurs nowhere.
+pub fn occurrences(words: [Word], phrase: [Text]) -> List<Span> {
+  var found = List<Span>()
+  if phrase.is_empty() { return found }
+  for end in phrase.size..words.size + 1 {
+    start = end - phrase.size
+    if every i in 0..phrase.size { words[start + i].key == phrase[i] } {
+      found.push(Span { start, end })
+    }
+  }
+
+  found
+}
+
+// Returns the bytes from the first of `words` to the last.
+pub fn extent(words: [Word]) -> Span {
+  require words.size > 0
+
+  Span { start: words[0].span.start, end: words[words.size - 1].span.end }
+}
+
+// Returns the text between word `index` and the one before it. `words.size` gives the text's tail.
+pub fn gap_before(text: Str, words: [Word], index: Size) -> Str {
+  start = if index == 0 { 0 } else { words[index - 1].span.end }
+  end = if index == words.size { text.size } else { words[index].span.start }
+  text[start..end]
+}
