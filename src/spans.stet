@@ -5,6 +5,13 @@ pub fn Span.has(self, at: Int) -> Bool { @start <= at < @end }
 
 pub fn Span.of(self, text: Str) -> Str { text[@start..@end] }
 
+// Leaves out the whitespace at each end. Returns none if there's nothing else.
+pub fn Span.trimmed(self, text: Str) -> Span? {
+  part = @of(text)
+  if part.is_blank() { return none }
+  Span { start: @end - part.trim_start().size, end: @start + part.trim_end().size }
+}
+
 // Returns the parts of 0..size that lie outside `holes`, which are in order and don't overlap.
 pub fn around(holes: [Span], size: Size) -> List<Span> {
   var parts = List<Span>(), start = 0

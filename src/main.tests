@@ -1,0 +1,43 @@
+// These tests run the real main on a simulated machine.
+import server/scenarios { CommandResult, run_command, write_file }
+
+const interview = """
+  R: Bom dia. [off] Foi o
+  prefeito. [on]
+  [sem nome] Ninguém conferia as notas.
+  """
+
+const unclosed_warning = "notes:3: warning: no [com nome] closes this, so it's not for attribution to the end of the notes\n"
+
+fn with_tool(scene: fn()) {
+  scenarios.run(main, autostart: false, files: [("notes", interview)], scene)
+}
+
+test "terms lists each stretch, with the mark that decided it" with scenarios {
+  listed = """
+    1: on the record
+        R: Bom dia.
+    1-2: off the record (mark at line 1)
+        Foi o prefeito.
+    3: not for attribution (mark at line 3)
+        Ninguém conferia as notas.
+
+    """
+  with_tool(() => {
+    expect run_command("terms notes") == CommandResult { stdout: listed, stderr: unclosed_warning }
+  })
+}
+
+fn refusal(message: Str) -> CommandResult {
+  CommandResult { exit_code: 2, stderr: "combinado: {message}\n" }
+}
+
+test "notes that can't be read as text are refused" with scenarios {
+  with_tool(() => {
+    write_file("latin1", [u8('n'), 0xe3, 'o'])
+    write_file("utf16", [u8('['), 0, 'o', 0, 'f', 0, 'f', 0, ']', 0])
+    expect run_command("terms missing") == refusal("missing: no such file or folder")
+    expect run_command("terms latin1") == refusal("latin1: it isn't UTF-8 text")
+    expect run_command("terms utf16") == refusal("utf16: it isn't plain UTF-8 text")
+  })
+}
