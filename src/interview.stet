@@ -3,7 +3,10 @@ import ./spans { Span }
 import ./terms { Restriction, Ruling }
 import ./warnings { Warning }
 
-pub type Action = opens | closes
+pub type Action =
+  | opens
+  | closes
+  | doubts(from: Size)  // A restriction may have been meant, from as early as this.
 
 // What a mark does to one restriction. Lists of signals are in the order of the notes.
 pub data Signal { at: Size, restriction: Restriction, action: Action }
@@ -29,6 +32,7 @@ spec fn is_closed_later(signals: [Signal], index: Size, at: Int) -> Bool {
 }
 
 // Each opening needs a closing of its own: after [off] [off] [on], the first is still in force.
+// A doubt ends at the first closing.
 fn closed_at(signals: [Signal], index: Size) -> Size? {
   require index < signals.size
   claim if result is some(at) { is_closed_later(signals, index, at) }
@@ -39,8 +43,9 @@ fn closed_at(signals: [Signal], index: Size) -> Size? {
     if signal.restriction != signals[index].restriction { continue }
     match signal.action {
       :opens => inner += 1
-      :closes if inner > 0 => inner -= 1
+      :closes if inner > 0 and signals[index].action is :opens => inner -= 1
       :closes => return signal.at
+      :doubts(_) => {}
     }
   }
 
@@ -52,6 +57,7 @@ fn closed_at(signals: [Signal], index: Size) -> Size? {
 fn unopened_span(earlier: [Signal], closing: Signal, body: Span) -> Span? {
   if Restriction.all.any(restriction => open_count(earlier, restriction) > 0) { return none }
   previous = earlier.last_where(signal => signal.restriction == closing.restriction)
+  if previous?.action is some(:doubts(_)) { return none }
   start = previous?.at else body.start
   if start < closing.at { Span { start, end: closing.at } } else { none }
 }
@@ -60,6 +66,7 @@ fn restricted_span(signals: [Signal], index: Size, body: Span) -> Span? {
   signal = signals[index]
   match signal.action {
     :opens => Span { start: signal.at, end: closed_at(signals, index) else body.end }
+    :doubts(from) => Span { start: from, end: closed_at(signals, index) else body.end }
     :closes => unopened_span(signals[..index], signal, body)
   }
 }
@@ -74,9 +81,10 @@ pub fn ruling(signals: [Signal], index: Size, body: Span) -> Ruling? {
   }
 
   // A restriction lasts until a later mark closes that restriction, or else to the end.
-  claim if signals[index].action is :opens {
+  claim if signals[index].action is not :closes {
     result is some(made)
-      and made.span.start == signals[index].at
+      and made.span.start
+        == (if signals[index].action is :doubts(from) { from } else { signals[index].at })
       and (made.span.end == body.end or is_closed_later(signals, index, made.span.end))
   }
 
@@ -90,6 +98,7 @@ pub fn warning(signals: [Signal], index: Size, body: Span) -> Warning? {
   span = try restricted_span(signals, index, body)
   match action {
     :closes => Warning { at, problem: :never_opened }
+    :doubts(_) => Warning { at, problem: :hedged_restriction }
     :opens if span.end < body.end => none
     :opens if restriction is :off_record => Warning { at, problem: :unclosed_off }
     :opens => Warning { at, problem: :unclosed_unnamed }

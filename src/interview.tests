@@ -28,3 +28,31 @@ test "a restriction that was never opened reaches back to its last mark" {
   expect outline("a [off] b [on] c [on] d") == "a -b -c d"
   expect problems("a [off] b [on] c [on] d") == [:never_opened]
 }
+
+test "a restriction in doubt covers the turn or the paragraph that it's in or follows" {
+  mark = each("[off?]", "[talvez off]", "[acho que em off]", "[<- off]", "[[off]]")
+  expect outline("P: b\nR: c\n\nd {mark} e [on] f") == "p b -r -c -d -e f"
+  expect outline("b\n\nc {mark} d\n\ne") == "b -c -d -e"
+  expect outline("b\n\nc\n\n{mark} d [on] e") == "b -c -d e"
+  expect outline("b {mark} c [off] d [on] e") == "-b -c -d e"
+  expect problems("b {mark} c [on] d") == [:hedged_restriction]
+  expect outline("b\n\nc [sem nome?] d [com nome] e") == "b ~c ~d e"
+}
+
+test "a release in doubt releases nothing" {
+  expect outline("a [off] b [on?] c") == "a -b -c"
+  expect problems("a [off] b [on?] c [on]") == [:hedged_release]
+}
+
+test "a mark that can't be read takes everything off the record" {
+  mark = each("[of]", "[off", "off]", "[]", "[off\n\n]", "[ela retirou a primeira resposta]")
+  text = "a\n\nb {mark} c [off] d [on] e"
+  expect outline(text).words().all(word => word.starts_with("-"))
+  expect problems(text).has(:unreadable_mark)
+}
+
+test "a transcriber's asides change nothing" {
+  text = "a {each("[risos]", "[Inaudível]", "[...]", "[00:12:30]")} b"
+  expect not outline(text).has('-')
+  expect problems(text).is_empty()
+}

@@ -1,29 +1,69 @@
 // Finds the marks in a reporter's notes. A mark is anything in square brackets.
+import ./layout { Layout }
 import ./spans { Span }
-import ./wording { Change }
+import ./wording { Wording }
+import ./words
 
-pub type Meaning = changes(List<Change>) | unknown
+pub type Meaning =
+  | terms(Wording)
+  | aside  // such as [risos] or [00:12:30]
+  | unreadable
 
 pub data Mark { span: Span, meaning: Meaning }
 
-fn meaning_of(content: Str) -> Meaning {
-  if wording.read_changes(content) is some(changes) { :changes(changes) } else { :unknown }
+// Notation is never shown as part of a stretch.
+pub fn Mark.is_notation(self) -> Bool {
+  match @meaning {
+    :terms(_) => true
+    :aside | :unreadable => false
+  }
 }
 
-// Returns the marks in order. They don't nest or overlap.
-pub fn find(text: Str) -> List<Mark> {
-  var found = List<Mark>(), opened_at: Size? = none
-  for at, byte in text.bytes {
-    if byte == '[' { opened_at = at }
-    if byte == ']' and opened_at is some(start) {
-      found.push(Mark {
-        span: Span { start, end: at + 1 },
-        meaning: meaning_of(text[start + 1..at]),
-      })
+const asides: List<Text> = [
+  "risos", "riso", "ri", "pausa", "silencio", "choro", "chora", "suspiro", "inaudivel", "sic",
+  "laughs", "laughter", "pause", "silence", "cries", "sighs", "inaudible",
+]
 
-      opened_at = none
+const clock_bytes = ascii_set("0123456789:")
+
+fn is_aside(content: Str) -> Bool {
+  is_time = content.has(':') and content.bytes.all(byte => clock_bytes.has(byte))
+  is_time or content == "..." or content == "…" or asides.has(words.keys(content).join(" "))
+}
+
+fn meaning_of(content: Str) -> Meaning {
+  if is_aside(content) { return :aside }
+  if wording.parse(content) is some(stated) { :terms(stated) } else { :unreadable }
+}
+
+// Returns each pair of brackets within a paragraph, and each bracket that has no partner.
+fn bracketed(text: Str, layout: Layout) -> List<Span> {
+  var found = List<Span>(), unclosed = List<Size>()
+  for at, byte in text.bytes {
+    if byte == '[' {
+      unclosed.push(found.size)
+      found.push(Span { start: at, end: at + 1 })
+    } else if byte == ']' {
+      if unclosed.pop() is some(index)
+          and layout.paragraph(found[index].start) == layout.paragraph(at) {
+        found.truncate(index + 1)  // The brackets inside a mark are part of it.
+        found[index].end = at + 1
+      } else {
+        found.push(Span { start: at, end: at + 1 })
+      }
     }
   }
 
   found
+}
+
+// Returns the marks in order. They don't overlap.
+pub fn find(text: Str, layout: Layout) -> List<Mark> {
+  bracketed(text, layout).map(span => {
+    content = span.of(text).strip_prefix("[")?.strip_suffix("]")
+    Mark {
+      span,
+      meaning: if content is some(inside) { meaning_of(inside.trim()) } else { :unreadable },
+    }
+  })
 }

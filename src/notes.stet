@@ -1,15 +1,17 @@
 // One source's notes, with the final terms of every stretch.
 import ./interview { Signal }
 import ./layout { Layout }
-import ./marks { Mark }
+import ./marks
 import ./spans { Span }
-import ./terms { Ruling, Stretch }
+import ./terms { Restriction, Ruling, Stretch }
+import ./transcript { Transcript }
 import ./warnings { Warning }
-import ./words { Word }
+import ./wording { Wording }
 
 pub type Notes {
   pub readonly text: Text,
   pub readonly layout: Layout,
+  pub readonly transcript: Transcript,
   pub readonly rulings: List<Ruling>,     // in the order in which they were agreed
   pub readonly stretches: List<Stretch>,  // all of the text, apart from the marks
   pub readonly warnings: List<Warning>,
@@ -20,34 +22,89 @@ pub type Notes {
     }
   }
 
-fn signals_of(mark: Mark) -> List<Signal> {
-  at = mark.span.start
-  match mark.meaning {
-    // The opening goes first, so that [on, sem nome] isn't taken for the end of a forgotten [off].
-    :changes(changes) => changes.sorted_by(change => not change.applies).map(change => {
-      Signal {
-        at,
-        restriction: change.restriction,
-        action: if change.applies { :opens } else { :closes },
-      }
-    })
-    :unknown => []
+// What has been gathered from the marks so far.
+type Reader {
+  text: Str,
+  layout: Layout,
+  transcript: Transcript,
+  signals: List<Signal> = [],
+  unreadable_at: Size? = none,
+  warnings: List<Warning> = [],
+}
+
+// A doubt may be about what was just said, so it reaches back over the turn or the paragraph that
+// it's in, or that it follows.
+fn Reader.doubt(self, at: Size, restriction: Restriction) -> Signal {
+  from = @transcript.turn_at(at)?.span.start
+    else @layout.paragraph_starts.last_where(start => start < at)
+    else at
+  Signal { at, restriction, action: :doubts(from) }
+}
+
+fn Reader.add_terms(edit self, at: Size, stated: Wording) {
+  // The opening goes first, so that [on, sem nome] isn't taken for the end of a forgotten [off].
+  for change in stated.changes.sorted_by(each => not each.applies) {
+    restriction = change.restriction
+    match (change.applies, stated.is_hedged) {
+      (true, false) => @signals.push(Signal { at, restriction, action: :opens })
+      (false, false) => @signals.push(Signal { at, restriction, action: :closes })
+      (true, true) => @signals.push(@doubt(at, restriction))
+      (false, true) => @warnings.push(Warning { at, problem: :hedged_release })
+    }
   }
 }
 
-pub fn Notes.new(text: Str) -> Notes {
-  found = marks.find(text)
-  prose = spans.around(found.map(mark => mark.span), text.size)
-  said = prose.flat_map(span => words.split_within(text, span))
-  body = Span { start: said.first()?.span.start else text.size, end: text.size }
-  signals = found.flat_map(signals_of)
+// Returns the rulings in the order in which they were agreed.
+fn Reader.settle(edit self) -> List<Ruling> {
+  everything = Span { start: 0, end: @text.size }
+  body = Span { ..everything, start: @transcript.words.first()?.span.start else @text.size }
 
-  var rulings = List<Ruling>(), noticed = List<Warning>()
-  for index in 0..signals.size {
-    if interview.ruling(signals, index, body) is some(ruling) { rulings.push(ruling) }
-    if interview.warning(signals, index, body) is some(warning) { noticed.push(warning) }
+  var rulings = List<Ruling>()
+  for index in 0..@signals.size {
+    if interview.ruling(@signals, index, body) is some(ruling) { rulings.push(ruling) }
+    if interview.warning(@signals, index, body) is some(warning) { @warnings.push(warning) }
   }
 
-  stretches = terms.divide(prose, rulings)
-  Notes { text, layout: Layout(text), rulings, stretches, warnings: noticed }
+  // A mark that can't be read might withdraw anything, and might be the source's last word.
+  if @unreadable_at is some(mark_at) {
+    for restriction in Restriction.all {
+      rulings.push(Ruling { span: everything, restriction, applies: true, mark_at })
+    }
+  }
+
+  rulings
+}
+
+pub fn Notes.new(text: Str) -> Notes {
+  layout = Layout(text)
+  found = marks.find(text, layout)
+
+  // An unreadable mark may hold the source's words, so they count as spoken.
+  unspoken = found.filter(mark => mark.meaning is not :unreadable).map(mark => mark.span)
+  transcript = Transcript(text, layout, spans.around(unspoken, text.size))
+
+  var reader = Reader { text, layout, transcript }
+  for mark in found {
+    at = mark.span.start
+    match mark.meaning {
+      :terms(stated) => reader.add_terms(at, stated)
+      :aside => {}
+      :unreadable => {
+        reader.unreadable_at = at
+        reader.warnings.push(Warning { at, problem: :unreadable_mark })
+      }
+    }
+  }
+
+  rulings = reader.settle()
+  notation = found.filter(mark => mark.is_notation()).map(mark => mark.span)
+  stretches = terms.divide(spans.around(notation, text.size), rulings)
+  Notes {
+    text,
+    layout: reader.layout,
+    transcript: reader.transcript,
+    rulings,
+    stretches,
+    warnings: reader.warnings.sorted_by(warning => warning.at),
+  }
 }

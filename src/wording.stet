@@ -4,6 +4,13 @@ import ./words
 
 pub data Change { restriction: Restriction, applies: Bool }
 
+// Hedged terms, as in "off?" or "talvez on", may restrict but never release.
+pub data Wording { changes: List<Change>, is_hedged: Bool }
+
+const longest_phrase = 3
+const hedges: List<Text> = ["talvez", "acho", "que", "maybe"]
+const neutral_punctuation = ascii_set(" \t\r\n,:.!/-")
+
 table change_named(phrase: Str) -> Change? {
   "off" or "em off" or "off the record"      => Change { restriction: :off_record, applies: true }
   "on" or "em on" or "on the record"         => Change { restriction: :off_record, applies: false }
@@ -14,11 +21,7 @@ table change_named(phrase: Str) -> Change? {
   else                                       => none
 }
 
-// Reads terms such as "off", "/off" or "on, sem nome". Returns none if there's any other word, or
-// if they speak of one restriction twice.
-pub fn read_changes(text: Str) -> List<Change>? {
-  var keys = words.keys(text)
-  if text.trim().starts_with("/") { keys.insert(0, "end") }
+fn changes_named(keys: [Text]) -> List<Change>? {
   if change_named(keys.join(" ")) is some(change) { return [change] }
 
   for size in 1..min(keys.size, longest_phrase + 1) {
@@ -30,18 +33,28 @@ pub fn read_changes(text: Str) -> List<Change>? {
   none
 }
 
-const longest_phrase = 3
+// Reads terms such as "off", "/off" or "on, sem nome". Returns none if there's any other word, or
+// if they speak of one restriction twice.
+pub fn parse(text: Str) -> Wording? {
+  found = words.split(text)
+  var keys = found.map(word => word.key).filter(key => not hedges.has(key))
+  is_hedged = keys.size < found.size or any index in 0..found.size + 1 {
+    not words.gap_before(text, found, index).trim_chars(neutral_punctuation).is_empty()
+  }
+
+  if text.trim().starts_with("/") { keys.insert(0, "end") }
+  Wording { changes: try changes_named(keys), is_hedged }
+}
 
 test "terms are read in either language" {
   off = Change { restriction: :off_record, applies: true }
   on = Change { restriction: :off_record, applies: false }
   unnamed = Change { restriction: :unnamed, applies: true }
-  expect read_changes(each("off", " EM OFF ", "off-the-record")) == [off]
-  expect read_changes(each("on", "/off", "fim do off", "On the record")) == [on]
-  expect read_changes(each("on, sem nome", "on the record, not for attribution")) == [on, unnamed]
+  expect parse(each("off", " EM OFF ", "off-the-record"))?.changes == [off]
+  expect parse(each("on", "/off", "fim do off", "On the record"))?.changes == [on]
+  expect parse(each("on, sem nome", "on the record, not for attribution"))?.changes == [on, unnamed]
 }
 
 test "anything else isn't guessed at" {
-  expect read_changes(each("", "of", "/on", "on/off", "off on", "não é on", "on até amanhã"))
-    is none
+  expect parse(each("", "of", "/on", "on/off", "off on", "não é on", "on até amanhã")) is none
 }
