@@ -1,0 +1,47 @@
+import ./layout { Layout }
+
+const sample = """
+  No café.
+  P: Quem mandou pagar?
+  R: Foi o prefeito. Ele disse "paga" e saiu.
+
+  Mandou pagar tudo.
+  P: E depois?
+  R: O prefeito viajou.
+  """
+
+fn located(name: Str) -> Text {
+  transcript = Transcript(sample, Layout(sample), [Span { start: 0, end: sample.size }])
+  match parse(name).locate(sample, transcript) {
+    :certain(span) => span.of(sample)
+    :ambiguous(candidates) => "any of: {candidates.map(span => span.of(sample)).join(" | ")}"
+    :unknown => "unknown"
+  }
+}
+
+test "a quotation names its words and their closing punctuation" {
+  expect located(each(`"foi o prefeito"`, " “Foi o Prefeito.” ")) == "Foi o prefeito."
+  expect located(`"Ele disse "paga" e saiu"`) == `Ele disse "paga" e saiu.`
+  expect located(`"o prefeito"`) == "any of: o prefeito. | O prefeito"
+}
+
+test "a range runs from its first words to its last" {
+  expect located(each(`"foi" até "disse"`, `from "foi" to "disse"`)) == "Foi o prefeito. Ele disse"
+  expect located(`"prefeito" até "disse"`) == "prefeito. Ele disse"
+  expect located(`"foi" até "prefeito"`).starts_with("any of: Foi o")
+  expect located(`"foi" até "prefeito"`).ends_with("R: O prefeito")
+  expect located(`"disse" até "foi"`) == "unknown"
+}
+
+test "an answer is named by any words in it, even if the question has them too" {
+  expect located(each(`resposta "saiu"`, `answer "mandou pagar"`))
+    == "R: Foi o prefeito. Ele disse \"paga\" e saiu.\n\nMandou pagar tudo.\n"
+  expect located(`resposta "prefeito"`).starts_with("any of:")
+  expect located("resposta \"{each("café", "quem", "tudo e depois")}\"") == "unknown"
+}
+
+test "anything else is everything, or unknown" {
+  expect located("tudo") == sample
+  expect located(each("", `""`, `"foi`, `"governador"`, `tudo menos "foi"`, `"foi" e o resto`))
+    == "unknown"
+}
