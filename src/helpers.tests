@@ -1,8 +1,9 @@
+import time { Date }
 import ./notes { Notes }
 import ./warnings { Problem }
 import ./words
 
-pub fn notes_of(text: Str) -> Notes { Notes(text) }
+pub fn notes_of(text: Str) -> Notes { Notes(text, today: Date { year: 2027, month: 1, day: 8 }) }
 
 // Lists the notes' words, with - before each that's off the record, and ~ before each unnamed one.
 pub fn outline(text: Str) -> Text {

@@ -1,6 +1,7 @@
 // The command line. This is the only module that reads files or prints.
 import cli
 import io
+import time
 import ./listing
 import ./notes { Notes }
 
@@ -29,7 +30,7 @@ fn read_text(file: cli.File) -> Text {
 }
 
 fn read_notes(file: cli.File) -> Notes {
-  notes = Notes(read_text(file))
+  notes = Notes(read_text(file), today: time.date(Clock.now()))
   for warning in notes.warnings {
     line = notes.layout.line(warning.at)
     io.print_error("{file.text()}:{line}: warning: {warning.problem.message}")

@@ -1,4 +1,6 @@
 // Finds the marks in a reporter's notes. A mark is anything in square brackets.
+import time { Date }
+import ./agreements { Agreement }
 import ./layout { Layout }
 import ./spans { Span }
 import ./wording { Wording }
@@ -6,6 +8,7 @@ import ./words
 
 pub type Meaning =
   | terms(Wording)
+  | later(Agreement)
   | aside  // such as [risos] or [00:12:30]
   | unreadable
 
@@ -14,7 +17,7 @@ pub data Mark { span: Span, meaning: Meaning }
 // Notation is never shown as part of a stretch.
 pub fn Mark.is_notation(self) -> Bool {
   match @meaning {
-    :terms(_) => true
+    :terms(_) | :later(_) => true
     :aside | :unreadable => false
   }
 }
@@ -31,8 +34,10 @@ fn is_aside(content: Str) -> Bool {
   is_time or content == "..." or content == "…" or asides.has(words.keys(content).join(" "))
 }
 
-fn meaning_of(content: Str) -> Meaning {
+fn meaning_of(text: Str, span: Span, today: Date) -> Meaning {
+  content = span.of(text).strip_prefix("[")?.strip_suffix("]")?.trim() else return :unreadable
   if is_aside(content) { return :aside }
+  if agreements.parse(content, span.start, today) is some(agreement) { return :later(agreement) }
   if wording.parse(content) is some(stated) { :terms(stated) } else { :unreadable }
 }
 
@@ -58,12 +63,6 @@ fn bracketed(text: Str, layout: Layout) -> List<Span> {
 }
 
 // Returns the marks in order. They don't overlap.
-pub fn find(text: Str, layout: Layout) -> List<Mark> {
-  bracketed(text, layout).map(span => {
-    content = span.of(text).strip_prefix("[")?.strip_suffix("]")
-    Mark {
-      span,
-      meaning: if content is some(inside) { meaning_of(inside.trim()) } else { :unreadable },
-    }
-  })
+pub fn find(text: Str, layout: Layout, today: Date) -> List<Mark> {
+  bracketed(text, layout).map(span => Mark { span, meaning: meaning_of(text, span, today) })
 }

@@ -1,4 +1,6 @@
 // One source's notes, with the final terms of every stretch.
+import time { Date }
+import ./agreements { Agreement }
 import ./interview { Signal }
 import ./layout { Layout }
 import ./marks
@@ -28,6 +30,7 @@ type Reader {
   layout: Layout,
   transcript: Transcript,
   signals: List<Signal> = [],
+  agreements: List<Agreement> = [],
   unreadable_at: Size? = none,
   warnings: List<Warning> = [],
 }
@@ -65,6 +68,8 @@ fn Reader.settle(edit self) -> List<Ruling> {
     if interview.warning(@signals, index, body) is some(warning) { @warnings.push(warning) }
   }
 
+  rulings.append(agreements.settle(@agreements, @text, @transcript, edit @warnings))
+
   // A mark that can't be read might withdraw anything, and might be the source's last word.
   if @unreadable_at is some(mark_at) {
     for restriction in Restriction.all {
@@ -75,9 +80,9 @@ fn Reader.settle(edit self) -> List<Ruling> {
   rulings
 }
 
-pub fn Notes.new(text: Str) -> Notes {
+pub fn Notes.new(text: Str, today: Date) -> Notes {
   layout = Layout(text)
-  found = marks.find(text, layout)
+  found = marks.find(text, layout, today)
 
   // An unreadable mark may hold the source's words, so they count as spoken.
   unspoken = found.filter(mark => mark.meaning is not :unreadable).map(mark => mark.span)
@@ -88,6 +93,7 @@ pub fn Notes.new(text: Str) -> Notes {
     at = mark.span.start
     match mark.meaning {
       :terms(stated) => reader.add_terms(at, stated)
+      :later(agreement) => reader.agreements.push(agreement)
       :aside => {}
       :unreadable => {
         reader.unreadable_at = at

@@ -16,8 +16,18 @@ pub type Location =
   | ambiguous(List<Span>)  // These cover every passage that might be meant.
   | unknown
 
+// The parts at odd indexes are those inside quotation marks.
+fn split_at_quotes(text: Str) -> List<Text> {
+  text.replace("“", "\"").replace("”", "\"").split('"').map(part => "{part}")
+}
+
+// Returns true if there's a question mark that isn't part of the quoted words.
+pub fn is_queried(text: Str) -> Bool {
+  split_at_quotes(text).chunks(2).any(pair => pair[0].has('?'))
+}
+
 pub fn parse(text: Str) -> Passage {
-  parts = text.replace("“", "\"").replace("”", "\"").split('"').map(words.keys)
+  parts = split_at_quotes(text).map(part => words.keys(part))
   lead = parts[0].join(" ")
   if parts.size == 1 {
     return if lead is "tudo" | "everything" { :everything } else { :unreadable }

@@ -3,6 +3,8 @@ pub data Span { start: Size, end: Size }
 
 pub fn Span.has(self, at: Int) -> Bool { @start <= at < @end }
 
+pub fn Span.overlaps(self, other: Span) -> Bool { @start < other.end and other.start < @end }
+
 pub fn Span.of(self, text: Str) -> Str { text[@start..@end] }
 
 // Leaves out the whitespace at each end. Returns none if there's nothing else.

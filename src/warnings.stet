@@ -3,11 +3,19 @@
 
 pub data Warning { at: Size, problem: Problem }
 
-pub table Problem    | message: Str {
-  unclosed_off       | "no [on] closes this, so it's off the record to the end of the notes"
-  unclosed_unnamed   | "no [com nome] closes this, so it's not for attribution to the end of the notes"
-  never_opened       | "this ends a restriction that no mark began, so the text before it is restricted"
-  hedged_restriction | "this is in doubt, so it's restricted from the start of the question, answer or paragraph"
-  hedged_release     | "this is in doubt, so it releases nothing"
-  unreadable_mark    | "this mark can't be read, so all of the notes are off the record until it's mended"
+pub table Problem       | message: Str {
+  unclosed_off          | "no [on] closes this, so it's off the record to the end of the notes"
+  unclosed_unnamed      | "no [com nome] closes this, so it's not for attribution to the end of the notes"
+  never_opened          | "this ends a restriction that no mark began, so the text before it is restricted"
+  hedged_restriction    | "this is in doubt, so it's restricted from the start of the question, answer or paragraph"
+  hedged_release        | "this is in doubt, so it releases nothing"
+  unreadable_mark       | "this mark can't be read, so all of the notes are off the record until it's mended"
+  undated               | "the date is missing, wrong or in the future, so this comes last and releases nothing"
+  hedged_agreement      | "this is in doubt, so it can restrict but releases nothing"
+  ambiguous_restriction | "this fits more than one passage, so it restricts them all"
+  ambiguous_release     | "this fits more than one passage, so it releases nothing"
+  unplaced_restriction  | "the passage wasn't found, so this restricts all of the notes"
+  unplaced_release      | "the passage wasn't found, so this releases nothing"
+  release_above_passage | "a release has to be written below its passage, so this releases nothing"
+  dates_out_of_order    | "by its date, this undoes a restriction that's written below it; check both dates"
 }

@@ -1,0 +1,151 @@
+// Later changes of terms, which are written [depois DATE TERMS: PASSAGE].
+import time { Date }
+import ./passages { Location, Passage }
+import ./spans { Span }
+import ./terms { Ruling }
+import ./transcript { Transcript }
+import ./warnings { Problem, Warning }
+import ./wording { Change, Wording }
+
+pub data Agreement { at: Size, date: Date?, wording: Wording, passage: Passage }
+
+// Reads 2027-01-06 or 6/1/2027.
+fn parse_date(text: Str) -> Date? {
+  [day, month, year] = text.split('/').list() else return Date.parse(text)
+  if year.size != 4 { return none }
+  Date.of(try year.to_int(), try month.to_int(), try day.to_int())
+}
+
+// Reads the content of the mark at `at`. A date after `today` must be a slip, and counts as none.
+pub fn parse(content: Str, at: Size, today: Date) -> Agreement? {
+  (head, some(passage)) = content.cut(':') else return none
+  var fields = head.words().list()
+  if fields.size < 2 or fields.remove(0).lower_ascii() is not "depois" | "later" { return none }
+
+  written = if fields[0][0].is_digit() {
+    parse_date(fields.remove(0).trim_suffix(","))
+  } else {
+    none
+  }
+
+  stated = try wording.parse(fields.join(" "))
+  Agreement {
+    at,
+    date: if written is some(date) and date <= today { date } else { none },
+    wording: Wording { ..stated, is_hedged: stated.is_hedged or passages.is_queried(passage) },
+    passage: passages.parse(passage),
+  }
+}
+
+// Returns the bytes for which one of an agreement's changes holds, in notes of `size` bytes.
+fn Agreement.reach(self, change: Change, location: Location, size: Size) -> List<Span> {
+  if change.applies {
+    return match location {
+      :certain(span) => [span]
+      :ambiguous(candidates) => candidates
+      :unknown => [Span { start: 0, end: size }]
+    }
+  }
+
+  // What's written below a release may have been said after it.
+  :certain(span) = location else return []
+  if @date is none or @wording.is_hedged or span.start >= @at { return [] }
+  [Span { start: span.start, end: min(span.end, @at) }]
+}
+
+spec fn might_mean(location: Location, at: Int) -> Bool {
+  match location {
+    :certain(span) => span.start <= at < span.end
+    :ambiguous(candidates) => any span in candidates { span.start <= at < span.end }
+    :unknown => true
+  }
+}
+
+spec fn covers(rulings: [Ruling], at: Int) -> Bool {
+  any ruling in rulings { ruling.span.start <= at < ruling.span.end }
+}
+
+fn Agreement.rulings(self, change: Change, location: Location, size: Size) -> List<Ruling> {
+  claim every ruling in result {
+    ruling.restriction == change.restriction and ruling.applies == change.applies
+  }
+
+  // A restriction covers all that it might mean, and no more.
+  claim if change.applies {
+    every at in 0..size { covers(result, at) == might_mean(location, at) }
+  }
+
+  // A release covers the part of its passage that's above it, and nothing if it's at all unclear.
+  spec is_clear = @date is not none and not @wording.is_hedged and location is :certain(_)
+  claim if not change.applies {
+    every at in 0..size {
+      covers(result, at) == (is_clear and might_mean(location, at) and at < @at)
+    }
+  }
+
+  @reach(change, location, size).map(span => {
+    Ruling { span, restriction: change.restriction, applies: change.applies, mark_at: @at }
+  })
+}
+
+fn Agreement.problems(self, location: Location) -> List<Problem> {
+  var found = List<Problem>()
+  if @date is none { found.push(:undated) }
+  if @wording.is_hedged { found.push(:hedged_agreement) }
+  for change in @wording.changes {
+    match (location, change.applies) {
+      (:certain(span), applies) => if not applies and span.start >= @at {
+        found.push(:release_above_passage)
+      }
+      (:ambiguous(_), true) => found.push(:ambiguous_restriction)
+      (:ambiguous(_), false) => found.push(:ambiguous_release)
+      (:unknown, true) => found.push(:unplaced_restriction)
+      (:unknown, false) => found.push(:unplaced_release)
+    }
+  }
+
+  found
+}
+
+// An agreement with no date can only restrict, so the protective reading is that it came last.
+fn Agreement.rank(self) -> Int {
+  if @date is some(date) { date.day_number() } else { Int.max_value() }
+}
+
+// Puts agreements in order of date. Those of one day stay in the order in which they're written.
+fn in_agreed_order(agreements: [Agreement]) -> List<Agreement> {
+  agreements.sorted_by(agreement => agreement.rank())
+}
+
+// A release that undoes a restriction written below it suggests a slip in one of their dates.
+fn undoes_later_mark(release: Ruling, earlier: Ruling) -> Bool {
+  not release.applies
+    and earlier.applies
+    and earlier.restriction == release.restriction
+    and earlier.mark_at > release.mark_at
+    and earlier.span.overlaps(release.span)
+}
+
+// Returns what the agreements ruled, earliest first.
+pub fn settle(
+  agreements: [Agreement],
+  text: Str,
+  transcript: Transcript,
+  edit noticed: List<Warning>,
+) -> List<Ruling> {
+  var rulings = List<Ruling>()
+  for agreement in in_agreed_order(agreements) {
+    location = agreement.passage.locate(text, transcript)
+    made =
+      agreement.wording.changes.flat_map(change => agreement.rulings(change, location, text.size))
+    var problems = agreement.problems(location)
+    if made.any(ruling => rulings.any(earlier => undoes_later_mark(ruling, earlier))) {
+      problems.push(:dates_out_of_order)
+    }
+
+    for problem in problems { noticed.push(Warning { at: agreement.at, problem }) }
+    rulings.append(made)
+  }
+
+  rulings
+}

@@ -1,0 +1,68 @@
+import ./helpers { outline, problems }
+
+test "a source withdraws an earlier answer" {
+  text = "P: b\nR: c\n\nd\nP: e\nR: f\n[depois 2027-01-06 off: resposta \"c\"]"
+  expect outline(text) == "p b -r -c -d p e r f"
+  expect problems(text).is_empty()
+}
+
+test "a source releases one sentence" {
+  text = "[off] B c. D e. F. [on] g [{each("depois 6/1/2027,", "Later 2027-01-06")} on: \"D e.\"]"
+  expect outline(text) == "-b -c d e -f g"
+  expect problems(text).is_empty()
+}
+
+test "an agreement changes only the restriction that it speaks of" {
+  expect outline("b [off] c [on] [depois 2027-01-06 sem nome: tudo]") == "~b -c"
+  expect outline(`[sem nome, off] b c [depois 2027-01-06 on: "b"]`) == "~b -c"
+  expect outline(`[sem nome, off] b c [depois 2027-01-06 com nome: "b"]`) == "-b -c"
+  expect outline(`[sem nome, off] b c [depois 2027-01-06 on, com nome: "b"]`) == "b -c"
+  expect outline(`[off] b c [depois 2027-01-06 on, sem nome: "b"]`) == "~b -c"
+}
+
+test "dates decide which agreement is later, and then the order of the notes" {
+  release = `[depois 2027-01-06 on: "b"]`
+  expect outline("b c {release} [depois 2027-01-07 off: tudo]") == "-b -c"
+  expect outline("b c [depois 2027-01-07 off: tudo] {release}") == "-b -c"
+  expect outline("b c {release} [depois 2027-01-06 off: tudo]") == "-b -c"
+  expect outline("b c [depois 2027-01-06 off: tudo] {release}") == "b -c"
+  expect outline("b c {release} [depois 2026-01-07 off: tudo]") == "b -c"
+  expect problems("b c {release} [depois 2026-01-07 off: tudo]") == [:dates_out_of_order]
+}
+
+test "without a believable date, an agreement comes last and releases nothing" {
+  date = each("", "2072-01-06", "31/2/2026", "6/1/27", "6/1")
+  expect outline("[off] b [on] [depois {date} on: tudo]") == "-b"
+  expect outline("b [depois {date} off: tudo] [depois 2027-01-07 on: tudo]") == "-b"
+  expect problems("b [depois {date} off: tudo]") == [:undated]
+}
+
+test "an unclear withdrawal takes all that it might mean" {
+  expect outline(`b c b [depois 2027-01-06 off: "b"]`) == "-b c -b"
+  expect problems(`b c b [depois 2027-01-06 off: "b"]`) == [:ambiguous_restriction]
+  expect outline(`b c [depois 2027-01-06 off?: "b"]`) == "-b c"
+  expect outline(`b [depois 2027-01-06 off: "z"] c`) == "-b -c"
+  expect problems("b [depois 2027-01-06 off: aquela parte]") == [:unplaced_restriction]
+  expect problems(`b c [depois 2027-01-06 ofg: "b"]`) == [:unreadable_mark]
+}
+
+test "an unclear release releases nothing" {
+  (rest, problem) = each(
+    (`on: "b"`, Problem.ambiguous_release),
+    (`on: "z"`, Problem.unplaced_release),
+    (`on?: "c"`, Problem.hedged_agreement),
+    (`on: "d"`, Problem.release_above_passage),
+  )
+  text = "[off] b c b [depois 2027-01-06 {rest}] d [on]"
+  expect outline(text) == "-b -c -b -d"
+  expect problems(text) == [problem]
+}
+
+test "a question mark after the passage is a doubt too, but one inside it isn't" {
+  expect outline("[off] b [on] [depois 2027-01-06 on: {each(`"b"?`, "tudo?", "“b” (?)")}]") == "-b"
+  expect outline(`[off] b? [on] [depois 2027-01-06 on: "b?"]`) == "b"
+}
+
+test "releasing everything doesn't release what's said afterward" {
+  expect outline("[off] b [on] [depois 2027-01-06 on: tudo] [off] c [on]") == "b -c"
+}
