@@ -16,19 +16,22 @@ fn parse_date(text: Str) -> Date? {
   Date.of(try year.to_int(), try month.to_int(), try day.to_int())
 }
 
-// Reads the content of the mark at `at`. A date after `today` must be a slip, and counts as none.
-pub fn parse(content: Str, at: Size, today: Date) -> Agreement? {
-  (head, some(passage)) = content.cut(':') else return none
-  var fields = head.words().list()
+// Reads what comes before the colon.
+fn parse_heading(heading: Str) -> (Date?, Wording)? {
+  var fields = heading.words().list()
   if fields.size < 2 or fields.remove(0).lower_ascii() is not "depois" | "later" { return none }
 
-  written = if fields[0][0].is_digit() {
-    parse_date(fields.remove(0).trim_suffix(","))
-  } else {
-    none
-  }
+  date = if fields[0][0].is_digit() { parse_date(fields.remove(0).trim_suffix(",")) } else { none }
+  (date, try wording.parse(fields.join(" ")))
+}
 
-  stated = try wording.parse(fields.join(" "))
+// Returns true if `text` starts as an agreement does.
+pub fn is_begun(text: Str) -> Bool { parse_heading(text.cut(':').0) is not none }
+
+// Reads the content of the mark at `at`. A date after `today` must be a slip, and counts as none.
+pub fn parse(content: Str, at: Size, today: Date) -> Agreement? {
+  (heading, some(passage)) = content.cut(':') else return none
+  (written, stated) = try parse_heading(heading)
   Agreement {
     at,
     date: if written is some(date) and date <= today { date } else { none },

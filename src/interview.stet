@@ -12,7 +12,7 @@ pub type Action =
 pub data Signal { at: Size, restriction: Restriction, action: Action }
 
 // Counts the openings that are still waiting to be closed after `signals`.
-fn open_count(signals: [Signal], restriction: Restriction) -> Int {
+pub fn open_count(signals: [Signal], restriction: Restriction) -> Int {
   var count = 0
   for signal in signals {
     if signal.restriction != restriction { continue }

@@ -3,13 +3,15 @@ import time { Date }
 import ./agreements { Agreement }
 import ./layout { Layout }
 import ./spans { Span }
+import ./terms { Restriction }
 import ./wording { Wording }
 import ./words
 
 pub type Meaning =
   | terms(Wording)
   | later(Agreement)
-  | aside  // such as [risos] or [00:12:30]
+  | aside                  // such as [risos] or [00:12:30]
+  | unmarked(Restriction)  // words that suggest a restriction, with no brackets
   | unreadable
 
 pub data Mark { span: Span, meaning: Meaning }
@@ -18,7 +20,7 @@ pub data Mark { span: Span, meaning: Meaning }
 pub fn Mark.is_notation(self) -> Bool {
   match @meaning {
     :terms(_) | :later(_) => true
-    :aside | :unreadable => false
+    :aside | :unmarked(_) | :unreadable => false
   }
 }
 

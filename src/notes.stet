@@ -7,6 +7,7 @@ import ./marks
 import ./spans { Span }
 import ./terms { Restriction, Ruling, Stretch }
 import ./transcript { Transcript }
+import ./unmarked
 import ./warnings { Warning }
 import ./wording { Wording }
 
@@ -87,13 +88,17 @@ pub fn Notes.new(text: Str, today: Date) -> Notes {
   // An unreadable mark may hold the source's words, so they count as spoken.
   unspoken = found.filter(mark => mark.meaning is not :unreadable).map(mark => mark.span)
   transcript = Transcript(text, layout, spans.around(unspoken, text.size))
+  missing = unmarked.find(text, transcript.words, found)
 
   var reader = Reader { text, layout, transcript }
-  for mark in found {
+  for mark in (found + missing).sorted_by(each => each.span.start) {
     at = mark.span.start
     match mark.meaning {
       :terms(stated) => reader.add_terms(at, stated)
       :later(agreement) => reader.agreements.push(agreement)
+      :unmarked(restriction) => if interview.open_count(reader.signals, restriction) == 0 {
+        reader.signals.push(reader.doubt(at, restriction))
+      }
       :aside => {}
       :unreadable => {
         reader.unreadable_at = at
