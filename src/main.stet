@@ -4,12 +4,14 @@ import io
 import time
 import ./listing
 import ./notes { Notes }
+import ./share
 
 // Works out what a source allowed, from the marks in interview notes.
 //
 // During the interview: [off] ... [on], and [sem nome] ... [com nome]
 type Command =
   | terms(notes: cli.File)  // list every stretch of the notes with its final terms
+  | share(notes: cli.File)  // print a copy of the notes with nothing that's off the record
 
 Command is cli.Cli
 
@@ -42,6 +44,7 @@ fn read_notes(file: cli.File) -> Notes {
 fn run(command: Command) -> Outcome {
   match command {
     :terms(file) => Outcome { output: listing.list_terms(read_notes(file)) }
+    :share(file) => Outcome { output: share.shareable_copy(read_notes(file)) }
   }
 }
 

@@ -1,0 +1,54 @@
+// The copy of the notes that may be shared.
+import ./notes { Notes }
+import ./spans { Span }
+import ./terms { Stretch }
+
+// The copy is written from these alone, so the code that writes it never sees what's withheld.
+type Excerpt = on_record(Text) | unnamed(Text) | withheld
+
+spec fn is_faithful(excerpt: Excerpt, notes: Notes, span: Span) -> Bool {
+  every at in span.start..span.end {
+    match terms.standing_at(notes.rulings, at).terms() {
+      :on_record => excerpt is :on_record(shown) and notes.text.slice(span.start, span.end) == shown
+      :unnamed => excerpt is :unnamed(shown) and notes.text.slice(span.start, span.end) == shown
+      :off_record => excerpt is :withheld
+    }
+  }
+}
+
+fn excerpts(notes: Notes) -> List<Excerpt> {
+  // A stretch is withheld if any byte of it ends up off the record, and is otherwise kept whole.
+  claim result.size == notes.stretches.size
+  claim every index, excerpt in result { is_faithful(excerpt, notes, notes.stretches[index].span) }
+
+  notes.stretches.map(stretch => excerpt_of(notes.text, stretch))
+}
+
+fn excerpt_of(text: Str, stretch: Stretch) -> Excerpt {
+  match stretch.standing.terms() {
+    :on_record => :on_record(stretch.span.of(text))
+    :unnamed => :unnamed(stretch.span.of(text))
+    :off_record => :withheld
+  }
+}
+
+fn labeled_unnamed(text: Str) -> Text {
+  inner = Span { start: 0, end: text.size }.trimmed(text) else return text
+  "{text[..inner.start]}[sem nome] {inner.of(text)} [com nome]{text[inner.end..]}"
+}
+
+fn write(parts: [Excerpt]) -> Text {
+  var written = ""
+  for index, part in parts {
+    match part {
+      :on_record(text) => written.add(text)
+      :unnamed(text) => written.add(labeled_unnamed(text))
+      :withheld => if parts.get(index - 1) is not some(:withheld) { written.add("[...]") }
+    }
+  }
+
+  if written.is_blank() { "" } else { "{written.trim()}\n" }
+}
+
+// The reporter's marks are left out, since an agreement quotes the very words that it withdraws.
+pub fn shareable_copy(notes: Notes) -> Text { write(excerpts(notes)) }

@@ -1,0 +1,26 @@
+import ./helpers { notes_of }
+
+fn copy_of(text: Str) -> Text { shareable_copy(notes_of(text)) }
+
+test "what's off the record leaves only a gap" {
+  expect copy_of("") == ""
+  expect copy_of("Oi [risos]. [off] Foi ele. [on] Tchau.") == "Oi [risos]. [...] Tchau.\n"
+  expect copy_of("Oi. [off] Foi\n\n[sem nome] ele.") == "Oi. [...]\n"
+  expect copy_of("Oi. [off: foi ele] Tchau.") == "[...]\n"
+}
+
+test "a withdrawal doesn't give away the words that it quotes" {
+  expect copy_of("Oi. Foi ele. Tchau.\n[depois 2027-01-06 off: \"Foi ele\"]\n")
+    == "Oi. [...] Tchau.\n"
+}
+
+test "a released sentence appears, until it's withdrawn again" {
+  released = `[off] Foi ele. Eu vi. Juro. [on] [depois 2027-01-06 on: "Eu vi"]`
+  expect copy_of(released) == "[...]Eu vi.[...]\n"
+  expect copy_of(released + `[depois 2027-01-07 off: "Eu vi"]`) == "[...]\n"
+}
+
+test "what's not for attribution stays, and says so" {
+  expect copy_of(`Oi. Eu vi. Tchau. [depois 2027-01-06 sem nome: "eu vi"]`)
+    == "Oi. [sem nome] Eu vi. [com nome] Tchau.\n"
+}
