@@ -4,7 +4,7 @@ test "notes are on the record until a mark restricts them" {
   expect outline("") == ""
   expect outline("a [off] b [on] c [sem nome] d [com nome] e") == "a -b c ~d e"
   expect outline("a [off] b [/off] c [sem nome] d [/sem nome] e") == "a -b c ~d e"
-  expect problems("[on] a [off] b [on] c [on, sem nome] d [com nome]").is_empty()
+  expect problems("[fonte: Ana] [on] a [off] b [on] c [on, sem nome] d [com nome]").is_empty()
 }
 
 test "each restriction is lifted only by its own mark" {
@@ -12,7 +12,7 @@ test "each restriction is lifted only by its own mark" {
   expect outline("[off] a [sem nome] b [com nome] c [on] d") == "-a -b -c d"
   expect outline("[off] a [on, sem nome] b [com nome] c") == "-a ~b c"
   expect outline("a [sem nome] b [on] c") == "a ~b ~c"
-  expect problems("a [sem nome] b [on] c") == [:unclosed_unnamed]
+  expect problems("[fonte: Ana] a [sem nome] b [on] c") == [:unclosed_unnamed]
 }
 
 test "an unclosed restriction lasts to the end" {

@@ -2,7 +2,7 @@
 import server/scenarios { CommandResult, run_command, write_file }
 
 const interview = """
-  R: Bom dia. [off] Foi o
+  [fonte: Ana Reis] R: Bom dia. [off] Foi o
   prefeito. [on]
   [sem nome] Ninguém conferia as notas.
   """

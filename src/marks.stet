@@ -2,12 +2,14 @@
 import time { Date }
 import ./agreements { Agreement }
 import ./layout { Layout }
+import ./names { Name }
 import ./spans { Span }
 import ./terms { Restriction }
 import ./wording { Wording }
 import ./words
 
 pub type Meaning =
+  | source(List<Name>)
   | terms(Wording)
   | later(Agreement)
   | aside                  // such as [risos] or [00:12:30]
@@ -19,7 +21,7 @@ pub data Mark { span: Span, meaning: Meaning }
 // Notation is never shown as part of a stretch.
 pub fn Mark.is_notation(self) -> Bool {
   match @meaning {
-    :terms(_) | :later(_) => true
+    :source(_) | :terms(_) | :later(_) => true
     :aside | :unmarked(_) | :unreadable => false
   }
 }
@@ -39,6 +41,7 @@ fn is_aside(content: Str) -> Bool {
 fn meaning_of(text: Str, span: Span, today: Date) -> Meaning {
   content = span.of(text).strip_prefix("[")?.strip_suffix("]")?.trim() else return :unreadable
   if is_aside(content) { return :aside }
+  if names.parse(content) is some(given) { return :source(given) }
   if agreements.parse(content, span.start, today) is some(agreement) { return :later(agreement) }
   if wording.parse(content) is some(stated) { :terms(stated) } else { :unreadable }
 }

@@ -3,7 +3,8 @@ import time { Date }
 import ./agreements { Agreement }
 import ./interview { Signal }
 import ./layout { Layout }
-import ./marks
+import ./marks { Mark }
+import ./names { Name }
 import ./spans { Span }
 import ./terms { Restriction, Ruling, Stretch }
 import ./transcript { Transcript }
@@ -15,6 +16,7 @@ pub type Notes {
   pub readonly text: Text,
   pub readonly layout: Layout,
   pub readonly transcript: Transcript,
+  pub readonly names: List<Name>,
   pub readonly rulings: List<Ruling>,     // in the order in which they were agreed
   pub readonly stretches: List<Stretch>,  // all of the text, apart from the marks
   pub readonly warnings: List<Warning>,
@@ -30,6 +32,7 @@ type Reader {
   text: Str,
   layout: Layout,
   transcript: Transcript,
+  names: List<Name> = [],
   signals: List<Signal> = [],
   agreements: List<Agreement> = [],
   unreadable_at: Size? = none,
@@ -58,6 +61,30 @@ fn Reader.add_terms(edit self, at: Size, stated: Wording) {
   }
 }
 
+fn Reader.add(edit self, mark: Mark) {
+  at = mark.span.start
+  match mark.meaning {
+    :source(given) => {
+      if not @names.is_empty() { @warnings.push(Warning { at, problem: :second_source }) }
+      @names.append(given)
+    }
+    :terms(stated) => @add_terms(at, stated)
+    :later(agreement) => @agreements.push(agreement)
+    :unmarked(restriction) => if interview.open_count(@signals, restriction) == 0 {
+      @signals.push(@doubt(at, restriction))
+    }
+    :aside => {}
+    :unreadable => {
+      @unreadable_at = at
+      @warnings.push(Warning { at, problem: :unreadable_mark })
+    }
+  }
+}
+
+fn request_not_to_be_named(rulings: [Ruling]) -> Ruling? {
+  rulings.first_where(ruling => ruling.applies and ruling.restriction is :unnamed)
+}
+
 // Returns the rulings in the order in which they were agreed.
 fn Reader.settle(edit self) -> List<Ruling> {
   everything = Span { start: 0, end: @text.size }
@@ -70,6 +97,10 @@ fn Reader.settle(edit self) -> List<Ruling> {
   }
 
   rulings.append(agreements.settle(@agreements, @text, @transcript, edit @warnings))
+
+  if @names.is_empty() and request_not_to_be_named(rulings) is some(request) {
+    @warnings.push(Warning { at: request.mark_at, problem: :no_name_to_hide })
+  }
 
   // A mark that can't be read might withdraw anything, and might be the source's last word.
   if @unreadable_at is some(mark_at) {
@@ -91,21 +122,7 @@ pub fn Notes.new(text: Str, today: Date) -> Notes {
   missing = unmarked.find(text, transcript.words, found)
 
   var reader = Reader { text, layout, transcript }
-  for mark in (found + missing).sorted_by(each => each.span.start) {
-    at = mark.span.start
-    match mark.meaning {
-      :terms(stated) => reader.add_terms(at, stated)
-      :later(agreement) => reader.agreements.push(agreement)
-      :unmarked(restriction) => if interview.open_count(reader.signals, restriction) == 0 {
-        reader.signals.push(reader.doubt(at, restriction))
-      }
-      :aside => {}
-      :unreadable => {
-        reader.unreadable_at = at
-        reader.warnings.push(Warning { at, problem: :unreadable_mark })
-      }
-    }
-  }
+  for mark in (found + missing).sorted_by(each => each.span.start) { reader.add(mark) }
 
   rulings = reader.settle()
   notation = found.filter(mark => mark.is_notation()).map(mark => mark.span)
@@ -114,6 +131,7 @@ pub fn Notes.new(text: Str, today: Date) -> Notes {
     text,
     layout: reader.layout,
     transcript: reader.transcript,
+    names: reader.names,
     rulings,
     stretches,
     warnings: reader.warnings.sorted_by(warning => warning.at),

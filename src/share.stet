@@ -1,7 +1,9 @@
 // The copy of the notes that may be shared.
+import ./names { Name }
 import ./notes { Notes }
 import ./spans { Span }
 import ./terms { Stretch }
+import ./words
 
 // The copy is written from these alone, so the code that writes it never sees what's withheld.
 type Excerpt = on_record(Text) | unnamed(Text) | withheld
@@ -37,12 +39,12 @@ fn labeled_unnamed(text: Str) -> Text {
   "{text[..inner.start]}[sem nome] {inner.of(text)} [com nome]{text[inner.end..]}"
 }
 
-fn write(parts: [Excerpt]) -> Text {
+fn write(parts: [Excerpt], hidden_names: [Name]) -> Text {
   var written = ""
   for index, part in parts {
     match part {
-      :on_record(text) => written.add(text)
-      :unnamed(text) => written.add(labeled_unnamed(text))
+      :on_record(text) => written.add(names.hide(text, hidden_names))
+      :unnamed(text) => written.add(labeled_unnamed(names.hide(text, hidden_names)))
       :withheld => if parts.get(index - 1) is not some(:withheld) { written.add("[...]") }
     }
   }
@@ -50,5 +52,14 @@ fn write(parts: [Excerpt]) -> Text {
   if written.is_blank() { "" } else { "{written.trim()}\n" }
 }
 
+// One name anywhere in the copy would attribute all of it.
+fn must_hide_name(notes: Notes) -> Bool {
+  notes.stretches.any(stretch => {
+    stretch.standing.has(:unnamed) and not words.split_within(notes.text, stretch.span).is_empty()
+  })
+}
+
 // The reporter's marks are left out, since an agreement quotes the very words that it withdraws.
-pub fn shareable_copy(notes: Notes) -> Text { write(excerpts(notes)) }
+pub fn shareable_copy(notes: Notes) -> Text {
+  write(excerpts(notes), if must_hide_name(notes) { notes.names } else { [] })
+}

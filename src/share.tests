@@ -1,4 +1,4 @@
-import ./helpers { notes_of }
+import ./helpers { notes_of, problems }
 
 fn copy_of(text: Str) -> Text { shareable_copy(notes_of(text)) }
 
@@ -23,4 +23,16 @@ test "a released sentence appears, until it's withdrawn again" {
 test "what's not for attribution stays, and says so" {
   expect copy_of(`Oi. Eu vi. Tchau. [depois 2027-01-06 sem nome: "eu vi"]`)
     == "Oi. [sem nome] Eu vi. [com nome] Tchau.\n"
+}
+
+test "the name is hidden throughout while anything is not for attribution" {
+  text = "[fonte: Ana Reis] Ana, tudo bem? [sem nome] Eu, Ana Reis, vi. [com nome]"
+  expect copy_of(text) == "[nome], tudo bem?  [sem nome] Eu, [nome], vi. [com nome]\n"
+  expect copy_of(text + `[depois 2027-01-06 com nome: "eu" até "vi"]`)
+    == "Ana, tudo bem?  Eu, Ana Reis, vi.\n"
+}
+
+test "the reporter is told when it isn't clear whose name to hide" {
+  expect problems("[sem nome] b [com nome]") == [:no_name_to_hide]
+  expect problems("[fonte: Ana] b [fonte: Rui] c") == [:second_source]
 }

@@ -25,3 +25,17 @@ pub fn around(holes: [Span], size: Size) -> List<Span> {
   if start < size { parts.push(Span { start, end: size }) }
   parts
 }
+
+// Sorts spans, and joins those that touch or overlap.
+pub fn merged(parts: [Span]) -> List<Span> {
+  var joined = List<Span>()
+  for span in parts.sorted_by(part => part.start) {
+    if edit joined.last() is some(last) and span.start <= last.end {
+      last.end = max(last.end, span.end)
+    } else {
+      joined.push(span)
+    }
+  }
+
+  joined
+}

@@ -1,0 +1,74 @@
+// The ways in which a text could identify a source, from a mark such as
+// [fonte: Marta da Silva, Tita, diretora de compras].
+import unicode
+import ./spans { Span }
+import ./words { Word }
+
+// `needs_capital` tells the surname Dias from "três dias".
+pub data Name { keys: List<Text>, needs_capital: Bool }
+
+const separators = ascii_set(",;()")
+
+const particles_and_titles: List<Text> = [
+  "da", "das", "de", "do", "dos", "dr", "dra", "sr", "sra", "dona", "seu", "the", "of", "mr", "ms",
+]
+
+fn is_capitalized(text: Str, word: Word) -> Bool {
+  unicode.is_upper(word.span.of(text).char_list()[0])
+}
+
+// A description counts only whole, while each word of a proper name counts by itself.
+fn forms_of(entry: Str, is_own_name: Bool) -> List<Name> {
+  found = words.split(entry)
+  first = found.first() else return []
+
+  var forms: List<Name> = [Name { keys: found.map(word => word.key), needs_capital: false }]
+  if is_own_name or is_capitalized(entry, first) {
+    parts = found.filter(word => word.key.size > 1 and not particles_and_titles.has(word.key))
+    for index, part in parts {
+      forms.push(Name { keys: [part.key], needs_capital: index > 0 or not is_own_name })
+    }
+  }
+
+  forms
+}
+
+// A restriction that's written among the names mustn't be mistaken for one of them.
+fn suggests_restriction(key: Str) -> Bool {
+  key is "off" | "nome" | "unnamed" | "attribution"
+    or key.starts_with("anonim")
+    or key.starts_with("anonym")
+}
+
+// Reads the content of a mark. Returns none unless it gives at least one name, and nothing else.
+pub fn parse(content: Str) -> List<Name>? {
+  (heading, some(listed)) = content.cut(':') else return none
+  keys = words.keys(listed)
+  if heading.trim().lower_ascii() is not "fonte" | "source" { return none }
+  if keys.is_empty() or keys.any(key => suggests_restriction(key)) { return none }
+
+  var forms = List<Name>()
+  for index, entry in listed.split_in(separators) { forms.append(forms_of(entry, index == 0)) }
+  forms
+}
+
+// Returns the ranges of `said` that name the source, in order. Those that touch are joined.
+pub fn mentions(text: Str, said: [Word], names: [Name]) -> List<Span> {
+  spans.merged(names.flat_map(name => {
+    words.occurrences(said, name.keys).filter(range => {
+      not name.needs_capital or is_capitalized(text, said[range.start])
+    })
+  }))
+}
+
+pub fn hide(text: Str, names: [Name]) -> Text {
+  said = words.split(text)
+  var hidden = "", copied = 0
+  for range in mentions(text, said, names) {
+    span = words.extent(said[range.start..range.end])
+    hidden.add("{text[copied..span.start]}[nome]")
+    copied = span.end
+  }
+
+  hidden + text[copied..]
+}

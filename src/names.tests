@@ -1,0 +1,29 @@
+fn hidden(text: Str) -> Text {
+  hide(
+    text,
+    parse("fonte: Dra. Lúcia da Silva Dias (Tita), diretora de Compras") else panic("it's valid"),
+  )
+}
+
+test "a source is recognized by any part of a name, a nickname or a whole description" {
+  name = each(
+    "Lúcia",
+    "lucia",
+    "DIAS",
+    "Silva Dias",
+    "Dra. Lúcia da Silva Dias",
+    "tita",
+    "Diretora de compras",
+  )
+  expect hidden("Segundo {name}, sim.") == "Segundo [nome], sim."
+}
+
+test "everyday words aren't names" {
+  text = "Da sala, a diretora viu três dias de Compras com a Dra. Luciana."
+  expect hidden(text) == text
+}
+
+test "a mark that gives no name, or hides a restriction, isn't accepted" {
+  expect parse(each("fonte", "fonte: ?", "nota: Ana", "fonte: Ana, em off", "fonte: Ana (anônima)"))
+    is none
+}
