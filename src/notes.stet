@@ -6,11 +6,12 @@ import ./layout { Layout }
 import ./marks { Mark }
 import ./names { Name }
 import ./spans { Span }
-import ./terms { Restriction, Ruling, Stretch }
+import ./terms { Restriction, Ruling, Standing, Stretch }
 import ./transcript { Transcript }
 import ./unmarked
 import ./warnings { Warning }
 import ./wording { Wording }
+import ./words { Word }
 
 pub type Notes {
   pub readonly text: Text,
@@ -136,4 +137,11 @@ pub fn Notes.new(text: Str, today: Date) -> Notes {
     stretches,
     warnings: reader.warnings.sorted_by(warning => warning.at),
   }
+}
+
+// `word` is one of the transcript's, each of which lies within a single stretch.
+pub fn Notes.standing_of(self, word: Word) -> Standing {
+  stretch = @stretches[@stretches.partition_point(each => each.span.end <= word.span.start)]
+  if not stretch.span.contains(word.span) { panic("terms never change in the middle of a word") }
+  stretch.standing
 }

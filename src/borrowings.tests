@@ -1,0 +1,50 @@
+import ./helpers { notes_of }
+
+fn taken_off_record(draft_text: Str, notes_text: Str) -> List<Text> {
+  draft = Draft(draft_text)
+  find(draft, notes_of(notes_text), 4)
+    .filter(borrowing => borrowing.standing.terms() is :off_record)
+    .map(borrowing => "{draft.extent(borrowing.in_draft).of(draft_text)}")
+}
+
+const interview = "A obra parou em março. [off] O prefeito mandou pagar a nota fria. [on]"
+
+test "four words in a row are a run, however they're written" {
+  expect taken_off_record("Ele MANDOU\n*pagar* à nota.", interview) == ["MANDOU\n*pagar* à nota"]
+  expect taken_off_record("Ele mandou pagar a conta.", interview).is_empty()
+  expect taken_off_record("", interview).is_empty()
+}
+
+test "fewer count if they're a whole quotation or a whole passage" {
+  expect taken_off_record("Houve uma “nota fria”.", interview) == ["nota fria"]
+  expect taken_off_record("O culpado foi ele, sim.", "Quem? [off] Foi ele. [on]") == ["foi ele"]
+}
+
+test "a run that strays into a restricted passage is caught, unless only by an article" {
+  expect taken_off_record("Parou em março. O prefeito nega.", interview) == ["O prefeito"]
+  expect taken_off_record("A obra parou em março. O bairro espera.", interview).is_empty()
+}
+
+test "only the released part of a passage may be used" {
+  released = interview + `[depois 2027-01-06 on: "o prefeito mandou pagar"]`
+  expect taken_off_record("“O prefeito mandou pagar”", released).is_empty()
+  expect taken_off_record("“O prefeito mandou pagar a nota”", released) == ["a nota"]
+}
+
+test "words that the source also said on the record, at greater length, may be used" {
+  draft = "Ninguém mandou pagar a nota."
+  expect taken_off_record(draft, "{interview}\nR: Ninguém mandou pagar a nota.").is_empty()
+  expect taken_off_record(draft, "{interview}\nP: Ninguém mandou pagar a nota?")
+    == ["mandou pagar a nota"]
+  expect taken_off_record(draft, "{interview}\nR: Mandou pagar a nota.") == ["mandou pagar a nota"]
+}
+
+test "each use is reported once, however often it was said" {
+  expect taken_off_record("b c d e. f. b c d e", "[off] b c d e, g b c d e [on]")
+    == ["b c d e", "b c d e"]
+}
+
+test "words inside an unreadable mark, or around an aside, are protected" {
+  expect taken_off_record("b c d e", each("[off: b c d e]", "[off] g b c [risos] d e"))
+    == ["b c d e"]
+}

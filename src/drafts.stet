@@ -1,0 +1,57 @@
+// The draft of a story.
+import ./layout { Layout }
+import ./spans { Span }
+import ./words { Word }
+
+pub type Draft {
+  pub readonly text: Text,
+  pub readonly layout: Layout,
+  pub readonly words: List<Word>,
+}
+
+pub fn Draft.new(text: Str) -> Draft {
+  Draft { text, layout: Layout(text), words: words.split(text) }
+}
+
+// Returns the bytes that a range of words takes up.
+pub fn Draft.extent(self, range: Span) -> Span { words.extent(@words[range.start..range.end]) }
+
+const whitespace = ascii_set(" \t\r\n")
+
+// A straight quotation mark opens only if it leans on the word after it.
+fn opens_quotation(gap: Str) -> Bool {
+  leaning = gap.split_in(whitespace).last() else panic("a split has at least one part")
+  gap.char_list().any(c => c is '“' | '«' | '‘') or leaning.has('"') or leaning.has('\'')
+}
+
+fn closes_quotation(gap: Str) -> Bool {
+  gap.char_list().any(c => c is '”' | '»' | '’' | '"' | '\'')
+}
+
+// Returns the ranges of words that are in quotation marks, with no other quotation inside them.
+pub fn Draft.quotations(self) -> List<Span> {
+  var found = List<Span>(), opened: Size? = none
+  for index in 0..=@words.size {
+    gap = words.gap_before(@text, @words, index)
+    is_apostrophe = 0 < index < @words.size and gap is "'" | "’"
+    if is_apostrophe { continue }
+    if closes_quotation(gap) and opened.take() is some(start) {
+      found.push(Span { start, end: index })
+    }
+
+    if opens_quotation(gap) { opened = index }
+  }
+
+  found
+}
+
+test "quotations are found in any style of quotation mark" {
+  draft = Draft(
+    each(
+      `"Falta d'água", disse, "grave".`,
+      "“Falta d’água”, disse, “grave”.",
+      "« Falta d'água », disse, 'grave'",
+    )
+  )
+  expect draft.quotations() == [Span { start: 0, end: 3 }, Span { start: 4, end: 5 }]
+}
