@@ -16,6 +16,8 @@ pub fn Draft.new(text: Str) -> Draft {
 // Returns the bytes that a range of words takes up.
 pub fn Draft.extent(self, range: Span) -> Span { words.extent(@words[range.start..range.end]) }
 
+pub fn Draft.paragraph(self, word: Int) -> Int { @layout.paragraph(@words[word].span.start) }
+
 const whitespace = ascii_set(" \t\r\n")
 
 // A straight quotation mark opens only if it leans on the word after it.
