@@ -1,12 +1,15 @@
-// Lists every stretch of the notes with its final terms, for the reporter's own eyes.
+// Words the reports, which quote restricted passages and so are for the reporter's own eyes.
 import printf
 import unicode
+import ./borrowings { Borrowing }
+import ./drafts { Draft }
+import ./findings { Finding }
 import ./layout { Layout }
 import ./notes { Notes }
 import ./terms { Ruling, Standing, Terms }
 
 // Puts a passage on one line that's safe to show in a terminal.
-pub fn one_line(passage: Str) -> Text {
+fn one_line(passage: Str) -> Text {
   printf.replace_control_chars(unicode.words(passage).join(" "))
 }
 
@@ -21,7 +24,7 @@ fn cite(terms: Terms, deciding: [Ruling?], layout: Layout) -> Text {
 }
 
 // Names the terms, and the marks that had the last word on them.
-pub fn describe(standing: Standing, layout: Layout) -> Text {
+fn describe(standing: Standing, layout: Layout) -> Text {
   match standing.terms() {
     :off_record => cite(:off_record, [standing.off_record], layout)
     looser => cite(looser, [standing.off_record, standing.unnamed], layout)
@@ -37,4 +40,26 @@ pub fn list_terms(notes: Notes) -> Text {
   }
 
   listing
+}
+
+pub fn show_finding(
+  finding: Finding,
+  draft_name: Str,
+  draft: Draft,
+  notes_name: Str,
+  notes: Notes,
+) -> Text {
+  Borrowing { in_draft, in_notes, standing } = finding.borrowing
+  used = draft.extent(in_draft)
+  heading = match finding.breach {
+    :off_record => "off the record"
+    :attributed(range) => {
+      name = draft.extent(range)
+      "“{one_line(name.of(draft.text))}” (line {draft.layout.line(name.start)}) is named beside"
+    }
+  }
+
+  origin = notes.layout.line(notes.transcript.words[in_notes.start].span.start)
+  "{draft_name}:{draft.layout.line(used.start)}: {heading}: “{one_line(used.of(draft.text))}”\n"
+    + "    from {notes_name}:{origin}, {describe(standing, notes.layout)}\n"
 }

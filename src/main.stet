@@ -2,23 +2,39 @@
 import cli
 import io
 import time
+import ./drafts { Draft }
+import ./findings
 import ./listing
 import ./notes { Notes }
 import ./share
 
 // Works out what a source allowed, from the marks in interview notes.
 //
-// During the interview: [off] ... [on], and [sem nome] ... [com nome]
+// Who:         [fonte: NAME, OTHER NAME, job title]
+// At the time: [off] ... [on], and [sem nome] ... [com nome]
+// Afterward:   [depois DATE TERMS: PASSAGE]
+// A passage:   "words", "first" até "last", resposta "words", or tudo
 type Command =
   | terms(notes: cli.File)  // list every stretch of the notes with its final terms
   | share(notes: cli.File)  // print a copy of the notes with nothing that's off the record
+  // report where a draft breaks the terms
+  | check(draft: cli.File, notes: NotesFiles, CheckOptions)
+
+data CheckOptions {
+  words: RunSize = 4,  // how many words in a row make a run
+}
+
+type NotesFiles = List<cli.File> where it.size > 0
+type RunSize = Size where it > 0, "must be at least 1"
 
 Command is cli.Cli
+CheckOptions is cli.Cli
 
 type UnusableInput { message: Text }
 
 data Outcome { output: Text, exit_code: u8 = 0 }
 
+const found_problems: u8 = 1
 const could_not_run: u8 = 2
 
 // UTF-16 and binary files can pass for UTF-8, and then no mark or word in them would be recognized.
@@ -41,10 +57,38 @@ fn read_notes(file: cli.File) -> Notes {
   notes
 }
 
+fn check_draft(draft_file: cli.File, notes_files: [cli.File], min_words: RunSize) -> Outcome {
+  draft = Draft(read_text(draft_file))
+  var reports = List<(Size, Text)>()
+  for file in notes_files {
+    notes = read_notes(file)
+
+    // This also keeps a draft that's given in place of the notes from passing as all on the record.
+    if notes.names.is_empty() {
+      fail UnusableInput {
+        message: "{file.text()}: notes need a [fonte: NAME] mark, so that names can be checked",
+      }
+    }
+
+    for finding in findings.find(draft, notes, min_words) {
+      shown = listing.show_finding(finding, draft_file.text(), draft, file.text(), notes)
+      reports.push((finding.borrowing.in_draft.start, shown))
+    }
+  }
+
+  if reports.is_empty() { return Outcome { output: "No problems found.\n" } }
+  in_draft_order = reports.sorted_by(report => report.0).map(report => report.1).join("")
+  Outcome {
+    output: "{in_draft_order}{reports.size.with_noun("problem", "problems")} found.\n",
+    exit_code: found_problems,
+  }
+}
+
 fn run(command: Command) -> Outcome {
   match command {
     :terms(file) => Outcome { output: listing.list_terms(read_notes(file)) }
     :share(file) => Outcome { output: share.shareable_copy(read_notes(file)) }
+    :check(draft, files, options) => check_draft(draft, files, options.words)
   }
 }
 

@@ -48,3 +48,39 @@ test "notes that can't be read as text are refused" with scenarios {
     expect run_command("terms utf16") == refusal("utf16: it isn't plain UTF-8 text")
   })
 }
+
+test "check reports each source's problems in the draft's order" with scenarios {
+  reported = """
+    draft:1: off the record: “assinei sem ler nada”
+        from other:2, off the record (mark at line 3)
+    draft:2: “Reis” (line 3) is named beside: “Ninguém conferia as notas”
+        from notes:3, not for attribution (mark at line 3)
+    2 problems found.
+
+    """
+  with_tool(() => {
+    write_file("other", "[fonte: Rui]\nR: Assinei sem ler nada.\n[depois 1970-01-01 off: tudo]")
+    write_file("draft", "Eu assinei sem ler nada.\n“Ninguém conferia as notas”,\ndisse Reis.")
+    expect run_command("check draft notes other")
+      == CommandResult { exit_code: 1, stdout: reported, stderr: unclosed_warning }
+  })
+}
+
+test "--words says how long a run has to be" with scenarios {
+  with_tool(() => {
+    write_file("draft", "Segundo Ana, ninguém conferia nada.")
+    expect run_command("check draft notes")
+      == CommandResult { stdout: "No problems found.\n", stderr: unclosed_warning }
+    expect run_command("check draft notes --words 2").exit_code == 1
+    expect run_command("check draft notes --words 0").exit_code == 2
+  })
+}
+
+test "check doesn't pass a draft without notes that name their source" with scenarios {
+  with_tool(() => {
+    write_file("draft", "Foi o prefeito.")
+    expect run_command("check draft").exit_code == 2
+    expect run_command("check notes draft")
+      == refusal("draft: notes need a [fonte: NAME] mark, so that names can be checked")
+  })
+}
