@@ -5,19 +5,21 @@ import ./names
 import ./notes { Notes }
 import ./spans { Span }
 
-// `name` is a range of the draft's words.
-pub type Breach = off_record | attributed(name: Span)
+// `names` are ranges of the draft's words.
+pub type Breach = off_record | attributed(names: List<Span>)
 
 pub data Finding { borrowing: Borrowing, breach: Breach }
 
 // An attribution often ends the paragraph before a quotation, or begins the one after it.
 const nearby_words = 30
 
-fn words_between(a: Span, b: Span) -> Int { max(max(a.start - b.end, b.start - a.end), 0) }
-
 fn share_paragraph(draft: Draft, a: Span, b: Span) -> Bool {
   draft.paragraph(a.start) <= draft.paragraph(b.end - 1)
     and draft.paragraph(b.start) <= draft.paragraph(a.end - 1)
+}
+
+fn is_beside(draft: Draft, a: Span, b: Span) -> Bool {
+  max(a.start - b.end, b.start - a.end) <= nearby_words or share_paragraph(draft, a, b)
 }
 
 // `mentions` are the ranges of the draft's words that name the source.
@@ -35,14 +37,11 @@ fn breach(draft: Draft, borrowing: Borrowing, mentions: [Span]) -> Breach? {
   match borrowing.standing.terms() {
     :on_record => none
     :off_record => :off_record
-    :unnamed => :attributed(try nearest_name(draft, borrowing.in_draft, mentions))
+    :unnamed => {
+      beside = mentions.filter(name => is_beside(draft, name, borrowing.in_draft))
+      if beside.is_empty() { none } else { :attributed(beside) }
+    }
   }
-}
-
-fn nearest_name(draft: Draft, used: Span, mentions: [Span]) -> Span? {
-  mentions
-    .filter(name => words_between(name, used) <= nearby_words or share_paragraph(draft, name, used))
-    .min_by(name => words_between(name, used))
 }
 
 pub fn find(draft: Draft, notes: Notes, min_words: Size) -> List<Finding> {

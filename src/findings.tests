@@ -9,14 +9,15 @@ const quotation = "“Ninguém conferia as notas”"
 
 fn names_reported(text: Str) -> List<Text> {
   draft = Draft(text)
-  find(draft, notes_of(interview), 4).map(finding => match finding.breach {
-    :attributed(name) => "{draft.extent(name).of(text)}"
+  find(draft, notes_of(interview), 4).flat_map(finding => match finding.breach {
+    :attributed(ranges) => ranges.map(name => "{draft.extent(name).of(text)}")
     :off_record => panic("nothing here is off the record")
   })
 }
 
 test "a name or a description beside an unattributable quotation is reported" {
   expect names_reported("{quotation}, disse Reis.") == ["Reis"]
+  expect names_reported("Ana saiu. {quotation}, disse Reis.") == ["Ana", "Reis"]
   expect names_reported("Para a diretora de compras, ninguém conferia as notas.")
     == ["diretora de compras"]
   expect names_reported("Ana Reis disse que ninguém “conferia”.") == ["Ana Reis"]

@@ -6,6 +6,7 @@ import ./drafts { Draft }
 import ./findings { Finding }
 import ./layout { Layout }
 import ./notes { Notes }
+import ./spans { Span }
 import ./terms { Ruling, Standing, Terms }
 
 // Puts a passage on one line that's safe to show in a terminal.
@@ -42,6 +43,11 @@ pub fn list_terms(notes: Notes) -> Text {
   listing
 }
 
+fn show_name(draft: Draft, range: Span) -> Text {
+  name = draft.extent(range)
+  "“{one_line(name.of(draft.text))}” (line {draft.layout.line(name.start)})"
+}
+
 pub fn show_finding(
   finding: Finding,
   draft_name: Str,
@@ -53,10 +59,7 @@ pub fn show_finding(
   used = draft.extent(in_draft)
   heading = match finding.breach {
     :off_record => "off the record"
-    :attributed(range) => {
-      name = draft.extent(range)
-      "“{one_line(name.of(draft.text))}” (line {draft.layout.line(name.start)}) is named beside"
-    }
+    :attributed(ranges) => "{ranges.map(range => show_name(draft, range)).join(", ")} named beside"
   }
 
   origin = notes.layout.line(notes.transcript.words[in_notes.start].span.start)

@@ -53,7 +53,7 @@ test "check reports each source's problems in the draft's order" with scenarios 
   reported = """
     draft:1: off the record: “assinei sem ler nada”
         from other:2, off the record (mark at line 3)
-    draft:2: “Reis” (line 3) is named beside: “Ninguém conferia as notas”
+    draft:2: “Reis” (line 3) named beside: “Ninguém conferia as notas”
         from notes:3, not for attribution (mark at line 3)
     2 problems found.
 
