@@ -36,7 +36,7 @@ pub fn parse(content: Str, at: Size, today: Date) -> Agreement? {
     at,
     date: if written is some(date) and date <= today { date } else { none },
     wording: Wording { ..stated, is_hedged: stated.is_hedged or passages.is_queried(passage) },
-    passage: passages.parse(passage),
+    passage: try passages.parse(passage),
   }
 }
 

@@ -42,7 +42,8 @@ test "an unclear withdrawal takes all that it might mean" {
   expect problems(`b c b [depois 2027-01-06 off: "b"]`) == [:ambiguous_restriction]
   expect outline(`b c [depois 2027-01-06 off?: "b"]`) == "-b c"
   expect outline(`b [depois 2027-01-06 off: "z"] c`) == "-b -c"
-  expect problems("b [depois 2027-01-06 off: aquela parte]") == [:unplaced_restriction]
+  expect problems("b [depois 2027-01-06 off: aquela parte]") == [:unreadable_mark]
+  expect problems(`b [depois 2027-01-06 off: "z"]`) == [:unplaced_restriction]
   expect problems(`b c [depois 2027-01-06 ofg: "b"]`) == [:unreadable_mark]
 }
 
@@ -65,4 +66,14 @@ test "a question mark after the passage is a doubt too, but one inside it isn't"
 
 test "releasing everything doesn't release what's said afterward" {
   expect outline("[off] b [on] [depois 2027-01-06 on: tudo] [off] c [on]") == "b -c"
+}
+
+test "a withdrawal that's tacked on to another agreement isn't lost" {
+  rest = each(
+    `on: "b", off: "c"`,
+    `on: "b", o resto off`,
+    `on: tudo menos "c"`,
+    `sem nome: "b", "c" off`,
+  )
+  expect outline("b c [depois 2027-01-06 {rest}]").starts_with("-b -c")
 }

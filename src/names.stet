@@ -2,6 +2,7 @@
 // [fonte: Marta da Silva, Tita, diretora de compras].
 import unicode
 import ./spans { Span }
+import ./wording
 import ./words { Word }
 
 // `needs_capital` tells the surname Dias from "três dias".
@@ -33,19 +34,12 @@ fn forms_of(entry: Str, is_own_name: Bool) -> List<Name> {
   forms
 }
 
-// A restriction that's written among the names mustn't be mistaken for one of them.
-fn suggests_restriction(key: Str) -> Bool {
-  key is "off" | "nome" | "unnamed" | "attribution"
-    or key.starts_with("anonim")
-    or key.starts_with("anonym")
-}
-
 // Reads the content of a mark. Returns none unless it gives at least one name, and nothing else.
 pub fn parse(content: Str) -> List<Name>? {
   (heading, some(listed)) = content.cut(':') else return none
   keys = words.keys(listed)
   if heading.trim().lower_ascii() is not "fonte" | "source" { return none }
-  if keys.is_empty() or keys.any(key => suggests_restriction(key)) { return none }
+  if keys.is_empty() or wording.suggests_restriction(keys) { return none }
 
   var forms = List<Name>()
   for index, entry in listed.split_in(separators) { forms.append(forms_of(entry, index == 0)) }

@@ -1,6 +1,7 @@
 // How a later agreement names a passage, and where that passage is in the notes.
 import ./spans { Span }
 import ./transcript { Transcript }
+import ./wording
 import ./words
 
 // The lists hold the keys of the words that were quoted.
@@ -9,7 +10,6 @@ pub type Passage =
   | range(first: List<Text>, last: List<Text>)  // "these" até "those"
   | answer(List<Text>)                          // resposta "with these words"
   | everything                                  // tudo
-  | unreadable
 
 pub type Location =
   | certain(Span)
@@ -26,23 +26,24 @@ pub fn is_queried(text: Str) -> Bool {
   split_at_quotes(text).chunks(2).any(pair => pair[0].has('?'))
 }
 
-pub fn parse(text: Str) -> Passage {
+pub fn parse(text: Str) -> Passage? {
   parts = split_at_quotes(text).map(part => words.keys(part))
   lead = parts[0].join(" ")
   if parts.size == 1 {
-    return if lead is "tudo" | "everything" { :everything } else { :unreadable }
+    return if lead is "tudo" | "everything" { :everything } else { none }
   }
 
-  if parts.size % 2 == 0 or not parts[parts.size - 1].is_empty() { return :unreadable }
+  if parts.size % 2 == 0 or not parts[parts.size - 1].is_empty() { return none }
 
   // The quoted words may have quotation marks of their own.
   inside = parts[1..parts.size - 1]
+  if inside[1..].chunks(2).any(pair => wording.suggests_restriction(pair[0])) { return none }
   match lead {
     "" | "de" | "from" if inside is [first, link, last] and link.join(" ") is "ate" | "to" =>
       :range(first, last)
     "" => :quoted(inside.flatten())
     "resposta" | "answer" => :answer(inside.flatten())
-    else => :unreadable
+    else => none
   }
 }
 
@@ -102,6 +103,5 @@ pub fn Passage.locate(self, text: Str, transcript: Transcript) -> Location {
       locate_range(find_quote(text, transcript, first), find_quote(text, transcript, last))
     :answer(quote) => locate_answer(transcript, find_quote(text, transcript, quote))
     :everything => :certain(Span { start: 0, end: text.size })
-    :unreadable => :unknown
   }
 }

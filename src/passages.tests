@@ -12,7 +12,8 @@ const sample = """
 
 fn located(name: Str) -> Text {
   transcript = Transcript(sample, Layout(sample), [Span { start: 0, end: sample.size }])
-  match parse(name).locate(sample, transcript) {
+  passage = parse(name) else return "unreadable"
+  match passage.locate(sample, transcript) {
     :certain(span) => span.of(sample)
     :ambiguous(candidates) => "any of: {candidates.map(span => span.of(sample)).join(" | ")}"
     :unknown => "unknown"
@@ -40,8 +41,8 @@ test "an answer is named by any words in it, even if the question has them too" 
   expect located("resposta \"{each("café", "quem", "tudo e depois")}\"") == "unknown"
 }
 
-test "anything else is everything, or unknown" {
+test "anything else is everything, unknown or unreadable" {
   expect located("tudo") == sample
-  expect located(each("", `""`, `"foi`, `"governador"`, `tudo menos "foi"`, `"foi" e o resto`))
-    == "unknown"
+  expect located(each(`""`, `"governador"`)) == "unknown"
+  expect located(each("", `"foi`, `tudo menos "foi"`, `"foi" e o resto`)) == "unreadable"
 }

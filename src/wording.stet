@@ -46,6 +46,16 @@ pub fn parse(text: Str) -> Wording? {
   Wording { changes: try changes_named(keys), is_hedged }
 }
 
+// A restriction that's tucked into another part of a mark mustn't be taken for a name or a
+// quotation.
+pub fn suggests_restriction(keys: [Text]) -> Bool {
+  keys.any(
+    key => key is "off" | "nome" | "unnamed" | "attribution"
+      or key.starts_with("anonim")
+      or key.starts_with("anonym")
+  )
+}
+
 test "terms are read in either language" {
   off = Change { restriction: :off_record, applies: true }
   on = Change { restriction: :off_record, applies: false }
