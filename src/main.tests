@@ -29,7 +29,7 @@ test "terms lists each stretch, with the mark that decided it" with scenarios {
 }
 
 test "share prints the copy, and keeps warnings out of it" with scenarios {
-  shared = "R: Bom dia. [...]\n [sem nome] Ninguém conferia as notas. [com nome]\n"
+  shared = "R: Bom dia. [...]\n[sem nome] Ninguém conferia as notas. [com nome]\n"
   with_tool(() => {
     expect run_command("share notes") == CommandResult { stdout: shared, stderr: unclosed_warning }
   })

@@ -39,14 +39,26 @@ fn labeled_unnamed(text: Str) -> Text {
   "{text[..inner.start]}[sem nome] {inner.of(text)} [com nome]{text[inner.end..]}"
 }
 
+// Leaves one space where a mark or a passage was taken out, and not two or none.
+fn add_spaced(edit written: Text, piece: Str) {
+  last = written.bytes.last() else return written.add(piece)
+  first = piece.get(0) else return
+  if last == ' ' and first.is_space() { written.truncate(written.size - 1) }
+  if not last.is_space() and not first.is_space() { written.push(' ') }
+  written.add(if last == '\n' { piece.trim_prefix(" ") } else { piece })
+}
+
 fn write(parts: [Excerpt], hidden_names: [Name]) -> Text {
   var written = ""
   for index, part in parts {
-    match part {
-      :on_record(text) => written.add(names.hide(text, hidden_names))
-      :unnamed(text) => written.add(labeled_unnamed(names.hide(text, hidden_names)))
-      :withheld => if parts.get(index - 1) is not some(:withheld) { written.add("[...]") }
+    piece = match part {
+      :on_record(text) => names.hide(text, hidden_names)
+      :unnamed(text) => labeled_unnamed(names.hide(text, hidden_names))
+      :withheld if parts.get(index - 1) is some(:withheld) => continue
+      :withheld => "[...]"
     }
+
+    add_spaced(edit written, piece)
   }
 
   if written.is_blank() { "" } else { "{written.trim()}\n" }

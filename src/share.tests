@@ -16,7 +16,7 @@ test "a withdrawal doesn't give away the words that it quotes" {
 
 test "a released sentence appears, until it's withdrawn again" {
   released = `[off] Foi ele. Eu vi. Juro. [on] [depois 2027-01-06 on: "Eu vi"]`
-  expect copy_of(released) == "[...]Eu vi.[...]\n"
+  expect copy_of(released) == "[...] Eu vi. [...]\n"
   expect copy_of(released + `[depois 2027-01-07 off: "Eu vi"]`) == "[...]\n"
 }
 
@@ -27,9 +27,9 @@ test "what's not for attribution stays, and says so" {
 
 test "the name is hidden throughout while anything is not for attribution" {
   text = "[fonte: Ana Reis] Ana, tudo bem? [sem nome] Eu, Ana Reis, vi. [com nome]"
-  expect copy_of(text) == "[nome], tudo bem?  [sem nome] Eu, [nome], vi. [com nome]\n"
+  expect copy_of(text) == "[nome], tudo bem? [sem nome] Eu, [nome], vi. [com nome]\n"
   expect copy_of(text + `[depois 2027-01-06 com nome: "eu" até "vi"]`)
-    == "Ana, tudo bem?  Eu, Ana Reis, vi.\n"
+    == "Ana, tudo bem? Eu, Ana Reis, vi.\n"
 }
 
 test "the reporter is told when it isn't clear whose name to hide" {
