@@ -33,7 +33,7 @@ fn by_terms(standings: [Standing], range: Span) -> List<Span> {
 }
 
 // A run shorter than `min_words` still counts if it's a whole passage, or a whole quotation.
-fn find_runs(draft: Draft, said: [Word], standings: [Standing], min_words: Size) -> List<Run> {
+fn find_runs(draft: Draft, said: [Word], standings: [Standing], min_words: Int) -> List<Run> {
   var numbers = Map<Text, Size>()
   in_notes = numbered(said, edit numbers)
   var found = runs.shared(numbered(draft.words, edit numbers), in_notes, min_words)
@@ -87,7 +87,7 @@ fn without_echoes(notes: Notes, candidates: [Borrowing]) -> List<Borrowing> {
 }
 
 // Returns what the draft took from the notes, in the draft's order.
-pub fn find(draft: Draft, notes: Notes, min_words: Size) -> List<Borrowing> {
+pub fn find(draft: Draft, notes: Notes, min_words: Int) -> List<Borrowing> {
   said = notes.transcript.words
   standings = said.map(word => notes.standing_of(word))
   var candidates = List<Borrowing>()

@@ -44,7 +44,7 @@ fn breach(draft: Draft, borrowing: Borrowing, mentions: [Span]) -> Breach? {
   }
 }
 
-pub fn find(draft: Draft, notes: Notes, min_words: Size) -> List<Finding> {
+pub fn find(draft: Draft, notes: Notes, min_words: Int) -> List<Finding> {
   mentions = names.mentions(draft.text, draft.words, notes.names)
   borrowings.find(draft, notes, min_words).filter_map(borrowing => {
     Finding { borrowing, breach: try breach(draft, borrowing, mentions) }

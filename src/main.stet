@@ -25,7 +25,7 @@ data CheckOptions {
 }
 
 type NotesFiles = List<cli.File> where it.size > 0
-type RunSize = Size where it > 0, "must be at least 1"
+type RunSize = Int where it >= 1
 
 Command is cli.Cli
 CheckOptions is cli.Cli

@@ -46,7 +46,7 @@ fn run_starting_at(draft: [Size], notes: [Size], d: Size, n: Size) -> Run? {
   Run { draft: d, notes: n, size }
 }
 
-pub fn shared(draft: [Size], notes: [Size], min_size: Size) -> List<Run> {
+pub fn shared(draft: [Size], notes: [Size], min_size: Int) -> List<Run> {
   require min_size > 0
 
   // Every shared run that's long enough is found, and nothing else is.
