@@ -25,6 +25,9 @@ const hints: List<Hint> = [
   Hint { phrase: "don't name me", restriction: :unnamed },
 ]
 
+// This is ample for the part of an agreement that comes before its colon.
+const heading_bytes = 100
+
 // Returns true if the words in `range` are in capitals, or are set apart on both sides.
 fn stands_out(text: Str, said: [Word], range: Span) -> Bool {
   written = words.extent(said[range.start..range.end]).of(text)
@@ -45,7 +48,8 @@ fn is_marked_next(said: [Word], range: Span, restriction: Restriction, proper: [
 
 // Matches a later agreement that lacks its square brackets.
 fn begins_agreement(text: Str, word: Word) -> Bool {
-  word.key is "depois" | "later" and agreements.is_begun(text[word.span.start..].cut('\n').0)
+  word.key is "depois" | "later"
+    and agreements.is_begun(text[word.span.start..].first_bytes(heading_bytes))
 }
 
 // Returns a stand-in for each mark that seems to be missing from among the `proper` ones.

@@ -1,0 +1,38 @@
+#!/bin/sh
+# Runs each command of the built program on notes of 300,000 words, with 4,000 marks.
+set -eu
+
+awk 'BEGIN {
+  print "[fonte: Ana Reis]"
+  for (n = 0; n < 1000; n++) {
+    printf "P: Pergunta %d?\nR:", n
+    for (i = 0; i < 145; i++) printf " de p%d", (n * 145 + i) % 5000
+    printf ".\n[off] Segredo s%d t%d u%d. Liberado l%d m%d n%d. [on]\n", n, n, n, n, n, n
+    printf "R: Retirado r%d v%d x%d.\n\n", n, n, n
+  }
+  for (n = 0; n < 1000; n++) {
+    printf "[depois 2020-01-06 on: \"Liberado l%d m%d n%d\"]\n", n, n, n
+    printf "[depois 2020-01-07 off: resposta \"retirado r%d\"]\n", n
+  }
+}' > notes
+
+"$PROGRAM" terms notes > terms 2> warnings
+test ! -s warnings
+test "$(grep -c 'off the record' terms)" = 2000
+
+"$PROGRAM" share notes > copy
+test "$(grep -c Liberado copy)" = 1000
+test "$(grep -c -e Segredo -e Retirado copy)" = 0
+
+head -n 50 copy > draft
+test "$("$PROGRAM" check draft notes)" = "No problems found."
+
+echo 'Segredo s999 t999 u999, e retirado r500 v500 x500.' >> draft
+code=0
+"$PROGRAM" check draft notes > report || code=$?
+test "$code" = 1
+test "$(tail -n 1 report)" = "2 problems found."
+
+# Transcription software may put a whole interview on one line.
+awk 'BEGIN { for (n = 0; n < 40000; n++) printf "e depois ele foi embora " }' > one_line
+test "$("$PROGRAM" share one_line | wc -w)" -eq 200000
