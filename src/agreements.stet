@@ -117,6 +117,17 @@ fn Agreement.rank(self) -> Int {
 
 // Puts agreements in order of date. Those of one day stay in the order in which they're written.
 fn in_agreed_order(agreements: [Agreement]) -> List<Agreement> {
+  claim is_permutation(result, agreements)
+
+  // No agreement overrides one with a later date, and no dated one overrides an undated one.
+  claim every late in 0..result.size {
+    every early in 0..late {
+      if result[late].date is some(date) {
+        result[early].date is some(other) and other.day_number() <= date.day_number()
+      }
+    }
+  }
+
   agreements.sorted_by(agreement => agreement.rank())
 }
 

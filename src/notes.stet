@@ -141,6 +141,10 @@ pub fn Notes.new(text: Str, today: Date) -> Notes {
 
 // `word` is one of the transcript's, each of which lies within a single stretch.
 pub fn Notes.standing_of(self, word: Word) -> Standing {
+  claim if word.span.start < word.span.end {
+    result == terms.standing_at(@rulings, word.span.start)
+  }
+
   stretch = @stretches[@stretches.partition_point(each => each.span.end <= word.span.start)]
   if not stretch.span.contains(word.span) { panic("terms never change in the middle of a word") }
   stretch.standing

@@ -29,6 +29,8 @@ pub fn Standing.has(self, restriction: Restriction) -> Bool {
 }
 
 pub fn Standing.terms(self) -> Terms {
+  claim (result is :off_record) == (@off_record is some(ruling) and ruling.applies)
+
   if @has(:off_record) { :off_record } else if @has(:unnamed) { :unnamed } else { :on_record }
 }
 
