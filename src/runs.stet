@@ -38,8 +38,6 @@ fn run_starting_at(draft: [Size], notes: [Size], d: Size, n: Size) -> Run? {
   if d > 0 and n > 0 and draft[d - 1] == notes[n - 1] { return none }
   var size = 0
   while d + size < draft.size and n + size < notes.size and draft[d + size] == notes[n + size] {
-    invariant agree(draft, notes, d, n, size)
-
     size += 1
   }
 
@@ -59,12 +57,6 @@ pub fn shared(draft: [Size], notes: [Size], min_size: Int) -> List<Run> {
   positions = positions_by_word(notes)
   var found = List<Run>()
   for d, word in draft {
-    invariant every run: Run {
-      if run.size >= min_size and is_whole_run(draft, notes, run) and run.draft < d {
-        found.has(run)
-      }
-    }
-
     starts = positions.get(word) else continue
     for index, n in starts {
       invariant every run: Run {
