@@ -55,7 +55,8 @@ fn closed_at(signals: [Signal], index: Size) -> Size? {
 // A closing with nothing open suggests that the opening was forgotten. That could have been
 // anywhere since the last mark about this restriction.
 fn unopened_span(earlier: [Signal], closing: Signal, body: Span) -> Span? {
-  if Restriction.all.any(restriction => open_count(earlier, restriction) > 0) { return none }
+  also_opens = earlier.last() is some(other) and other.at == closing.at and other.action is :opens
+  if also_opens or open_count(earlier, closing.restriction) > 0 { return none }
   previous = earlier.last_where(signal => signal.restriction == closing.restriction)
   if previous?.action is some(:doubts(_)) { return none }
   start = previous?.at else body.start

@@ -11,8 +11,8 @@ test "each restriction is lifted only by its own mark" {
   expect outline("[sem nome] a [off] b [on] c [com nome] d") == "~a -b ~c d"
   expect outline("[off] a [sem nome] b [com nome] c [on] d") == "-a -b -c d"
   expect outline("[off] a [on, sem nome] b [com nome] c") == "-a ~b c"
-  expect outline("a [sem nome] b [on] c") == "a ~b ~c"
-  expect problems("[fonte: Ana] a [sem nome] b [on] c") == [:unclosed_unnamed]
+  expect outline("a [sem nome] b [on] c") == "-a -b ~c"
+  expect problems("[fonte: Ana] a [sem nome] b [on] c") == [:unclosed_unnamed, :never_opened]
 }
 
 test "an unclosed restriction lasts to the end" {
@@ -24,6 +24,7 @@ test "an unclosed restriction lasts to the end" {
 
 test "a restriction that was never opened reaches back to its last mark" {
   expect outline("a [on] b") == "-a b"
+  expect outline("[sem nome] a [on] b [com nome] c") == "-a ~b c"
   expect outline("a [com nome] b") == "~a b"
   expect outline("a [off] b [on] c [on] d") == "a -b -c d"
   expect problems("a [off] b [on] c [on] d") == [:never_opened]
