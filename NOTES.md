@@ -4,6 +4,7 @@
 - The spec gives no notation. Marks are in square brackets, in Portuguese or English. Does that fit how the reporters write today?
 - In many Brazilian newsrooms "em off" means "use it, but don't name me". Here it takes the more protective meaning: don't use it at all.
 - Who gets the shareable copy? In case it leaves the newsroom, it hides the name of a source who asked not to be named.
+- A mark that can't be read takes the whole file off the record, since it might be a withdrawal of anything. Is that too strict for daily use?
 - The command's own messages are in English, like the spec. Should they be in Portuguese?
 
 ## Rules that must always hold
@@ -13,3 +14,19 @@
 4. An unclear mark or agreement never releases anything, and an unclear restriction takes the more protective reading.
 5. A run of words that my draft takes from an off-the-record passage is reported.
 6. A source's name beside words that they gave without their name is reported.
+
+## Other rules
+- Each `[off]` needs its own `[on]`, so after `[off] [off] [on]` one is still open. `[/off]` and `[fim do off]` close it too.
+- A closing mark with no opening restricts the text back to the last mark of its kind, or to the start.
+- Agreements apply after all of the interview's marks. Those of one day apply in the order in which they're written.
+- A date that's impossible, has a two-digit year or is after today (in UTC) counts as no date. An undated restriction can't be released until it's given one.
+- If a release's date makes it undo a restriction that's written below it, the dates win, with a warning.
+- A release covers only text above its own mark. A withdrawal covers its passage wherever it is.
+- Withdrawing an answer leaves its question on the record.
+- A second `[fonte]` mark adds names, with a warning. They all share the file's terms.
+- The copy has none of the reporter's marks. It has `[...]` for what's withheld, and labels what's not for attribution.
+- While any passage is not for attribution, the copy has `[nome]` for the source's names throughout.
+- The source's first name, and each whole entry of `[fonte]`, are recognized in any case. Other single words of a name need a capital, so "três dias" isn't Dias. Only that source's names are looked for.
+- A run that crosses into a restricted passage is reported for the restricted part, however short, unless that's one word such as "o" or "de".
+- Restricted words aren't reported if they lie within a longer run that the same source gave on looser terms, outside a `P:` question.
+- Warnings go to standard error, never quote the notes, and don't change the exit code.

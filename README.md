@@ -1,3 +1,67 @@
 # combinado
 
-Works out what a source allowed, from the marks in interview notes, and checks a draft against it.
+Follows the on-the-record and off-the-record marks in interview notes, including later changes of terms, and checks a draft against what was agreed (*o combinado*). It reads plain UTF-8 text, changes no file and uses no network.
+
+Build it with `stet release -o out/combinado`, and then:
+
+    out/combinado terms examples/notas.txt                       # each stretch, with its final terms
+    out/combinado share examples/notas.txt                       # a copy with nothing off the record
+    out/combinado check examples/materia.txt examples/notas.txt  # a draft, then one or more notes
+
+The last prints:
+
+    examples/materia.txt:4: “Marta Figueiredo” (line 2), “diretora de compras” (line 4) named beside: “Ninguém conferia as notas fiscais”
+        from examples/notas.txt:8, not for attribution (mark at line 8)
+    examples/materia.txt:6: off the record: “é cunhado do secretário”
+        from examples/notas.txt:11, off the record (mark at line 11)
+    examples/materia.txt:6: off the record: “pedir demissão depois do carnaval”
+        from examples/notas.txt:14, off the record (mark at line 16)
+    3 problems found.
+
+It exits with 0 if the draft is clean, 1 if it has problems, and 2 if it couldn't be checked. **Only the output of `share` is for passing on.** The other two quote restricted passages.
+
+## Marking the notes
+Keep one file for each source. Text is on the record until a mark says otherwise.
+
+| Mark | In English | Meaning |
+|-|-|-|
+| `[fonte: Marta Figueiredo, Tita, diretora de compras]` | `source` | The source's name, and anything else that identifies them. `check` requires it. |
+| `[off]` … `[on]` | the same | Off the record: not to be used at all. |
+| `[sem nome]` … `[com nome]` | `unnamed`, `named` | Not for attribution: may be used, without the name. |
+| `[depois 2027-01-06 off: "these words"]` | `later` | A later agreement, with its date, its terms and its passage. |
+
+An agreement's date may also be written 6/1/2027. Its terms are `off`, `on`, `sem nome`, `com nome` or a pair, such as `on, sem nome`. The two restrictions are separate: `sem nome` never releases what's off the record, and `on` never gives the name back. Its passage is one of these:
+
+| Passage | In English | Covers |
+|-|-|-|
+| `"O preço dobrou"` | | just those words |
+| `"O dono" até "um ano"` | `to` | those words, and all between them |
+| `resposta "pedir demissão"` | `answer` | the answer that has those words, from its `R:` line to the next `P:` or `R:` line (or `A:` and `Q:`) |
+| `tudo` | `everything` | all of the notes |
+
+Whatever is unclear takes the more protective reading, and gets a warning with its line number:
+
+| What's unclear | How it's read |
+|-|-|
+| A restriction is never closed | It lasts to the end. |
+| `[on]` has no `[off]` | The text before it is off the record. |
+| `[off?]`, `(off)`, or "em off" with no mark | Off the record from the start of that answer or paragraph, until the next `[on]`. |
+| A withdrawal fits several passages, or none | It covers them all, or the whole file. |
+| A release is hedged, undated, or doesn't fit exactly one passage | It releases nothing. |
+| A mark can't be read | The whole file is off the record until it's mended. Asides such as `[risos]`, `[inaudível]` and `[00:12:30]` are fine. Put other comments in parentheses. |
+
+## What `check` reports
+It reports a run of words from an off-the-record passage, and the source's name in the same paragraph as a run that's not for attribution, or within 30 words of one. A run is four words in a row (`--words N`), whatever their case, accents and punctuation, or fewer if they're a whole passage or a whole quotation.
+
+It compares words and not meanings. It can't see a paraphrase, and neither it nor `share` can tell that a question or a detail gives the source away. Read the copy before you send it.
+
+## What's proved, and what's tested
+Once the marks have been read and their passages found, these are proved:
+- The latest agreement decides the passage and the restriction that it names, and changes nothing else. Agreements are sorted by date, with undated ones last.
+- A restriction that's opened in the interview reaches a later mark that closes that same restriction, or else the end.
+- A withdrawal covers every passage that it fits, or everything if it fits none. A release that's undated, hedged or not tied to one passage covers nothing.
+- The excerpts from which the shareable copy is written include no stretch with a byte whose final terms are off the record.
+- The search finds every long enough run that two lists of words share.
+- A run that's put forward is judged a problem exactly if it's off the record, or is unattributable with a recognized name beside it.
+
+The rest is only tested: reading marks, finding passages, words and names, short runs, choosing among repeats of the same words, laying out the copy and the reports, and joining these steps together. The tests compare the whole with a plain model on generated interviews, and run the built program on notes of 300,000 words.
