@@ -64,4 +64,4 @@ Once the marks have been read and their passages found, these are proved:
 - The search finds every long enough run that two lists of words share.
 - A run that's put forward is judged a problem exactly if it's off the record, or is unattributable with a recognized name beside it.
 
-The rest is only tested: reading marks, finding passages, words and names, short runs, choosing among repeats of the same words, laying out the copy and the reports, and joining these steps together. The tests compare the whole with a plain model on generated interviews, and run the built program on notes of 300,000 words.
+The rest is only tested: reading marks and pairing nested ones, finding passages, words and names, telling what shares a paragraph, short runs, choosing among repeats of the same words, laying out the copy and the reports, and joining these steps together. The tests compare the whole with a plain model on generated interviews, and run the built program on notes of 300,000 words.
