@@ -77,3 +77,9 @@ test "a withdrawal that's tacked on to another agreement isn't lost" {
   )
   expect outline("b c [depois 2027-01-06 {rest}]").starts_with("-b -c")
 }
+
+test "releasing an answer doesn't release what follows it after a blank line" {
+  release = `[depois 7/1/2027 on: resposta "b"]`
+  expect outline("R: [off] b [on]\n\nc:\n[off] d [on]\n\n{release}") == "r b c -d"
+  expect outline("R: [off] b [on]\n\nP - c\nR - [off] d [on]\n{release}") == "r b p c r -d"
+}
