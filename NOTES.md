@@ -14,6 +14,7 @@
 4. An unclear mark or agreement never releases anything, and an unclear restriction takes the more protective reading.
 5. A run of words that my draft takes from an off-the-record passage is reported.
 6. A source's name beside words that they gave without their name is reported.
+7. Releasing an answer never releases a word outside the paragraph that I quoted.
 
 ## Other rules
 - Each `[off]` needs its own `[on]`, so after `[off] [off] [on]` one is still open. `[/off]` and `[fim do off]` close it too.

@@ -36,8 +36,10 @@ An agreement's date may also be written 6/1/2027. Its terms are `off`, `on`, `se
 |-|-|-|
 | `"O preço dobrou"` | | just those words |
 | `"O dono" até "um ano"` | `to` | those words, and all between them |
-| `resposta "pedir demissão"` | `answer` | the answer that has those words, from its `R:` line to the next `P:` or `R:` line (or `A:` and `Q:`) |
+| `resposta "pedir demissão"` | `answer` | for a restriction, the whole answer that has those words; for a release, only their paragraph of it |
 | `tudo` | `everything` | all of the notes |
+
+An answer runs from its `R:` line to the next `P:` or `R:` line (or `A:` and `Q:`), and a blank line ends a paragraph. **Text that follows with no blank line and no label counts as the same answer,** and is released with it. `P -` and `R -` aren't labels. A release (`on` or `com nome`) warns if the answer has words in another paragraph above the mark. In a pair such as `on, sem nome`, each half follows its own rule.
 
 Whatever is unclear takes the more protective reading, and gets a warning with its line number:
 
@@ -48,6 +50,7 @@ Whatever is unclear takes the more protective reading, and gets a warning with i
 | `[off?]`, `(off)`, or "em off" with no mark | Off the record from the start of that answer or paragraph, until the next `[on]`. |
 | A withdrawal fits several passages, or none | It covers them all, or the whole file. |
 | A release is hedged, undated, or doesn't fit exactly one passage | It releases nothing. |
+| The words of a release by `resposta` fit more than one paragraph, or cross a blank line | It releases nothing. |
 | A mark can't be read | The whole file is off the record until it's mended. Asides such as `[risos]`, `[inaudível]` and `[00:12:30]` are fine. Put other comments in parentheses. |
 
 ## What `check` reports

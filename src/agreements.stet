@@ -1,6 +1,7 @@
 // Later changes of terms, which are written [depois DATE TERMS: PASSAGE].
 import time { Date }
-import ./passages { Location, Passage }
+import ./layout { Layout }
+import ./passages { Location, Passage, Place }
 import ./spans { Span }
 import ./terms { Ruling }
 import ./transcript { Transcript }
@@ -91,12 +92,12 @@ fn Agreement.rulings(self, change: Change, location: Location, size: Size) -> Li
   })
 }
 
-fn Agreement.problems(self, location: Location) -> List<Problem> {
+fn Agreement.problems(self, place: Place) -> List<Problem> {
   var found = List<Problem>()
   if @date is none { found.push(:undated) }
   if @wording.is_hedged { found.push(:hedged_agreement) }
   for change in @wording.changes {
-    match (location, change.applies) {
+    match (place.location(change), change.applies) {
       (:certain(span), applies) => if not applies and span.start >= @at {
         found.push(:release_above_passage)
       }
@@ -108,6 +109,14 @@ fn Agreement.problems(self, location: Location) -> List<Problem> {
   }
 
   found
+}
+
+// Returns true if the answer has words above the mark that its release doesn't reach.
+fn Agreement.leaves_out_words(self, place: Place, transcript: Transcript) -> Bool {
+  (:certain(whole), :certain(part)) = (place.to_restrict, place.to_release) else return false
+  part != whole and transcript.words.any(word => {
+    whole.contains(word.span) and not part.contains(word.span) and word.span.start < @at
+  })
 }
 
 // An agreement with no date can only restrict, so the protective reading is that it came last.
@@ -144,15 +153,22 @@ fn undoes_later_mark(release: Ruling, earlier: Ruling) -> Bool {
 pub fn settle(
   agreements: [Agreement],
   text: Str,
+  layout: Layout,
   transcript: Transcript,
   edit noticed: List<Warning>,
 ) -> List<Ruling> {
   var rulings = List<Ruling>()
   for agreement in in_agreed_order(agreements) {
-    location = agreement.passage.locate(text, transcript)
-    made =
-      agreement.wording.changes.flat_map(change => agreement.rulings(change, location, text.size))
-    var problems = agreement.problems(location)
+    place = agreement.passage.locate(text, layout, transcript)
+    made = agreement.wording.changes.flat_map(change => {
+      agreement.rulings(change, place.location(change), text.size)
+    })
+
+    var problems = agreement.problems(place)
+    if made.any(ruling => not ruling.applies) and agreement.leaves_out_words(place, transcript) {
+      problems.push(:partial_release)
+    }
+
     if made.any(ruling => rulings.any(earlier => undoes_later_mark(ruling, earlier))) {
       problems.push(:dates_out_of_order)
     }

@@ -83,3 +83,24 @@ test "releasing an answer doesn't release what follows it after a blank line" {
   expect outline("R: [off] b [on]\n\nc:\n[off] d [on]\n\n{release}") == "r b c -d"
   expect outline("R: [off] b [on]\n\nP - c\nR - [off] d [on]\n{release}") == "r b p c r -d"
 }
+
+test "a release warns if it leaves out another paragraph of the answer above it" {
+  release = "[depois 7/1/2027 {each("on", "on, com nome", "on, sem nome")}: resposta \"b\"]"
+  answer = "[fonte: Ana] R: [off] {each("b\n\nc", "c\n\nb")} [on]"
+  expect problems("{answer} {release}") == [:partial_release]
+  expect problems("[fonte: Ana] R: [off] b [on]\nc\n\n[risos] {release}\n\nd").is_empty()
+  expect problems("[fonte: Ana] R:\n\n[off] b [on]\nP: c\n\nd {release}").is_empty()
+}
+
+test "an answer that isn't released gets no warning about its paragraphs" {
+  answer = "R: [off] b\n\nc [on]"
+  expect problems(answer + `[depois 7/1/2027 off: resposta "b"]`).is_empty()
+  expect problems(answer + `[depois on: resposta "b"]`) == [:undated]
+  expect problems(answer + `[depois 7/1/2027 on?: resposta "b"]`) == [:hedged_agreement]
+}
+
+test "words that fit two paragraphs of an answer, or cross a blank line, release nothing" {
+  text = "R: [off] b c\n\nd b [on] [depois 7/1/2027 on: resposta \"{each("b", "c d")}\"]"
+  expect outline(text) == "r -b -c -d -b"
+  expect problems(text) == [:ambiguous_release]
+}

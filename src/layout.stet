@@ -30,6 +30,15 @@ pub fn Layout.paragraph(self, at: Size) -> Int {
   @paragraph_starts.partition_point(start => start <= at)
 }
 
+// Returns the part of `whole` that's in the same paragraph as `at`, which is in a word.
+pub fn Layout.paragraph_within(self, whole: Span, at: Size) -> Span {
+  number = @paragraph(at)
+  Span {
+    start: max(whole.start, @paragraph_starts[number - 1]),
+    end: min(whole.end, @paragraph_starts.get(number) else whole.end),
+  }
+}
+
 // Names the lines of a span that isn't empty, as in "4" or "4-6".
 pub fn Layout.lines(self, span: Span) -> Text {
   first = @line(span.start)

@@ -1,5 +1,6 @@
 // These tests run the real main on a simulated machine.
 import server/scenarios { CommandResult, run_command, write_file }
+import ./warnings { Problem }
 
 const interview = """
   [fonte: Ana Reis] R: Bom dia. [off] Foi o
@@ -82,5 +83,79 @@ test "check doesn't pass a draft without notes that name their source" with scen
     expect run_command("check draft").exit_code == 2
     expect run_command("check notes draft")
       == refusal("draft: notes need a [fonte: NAME] mark, so that names can be checked")
+  })
+}
+
+// The notes begin with a line for their source, so `body` begins at line 2.
+fn run_on(command: Str, body: Str, draft: Str = "") -> CommandResult {
+  write_file("notas.txt", "[fonte: Marta Figueiredo]\n{body}\n")
+  write_file("materia.txt", draft)
+  run_command("{command} notas.txt")
+}
+
+fn warned(line: Int, problem: Problem) -> Text { "notas.txt:{line}: warning: {problem.message}\n" }
+
+test "releasing the price leaves a later phone call off the record" with scenarios {
+  body = """
+    P: E o contrato?
+    R: [off] O preço dobrou em um ano. [on]
+
+    Ligação de 6/1:
+    [off] O dono é cunhado do secretário. [on]
+
+    [depois 7/1/2027 on: resposta "preço dobrou"]
+    """
+  draft = "O preço dobrou em um ano.\n\nO dono é cunhado do secretário.\n"
+  reported = """
+    materia.txt:3: off the record: “O dono é cunhado do secretário”
+        from notas.txt:6, off the record (mark at line 6)
+    1 problem found.
+
+    """
+  with_tool(() => {
+    ran = run_on("check materia.txt", body, draft)
+    expect ran
+      == CommandResult { exit_code: 1, stdout: reported, stderr: warned(8, :partial_release) }
+    expect ran.stderr.contains("paragraph")
+  })
+}
+
+test "a pair releases one paragraph, and restricts the whole answer" with scenarios {
+  body = """
+    P: E o contrato?
+    R: [off] O preço dobrou em um ano. [on]
+
+    Ninguém conferia as notas fiscais.
+    P: Mais algo?
+    R: Não.
+    [depois 7/1/2027 on, sem nome: resposta "preço dobrou"]
+    """
+  draft = "O preço dobrou em um ano, diz Marta.\nNinguém conferia as notas fiscais.\n"
+  reported = """
+    materia.txt:1: “Marta” (line 1) named beside: “O preço dobrou em um ano”
+        from notas.txt:3, not for attribution (mark at line 8)
+    materia.txt:2: “Marta” (line 1) named beside: “Ninguém conferia as notas fiscais”
+        from notas.txt:5, not for attribution (mark at line 8)
+    2 problems found.
+
+    """
+  with_tool(() => {
+    expect run_on("check materia.txt", body, draft)
+      == CommandResult { exit_code: 1, stdout: reported, stderr: warned(8, :partial_release) }
+  })
+}
+
+test "a release that fits two paragraphs leaves both out of the copy" with scenarios {
+  body = """
+    P: E o contrato?
+    R: [off] O preço dobrou em um ano.
+
+    O preço dobrou por causa do cunhado. [on] Só isso.
+    [depois 7/1/2027 on: resposta "preço dobrou"]
+    """
+  shared = "P: E o contrato?\nR: [...] Só isso.\n"
+  with_tool(() => {
+    expect run_on("share", body)
+      == CommandResult { stdout: shared, stderr: warned(6, :ambiguous_release) }
   })
 }

@@ -97,7 +97,7 @@ fn Reader.settle(edit self) -> List<Ruling> {
     if interview.warning(@signals, index, body) is some(warning) { @warnings.push(warning) }
   }
 
-  rulings.append(agreements.settle(@agreements, @text, @transcript, edit @warnings))
+  rulings.append(agreements.settle(@agreements, @text, @layout, @transcript, edit @warnings))
 
   if @names.is_empty() and request_not_to_be_named(rulings) is some(request) {
     @warnings.push(Warning { at: request.mark_at, problem: :no_name_to_hide })

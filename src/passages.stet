@@ -1,7 +1,8 @@
 // How a later agreement names a passage, and where that passage is in the notes.
+import ./layout { Layout }
 import ./spans { Span }
 import ./transcript { Transcript }
-import ./wording
+import ./wording { Change }
 import ./words
 
 // The lists hold the keys of the words that were quoted.
@@ -15,6 +16,13 @@ pub type Location =
   | certain(Span)
   | ambiguous(List<Span>)  // These cover every passage that might be meant.
   | unknown
+
+// The same words may name less for a release than for a restriction.
+pub data Place { to_restrict: Location, to_release: Location }
+
+pub fn Place.location(self, change: Change) -> read Location {
+  if change.applies { @to_restrict } else { @to_release }
+}
 
 // The parts at odd indexes are those inside quotation marks.
 fn split_at_quotes(text: Str) -> List<Text> {
@@ -83,25 +91,37 @@ fn locate_range(firsts: [Span], lasts: [Span]) -> Location {
   if is_only_reading { :certain(widest) } else { :ambiguous([widest]) }
 }
 
-fn locate_answer(transcript: Transcript, quotes: [Span]) -> Location {
-  var answers = List<Span>()
+fn either_way(location: Location) -> Place { Place { to_restrict: location, to_release: location } }
+
+// An answer runs to the next label, so it may take in another conversation that has none. A release
+// therefore stops at the paragraph that was quoted.
+fn locate_answer(layout: Layout, transcript: Transcript, quotes: [Span]) -> Place {
+  var answers = List<Span>(), paragraphs = List<Span>()
   for quote in quotes {
     // Where there's no label, nothing says how far the answer goes.
-    turn = transcript.turn_at(quote.start) else return :unknown
-    if quote.end > turn.span.end { return :unknown }
-    if turn.role is :answer { answers.push(turn.span) }
+    turn = transcript.turn_at(quote.start) else return either_way(:unknown)
+    if quote.end > turn.span.end { return either_way(:unknown) }
+    if turn.role is not :answer { continue }
+    answers.push(turn.span)
+
+    // Words that cross a blank line fit two paragraphs.
+    for at in [quote.start, quote.end - 1] {
+      paragraphs.push(layout.paragraph_within(turn.span, at))
+    }
   }
 
   answers.dedup()
-  among(answers)
+  paragraphs.dedup()
+  Place { to_restrict: among(answers), to_release: among(paragraphs) }
 }
 
-pub fn Passage.locate(self, text: Str, transcript: Transcript) -> Location {
+pub fn Passage.locate(self, text: Str, layout: Layout, transcript: Transcript) -> Place {
   match self {
-    :quoted(quote) => among(find_quote(text, transcript, quote))
-    :range(first, last) =>
+    :quoted(quote) => either_way(among(find_quote(text, transcript, quote)))
+    :range(first, last) => either_way(
       locate_range(find_quote(text, transcript, first), find_quote(text, transcript, last))
-    :answer(quote) => locate_answer(transcript, find_quote(text, transcript, quote))
-    :everything => :certain(Span { start: 0, end: text.size })
+    )
+    :answer(quote) => locate_answer(layout, transcript, find_quote(text, transcript, quote))
+    :everything => either_way(:certain(Span { start: 0, end: text.size }))
   }
 }

@@ -1,5 +1,3 @@
-import ./layout { Layout }
-
 const sample = """
   No café.
   P: Quem mandou pagar?
@@ -13,7 +11,7 @@ const sample = """
 fn located(name: Str) -> Text {
   transcript = Transcript(sample, Layout(sample), [Span { start: 0, end: sample.size }])
   passage = parse(name) else return "unreadable"
-  match passage.locate(sample, transcript) {
+  match passage.locate(sample, Layout(sample), transcript).to_restrict {
     :certain(span) => span.of(sample)
     :ambiguous(candidates) => "any of: {candidates.map(span => span.of(sample)).join(" | ")}"
     :unknown => "unknown"

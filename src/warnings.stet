@@ -17,6 +17,7 @@ pub table Problem       | message: Str {
   unplaced_restriction  | "the passage wasn't found, so this restricts all of the notes"
   unplaced_release      | "the passage wasn't found, so this releases nothing"
   release_above_passage | "a release has to be written below its passage, so this releases nothing"
+  partial_release       | "this releases only the paragraph with the quoted words, and not the rest of the answer"
   dates_out_of_order    | "by its date, this undoes a restriction that's written below it; check both dates"
   second_source         | "a file is one source's notes, so these names and the earlier ones share all their terms"
   no_name_to_hide       | "no [fonte: NAME] mark says who the source is, so their name can't be hidden"
