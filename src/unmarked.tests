@@ -27,3 +27,9 @@ test "an agreement without square brackets can't be read" {
   expect outline(text).starts_with("-b -c")
   expect problems(text) == [:unreadable_mark]
 }
+
+test "a restriction in a comment counts, whatever else the comment says" {
+  expect outline("P: b\nR: (pediu off) c [on] d") == "p b -r -pediu -off -c d"
+  expect outline("(off daqui em diante) b") == "-off -daqui -em -diante -b"
+  expect outline("b (pediu anonimato) c [com nome] d") == "~b ~pediu ~anonimato ~c d"
+}
