@@ -15,10 +15,13 @@
 5. A run of words that my draft takes from an off-the-record passage is reported.
 6. A source's name beside words that they gave without their name is reported.
 7. Releasing an answer never releases a word outside the paragraph that I quoted.
+8. A comment that has one of the listed words never leaves the words right after it without that restriction, unless a mark closes or releases it.
 
 ## Other rules
 - Each `[off]` needs its own `[on]`, so after `[off] [off] [on]` one is still open. `[/off]` and `[fim do off]` close it too.
 - A closing mark with no opening restricts the text back to the last mark of its kind, or to the start.
+- A comment inside another counts by itself. A "(" that has no ")" in its paragraph begins no comment.
+- An opening mark is "the next thing" after a comment if no word comes between them. Punctuation, blank lines, labels and other marks may.
 - Agreements apply after all of the interview's marks. Those of one day apply in the order in which they're written.
 - A date that's impossible, has a two-digit year or is after today (in UTC) counts as no date. An undated restriction can't be released until it's given one.
 - If a release's date makes it undo a restriction that's written below it, the dates win, with a warning.

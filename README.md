@@ -47,11 +47,25 @@ Whatever is unclear takes the more protective reading, and gets a warning with i
 |-|-|
 | A restriction is never closed | It lasts to the end. |
 | `[on]` has no `[off]` | The text before it is off the record. |
-| `[off?]`, `(off)`, or "em off" with no mark | Off the record from the start of that answer or paragraph, until the next `[on]`. |
+| `[off?]`, `(pediu off)`, or "em off" with no mark | Off the record from the start of that answer, question or paragraph, until the next `[on]`. |
+| `[sem nome?]`, `(pediu anonimato)`, or "não me cite" with no mark | The same for the name, until the next `[com nome]`. |
 | A withdrawal fits several passages, or none | It covers them all, or the whole file. |
 | A release is hedged, undated, or doesn't fit exactly one passage | It releases nothing. |
 | The words of a release by `resposta` fit more than one paragraph, or cross a blank line | It releases nothing. |
 | A mark can't be read | The whole file is off the record until it's mended. Asides such as `[risos]`, `[inaudível]` and `[00:12:30]` are fine. Put other comments in parentheses. |
+
+### Without square brackets
+These wordings are noticed, as whole words, whatever their case and accents. **No other wording is.**
+
+| Where | Off the record | Not for attribution |
+|-|-|-|
+| Anywhere in a comment | off | sem nome, anonimato, anônimo, anônima, unnamed, anonymous, anonymity |
+| Anywhere in the notes | em off, é off, era off, foi off, off the record | não me cite, não me identifique, não cite meu nome, not for attribution, don't name me |
+| In capitals, or set apart on both sides by anything but a single space or hyphen, as in `— off —` | off | sem nome, unnamed |
+
+A comment is the text between "(" and its ")" in one paragraph, outside square brackets. A wording adds nothing if its restriction is already open, or if its opening mark is the next thing after it (or after its comment).
+
+The start of a later agreement, which is `depois` or `later` with its terms and usually a date, is noticed too, and counts as a mark that can't be read.
 
 ## What `check` reports
 It reports a run of words from an off-the-record passage, and the source's name in the same paragraph as a run that's not for attribution, or within 30 words of one. A run is four words in a row (`--words N`), whatever their case, accents and punctuation, or fewer if they're a whole passage or a whole quotation.

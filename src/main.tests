@@ -159,3 +159,34 @@ test "a release that fits two paragraphs leaves both out of the copy" with scena
       == CommandResult { stdout: shared, stderr: warned(6, :ambiguous_release) }
   })
 }
+
+test "a comment takes its answer off the record, unless the mark comes next" with scenarios {
+  public = "O resto é público (mostra o ofício e o coffee break)."
+  signed = "P: E o contrato?\nR: Foi assinado em maio. (off daqui em diante)"
+  secret = "O dono é cunhado do secretário."
+  with_tool(() => {
+    expect run_on("share", "P: E o contrato?\nR: (pediu off) {secret} [on] {public}")
+      == CommandResult {
+        stdout: "P: E o contrato?\n[...] {public}\n",
+        stderr: warned(3, :hedged_restriction),
+      }
+
+    expect run_on("share", "{signed} [off] {secret} [on] Só isso.")
+      == CommandResult { stdout: "{signed} [...] Só isso.\n" }
+  })
+}
+
+test "a comment can keep the source's name off an answer" with scenarios {
+  body = "P: Quem fiscalizava?\nR: Ninguém conferia as notas fiscais. (Quer ficar ANONIMA aqui.)"
+  draft = "“Ninguém conferia as notas fiscais”, diz Marta Figueiredo.\n"
+  reported = """
+    materia.txt:1: “Marta Figueiredo” (line 1) named beside: “Ninguém conferia as notas fiscais”
+        from notas.txt:3, not for attribution (mark at line 3)
+    1 problem found.
+
+    """
+  with_tool(() => {
+    expect run_on("check materia.txt", body, draft)
+      == CommandResult { exit_code: 1, stdout: reported, stderr: warned(3, :hedged_restriction) }
+  })
+}

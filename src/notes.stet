@@ -120,7 +120,7 @@ pub fn Notes.new(text: Str, today: Date) -> Notes {
   // An unreadable mark may hold the source's words, so they count as spoken.
   unspoken = found.filter(mark => mark.meaning is not :unreadable).map(mark => mark.span)
   transcript = Transcript(text, layout, spans.around(unspoken, text.size))
-  missing = unmarked.find(text, transcript.words, found)
+  missing = unmarked.find(text, layout, transcript.words, found)
 
   var reader = Reader { text, layout, transcript }
   for mark in (found + missing).sorted_by(each => each.span.start) { reader.add(mark) }

@@ -1,6 +1,8 @@
-// Notices restrictions that were written down without a proper mark, as in "(off)" or "isso é em
-// off".
+// Notices restrictions that were written down without a proper mark, as in "(pediu off)" or "isso
+// é em off".
 import ./agreements
+import ./comments
+import ./layout { Layout }
 import ./marks { Mark }
 import ./spans { Span }
 import ./terms { Restriction }
@@ -25,6 +27,21 @@ const hints: List<Hint> = [
   Hint { phrase: "don't name me", restriction: :unnamed },
 ]
 
+// These count anywhere in a comment.
+const comment_hints: List<Hint> = [
+  Hint { phrase: "off", restriction: :off_record },
+  Hint { phrase: "sem nome", restriction: :unnamed },
+  Hint { phrase: "anonimato", restriction: :unnamed },
+  Hint { phrase: "anônimo", restriction: :unnamed },
+  Hint { phrase: "anônima", restriction: :unnamed },
+  Hint { phrase: "unnamed", restriction: :unnamed },
+  Hint { phrase: "anonymous", restriction: :unnamed },
+  Hint { phrase: "anonymity", restriction: :unnamed },
+]
+
+// A comment that asks for a restriction, which counts as asked for at `at`.
+data Request { comment: Span, restriction: Restriction, at: Size }
+
 // This is ample for the part of an agreement that comes before its colon.
 const heading_bytes = 100
 
@@ -36,14 +53,46 @@ fn stands_out(text: Str, said: [Word], range: Span) -> Bool {
   })
 }
 
-// Returns true if a proper mark opens the restriction before anything else is said.
-fn is_marked_next(said: [Word], range: Span, restriction: Restriction, proper: [Mark]) -> Bool {
+// Returns true if a proper mark opens the restriction after `span`, before anything else is said.
+fn is_marked_next(said: [Word], span: Span, restriction: Restriction, proper: [Mark]) -> Bool {
+  next = said.partition_point(word => word.span.start < span.end)
   proper.any(mark => {
-    mark.span.start >= said[range.end - 1].span.end
-      and (range.end == said.size or mark.span.end <= said[range.end].span.start)
+    mark.span.start >= span.end
+      and (next == said.size or mark.span.end <= said[next].span.start)
       and mark.meaning is :terms(stated)
       and stated.changes.any(change => change.applies and change.restriction == restriction)
   })
+}
+
+// Words in a comment count from just inside it, but no mark that comes before them can close what
+// they ask for.
+fn counts_from(comment: Span, phrase: Span, proper: [Mark]) -> Size {
+  previous = proper.last_where(mark => mark.meaning is :terms(_) and mark.span.end <= phrase.start)
+  max(comment.start + 1, previous?.span.end else 0)
+}
+
+fn find_requests(text: Str, layout: Layout, said: [Word], proper: [Mark]) -> List<Request> {
+  all_comments = comments.find(text, layout, spans.around(proper.map(mark => mark.span), text.size))
+  var found = List<Request>()
+  if all_comments.is_empty() { return found }
+  for hint in comment_hints {
+    for range in words.occurrences(said, words.keys(hint.phrase)) {
+      span = words.extent(said[range.start..range.end])
+      comment = all_comments.first_where(each => each.contains(span)) else continue
+      if proper.any(mark => mark.span.contains(span)) { continue }
+      at = counts_from(comment, span, proper)
+      found.push_unique(Request { comment, restriction: hint.restriction, at })
+    }
+  }
+
+  found
+}
+
+// Returns true if `phrase` only repeats what its comment asks for.
+fn Request.stands_for(self, phrase: Span, restriction: Restriction, proper: [Mark]) -> Bool {
+  @restriction == restriction
+    and @comment.overlaps(phrase)
+    and @at == counts_from(@comment, phrase, proper)
 }
 
 // Matches a later agreement that lacks its square brackets.
@@ -53,15 +102,23 @@ fn begins_agreement(text: Str, word: Word) -> Bool {
 }
 
 // Returns a stand-in for each mark that seems to be missing from among the `proper` ones.
-pub fn find(text: Str, said: [Word], proper: [Mark]) -> List<Mark> {
+pub fn find(text: Str, layout: Layout, said: [Word], proper: [Mark]) -> List<Mark> {
+  requests = find_requests(text, layout, said, proper)
   var found = List<Mark>()
   for hint in hints {
     for range in words.occurrences(said, words.keys(hint.phrase)) {
       if hint.must_stand_out and not stands_out(text, said, range) { continue }
-      if is_marked_next(said, range, hint.restriction, proper) { continue }
       span = words.extent(said[range.start..range.end])
+      if requests.any(request => request.stands_for(span, hint.restriction, proper)) { continue }
+      if is_marked_next(said, span, hint.restriction, proper) { continue }
       found.push(Mark { span, meaning: :unmarked(hint.restriction) })
     }
+  }
+
+  for request in requests {
+    Request { comment, restriction, at } = request
+    if is_marked_next(said, comment, restriction, proper) { continue }
+    found.push(Mark { span: Span { start: at, end: at }, meaning: :unmarked(restriction) })
   }
 
   for word in said {

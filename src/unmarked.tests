@@ -25,11 +25,54 @@ test "everyday uses of the same words aren't restrictions" {
 test "an agreement without square brackets can't be read" {
   text = `b c (depois 2027-01-06 off: "b")`
   expect outline(text).starts_with("-b -c")
-  expect problems(text) == [:unreadable_mark]
+  expect problems(text) == [:unreadable_mark, :hedged_restriction]
 }
 
 test "a restriction in a comment counts, whatever else the comment says" {
   expect outline("P: b\nR: (pediu off) c [on] d") == "p b -r -pediu -off -c d"
   expect outline("(off daqui em diante) b") == "-off -daqui -em -diante -b"
   expect outline("b (pediu anonimato) c [com nome] d") == "~b ~pediu ~anonimato ~c d"
+}
+
+test "a comment reaches back over the turn or the paragraph in which it begins" {
+  expect outline("b\n\n(pediu off) c") == "b -pediu -off -c"
+  expect outline("P: b\nR: c (esta\nresposta: off) d") == "p b -r -c -esta -resposta -off -d"
+}
+
+test "a comment adds nothing if its restriction is open, or its mark comes next" {
+  comment = each("(off daqui em diante)", "(é em off, disse)", "(OFF já)", "(x (y) off z)")
+  text = each("b {comment} [off] c [on] d", "b [off] {comment} c [on] d")
+  expect outline(text).starts_with("b ") and outline(text).ends_with(" -c d")
+  expect problems(text).is_empty()
+  expect problems("[fonte: Ana] b (não me cite, quer anonimato) [sem nome] c [com nome]").is_empty()
+}
+
+test "a comment gets one warning for each restriction that it adds" {
+  expect problems("(é off the record, tudo em off)") == [:hedged_restriction]
+  expect problems("[fonte: Ana] (off, anônima e sem nome)")
+    == [:hedged_restriction, :hedged_restriction]
+  expect outline("b (off e anônima) [off] c [on] d") == "~b ~off ~e ~anonima -c ~d"
+}
+
+test "a mark inside a comment closes only what the comment has said so far" {
+  expect outline("(off [on] b) c") == "-off b c"
+  expect outline("(off [on] b off) c") == "-off -b -off -c"
+  expect outline("(anônima [com nome] não me cite) c") == "~anonima ~nao ~me ~cite ~c"
+}
+
+test "a comment inside another is a comment too" {
+  expect outline("(b (pediu off) c) [off] d [on] e") == "-b -pediu -off -c -d e"
+}
+
+test "only whole listed words count, and only between parentheses of one paragraph" {
+  text = each(
+    "(mostra o ofício e o coffee break)",
+    "(cartas anônimas)",
+    "uma carta anônima (b) pediu off",
+    "(pediu off\n\nb)",
+    "(pediu off b",
+    "1) pediu off (b)",
+    `b ( pediu off [depois 2027-01-06 off: "b)"]`,
+  )
+  expect problems(text).is_empty()
 }
