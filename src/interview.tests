@@ -57,3 +57,16 @@ test "a transcriber's asides change nothing" {
   expect not outline(text).has('-')
   expect problems(text).is_empty()
 }
+
+test "a closing with no opening restricts the text before it when it's half of a pair" {
+  ends_off = "[fonte: Ana] b [{each("fim do off, sem nome", "sem nome, on", "sem nome, /off")}] c"
+  expect outline(ends_off) == "-b ~c"
+  expect problems("{ends_off} [com nome]") == [:never_opened]
+  expect outline("b [{each("off, com nome", "com nome, off", "off, /sem nome")}] c [on] d")
+    == "~b -c d"
+}
+
+test "so does one in a pair that's in doubt, though it releases nothing" {
+  expect outline("P: b\nR: c [on, sem nome?] d") == "-p -b -r -c ~d"
+  expect outline("b\n\nc [off] d [on, sem nome?] e [on] f") == "b ~c -d -e ~f"
+}
