@@ -89,6 +89,15 @@ pub fn ruling(signals: [Signal], index: Size, body: Span) -> Ruling? {
       and (made.span.end == body.end or is_closed_later(signals, index, made.span.end))
   }
 
+  // If the first mark about a restriction is a closing, it restricts all the words before it.
+  spec is_first = every earlier in 0..index {
+    signals[earlier].restriction != signals[index].restriction
+  }
+
+  claim if signals[index].action is :closes and is_first and body.start < signals[index].at {
+    result is some(made) and made.span == Span { start: body.start, end: signals[index].at }
+  }
+
   signal = signals[index]
   span = try restricted_span(signals, index, body)
   Ruling { span, restriction: signal.restriction, applies: true, mark_at: signal.at }
