@@ -16,10 +16,13 @@
 6. A source's name beside words that they gave without their name is reported.
 7. Releasing an answer never releases a word outside the paragraph that I quoted.
 8. A comment that has one of the listed words never leaves the words right after it without that restriction, unless a mark closes or releases it.
+9. Two terms in one interview mark protect at least what the same two protect as separate marks.
 
 ## Other rules
 - Each `[off]` needs its own `[on]`, so after `[off] [off] [on]` one is still open. `[/off]` and `[fim do off]` close it too.
 - A closing mark with no opening restricts the text back to the last mark of its kind, or to the start.
+- A doubt anywhere in an interview pair, as in `[on, sem nome?]`, makes both terms doubtful, and each also protects all that it would if it were firm. Its closing releases nothing, but restricts the text before it if nothing is open. Its opening needs a closing of its own.
+- In the interview, `[sem nome, /off]` closes the off, `[sem nome/off]` opens both, and `[sem nome /off]` can't be read. In an agreement, all three restrict.
 - A comment inside another counts by itself. A "(" that has no ")" in its paragraph begins no comment.
 - An opening mark is "the next thing" after a comment if no word comes between them. Punctuation, blank lines, labels and other marks may.
 - Agreements apply after all of the interview's marks. Those of one day apply in the order in which they're written.

@@ -46,7 +46,7 @@ Whatever is unclear takes the more protective reading, and gets a warning with i
 | What's unclear | How it's read |
 |-|-|
 | A restriction is never closed | It lasts to the end. |
-| `[on]` has no `[off]` | The text before it is off the record. |
+| `[on]` has no `[off]`, or `[com nome]` has no `[sem nome]` | The text before it has that restriction. This goes for half of a pair too, as in `[on, sem nome]`. |
 | `[off?]`, `(pediu off)`, or "em off" with no mark | Off the record from the start of that answer, question or paragraph, until the next `[on]`. |
 | `[sem nome?]`, `(pediu anonimato)`, or "não me cite" with no mark | The same for the name, until the next `[com nome]`. |
 | A withdrawal fits several passages, or none | It covers them all, or the whole file. |

@@ -7,20 +7,28 @@ pub type Action =
   | opens
   | closes
   | doubts(from: Size)  // A restriction may have been meant, from as early as this.
+  | may_close           // A closing may have been meant. It ends nothing.
 
 // What a mark does to one restriction. Lists of signals are in the order of the notes.
 pub data Signal { at: Size, restriction: Restriction, action: Action }
 
 // Counts the openings that are still waiting to be closed after `signals`.
-pub fn open_count(signals: [Signal], restriction: Restriction) -> Int {
+fn open_count(signals: [Signal], restriction: Restriction, closes: fn(Action) -> Bool) -> Int {
+  claim if result > 0 { signals.any(signal => signal.restriction == restriction) }
+
   var count = 0
   for signal in signals {
     if signal.restriction != restriction { continue }
     if signal.action is :opens { count += 1 }
-    if signal.action is :closes and count > 0 { count -= 1 }
+    if closes(signal.action) and count > 0 { count -= 1 }
   }
 
   count
+}
+
+// Returns true if an opening is waiting even if every closing that's in doubt was meant.
+pub fn is_surely_open(signals: [Signal], restriction: Restriction) -> Bool {
+  open_count(signals, restriction, action => action is :closes | :may_close) > 0
 }
 
 spec fn is_closed_later(signals: [Signal], index: Size, at: Int) -> Bool {
@@ -45,7 +53,7 @@ fn closed_at(signals: [Signal], index: Size) -> Size? {
       :opens => inner += 1
       :closes if inner > 0 and signals[index].action is :opens => inner -= 1
       :closes => return signal.at
-      :doubts(_) => {}
+      :doubts(_) | :may_close => {}
     }
   }
 
@@ -55,9 +63,11 @@ fn closed_at(signals: [Signal], index: Size) -> Size? {
 // A closing with nothing open suggests that the opening was forgotten. That could have been
 // anywhere since the last mark about this restriction.
 fn unopened_span(earlier: [Signal], closing: Signal, body: Span) -> Span? {
-  also_opens = earlier.last() is some(other) and other.at == closing.at and other.action is :opens
-  if also_opens or open_count(earlier, closing.restriction) > 0 { return none }
-  previous = earlier.last_where(signal => signal.restriction == closing.restriction)
+  if open_count(earlier, closing.restriction, action => action is :closes) > 0 { return none }
+  previous = earlier.last_where(signal => {
+    signal.restriction == closing.restriction and signal.action is not :may_close
+  })
+
   if previous?.action is some(:doubts(_)) { return none }
   start = previous?.at else body.start
   if start < closing.at { Span { start, end: closing.at } } else { none }
@@ -68,7 +78,7 @@ fn restricted_span(signals: [Signal], index: Size, body: Span) -> Span? {
   match signal.action {
     :opens => Span { start: signal.at, end: closed_at(signals, index) else body.end }
     :doubts(from) => Span { start: from, end: closed_at(signals, index) else body.end }
-    :closes => unopened_span(signals[..index], signal, body)
+    :closes | :may_close => unopened_span(signals[..index], signal, body)
   }
 }
 
@@ -82,7 +92,7 @@ pub fn ruling(signals: [Signal], index: Size, body: Span) -> Ruling? {
   }
 
   // A restriction lasts until a later mark closes that restriction, or else to the end.
-  claim if signals[index].action is not :closes {
+  claim if signals[index].action is :opens | :doubts(_) {
     result is some(made)
       and made.span.start
         == (if signals[index].action is :doubts(from) { from } else { signals[index].at })
@@ -94,7 +104,9 @@ pub fn ruling(signals: [Signal], index: Size, body: Span) -> Ruling? {
     signals[earlier].restriction != signals[index].restriction
   }
 
-  claim if signals[index].action is :closes and is_first and body.start < signals[index].at {
+  claim if signals[index].action is :closes | :may_close
+      and is_first
+      and body.start < signals[index].at {
     result is some(made) and made.span == Span { start: body.start, end: signals[index].at }
   }
 
@@ -107,7 +119,7 @@ pub fn warning(signals: [Signal], index: Size, body: Span) -> Warning? {
   Signal { at, restriction, action } = signals[index]
   span = try restricted_span(signals, index, body)
   match action {
-    :closes => Warning { at, problem: :never_opened }
+    :closes | :may_close => Warning { at, problem: :never_opened }
     :doubts(_) => Warning { at, problem: :hedged_restriction }
     :opens if span.end < body.end => none
     :opens if restriction is :off_record => Warning { at, problem: :unclosed_off }

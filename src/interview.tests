@@ -4,7 +4,8 @@ test "notes are on the record until a mark restricts them" {
   expect outline("") == ""
   expect outline("a [off] b [on] c [sem nome] d [com nome] e") == "a -b c ~d e"
   expect outline("a [off] b [/off] c [sem nome] d [/sem nome] e") == "a -b c ~d e"
-  expect problems("[fonte: Ana] [on] a [off] b [on] c [on, sem nome] d [com nome]").is_empty()
+  expect problems("[fonte: Ana] [on] a [off] b [on] c [off] d [on, sem nome] e [com nome]")
+    .is_empty()
 }
 
 test "each restriction is lifted only by its own mark" {
@@ -67,6 +68,27 @@ test "a closing with no opening restricts the text before it when it's half of a
 }
 
 test "so does one in a pair that's in doubt, though it releases nothing" {
-  expect outline("P: b\nR: c [on, sem nome?] d") == "-p -b -r -c ~d"
+  expect outline("P: b\nR: c [on, sem nome?] d") == "p -b -r -c ~d"
   expect outline("b\n\nc [off] d [on, sem nome?] e [on] f") == "b ~c -d -e ~f"
+}
+
+test "a slash between two terms closes the second only after a comma" {
+  expect outline("[off] b [sem nome, /off] c") == "-b ~c"
+  expect outline("[off, sem nome] b [/off, /sem nome] c") == "-b c"
+  expect outline("b [{each("sem nome/off", "sem nome / off")}] c [on] d") == "b -c ~d"
+  expect problems("b [sem nome /off] c") == [:unreadable_mark]
+  expect outline(`b c [depois 2027-01-06 sem nome, /off: "b"]`) == "-b c"
+}
+
+test "a pair in a later agreement restricts nothing before its passage" {
+  expect outline(`b c [depois 2027-01-06 on, sem nome: "c"]`) == "b ~c"
+  expect outline(`b c [depois 2027-01-06 off, com nome: "c"]`) == "b -c"
+}
+
+test "an opening in a pair that's in doubt needs a closing of its own" {
+  expect outline("[off] b [off, sem nome?] c [on] d") == "-b -c -d"
+}
+
+test "a comment still counts if a pair that's in doubt may have closed its restriction" {
+  expect outline("b [off] c [on, com nome?] d (off) e") == "-b -c -d -off -e"
 }

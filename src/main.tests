@@ -190,3 +190,31 @@ test "a comment can keep the source's name off an answer" with scenarios {
       == CommandResult { exit_code: 1, stdout: reported, stderr: warned(3, :hedged_restriction) }
   })
 }
+
+test "a pair that ends a forgotten [off] keeps the words before it out of the copy" with scenarios {
+  answer = "O dono é cunhado do secretário. [fim do off, sem nome] O preço dobrou. [com nome]"
+  shared = "P: [...] [sem nome] O preço dobrou. [com nome]\n"
+  with_tool(() => {
+    expect run_on("share", "P: E o contrato?\nR: {answer}")
+      == CommandResult { stdout: shared, stderr: warned(3, :never_opened) }
+  })
+}
+
+test "a pair that ends a forgotten [sem nome] keeps the name off the words before it"
+    with scenarios {
+  body = """
+    P: Quem fiscalizava?
+    R: Ninguém conferia as notas fiscais. [off, com nome] O dono é cunhado do secretário. [on]
+    """
+  draft = "“Ninguém conferia as notas fiscais”, diz Marta.\n"
+  reported = """
+    materia.txt:1: “Marta” (line 1) named beside: “Ninguém conferia as notas fiscais”
+        from notas.txt:3, not for attribution (mark at line 3)
+    1 problem found.
+
+    """
+  with_tool(() => {
+    expect run_on("check materia.txt", body, draft)
+      == CommandResult { exit_code: 1, stdout: reported, stderr: warned(3, :never_opened) }
+  })
+}

@@ -43,7 +43,7 @@ fn meaning_of(text: Str, span: Span, today: Date) -> Meaning {
   if is_aside(content) { return :aside }
   if names.parse(content) is some(given) { return :source(given) }
   if agreements.parse(content, span.start, today) is some(agreement) { return :later(agreement) }
-  if wording.parse(content) is some(stated) { :terms(stated) } else { :unreadable }
+  if wording.parse_interview_mark(content) is some(stated) { :terms(stated) } else { :unreadable }
 }
 
 // Returns each pair of brackets within a paragraph, and each bracket that has no partner.

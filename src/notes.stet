@@ -50,14 +50,22 @@ fn Reader.doubt(self, at: Size, restriction: Restriction) -> Signal {
 }
 
 fn Reader.add_terms(edit self, at: Size, stated: Wording) {
-  // The opening goes first, so that [on, sem nome] isn't taken for the end of a forgotten [off].
-  for change in stated.changes.sorted_by(each => not each.applies) {
+  for change in stated.changes {
     restriction = change.restriction
     match (change.applies, stated.is_hedged) {
       (true, false) => @signals.push(Signal { at, restriction, action: :opens })
       (false, false) => @signals.push(Signal { at, restriction, action: :closes })
       (true, true) => @signals.push(@doubt(at, restriction))
       (false, true) => @warnings.push(Warning { at, problem: :hedged_release })
+    }
+
+    // The doubt in a pair may be about just the other term, so each protects as a firm one would.
+    if stated.is_hedged and stated.changes.size > 1 {
+      @signals.push(Signal {
+        at,
+        restriction,
+        action: if change.applies { :opens } else { :may_close },
+      })
     }
   }
 }
@@ -71,7 +79,7 @@ fn Reader.add(edit self, mark: Mark) {
     }
     :terms(stated) => @add_terms(at, stated)
     :later(agreement) => @agreements.push(agreement)
-    :unmarked(restriction) => if interview.open_count(@signals, restriction) == 0 {
+    :unmarked(restriction) => if not interview.is_surely_open(@signals, restriction) {
       @signals.push(@doubt(at, restriction))
     }
     :aside => {}

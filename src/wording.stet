@@ -46,6 +46,18 @@ pub fn parse(text: Str) -> Wording? {
   Wording { changes: try changes_named(keys), is_hedged }
 }
 
+// In the interview, a pair's second term may have a closing slash too, as in "sem nome, /off". With
+// no comma, a slash that leans on that term might close it or just separate it, so it can't be
+// read.
+pub fn parse_interview_mark(text: Str) -> Wording? {
+  (first, some(second)) = text.cut_last('/') else return parse(text)
+  if parse(first) is none or parse(second) is none { return parse(text) }
+  if first.trim_end().ends_with(",") { return parse("{first} end {second}") }
+
+  leans_on_second = first.trim_end() != first and second.trim_start() == second
+  if leans_on_second { none } else { parse(text) }
+}
+
 // A restriction that's tucked into another part of a mark mustn't be taken for a name or a
 // quotation.
 pub fn suggests_restriction(keys: [Text]) -> Bool {
