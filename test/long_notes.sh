@@ -36,3 +36,20 @@ test "$(tail -n 1 report)" = "2 problems found."
 # Transcription software may put a whole interview on one line.
 awk 'BEGIN { for (n = 0; n < 40000; n++) printf "e depois ele foi embora " }' > one_line
 test "$("$PROGRAM" share one_line | wc -w)" -eq 200000
+
+# Each of these answers has comments, a pair and a second paragraph, and its first is released.
+awk 'BEGIN {
+  print "[fonte: Ana Reis]"
+  for (n = 0; n < 1000; n++) {
+    printf "P: Pergunta (a %d)?\nR: (pediu off) Liberado l%d", n, n
+    for (i = 0; i < 145; i++) printf " de p%d", (n * 145 + i) % 5000
+    printf ".\n\nSegredo s%d. [on, sem nome] Sem autoria. [com nome]\n", n
+  }
+  for (n = 0; n < 1000; n++) printf "[depois 2020-01-06 on: resposta \"Liberado l%d\"]\n", n
+}' > commented
+
+"$PROGRAM" share commented > copy 2> warnings
+test "$(grep -c Liberado copy)" = 1000
+test "$(grep -c Segredo copy)" = 0
+test "$(grep -c 'may be a restriction' warnings)" = 1000
+test "$(grep -c 'only the paragraph' warnings)" = 1000
