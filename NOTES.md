@@ -1,11 +1,8 @@
 # Notes
 
 ## Open questions
-- The spec gives no notation. Marks are in square brackets, in Portuguese or English. Does that fit how the reporters write today?
-- In many Brazilian newsrooms "em off" means "use it, but don't name me". Here it takes the more protective meaning: don't use it at all.
-- Who gets the shareable copy? In case it leaves the newsroom, it hides the name of a source who asked not to be named.
-- A mark that can't be read takes the whole file off the record, since it might be a withdrawal of anything. Is that too strict for daily use?
-- The command's own messages are in English, like the spec. Should they be in Portuguese?
+- A lone `[on?]` with nothing open only gets a warning, while `[on, sem nome?]` also withholds the text before it. Should the lone one do that too?
+- `(pediu off` with no ")" in its paragraph isn't a comment, so it's not noticed and gets no warning. Nor are `(anonimamente)` and `(anônimos)`. Should they be?
 
 ## Rules that must always hold
 1. The shareable copy contains no passage whose final terms are off the record.
@@ -19,6 +16,7 @@
 9. Two terms in one interview mark protect at least what the same two protect as separate marks.
 
 ## Other rules
+- "em off" means "don't use it at all", and not just "don't name me".
 - Each `[off]` needs its own `[on]`, so after `[off] [off] [on]` one is still open. `[/off]` and `[fim do off]` close it too.
 - A closing mark with no opening restricts the text back to the last mark of its kind, or to the start.
 - A doubt anywhere in an interview pair, as in `[on, sem nome?]`, makes both terms doubtful, and each also protects all that it would if it were firm. Its closing releases nothing, but restricts the text before it if nothing is open. Its opening needs a closing of its own.
@@ -36,4 +34,5 @@
 - The source's first name, and each whole entry of `[fonte]`, are recognized in any case. Other single words of a name need a capital, so "três dias" isn't Dias. Only that source's names are looked for.
 - A run that crosses into a restricted passage is reported for the restricted part, however short, unless that's one word such as "o" or "de".
 - Restricted words aren't reported if they lie within a longer run that the same source gave on looser terms, outside a `P:` question.
+- The command's messages are in English.
 - Warnings go to standard error, never quote the notes, and don't change the exit code.

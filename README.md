@@ -76,9 +76,10 @@ It compares words and not meanings. It can't see a paraphrase, and neither it no
 Once the marks have been read and their passages found, these are proved:
 - The latest agreement decides the passage and the restriction that it names, and changes nothing else. Agreements are sorted by date, with undated ones last.
 - A restriction that's opened in the interview reaches a later mark that closes that same restriction, or else the end.
+- If the interview's first mark about a restriction closes it, that restriction covers all the words before the mark.
 - A withdrawal covers every passage that it fits, or everything if it fits none. A release that's undated, hedged or not tied to one passage covers nothing.
 - The excerpts from which the shareable copy is written include no stretch with a byte whose final terms are off the record.
 - The search finds every long enough run that two lists of words share.
 - A run that's put forward is judged a problem exactly if it's off the record, or is unattributable with a recognized name beside it.
 
-The rest is only tested: reading marks and pairing nested ones, finding passages, words and names, telling what shares a paragraph, short runs, choosing among repeats of the same words, laying out the copy and the reports, and joining these steps together. The tests compare the whole with a plain model on generated interviews, and run the built program on notes of 300,000 words.
+The rest is only tested: reading marks and pairing nested ones, reading pairs, noticing comments and other wordings with no brackets, finding passages (including the paragraph that a release covers), words and names, telling what shares a paragraph, short runs, choosing among repeats of the same words, laying out the copy and the reports, and joining these steps together. The tests compare the whole with a plain model on generated interviews, try generated answers, comments and pairs, and run the built program on notes of 300,000 words.
