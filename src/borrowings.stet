@@ -62,25 +62,38 @@ fn is_from_source(notes: Notes, borrowing: Borrowing) -> Bool {
   })
 }
 
-// Returns true if `other` accounts for all of `borrowing`'s words. Where the very same words were
-// said on two sets of terms, it's unclear which was used, so the stricter isn't excused.
-fn accounts_for(notes: Notes, other: Borrowing, borrowing: Borrowing) -> Bool {
-  if not other.in_draft.contains(borrowing.in_draft) { return false }
-  if other.standing.terms() == borrowing.standing.terms() { return true }
-  other.standing.terms().strictness < borrowing.standing.terms().strictness
+// Where the very same words were said on two sets of terms, it's unclear which was used, so the
+// stricter isn't excused.
+fn is_longer_and_looser(other: Borrowing, borrowing: Borrowing) -> Bool {
+  other.in_draft.contains(borrowing.in_draft)
     and other.in_draft != borrowing.in_draft
-    and is_from_source(notes, other)
+    and other.standing.terms().strictness < borrowing.standing.terms().strictness
+}
+
+// `furthest` has the borrowing on each set of terms that reaches furthest into the draft.
+fn is_echo(furthest: Map<Terms, Borrowing>, borrowing: Borrowing) -> Bool {
+  furthest.get(borrowing.standing.terms()) is some(other)
+    and other.in_draft.contains(borrowing.in_draft)
 }
 
 // Keeps one origin for each use, where the source said the same words more than once.
 fn without_echoes(notes: Notes, candidates: [Borrowing]) -> List<Borrowing> {
-  var kept = List<Borrowing>(), furthest = Map<Terms, Borrowing>()
+  var kept = List<Borrowing>(), furthest_kept = Map<Terms, Borrowing>()
+  var excuses = Map<Terms, Borrowing>()
   for borrowing in candidates.sorted_by(
     each => (each.in_draft.start, -each.in_draft.end, each.in_notes.start)
   ) {
-    if furthest.any((_, other) => accounts_for(notes, other, borrowing)) { continue }
-    furthest[borrowing.standing.terms()] = borrowing
-    kept.push(borrowing)
+    if excuses.any((_, other) => is_longer_and_looser(other, borrowing)) { continue }
+
+    // An answer is an excuse even if it isn't kept, because a question had its words first.
+    if not is_echo(excuses, borrowing) and is_from_source(notes, borrowing) {
+      excuses[borrowing.standing.terms()] = borrowing
+    }
+
+    if not is_echo(furthest_kept, borrowing) {
+      furthest_kept[borrowing.standing.terms()] = borrowing
+      kept.push(borrowing)
+    }
   }
 
   kept

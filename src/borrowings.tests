@@ -39,6 +39,13 @@ test "words that the source also said on the record, at greater length, may be u
   expect taken_off_record(draft, "{interview}\nR: Mandou pagar a nota.") == ["mandou pagar a nota"]
 }
 
+test "they may still be used if a question had the same words first, or more of them" {
+  draft = "Então ninguém mandou pagar a nota."
+  question = "P: {each("Ninguém", "Então ninguém")} mandou pagar a nota?"
+  expect taken_off_record(draft, "{interview}\n{question}\nR: Não. Ninguém mandou pagar a nota.")
+    .is_empty()
+}
+
 test "each use is reported once, however often it was said" {
   expect taken_off_record("b c d e. f. b c d e", "[off] b c d e, g b c d e [on]")
     == ["b c d e", "b c d e"]
