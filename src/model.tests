@@ -5,7 +5,6 @@ import ./helpers { notes_of, outline }
 import ./listing
 import ./share
 
-type Day = Int where 1 <= it <= 3
 type Count = Int where 0 <= it <= 5
 
 table Request | mark: Str  | is_about_name: Bool | restricts: Bool {
@@ -15,8 +14,29 @@ table Request | mark: Str  | is_about_name: Bool | restricts: Bool {
   named       | "com nome" | true                | false
 }
 
+// The tests' today is 2027-01-08. `turn` is the date's place in the agreed order.
+table Dated  | written: Str | turn: Int {
+  last_year  | "31/12/2026" | 1
+  sixth      | "2027-01-06" | 2
+  also_sixth | "6/1/2027,"  | 2
+  today      | "08/01/2027" | 3
+  missing    | ""           | undated
+  tomorrow   | "2027-01-09" | undated
+  impossible | "29/2/2026"  | undated
+  short_year | "6/1/27"     | undated
+}
+
+const undated = 4
+
+// A doubt may come before the terms, after them, or after the passage.
+table Hedge | before: Str | after: Str | at_end: Str {
+  talvez    | "talvez "   | ""         | ""
+  of_terms  | ""          | "?"        | ""
+  of_words  | ""          | ""         | " (?)"
+}
+
 data Sentence { text: Text, is_off: Bool, is_unnamed: Bool }
-data Later { day: Day, request: Request, first: Count, more: Count }
+data Later { date: Dated, request: Request, hedge: Hedge?, first: Count, more: Count }
 
 // Each sentence has four words that no other has, and follows a mark. No mark closes what isn't
 // open.
@@ -37,15 +57,20 @@ fn hold_interview(requests: [Request], edit text: Text) -> List<Sentence> {
   sentences
 }
 
+fn Later.mark(self) -> Text {
+  terms = "{@hedge?.before else ""}{@request.mark}{@hedge?.after else ""}"
+  passage = "\"b{@first}\" até \"e{@first + @more}\"{@hedge?.at_end else ""}"
+  "[depois {@date.written} {terms}: {passage}]\n"
+}
+
 fn agree_later(changes: [Later], edit sentences: List<Sentence>, edit text: Text) {
   possible = changes.filter(change => change.first + change.more < sentences.size)
-  for change in possible {
-    passage = "\"b{change.first}\" até \"e{change.first + change.more}\""
-    text.add("[depois 2027-01-0{change.day} {change.request.mark}: {passage}]\n")
-  }
+  for change in possible { text.add(change.mark()) }
 
-  for day in 1..=3 {
-    for change in possible.filter(each => each.day == day) {
+  for turn in 1..=undated {
+    for change in possible.filter(each => each.date.turn == turn) {
+      is_unclear = turn == undated or change.hedge is not none
+      if is_unclear and not change.request.restricts { continue }
       for n in change.first..=change.first + change.more {
         if change.request.is_about_name {
           sentences[n].is_unnamed = change.request.restricts
@@ -57,10 +82,7 @@ fn agree_later(changes: [Later], edit sentences: List<Sentence>, edit text: Text
   }
 }
 
-test "terms, the copy and the check all match the model" (
-  requests: List<Request>,
-  changes: List<Later>,
-) {
+fn compare(requests: [Request], changes: [Later]) {
   var text = "[fonte: Ana]\n"
   var sentences = hold_interview(requests, edit text)
   agree_later(changes, edit sentences, edit text)
@@ -80,6 +102,31 @@ test "terms, the copy and the check all match the model" (
   }
 
   expect outline(text) == expected.join(" ")
+}
+
+test "terms, the copy and the check all match the model" (
+  requests: List<Request>,
+  changes: List<Later>,
+) {
+  compare(requests, changes)
+}
+
+test "they match for a release and a withdrawal of one sentence, with any dates and doubts" {
+  (restrict, release) = each((Request.off, Request.on), (Request.unnamed, Request.named))
+  hedge: Hedge? = if each(true, false) { each(Hedge.all) } else { none }
+  withdrawal = Later { date: each(Dated.all), request: restrict, hedge, first: 0, more: 0 }
+  released = Later { date: each(Dated.all), request: release, hedge, first: 0, more: 1 }
+  compare([release, restrict], each([withdrawal, released], [released, withdrawal]))
+}
+
+test "many agreements of one day keep their written order" {
+  changes = List.filled_by(each(200, 201), n => {
+    date = if n % 3 == 0 { Dated.last_year } else { :sixth }
+    request = if n % 2 == 0 { Request.off } else { :on }
+    Later { date, request, hedge: none, first: n % 5, more: 0 }
+  })
+
+  compare([Request.on; 5], changes)
 }
 
 const scraps: List<Text> = [
@@ -123,4 +170,14 @@ test "no jumble of marks around a secret lets it out" (before: List<u8>, after: 
     finding.breach is :off_record
       and draft.extent(finding.borrowing.in_draft).of(text).contains("segredo")
   })
+}
+
+test "nothing around a mark that can't be read gets into the copy" (
+  before: List<u8>,
+  after: List<u8>,
+) {
+  mark = each("[of]", "[off", "on]", "depois 2027-01-06 off: tudo")
+  release = "[depois 2027-01-08 on, com nome: tudo]"
+  text = "{jumble(before)}\n\n{mark}\n\n{jumble(after)}\n\n{release}"
+  expect share.shareable_copy(notes_of(text)) == "[...]\n"
 }
