@@ -7,8 +7,11 @@ import ./terms { Ruling }
 import ./transcript { Transcript }
 import ./warnings { Problem, Warning }
 import ./wording { Change, Wording }
+import ./words
 
 pub data Agreement { at: Size, date: Date?, wording: Wording, passage: Passage }
+
+const digits = ascii_set("0123456789")
 
 // Reads 2027-01-06 or 6/1/2027.
 fn parse_date(text: Str) -> Date? {
@@ -29,10 +32,19 @@ fn parse_heading(heading: Str) -> (Date?, Wording)? {
 // Returns true if `text` starts as an agreement does.
 pub fn is_begun(text: Str) -> Bool { parse_heading(text.cut(':').0) is not none }
 
+// A bad date is dropped, and a restriction mustn't go with it, as in "depois 6/1/2027,off sem
+// nome".
+fn has_restriction_in_date(heading: Str) -> Bool {
+  field = heading.words().get(1) else return false
+  keys = field.split_in(digits).list().flat_map(part => words.keys(part))
+  field[0].is_digit() and (wording.suggests_restriction(keys) or keys.has("not"))
+}
+
 // Reads the content of the mark at `at`. A date after `today` must be a slip, and counts as none.
 pub fn parse(content: Str, at: Size, today: Date) -> Agreement? {
   (heading, some(passage)) = content.cut(':') else return none
   (written, stated) = try parse_heading(heading)
+  if has_restriction_in_date(heading) { return none }
   Agreement {
     at,
     date: if written is some(date) and date <= today { date } else { none },

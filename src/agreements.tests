@@ -31,10 +31,18 @@ test "dates decide which agreement is later, and then the order of the notes" {
 }
 
 test "without a believable date, an agreement comes last and releases nothing" {
-  date = each("", "2072-01-06", "31/2/2026", "6/1/27", "6/1")
+  date = each("", "2072-01-06", "31/2/2026", "6/1/27", "6/1", "6/jan", "6/nov/2026")
   expect outline("[off] b [on] [depois {date} on: tudo]") == "-b"
   expect outline("b [depois {date} off: tudo] [depois 2027-01-07 on: tudo]") == "-b"
   expect problems("b [depois {date} off: tudo]") == [:undated]
+}
+
+test "a restriction that's run together with the date isn't dropped as part of a bad date" {
+  date = each("6/1/2027", "2027-01-06") + each("", ",", "-", "/")
+  stated = each("off, sem nome", "OFF com nome", "unnamed, on", "not for attribution")
+  text = "b c [depois {date}{stated}: \"b\"]"
+  expect outline(text).starts_with("-b -c")
+  expect problems(text).has(:unreadable_mark)
 }
 
 test "an unclear withdrawal takes all that it might mean" {
