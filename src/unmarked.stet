@@ -125,5 +125,8 @@ pub fn find(text: Str, layout: Layout, said: [Word], proper: [Mark]) -> List<Mar
     if begins_agreement(text, word) { found.push(Mark { span: word.span, meaning: :unreadable }) }
   }
 
-  found.filter(stand_in => not proper.any(mark => mark.span.overlaps(stand_in.span)))
+  // An aside may interrupt a phrase, as in "não me [pausa] cite".
+  found.filter(stand_in => {
+    not proper.any(mark => mark.span.overlaps(stand_in.span) and mark.meaning is not :aside)
+  })
 }

@@ -17,6 +17,13 @@ test "unless a mark already says where it begins" {
   expect outline("b [off] em off c [on] d") == "b -em -off -c d"
 }
 
+test "an aside in the middle of such words doesn't hide them" {
+  aside = each("[risos]", "[00:12:30]", "[...]")
+  expect outline("P: b\nR: c em {aside} off d").ends_with("-off -d")
+  expect outline("P: b\nR: c, não me {aside} cite d").ends_with("~cite ~d")
+  expect problems("P: b\nR: c em {aside} off d") == [:hedged_restriction]
+}
+
 test "everyday uses of the same words aren't restrictions" {
   expect problems(each("They laid off ten", "Uma rua sem nome.", "No play-off.", "E depois: nada"))
     .is_empty()
