@@ -29,6 +29,7 @@
 - An agreement whose restriction is run together with its date, as in `6/1/2027,off`, can't be read.
 - If a release's date makes it undo a restriction that's written below it, the dates win, with a warning.
 - A release covers only text above its own mark. A withdrawal covers its passage wherever it is.
+- A range whose two quotations overlap, as in `"o preço" até "preço dobrou"`, is unclear, even if one of them is also found further off.
 - Withdrawing an answer leaves its question on the record.
 - A second `[fonte]` mark adds names, with a warning. They all share the file's terms.
 - The copy has none of the reporter's marks. It has `[...]` for what's withheld, and labels what's not for attribution.

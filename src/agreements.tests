@@ -67,6 +67,13 @@ test "an unclear release releases nothing" {
   expect problems(text) == [problem]
 }
 
+test "a range whose ends overlap doesn't release all the way to a repeat of one of them" {
+  said = each("b c d segredo c d", "b c segredo b c d")
+  text = "[off] {said} [on] [depois 2027-01-06 on: \"b c\" até \"c d\"]"
+  expect outline(text).words().all(word => word.starts_with("-"))
+  expect problems(text) == [:ambiguous_release]
+}
+
 test "a question mark after the passage is a doubt too, but one inside it isn't" {
   expect outline("[off] b [on] [depois 2027-01-06 on: {each(`"b"?`, "tudo?", "“b” (?)")}]") == "-b"
   expect outline(`[off] b? [on] [depois 2027-01-06 on: "b?"]`) == "b"

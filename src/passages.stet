@@ -80,14 +80,19 @@ fn among(take candidates: List<Span>) -> Location {
   }
 }
 
+// The two ends may overlap, as in "o preço dobrou" até "dobrou em um ano".
+fn might_be_ends(first: Span, last: Span) -> Bool {
+  first != last and first.start <= last.start and first.end <= last.end
+}
+
 fn locate_range(firsts: [Span], lasts: [Span]) -> Location {
   first = firsts.first() else return :unknown
   last = lasts.last() else return :unknown
   if last.start < first.end { return :unknown }
 
   widest = Span { start: first.start, end: last.end }
-  is_only_reading = firsts.count(other => other.end <= last.start) == 1
-    and lasts.count(other => first.end <= other.start) == 1
+  is_only_reading = firsts.count(other => might_be_ends(other, last)) == 1
+    and lasts.count(other => might_be_ends(first, other)) == 1
   if is_only_reading { :certain(widest) } else { :ambiguous([widest]) }
 }
 

@@ -30,6 +30,9 @@ test "a range runs from its first words to its last" {
   expect located(`"foi" até "prefeito"`).starts_with("any of: Foi o")
   expect located(`"foi" até "prefeito"`).ends_with("R: O prefeito")
   expect located(`"disse" até "foi"`) == "unknown"
+  expect located(each(`"foi" até "governador"`, `"governador" até "disse"`)) == "unknown"
+  expect located(`"foi o prefeito" até "prefeito"`).starts_with("any of: Foi o")
+  expect located(`"prefeito" até "prefeito"`).starts_with("prefeito. Ele")
 }
 
 test "an answer is named by any words in it, even if the question has them too" {
