@@ -1,4 +1,6 @@
 // Follows the marks that were made during the interview, to find how far each restriction reaches.
+part proofs/interview
+
 import ./spans { Span }
 import ./terms { Restriction, Ruling }
 import ./warnings { Warning }
@@ -12,15 +14,70 @@ pub type Action =
 // What a mark does to one restriction. Lists of signals are in the order of the notes.
 pub data Signal { at: Size, restriction: Restriction, action: Action }
 
-// Counts the openings that are still waiting to be closed after `signals`.
-fn open_count(signals: [Signal], restriction: Restriction, closes: fn(Action) -> Bool) -> Int {
-  claim if result > 0 { signals.any(signal => signal.restriction == restriction) }
+spec fn does(signal: Signal, action: Action, restriction: Restriction) -> Bool {
+  signal.restriction == restriction and signal.action == action
+}
+
+spec fn step(signal: Signal, restriction: Restriction) -> Int {
+  if does(signal, :opens, restriction) { return 1 }
+  if does(signal, :closes, restriction) { -1 } else { 0 }
+}
+
+// How many more of the first `count` signals open the restriction than close it.
+spec fn balance(signals: [Signal], restriction: Restriction, count: Int) -> Int {
+  decreases count
+
+  if count <= 0 or count > signals.size { return 0 }
+  balance(signals, restriction, count - 1) + step(signals[count - 1], restriction)
+}
+
+// Signal `index` opens a restriction or doubts one, and none of the first `count` signals ends it.
+// An opening lasts while it and those after it outnumber the closings. A doubt lasts until any
+// closing.
+pub spec fn is_in_force(signals: [Signal], index: Int, count: Int) -> Bool {
+  0 <= index < count <= signals.size and match signals[index].action {
+    :opens => every later in index + 1..count + 1 {
+      balance(signals, signals[index].restriction, later)
+        > balance(signals, signals[index].restriction, index)
+    }
+    :doubts(_) => every later in index + 1..count {
+      not does(signals[later], :closes, signals[index].restriction)
+    }
+    :closes | :may_close => false
+  }
+}
+
+// After the first `count` signals, an opening of this restriction is still waiting for its closing.
+spec fn is_open(signals: [Signal], restriction: Restriction, count: Int) -> Bool {
+  any index, signal in signals {
+    does(signal, :opens, restriction) and is_in_force(signals, index, count)
+  }
+}
+
+// Counts the openings that are still waiting to be closed after the first `seen` signals.
+fn open_count(
+  signals: [Signal],
+  seen: Size,
+  restriction: Restriction,
+  counts_doubtful: Bool,
+) -> Int {
+  require seen <= signals.size
+  claim if counts_doubtful {
+    result <= depth(signals, restriction, seen)
+  } else {
+    result == depth(signals, restriction, seen)
+  }
 
   var count = 0
-  for signal in signals {
+  for index in 0..seen {
+    invariant 0 <= count <= depth(signals, restriction, index)
+    invariant counts_doubtful or count == depth(signals, restriction, index)
+
+    signal = signals[index]
     if signal.restriction != restriction { continue }
+    closes = signal.action is :closes or (counts_doubtful and signal.action is :may_close)
     if signal.action is :opens { count += 1 }
-    if closes(signal.action) and count > 0 { count -= 1 }
+    if closes and count > 0 { count -= 1 }
   }
 
   count
@@ -28,13 +85,18 @@ fn open_count(signals: [Signal], restriction: Restriction, closes: fn(Action) ->
 
 // Returns true if an opening is waiting even if every closing that's in doubt was meant.
 pub fn is_surely_open(signals: [Signal], restriction: Restriction) -> Bool {
-  open_count(signals, restriction, action => action is :closes | :may_close) > 0
+  claim if result { is_open(signals, restriction, signals.size) }
+
+  proof depth_says_if_open(signals, restriction, signals.size)
+  open_count(signals, signals.size, restriction, counts_doubtful: true) > 0
 }
 
-spec fn is_closed_later(signals: [Signal], index: Size, at: Int) -> Bool {
-  any later in index + 1..signals.size {
-    signals[later].action is :closes
-      and signals[later].restriction == signals[index].restriction
+// The closing at `at` is the one that ends signal `index`.
+spec fn is_ended_at(signals: [Signal], index: Int, at: Int) -> Bool {
+  any later in 0..signals.size {
+    is_in_force(signals, index, later)
+      and not is_in_force(signals, index, later + 1)
+      and does(signals[later], :closes, signals[index].restriction)
       and signals[later].at == at
   }
 }
@@ -42,11 +104,22 @@ spec fn is_closed_later(signals: [Signal], index: Size, at: Int) -> Bool {
 // Each opening needs a closing of its own: after [off] [off] [on], the first is still in force.
 // A doubt ends at the first closing.
 fn closed_at(signals: [Signal], index: Size) -> Size? {
-  require index < signals.size
-  claim if result is some(at) { is_closed_later(signals, index, at) }
+  require index < signals.size, signals[index].action is :opens | :doubts(_)
+  claim if result is some(at) {
+    is_ended_at(signals, index, at)
+  } else {
+    is_in_force(signals, index, signals.size)
+  }
 
   var inner = 0
   for later in index + 1..signals.size {
+    spec restriction = signals[index].restriction
+
+    invariant is_in_force(signals, index, later)
+    invariant if signals[index].action is :opens {
+      inner == balance(signals, restriction, later) - balance(signals, restriction, index + 1)
+    }
+
     signal = signals[later]
     if signal.restriction != signals[index].restriction { continue }
     match signal.action {
@@ -60,11 +133,27 @@ fn closed_at(signals: [Signal], index: Size) -> Size? {
   none
 }
 
+// Signal `previous` is the last about its restriction before `index`, apart from doubtful closings.
+spec fn is_previous(signals: [Signal], previous: Int, index: Int) -> Bool {
+  0 <= previous < index < signals.size and every other in previous..index {
+    is_firm(signals[other], signals[index].restriction) == (other == previous)
+  }
+}
+
+spec fn is_firm(signal: Signal, restriction: Restriction) -> Bool {
+  signal.restriction == restriction and signal.action is not :may_close
+}
+
+spec fn reaches_back(made: Ruling?, start: Size, end: Size) -> Bool {
+  if start < end { made is some(found) and found.span == Span { start, end } } else { made is none }
+}
+
 // A closing with nothing open suggests that the opening was forgotten. That could have been
 // anywhere since the last mark about this restriction.
-fn unopened_span(earlier: [Signal], closing: Signal, body: Span) -> Span? {
-  if open_count(earlier, closing.restriction, action => action is :closes) > 0 { return none }
-  previous = earlier.last_where(signal => {
+fn unopened_span(signals: [Signal], index: Size, body: Span) -> Span? {
+  closing = signals[index]
+  if open_count(signals, index, closing.restriction, counts_doubtful: false) > 0 { return none }
+  previous = signals[..index].last_where(signal => {
     signal.restriction == closing.restriction and signal.action is not :may_close
   })
 
@@ -78,7 +167,7 @@ fn restricted_span(signals: [Signal], index: Size, body: Span) -> Span? {
   match signal.action {
     :opens => Span { start: signal.at, end: closed_at(signals, index) else body.end }
     :doubts(from) => Span { start: from, end: closed_at(signals, index) else body.end }
-    :closes | :may_close => unopened_span(signals[..index], signal, body)
+    :closes | :may_close => unopened_span(signals, index, body)
   }
 }
 
@@ -91,28 +180,62 @@ pub fn ruling(signals: [Signal], index: Size, body: Span) -> Ruling? {
     made.applies and made.restriction == signals[index].restriction
   }
 
-  // A restriction lasts until a later mark closes that restriction, or else to the end.
+  // A restriction lasts until its own closing, or to the end if it has none.
   claim if signals[index].action is :opens | :doubts(_) {
     result is some(made)
       and made.span.start
         == (if signals[index].action is :doubts(from) { from } else { signals[index].at })
-      and (made.span.end == body.end or is_closed_later(signals, index, made.span.end))
+      and if is_in_force(signals, index, signals.size) {
+        made.span.end == body.end
+      } else {
+        is_ended_at(signals, index, made.span.end)
+      }
   }
 
-  // If the first mark about a restriction is a closing, it restricts all the words before it.
-  spec is_first = every earlier in 0..index {
-    signals[earlier].restriction != signals[index].restriction
+  // A closing with nothing open restricts the words since the last closing, or all before it if
+  // it's the first. One that ends an opening or a doubt restricts nothing.
+  spec this = signals[index]
+  claim if this.action is :closes | :may_close {
+    if is_open(signals, this.restriction, index) {
+      result is none
+    } else if every earlier in 0..index { not is_firm(signals[earlier], this.restriction) } {
+      reaches_back(result, body.start, this.at)
+    } else {
+      every previous in 0..index {
+        if is_previous(signals, previous, index) {
+          if signals[previous].action is :doubts(_) {
+            result is none
+          } else {
+            reaches_back(result, signals[previous].at, this.at)
+          }
+        }
+      }
+    }
   }
 
-  claim if signals[index].action is :closes | :may_close
-      and is_first
-      and body.start < signals[index].at {
-    result is some(made) and made.span == Span { start: body.start, end: signals[index].at }
-  }
-
+  proof depth_says_if_open(signals, this.restriction, index)
   signal = signals[index]
   span = try restricted_span(signals, index, body)
   Ruling { span, restriction: signal.restriction, applies: true, mark_at: signal.at }
+}
+
+// After [off] [off] [on], or any other marks with more openings than closings, the words up to the
+// next mark are restricted.
+pub proof fn surplus_opening_protects(
+  signals: [Signal],
+  restriction: Restriction,
+  from: Size,
+  count: Size,
+) {
+  require from <= count <= signals.size
+  require signals[from..count].count(signal => does(signal, :opens, restriction))
+    > signals[from..count].count(signal => does(signal, :closes, restriction))
+
+  claim is_open(signals, restriction, count)
+
+  balance_counts(signals, restriction, from, count)
+  depth_is_at_least_balance(signals, restriction, from, count)
+  depth_says_if_open(signals, restriction, count)
 }
 
 pub fn warning(signals: [Signal], index: Size, body: Span) -> Warning? {
