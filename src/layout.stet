@@ -6,10 +6,15 @@ pub type Layout {
   line_starts: List<Size>,
   pub readonly paragraph_starts: List<Size>,  // Each is past any indentation.
 }
+  claim every later in 0..@paragraph_starts.size {
+    every earlier in 0..later { @paragraph_starts[earlier] < @paragraph_starts[later] }
+  }
 
 pub fn Layout.new(text: Str) -> Layout {
   var line_starts = List<Size>(), paragraph_starts = List<Size>(), at = 0, follows_blank = true
   for line in text.split('\n') {
+    invariant every start in paragraph_starts { start < at }
+
     line_starts.push(at)
     is_blank = unicode.trim(line).is_empty()
     if follows_blank and not is_blank {
@@ -30,8 +35,17 @@ pub fn Layout.paragraph(self, at: Size) -> Int {
   @paragraph_starts.partition_point(start => start <= at)
 }
 
+// No paragraph begins between the two bytes.
+pub spec fn Layout.is_one_paragraph(self, a: Int, b: Int) -> Bool {
+  every start in @paragraph_starts { (start <= a) == (start <= b) }
+}
+
 // Returns the part of `whole` that's in the same paragraph as `at`, which is in a word.
 pub fn Layout.paragraph_within(self, whole: Span, at: Size) -> Span {
+  claim every byte: Size {
+    result.has(byte) == (whole.has(byte) and @is_one_paragraph(byte, at))
+  }
+
   number = @paragraph(at)
   Span {
     start: max(whole.start, @paragraph_starts[number - 1]),

@@ -98,11 +98,47 @@ fn locate_range(firsts: [Span], lasts: [Span]) -> Location {
 
 fn either_way(location: Location) -> Place { Place { to_restrict: location, to_release: location } }
 
+// The byte at `at` is in the same answer as the quoted words, and in the same paragraph as all of
+// them.
+pub spec fn is_with_quote(at: Size, quote: Span, layout: Layout, transcript: Transcript) -> Bool {
+  transcript.turn_at(quote.start) is some(turn)
+    and turn.role is :answer
+    and turn.span.has(at)
+    and layout.is_one_paragraph(at, quote.start)
+    and layout.is_one_paragraph(at, quote.end - 1)
+}
+
+spec fn is_in_answer(quote: Span, transcript: Transcript) -> Bool {
+  transcript.turn_at(quote.start)?.role is some(:answer)
+}
+
+// Some answer has the quoted words, and wherever one does, all of `span` is in that paragraph of
+// it.
+pub spec fn stays_with(span: Span, quotes: [Span], layout: Layout, transcript: Transcript) -> Bool {
+  (any quote in quotes { is_in_answer(quote, transcript) }) and every quote in quotes {
+    if is_in_answer(quote, transcript) {
+      every at in span.start..span.end { is_with_quote(at, quote, layout, transcript) }
+    }
+  }
+}
+
 // An answer runs to the next label, so it may take in another conversation that has none. A release
 // therefore stops at the paragraph that was quoted.
 fn locate_answer(layout: Layout, transcript: Transcript, quotes: [Span]) -> Place {
+  claim if result.to_release is :certain(span) { stays_with(span, quotes, layout, transcript) }
+
   var answers = List<Span>(), paragraphs = List<Span>()
-  for quote in quotes {
+  for index, quote in quotes {
+    invariant paragraphs.is_empty()
+      or any done in quotes[..index] { is_in_answer(done, transcript) }
+    invariant every done in quotes[..index] {
+      if is_in_answer(done, transcript) {
+        every at: Size {
+          is_with_quote(at, done, layout, transcript) or any span in paragraphs { not span.has(at) }
+        }
+      }
+    }
+
     // Where there's no label, nothing says how far the answer goes.
     turn = transcript.turn_at(quote.start) else return either_way(:unknown)
     if quote.end > turn.span.end { return either_way(:unknown) }
@@ -121,6 +157,16 @@ fn locate_answer(layout: Layout, transcript: Transcript, quotes: [Span]) -> Plac
 }
 
 pub fn Passage.locate(self, text: Str, layout: Layout, transcript: Transcript) -> Place {
+  // A release by `resposta` never reaches outside the paragraph that was quoted.
+  claim if self is :answer(quote) and result.to_release is :certain(span) {
+    stays_with(span, find_quote(text, transcript, quote), layout, transcript)
+  }
+
+  // Quoted words are a certain passage only if they're found just once.
+  claim if self is :quoted(quote) and result.to_release is :certain(span) {
+    find_quote(text, transcript, quote) == [span]
+  }
+
   match self {
     :quoted(quote) => either_way(among(find_quote(text, transcript, quote)))
     :range(first, last) => either_way(

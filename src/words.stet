@@ -44,11 +44,26 @@ pub fn split(text: Str) -> List<Word> { split_within(text, Span { start: 0, end:
 
 pub fn keys(text: Str) -> List<Text> { split(text).map(word => word.key) }
 
+pub spec fn spells(words: [Word], range: Span, phrase: [Text]) -> Bool {
+  range.start < range.end <= words.size
+    and range.end - range.start == phrase.size
+    and every i in 0..phrase.size { words[range.start + i].key == phrase[i] }
+}
+
 // Returns each range of indexes at which `words` spell `phrase`. An empty phrase occurs nowhere.
 pub fn occurrences(words: [Word], phrase: [Text]) -> List<Span> {
+  claim every range in result { spells(words, range, phrase) }
+  claim every range: Span {
+    if spells(words, range, phrase) { result.has(range) }
+  }
+
   var found = List<Span>()
   if phrase.is_empty() { return found }
   for end in phrase.size..words.size + 1 {
+    invariant every range: Span {
+      if range.end < end and spells(words, range, phrase) { found.has(range) }
+    }
+
     start = end - phrase.size
     if every i in 0..phrase.size { words[start + i].key == phrase[i] } {
       found.push(Span { start, end })
