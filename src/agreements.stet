@@ -3,7 +3,7 @@ import time { Date }
 import ./layout { Layout }
 import ./passages { Location, Passage, Place }
 import ./spans { Span }
-import ./terms { Ruling }
+import ./terms { Restriction, Ruling }
 import ./transcript { Transcript }
 import ./warnings { Problem, Warning }
 import ./wording { Change, Wording }
@@ -104,6 +104,61 @@ fn Agreement.rulings(self, change: Change, location: Location, size: Size) -> Li
   })
 }
 
+// A restriction covers all that it might mean. A release covers the part of its passage that's
+// above it, and nothing if it's at all unclear.
+spec fn Agreement.reaches(self, change: Change, place: Place, at: Int) -> Bool {
+  if change.applies { return might_mean(place.to_restrict, at) }
+  @date is not none
+    and not @wording.is_hedged
+    and place.to_release is :certain(span)
+    and span.start <= at < min(span.end, @at)
+}
+
+// Whether the agreement imposes a restriction on this byte or lifts it. It's none if it does
+// neither.
+pub spec fn Agreement.verdict(self, place: Place, restriction: Restriction, at: Int) -> Bool? {
+  @wording.changes.last_where(
+    change => change.restriction == restriction and @reaches(change, place, at)
+  )?.applies
+}
+
+fn Agreement.all_rulings(self, place: Place, size: Size) -> List<Ruling> {
+  claim every restriction: Restriction {
+    every at in 0..size {
+      terms.verdict(result, restriction, at) == @verdict(place, restriction, at)
+    }
+  }
+
+  var made = List<Ruling>()
+  for index, change in @wording.changes {
+    invariant every restriction: Restriction {
+      every at in 0..size {
+        terms.verdict(made, restriction, at)
+          == @wording.changes[..index].last_where(
+            done => done.restriction == restriction and @reaches(done, place, at)
+          )?.applies
+      }
+    }
+
+    more = @rulings(change, place.location(change), size)
+    prove every restriction: Restriction {
+      every at in 0..size {
+        terms.verdict(more, restriction, at)
+          == if change.restriction == restriction and @reaches(change, place, at) {
+            some(change.applies)
+          } else {
+            none
+          }
+      }
+    }
+
+    proof terms.later_verdict_wins(made, more)
+    made.append(more)
+  }
+
+  made
+}
+
 fn Agreement.problems(self, place: Place) -> List<Problem> {
   var found = List<Problem>()
   if @date is none { found.push(:undated) }
@@ -136,20 +191,24 @@ fn Agreement.rank(self) -> Int {
   if @date is some(date) { date.day_number() } else { Int.max_value() }
 }
 
-// Puts agreements in order of date. Those of one day stay in the order in which they're written.
+// Dates decide which agreement is later, with undated ones last, and then the order of the notes.
+pub spec fn Agreement.is_after(self, other: Agreement) -> Bool {
+  match (@date, other.date) {
+    (some(date), some(other_date)) if date.day_number() != other_date.day_number() =>
+      date.day_number() > other_date.day_number()
+    (none, some(_)) => true
+    (some(_), none) => false
+    else => @at > other.at
+  }
+}
+
 fn in_agreed_order(agreements: [Agreement]) -> List<Agreement> {
   claim is_permutation(result, agreements)
-
-  // No agreement overrides one with a later date, and no dated one overrides an undated one.
   claim every late in 0..result.size {
-    every early in 0..late {
-      if result[late].date is some(date) {
-        result[early].date is some(other) and other.day_number() <= date.day_number()
-      }
-    }
+    every early in 0..late { not result[early].is_after(result[late]) }
   }
 
-  agreements.sorted_by(agreement => agreement.rank())
+  agreements.sorted_by(agreement => (agreement.rank(), agreement.at))
 }
 
 // A release that undoes a restriction written below it suggests a slip in one of their dates.
@@ -161,21 +220,67 @@ fn undoes_later_mark(release: Ruling, earlier: Ruling) -> Bool {
     and earlier.span.overlaps(release.span)
 }
 
-// Returns what the agreements ruled, earliest first.
-pub fn settle(
+// An agreement, and where its passage was found.
+pub data Placed { agreement: Agreement, place: Place }
+
+// Finds each agreement's passage. The result is in the agreed order.
+pub fn place_all(
   agreements: [Agreement],
   text: Str,
   layout: Layout,
   transcript: Transcript,
+) -> List<Placed> {
+  claim is_in_agreed_order(result)
+  claim every agreement in agreements {
+    any placed in result { placed.agreement == agreement }
+  }
+
+  claim every placed in result {
+    agreements.has(placed.agreement)
+      and placed.place == placed.agreement.passage.locate(text, layout, transcript)
+  }
+
+  in_agreed_order(agreements).map(agreement => {
+    Placed { agreement, place: agreement.passage.locate(text, layout, transcript) }
+  })
+}
+
+pub spec fn is_in_agreed_order(agreed: [Placed]) -> Bool {
+  every late in 0..agreed.size {
+    every early in 0..late { not agreed[early].agreement.is_after(agreed[late].agreement) }
+  }
+}
+
+// The verdict of the last agreement that has one.
+pub spec fn last_verdict(agreed: [Placed], restriction: Restriction, at: Int) -> Bool? {
+  last = agreed.last() else return none
+  last.agreement.verdict(last.place, restriction, at)
+    else last_verdict(agreed[..agreed.size - 1], restriction, at)
+}
+
+// Returns what the agreements ruled, earliest first, in notes of `size` bytes.
+pub fn settle(
+  agreed: [Placed],
+  size: Size,
+  transcript: Transcript,
   edit noticed: List<Warning>,
 ) -> List<Ruling> {
-  var rulings = List<Ruling>()
-  for agreement in in_agreed_order(agreements) {
-    place = agreement.passage.locate(text, layout, transcript)
-    made = agreement.wording.changes.flat_map(change => {
-      agreement.rulings(change, place.location(change), text.size)
-    })
+  claim every restriction: Restriction {
+    every at in 0..size {
+      terms.verdict(result, restriction, at) == last_verdict(agreed, restriction, at)
+    }
+  }
 
+  var rulings = List<Ruling>()
+  for index, placed in agreed {
+    invariant every restriction: Restriction {
+      every at in 0..size {
+        terms.verdict(rulings, restriction, at) == last_verdict(agreed[..index], restriction, at)
+      }
+    }
+
+    Placed { agreement, place } = placed
+    made = agreement.all_rulings(place, size)
     var problems = agreement.problems(place)
     if made.any(ruling => not ruling.applies) and agreement.leaves_out_words(place, transcript) {
       problems.push(:partial_release)
@@ -186,6 +291,7 @@ pub fn settle(
     }
 
     for problem in problems { noticed.push(Warning { at: agreement.at, problem }) }
+    proof terms.later_verdict_wins(rulings, made)
     rulings.append(made)
   }
 

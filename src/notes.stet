@@ -105,7 +105,8 @@ fn Reader.settle(edit self) -> List<Ruling> {
     if interview.warning(@signals, index, body) is some(warning) { @warnings.push(warning) }
   }
 
-  rulings.append(agreements.settle(@agreements, @text, @layout, @transcript, edit @warnings))
+  agreed = agreements.place_all(@agreements, @text, @layout, @transcript)
+  rulings.append(agreements.settle(agreed, @text.size, @transcript, edit @warnings))
 
   if @names.is_empty() and request_not_to_be_named(rulings) is some(request) {
     @warnings.push(Warning { at: request.mark_at, problem: :no_name_to_hide })

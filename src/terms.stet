@@ -46,6 +46,23 @@ pub fn standing_at(rulings: [Ruling], at: Int) -> Standing {
   }
 }
 
+// Whether the last of `rulings` to speak of a restriction at this byte imposes it. It's none if
+// none does.
+pub spec fn verdict(rulings: [Ruling], restriction: Restriction, at: Int) -> Bool? {
+  rulings.last_where(
+    ruling => ruling.restriction == restriction and ruling.span.start <= at < ruling.span.end
+  )?.applies
+}
+
+pub proof fn later_verdict_wins(earlier: [Ruling], later: [Ruling]) {
+  claim every restriction: Restriction {
+    every at: Size {
+      verdict(earlier + later, restriction, at)
+        == (verdict(later, restriction, at) else verdict(earlier, restriction, at))
+    }
+  }
+}
+
 // The latest ruling decides its own restriction in its own passage, and changes nothing else.
 pub proof fn overrides_only_its_passage(rulings: [Ruling], restriction: Restriction, at: Size) {
   require rulings.size > 0
