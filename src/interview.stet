@@ -54,6 +54,18 @@ spec fn is_open(signals: [Signal], restriction: Restriction, count: Int) -> Bool
   }
 }
 
+// How many openings are waiting after the first `count` signals, if every doubtful closing was
+// meant.
+pub spec fn sure_depth(signals: [Signal], restriction: Restriction, count: Int) -> Int {
+  decreases count
+  claim 0 <= result <= depth(signals, restriction, count)
+
+  if count <= 0 or count > signals.size { return 0 }
+  last = signals[count - 1]
+  change = if does(last, :may_close, restriction) { -1 } else { step(last, restriction) }
+  max(sure_depth(signals, restriction, count - 1) + change, 0)
+}
+
 // Counts the openings that are still waiting to be closed after the first `seen` signals.
 fn open_count(
   signals: [Signal],
@@ -63,14 +75,14 @@ fn open_count(
 ) -> Int {
   require seen <= signals.size
   claim if counts_doubtful {
-    result <= depth(signals, restriction, seen)
+    result == sure_depth(signals, restriction, seen)
   } else {
     result == depth(signals, restriction, seen)
   }
 
   var count = 0
   for index in 0..seen {
-    invariant 0 <= count <= depth(signals, restriction, index)
+    invariant if counts_doubtful { count == sure_depth(signals, restriction, index) }
     invariant counts_doubtful or count == depth(signals, restriction, index)
 
     signal = signals[index]
@@ -85,6 +97,7 @@ fn open_count(
 
 // Returns true if an opening is waiting even if every closing that's in doubt was meant.
 pub fn is_surely_open(signals: [Signal], restriction: Restriction) -> Bool {
+  claim result == (sure_depth(signals, restriction, signals.size) > 0)
   claim if result { is_open(signals, restriction, signals.size) }
 
   proof depth_says_if_open(signals, restriction, signals.size)
@@ -217,6 +230,41 @@ pub fn ruling(signals: [Signal], index: Size, body: Span) -> Ruling? {
   signal = signals[index]
   span = try restricted_span(signals, index, body)
   Ruling { span, restriction: signal.restriction, applies: true, mark_at: signal.at }
+}
+
+// Some signal's ruling puts the restriction on this byte.
+pub spec fn restricts(signals: [Signal], body: Span, restriction: Restriction, at: Int) -> Bool {
+  require signals.size <= 1 << 48
+
+  any index in 0..signals.size {
+    ruling(signals, index, body) is some(made)
+      and made.restriction == restriction
+      and made.span.start <= at < made.span.end
+  }
+}
+
+pub fn rulings(signals: [Signal], body: Span) -> List<Ruling> {
+  claim every restriction: Restriction {
+    every at: Size {
+      (terms.verdict(result, restriction, at) else false)
+        == restricts(signals, body, restriction, at)
+    }
+  }
+
+  var found = List<Ruling>()
+  for index in 0..signals.size {
+    invariant every made in found {
+      made.applies and any done in 0..index { ruling(signals, done, body) == made }
+    }
+
+    invariant every done in 0..index {
+      if ruling(signals, done, body) is some(made) { found.has(made) }
+    }
+
+    if ruling(signals, index, body) is some(made) { found.push(made) }
+  }
+
+  found
 }
 
 // After [off] [off] [on], or any other marks with more openings than closings, the words up to the

@@ -1,6 +1,8 @@
 // One source's notes, with the final terms of every stretch.
+part final_terms
+
 import time { Date }
-import ./agreements { Agreement }
+import ./agreements { Agreement, Placed }
 import ./interview { Signal }
 import ./layout { Layout }
 import ./marks { Mark }
@@ -10,7 +12,7 @@ import ./terms { Restriction, Ruling, Standing, Stretch }
 import ./transcript { Transcript }
 import ./unmarked
 import ./warnings { Warning }
-import ./wording { Wording }
+import ./wording { Change, Wording }
 import ./words { Word }
 
 pub type Notes {
@@ -21,35 +23,61 @@ pub type Notes {
   pub readonly rulings: List<Ruling>,     // in the order in which they were agreed
   pub readonly stretches: List<Stretch>,  // all of the text, apart from the marks
   pub readonly warnings: List<Warning>,
+  reading: Reading,
 }
+  // Every mark is followed, in the order of the notes, and nothing else is.
+  claim every late, mark in @reading.marks {
+    every early in 0..late { @reading.marks[early].span.start <= mark.span.start }
+  }
+  claim @reading.signals == signals_of(@reading.marks, @layout, @transcript)
+  claim are_agreements_of(@reading.agreed, @reading.marks)
+  claim @reading.body == body_of(@text, @transcript)
+
+  // The rulings give each byte the terms that the marks do.
+  claim every restriction: Restriction {
+    every at in 0..@text.size {
+      terms.standing_at(@rulings, at).has(restriction) == @reading.restricts(restriction, at)
+    }
+  }
+
   claim every stretch in @stretches {
     every at in stretch.span.start..stretch.span.end {
       terms.standing_at(@rulings, at) == stretch.standing
     }
   }
 
+// All that the rulings are made from. `body` runs from the notes' first word to their end.
+type Reading { marks: List<Mark>, signals: List<Signal>, agreed: List<Placed>, body: Span }
+
 // What has been gathered from the marks so far.
 type Reader {
-  text: Str,
   layout: Layout,
   transcript: Transcript,
   names: List<Name> = [],
   signals: List<Signal> = [],
   agreements: List<Agreement> = [],
-  unreadable_at: Size? = none,
   warnings: List<Warning> = [],
 }
 
 // A doubt may be about what was just said, so it reaches back over the turn or the paragraph that
 // it's in, or that it follows.
-fn Reader.doubt(self, at: Size, restriction: Restriction) -> Signal {
-  from = @transcript.turn_at(at)?.span.start
-    else @layout.paragraph_starts.last_where(start => start < at)
+fn doubt_start(layout: Layout, transcript: Transcript, at: Size) -> Size {
+  claim result <= at
+
+  transcript.turn_at(at)?.span.start
+    else layout.paragraph_starts.last_where(start => start < at)
     else at
-  Signal { at, restriction, action: :doubts(from) }
+}
+
+fn Reader.doubt(self, at: Size, restriction: Restriction) -> Signal {
+  Signal { at, restriction, action: :doubts(doubt_start(@layout, @transcript, at)) }
 }
 
 fn Reader.add_terms(edit self, at: Size, stated: Wording) {
+  spec from = doubt_start(old @layout, old @transcript, at)
+  claim @signals
+    == old @signals + stated.changes.flat_map(change => change_signals(change, stated, at, from))
+
   for change in stated.changes {
     restriction = change.restriction
     match (change.applies, stated.is_hedged) {
@@ -71,6 +99,10 @@ fn Reader.add_terms(edit self, at: Size, stated: Wording) {
 }
 
 fn Reader.add(edit self, mark: Mark) {
+  claim @signals == old @signals + mark_signals(mark, old @signals, @layout, @transcript)
+  claim @agreements
+    == if mark.meaning is :later(added) { old @agreements + [added] } else { old @agreements }
+
   at = mark.span.start
   match mark.meaning {
     :source(given) => {
@@ -83,10 +115,7 @@ fn Reader.add(edit self, mark: Mark) {
       @signals.push(@doubt(at, restriction))
     }
     :aside => {}
-    :unreadable => {
-      @unreadable_at = at
-      @warnings.push(Warning { at, problem: :unreadable_mark })
-    }
+    :unreadable => @warnings.push(Warning { at, problem: :unreadable_mark })
   }
 }
 
@@ -94,35 +123,93 @@ fn request_not_to_be_named(rulings: [Ruling]) -> Ruling? {
   rulings.first_where(ruling => ruling.applies and ruling.restriction is :unnamed)
 }
 
-// Returns the rulings in the order in which they were agreed.
-fn Reader.settle(edit self) -> List<Ruling> {
-  everything = Span { start: 0, end: @text.size }
-  body = Span { ..everything, start: @transcript.words.first()?.span.start else @text.size }
+fn body_of(text: Str, transcript: Transcript) -> Span {
+  Span { start: transcript.words.first()?.span.start else text.size, end: text.size }
+}
 
-  var rulings = List<Ruling>()
-  for index in 0..@signals.size {
-    if interview.ruling(@signals, index, body) is some(ruling) { rulings.push(ruling) }
-    if interview.warning(@signals, index, body) is some(warning) { @warnings.push(warning) }
+// A mark that can't be read might withdraw anything, and might be the source's last word.
+fn unreadable_rulings(found: [Mark], size: Size) -> List<Ruling> {
+  claim every restriction: Restriction {
+    every at in 0..size {
+      terms.verdict(result, restriction, at)
+        == if has_unreadable(found) { some(true) } else { none }
+    }
   }
 
-  agreed = agreements.place_all(@agreements, @text, @layout, @transcript)
-  rulings.append(agreements.settle(agreed, @text.size, @transcript, edit @warnings))
+  mark = found.last_where(each => each.meaning is :unreadable) else return []
+  Restriction.all.map(restriction => {
+    Ruling {
+      span: Span { start: 0, end: size },
+      restriction,
+      applies: true,
+      mark_at: mark.span.start,
+    }
+  })
+}
+
+// Returns the rulings in the order in which they were agreed.
+fn Reader.settle(edit self, reading: Reading) -> List<Ruling> {
+  claim every restriction: Restriction {
+    every at in 0..reading.body.end {
+      terms.standing_at(result, at).has(restriction) == reading.restricts(restriction, at)
+    }
+  }
+
+  Reading { signals, agreed, body, .. } = reading
+  for index in 0..signals.size {
+    if interview.warning(signals, index, body) is some(warning) { @warnings.push(warning) }
+  }
+
+  at_the_time = interview.rulings(signals, body)
+  afterward = agreements.settle(agreed, body.end, @transcript, edit @warnings)
+  proof terms.later_verdict_wins(at_the_time, afterward)
+  rulings = at_the_time + afterward
 
   if @names.is_empty() and request_not_to_be_named(rulings) is some(request) {
     @warnings.push(Warning { at: request.mark_at, problem: :no_name_to_hide })
   }
 
-  // A mark that can't be read might withdraw anything, and might be the source's last word.
-  if @unreadable_at is some(mark_at) {
-    for restriction in Restriction.all {
-      rulings.push(Ruling { span: everything, restriction, applies: true, mark_at })
-    }
+  overriding = unreadable_rulings(reading.marks, body.end)
+  proof terms.later_verdict_wins(rulings, overriding)
+  rulings + overriding
+}
+
+fn Reader.read(edit self, text: Str, take in_order: List<Mark>) -> Reading {
+  require @signals.is_empty(), @agreements.is_empty()
+  claim result.marks == old in_order and result.body == body_of(text, @transcript)
+  claim result.signals == signals_of(result.marks, @layout, @transcript)
+  claim are_agreements_of(result.agreed, result.marks)
+  claim every placed in result.agreed {
+    placed.place == placed.agreement.passage.locate(text, @layout, @transcript)
   }
 
-  rulings
+  for index, mark in in_order {
+    invariant @signals == signals_of(in_order[..index], @layout, @transcript)
+    invariant every agreement in @agreements { has_agreement(in_order, agreement) }
+    invariant every done in in_order[..index] {
+      if done.meaning is :later(written) { @agreements.has(written) }
+    }
+
+    @add(mark)
+  }
+
+  agreed = agreements.place_all(@agreements, text, @layout, @transcript)
+  Reading { marks: in_order, signals: @signals, agreed, body: body_of(text, @transcript) }
 }
 
 pub fn Notes.new(text: Str, today: Date) -> Notes {
+  claim result.text == text
+
+  // The marks are those in brackets and the stand-ins for those without, in the order of the notes.
+  spec proper = marks.find(text, result.layout, today)
+  claim is_permutation(
+    result.reading.marks,
+    proper + unmarked.find(text, result.layout, result.transcript.words, proper),
+  )
+  claim every placed in result.reading.agreed {
+    placed.place == placed.agreement.passage.locate(text, result.layout, result.transcript)
+  }
+
   layout = Layout(text)
   found = marks.find(text, layout, today)
 
@@ -131,10 +218,9 @@ pub fn Notes.new(text: Str, today: Date) -> Notes {
   transcript = Transcript(text, layout, spans.around(unspoken, text.size))
   missing = unmarked.find(text, layout, transcript.words, found)
 
-  var reader = Reader { text, layout, transcript }
-  for mark in (found + missing).sorted_by(each => each.span.start) { reader.add(mark) }
-
-  rulings = reader.settle()
+  var reader = Reader { layout, transcript }
+  reading = reader.read(text, (found + missing).sorted_by(each => each.span.start))
+  rulings = reader.settle(reading)
   notation = found.filter(mark => mark.is_notation()).map(mark => mark.span)
   stretches = terms.divide(spans.around(notation, text.size), rulings)
   Notes {
@@ -145,6 +231,7 @@ pub fn Notes.new(text: Str, today: Date) -> Notes {
     rulings,
     stretches,
     warnings: reader.warnings.sorted_by(warning => warning.at),
+    reading,
   }
 }
 

@@ -40,6 +40,10 @@ fn last_ruling(rulings: [Ruling], restriction: Restriction, at: Int) -> Ruling? 
 
 // `rulings` are in the order in which they were agreed.
 pub fn standing_at(rulings: [Ruling], at: Int) -> Standing {
+  claim every restriction: Restriction {
+    result.has(restriction) == (verdict(rulings, restriction, at) else false)
+  }
+
   Standing {
     off_record: last_ruling(rulings, :off_record, at),
     unnamed: last_ruling(rulings, :unnamed, at),
