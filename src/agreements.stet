@@ -258,6 +258,17 @@ pub spec fn last_verdict(agreed: [Placed], restriction: Restriction, at: Int) ->
     else last_verdict(agreed[..agreed.size - 1], restriction, at)
 }
 
+pub proof fn last_verdict_is_last(agreed: [Placed], restriction: Restriction, at: Int) {
+  spec last =
+    agreed.last_where(placed => placed.agreement.verdict(placed.place, restriction, at) is not none)
+  claim last_verdict(agreed, restriction, at)
+    == if last is some(placed) {
+      placed.agreement.verdict(placed.place, restriction, at)
+    } else {
+      none
+    }
+}
+
 // Returns what the agreements ruled, earliest first, in notes of `size` bytes.
 pub fn settle(
   agreed: [Placed],

@@ -1,4 +1,5 @@
-// What the marks mean for each byte of the notes. Only claims use these.
+// What the marks mean for each byte of the notes, and what a source can therefore count on. Only
+// proofs use this part.
 part of notes
 
 // A doubtful pair also gives the signals that protect as its firm terms would.
@@ -63,4 +64,105 @@ spec fn Reading.restricts(self, restriction: Restriction, at: Int) -> Bool {
   has_unreadable(@marks)
     or (agreements.last_verdict(@agreed, restriction, at)
       else interview.restricts(@signals, @body, restriction, at))
+}
+
+spec fn Notes.has(self, restriction: Restriction, at: Size) -> Bool {
+  terms.standing_at(@rulings, at).has(restriction)
+}
+
+// A mark that can't be read puts both restrictions on every byte, whatever else was agreed.
+pub proof fn unreadable_mark_withholds_everything(notes: Notes, at: Size) {
+  require at < notes.text.size
+  require any mark in notes.reading.marks { mark.meaning is :unreadable }
+
+  claim notes.has(:off_record, at) and notes.has(:unnamed, at)
+}
+
+// If all the marks can be read, the latest agreement that speaks of a restriction at a byte decides
+// it.
+pub proof fn latest_agreement_decides(
+  notes: Notes,
+  latest: Placed,
+  restriction: Restriction,
+  at: Size,
+) {
+  require at < notes.text.size, notes.reading.agreed.has(latest)
+  require not has_unreadable(notes.reading.marks)
+  require latest.agreement.verdict(latest.place, restriction, at) is not none
+  require every other in notes.reading.agreed {
+    other == latest
+      or other.agreement.verdict(other.place, restriction, at) is none
+      or latest.agreement.is_after(other.agreement)
+  }
+
+  claim latest.agreement.verdict(latest.place, restriction, at) == notes.has(restriction, at)
+
+  agreements.last_verdict_is_last(notes.reading.agreed, restriction, at)
+}
+
+// Some firm, dated agreement lifts this restriction from one certain passage, which has this byte
+// above the agreement's mark.
+spec fn Notes.is_clearly_released(self, restriction: Restriction, at: Size) -> Bool {
+  any placed in @reading.agreed {
+    placed.agreement.wording.changes.has(Change { restriction, applies: false })
+      and not placed.agreement.wording.is_hedged
+      and placed.agreement.date is not none
+      and at < placed.agreement.at
+      and placed.place.to_release is :certain(span)
+      and span.start <= at < span.end
+  }
+}
+
+// Nothing but a clear release takes away what the interview or an agreement restricted.
+pub proof fn only_a_clear_release_lifts(notes: Notes, restriction: Restriction, at: Size) {
+  require at < notes.text.size
+  require interview.restricts(notes.reading.signals, notes.reading.body, restriction, at)
+    or any placed in notes.reading.agreed {
+      placed.agreement.verdict(placed.place, restriction, at) == true
+    }
+
+  claim notes.has(restriction, at) or notes.is_clearly_released(restriction, at)
+
+  agreements.last_verdict_is_last(notes.reading.agreed, restriction, at)
+}
+
+spec fn asks_for(mark: Mark, restriction: Restriction) -> Bool {
+  match mark.meaning {
+    :terms(stated) => stated.changes.has(Change { restriction, applies: true })
+    :unmarked(asked) => asked == restriction
+    else => false
+  }
+}
+
+spec fn firmly_closes(mark: Mark, restriction: Restriction) -> Bool {
+  mark.meaning is :terms(stated)
+    and not stated.is_hedged
+    and stated.changes.has(Change { restriction, applies: false })
+}
+
+// A restriction that was asked for in any way, and that no firm mark closes, covers every byte from
+// there to the end, apart from those that were clearly released.
+pub proof fn unclosed_restriction_lasts(
+  notes: Notes,
+  asked: Size,
+  restriction: Restriction,
+  at: Size,
+) {
+  spec found = notes.reading.marks
+
+  require asked < found.size, asks_for(found[asked], restriction)
+  require every later in asked..found.size { not firmly_closes(found[later], restriction) }
+  require found[asked].span.start <= at < notes.text.size
+
+  claim notes.has(restriction, at) or notes.is_clearly_released(restriction, at)
+
+  stays_pending(found, asked, restriction, notes.layout, notes.transcript)
+  interview.pending_restricts(
+    notes.reading.signals,
+    notes.reading.body,
+    restriction,
+    found[asked].span.start,
+    at,
+  )
+  only_a_clear_release_lifts(notes, restriction, at)
 }

@@ -14,7 +14,7 @@ pub type Action =
 // What a mark does to one restriction. Lists of signals are in the order of the notes.
 pub data Signal { at: Size, restriction: Restriction, action: Action }
 
-spec fn does(signal: Signal, action: Action, restriction: Restriction) -> Bool {
+pub spec fn does(signal: Signal, action: Action, restriction: Restriction) -> Bool {
   signal.restriction == restriction and signal.action == action
 }
 

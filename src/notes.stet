@@ -1,5 +1,5 @@
 // One source's notes, with the final terms of every stretch.
-part final_terms
+part final_terms, proofs/notes
 
 import time { Date }
 import ./agreements { Agreement, Placed }

@@ -1,4 +1,4 @@
-// Why counting the openings that are waiting tells whether any one of them is in force.
+// Why counting the openings that are waiting tells whether one is in force, and why it stays so.
 part of interview
 
 // How many openings are waiting after the first `count` signals. A closing can't be saved for
@@ -61,4 +61,94 @@ proof fn balance_counts(signals: [Signal], restriction: Restriction, from: Int, 
   claim balance(signals, restriction, count) - balance(signals, restriction, from)
     == signals[from..count].count(signal => does(signal, :opens, restriction))
       - signals[from..count].count(signal => does(signal, :closes, restriction))
+}
+
+pub spec fn begins_by(signal: Signal, restriction: Restriction, at: Size) -> Bool {
+  signal.restriction == restriction and match signal.action {
+    :opens => signal.at <= at
+    :doubts(from) => from <= at
+    :closes | :may_close => false
+  }
+}
+
+// A signal that began by `from` is still in force after all the others.
+pub spec fn is_pending(signals: [Signal], restriction: Restriction, from: Size) -> Bool {
+  any index, signal in signals {
+    begins_by(signal, restriction, from) and is_in_force(signals, index, signals.size)
+  }
+}
+
+pub proof fn surely_open_is_pending(signals: [Signal], restriction: Restriction, from: Size) {
+  require every signal in signals { signal.at <= from }
+  claim if sure_depth(signals, restriction, signals.size) > 0 {
+    is_pending(signals, restriction, from)
+  }
+
+  depth_says_if_open(signals, restriction, signals.size)
+}
+
+proof fn balance_ignores_later(
+  earlier: [Signal],
+  added: [Signal],
+  restriction: Restriction,
+  count: Int,
+) {
+  require count <= earlier.size
+  claim balance(earlier + added, restriction, count) == balance(earlier, restriction, count)
+}
+
+proof fn in_force_until_closed(signals: [Signal], index: Int, from: Int, count: Int) {
+  require is_in_force(signals, index, from), from <= count <= signals.size
+  require every later in from..count {
+    not does(signals[later], :closes, signals[index].restriction)
+  }
+
+  decreases count
+  claim is_in_force(signals, index, count)
+
+  if from < count { in_force_until_closed(signals, index, from, count - 1) }
+}
+
+pub proof fn pending_until_closed(
+  earlier: [Signal],
+  added: [Signal],
+  restriction: Restriction,
+  from: Size,
+) {
+  require is_pending(earlier, restriction, from)
+    or any signal in added { begins_by(signal, restriction, from) }
+  require every signal in added { not does(signal, :closes, restriction) }
+  claim is_pending(earlier + added, restriction, from)
+
+  all = earlier + added
+  prove every count in 0..earlier.size + 1 {
+    balance(all, restriction, count) == balance(earlier, restriction, count)
+  } by {
+    balance_ignores_later(earlier, added, restriction, count)
+  }
+
+  prove every index, signal in earlier {
+    if begins_by(signal, restriction, from) and is_in_force(earlier, index, earlier.size) {
+      is_pending(all, restriction, from)
+    }
+  } by {
+    in_force_until_closed(all, index, earlier.size, all.size)
+  }
+
+  prove every index, signal in added {
+    if begins_by(signal, restriction, from) { is_pending(all, restriction, from) }
+  } by {
+    in_force_until_closed(all, earlier.size + index, earlier.size + index + 1, all.size)
+  }
+}
+
+pub proof fn pending_restricts(
+  signals: [Signal],
+  body: Span,
+  restriction: Restriction,
+  from: Size,
+  at: Size,
+) {
+  require signals.size <= 1 << 48, is_pending(signals, restriction, from), from <= at < body.end
+  claim restricts(signals, body, restriction, at)
 }
