@@ -44,6 +44,12 @@ spec fn has_unreadable(found: [Mark]) -> Bool {
   any mark in found { mark.meaning is :unreadable }
 }
 
+spec fn is_in_notation(found: [Mark], at: Size) -> Bool {
+  any mark in found {
+    mark.span.has(at) and mark.meaning is :source(_) | :terms(_) | :later(_)
+  }
+}
+
 spec fn has_agreement(found: [Mark], agreement: Agreement) -> Bool {
   any mark in found { mark.meaning is :later(written) and written == agreement }
 }

@@ -48,8 +48,18 @@ fn meaning_of(text: Str, span: Span, today: Date) -> Meaning {
 
 // Returns each pair of brackets within a paragraph, and each bracket that has no partner.
 fn bracketed(text: Str, layout: Layout) -> List<Span> {
+  claim spans.are_in_order(result) and every span in result { span.end <= text.size }
+  claim every at, byte in text.bytes {
+    if byte is '[' | ']' { spans.cover(result, at) }
+  }
+
   var found = List<Span>(), unclosed = List<Size>()
   for at, byte in text.bytes {
+    invariant spans.are_in_order(found) and every span in found { span.end <= at }
+    invariant every done in 0..at {
+      if text[done] is '[' | ']' { spans.cover(found, done) }
+    }
+
     if byte == '[' {
       unclosed.push(found.size)
       found.push(Span { start: at, end: at + 1 })
@@ -69,5 +79,15 @@ fn bracketed(text: Str, layout: Layout) -> List<Span> {
 
 // Returns the marks in order. They don't overlap.
 pub fn find(text: Str, layout: Layout, today: Date) -> List<Mark> {
+  claim spans.are_in_order(result.map(mark => mark.span))
+  claim every mark in result { mark.span.end <= text.size }
+
+  // Every square bracket belongs to a mark.
+  claim every at, byte in text.bytes {
+    if byte is '[' | ']' {
+      any mark in result { mark.span.has(at) }
+    }
+  }
+
   bracketed(text, layout).map(span => Mark { span, meaning: meaning_of(text, span, today) })
 }

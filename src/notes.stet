@@ -40,6 +40,13 @@ pub type Notes {
     }
   }
 
+  // The stretches have each byte once, in order, apart from those of the reporter's notation.
+  claim spans.are_in_order(terms.spans_of(@stretches))
+  claim every at: Size {
+    spans.cover(terms.spans_of(@stretches), at)
+      == (at < @text.size and not is_in_notation(@reading.marks, at))
+  }
+
   claim every stretch in @stretches {
     every at in stretch.span.start..stretch.span.end {
       terms.standing_at(@rulings, at) == stretch.standing
@@ -197,6 +204,20 @@ fn Reader.read(edit self, text: Str, take in_order: List<Mark>) -> Reading {
   Reading { marks: in_order, signals: @signals, agreed, body: body_of(text, @transcript) }
 }
 
+fn outside_notation(found: [Mark], size: Size) -> List<Span> {
+  proved require spans.are_in_order(found.map(mark => mark.span))
+  proved require every mark in found { mark.span.end <= size }
+  claim spans.are_in_order(result)
+  claim every at: Size {
+    spans.cover(result, at) == (at < size and not is_in_notation(found, at))
+  }
+
+  notation = found.filter(mark => mark.is_notation()).map(mark => mark.span)
+  prove spans.are_in_order(notation)
+  prove every at: Size { spans.cover(notation, at) == is_in_notation(found, at) }
+  spans.around(notation, size)
+}
+
 pub fn Notes.new(text: Str, today: Date) -> Notes {
   claim result.text == text
 
@@ -221,8 +242,11 @@ pub fn Notes.new(text: Str, today: Date) -> Notes {
   var reader = Reader { layout, transcript }
   reading = reader.read(text, (found + missing).sorted_by(each => each.span.start))
   rulings = reader.settle(reading)
-  notation = found.filter(mark => mark.is_notation()).map(mark => mark.span)
-  stretches = terms.divide(spans.around(notation, text.size), rulings)
+  stretches = terms.divide(outside_notation(found, text.size), rulings)
+  prove every at: Size {
+    is_in_notation(reading.marks, at) == is_in_notation(found, at)
+  }
+
   Notes {
     text,
     layout: reader.layout,

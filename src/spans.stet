@@ -18,10 +18,36 @@ pub fn Span.trimmed(self, text: Str) -> Span? {
   Span { start: @end - part.trim_start().size, end: @start + part.trim_end().size }
 }
 
+pub spec fn cover(parts: [Span], at: Int) -> Bool {
+  any part in parts { part.start <= at < part.end }
+}
+
+// None is empty, and none overlaps another.
+pub spec fn are_in_order(parts: [Span]) -> Bool {
+  every late, part in parts {
+    part.start < part.end and every early in 0..late { parts[early].end <= part.start }
+  }
+}
+
 // Returns the parts of 0..size that lie outside `holes`, which are in order and don't overlap.
 pub fn around(holes: [Span], size: Size) -> List<Span> {
+  spec fit = are_in_order(holes) and every hole in holes { hole.end <= size }
+  claim if fit { are_in_order(result) }
+  claim if fit {
+    every at: Size { cover(result, at) == (at < size and not cover(holes, at)) }
+  }
+
   var parts = List<Span>(), start = 0
-  for hole in holes {
+  for index, hole in holes {
+    invariant start == if index == 0 { 0 } else { holes[index - 1].end }
+    invariant if fit {
+      are_in_order(parts) and every part in parts { part.end <= start }
+    }
+
+    invariant if fit {
+      every at: Size { cover(parts, at) == (at < start and not cover(holes, at)) }
+    }
+
     if start < hole.start { parts.push(Span { start, end: hole.start }) }
     start = hole.end
   }

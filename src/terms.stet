@@ -113,8 +113,12 @@ fn next_boundary(rulings: [Ruling], from: Size, limit: Size) -> Size {
   boundary
 }
 
-// Divides `spans` wherever their standing changes.
-pub fn divide(spans: [Span], rulings: [Ruling]) -> List<Stretch> {
+pub spec fn spans_of(stretches: [Stretch]) -> [Span] { stretches.map(stretch => stretch.span) }
+
+// Divides `parts` wherever their standing changes.
+pub fn divide(parts: [Span], rulings: [Ruling]) -> List<Stretch> {
+  claim every at: Size { spans.cover(spans_of(result), at) == spans.cover(parts, at) }
+  claim if spans.are_in_order(parts) { spans.are_in_order(spans_of(result)) }
   claim every stretch in result {
     every at in stretch.span.start..stretch.span.end {
       standing_at(rulings, at) == stretch.standing
@@ -122,9 +126,29 @@ pub fn divide(spans: [Span], rulings: [Ruling]) -> List<Stretch> {
   }
 
   var stretches = List<Stretch>()
-  for span in spans {
+  for index, span in parts {
+    invariant every at: Size {
+      spans.cover(spans_of(stretches), at) == spans.cover(parts[..index], at)
+    }
+
+    invariant if spans.are_in_order(parts) {
+      spans.are_in_order(spans_of(stretches))
+        and every done in stretches { index > 0 and done.span.end <= parts[index - 1].end }
+    }
+
     var start = span.start
     while start < span.end {
+      invariant span.start <= start <= max(span.start, span.end)
+      invariant every at: Size {
+        spans.cover(spans_of(stretches), at)
+          == (spans.cover(parts[..index], at) or span.start <= at < start)
+      }
+
+      invariant if spans.are_in_order(parts) {
+        spans.are_in_order(spans_of(stretches))
+          and every done in stretches { done.span.end <= start }
+      }
+
       stretch = first_stretch(Span { start, end: span.end }, rulings)
       stretches.push(stretch)
       start = stretch.span.end

@@ -103,6 +103,8 @@ fn begins_agreement(text: Str, word: Word) -> Bool {
 
 // Returns a stand-in for each mark that seems to be missing from among the `proper` ones.
 pub fn find(text: Str, layout: Layout, said: [Word], proper: [Mark]) -> List<Mark> {
+  claim every stand_in in result { stand_in.meaning is :unmarked(_) | :unreadable }
+
   requests = find_requests(text, layout, said, proper)
   var found = List<Mark>()
   for hint in hints {
