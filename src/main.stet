@@ -48,6 +48,8 @@ fn read_text(file: cli.File) -> Text {
 }
 
 fn read_notes(file: cli.File) -> Notes {
+  claim if succeeds { last io.read_text returned text and result.text == text }
+
   notes = Notes(read_text(file), today: time.date(Clock.now()))
   for warning in notes.warnings {
     line = notes.layout.line(warning.at)
@@ -85,6 +87,12 @@ fn check_draft(draft_file: cli.File, notes_files: [cli.File], min_words: RunSize
 }
 
 fn run(command: Command) -> Outcome {
+  claim if succeeds and command is :share(file) {
+    last read_notes(from) returned notes
+      and identical(from, file)
+      and result.output == share.shareable_copy(notes)
+  }
+
   match command {
     :terms(file) => Outcome { output: listing.list_terms(read_notes(file)) }
     :share(file) => Outcome { output: share.shareable_copy(read_notes(file)) }
@@ -98,6 +106,16 @@ fn give_up(message: Str) -> u8 {
 }
 
 fn main() -> u8 {
+  // All that `share` prints to standard output is the shareable copy of the notes that it read.
+  claim before io.write_stdout(printed) {
+    last cli.read<Command> returned asked
+      and if asked is :share(_) {
+        last read_notes returned notes and printed == share.shareable_copy(notes).bytes
+      }
+  }
+
+  claim never uses Stdout except [io.write_stdout, cli.read, cli.report]
+
   command = cli.read<Command>("combinado") catch e { return cli.report(e) }
   outcome = run(command) catch e { return give_up(e.message) }
   io.write_stdout(outcome.output) catch e { return give_up("the output is incomplete: {e}") }

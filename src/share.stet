@@ -1,4 +1,6 @@
 // The copy of the notes that may be shared.
+part proofs/share
+
 import ./names { Name }
 import ./notes { Notes }
 import ./spans { Span }
@@ -34,13 +36,57 @@ fn excerpt_of(text: Str, stretch: Stretch) -> Excerpt {
   }
 }
 
+fn Excerpt.without(self, hidden_names: [Name]) -> Excerpt {
+  match self {
+    :on_record(text) => :on_record(names.hide(text, hidden_names))
+    :unnamed(text) => :unnamed(names.hide(text, hidden_names))
+    :withheld => :withheld
+  }
+}
+
+// All of a text but its whitespace, which the layout is free to change.
+spec fn visible(text: [u8]) -> [u8] { text.filter(byte => not byte.is_space()) }
+
+// What a reader sees of these excerpts. One gap stands for any number that are withheld in a row.
+spec fn seen_of(parts: [Excerpt]) -> [u8] {
+  last = parts.last() else return []
+  earlier = parts[..parts.size - 1]
+  match last {
+    :on_record(text) => seen_of(earlier) + visible(text)
+    :unnamed(text) => seen_of(earlier) + seen_unnamed(text)
+    :withheld if earlier.last() is some(:withheld) => seen_of(earlier)
+    :withheld => seen_of(earlier) + visible("[...]")
+  }
+}
+
+spec fn seen_unnamed(text: Str) -> [u8] {
+  if text.is_blank() {
+    visible(text)
+  } else {
+    visible("[sem nome] ") + visible(text) + visible(" [com nome]")
+  }
+}
+
 fn labeled_unnamed(text: Str) -> Text {
+  claim visible(result) == seen_unnamed(text)
+
   inner = Span { start: 0, end: text.size }.trimmed(text) else return text
-  "{text[..inner.start]}[sem nome] {inner.of(text)} [com nome]{text[inner.end..]}"
+  quoted = inner.of(text)
+  proof margins_are_invisible(text, inner.start, inner.end)
+  proof label_is_seen(
+    text.bytes[..inner.start],
+    "[sem nome] ",
+    quoted,
+    " [com nome]",
+    text.bytes[inner.end..],
+  )
+  "{text[..inner.start]}[sem nome] {quoted} [com nome]{text[inner.end..]}"
 }
 
 // Leaves one space where a mark or a passage was taken out, and not two or none.
 fn add_spaced(edit written: Text, piece: Str) {
+  claim visible(written) == visible(old written) + visible(piece)
+
   last = written.bytes.last() else return written.add(piece)
   first = piece.get(0) else return
   if last == ' ' and first.is_space() { written.truncate(written.size - 1) }
@@ -48,12 +94,16 @@ fn add_spaced(edit written: Text, piece: Str) {
   written.add(if last == '\n' { piece.trim_prefix(" ") } else { piece })
 }
 
-fn write(parts: [Excerpt], hidden_names: [Name]) -> Text {
+fn write(parts: [Excerpt]) -> Text {
+  claim visible(result) == seen_of(parts)
+
   var written = ""
   for index, part in parts {
+    invariant visible(written) == seen_of(parts[..index])
+
     piece = match part {
-      :on_record(text) => names.hide(text, hidden_names)
-      :unnamed(text) => labeled_unnamed(names.hide(text, hidden_names))
+      :on_record(text) => text
+      :unnamed(text) => labeled_unnamed(text)
       :withheld if parts.get(index - 1) is some(:withheld) => continue
       :withheld => "[...]"
     }
@@ -61,7 +111,7 @@ fn write(parts: [Excerpt], hidden_names: [Name]) -> Text {
     add_spaced(edit written, piece)
   }
 
-  if written.is_blank() { "" } else { "{written.trim()}\n" }
+  written
 }
 
 // One name anywhere in the copy would attribute all of it.
@@ -71,7 +121,44 @@ fn must_hide_name(notes: Notes) -> Bool {
   })
 }
 
+fn shareable_excerpts(notes: Notes) -> List<Excerpt> {
+  claim if not must_hide_name(notes) { result == excerpts(notes) }
+
+  parts = excerpts(notes)
+  if must_hide_name(notes) { parts.map(part => part.without(notes.names)) } else { parts }
+}
+
 // The reporter's marks are left out, since an agreement quotes the very words that it withdraws.
 pub fn shareable_copy(notes: Notes) -> Text {
-  write(excerpts(notes), if must_hide_name(notes) { notes.names } else { [] })
+  // Apart from whitespace, the copy is its excerpts and their labels, in order, and nothing else.
+  claim if write(shareable_excerpts(notes)).is_blank() {
+    result.is_empty()
+  } else {
+    visible(result) == seen_of(shareable_excerpts(notes))
+  }
+
+  written = write(shareable_excerpts(notes))
+  if written.is_blank() { "" } else { "{written.trim()}\n" }
+}
+
+spec fn differ_only_off_the_record(one: Notes, other: Notes) -> Bool {
+  one.text.size == other.text.size and every at in 0..one.text.size {
+    terms.standing_at(one.rulings, at).has(:off_record) or one.text[at] == other.text[at]
+  }
+}
+
+// Any other bytes in place of those that are off the record give the same copy, as long as the
+// terms and the names to hide stay as they were.
+pub proof fn copy_ignores_what_is_off_the_record(one: Notes, other: Notes) {
+  require differ_only_off_the_record(one, other), one.stretches == other.stretches
+  require one.names == other.names, must_hide_name(one) == must_hide_name(other)
+  require excerpts(one) returns _, excerpts(other) returns _
+
+  claim shareable_copy(one) == shareable_copy(other)
+
+  prove every index in 0..one.stretches.size { excerpts(one)[index] == excerpts(other)[index] } by {
+    same_excerpt(one, other, index)
+  }
+
+  prove excerpts(one) == excerpts(other)
 }

@@ -1,0 +1,34 @@
+// Why laying out the copy changes only its whitespace, and why it can't depend on what's withheld.
+part of share
+
+proof fn margins_are_invisible(text: [u8], start: Int, end: Int) {
+  require 0 <= start <= end <= text.size
+  require every at in 0..text.size { start <= at < end or text[at].is_space() }
+  claim visible(text[..start]) == [] and visible(text[end..]) == []
+  claim visible(text[start..end]) == visible(text)
+
+  prove text == text[..start] + text[start..end] + text[end..]
+}
+
+proof fn label_is_seen(lead: [u8], opening: [u8], inner: [u8], closing: [u8], tail: [u8]) {
+  require visible(lead) == [], visible(tail) == []
+  claim visible(lead + opening + inner + closing + tail)
+    == visible(opening) + visible(inner) + visible(closing)
+}
+
+proof fn same_excerpt(one: Notes, other: Notes, index: Size) {
+  require one.stretches == other.stretches,
+    index < one.stretches.size,
+    differ_only_off_the_record(one, other)
+  require excerpts(one) returns _, excerpts(other) returns _
+  claim excerpts(one)[index] == excerpts(other)[index]
+
+  Stretch { span, standing } = one.stretches[index]
+  prove terms.spans_of(one.stretches)[index] == span
+  prove span.start < span.end and spans.cover(terms.spans_of(one.stretches), span.end - 1)
+  prove span.end <= one.text.size
+  if not standing.has(:off_record) {
+    prove every at in span.start..span.end { one.text[at] == other.text[at] }
+    prove one.text.bytes[span.start..span.end] == other.text.bytes[span.start..span.end]
+  }
+}
