@@ -1,4 +1,6 @@
 // Works out which of a draft's words were taken from the notes, and on what terms they were given.
+part taken
+
 import ./drafts { Draft }
 import ./notes { Notes }
 import ./runs { Run }
@@ -15,7 +17,18 @@ const function_words: List<Text> = [
   "and",
 ]
 
+spec fn is_numbering(numbers: Map<Text, Size>) -> Bool {
+  every key, number in numbers {
+    number < numbers.size
+      and every other_key, other in numbers { number != other or key == other_key }
+  }
+}
+
 fn numbered(said: [Word], edit numbers: Map<Text, Size>) -> List<Size> {
+  proved require is_numbering(numbers)
+  claim is_numbering(numbers) and every key, number in old numbers { numbers.get(key) == number }
+  claim result.size == said.size and every at, word in said { numbers.get(word.key) == result[at] }
+
   said.map(word => numbers.get_or_insert(word.key, numbers.size))
 }
 
@@ -25,34 +38,146 @@ fn keys_in(said: [Word], range: Span) -> List<Text> {
 
 // Divides a range of the notes' words wherever their terms change.
 fn by_terms(standings: [Standing], range: Span) -> List<Span> {
-  var start = range.start
-  standings[range.start..range.end].chunks_by(standing => standing.terms()).map(chunk => {
-    start += chunk.size
-    Span { start: start - chunk.size, end: start }
-  })
+  require range.end <= standings.size
+  claim every part in result { is_passage_of(standings, range, part) }
+  claim every at in range.start..range.end { spans.cover(result, at) }
+
+  var parts = List<Span>(), start = range.start
+  for end in range.start + 1..range.end + 1 {
+    invariant range.start <= start < end and (end <= range.end or start >= range.end)
+    invariant every at in start..min(end, range.end) {
+      standings[at].terms() == standings[start].terms()
+    }
+
+    invariant if range.start < start < range.end {
+      standings[start - 1].terms() != standings[start].terms()
+    }
+
+    invariant every at in range.start..start { spans.cover(parts, at) }
+
+    if end == range.end or standings[end].terms() != standings[start].terms() {
+      parts.push(Span { start, end })
+      start = end
+    }
+  }
+
+  parts
+}
+
+fn long_runs(written: [Word], said: [Word], min_words: Int) -> List<Run> {
+  require min_words > 0
+  claim every run in result { are_same_words(written, said, run) and run.size >= min_words }
+  claim every part: Run {
+    if are_same_words(written, said, part) and part.size >= min_words {
+      any run in result { run.includes(part) }
+    }
+  }
+
+  var numbers = Map<Text, Size>()
+  in_notes = numbered(said, edit numbers)
+  in_draft = numbered(written, edit numbers)
+  prove every d in 0..written.size {
+    every n in 0..said.size {
+      (in_draft[d] == in_notes[n]) == (written[d].key == said[n].key)
+    }
+  }
+
+  prove every run: Run {
+    if run.size > 0 {
+      are_same_words(written, said, run)
+        == runs.agree(in_draft, in_notes, run.draft, run.notes, run.size)
+    }
+  }
+
+  runs.shared(in_draft, in_notes, min_words)
+}
+
+// Returns each place where the draft has these words of the notes.
+fn uses_of(passage: Span, written: [Word], said: [Word]) -> List<Run> {
+  spec size = passage.end - passage.start
+  claim every run in result {
+    are_same_words(written, said, run) and run.notes == passage.start and run.size == size
+  }
+
+  claim every run: Run {
+    if are_same_words(written, said, run) and run.notes == passage.start and run.size == size {
+      result.has(run)
+    }
+  }
+
+  keys = keys_in(said, passage)
+  prove every run: Run {
+    if are_same_words(written, said, run) and run.notes == passage.start and run.size == size {
+      words.spells(written, Span { start: run.draft, end: run.draft + run.size }, keys)
+    }
+  }
+
+  words.occurrences(written, keys)
+    .map(used => Run { draft: used.start, notes: passage.start, size: passage.size() })
+}
+
+// Returns each place where the notes have these words of the draft.
+fn origins_of(quotation: Span, written: [Word], said: [Word]) -> List<Run> {
+  spec size = quotation.end - quotation.start
+  claim every run in result {
+    are_same_words(written, said, run) and run.draft == quotation.start and run.size == size
+  }
+
+  claim every run: Run {
+    if are_same_words(written, said, run) and run.draft == quotation.start and run.size == size {
+      result.has(run)
+    }
+  }
+
+  prove every run: Run {
+    if are_same_words(written, said, run) { are_same_words(said, written, run.swapped()) }
+  }
+
+  uses_of(quotation, said, written).map(run => run.swapped())
 }
 
 // A run shorter than `min_words` still counts if it's a whole passage, or a whole quotation.
 fn find_runs(draft: Draft, said: [Word], standings: [Standing], min_words: Int) -> List<Run> {
-  var numbers = Map<Text, Size>()
-  in_notes = numbered(said, edit numbers)
-  var found = runs.shared(numbered(draft.words, edit numbers), in_notes, min_words)
-
-  for passage in by_terms(standings, Span { start: 0, end: said.size }) {
-    if passage.size() >= min_words { continue }
-    for used in words.occurrences(draft.words, keys_in(said, passage)) {
-      found.push(Run { draft: used.start, notes: passage.start, size: passage.size() })
+  require min_words > 0, standings.size == said.size
+  claim every run in result { counts_as_run(run, draft, said, standings, min_words) }
+  claim every part: Run {
+    if counts_as_run(part, draft, said, standings, min_words) {
+      any run in result { run.includes(part) }
     }
   }
 
-  for quotation in draft.quotations() {
-    if quotation.size() >= min_words { continue }
-    for origin in words.occurrences(said, keys_in(draft.words, quotation)) {
-      found.push(Run { draft: quotation.start, notes: origin.start, size: quotation.size() })
+  everything = Span { start: 0, end: said.size }
+  passages = by_terms(standings, everything)
+  prove every part: Span {
+    if is_passage_of(standings, everything, part) { passages.has(part) }
+  } by {
+    prove spans.cover(passages, part.start)
+  }
+
+  long = long_runs(draft.words, said, min_words)
+  whole = passages
+    .filter(passage => passage.size() < min_words)
+    .flat_map(passage => uses_of(passage, draft.words, said))
+  quoted = draft.quotations
+    .filter(quotation => quotation.size() < min_words)
+    .flat_map(quotation => origins_of(quotation, draft.words, said))
+  prove every run: Run {
+    if are_same_words(draft.words, said, run)
+        and run.size < min_words
+        and passages.has(Span { start: run.notes, end: run.notes + run.size }) {
+      whole.has(run)
     }
   }
 
-  found
+  prove every run: Run {
+    if are_same_words(draft.words, said, run)
+        and run.size < min_words
+        and draft.quotations.has(Span { start: run.draft, end: run.draft + run.size }) {
+      quoted.has(run)
+    }
+  }
+
+  long + whole + quoted
 }
 
 // A reporter who repeats something in a question doesn't thereby put it on the record.

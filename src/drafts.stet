@@ -7,10 +7,14 @@ pub type Draft {
   pub readonly text: Text,
   pub readonly layout: Layout,
   pub readonly words: List<Word>,
+  pub readonly quotations: List<Span>,
 }
+  claim words.are_in_order(@words)
 
 pub fn Draft.new(text: Str) -> Draft {
-  Draft { text, layout: Layout(text), words: words.split(text) }
+  written = words.split(text)
+  quotations = find_quotations(text, written)
+  Draft { text, layout: Layout(text), words: written, quotations }
 }
 
 // Returns the bytes that a range of words takes up.
@@ -31,11 +35,11 @@ fn closes_quotation(gap: Str) -> Bool {
 }
 
 // Returns the ranges of words that are in quotation marks, with no other quotation inside them.
-pub fn Draft.quotations(self) -> List<Span> {
+fn find_quotations(text: Str, written: [Word]) -> List<Span> {
   var found = List<Span>(), opened: Size? = none
-  for index in 0..=@words.size {
-    gap = words.gap_before(@text, @words, index)
-    is_apostrophe = 0 < index < @words.size and gap is "'" | "’"
+  for index in 0..=written.size {
+    gap = words.gap_before(text, written, index)
+    is_apostrophe = 0 < index < written.size and gap is "'" | "’"
     if is_apostrophe { continue }
     if closes_quotation(gap) and opened.take() is some(start) {
       found.push(Span { start, end: index })
@@ -55,5 +59,5 @@ test "quotations are found in any style of quotation mark" {
       "« Falta d'água », disse, 'grave'",
     )
   )
-  expect draft.quotations() == [Span { start: 0, end: 3 }, Span { start: 4, end: 5 }]
+  expect draft.quotations == [Span { start: 0, end: 3 }, Span { start: 4, end: 5 }]
 }

@@ -3,7 +3,9 @@
 // The draft's words from `draft` on are those of the notes from `notes` on, `size` times over.
 pub data Run { draft: Size, notes: Size, size: Size }
 
-spec fn agree(draft: [Size], notes: [Size], d: Int, n: Int, size: Int) -> Bool {
+pub fn Run.swapped(self) -> Run { Run { draft: @notes, notes: @draft, size: @size } }
+
+pub spec fn agree(draft: [Size], notes: [Size], d: Int, n: Int, size: Int) -> Bool {
   0 <= d
     and d + size <= draft.size
     and 0 <= n
@@ -18,6 +20,30 @@ spec fn is_whole_run(draft: [Size], notes: [Size], run: Run) -> Bool {
     and (run.draft + run.size == draft.size
       or run.notes + run.size == notes.size
       or draft[run.draft + run.size] != notes[run.notes + run.size])
+}
+
+// `part` pairs some of this run's words, just as it does.
+pub spec fn Run.includes(self, part: Run) -> Bool {
+  @draft <= part.draft
+    and part.draft + part.size <= @draft + @size
+    and part.draft - @draft == part.notes - @notes
+}
+
+// Extends a run in both directions, as far as the texts agree.
+pub spec fn whole_run(draft: [Size], notes: [Size], run: Run) -> Run {
+  require draft.size <= 1 << 48, notes.size <= 1 << 48
+  require agree(draft, notes, run.draft, run.notes, run.size)
+  decreases draft.size - run.size
+  claim is_whole_run(draft, notes, result) and result.includes(run)
+
+  (d, n, size) = (run.draft, run.notes, run.size)
+  if d > 0 and n > 0 and draft[d - 1] == notes[n - 1] {
+    whole_run(draft, notes, Run { draft: d - 1, notes: n - 1, size: size + 1 })
+  } else if d + size < draft.size and n + size < notes.size and draft[d + size] == notes[n + size] {
+    whole_run(draft, notes, Run { ..run, size: size + 1 })
+  } else {
+    run
+  }
 }
 
 fn positions_by_word(notes: [Size]) -> Map<Size, List<Size>> {
@@ -53,6 +79,13 @@ pub fn shared(draft: [Size], notes: [Size], min_size: Int) -> List<Run> {
   }
 
   claim every run in result { run.size >= min_size and is_whole_run(draft, notes, run) }
+
+  // So any words that are shared at that length lie in one of them.
+  claim every part: Run {
+    if part.size >= min_size and agree(draft, notes, part.draft, part.notes, part.size) {
+      result.has(whole_run(draft, notes, part))
+    }
+  }
 
   positions = positions_by_word(notes)
   var found = List<Run>()

@@ -13,6 +13,7 @@ pub type Transcript {
   pub readonly words: List<Word>,  // without the labels
   turns: List<Turn>,
 }
+  claim every word in @words { word.span.start < word.span.end }
 
 table role_labeled(key: Str) -> Role? {
   "p" or "pergunta" or "q" or "question" => :question

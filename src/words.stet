@@ -24,16 +24,30 @@ fn word_at(text: Str, span: Span) -> Word {
   Word { span, key }
 }
 
+pub spec fn are_in_order(words: [Word]) -> Bool {
+  every late, word in words {
+    word.span.start < word.span.end
+      and every early in 0..late { words[early].span.end <= word.span.start }
+  }
+}
+
 pub fn split_within(text: Str, span: Span) -> List<Word> {
-  var found = List<Word>(), word_start: Size? = none
-  for (offset, c) in unicode.char_indices(span.of(text)) {
-    at = span.start + offset
+  claim are_in_order(result)
+
+  var found = List<Word>(), word_start: Size? = none, at: Size = span.start
+  for c in span.of(text).chars {
+    invariant at + _rest.size == span.end
+    invariant if word_start is some(begun) { begun < at }
+    invariant are_in_order(found) and every word in found { word.span.end <= (word_start else at) }
+
     if is_alphanumeric(c) {
       word_start = word_start else at
     } else if word_start is some(start) and not continues_word(c) {
       found.push(word_at(text, Span { start, end: at }))
       word_start = none
     }
+
+    at += c.utf8_size()
   }
 
   if word_start is some(start) { found.push(word_at(text, Span { start, end: span.end })) }

@@ -1,0 +1,101 @@
+// What it means for a draft to take words from the notes, and to be excused for it. Only proofs use
+// this part.
+part of borrowings
+
+spec fn are_same_words(written: [Word], said: [Word], run: Run) -> Bool {
+  run.size > 0
+    and run.draft + run.size <= written.size
+    and run.notes + run.size <= said.size
+    and every i in 0..run.size { written[run.draft + i].key == said[run.notes + i].key }
+}
+
+spec fn all_have_terms(standings: [Standing], part: Span, given: Terms) -> Bool {
+  part.start < part.end <= standings.size
+    and every at in part.start..part.end { standings[at].terms() == given }
+}
+
+// `part` has one set of terms, and reaches as far in `range` as they do.
+spec fn is_passage_of(standings: [Standing], range: Span, part: Span) -> Bool {
+  range.start <= part.start < part.end <= range.end <= standings.size
+    and all_have_terms(standings, part, standings[part.start].terms())
+    and (part.start == range.start
+      or standings[part.start - 1].terms() != standings[part.start].terms())
+    and (part.end == range.end or standings[part.end].terms() != standings[part.start].terms())
+}
+
+// The same words are in both texts, and they're enough of them, a whole quotation or a whole
+// passage.
+spec fn counts_as_run(
+  run: Run,
+  draft: Draft,
+  said: [Word],
+  standings: [Standing],
+  min_words: Int,
+) -> Bool {
+  said.size <= 1 << 48
+    and are_same_words(draft.words, said, run)
+    and (run.size >= min_words
+      or draft.quotations.has(Span { start: run.draft, end: run.draft + run.size })
+      or is_passage_of(
+        standings,
+        Span { start: 0, end: said.size },
+        Span { start: run.notes, end: run.notes + run.size },
+      ))
+}
+
+spec fn Borrowing.lies_in(self, run: Run) -> Bool {
+  run.draft <= @in_draft.start < @in_draft.end <= run.draft + run.size
+    and @in_notes.start - run.notes == @in_draft.start - run.draft
+    and @in_notes.end - run.notes == @in_draft.end - run.draft
+}
+
+spec fn Borrowing.is_lone_function_word(self, said: [Word]) -> Bool {
+  @in_notes.end == @in_notes.start + 1
+    and said.get(@in_notes.start) is some(word)
+    and function_words.has(word.key)
+}
+
+spec fn final_standings(notes: Notes) -> [Standing] {
+  notes.transcript.words.map(word => terms.standing_at(notes.rulings, word.span.start))
+}
+
+// These words are all or part of a run, they all have these final terms, and they're more than a
+// lone "o" or "de".
+pub spec fn Borrowing.is_taken(self, draft: Draft, notes: Notes, min_words: Int) -> Bool {
+  said = notes.transcript.words
+  all_have_terms(final_standings(notes), @in_notes, @standing.terms())
+    and not @is_lone_function_word(said)
+    and any run: Run {
+      counts_as_run(run, draft, said, final_standings(notes), min_words) and @lies_in(run)
+    }
+}
+
+// It has all of the other's words in the draft, on the same terms.
+pub spec fn Borrowing.stands_for(self, other: Borrowing) -> Bool {
+  @in_draft.start <= other.in_draft.start
+    and other.in_draft.end <= @in_draft.end
+    and @standing.terms() == other.standing.terms()
+}
+
+spec fn Borrowing.is_outside_questions(self, notes: Notes) -> Bool {
+  every at in @in_notes.start..@in_notes.end {
+    notes.transcript.words.get(at) is some(word)
+      and notes.transcript.turn_at(word.span.start)?.role is not some(:question)
+  }
+}
+
+// It has all of the other's words in the draft and more, on looser terms, and not from a question.
+spec fn Borrowing.excuses(self, other: Borrowing, notes: Notes) -> Bool {
+  @in_draft.start <= other.in_draft.start
+    and other.in_draft.end <= @in_draft.end
+    and @in_draft != other.in_draft
+    and (@standing.terms(), other.standing.terms()) is (:on_record, :unnamed)
+      | (:on_record | :unnamed, :off_record)
+    and @is_outside_questions(notes)
+}
+
+pub spec fn Borrowing.is_excused(self, draft: Draft, notes: Notes, min_words: Int) -> Bool {
+  any other: Borrowing {
+    other.is_taken(draft, notes, min_words) and other.excuses(self, notes)
+  }
+}
