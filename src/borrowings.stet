@@ -182,6 +182,8 @@ fn find_runs(draft: Draft, said: [Word], standings: [Standing], min_words: Int) 
 
 // A reporter who repeats something in a question doesn't thereby put it on the record.
 fn is_from_source(notes: Notes, borrowing: Borrowing) -> Bool {
+  claim result == borrowing.is_outside_questions(notes)
+
   notes.transcript.words[borrowing.in_notes.start..borrowing.in_notes.end].all(word => {
     notes.transcript.turn_at(word.span.start)?.role is not some(:question)
   })
@@ -203,11 +205,18 @@ fn is_echo(furthest: Map<Terms, Borrowing>, borrowing: Borrowing) -> Bool {
 
 // Keeps one origin for each use, where the source said the same words more than once.
 fn without_echoes(notes: Notes, candidates: [Borrowing]) -> List<Borrowing> {
+  claim every one in result { candidates.has(one) }
+  claim every one in candidates { one.is_accounted_for(result, candidates, notes) }
+
   var kept = List<Borrowing>(), furthest_kept = Map<Terms, Borrowing>()
   var excuses = Map<Terms, Borrowing>()
-  for borrowing in candidates.sorted_by(
-    each => (each.in_draft.start, -each.in_draft.end, each.in_notes.start)
-  ) {
+  in_order =
+    candidates.sorted_by(each => (each.in_draft.start, -each.in_draft.end, each.in_notes.start))
+  for index, borrowing in in_order {
+    invariant every given, one in furthest_kept { kept.has(one) and one.standing.terms() == given }
+    invariant every _, one in excuses { candidates.has(one) and one.is_outside_questions(notes) }
+    invariant every one in in_order[..index] { one.is_accounted_for(kept, candidates, notes) }
+
     if excuses.any((_, other) => is_longer_and_looser(other, borrowing)) { continue }
 
     // An answer is an excuse even if it isn't kept, because a question had its words first.
@@ -224,19 +233,76 @@ fn without_echoes(notes: Notes, candidates: [Borrowing]) -> List<Borrowing> {
   kept
 }
 
-// Returns what the draft took from the notes, in the draft's order.
-pub fn find(draft: Draft, notes: Notes, min_words: Int) -> List<Borrowing> {
-  said = notes.transcript.words
-  standings = said.map(word => notes.standing_of(word))
-  var candidates = List<Borrowing>()
-  for run in find_runs(draft, said, standings, min_words) {
-    for part in by_terms(standings, Span { start: run.notes, end: run.notes + run.size }) {
-      if part.size() == 1 and function_words.has(said[part.start].key) { continue }
-      start = run.draft + part.start - run.notes
-      in_draft = Span { start, end: start + part.size() }
-      candidates.push(Borrowing { in_draft, in_notes: part, standing: standings[part.start] })
+// Divides a run wherever the terms of its words change.
+fn parts_of(run: Run, said: [Word], standings: [Standing]) -> List<Borrowing> {
+  claim every one in result { one.is_part_of(run, said, standings) }
+  claim every used: Borrowing {
+    if used.is_part_of(run, said, standings) {
+      any one in result { one.stands_for(used) }
     }
   }
 
-  without_echoes(notes, candidates)
+  range = Span { start: run.notes, end: run.notes + run.size }
+  parts = by_terms(standings, range)
+  prove every used: Borrowing {
+    if used.lies_in(run) { spans.cover(parts, used.in_notes.start) }
+  }
+
+  var found = List<Borrowing>()
+  for index, part in parts {
+    invariant every one in found { one.is_part_of(run, said, standings) }
+    invariant every used: Borrowing {
+      if used.is_part_of(run, said, standings)
+          and spans.cover(parts[..index], used.in_notes.start) {
+        any one in found { one.stands_for(used) }
+      }
+    }
+
+    prove is_passage_of(standings, range, part)
+    prove every used: Borrowing {
+      if used.is_part_of(run, said, standings) and part.has(used.in_notes.start) {
+        used.in_notes.end <= part.end and used.standing.terms() == standings[part.start].terms()
+      }
+    }
+
+    if part.size() == 1 and function_words.has(said[part.start].key) { continue }
+    start = run.draft + part.start - run.notes
+    in_draft = Span { start, end: start + part.size() }
+    found.push(Borrowing { in_draft, in_notes: part, standing: standings[part.start] })
+  }
+
+  found
+}
+
+fn all_taken(draft: Draft, said: [Word], standings: [Standing], min_words: Int) -> List<Borrowing> {
+  require min_words > 0, standings.size == said.size
+  claim every one in result { one.is_in_a_run(draft, said, standings, min_words) }
+  claim every used: Borrowing {
+    if used.is_in_a_run(draft, said, standings, min_words) {
+      any one in result { one.stands_for(used) }
+    }
+  }
+
+  found = find_runs(draft, said, standings, min_words)
+  prove every used: Borrowing {
+    used.is_in_a_run(draft, said, standings, min_words)
+      == any run in found { used.is_part_of(run, said, standings) }
+  }
+
+  found.flat_map(run => parts_of(run, said, standings))
+}
+
+// Returns what the draft took from the notes, in the draft's order.
+pub fn find(draft: Draft, notes: Notes, min_words: Int) -> List<Borrowing> {
+  claim every one in result { one.is_taken(draft, notes, min_words) }
+  claim every used: Borrowing {
+    if used.is_taken(draft, notes, min_words) {
+      used.is_excused(draft, notes, min_words) or any one in result { one.stands_for(used) }
+    }
+  }
+
+  said = notes.transcript.words
+  standings = said.map(word => notes.standing_of(word))
+  prove standings == final_standings(notes)
+  without_echoes(notes, all_taken(draft, said, standings, min_words))
 }

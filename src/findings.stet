@@ -13,12 +13,32 @@ pub data Finding { borrowing: Borrowing, breach: Breach }
 // An attribution often ends the paragraph before a quotation, or begins the one after it.
 const nearby_words = 30
 
+spec fn have_words_in_one_paragraph(draft: Draft, a: Span, b: Span) -> Bool {
+  any i in a.start..min(a.end, draft.words.size) {
+    any j in b.start..min(b.end, draft.words.size) {
+      draft.layout.is_one_paragraph(draft.words[i].span.start, draft.words[j].span.start)
+    }
+  }
+}
+
 fn share_paragraph(draft: Draft, a: Span, b: Span) -> Bool {
+  claim if have_words_in_one_paragraph(draft, a, b) { result }
+
   draft.paragraph(a.start) <= draft.paragraph(b.end - 1)
     and draft.paragraph(b.start) <= draft.paragraph(a.end - 1)
 }
 
+// At most 30 words come between the two, or a word of each is in one paragraph.
+spec fn is_near(draft: Draft, name: Span, used: Span) -> Bool {
+  (name.start <= used.end + 30 and used.start <= name.end + 30)
+    or have_words_in_one_paragraph(draft, name, used)
+}
+
 fn is_beside(draft: Draft, a: Span, b: Span) -> Bool {
+  claim every part: Span {
+    if b.contains(part) and is_near(draft, a, part) { result }
+  }
+
   max(a.start - b.end, b.start - a.end) <= nearby_words or share_paragraph(draft, a, b)
 }
 
@@ -34,6 +54,17 @@ fn breach(draft: Draft, borrowing: Borrowing, mentions: [Span]) -> Breach? {
     == (borrowing.standing.has(:off_record)
       or (borrowing.standing.has(:unnamed) and is_name_beside))
 
+  claim (result is some(:off_record)) == borrowing.standing.has(:off_record)
+  claim every name in mentions {
+    every part: Span {
+      if borrowing.standing.terms() is :unnamed
+          and used.contains(part)
+          and is_near(draft, name, part) {
+        result is some(:attributed(named)) and named.has(name)
+      }
+    }
+  }
+
   match borrowing.standing.terms() {
     :on_record => none
     :off_record => :off_record
@@ -45,6 +76,36 @@ fn breach(draft: Draft, borrowing: Borrowing, mentions: [Span]) -> Breach? {
 }
 
 pub fn find(draft: Draft, notes: Notes, min_words: Int) -> List<Finding> {
+  // Words taken from an off-the-record passage are reported, unless they're excused.
+  claim every used: Borrowing {
+    if used.is_taken(draft, notes, min_words) and used.standing.terms() is :off_record {
+      used.is_excused(draft, notes, min_words) or any found in result {
+        found.borrowing.stands_for(used) and found.breach is :off_record
+      }
+    }
+  }
+
+  // So is each mention of the source near words that are not for attribution.
+  claim every name in names.mentions(draft.text, draft.words, notes.names) {
+    every used: Borrowing {
+      if used.is_taken(draft, notes, min_words)
+          and used.standing.terms() is :unnamed
+          and is_near(draft, name, used.in_draft) {
+        used.is_excused(draft, notes, min_words) or any found in result {
+          found.borrowing.stands_for(used)
+            and found.breach is :attributed(beside)
+            and beside.has(name)
+        }
+      }
+    }
+  }
+
+  // Only restricted words that the draft really took are reported.
+  claim every found in result {
+    found.borrowing.is_taken(draft, notes, min_words)
+      and found.borrowing.standing.terms() is not :on_record
+  }
+
   mentions = names.mentions(draft.text, draft.words, notes.names)
   borrowings.find(draft, notes, min_words).filter_map(borrowing => {
     Finding { borrowing, breach: try breach(draft, borrowing, mentions) }

@@ -32,8 +32,7 @@ spec fn counts_as_run(
   standings: [Standing],
   min_words: Int,
 ) -> Bool {
-  said.size <= 1 << 48
-    and are_same_words(draft.words, said, run)
+  are_same_words(draft.words, said, run)
     and (run.size >= min_words
       or draft.quotations.has(Span { start: run.draft, end: run.draft + run.size })
       or is_passage_of(
@@ -59,15 +58,28 @@ spec fn final_standings(notes: Notes) -> [Standing] {
   notes.transcript.words.map(word => terms.standing_at(notes.rulings, word.span.start))
 }
 
+spec fn Borrowing.is_part_of(self, run: Run, said: [Word], standings: [Standing]) -> Bool {
+  @lies_in(run)
+    and all_have_terms(standings, @in_notes, @standing.terms())
+    and not @is_lone_function_word(said)
+}
+
+spec fn Borrowing.is_in_a_run(
+  self,
+  draft: Draft,
+  said: [Word],
+  standings: [Standing],
+  min_words: Int,
+) -> Bool {
+  any run: Run {
+    counts_as_run(run, draft, said, standings, min_words) and @is_part_of(run, said, standings)
+  }
+}
+
 // These words are all or part of a run, they all have these final terms, and they're more than a
 // lone "o" or "de".
 pub spec fn Borrowing.is_taken(self, draft: Draft, notes: Notes, min_words: Int) -> Bool {
-  said = notes.transcript.words
-  all_have_terms(final_standings(notes), @in_notes, @standing.terms())
-    and not @is_lone_function_word(said)
-    and any run: Run {
-      counts_as_run(run, draft, said, final_standings(notes), min_words) and @lies_in(run)
-    }
+  @is_in_a_run(draft, notes.transcript.words, final_standings(notes), min_words)
 }
 
 // It has all of the other's words in the draft, on the same terms.
@@ -98,4 +110,14 @@ pub spec fn Borrowing.is_excused(self, draft: Draft, notes: Notes, min_words: In
   any other: Borrowing {
     other.is_taken(draft, notes, min_words) and other.excuses(self, notes)
   }
+}
+
+spec fn Borrowing.is_accounted_for(
+  self,
+  kept: [Borrowing],
+  candidates: [Borrowing],
+  notes: Notes,
+) -> Bool {
+  (any one in kept { one.stands_for(self) })
+    or any other in candidates { other.excuses(self, notes) }
 }
