@@ -60,6 +60,21 @@ fn read_notes(file: cli.File) -> Notes {
 }
 
 fn check_draft(draft_file: cli.File, notes_files: [cli.File], min_words: RunSize) -> Outcome {
+  // The draft is checked against every file of notes, and passes only if nothing was found in any.
+  claim before findings.find(_, against, size) {
+    size == min_words and last read_notes returned notes and identical(notes, against)
+  }
+
+  claim before read_notes(file) {
+    identical(notes_files.get(read_notes.calls.size), some(file))
+  }
+
+  claim if succeeds { findings.find.calls.size == notes_files.size }
+  claim if succeeds {
+    result.exit_code
+      == if every findings.find(_, _, _) returned found { found.is_empty() } { 0 } else { 1 }
+  }
+
   draft = Draft(read_text(draft_file))
   var reports = List<(Size, Text)>()
   for file in notes_files {
@@ -112,6 +127,11 @@ fn main() -> u8 {
       and if asked is :share(_) {
         last read_notes returned notes and printed == share.shareable_copy(notes).bytes
       }
+  }
+
+  // The exit code is the command's own, unless it couldn't be run or its output was lost.
+  claim every run(_) returned outcome {
+    result == if io.write_stdout returned _ { outcome.exit_code } else { 2 }
   }
 
   claim never uses Stdout except [io.write_stdout, cli.read, cli.report]
