@@ -99,6 +99,12 @@ test "releasing an answer doesn't release what follows it after a blank line" {
   expect outline("R: [off] b [on]\n\nP - c\nR - [off] d [on]\n{release}") == "r b p c r -d"
 }
 
+test "releasing an answer stops at the next label, however that's written" {
+  label = each("P", "pergunta", "Q", "Question", "R", "RESPOSTA", "A", "Answer")
+  text = "R: [off] b{each("\n", "\r\n", "\n  ")}{label}: c [on] [later 7/1/2027 on: answer \"b\"]"
+  expect outline(text) == "r b -{label.lower_ascii()} -c"
+}
+
 test "a release warns if it leaves out another paragraph of the answer above it" {
   release = "[depois 7/1/2027 {each("on", "on, com nome", "on, sem nome")}: resposta \"b\"]"
   answer = "[fonte: Ana] R: [off] {each("b\n\nc", "c\n\nb")} [on]"

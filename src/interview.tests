@@ -8,6 +8,18 @@ test "notes are on the record until a mark restricts them" {
     .is_empty()
 }
 
+test "every way to write an opening or a closing means the same" {
+  opening = each("off", "em off", "off the record")
+  closing = each("on", "em on", "on the record", "fim off", "fim do off", "end off")
+  expect outline("b [{opening}] c [{closing}] d") == "b -c d"
+}
+
+test "so does every way to write them for the name" {
+  opening = each("sem nome", "unnamed", "not for attribution")
+  closing = each("com nome", "named", "for attribution", "fim sem nome", "/sem nome", "/unnamed")
+  expect outline("b [{opening}] c [{closing}] d") == "b ~c d"
+}
+
 test "each restriction is lifted only by its own mark" {
   expect outline("[sem nome] a [off] b [on] c [com nome] d") == "~a -b ~c d"
   expect outline("[off] a [sem nome] b [com nome] c [on] d") == "-a -b -c d"
@@ -42,7 +54,8 @@ test "a restriction in doubt covers the turn or the paragraph that it's in or fo
 }
 
 test "a release in doubt releases nothing" {
-  expect outline("a [off] b [on?] c") == "a -b -c"
+  mark = each("on?", "talvez on", "acho que on", "maybe on", "(on)", "on…", "/off ?")
+  expect outline("a [off] b [{mark}] c") == "a -b -c"
   expect problems("a [off] b [on?] c [on]") == [:hedged_release]
 }
 

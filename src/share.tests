@@ -32,6 +32,10 @@ test "the name is hidden throughout while anything is not for attribution" {
     == "Ana, tudo bem? Eu, Ana Reis, vi.\n"
 }
 
+test "it's hidden even if all that's not for attribution is also off the record" {
+  expect copy_of("[fonte: Ana] Oi, Ana. [off, sem nome] Eu vi.") == "Oi, [nome]. [...]\n"
+}
+
 test "the reporter is told when it isn't clear whose name to hide" {
   expect problems("[sem nome] b [com nome]") == [:no_name_to_hide]
   expect problems("[fonte: Ana] b [fonte: Rui] c") == [:second_source]

@@ -24,6 +24,26 @@ test "an aside in the middle of such words doesn't hide them" {
   expect problems("P: b\nR: c em {aside} off d") == [:hedged_restriction]
 }
 
+test "every wording that README.md lists is noticed" {
+  (spoken, sign) = each(
+    (each("em off", "É off", "era off", "foi off", "off the record", "OFF", ", off,"), "-"),
+    (
+      each(
+        "nao me cite",
+        "Não me identifique",
+        "não cite meu nome",
+        "not for attribution",
+        "don’t name me",
+        "SEM NOME",
+        "— unnamed —",
+      ),
+      "~",
+    ),
+  )
+  listed = outline("P: b\nR: c {spoken} d")
+  expect listed.starts_with("p b {sign}r {sign}c ") and listed.ends_with(" {sign}d")
+}
+
 test "everyday uses of the same words aren't restrictions" {
   expect problems(each("They laid off ten", "Uma rua sem nome.", "No play-off.", "E depois: nada"))
     .is_empty()
