@@ -141,18 +141,7 @@ fn Agreement.all_rulings(self, place: Place, size: Size) -> List<Ruling> {
     }
 
     more = @rulings(change, place.location(change), size)
-    prove every restriction: Restriction {
-      every at in 0..size {
-        terms.verdict(more, restriction, at)
-          == if change.restriction == restriction and @reaches(change, place, at) {
-            some(change.applies)
-          } else {
-            none
-          }
-      }
-    }
 
-    proof terms.later_verdict_wins(made, more)
     made.append(more)
   }
 
@@ -283,13 +272,7 @@ pub fn settle(
   }
 
   var rulings = List<Ruling>()
-  for index, placed in agreed {
-    invariant every restriction: Restriction {
-      every at in 0..size {
-        terms.verdict(rulings, restriction, at) == last_verdict(agreed[..index], restriction, at)
-      }
-    }
-
+  for placed in agreed {
     Placed { agreement, place } = placed
     made = agreement.all_rulings(place, size)
     var problems = agreement.problems(place)

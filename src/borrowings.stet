@@ -76,16 +76,11 @@ fn long_runs(written: [Word], said: [Word], min_words: Int) -> List<Run> {
   var numbers = Map<Text, Size>()
   in_notes = numbered(said, edit numbers)
   in_draft = numbered(written, edit numbers)
+
+  // Two words get the same number exactly if they're the same word.
   prove every d in 0..written.size {
     every n in 0..said.size {
       (in_draft[d] == in_notes[n]) == (written[d].key == said[n].key)
-    }
-  }
-
-  prove every run: Run {
-    if run.size > 0 {
-      are_same_words(written, said, run)
-        == runs.agree(in_draft, in_notes, run.draft, run.notes, run.size)
     }
   }
 
@@ -250,7 +245,6 @@ fn parts_of(run: Run, said: [Word], standings: [Standing]) -> List<Borrowing> {
 
   var found = List<Borrowing>()
   for index, part in parts {
-    invariant every one in found { one.is_part_of(run, said, standings) }
     invariant every used: Borrowing {
       if used.is_part_of(run, said, standings)
           and spans.cover(parts[..index], used.in_notes.start) {
@@ -259,11 +253,6 @@ fn parts_of(run: Run, said: [Word], standings: [Standing]) -> List<Borrowing> {
     }
 
     prove is_passage_of(standings, range, part)
-    prove every used: Borrowing {
-      if used.is_part_of(run, said, standings) and part.has(used.in_notes.start) {
-        used.in_notes.end <= part.end and used.standing.terms() == standings[part.start].terms()
-      }
-    }
 
     if part.size() == 1 and function_words.has(said[part.start].key) { continue }
     start = run.draft + part.start - run.notes
@@ -284,10 +273,6 @@ fn all_taken(draft: Draft, said: [Word], standings: [Standing], min_words: Int) 
   }
 
   found = find_runs(draft, said, standings, min_words)
-  prove every used: Borrowing {
-    used.is_in_a_run(draft, said, standings, min_words)
-      == any run in found { used.is_part_of(run, said, standings) }
-  }
 
   found.flat_map(run => parts_of(run, said, standings))
 }

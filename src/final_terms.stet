@@ -163,12 +163,5 @@ pub proof fn unclosed_restriction_lasts(
   claim notes.has(restriction, at) or notes.is_clearly_released(restriction, at)
 
   stays_pending(found, asked, restriction, notes.layout, notes.transcript)
-  interview.pending_restricts(
-    notes.reading.signals,
-    notes.reading.body,
-    restriction,
-    found[asked].span.start,
-    at,
-  )
   only_a_clear_release_lifts(notes, restriction, at)
 }

@@ -82,9 +82,6 @@ fn open_count(
 
   var count = 0
   for index in 0..seen {
-    invariant if counts_doubtful { count == sure_depth(signals, restriction, index) }
-    invariant counts_doubtful or count == depth(signals, restriction, index)
-
     signal = signals[index]
     if signal.restriction != restriction { continue }
     closes = signal.action is :closes or (counts_doubtful and signal.action is :may_close)

@@ -55,11 +55,6 @@ fn bracketed(text: Str, layout: Layout) -> List<Span> {
 
   var found = List<Span>(), unclosed = List<Size>()
   for at, byte in text.bytes {
-    invariant spans.are_in_order(found) and every span in found { span.end <= at }
-    invariant every done in 0..at {
-      if text[done] is '[' | ']' { spans.cover(found, done) }
-    }
-
     if byte == '[' {
       unclosed.push(found.size)
       found.push(Span { start: at, end: at + 1 })

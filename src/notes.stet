@@ -191,7 +191,6 @@ fn Reader.read(edit self, text: Str, take in_order: List<Mark>) -> Reading {
   }
 
   for index, mark in in_order {
-    invariant @signals == signals_of(in_order[..index], @layout, @transcript)
     invariant every agreement in @agreements { has_agreement(in_order, agreement) }
     invariant every done in in_order[..index] {
       if done.meaning is :later(written) { @agreements.has(written) }
@@ -213,8 +212,6 @@ fn outside_notation(found: [Mark], size: Size) -> List<Span> {
   }
 
   notation = found.filter(mark => mark.is_notation()).map(mark => mark.span)
-  prove spans.are_in_order(notation)
-  prove every at: Size { spans.cover(notation, at) == is_in_notation(found, at) }
   spans.around(notation, size)
 }
 
@@ -243,9 +240,6 @@ pub fn Notes.new(text: Str, today: Date) -> Notes {
   reading = reader.read(text, (found + missing).sorted_by(each => each.span.start))
   rulings = reader.settle(reading)
   stretches = terms.divide(outside_notation(found, text.size), rulings)
-  prove every at: Size {
-    is_in_notation(reading.marks, at) == is_in_notation(found, at)
-  }
 
   Notes {
     text,

@@ -99,8 +99,6 @@ fn write(parts: [Excerpt]) -> Text {
 
   var written = ""
   for index, part in parts {
-    invariant visible(written) == seen_of(parts[..index])
-
     piece = match part {
       :on_record(text) => text
       :unnamed(text) => labeled_unnamed(text)

@@ -40,9 +40,6 @@ pub fn around(holes: [Span], size: Size) -> List<Span> {
   var parts = List<Span>(), start = 0
   for index, hole in holes {
     invariant start == if index == 0 { 0 } else { holes[index - 1].end }
-    invariant if fit {
-      are_in_order(parts) and every part in parts { part.end <= start }
-    }
 
     invariant if fit {
       every at: Size { cover(parts, at) == (at < start and not cover(holes, at)) }

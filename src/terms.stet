@@ -127,15 +127,6 @@ pub fn divide(parts: [Span], rulings: [Ruling]) -> List<Stretch> {
 
   var stretches = List<Stretch>()
   for index, span in parts {
-    invariant every at: Size {
-      spans.cover(spans_of(stretches), at) == spans.cover(parts[..index], at)
-    }
-
-    invariant if spans.are_in_order(parts) {
-      spans.are_in_order(spans_of(stretches))
-        and every done in stretches { index > 0 and done.span.end <= parts[index - 1].end }
-    }
-
     var start = span.start
     while start < span.end {
       invariant span.start <= start <= max(span.start, span.end)

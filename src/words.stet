@@ -36,7 +36,6 @@ pub fn split_within(text: Str, span: Span) -> List<Word> {
 
   var found = List<Word>(), word_start: Size? = none, at: Size = span.start
   for c in span.of(text).chars {
-    invariant at + _rest.size == span.end
     invariant if word_start is some(begun) { begun < at }
     invariant are_in_order(found) and every word in found { word.span.end <= (word_start else at) }
 

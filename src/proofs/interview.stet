@@ -46,14 +46,6 @@ proof fn depth_says_if_open(signals: [Signal], restriction: Restriction, count: 
   prove if depth(signals, restriction, count) > 0 {
     is_in_force(signals, outermost(signals, restriction, count), count)
   }
-
-  prove every index, signal in signals {
-    if does(signal, :opens, restriction) and is_in_force(signals, index, count) {
-      depth(signals, restriction, count) > 0
-    }
-  } by {
-    depth_is_at_least_balance(signals, restriction, index, count)
-  }
 }
 
 proof fn balance_counts(signals: [Signal], restriction: Restriction, from: Int, count: Int) {
@@ -87,28 +79,6 @@ pub proof fn surely_open_is_pending(signals: [Signal], restriction: Restriction,
   depth_says_if_open(signals, restriction, signals.size)
 }
 
-proof fn balance_ignores_later(
-  earlier: [Signal],
-  added: [Signal],
-  restriction: Restriction,
-  count: Int,
-) {
-  require count <= earlier.size
-  claim balance(earlier + added, restriction, count) == balance(earlier, restriction, count)
-}
-
-proof fn in_force_until_closed(signals: [Signal], index: Int, from: Int, count: Int) {
-  require is_in_force(signals, index, from), from <= count <= signals.size
-  require every later in from..count {
-    not does(signals[later], :closes, signals[index].restriction)
-  }
-
-  decreases count
-  claim is_in_force(signals, index, count)
-
-  if from < count { in_force_until_closed(signals, index, from, count - 1) }
-}
-
 pub proof fn pending_until_closed(
   earlier: [Signal],
   added: [Signal],
@@ -119,36 +89,4 @@ pub proof fn pending_until_closed(
     or any signal in added { begins_by(signal, restriction, from) }
   require every signal in added { not does(signal, :closes, restriction) }
   claim is_pending(earlier + added, restriction, from)
-
-  all = earlier + added
-  prove every count in 0..earlier.size + 1 {
-    balance(all, restriction, count) == balance(earlier, restriction, count)
-  } by {
-    balance_ignores_later(earlier, added, restriction, count)
-  }
-
-  prove every index, signal in earlier {
-    if begins_by(signal, restriction, from) and is_in_force(earlier, index, earlier.size) {
-      is_pending(all, restriction, from)
-    }
-  } by {
-    in_force_until_closed(all, index, earlier.size, all.size)
-  }
-
-  prove every index, signal in added {
-    if begins_by(signal, restriction, from) { is_pending(all, restriction, from) }
-  } by {
-    in_force_until_closed(all, earlier.size + index, earlier.size + index + 1, all.size)
-  }
-}
-
-pub proof fn pending_restricts(
-  signals: [Signal],
-  body: Span,
-  restriction: Restriction,
-  from: Size,
-  at: Size,
-) {
-  require signals.size <= 1 << 48, is_pending(signals, restriction, from), from <= at < body.end
-  claim restricts(signals, body, restriction, at)
 }

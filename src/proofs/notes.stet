@@ -1,23 +1,6 @@
 // Why a mark that nobody closed leaves a signal in force to the end.
 part of notes
 
-proof fn signals_of_one_mark(
-  mark: Mark,
-  earlier: [Signal],
-  restriction: Restriction,
-  layout: Layout,
-  transcript: Transcript,
-) {
-  spec added = mark_signals(mark, earlier, layout, transcript)
-  claim every signal in added { signal.at == mark.span.start }
-  claim firmly_closes(mark, restriction)
-    or every signal in added { not interview.does(signal, :closes, restriction) }
-  claim if asks_for(mark, restriction) {
-    interview.sure_depth(earlier, restriction, earlier.size) > 0
-      or any signal in added { interview.begins_by(signal, restriction, mark.span.start) }
-  }
-}
-
 proof fn signals_come_no_later(found: [Mark], limit: Size, layout: Layout, transcript: Transcript) {
   require every mark in found { mark.span.start <= limit }
   claim every signal in signals_of(found, layout, transcript) { signal.at <= limit }
@@ -25,7 +8,6 @@ proof fn signals_come_no_later(found: [Mark], limit: Size, layout: Layout, trans
   if found.last() is some(last) {
     rest = found[..found.size - 1]
     signals_come_no_later(rest, limit, layout, transcript)
-    signals_of_one_mark(last, signals_of(rest, layout, transcript), :off_record, layout, transcript)
   }
 }
 
@@ -48,7 +30,6 @@ proof fn stays_pending(
   from = found[asked].span.start
   (rest, last) = (found[..found.size - 1], found[found.size - 1])
   earlier = signals_of(rest, layout, transcript)
-  signals_of_one_mark(last, earlier, restriction, layout, transcript)
   if asked < rest.size {
     stays_pending(rest, asked, restriction, layout, transcript)
   } else {

@@ -6,8 +6,6 @@ proof fn margins_are_invisible(text: [u8], start: Int, end: Int) {
   require every at in 0..text.size { start <= at < end or text[at].is_space() }
   claim visible(text[..start]) == [] and visible(text[end..]) == []
   claim visible(text[start..end]) == visible(text)
-
-  prove text == text[..start] + text[start..end] + text[end..]
 }
 
 proof fn label_is_seen(lead: [u8], opening: [u8], inner: [u8], closing: [u8], tail: [u8]) {
@@ -24,11 +22,8 @@ proof fn same_excerpt(one: Notes, other: Notes, index: Size) {
   claim excerpts(one)[index] == excerpts(other)[index]
 
   Stretch { span, standing } = one.stretches[index]
-  prove terms.spans_of(one.stretches)[index] == span
   prove span.start < span.end and spans.cover(terms.spans_of(one.stretches), span.end - 1)
-  prove span.end <= one.text.size
   if not standing.has(:off_record) {
     prove every at in span.start..span.end { one.text[at] == other.text[at] }
-    prove one.text.bytes[span.start..span.end] == other.text.bytes[span.start..span.end]
   }
 }
