@@ -108,6 +108,14 @@ fn run(command: Command) -> Outcome {
       and result.output == share.shareable_copy(notes)
   }
 
+  claim if succeeds and command is :check(draft, files, options) {
+    last check_draft(checked, against, size) returned outcome
+      and identical(checked, draft)
+      and identical(against, files[..])
+      and size == options.words
+      and outcome == result
+  }
+
   match command {
     :terms(file) => Outcome { output: listing.list_terms(read_notes(file)) }
     :share(file) => Outcome { output: share.shareable_copy(read_notes(file)) }

@@ -30,6 +30,7 @@ pub fn Standing.has(self, restriction: Restriction) -> Bool {
 
 pub fn Standing.terms(self) -> Terms {
   claim (result is :off_record) == (@off_record is some(ruling) and ruling.applies)
+  claim (result is :on_record) == not (@has(:off_record) or @has(:unnamed))
 
   if @has(:off_record) { :off_record } else if @has(:unnamed) { :unnamed } else { :on_record }
 }
