@@ -3,6 +3,8 @@
 ## Open questions
 - A lone `[on?]` with nothing open only gets a warning, while `[on, sem nome?]` also withholds the text before it. Should the lone one do that too?
 - `(pediu off` with no ")" in its paragraph isn't a comment, so it's not noticed and gets no warning. Nor are `(anonimamente)` and `(anônimos)`. Should they be?
+- Only LF and CR LF end a line. In notes with bare CRs or Unicode line separators, later labels and blank lines aren't seen, so a release by `resposta` can reach past what looks like its paragraph. Should those end lines too, or should such a file be refused?
+- Should a short passage count by itself when the next has the same terms? Today `[off] Foi ele. [on] [off] Eu vi tudo. [on]` is one passage of five words, so "foi ele" is reported only in quotation marks.
 
 ## Rules that must always hold
 1. The shareable copy contains no passage whose final terms are off the record.
@@ -35,7 +37,7 @@
 - The copy has none of the reporter's marks. It has `[...]` for what's withheld, and labels what's not for attribution.
 - While any passage is not for attribution, the copy has `[nome]` for the source's names throughout.
 - The source's first name, and each whole entry of `[fonte]`, are recognized in any case. Other single words of a name need a capital, so "três dias" isn't Dias. Only that source's names are looked for.
-- A run that crosses into a restricted passage is reported for the restricted part, however short, unless that's one word such as "o" or "de".
-- Restricted words aren't reported if they lie within a longer run that the same source gave on looser terms, outside a `P:` question.
+- A run that crosses into a restricted passage is reported for the restricted part, however short, unless that's one word such as "o" or "de". Such a word isn't reported as a whole passage or quotation either.
+- Restricted words aren't reported if they lie within a longer run that the same source gave on looser terms, outside a `P:` question. A run that takes in any word of a question excuses nothing.
 - The command's messages are in English.
 - Warnings go to standard error, never quote the notes, and don't change the exit code.

@@ -73,13 +73,28 @@ It reports a run of words from an off-the-record passage, and the source's name 
 It compares words and not meanings. It can't see a paraphrase, and neither it nor `share` can tell that a question or a detail gives the source away. Read the copy before you send it.
 
 ## What's proved, and what's tested
-Once the marks have been read and their passages found, these are proved:
-- The latest agreement decides the passage and the restriction that it names, and changes nothing else. Agreements are sorted by date, with undated ones last.
-- A restriction that's opened in the interview reaches a later mark that closes that same restriction, or else the end.
-- If the interview's first mark about a restriction closes it, that restriction covers all the words before the mark.
-- A withdrawal covers every passage that it fits, or everything if it fits none. A release that's undated, hedged or not tied to one passage covers nothing.
-- The excerpts from which the shareable copy is written include no stretch with a byte whose final terms are off the record.
-- The search finds every long enough run that two lists of words share.
-- A run that's put forward is judged a problem exactly if it's off the record, or is unattributable with a recognized name beside it.
+**The proofs begin once the text has been read.** Telling what a mark says, noticing comments and other wordings with no brackets, and finding words, paragraphs, labels, quotation marks and names are only tested. Given those, the following hold for any notes and any draft. The numbers are those of the rules in NOTES.md.
 
-The rest is only tested: reading marks and pairing nested ones, reading pairs, noticing comments and other wordings with no brackets, finding passages (including the paragraph that a release covers), words and names, telling what shares a paragraph, short runs, choosing among repeats of the same words, laying out the copy and the reports, and joining these steps together. The tests compare the whole with a plain model on generated interviews, try generated answers, comments and pairs, and run the built program on notes of 300,000 words.
+**The copy (1)**
+- All that `share` writes to standard output, apart from help, is the copy of the notes that it read.
+- Any other bytes in place of those that are off the record give the same copy, as long as the terms and the names to hide stay the same.
+- Apart from whitespace and hidden names, the copy is the stretches that aren't off the record, in order, with their labels and `[...]` for each gap. Hiding names, deciding when to, and the spacing are only tested.
+
+**The final terms (2, 3, 4 and 7)**
+- Every square bracket belongs to a mark. Each byte has just the terms that the marks give it, and is in exactly one stretch unless it's part of a `fonte` mark, an interview mark or an agreement.
+- A restriction that's opened in the interview lasts until its own closing, so one is still open after `[off] [off] [on]`. A doubtful one lasts until the next firm closing. With none, either lasts to the end. How far a doubt reaches back is only tested.
+- A closing with nothing open restricts the words since the last firm closing of its kind, or else since the first word. It restricts nothing if it ends a doubt.
+- A mark that can't be read puts both restrictions on the whole file, whatever else was agreed.
+- Otherwise the latest agreement decides the passage and the restriction that it names, and changes nothing else. Agreements go by date, with undated ones last, and then by their written order.
+- A withdrawal covers every passage that was found for it, or everything if none was. Only a firm, dated release of one certain passage lifts a restriction, and only above its own mark.
+- A release by `resposta` stays in the answer and the paragraph where its words were found, and a plain quotation is certain only if it's found once. The rest of finding passages is only tested, including ranges and the extent of a withdrawn answer.
+
+**The check (5 and 6)**
+- Every run is found, whether it's long enough, a whole passage or a whole quotation.
+- Each part of a run that's off the record becomes a finding, and so does each part that's not for attribution and has a recognized name within 30 words or in its paragraph. The only exceptions are a lone word such as "de", and words inside a longer run that the source gave on looser terms, outside a question.
+- Every finding is of words that the draft shares with a restricted passage.
+- `check` goes through every file of notes that it's given. If it finishes, it exits with 1 when any has a finding, and with 0 when none has. The wording, order and line numbers of reports are only tested, as is which repeat of the same words they cite.
+
+Rules 8 and 9, on comments and pairs, are only tested, and so are the warnings and what `terms` prints. The proofs don't rule out a crash. That terms never change in the middle of a word is checked as `check` runs.
+
+The tests compare the program with plain models on generated interviews, with hedged agreements and bad dates, and on generated drafts, with repeated words, questions, short quotations and names near the limit. They also try generated answers, comments and pairs, and every wording listed above, and run the built program on notes of 300,000 words.
