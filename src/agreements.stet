@@ -276,11 +276,12 @@ pub fn settle(
     Placed { agreement, place } = placed
     made = agreement.all_rulings(place, size)
     var problems = agreement.problems(place)
-    if made.any(ruling => not ruling.applies) and agreement.leaves_out_words(place, transcript) {
+    releases = made.filter(ruling => not ruling.applies)
+    if not releases.is_empty() and agreement.leaves_out_words(place, transcript) {
       problems.push(:partial_release)
     }
 
-    if made.any(ruling => rulings.any(earlier => undoes_later_mark(ruling, earlier))) {
+    if releases.any(release => rulings.any(earlier => undoes_later_mark(release, earlier))) {
       problems.push(:dates_out_of_order)
     }
 

@@ -55,6 +55,11 @@ test "an unclear withdrawal takes all that it might mean" {
   expect problems(`b c [depois 2027-01-06 ofg: "b"]`) == [:unreadable_mark]
 }
 
+test "thousands of withdrawals that each fit many answers don't take long" {
+  text = "R: b\n".repeat(30) + "P: c " + `[depois 2027-01-06 off: resposta "b"]`.repeat(5459)
+  expect outline(text) == "-r -b ".repeat(30) + "p c"
+}
+
 test "an unclear release releases nothing" {
   (rest, problem) = each(
     (`on: "b"`, Problem.ambiguous_release),
