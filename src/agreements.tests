@@ -130,3 +130,15 @@ test "words that fit two paragraphs of an answer, or cross a blank line, release
   expect outline(text) == "r -b -c -d -b"
   expect problems(text) == [:ambiguous_release]
 }
+
+test "a slash after the date doesn't turn a withdrawal into a release" {
+  text = `b [off] c [on] [depois 6/1/2027 / off: "c"]`
+  expect outline(text).starts_with("-b -c")
+  expect problems(text).has(:unreadable_mark)
+}
+
+test "the word tudo in other quotation marks doesn't release everything" {
+  text = "[off] Tudo. Segredo. [on] [depois 6/1/2027 on: 'Tudo.']"
+  expect outline(text).starts_with("-tudo -segredo")
+  expect problems(text).has(:unreadable_mark)
+}
