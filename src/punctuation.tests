@@ -1,0 +1,46 @@
+// However an agreement is punctuated, it protects at least what it does when it's written plainly.
+import ./helpers { notes_of }
+import ./terms { Restriction }
+
+const interview = "[fonte: Ana]\nR: b c [off, sem nome] tudo d\nR: e [on, com nome]\n"
+const symbols = "!\"#$%&'()*+,-./:;<=>?@[\\]^_`\{|}~«»‘’“”–—…"
+
+fn protection(agreement: Str) -> List<Bool> {
+  notes = notes_of("{interview}[{agreement}]")
+  notes.transcript.words.first_items(5).flat_map(word => {
+    Restriction.all.map(restriction => notes.standing_of(word).has(restriction))
+  })
+}
+
+fn expect_as_protective(written: Str, plain: Str) {
+  protected = protection(written)
+  for index, is_protected_plainly in protection(plain) {
+    expect protected[index] or not is_protected_plainly
+  }
+}
+
+test "a stray symbol between an agreement's parts takes no protection away" {
+  parts: List<Text> = [
+    "depois",
+    "6/1/2027",
+    each("off", "sem nome", "on", "off, com nome"),
+    ":",
+    each("tudo", `"c tudo"`, `resposta "d"`),
+  ]
+  at = each(0..=parts.size)
+  (before, after) = each((" ", " "), ("", " "), (" ", ""))
+  for symbol in symbols.chars {
+    written = "{parts[..at].join(" ")}{before}{symbol}{after}{parts[at..].join(" ")}"
+    expect_as_protective(written, parts.join(" "))
+  }
+}
+
+test "nor do other symbols in place of its quotation marks" {
+  heading = "depois 6/1/2027 {each("off", "on", "com nome")}:"
+  quoted = each("tudo", "d")
+  for opening in "'‘«„‹<(*_`".chars {
+    for closing in symbols.chars {
+      expect_as_protective("{heading} {opening}{quoted}{closing}", "{heading} \"{quoted}\"")
+    }
+  }
+}
