@@ -28,7 +28,7 @@
 - An opening mark is "the next thing" after a comment if no word comes between them. Punctuation, blank lines, labels and other marks may.
 - Agreements apply after all of the interview's marks. Those of one day apply in the order in which they're written.
 - A date that's impossible, has a two-digit year or is after today (in UTC) counts as no date. An undated restriction can't be released until it's given one.
-- An agreement whose restriction is run together with its date, as in `6/1/2027,off`, can't be read.
+- An agreement can't be read if its restriction is run together with its date, as in `6/1/2027,off`, if its terms begin with a slash, or if `tudo` follows a symbol, as in `'tudo'`.
 - If a release's date makes it undo a restriction that's written below it, the dates win, with a warning.
 - A release covers only text above its own mark. A withdrawal covers its passage wherever it is.
 - A range whose two quotations overlap, as in `"o preço" até "preço dobrou"`, is unclear, even if one of them is also found further off.

@@ -20,31 +20,38 @@ fn parse_date(text: Str) -> Date? {
   Date.of(try year.to_int(), try month.to_int(), try day.to_int())
 }
 
-// Reads what comes before the colon.
-fn parse_heading(heading: Str) -> (Date?, Wording)? {
+// What comes before the colon. `date` is empty if none was written.
+data Heading { date: Text, terms: Text }
+
+fn split_heading(heading: Str) -> Heading? {
   var fields = heading.words().list()
   if fields.size < 2 or fields.remove(0).lower_ascii() is not "depois" | "later" { return none }
 
-  date = if fields[0][0].is_digit() { parse_date(fields.remove(0).trim_suffix(",")) } else { none }
-  (date, try wording.parse(fields.join(" ")))
+  date = if fields[0][0].is_digit() { fields.remove(0).trim_suffix(",") } else { "" }
+  Heading { date, terms: fields.join(" ") }
 }
 
 // Returns true if `text` starts as an agreement does.
-pub fn is_begun(text: Str) -> Bool { parse_heading(text.cut(':').0) is not none }
+pub fn is_begun(text: Str) -> Bool {
+  split_heading(text.cut(':').0) is some(heading) and wording.parse(heading.terms) is not none
+}
 
 // A bad date is dropped, and a restriction mustn't go with it, as in "depois 6/1/2027,off sem
 // nome".
-fn has_restriction_in_date(heading: Str) -> Bool {
-  field = heading.words().get(1) else return false
-  keys = field.split_in(digits).list().flat_map(part => words.keys(part))
-  field[0].is_digit() and (wording.suggests_restriction(keys) or keys.has("not"))
+fn Heading.has_restriction_in_date(self) -> Bool {
+  keys = @date.split_in(digits).list().flat_map(part => words.keys(part))
+  wording.suggests_restriction(keys) or keys.has("not")
 }
 
 // Reads the content of the mark at `at`. A date after `today` must be a slip, and counts as none.
 pub fn parse(content: Str, at: Size, today: Date) -> Agreement? {
-  (heading, some(passage)) = content.cut(':') else return none
-  (written, stated) = try parse_heading(heading)
-  if has_restriction_in_date(heading) { return none }
+  (before, some(passage)) = content.cut(':') else return none
+  heading = try split_heading(before)
+
+  // A slash before the terms might reverse them, as in [/off], or just set them apart.
+  if heading.has_restriction_in_date() or heading.terms.starts_with("/") { return none }
+  stated = try wording.parse(heading.terms)
+  written = parse_date(heading.date)
   Agreement {
     at,
     date: if written is some(date) and date <= today { date } else { none },

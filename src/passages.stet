@@ -38,7 +38,9 @@ pub fn parse(text: Str) -> Passage? {
   parts = split_at_quotes(text).map(part => words.keys(part))
   lead = parts[0].join(" ")
   if parts.size == 1 {
-    return if lead is "tudo" | "everything" { :everything } else { none }
+    // After a symbol, as in 'tudo', it may be a word that's being quoted.
+    is_bare = text.trim().lower_ascii().starts_with(lead)
+    return if is_bare and lead is "tudo" | "everything" { :everything } else { none }
   }
 
   if parts.size % 2 == 0 or not parts[parts.size - 1].is_empty() { return none }
