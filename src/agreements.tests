@@ -142,3 +142,12 @@ test "the word tudo in other quotation marks doesn't release everything" {
   expect outline(text).starts_with("-tudo -segredo")
   expect problems(text).has(:unreadable_mark)
 }
+
+test "a release stops at the next question, in notes whose lines end with a bare CR" {
+  text = "R: [off] b\r\rP: c\rR: d [on]\r[depois 6/1/2027 on: resposta \"b\"]"
+  expect outline(text) == "r b -p -c -r -d"
+}
+
+test "a release stops at a line that has only a zero-width space" {
+  expect outline("R: [off] b\n\u{200b}\nc [on] [depois 6/1/2027 on: resposta \"b\"]") == "r b -c"
+}
