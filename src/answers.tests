@@ -12,13 +12,29 @@ type Request = restrict | release
 
 data Spoken { token: Token, turn: Int, paragraph: Int, is_answer: Bool }
 
-fn written(piece: Piece) -> Text {
-  separator = match piece.separator {
+// The ways in which editors end a line, and leave one looking blank.
+const line_ends: List<Text> = [
+  "\n",
+  "\r\n",
+  "\r",
+  "\r\r\n",
+  "\u{b}",
+  "\u{85}",
+  "\u{2028}",
+  "\u{2029}",
+]
+
+const blanks: List<Text> = ["", " ", "\u{a0}", "\u{200b}", "\t\u{feff} "]
+data Style { line_end: u8, blank: u8 }
+
+fn written(piece: Piece, style: Style) -> Text {
+  line_end = line_ends[style.line_end % line_ends.size]
+  separator: Text = match piece.separator {
     :space => " "
-    :line_break => "\n"
-    :blank_line => "\n \n"
-    :question => "\nP: "
-    :answer => "\nR: "
+    :line_break => line_end
+    :blank_line => "{line_end}{blanks[style.blank % blanks.size]}{line_end}"
+    :question => "{line_end}P: "
+    :answer => "{line_end}R: "
   }
 
   "{separator}{piece.token.name}"
@@ -73,6 +89,7 @@ test "a release covers just the quoted paragraph, and a restriction the whole an
   first: Position,
   is_two_words: Bool,
   words_below_mark: Position,
+  style: Style,
 ) {
   said = spoken(pieces)
   quote =
@@ -85,11 +102,11 @@ test "a release covers just the quoted paragraph, and a restriction the whole an
   var text = "R:"
   if record is :release { text.add(" [off]") }
   if name is :release { text.add(" [sem nome]") }
-  text.add(pieces[..mark_index].map(written).join(""))
+  text.add(pieces[..mark_index].map(piece => written(piece, style)).join(""))
   text.add(" [depois 2027-01-07 {if record is :release { "on" } else { "off" }},")
   text.add(" {if name is :release { "com nome" } else { "sem nome" }}:")
   text.add(" resposta \"{quote.map(token => token.name).join(" ")}\"]")
-  text.add(pieces[mark_index..].map(written).join(""))
+  text.add(pieces[mark_index..].map(piece => written(piece, style)).join(""))
 
   notes = notes_of(text)
   for index, word in said {
