@@ -3,7 +3,6 @@
 ## Open questions
 - A lone `[on?]` with nothing open only gets a warning, while `[on, sem nome?]` also withholds the text before it. Should the lone one do that too?
 - `(pediu off` with no ")" in its paragraph isn't a comment, so it's not noticed and gets no warning. Nor are `(anonimamente)` and `(anônimos)`. Should they be?
-- Only LF and CR LF end a line. In notes with bare CRs or Unicode line separators, later labels and blank lines aren't seen, so a release by `resposta` can reach past what looks like its paragraph. Should those end lines too, or should such a file be refused?
 - Should a short passage count by itself when the next has the same terms? Today `[off] Foi ele. [on] [off] Eu vi tudo. [on]` is one passage of five words, so "foi ele" is reported only in quotation marks.
 
 ## Rules that must always hold
@@ -24,6 +23,7 @@
 - A doubt anywhere in an interview pair, as in `[on, sem nome?]`, makes both terms doubtful, and each also protects all that it would if it were firm. Its closing releases nothing, but restricts the text before it if nothing is open. Its opening needs a closing of its own.
 - In the interview, `[sem nome, /off]` closes the off, `[sem nome/off]` opens both, and `[sem nome /off]` can't be read. In an agreement, all three restrict.
 - A wording is noticed even if an aside interrupts it, as in `não me [pausa] cite`.
+- A line ends at LF, CR LF, a bare CR, a vertical tab or a Unicode line separator. It's blank if it has only spaces and zero-width characters.
 - A comment inside another counts by itself. A "(" that has no ")" in its paragraph begins no comment.
 - An opening mark is "the next thing" after a comment if no word comes between them. Punctuation, blank lines, labels and other marks may.
 - Agreements apply after all of the interview's marks. Those of one day apply in the order in which they're written.

@@ -4,25 +4,41 @@ import ./spans { Span }
 
 pub type Layout {
   line_starts: List<Size>,
-  pub readonly paragraph_starts: List<Size>,  // Each is past any indentation.
+  pub readonly paragraph_starts: List<Size>,  // Each is at a character that shows.
 }
   claim every later in 0..@paragraph_starts.size {
     every earlier in 0..later { @paragraph_starts[earlier] < @paragraph_starts[later] }
   }
 
+// `rest` is the text after `c`. A file that was converted twice has CR CR LF for one line end.
+fn ends_line(c: Char, rest: Str) -> Bool {
+  match c {
+    '\r' => not rest.starts_with("\n") and not rest.starts_with("\r\n")
+    '\n' | '\u{b}' | '\u{85}' | '\u{2028}' | '\u{2029}' => true
+    else => false
+  }
+}
+
+fn shows(c: Char) -> Bool { not c.is_space() and unicode.category(c) is not :format }
+
 pub fn Layout.new(text: Str) -> Layout {
-  var line_starts = List<Size>(), paragraph_starts = List<Size>(), at = 0, follows_blank = true
-  for line in text.split('\n') {
+  var line_starts: List<Size> = [0], paragraph_starts = List<Size>(), at: Size = 0
+  var is_blank_so_far = true, is_in_paragraph = false
+  for c in text.chars {
     invariant every start in paragraph_starts { start < at }
 
-    line_starts.push(at)
-    is_blank = unicode.trim(line).is_empty()
-    if follows_blank and not is_blank {
-      paragraph_starts.push(at + line.size - line.trim_start().size)
+    next = at + c.utf8_size()
+    if ends_line(c, text[next..]) {
+      line_starts.push(next)
+      if is_blank_so_far { is_in_paragraph = false }
+      is_blank_so_far = true
+    } else if is_blank_so_far and shows(c) {
+      if not is_in_paragraph { paragraph_starts.push(at) }
+      is_in_paragraph = true
+      is_blank_so_far = false
     }
 
-    follows_blank = is_blank
-    at += line.size + 1
+    at = next
   }
 
   Layout { line_starts, paragraph_starts }
