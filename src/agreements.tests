@@ -151,3 +151,8 @@ test "a release stops at the next question, in notes whose lines end with a bare
 test "a release stops at a line that has only a zero-width space" {
   expect outline("R: [off] b\n\u{200b}\nc [on] [depois 6/1/2027 on: resposta \"b\"]") == "r b -c"
 }
+
+test "a withdrawn answer doesn't end where a line wraps before the word pergunta" {
+  text = "R: b fez uma\npergunta: c\nP: d [depois 6/1/2027 off: resposta \"b\"]"
+  expect outline(text) == "-r -b -fez -uma -pergunta -c p d"
+}
