@@ -1,0 +1,38 @@
+// Wherever an editor wraps a sentence, its words keep the protection that they have on one line.
+import ./drafts { Draft }
+import ./findings
+import ./helpers { notes_of, outline }
+
+const label_words: List<Text> = ["pergunta", "resposta", "question", "answer"]
+
+// Each answer to `each` wraps the sentence at other spaces.
+fn wrapped(sentence: Str) -> Text {
+  sentence.split(' ').map(word => "{each(" ", "\n")}{word}").join("")
+}
+
+test "wrapping an answer takes no protection away" {
+  sentence = "b, {each(label_words)}: c {each(label_words)}: d"
+  ending = each(
+    `[depois 6/1/2027 off: resposta "b"]`,
+    `[depois 6/1/2027 sem nome: resposta "d"]`,
+    "[off?]",
+    "(pediu anonimato)",
+    `[on] [depois 6/1/2027 on: resposta "c"]`,
+  )
+  before = "R: c d\nP: e\nR:"
+  on_one_line = outline("{before} {sentence} {ending}").words().map(word => "{word}")
+  for index, word in outline("{before}{wrapped(sentence)} {ending}").words() {
+    expect word == on_one_line[index] or word[0] is '-' | '~'
+  }
+}
+
+test "wrapping a restricted sentence doesn't hide a run" {
+  sentence = "b {each(label_words)}: c d"
+  notes = notes_of("R: [off] e{wrapped(sentence)} f [on]")
+  expect findings.find(Draft(sentence), notes, 4).size == 1
+}
+
+test "wrapping a question doesn't let it excuse a run" {
+  notes = notes_of("P:{wrapped("b {each(label_words)}: c d")} e f g?\nR: [off] d e f g [on]")
+  expect findings.find(Draft("c d e f g"), notes, 4).size == 1
+}
