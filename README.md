@@ -39,7 +39,7 @@ An agreement's date may also be written 6/1/2027. Its terms are `off`, `on`, `se
 | `resposta "pedir demissão"` | `answer` | for a restriction, the whole answer that has those words; for a release, only their paragraph of it |
 | `tudo` | `everything` | all of the notes |
 
-An answer runs from its `R:` line to the next `P:` or `R:` line (or `A:` and `Q:`), and a blank line ends a paragraph. **Text that follows with no blank line and no label counts as the same answer,** and is released with it. `P -` and `R -` aren't labels. A release (`on` or `com nome`) warns if the answer has words in another paragraph above the mark. In a pair such as `on, sem nome`, each half follows its own rule.
+An answer runs from its `R:` line to the next `P:` or `R:` line (or `Pergunta:`, `Resposta:`, `A:`, `Q:`, `Question:` or `Answer:`), and a blank line ends a paragraph. **Text that follows with no blank line and no label counts as the same answer,** and is released with it. `P -` and `R -` aren't labels. A long label in lower case, in the middle of a sentence, may be just a wrapped line, so it ends a release but not a restriction. A release (`on` or `com nome`) warns if the answer has words in another paragraph above the mark. In a pair such as `on, sem nome`, each half follows its own rule.
 
 Whatever is unclear takes the more protective reading, and gets a warning with its line number:
 

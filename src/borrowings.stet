@@ -180,7 +180,7 @@ fn is_from_source(notes: Notes, borrowing: Borrowing) -> Bool {
   claim result == borrowing.is_outside_questions(notes)
 
   notes.transcript.words[borrowing.in_notes.start..borrowing.in_notes.end].all(word => {
-    notes.transcript.turn_at(word.span.start)?.role is not some(:question)
+    not notes.transcript.may_be_in_question(word.span.start)
   })
 }
 

@@ -71,7 +71,7 @@ type Reader {
 fn doubt_start(layout: Layout, transcript: Transcript, at: Size) -> Size {
   claim result <= at
 
-  transcript.turn_at(at)?.span.start
+  transcript.joined_turns(at).first()?.span.start
     else layout.paragraph_starts.last_where(start => start < at)
     else at
 }

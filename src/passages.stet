@@ -129,7 +129,7 @@ pub spec fn stays_with(span: Span, quotes: [Span], layout: Layout, transcript: T
 fn locate_answer(layout: Layout, transcript: Transcript, quotes: [Span]) -> Place {
   claim if result.to_release is :certain(span) { stays_with(span, quotes, layout, transcript) }
 
-  var answers = List<Span>(), paragraphs = List<Span>()
+  var answers = List<Span>(), paragraphs = List<Span>(), may_fit_elsewhere = false
   for index, quote in quotes {
     invariant paragraphs.is_empty()
       or any done in quotes[..index] { is_in_answer(done, transcript) }
@@ -144,8 +144,15 @@ fn locate_answer(layout: Layout, transcript: Transcript, quotes: [Span]) -> Plac
     // Where there's no label, nothing says how far the answer goes.
     turn = transcript.turn_at(quote.start) else return either_way(:unknown)
     if quote.end > turn.span.end { return either_way(:unknown) }
-    if turn.role is not :answer { continue }
-    answers.push(turn.span)
+
+    // A doubtful label ends a release, but not a restriction.
+    joined = transcript.joined_turns(quote.start)
+    if turn.role is not :answer and joined[0].role is not :answer { continue }
+    answers.append(joined.map(part => part.span))
+    if turn.role is not :answer {
+      may_fit_elsewhere = true
+      continue
+    }
 
     // Words that cross a blank line fit two paragraphs.
     for at in [quote.start, quote.end - 1] {
@@ -155,7 +162,8 @@ fn locate_answer(layout: Layout, transcript: Transcript, quotes: [Span]) -> Plac
 
   answers.dedup()
   paragraphs.dedup()
-  Place { to_restrict: among(answers), to_release: among(paragraphs) }
+  to_release = if may_fit_elsewhere { Location.ambiguous(answers) } else { among(paragraphs) }
+  Place { to_restrict: among(answers), to_release }
 }
 
 pub fn Passage.locate(self, text: Str, layout: Layout, transcript: Transcript) -> Place {

@@ -92,7 +92,7 @@ pub spec fn Borrowing.stands_for(self, other: Borrowing) -> Bool {
 spec fn Borrowing.is_outside_questions(self, notes: Notes) -> Bool {
   every at in @in_notes.start..@in_notes.end {
     notes.transcript.words.get(at) is some(word)
-      and notes.transcript.turn_at(word.span.start)?.role is not some(:question)
+      and not notes.transcript.may_be_in_question(word.span.start)
   }
 }
 

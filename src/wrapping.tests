@@ -1,11 +1,11 @@
 // Wherever an editor wraps a sentence, its words keep the protection that they have on one line.
 import ./drafts { Draft }
 import ./findings
-import ./helpers { notes_of, outline }
+import ./helpers { notes_of, outline, problems }
 
 const label_words: List<Text> = ["pergunta", "resposta", "question", "answer"]
 
-// Each answer to `each` wraps the sentence at other spaces.
+// A test that calls this runs for every choice of the spaces at which to wrap.
 fn wrapped(sentence: Str) -> Text {
   sentence.split(' ').map(word => "{each(" ", "\n")}{word}").join("")
 }
@@ -35,4 +35,17 @@ test "wrapping a restricted sentence doesn't hide a run" {
 test "wrapping a question doesn't let it excuse a run" {
   notes = notes_of("P:{wrapped("b {each(label_words)}: c d")} e f g?\nR: [off] d e f g [on]")
   expect findings.find(Draft("c d e f g"), notes, 4).size == 1
+}
+
+test "a label is certain if it has a capital, is one letter, or follows a full stop or a blank line" {
+  (gap, label) = each(("\n", "Pergunta"), ("\n", "p"), (".\n", "pergunta"), ("\n\n", "pergunta"))
+  text = "R: b{gap}{label}: c [depois 6/1/2027 off: resposta \"b\"]"
+  expect outline(text) == "-r -b {label.lower_ascii()} c"
+  expect problems(text).is_empty()
+}
+
+test "words that may be in another answer, below a doubtful label, release nothing" {
+  text = "R: [off] b\npergunta: c.\nR: c d [on] [depois 6/1/2027 on: resposta \"c\"]"
+  expect outline(text) == "r -b -pergunta -c -r -c -d"
+  expect problems(text) == [:ambiguous_release]
 }
