@@ -156,3 +156,7 @@ test "a withdrawn answer doesn't end where a line wraps before the word pergunta
   text = "R: b fez uma\npergunta: c\nP: d [depois 6/1/2027 off: resposta \"b\"]"
   expect outline(text) == "-r -b -fez -uma -pergunta -c p d"
 }
+
+test "a passage may be quoted with its aside" {
+  expect outline(`b c [risos] d e [depois 6/1/2027 off: "c [risos] d"]`) == "b -c -risos -d e"
+}

@@ -55,3 +55,9 @@ test "words inside an unreadable mark, or around an aside, are protected" {
   expect taken_off_record("b c d e", each("[off: b c d e]", "[off] g b c [risos] d e"))
     == ["b c d e"]
 }
+
+test "an aside that's copied into the draft, or added to it, doesn't hide a run" {
+  notes = "[off] Foi o prefeito [risos] que mandou pagar. [on]"
+  copied = "Foi o prefeito {each("[risos]", "[sic]")} que mandou pagar"
+  expect taken_off_record(copied, notes) == [copied]
+}

@@ -40,3 +40,8 @@ test "the reporter is told when it isn't clear whose name to hide" {
   expect problems("[sem nome] b [com nome]") == [:no_name_to_hide]
   expect problems("[fonte: Ana] b [fonte: Rui] c") == [:second_source]
 }
+
+test "a description is hidden even if an aside interrupts it" {
+  expect copy_of("[fonte: Ana, diretora de compras] [sem nome] Sou diretora de [00:12:30] compras.")
+    == "[sem nome] Sou [nome]. [com nome]\n"
+}
