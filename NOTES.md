@@ -22,10 +22,10 @@
 - A closing mark with no opening restricts the text back to the last mark of its kind, or to the start.
 - A doubt anywhere in an interview pair, as in `[on, sem nome?]`, makes both terms doubtful, and each also protects all that it would if it were firm. Its closing releases nothing, but restricts the text before it if nothing is open. Its opening needs a closing of its own.
 - In the interview, `[sem nome, /off]` closes the off, `[sem nome/off]` opens both, and `[sem nome /off]` can't be read. In an agreement, all three restrict.
-- A wording is noticed even if an aside interrupts it, as in `não me [pausa] cite`.
+- An aside, in square brackets or parentheses, doesn't count as a word in the notes, an agreement or a draft. So it doesn't interrupt a run, a name or a wording, as in `não me [pausa] cite`.
 - A line ends at LF, CR LF, a bare CR, a vertical tab or a Unicode line separator. It's blank if it has only spaces and zero-width characters.
 - A comment inside another counts by itself. A "(" that has no ")" in its paragraph begins no comment.
-- An opening mark is "the next thing" after a comment if no word comes between them. Punctuation, blank lines, labels and other marks may.
+- An opening mark is "the next thing" after a comment if no word comes between them. Punctuation, blank lines, labels, asides and other marks may.
 - Agreements apply after all of the interview's marks. Those of one day apply in the order in which they're written.
 - A date that's impossible, has a two-digit year or is after today (in UTC) counts as no date. An undated restriction can't be released until it's given one.
 - An agreement can't be read if its restriction is run together with its date, as in `6/1/2027,off`, if its terms begin with a slash, or if `tudo` follows a symbol, as in `'tudo'`.

@@ -1,4 +1,5 @@
 // The draft of a story.
+import ./asides
 import ./layout { Layout }
 import ./spans { Span }
 import ./words { Word }
@@ -12,7 +13,7 @@ pub type Draft {
   claim words.are_in_order(@words)
 
 pub fn Draft.new(text: Str) -> Draft {
-  written = words.split(text)
+  written = asides.spoken_words(text)
   quotations = find_quotations(text, written)
   Draft { text, layout: Layout(text), words: written, quotations }
 }

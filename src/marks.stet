@@ -1,12 +1,12 @@
 // Finds the marks in a reporter's notes. A mark is anything in square brackets.
 import time { Date }
 import ./agreements { Agreement }
+import ./asides
 import ./layout { Layout }
 import ./names { Name }
 import ./spans { Span }
 import ./terms { Restriction }
 import ./wording { Wording }
-import ./words
 
 pub type Meaning =
   | source(List<Name>)
@@ -26,21 +26,9 @@ pub fn Mark.is_notation(self) -> Bool {
   }
 }
 
-const asides: List<Text> = [
-  "risos", "riso", "ri", "pausa", "silencio", "choro", "chora", "suspiro", "inaudivel", "sic",
-  "laughs", "laughter", "pause", "silence", "cries", "sighs", "inaudible",
-]
-
-const clock_bytes = ascii_set("0123456789:")
-
-fn is_aside(content: Str) -> Bool {
-  is_time = content.has(':') and content.bytes.all(byte => clock_bytes.has(byte))
-  is_time or content == "..." or content == "…" or asides.has(words.keys(content).join(" "))
-}
-
 fn meaning_of(text: Str, span: Span, today: Date) -> Meaning {
   content = span.of(text).strip_prefix("[")?.strip_suffix("]")?.trim() else return :unreadable
-  if is_aside(content) { return :aside }
+  if asides.is_aside(content) { return :aside }
   if names.parse(content) is some(given) { return :source(given) }
   if agreements.parse(content, span.start, today) is some(agreement) { return :later(agreement) }
   if wording.parse_interview_mark(content) is some(stated) { :terms(stated) } else { :unreadable }

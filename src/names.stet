@@ -1,6 +1,7 @@
 // The ways in which a text could identify a source, from a mark such as
 // [fonte: Marta da Silva, Tita, diretora de compras].
 import unicode
+import ./asides
 import ./spans { Span }
 import ./wording
 import ./words { Word }
@@ -56,7 +57,7 @@ pub fn mentions(text: Str, said: [Word], names: [Name]) -> List<Span> {
 }
 
 pub fn hide(text: Str, names: [Name]) -> Text {
-  said = words.split(text)
+  said = asides.spoken_words(text)
   var hidden = "", copied = 0
   for range in mentions(text, said, names) {
     span = words.extent(said[range.start..range.end])

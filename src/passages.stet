@@ -1,4 +1,5 @@
 // How a later agreement names a passage, and where that passage is in the notes.
+import ./asides
 import ./layout { Layout }
 import ./spans { Span }
 import ./transcript { Transcript }
@@ -35,18 +36,18 @@ pub fn is_queried(text: Str) -> Bool {
 }
 
 pub fn parse(text: Str) -> Passage? {
-  parts = split_at_quotes(text).map(part => words.keys(part))
-  lead = parts[0].join(" ")
+  parts = split_at_quotes(text)
+  lead = words.keys(parts[0]).join(" ")
   if parts.size == 1 {
     // After a symbol, as in 'tudo', it may be a word that's being quoted.
     is_bare = text.trim().lower_ascii().starts_with(lead)
     return if is_bare and lead is "tudo" | "everything" { :everything } else { none }
   }
 
-  if parts.size % 2 == 0 or not parts[parts.size - 1].is_empty() { return none }
+  if parts.size % 2 == 0 or not words.keys(parts[parts.size - 1]).is_empty() { return none }
 
   // The quoted words may have quotation marks of their own.
-  inside = parts[1..parts.size - 1]
+  inside = parts[1..parts.size - 1].map(part => asides.spoken_words(part).map(word => word.key))
   if inside[1..].chunks(2).any(pair => wording.suggests_restriction(pair[0])) { return none }
   match lead {
     "" | "de" | "from" if inside is [first, link, last] and link.join(" ") is "ate" | "to" =>

@@ -1,4 +1,5 @@
 // The words of an interview, and the questions and answers that they belong to.
+import ./asides
 import ./layout { Layout }
 import ./spans { Span }
 import ./words { Word }
@@ -32,7 +33,7 @@ fn may_continue_sentence(text: Str, layout: Layout, previous: Word, label: Word)
 // `spoken` has the parts of `text` that aren't marks, in order.
 pub fn Transcript.new(text: Str, layout: Layout, spoken: [Span]) -> Transcript {
   var said = List<Word>(), turns = List<Turn>(), previous_line = 0
-  written = spoken.flat_map(span => words.split_within(text, span))
+  written = asides.leave_out(text, spoken.flat_map(span => words.split_within(text, span)))
   for index, word in written {
     line = layout.line(word.span.start)
     if line != previous_line
