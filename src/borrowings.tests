@@ -61,3 +61,7 @@ test "an aside that's copied into the draft, or added to it, doesn't hide a run"
   copied = "Foi o prefeito {each("[risos]", "[sic]")} que mandou pagar"
   expect taken_off_record(copied, notes) == [copied]
 }
+
+test "a short quotation counts if it begins with an ellipsis" {
+  expect taken_off_record(`Falou em "[...] nota fria".`, interview) == ["nota fria"]
+}
