@@ -62,3 +62,13 @@ test "quotations are found in any style of quotation mark" {
   )
   expect draft.quotations == [Span { start: 0, end: 3 }, Span { start: 4, end: 5 }]
 }
+
+test "they're the same in every style, whatever punctuation is in and around them" {
+  (opening, closing) = each(("“", "”"), ("«", "»"), ("‘", "’"), ("\"", "\""), ("'", "'"))
+  lead = each("", "...", "... ", "… ", "[...] ", "(...) ", "— ", "[risos] ")
+  tail = each("", ".", " [...]", "?", " [sic]")
+  quotation = "{opening}{lead}b c{tail}{closing}"
+  (before, after) = each(("", ""), ("(", ")"), ("**", "**, "), ("\n\n", "."))
+  expect Draft("{before}{quotation}{after} d: {before}{quotation}{after} e").quotations
+    == [Span { start: 0, end: 2 }, Span { start: 3, end: 5 }]
+}
