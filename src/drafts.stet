@@ -25,10 +25,21 @@ pub fn Draft.paragraph(self, word: Int) -> Int { @layout.paragraph(@words[word].
 
 const whitespace = ascii_set(" \t\r\n")
 
-// A straight quotation mark opens only if it leans on the word after it.
+const straight_quotes = ascii_set("\"'")
+
+// A straight quotation mark opens only if it leans on the word after it, or on something that
+// comes first, as in "[...] nota fria".
 fn opens_quotation(gap: Str) -> Bool {
-  leaning = gap.split_in(whitespace).last() else panic("a split has at least one part")
-  gap.char_list().any(c => c is '“' | '«' | '‘') or leaning.has('"') or leaning.has('\'')
+  pieces = gap.split_in(whitespace).list()
+  gap.char_list().any(c => c is '“' | '«' | '‘')
+    or pieces[pieces.size - 1].find_in(straight_quotes) is not none
+    or pieces.any(piece => leans_on_lead_in(piece))
+}
+
+fn leans_on_lead_in(piece: Str) -> Bool {
+  piece.split_in(straight_quotes).list()[1..].any(rest => {
+    ["..", "…", "[", "(", "—", "–", "-"].any(lead_in => rest.starts_with(lead_in))
+  })
 }
 
 fn closes_quotation(gap: Str) -> Bool {
