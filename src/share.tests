@@ -45,3 +45,14 @@ test "a description is hidden even if an aside interrupts it" {
   expect copy_of("[fonte: Ana, diretora de compras] [sem nome] Sou diretora de [00:12:30] compras.")
     == "[sem nome] Sou [nome]. [com nome]\n"
 }
+
+test "a description is hidden even if the terms change in the middle of it" {
+  text = `[fonte: Ana, diretora de compras] Sou diretora de compras e vi.`
+  expect copy_of(text + `[depois 6/1/2027 sem nome: "compras e vi"]`)
+    == "Sou [nome] [sem nome] [nome] e vi. [com nome]\n"
+}
+
+test "hiding two names doesn't remove what's between them" {
+  expect copy_of("[fonte: Ana] [sem nome] Obrigado, Ana.\n\nAna: De nada.")
+    == "[sem nome] Obrigado, [nome].\n\n[nome]: De nada. [com nome]\n"
+}
