@@ -56,3 +56,15 @@ test "hiding two names doesn't remove what's between them" {
   expect copy_of("[fonte: Ana] [sem nome] Obrigado, Ana.\n\nAna: De nada.")
     == "[sem nome] Obrigado, [nome].\n\n[nome]: De nada. [com nome]\n"
 }
+
+test "wherever the terms change, the copy loses each name and keeps all else" {
+  pieces: List<Text> = ["b", "diretora", "de", "compras.", "Ana,", "Ana", "c"]
+  var text = "[fonte: Ana, diretora de compras] [sem nome] d [com nome]"
+  for piece in pieces {
+    text.add(" {piece}{each("", " [sem nome][com nome]", " [off] x [on]")}")
+  }
+
+  shown = copy_of(text).words().map(word => "{word}").filter(word => word != "[...]")
+  expect shown.filter(word => word != "[nome]").join(" ")
+    == "[sem nome] d [com nome] b [nome]. [nome], c"
+}
