@@ -47,23 +47,57 @@ pub fn parse(content: Str) -> List<Name>? {
   forms
 }
 
-// Returns the ranges of `said` that name the source, in order. Those that touch are joined.
-pub fn mentions(text: Str, said: [Word], names: [Name]) -> List<Span> {
-  spans.merged(names.flat_map(name => {
+fn matches(text: Str, said: [Word], names: [Name]) -> List<Span> {
+  names.flat_map(name => {
     words.occurrences(said, name.keys).filter(range => {
       not name.needs_capital or is_capitalized(text, said[range.start])
     })
-  }))
+  })
 }
 
-pub fn hide(text: Str, names: [Name]) -> Text {
+// Returns the ranges of `said` that name the source, in order. Those that touch are joined.
+pub fn mentions(text: Str, said: [Word], names: [Name]) -> List<Span> {
+  spans.merged(matches(text, said, names))
+}
+
+// Returns the bytes that name the source, in order. Only a space joins one name to the next.
+fn naming_bytes(text: Str, names: [Name]) -> List<Span> {
   said = asides.spoken_words(text)
-  var hidden = "", copied = 0
-  for range in mentions(text, said, names) {
+  var found = List<Span>()
+  for range in matches(text, said, names).sorted_by(each => each.start) {
     span = words.extent(said[range.start..range.end])
-    hidden.add("{text[copied..span.start]}[nome]")
-    copied = span.end
+    if edit found.last() is some(last)
+        and (span.start <= last.end or text[last.end..span.start] == " ") {
+      last.end = max(last.end, span.end)
+    } else {
+      found.push(span)
+    }
   }
 
-  hidden + text[copied..]
+  found
+}
+
+// Hides the names in the pieces of one text. A name may run from one piece into the next.
+pub fn hide(pieces: [Text], names: [Name]) -> List<Text> {
+  claim result.size == pieces.size
+
+  text = pieces.join(" ")
+  named = naming_bytes(text, names)
+  var hidden = List<Text>(), start = 0
+  for piece in pieces {
+    end = start + piece.size
+    var shown = "", copied = start
+    for name in named[named.partition_point(each => each.end <= start)..] {
+      if name.start >= end { break }
+      part =
+        Span { start: max(name.start, start), end: min(name.end, end) }.trimmed(text) else continue
+      shown.add("{text[copied..part.start]}[nome]")
+      copied = part.end
+    }
+
+    hidden.push(shown + text[copied..end])
+    start = end + 1
+  }
+
+  hidden
 }

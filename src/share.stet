@@ -36,12 +36,24 @@ fn excerpt_of(text: Str, stretch: Stretch) -> Excerpt {
   }
 }
 
-fn Excerpt.without(self, hidden_names: [Name]) -> Excerpt {
+fn Excerpt.shown(self) -> Text {
   match self {
-    :on_record(text) => :on_record(names.hide(text, hidden_names))
-    :unnamed(text) => :unnamed(names.hide(text, hidden_names))
+    :on_record(text) | :unnamed(text) => text
+    :withheld => ""
+  }
+}
+
+fn Excerpt.showing(self, text: Str) -> Excerpt {
+  match self {
+    :on_record(_) => :on_record(text)
+    :unnamed(_) => :unnamed(text)
     :withheld => :withheld
   }
+}
+
+fn without_names(parts: [Excerpt], hidden_names: [Name]) -> List<Excerpt> {
+  hidden = names.hide(parts.map(part => part.shown()), hidden_names)
+  List.filled_by(parts.size, index => parts[index].showing(hidden[index]))
 }
 
 // All of a text but its whitespace, which the layout is free to change.
@@ -123,7 +135,7 @@ fn shareable_excerpts(notes: Notes) -> List<Excerpt> {
   claim if not must_hide_name(notes) { result == excerpts(notes) }
 
   parts = excerpts(notes)
-  if must_hide_name(notes) { parts.map(part => part.without(notes.names)) } else { parts }
+  if must_hide_name(notes) { without_names(parts, notes.names) } else { parts }
 }
 
 // The reporter's marks are left out, since an agreement quotes the very words that it withdraws.
