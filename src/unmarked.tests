@@ -103,3 +103,11 @@ test "only whole listed words count, and only between parentheses of one paragra
   )
   expect problems(text).is_empty()
 }
+
+test "a request in the fonte mark isn't taken for one of the source's names" {
+  expect problems("[fonte: Ana, não me identifique] b") == [:unreadable_mark]
+}
+
+test "a mark in the middle of a wording doesn't hide it" {
+  expect outline("[off] b, não me [on] cite c").ends_with("~cite ~c")
+}
