@@ -1,4 +1,4 @@
-import ./helpers { outline, problems }
+import ./helpers { notes_of, outline, problems }
 
 test "a restriction without square brackets is still a restriction" {
   text = "b\n\nc {each("(off)", "\{off}", "OFF", "— off —")} d [on] e"
@@ -110,4 +110,21 @@ test "a request in the fonte mark isn't taken for one of the source's names" {
 
 test "a mark in the middle of a wording doesn't hide it" {
   expect outline("[off] b, não me [on] cite c").ends_with("~cite ~c")
+}
+
+test "every wording protects the words after it, in or around any mark" {
+  hint = each(hints.filter(each => not each.must_stand_out))
+  parts = hint.phrase.split(' ').map(part => "{part}")
+  at = each(1..parts.size)
+  mark = each("[fonte: Ana]", "[off] [on]", "[sem nome] [com nome]", `[depois off: "b"]`)
+  text = each(
+    "[fonte: Ana, {hint.phrase}]",
+    "[fonte: Ana ({hint.phrase})]",
+    "[depois 6/1/2027 on: \"b\", {hint.phrase}: \"c\"]",
+    "{parts[..at].join(" ")} {mark} {parts[at..].join(" ")}",
+  )
+  notes = notes_of("b {text} c")
+  last = notes.transcript.words.last() else panic("it ends with a word")
+  is_closed = text.contains(if hint.restriction is :off_record { "[on]" } else { "[com nome]" })
+  expect is_closed or notes.standing_of(last).has(hint.restriction)
 }
