@@ -22,7 +22,7 @@
 - A closing mark with no opening restricts the text back to the last mark of its kind, or to the start.
 - A doubt anywhere in an interview pair, as in `[on, sem nome?]`, makes both terms doubtful, and each also protects all that it would if it were firm. Its closing releases nothing, but restricts the text before it if nothing is open. Its opening needs a closing of its own.
 - In the interview, `[sem nome, /off]` closes the off, `[sem nome/off]` opens both, and `[sem nome /off]` can't be read. In an agreement, all three restrict.
-- An aside, in square brackets or parentheses, doesn't count as a word in the notes, an agreement or a draft. So it doesn't interrupt a run, a name or a wording, as in `não me [pausa] cite`.
+- An aside, in square brackets or parentheses, doesn't count as a word in the notes, an agreement or a draft. So it doesn't interrupt a run, a name or a wording, as in `não me [pausa] cite`. Nor does a mark in the notes.
 - A line ends at LF, CR LF, a bare CR, a vertical tab or a Unicode line separator. It's blank if it has only spaces and zero-width characters.
 - A comment inside another counts by itself. A "(" that has no ")" in its paragraph begins no comment.
 - An opening mark is "the next thing" after a comment if no word comes between them. Punctuation, blank lines, labels, asides and other marks may.
@@ -33,6 +33,7 @@
 - A release covers only text above its own mark. A withdrawal covers its passage wherever it is.
 - A range whose two quotations overlap, as in `"o preço" até "preço dobrou"`, is unclear, even if one of them is also found further off.
 - Withdrawing an answer leaves its question on the record.
+- A `[fonte]` mark that has a listed wording, as in `[fonte: Marta, não me cite]`, can't be read.
 - A second `[fonte]` mark adds names, with a warning. They all share the file's terms.
 - The copy has none of the reporter's marks. It has `[...]` for what's withheld, and labels what's not for attribution.
 - While any passage is not for attribution, the copy has `[nome]` for the source's names throughout.

@@ -6,38 +6,8 @@ import ./layout { Layout }
 import ./marks { Mark }
 import ./spans { Span }
 import ./terms { Restriction }
+import ./wording { comment_hints, hints }
 import ./words { Word }
-
-// A phrase that also has everyday uses counts only where it stands out from its sentence.
-data Hint { phrase: Text, restriction: Restriction, must_stand_out: Bool = false }
-
-const hints: List<Hint> = [
-  Hint { phrase: "off", restriction: :off_record, must_stand_out: true },
-  Hint { phrase: "em off", restriction: :off_record },
-  Hint { phrase: "é off", restriction: :off_record },
-  Hint { phrase: "era off", restriction: :off_record },
-  Hint { phrase: "foi off", restriction: :off_record },
-  Hint { phrase: "off the record", restriction: :off_record },
-  Hint { phrase: "sem nome", restriction: :unnamed, must_stand_out: true },
-  Hint { phrase: "não me cite", restriction: :unnamed },
-  Hint { phrase: "não me identifique", restriction: :unnamed },
-  Hint { phrase: "não cite meu nome", restriction: :unnamed },
-  Hint { phrase: "unnamed", restriction: :unnamed, must_stand_out: true },
-  Hint { phrase: "not for attribution", restriction: :unnamed },
-  Hint { phrase: "don't name me", restriction: :unnamed },
-]
-
-// These count anywhere in a comment.
-const comment_hints: List<Hint> = [
-  Hint { phrase: "off", restriction: :off_record },
-  Hint { phrase: "sem nome", restriction: :unnamed },
-  Hint { phrase: "anonimato", restriction: :unnamed },
-  Hint { phrase: "anônimo", restriction: :unnamed },
-  Hint { phrase: "anônima", restriction: :unnamed },
-  Hint { phrase: "unnamed", restriction: :unnamed },
-  Hint { phrase: "anonymous", restriction: :unnamed },
-  Hint { phrase: "anonymity", restriction: :unnamed },
-]
 
 // A comment that asks for a restriction, which counts as asked for at `at`.
 data Request { comment: Span, restriction: Restriction, at: Size }
@@ -127,8 +97,8 @@ pub fn find(text: Str, layout: Layout, said: [Word], proper: [Mark]) -> List<Mar
     if begins_agreement(text, word) { found.push(Mark { span: word.span, meaning: :unreadable }) }
   }
 
-  // An aside may interrupt a phrase, as in "não me [pausa] cite".
+  // The words in an unreadable mark count as spoken, but that mark already withholds everything.
   found.filter(stand_in => {
-    not proper.any(mark => mark.span.overlaps(stand_in.span) and mark.meaning is not :aside)
+    not proper.any(mark => mark.meaning is :unreadable and mark.span.overlaps(stand_in.span))
   })
 }

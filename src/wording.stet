@@ -1,4 +1,4 @@
-// The words with which a mark states terms, in Portuguese and in English.
+// The words that state terms, in a mark or without one, in Portuguese and in English.
 import ./terms { Restriction }
 import ./words
 
@@ -58,14 +58,46 @@ pub fn parse_interview_mark(text: Str) -> Wording? {
   if leans_on_second { none } else { parse(text) }
 }
 
+// Words that ask for a restriction with no mark. A phrase that also has everyday uses counts only
+// where it stands out from its sentence.
+pub data Hint { phrase: Text, restriction: Restriction, must_stand_out: Bool = false }
+
+pub const hints: List<Hint> = [
+  Hint { phrase: "off", restriction: :off_record, must_stand_out: true },
+  Hint { phrase: "em off", restriction: :off_record },
+  Hint { phrase: "é off", restriction: :off_record },
+  Hint { phrase: "era off", restriction: :off_record },
+  Hint { phrase: "foi off", restriction: :off_record },
+  Hint { phrase: "off the record", restriction: :off_record },
+  Hint { phrase: "sem nome", restriction: :unnamed, must_stand_out: true },
+  Hint { phrase: "não me cite", restriction: :unnamed },
+  Hint { phrase: "não me identifique", restriction: :unnamed },
+  Hint { phrase: "não cite meu nome", restriction: :unnamed },
+  Hint { phrase: "unnamed", restriction: :unnamed, must_stand_out: true },
+  Hint { phrase: "not for attribution", restriction: :unnamed },
+  Hint { phrase: "don't name me", restriction: :unnamed },
+]
+
+// These count anywhere in a comment.
+pub const comment_hints: List<Hint> = [
+  Hint { phrase: "off", restriction: :off_record },
+  Hint { phrase: "sem nome", restriction: :unnamed },
+  Hint { phrase: "anonimato", restriction: :unnamed },
+  Hint { phrase: "anônimo", restriction: :unnamed },
+  Hint { phrase: "anônima", restriction: :unnamed },
+  Hint { phrase: "unnamed", restriction: :unnamed },
+  Hint { phrase: "anonymous", restriction: :unnamed },
+  Hint { phrase: "anonymity", restriction: :unnamed },
+]
+
 // A restriction that's tucked into another part of a mark mustn't be taken for a name or a
-// quotation.
+// quotation. That goes for any of the hints, and for words that are merely like them.
 pub fn suggests_restriction(keys: [Text]) -> Bool {
-  keys.any(
-    key => key is "off" | "nome" | "unnamed" | "attribution"
-      or key.starts_with("anonim")
-      or key.starts_with("anonym")
-  )
+  written = " {keys.join(" ")} "
+  (hints + comment_hints).any(hint => written.contains(" {words.keys(hint.phrase).join(" ")} "))
+    or keys.any(
+      key => key is "nome" | "attribution" or key.starts_with("anonim") or key.starts_with("anonym")
+    )
 }
 
 test "terms are read in either language" {
