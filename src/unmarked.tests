@@ -128,3 +128,9 @@ test "every wording protects the words after it, in or around any mark" {
   is_closed = text.contains(if hint.restriction is :off_record { "[on]" } else { "[com nome]" })
   expect is_closed or notes.standing_of(last).has(hint.restriction)
 }
+
+test "an agreement without square brackets is noticed even if it has no colon" {
+  text = "R: b c\nP: d\ndepois 6/1/2027 off \"b c\""
+  expect outline(text).starts_with("-r -b -c")
+  expect problems(text) == [:unreadable_mark]
+}
