@@ -134,3 +134,20 @@ test "an agreement without square brackets is noticed even if it has no colon" {
   expect outline(text).starts_with("-r -b -c")
   expect problems(text) == [:unreadable_mark]
 }
+
+test "depois with a date and terms is noticed, however the three are punctuated" {
+  start = each("Depois", "later") + each(" ", ", ", ": ", " — ")
+  date = each("6/1/2027", "2027-01-06", "6/1", "6.1.27") + each(" ", ", ", " / ")
+  stated = each("off", "not for attribution", "talvez sem nome", "on") + each(`: "b"`, ` "b"`)
+  expect problems("b\n\n{start}{date}{stated} c").has(:unreadable_mark)
+}
+
+test "depois with only a date, or with other numbers, isn't an agreement" {
+  text = each(
+    "Depois, 6/1/2027, ele saiu.",
+    "Depois, 6/1/2027: [off] b [on]",
+    "Later, 1,500 on strike went home.",
+    "Later on we left.",
+  )
+  expect problems(text).is_empty()
+}
