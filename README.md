@@ -65,7 +65,7 @@ These wordings are noticed, as whole words, whatever their case and accents. **N
 
 A comment is the text between "(" and its ")" in one paragraph, outside square brackets. A wording adds nothing if its restriction is already open, or if its opening mark is the next thing after it (or after its comment).
 
-The start of a later agreement, which is `depois` or `later` with its terms and usually a date, is noticed too, and counts as a mark that can't be read.
+The start of a later agreement, which is `depois` or `later` and then either a date and terms, or terms and a colon, is noticed too. It counts as a mark that can't be read.
 
 ## What `check` reports
 It reports a run of words from an off-the-record passage, and the source's name in the same paragraph as a run that's not for attribution, or within 30 words of one. A run is four words in a row (`--words N`), whatever their case, accents and punctuation, or fewer if they're a whole passage or a whole quotation.

@@ -12,8 +12,9 @@ import ./words { Word }
 // A comment that asks for a restriction, which counts as asked for at `at`.
 data Request { comment: Span, restriction: Restriction, at: Size }
 
-// This is ample for the part of an agreement that comes before its colon.
+// These are ample for the part of an agreement that comes before its colon.
 const heading_bytes = 100
+const heading_words = 10
 
 // Returns true if the words in `range` are in capitals, or are set apart on both sides.
 fn stands_out(text: Str, said: [Word], range: Span) -> Bool {
@@ -65,10 +66,18 @@ fn Request.stands_for(self, phrase: Span, restriction: Restriction, proper: [Mar
     and @at == counts_from(@comment, phrase, proper)
 }
 
+// Returns true if `said` starts with a date and then terms, whatever punctuation they have.
+fn starts_with_dated_terms(text: Str, said: [Word]) -> Bool {
+  numbers = said.find_where(word => word.key.parse_digits(10) is none) else return false
+  is_date = numbers == 3 or (numbers == 2 and words.gap_before(text, said, 1) == "/")
+  is_date and wording.starts_with_terms(said[numbers..].map(word => word.key))
+}
+
 // Matches a later agreement that lacks its square brackets.
-fn begins_agreement(text: Str, word: Word) -> Bool {
-  word.key is "depois" | "later"
-    and agreements.is_begun(text[word.span.start..].first_bytes(heading_bytes))
+fn begins_agreement(text: Str, said: [Word], index: Size) -> Bool {
+  said[index].key is "depois" | "later"
+    and (agreements.is_begun(text[said[index].span.start..].first_bytes(heading_bytes))
+      or starts_with_dated_terms(text, said[index + 1..].first_items(heading_words)))
 }
 
 // Returns a stand-in for each mark that seems to be missing from among the `proper` ones.
@@ -93,8 +102,10 @@ pub fn find(text: Str, layout: Layout, said: [Word], proper: [Mark]) -> List<Mar
     found.push(Mark { span: Span { start: at, end: at }, meaning: :unmarked(restriction) })
   }
 
-  for word in said {
-    if begins_agreement(text, word) { found.push(Mark { span: word.span, meaning: :unreadable }) }
+  for index, word in said {
+    if begins_agreement(text, said, index) {
+      found.push(Mark { span: word.span, meaning: :unreadable })
+    }
   }
 
   // The words in an unreadable mark count as spoken, but that mark already withholds everything.

@@ -46,6 +46,12 @@ pub fn parse(text: Str) -> Wording? {
   Wording { changes: try changes_named(keys), is_hedged }
 }
 
+// Returns true if the first words of `keys`, apart from hedges, name a term.
+pub fn starts_with_terms(keys: [Text]) -> Bool {
+  firm = keys.filter(key => not hedges.has(key))
+  any size in 1..=longest_phrase { change_named(firm.first_items(size).join(" ")) is not none }
+}
+
 // In the interview, a pair's second term may have a closing slash too, as in "sem nome, /off". With
 // no comma, a slash that leans on that term might close it or just separate it, so it can't be
 // read.
