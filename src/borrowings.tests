@@ -65,3 +65,8 @@ test "an aside that's copied into the draft, or added to it, doesn't hide a run"
 test "a short quotation counts if it begins with an ellipsis" {
   expect taken_off_record(`Falou em "[...] nota fria".`, interview) == ["nota fria"]
 }
+
+test "the reporter's comment doesn't put words on the record" {
+  notes = "{interview} (Checar se alguém mandou pagar a nota.)"
+  expect taken_off_record("Alguém mandou pagar a nota.", notes) == ["mandou pagar a nota"]
+}
