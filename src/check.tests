@@ -22,6 +22,7 @@ table Label | written: Str {
   same_turn | " "
   question  | "\nP: "
   answer    | "\nR: "
+  comment   | " ("
 }
 
 type Content = fresh(Tokens) | repeated(Position, Length)
@@ -37,7 +38,7 @@ type Step =
 
 type Steps = List<Step> where it.size <= 6
 
-data Said { word: Text, given: Given, is_question: Bool }
+data Said { word: Text, given: Given, is_reporters: Bool }
 data Written { word: Text, paragraph: Int }
 
 data Interview { text: Text = "[fonte: Ana]\n", said: List<Said> = [], is_question: Bool = false }
@@ -67,9 +68,12 @@ fn Interview.add(edit self, remark: Remark) {
   }
 
   Remark { label, given, .. } = remark
-  if label is not :same_turn { @is_question = label is :question }
+  if label is :question | :answer { @is_question = label is :question }
   @text.add("{label.written}{given.opening} {spoken.join(" ")}. {given.closing}")
-  for word in spoken { @said.push(Said { word, given, is_question: @is_question }) }
+  if label is :comment { @text.add(")") }
+
+  is_reporters = @is_question or label is :comment
+  for word in spoken { @said.push(Said { word, given, is_reporters }) }
 }
 
 fn Story.write(edit self, added: [Text], opening: Str = "", closing: Str = "") {
@@ -140,7 +144,7 @@ fn Use.gives_way_to(self, other: Use, said: [Said]) -> Bool {
   if other.given == @given { return is_longer or other.origin < @origin }
   is_longer
     and other.given.strictness < @given.strictness
-    and not said[other.origin..].first_items(other.end - other.start).any(each => each.is_question)
+    and not said[other.origin..].first_items(other.end - other.start).any(each => each.is_reporters)
 }
 
 // Words of the name that touch make one mention.
@@ -207,7 +211,11 @@ const sentence: Tokens = [:b, :c, :de, :d, :b]
 test "so it does for a sentence and two repeats, whoever spoke them and on whatever terms" {
   var remarks = List<Remark>()
   for content in [Content.fresh(sentence), :repeated(0, each(4, 5)), :repeated(1, each(3, 4))] {
-    remarks.push(Remark { label: each(Label.question, :answer), given: each(Given.all), content })
+    remarks.push(Remark {
+      label: each(Label.question, :answer, :comment),
+      given: each(Given.all),
+      content,
+    })
   }
 
   compare(remarks, [:name, :copied(0, 5)], 3)
