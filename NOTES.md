@@ -39,6 +39,6 @@
 - While any passage is not for attribution, the copy has `[nome]` for the source's names throughout.
 - The source's first name, and each whole entry of `[fonte]`, are recognized in any case. Other single words of a name need a capital, so "três dias" isn't Dias. Only that source's names are looked for.
 - A run that crosses into a restricted passage is reported for the restricted part, however short, unless that's one word such as "o" or "de". Such a word isn't reported as a whole passage or quotation either.
-- Restricted words aren't reported if they lie within a longer run that the same source gave on looser terms, outside a `P:` question. A run that takes in any word of a question excuses nothing.
+- Restricted words aren't reported if they lie within a longer run that the same source gave on looser terms, in their own words. A run that takes in any word of a `P:` question or of a comment excuses nothing.
 - The command's messages are in English.
 - Warnings go to standard error, never quote the notes, and don't change the exit code.

@@ -91,7 +91,7 @@ It compares words and not meanings. It can't see a paraphrase, and neither it no
 
 **The check (5 and 6)**
 - Every run is found, whether it's long enough, a whole passage or a whole quotation.
-- Each part of a run that's off the record becomes a finding, and so does each part that's not for attribution and has a recognized name within 30 words or in its paragraph. The only exceptions are a lone word such as "de", and words inside a longer run that the source gave on looser terms, outside a question.
+- Each part of a run that's off the record becomes a finding, and so does each part that's not for attribution and has a recognized name within 30 words or in its paragraph. The only exceptions are a lone word such as "de", and words inside a longer run that the source gave on looser terms, outside a question or a comment.
 - Every finding is of words that the draft shares with a restricted passage.
 - `check` goes through every file of notes that it's given. If it finishes, it exits with 1 when any has a finding, and with 0 when none has. The wording, order and line numbers of reports are only tested, as is which repeat of the same words they cite.
 

@@ -34,10 +34,7 @@ pub fn leave_out(text: Str, written: [Word]) -> List<Word> {
   claim if words.are_in_order(written) { words.are_in_order(result) }
 
   found = find(text)
-  written.filter(word => {
-    next = found.get(found.partition_point(aside => aside.end <= word.span.start))
-    not (next is some(aside) and aside.contains(word.span))
-  })
+  written.filter(word => not spans.any_contains(found, word.span))
 }
 
 pub fn spoken_words(text: Str) -> List<Word> {

@@ -175,12 +175,12 @@ fn find_runs(draft: Draft, said: [Word], standings: [Standing], min_words: Int) 
   long + whole + quoted
 }
 
-// A reporter who repeats something in a question doesn't thereby put it on the record.
+// A reporter who repeats something in a question or a comment doesn't thereby put it on the record.
 fn is_from_source(notes: Notes, borrowing: Borrowing) -> Bool {
-  claim result == borrowing.is_outside_questions(notes)
+  claim result == borrowing.is_sources_own(notes)
 
   notes.transcript.words[borrowing.in_notes.start..borrowing.in_notes.end].all(word => {
-    not notes.transcript.may_be_in_question(word.span.start)
+    not notes.may_be_reporters(word)
   })
 }
 
@@ -209,7 +209,7 @@ fn without_echoes(notes: Notes, candidates: [Borrowing]) -> List<Borrowing> {
     candidates.sorted_by(each => (each.in_draft.start, -each.in_draft.end, each.in_notes.start))
   for index, borrowing in in_order {
     invariant every given, one in furthest_kept { kept.has(one) and one.standing.terms() == given }
-    invariant every _, one in excuses { candidates.has(one) and one.is_outside_questions(notes) }
+    invariant every _, one in excuses { candidates.has(one) and one.is_sources_own(notes) }
     invariant every one in in_order[..index] { one.is_accounted_for(kept, candidates, notes) }
 
     if excuses.any((_, other) => is_longer_and_looser(other, borrowing)) { continue }

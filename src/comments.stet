@@ -1,13 +1,14 @@
 // Finds the reporter's comments. A comment is the text between "(" and its ")" in one paragraph,
 // outside square brackets.
 import ./layout { Layout }
+import ./marks { Mark }
 import ./spans { Span }
 
-// `unbracketed` has the parts of `text` that aren't marks, in order. Each comment includes its
-// parentheses, and comes before any that it's inside.
-pub fn find(text: Str, layout: Layout, unbracketed: [Span]) -> List<Span> {
+// `proper` has the marks in square brackets, in order. Each comment includes its parentheses, and
+// comes before any that it's inside.
+pub fn find(text: Str, layout: Layout, proper: [Mark]) -> List<Span> {
   var found = List<Span>(), unclosed = List<Size>()
-  for part in unbracketed {
+  for part in spans.around(proper.map(mark => mark.span), text.size) {
     for at in part.start..part.end {
       if text[at] == '(' {
         unclosed.push(at)

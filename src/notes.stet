@@ -3,6 +3,7 @@ part final_terms, proofs/notes
 
 import time { Date }
 import ./agreements { Agreement, Placed }
+import ./comments
 import ./interview { Signal }
 import ./layout { Layout }
 import ./marks { Mark }
@@ -23,6 +24,7 @@ pub type Notes {
   pub readonly rulings: List<Ruling>,     // in the order in which they were agreed
   pub readonly stretches: List<Stretch>,  // all of the text, apart from the marks
   pub readonly warnings: List<Warning>,
+  comments: List<Span>,  // in order, and none is inside another
   reading: Reading,
 }
   // Every mark is followed, in the order of the notes, and nothing else is.
@@ -235,6 +237,7 @@ pub fn Notes.new(text: Str, today: Date) -> Notes {
   unspoken = found.filter(mark => mark.meaning is not :unreadable).map(mark => mark.span)
   transcript = Transcript(text, layout, spans.around(unspoken, text.size))
   missing = unmarked.find(text, layout, transcript.words, found)
+  commented = spans.merged(comments.find(text, layout, found))
 
   var reader = Reader { layout, transcript }
   reading = reader.read(text, (found + missing).sorted_by(each => each.span.start))
@@ -249,8 +252,14 @@ pub fn Notes.new(text: Str, today: Date) -> Notes {
     rulings,
     stretches,
     warnings: reader.warnings.sorted_by(warning => warning.at),
+    comments: commented,
     reading,
   }
+}
+
+// Returns true if the word may be in a question or a comment, and so not the source's own.
+pub fn Notes.may_be_reporters(self, word: Word) -> Bool {
+  @transcript.may_be_in_question(word.span.start) or spans.any_contains(@comments, word.span)
 }
 
 // `word` is one of the transcript's, each of which lies within a single stretch.

@@ -53,6 +53,12 @@ pub fn around(holes: [Span], size: Size) -> List<Span> {
   parts
 }
 
+// `parts` are in order.
+pub fn any_contains(parts: [Span], inner: Span) -> Bool {
+  parts.get(parts.partition_point(part => part.end <= inner.start)) is some(next)
+    and next.contains(inner)
+}
+
 // Sorts spans, and joins those that touch or overlap.
 pub fn merged(parts: [Span]) -> List<Span> {
   var joined = List<Span>()

@@ -89,21 +89,20 @@ pub spec fn Borrowing.stands_for(self, other: Borrowing) -> Bool {
     and @standing.terms() == other.standing.terms()
 }
 
-spec fn Borrowing.is_outside_questions(self, notes: Notes) -> Bool {
+spec fn Borrowing.is_sources_own(self, notes: Notes) -> Bool {
   every at in @in_notes.start..@in_notes.end {
-    notes.transcript.words.get(at) is some(word)
-      and not notes.transcript.may_be_in_question(word.span.start)
+    notes.transcript.words.get(at) is some(word) and not notes.may_be_reporters(word)
   }
 }
 
-// It has all of the other's words in the draft and more, on looser terms, and not from a question.
+// It has all of the other's words in the draft and more, on looser terms, from the source.
 spec fn Borrowing.excuses(self, other: Borrowing, notes: Notes) -> Bool {
   @in_draft.start <= other.in_draft.start
     and other.in_draft.end <= @in_draft.end
     and @in_draft != other.in_draft
     and (@standing.terms(), other.standing.terms()) is (:on_record, :unnamed)
       | (:on_record | :unnamed, :off_record)
-    and @is_outside_questions(notes)
+    and @is_sources_own(notes)
 }
 
 pub spec fn Borrowing.is_excused(self, draft: Draft, notes: Notes, min_words: Int) -> Bool {

@@ -43,7 +43,7 @@ fn counts_from(comment: Span, phrase: Span, proper: [Mark]) -> Size {
 }
 
 fn find_requests(text: Str, layout: Layout, said: [Word], proper: [Mark]) -> List<Request> {
-  all_comments = comments.find(text, layout, spans.around(proper.map(mark => mark.span), text.size))
+  all_comments = comments.find(text, layout, proper)
   var found = List<Request>()
   if all_comments.is_empty() { return found }
   for hint in comment_hints {
