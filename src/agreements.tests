@@ -160,3 +160,9 @@ test "a withdrawn answer doesn't end where a line wraps before the word pergunta
 test "a passage may be quoted with its aside" {
   expect outline(`b c [risos] d e [depois 6/1/2027 off: "c [risos] d"]`) == "b -c -risos -d e"
 }
+
+test "a release warns if it undoes a comment that's written below it" {
+  text = "R: [off] b [on]\n[depois 6/1/2027 on: resposta \"b\"]\n(Ligou e pediu off de novo.)"
+  expect outline(text).starts_with("r b -ligou")
+  expect problems(text).filter(problem => problem is not :hedged_restriction).size == 1
+}
