@@ -1,4 +1,4 @@
-import ./helpers { outline, problems }
+import ./helpers { notes_of, outline, problems }
 
 test "a source withdraws an earlier answer" {
   text = "P: b\nR: c\n\nd\nP: e\nR: f\n[depois 2027-01-06 off: resposta \"c\"]"
@@ -165,4 +165,17 @@ test "a release warns if it undoes a comment that's written below it" {
   text = "R: [off] b [on]\n[depois 6/1/2027 on: resposta \"b\"]\n(Ligou e pediu off de novo.)"
   expect outline(text).starts_with("r b -ligou")
   expect problems(text).filter(problem => problem is not :hedged_restriction).size == 1
+}
+
+test "whatever restricts a passage from below its release holds, or the release gets a warning" {
+  (closing, asked) = each(
+    ("on", each("[off?]", "(pediu off)", "em off", "[on]", "[depois 5/1/2027 off: tudo]")),
+    ("com nome", each("[sem nome?]", "(anônima)", "não me cite", "[off, com nome]")),
+  )
+  passage = each("tudo", `"b"`, `resposta "b"`)
+  above = "[fonte: Ana] R: b "
+  text = "{above}[depois 6/1/2027 {closing}: {passage}]\n{asked}"
+  notes = notes_of(text)
+  is_restricted = notes.standing_of(notes.transcript.words[0]).terms() is not :on_record
+  expect is_restricted or notes.warnings.any(each => each.at == above.size)
 }
