@@ -29,7 +29,7 @@
 - Agreements apply after all of the interview's marks. Those of one day apply in the order in which they're written.
 - A date that's impossible, has a two-digit year or is after today (in UTC) counts as no date. An undated restriction can't be released until it's given one.
 - An agreement can't be read if its restriction is run together with its date, as in `6/1/2027,off`, if its terms begin with a slash, or if `tudo` follows a symbol, as in `'tudo'`.
-- If a release's date makes it undo a restriction that's written below it, the dates win, with a warning.
+- If a release undoes a restriction that's written below it, which is an agreement of an earlier date or any mark or comment of the interview, the release wins, with a warning.
 - A release covers only text above its own mark. A withdrawal covers its passage wherever it is.
 - A range whose two quotations overlap, as in `"o preço" até "preço dobrou"`, is unclear, even if one of them is also found further off.
 - Withdrawing an answer leaves its question on the record.

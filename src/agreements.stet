@@ -207,7 +207,7 @@ fn in_agreed_order(agreements: [Agreement]) -> List<Agreement> {
   agreements.sorted_by(agreement => (agreement.rank(), agreement.at))
 }
 
-// A release that undoes a restriction written below it suggests a slip in one of their dates.
+// A release that undoes a restriction written below it may not be the source's last word.
 fn undoes_later_mark(release: Ruling, earlier: Ruling) -> Bool {
   not release.applies
     and earlier.applies
@@ -265,9 +265,11 @@ pub proof fn last_verdict_is_last(agreed: [Placed], restriction: Restriction, at
     }
 }
 
-// Returns what the agreements ruled, earliest first, in notes of `size` bytes.
+// Returns what the agreements ruled, earliest first, in notes of `size` bytes. `at_the_time` has
+// the interview's rulings, which they override.
 pub fn settle(
   agreed: [Placed],
+  at_the_time: [Ruling],
   size: Size,
   transcript: Transcript,
   edit noticed: List<Warning>,
@@ -290,6 +292,10 @@ pub fn settle(
 
     if releases.any(release => rulings.any(earlier => undoes_later_mark(release, earlier))) {
       problems.push(:dates_out_of_order)
+    }
+
+    if releases.any(release => at_the_time.any(earlier => undoes_later_mark(release, earlier))) {
+      problems.push(:undoes_mark_below)
     }
 
     for problem in problems { noticed.push(Warning { at: agreement.at, problem }) }

@@ -164,7 +164,7 @@ test "a passage may be quoted with its aside" {
 test "a release warns if it undoes a comment that's written below it" {
   text = "R: [off] b [on]\n[depois 6/1/2027 on: resposta \"b\"]\n(Ligou e pediu off de novo.)"
   expect outline(text).starts_with("r b -ligou")
-  expect problems(text).filter(problem => problem is not :hedged_restriction).size == 1
+  expect problems(text) == [:undoes_mark_below, :hedged_restriction]
 }
 
 test "whatever restricts a passage from below its release holds, or the release gets a warning" {

@@ -170,7 +170,7 @@ fn Reader.settle(edit self, reading: Reading) -> List<Ruling> {
   }
 
   at_the_time = interview.rulings(signals, body)
-  afterward = agreements.settle(agreed, body.end, @transcript, edit @warnings)
+  afterward = agreements.settle(agreed, at_the_time, body.end, @transcript, edit @warnings)
   proof terms.later_verdict_wins(at_the_time, afterward)
   rulings = at_the_time + afterward
 
