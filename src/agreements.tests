@@ -179,3 +179,9 @@ test "whatever restricts a passage from below its release holds, or the release 
   is_restricted = notes.standing_of(notes.transcript.words[0]).terms() is not :on_record
   expect is_restricted or notes.warnings.any(each => each.at == above.size)
 }
+
+test "a range with one end inside the other doesn't release all the way to a repeat of it" {
+  text = `[off] b c d segredo c [on] [depois 2027-01-06 on: "b c d" até "c"]`
+  expect outline(text) == "-b -c -d -segredo -c"
+  expect problems(text) == [:ambiguous_release]
+}
