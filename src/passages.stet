@@ -83,10 +83,9 @@ fn among(take candidates: List<Span>) -> Location {
   }
 }
 
-// The two ends may overlap, as in "o preço dobrou" até "dobrou em um ano".
-fn might_be_ends(first: Span, last: Span) -> Bool {
-  first != last and first.start <= last.start and first.end <= last.end
-}
+// The two ends may overlap, as in "o preço dobrou" até "dobrou em um ano", or one may lie inside
+// the other.
+fn might_be_ends(first: Span, last: Span) -> Bool { first != last and first.start < last.end }
 
 fn locate_range(firsts: [Span], lasts: [Span]) -> Location {
   first = firsts.first() else return :unknown
