@@ -73,7 +73,7 @@ type Reader {
 fn doubt_start(layout: Layout, transcript: Transcript, at: Size) -> Size {
   claim result <= at
 
-  transcript.joined_turns(at).first()?.span.start
+  transcript.earliest_turn_start(at)
     else layout.paragraph_starts.last_where(start => start < at)
     else at
 }

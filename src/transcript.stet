@@ -60,6 +60,13 @@ fn Transcript.turn_index(self, at: Size) -> Int {
 
 pub fn Transcript.turn_at(self, at: Size) -> Turn? { @turns.get(@turn_index(at)) }
 
+// Returns where the turn at `at` begins, if no doubtful label is really a label.
+pub fn Transcript.earliest_turn_start(self, at: Size) -> Size? {
+  claim if result is some(start) { start <= at }
+
+  @turns.last_where(turn => not turn.is_doubtful and turn.span.start <= at)?.span.start
+}
+
 // Returns the turns that are one with the turn at `at`, if no doubtful label is really a label.
 pub fn Transcript.joined_turns(self, at: Size) -> [Turn] {
   index = @turn_index(at)
