@@ -13,6 +13,8 @@ pub type Draft {
   claim words.are_in_order(@words)
 
 pub fn Draft.new(text: Str) -> Draft {
+  claim result.text == text
+
   written = asides.spoken_words(text)
   quotations = find_quotations(text, written)
   Draft { text, layout: Layout(text), words: written, quotations }

@@ -59,10 +59,22 @@ fn read_notes(file: cli.File) -> Notes {
   notes
 }
 
+fn read_draft(file: cli.File) -> Draft {
+  claim if succeeds { last io.read_text returned text and result.text == text }
+
+  Draft(read_text(file))
+}
+
 fn check_draft(draft_file: cli.File, notes_files: [cli.File], min_words: RunSize) -> Outcome {
   // The draft is checked against every file of notes, and passes only if nothing was found in any.
   claim before findings.find(_, against, size) {
     size == min_words and last read_notes returned notes and identical(notes, against)
+  }
+
+  claim before findings.find(checked, _, _) {
+    last read_draft(from) returned whole
+      and identical(from, draft_file)
+      and identical(whole, checked)
   }
 
   claim before read_notes(file) {
@@ -75,7 +87,7 @@ fn check_draft(draft_file: cli.File, notes_files: [cli.File], min_words: RunSize
       == if every findings.find(_, _, _) returned found { found.is_empty() } { 0 } else { 1 }
   }
 
-  draft = Draft(read_text(draft_file))
+  draft = read_draft(draft_file)
   var reports = List<(Size, Text)>()
   for file in notes_files {
     notes = read_notes(file)

@@ -4,11 +4,19 @@ part proofs/share
 import ./names { Name }
 import ./notes { Notes }
 import ./spans { Span }
-import ./terms { Stretch }
+import ./terms { Stretch, Terms }
 import ./words
 
 // The copy is written from these alone, so the code that writes it never sees what's withheld.
 type Excerpt = on_record(Text) | unnamed(Text) | withheld
+
+spec fn Excerpt.terms(self) -> Terms {
+  match self {
+    :on_record(_) => :on_record
+    :unnamed(_) => :unnamed
+    :withheld => :off_record
+  }
+}
 
 spec fn is_faithful(excerpt: Excerpt, notes: Notes, span: Span) -> Bool {
   every at in span.start..span.end {
@@ -133,6 +141,10 @@ fn must_hide_name(notes: Notes) -> Bool {
 
 fn shareable_excerpts(notes: Notes) -> List<Excerpt> {
   claim if not must_hide_name(notes) { result == excerpts(notes) }
+
+  // Hiding names neither drops an excerpt nor changes its label.
+  claim result.size == notes.stretches.size
+  claim every index, excerpt in result { excerpt.terms() == excerpts(notes)[index].terms() }
 
   parts = excerpts(notes)
   if must_hide_name(notes) { without_names(parts, notes.names) } else { parts }
