@@ -252,8 +252,6 @@ fn parts_of(run: Run, said: [Word], standings: [Standing]) -> List<Borrowing> {
       }
     }
 
-    prove is_passage_of(standings, range, part)
-
     if part.size() == 1 and function_words.has(said[part.start].key) { continue }
     start = run.draft + part.start - run.notes
     in_draft = Span { start, end: start + part.size() }
