@@ -4,6 +4,11 @@
 - A lone `[on?]` with nothing open only gets a warning, while `[on, sem nome?]` also withholds the text before it. Should the lone one do that too?
 - `(pediu off` with no ")" in its paragraph isn't a comment, so it's not noticed and gets no warning. Nor are `(anonimamente)` and `(anônimos)`. Should they be?
 - Should a short passage count by itself when the next has the same terms? Today `[off] Foi ele. [on] [off] Eu vi tudo. [on]` is one passage of five words, so "foi ele" is reported only in quotation marks.
+- Should a run be read across a comment? With `O dono é (baixa a voz) cunhado do secretário` off the record, a draft with that sentence and no comment passes, since neither half has four words. But parentheses may also hold the source's own words.
+- Should an undated request below a release beat it? Today, after `(ligou e pediu off de novo)`, the released words stay in the copy, with a warning.
+- Should `P: Isso foi em off?` reach back over the answer above it? Today it restricts from that question on, with a warning, and the answer stays in the copy.
+- Should speech after a dash, as in `— Nota fria — disse`, count as a quotation? Today it needs four words to be reported.
+- Should a draft in RTF or HTML be refused? Today it's read as plain text, so escaped accents can hide a run.
 
 ## Rules that must always hold
 1. The shareable copy contains no passage whose final terms are off the record.

@@ -68,17 +68,17 @@ A comment is the text between "(" and its ")" in one paragraph, outside square b
 The start of a later agreement, which is `depois` or `later` and then either a date and terms, or terms and a colon, is noticed too. It counts as a mark that can't be read.
 
 ## What `check` reports
-It reports a run of words from an off-the-record passage, and the source's name in the same paragraph as a run that's not for attribution, or within 30 words of one. A run is four words in a row (`--words N`), whatever their case, accents and punctuation, or fewer if they're a whole passage or a whole quotation.
+It reports a run of words from an off-the-record passage, and the source's name in the same paragraph as a run that's not for attribution, or within 30 words of one. A run is four words in a row (`--words N`), whatever their case, accents, punctuation and asides, or fewer if they're a whole passage or a whole quotation. Any other comment in the middle of a sentence breaks a run.
 
 It compares words and not meanings. It can't see a paraphrase, and neither it nor `share` can tell that a question or a detail gives the source away. Read the copy before you send it.
 
 ## What's proved, and what's tested
-**The proofs begin once the text has been read.** Telling what a mark says, noticing comments and other wordings with no brackets, and finding words, paragraphs, labels, quotation marks and names are only tested. Given those, the following hold for any notes and any draft. The numbers are those of the rules in NOTES.md.
+**The proofs begin once the text has been read.** Telling what a mark says, noticing comments and other wordings with no brackets, and finding words, asides, paragraphs, labels, quotation marks and names are only tested. Given those, the following hold for any notes and any draft. The numbers are those of the rules in NOTES.md.
 
 **The copy (1)**
 - All that `share` writes to standard output, apart from help, is the copy of the notes that it read.
 - Any other bytes in place of those that are off the record give the same copy, as long as the terms and the names to hide stay the same.
-- Apart from whitespace and hidden names, the copy is the stretches that aren't off the record, in order, with their labels and `[...]` for each gap. Hiding names, deciding when to, and the spacing are only tested.
+- The copy has each stretch that isn't off the record, in order, with its label, and `[...]` for each gap. If no name is hidden, their text is unchanged apart from whitespace. Hiding names without changing other words, deciding when to hide them, and the spacing are only tested.
 
 **The final terms (2, 3, 4 and 7)**
 - Every square bracket belongs to a mark. Each byte has just the terms that the marks give it, and is in exactly one stretch unless it's part of a `fonte` mark, an interview mark or an agreement.
@@ -93,8 +93,8 @@ It compares words and not meanings. It can't see a paraphrase, and neither it no
 - Every run is found, whether it's long enough, a whole passage or a whole quotation.
 - Each part of a run that's off the record becomes a finding, and so does each part that's not for attribution and has a recognized name within 30 words or in its paragraph. The only exceptions are a lone word such as "de", and words inside a longer run that the source gave on looser terms, outside a question or a comment.
 - Every finding is of words that the draft shares with a restricted passage.
-- `check` goes through every file of notes that it's given. If it finishes, it exits with 1 when any has a finding, and with 0 when none has. The wording, order and line numbers of reports are only tested, as is which repeat of the same words they cite.
+- `check` compares the whole draft with every file of notes that it's given. If it finishes, it exits with 1 when any has a finding, and with 0 when none has. The wording, order and line numbers of reports are only tested, as is which repeat of the same words they cite.
 
 Rules 8 and 9, on comments and pairs, are only tested, and so are the warnings and what `terms` prints. The proofs don't rule out a crash. That terms never change in the middle of a word is checked as `check` runs.
 
-The tests compare the program with plain models on generated interviews, with hedged agreements and bad dates, and on generated drafts, with repeated words, questions, short quotations and names near the limit. They also try generated answers, comments and pairs, and every wording listed above, and run the built program on notes of 300,000 words.
+The tests compare the program with plain models on generated interviews, with hedged agreements and bad dates, and on generated drafts, with repeated words, questions, short quotations and names near the limit. They also try generated answers, comments, pairs and ranges, every wording listed above, and odd punctuation, line ends, wrapping and asides, and run the built program on notes of 300,000 words.
