@@ -218,3 +218,34 @@ test "a pair that ends a forgotten [sem nome] keeps the name off the words befor
       == CommandResult { exit_code: 1, stdout: reported, stderr: warned(3, :never_opened) }
   })
 }
+
+test "neither a comment in the notes nor an insertion in the draft hides a run" with scenarios {
+  body = """
+    P: E o contrato?
+    R: [off] O dono é (baixa a voz) cunhado do secretário. [on]
+    P: Quem fiscalizava?
+    R: [sem nome] Ninguém conferia as notas fiscais. [com nome] Doze escolas ficaram sem arroz.
+    """
+  draft = """
+    O dono é cunhado do secretário.
+
+    “Ninguém conferia [na prefeitura] as notas fiscais”, diz Marta.
+
+    Doze escolas (o dono é cunhado do secretário) ficaram sem arroz.
+
+    """
+  reported = """
+    materia.txt:1: off the record: “O dono é cunhado do secretário”
+        from notas.txt:3, off the record (mark at line 3)
+    materia.txt:3: “Marta” (line 3) named beside: “Ninguém conferia [na prefeitura] as notas fiscais”
+        from notas.txt:5, not for attribution (mark at line 5)
+    materia.txt:5: off the record: “o dono é cunhado do secretário”
+        from notas.txt:3, off the record (mark at line 3)
+    3 problems found.
+
+    """
+  with_tool(() => {
+    expect run_on("check materia.txt", body, draft)
+      == CommandResult { exit_code: 1, stdout: reported }
+  })
+}
