@@ -29,17 +29,31 @@ type Content = fresh(Tokens) | repeated(Position, Length)
 data Remark { label: Label, given: Given, content: Content }
 type Remarks = List<Remark> where it.size <= 6
 
-type Step =
-  | copied(Position, Length)
-  | quoted(Position, Length)
-  | name
-  | filler(NearLimit)
-  | blank_line
+// How the draft sets off words that it has from the notes.
+table Setting | opening: Str | closing: Str {
+  plain       | ""           | ""
+  quoted      | "“"          | "”"
+  parentheses | "("          | ")"
+  brackets    | "["          | "]"
+}
+
+// The draft leaves out the notes' comments if `drops_comments`, and may add words of its own after
+// `inserts_after` of theirs.
+data Cut {
+  from: Position,
+  length: Length,
+  setting: Setting = :plain,
+  drops_comments: Bool = false,
+  inserts_after: Length? = none,
+}
+
+type Step = copied(Cut) | name | filler(NearLimit) | blank_line
 
 type Steps = List<Step> where it.size <= 6
 
-data Said { word: Text, given: Given, is_reporters: Bool }
-data Written { word: Text, paragraph: Int }
+// `at` is a word's position in its whole text.
+data Said { word: Text, at: Int, given: Given, is_comment: Bool, is_reporters: Bool }
+data Written { word: Text, at: Int, paragraph: Int, is_inserted: Bool }
 
 data Interview { text: Text = "[fonte: Ana]\n", said: List<Said> = [], is_question: Bool = false }
 
@@ -51,20 +65,21 @@ data Story {
 }
 
 // The draft's words `start..end` are the notes' words from `origin` on.
-data Use { start: Int, end: Int, origin: Int, given: Given }
+data Use { start: Int, end: Int, origin: Int, given: Given, may_excuse: Bool }
 
 // `names` has the position of each word that names the source beside the use.
 data Report { start: Int, end: Int, origin: Int, names: List<Int> }
 
-fn Interview.cut(self, from: Position, length: Length) -> List<Text> {
-  if @said.is_empty() { return ["b"] }
-  @said[from % @said.size..].first_items(length).map(each => each.word)
+fn Interview.cut(self, cut: Cut) -> List<Text> {
+  kept = @said.filter(each => not (cut.drops_comments and each.is_comment))
+  if kept.is_empty() { return ["b"] }
+  kept[cut.from % kept.size..].first_items(cut.length).map(each => each.word)
 }
 
 fn Interview.add(edit self, remark: Remark) {
   spoken: List<Text> = match remark.content {
     :fresh(tokens) => tokens.map(token => "{token.name}")
-    :repeated(from, length) => @cut(from, length)
+    :repeated(from, length) => @cut(Cut { from, length })
   }
 
   Remark { label, given, .. } = remark
@@ -72,23 +87,42 @@ fn Interview.add(edit self, remark: Remark) {
   @text.add("{label.written}{given.opening} {spoken.join(" ")}. {given.closing}")
   if label is :comment { @text.add(")") }
 
-  is_reporters = @is_question or label is :comment
-  for word in spoken { @said.push(Said { word, given, is_reporters }) }
+  is_comment = label is :comment
+  is_reporters = @is_question or is_comment
+  for word in spoken {
+    @said.push(Said { word, at: @said.size, given, is_comment, is_reporters })
+  }
 }
 
-fn Story.write(edit self, added: [Text], opening: Str = "", closing: Str = "") {
-  @text.add("{opening}{added.join(" ")}{closing} ")
-  for word in added { @written.push(Written { word, paragraph: @paragraph }) }
+fn Story.write(edit self, added: [Text], is_inserted: Bool = false) {
+  @text.add(" {added.join(" ")} ")
+  for word in added {
+    @written.push(Written { word, at: @written.size, paragraph: @paragraph, is_inserted })
+  }
+}
+
+fn Story.write_cut(edit self, cut: Cut, interview: Interview) {
+  taken = interview.cut(cut)
+  before = taken.first_items(cut.inserts_after else taken.size)
+  is_inserted = cut.setting is :parentheses | :brackets
+  start = @written.size
+
+  @text.add(cut.setting.opening)
+  @write(before, is_inserted)
+  if cut.inserts_after is not none {
+    @text.add("[")
+    @write(["y"], is_inserted: true)
+    @text.add("]")
+  }
+
+  @write(taken[before.size..], is_inserted)
+  @text.add(cut.setting.closing)
+  if cut.setting is :quoted { @quotations.push((start, @written.size)) }
 }
 
 fn Story.add(edit self, step: Step, interview: Interview) {
   match step {
-    :copied(from, length) => @write(interview.cut(from, length))
-    :quoted(from, length) => {
-      start = @written.size
-      @write(interview.cut(from, length), "“", "”")
-      @quotations.push((start, @written.size))
-    }
+    :copied(cut) => @write_cut(cut, interview)
     :name => @write(["Ana"])
     :filler(count) => @write(List.filled_by(count, n => "x{n}"))
     :blank_line => {
@@ -96,6 +130,15 @@ fn Story.add(edit self, step: Step, interview: Interview) {
       @paragraph += 1
     }
   }
+}
+
+fn Story.without_insertions(self) -> Story {
+  kept = @written.filter(each => not each.is_inserted)
+  quotations = @quotations.map(((start, end)) => {
+    (Int(kept.count(each => each.at < start)), Int(kept.count(each => each.at < end)))
+  })
+
+  Story { ..self, written: kept, quotations }
 }
 
 // The draft's words `start..end` match the notes' from `origin` on. Returns true if that's a run.
@@ -115,36 +158,54 @@ fn is_run(story: Story, said: [Said], start: Int, end: Int, origin: Int, min_wor
 }
 
 // Tries every part of the draft against every part of the notes.
-fn all_uses(story: Story, said: [Said], min_words: Int) -> List<Use> {
+fn uses(story: Story, said: [Said], min_words: Int, is_as_written: Bool) -> List<Use> {
   var found = List<Use>()
   for start in 0..story.written.size {
     for origin in 0..said.size {
       var parts = List<Use>()
       for offset, next in said[origin..] {
-        at = start + offset
-        if story.written.get(at)?.word != next.word { break }
+        word = story.written.get(start + offset) else break
+        if word.word != next.word { break }
         if parts.last()?.given != next.given {
-          parts.push(Use { start: at, end: at, origin: origin + offset, given: next.given })
+          parts.push(Use {
+            start: word.at,
+            end: word.at,
+            origin: next.at,
+            given: next.given,
+            may_excuse: is_as_written,
+          })
         }
 
-        parts[parts.size - 1].end += 1
-        if is_run(story, said, start, at + 1, origin, min_words) { found.extend(parts) }
+        edit part = parts[parts.size - 1]
+        part.end = word.at + 1
+        if next.is_reporters { part.may_excuse = false }
+        if is_run(story, said, start, start + offset + 1, origin, min_words) { found.extend(parts) }
       }
     }
   }
 
+  found
+}
+
+// Tries the draft with and without its insertions against the notes with and without their
+// comments.
+fn all_uses(story: Story, said: [Said], min_words: Int) -> List<Use> {
+  uninterrupted = story.without_insertions()
+  uncommented = said.filter(each => not each.is_comment)
+  found = uses(story, said, min_words, is_as_written: true)
+    + uses(story, uncommented, min_words, is_as_written: false)
+    + uses(uninterrupted, said, min_words, is_as_written: false)
+    + uses(uninterrupted, uncommented, min_words, is_as_written: false)
   found.filter(part => part.end - part.start > 1 or said[part.origin].word != "de")
 }
 
 // A use gives way to a longer one on the same terms, or to an earlier origin of the same words.
 // It's excused by a longer one that the source gave on looser terms.
-fn Use.gives_way_to(self, other: Use, said: [Said]) -> Bool {
+fn Use.gives_way_to(self, other: Use) -> Bool {
   if other.start > @start or other.end < @end { return false }
   is_longer = other.end - other.start > @end - @start
   if other.given == @given { return is_longer or other.origin < @origin }
-  is_longer
-    and other.given.strictness < @given.strictness
-    and not said[other.origin..].first_items(other.end - other.start).any(each => each.is_reporters)
+  is_longer and other.given.strictness < @given.strictness and other.may_excuse
 }
 
 // Words of the name that touch make one mention.
@@ -166,7 +227,7 @@ fn expected_reports(story: Story, said: [Said], min_words: Int) -> List<Report> 
   taken = all_uses(story, said, min_words)
   var reports = List<Report>()
   for one in taken {
-    if taken.any(other => one.gives_way_to(other, said)) { continue }
+    if taken.any(other => one.gives_way_to(other)) { continue }
     names = if one.given is :unnamed { one.names_beside(story.written) } else { List<Int>() }
     if one.given is :off or not names.is_empty() {
       reports.push_unique(Report { start: one.start, end: one.end, origin: one.origin, names })
@@ -218,19 +279,39 @@ test "so it does for a sentence and two repeats, whoever spoke them and on whate
     })
   }
 
-  compare(remarks, [:name, :copied(0, 5)], 3)
+  compare(remarks, [:name, :copied(Cut { from: 0, length: 5 })], 3)
 }
 
 test "so it does for every cut across a change of terms, in quotation marks or not" {
   first = Remark { label: :answer, given: each(Given.all), content: :fresh([:b, :c, :de]) }
   second = Remark { label: :same_turn, given: each(Given.all), content: :fresh([:d, :c, :c, :b]) }
-  (from, length) = (each(0..6), each(1..6))
-  compare([first, second], [:name, each(Step.copied(from, length), :quoted(from, length))], 4)
+  cut = Cut { from: each(0..6), length: each(1..6), setting: each(Setting.plain, :quoted) }
+  compare([first, second], [:name, :copied(cut)], 4)
 }
 
 test "so it does for a name on either side of the limit, above or below the quotation" {
   remark = Remark { label: :answer, given: :unnamed, content: :fresh(sentence) }
-  var steps: List<Step> = [:name, :filler(each(28..33)), :quoted(0, each(1, 5))]
+  quotation = Cut { from: 0, length: each(1, 5), setting: :quoted }
+  var steps: List<Step> = [:name, :filler(each(28..33)), :copied(quotation)]
   if each(true, false) { steps.insert(each(1, 2), :blank_line) }
   compare([remark], if each(true, false) { steps } else { steps.reversed() }, 4)
+}
+
+test "so it does for a sentence that's interrupted in either text, beside a repeat of its middle" {
+  given = each(Given.all)
+  remarks: List<Remark> = [
+    Remark { label: :answer, given, content: :fresh([:b, :c]) },
+    Remark { label: each(Label.comment, :same_turn), given, content: :fresh([:de]) },
+    Remark { label: :same_turn, given, content: :fresh([:d, :b]) },
+    Remark { label: :answer, given: each(Given.all), content: :repeated(1, 3) },
+  ]
+  cut = Cut {
+    from: 0,
+    length: each(3, 5),
+    setting: each(Setting.plain, :quoted, :parentheses),
+    drops_comments: each(true, false),
+    inserts_after: if each(true, false) { each(1, 3) } else { none },
+  }
+
+  compare(remarks, [:name, :copied(cut)], each(3, 4))
 }

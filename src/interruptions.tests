@@ -1,16 +1,20 @@
-// An aside isn't speech, so one between two words changes nothing, whichever text it's in.
+// An aside isn't speech, so one between two words changes nothing, whichever text it's in. Nor does
+// a comment or an insertion hide a run.
 import ./drafts { Draft }
 import ./findings
 import ./helpers { notes_of }
 import ./share
 
-// A test that calls this runs with no aside, and with each kind at each of the phrase's spaces.
-fn interrupted(phrase: Str) -> Text {
-  aside = each("", "[risos]", "[00:12:30]", "(Pausa)", "[...]")
-  if aside.is_empty() { return phrase }
+// A test that calls this runs with no interruption, and with each at each of the phrase's spaces.
+fn interrupted_by(interruptions: [Text], phrase: Str) -> Text {
+  if each(true, false) { return phrase }
   parts = phrase.split(' ').map(part => "{part}")
   at = each(1..parts.size)
-  "{parts[..at].join(" ")} {aside} {parts[at..].join(" ")}"
+  "{parts[..at].join(" ")} {each(interruptions)} {parts[at..].join(" ")}"
+}
+
+fn interrupted(phrase: Str) -> Text {
+  interrupted_by(["[risos]", "[00:12:30]", "(Pausa)", "[...]"], phrase)
 }
 
 test "a run is reported whatever asides the notes and the draft have" {
@@ -30,4 +34,16 @@ test "a description is recognized whatever aside interrupts it" {
   notes = notes_of("[fonte: Ana, diretora de compras] {written} [sem nome] b c d e [com nome]")
   expect share.shareable_copy(notes) == "[nome] [sem nome] b c d e [com nome]\n"
   expect findings.find(Draft("b c d e, diz a {written}"), notes, 4).size == 1
+}
+
+test "a run is reported whole, whatever comment the notes have in it and insertion the draft has" {
+  // These are four words, a whole quotation and a whole passage.
+  (phrase, margin, opening, closing) =
+    each(("b c d e", "f", "", ""), ("b c", "f", "\"", "\""), ("b c", "", "", ""))
+  said = interrupted_by(["(x)", "(x (y)\nz)", "(x) [risos] (y)"], phrase)
+  written = interrupted_by(["[v]", "(v\nw)", "[v (w)]", "(v [u] “w”)", "[v :)] (w)"], phrase)
+  draft = Draft("h {opening}{written}{closing} i")
+  found = findings.find(draft, notes_of("[off] {margin} {said} {margin} [on]"), 4)
+  expect found.map(finding => "{draft.extent(finding.borrowing.in_draft).of(draft.text)}")
+    == [written]
 }
