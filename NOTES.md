@@ -4,7 +4,6 @@
 - A lone `[on?]` with nothing open only gets a warning, while `[on, sem nome?]` also withholds the text before it. Should the lone one do that too?
 - `(pediu off` with no ")" in its paragraph isn't a comment, so it's not noticed and gets no warning. Nor are `(anonimamente)` and `(anônimos)`. Should they be?
 - Should a short passage count by itself when the next has the same terms? Today `[off] Foi ele. [on] [off] Eu vi tudo. [on]` is one passage of five words, so "foi ele" is reported only in quotation marks.
-- Should a run be read across a comment? With `O dono é (baixa a voz) cunhado do secretário` off the record, a draft with that sentence and no comment passes, since neither half has four words. But parentheses may also hold the source's own words.
 - Should an undated request below a release beat it? Today, after `(ligou e pediu off de novo)`, the released words stay in the copy, with a warning.
 - Should `P: Isso foi em off?` reach back over the answer above it? Today it restricts from that question on, with a warning, and the answer stays in the copy.
 - Should speech after a dash, as in `— Nota fria — disse`, count as a quotation? Today it needs four words to be reported.
@@ -20,6 +19,7 @@
 7. Releasing an answer never releases a word outside the paragraph that I quoted.
 8. A comment that has one of the listed words never leaves the words right after it without that restriction, unless a mark closes or releases it.
 9. Two terms in one interview mark protect at least what the same two protect as separate marks.
+10. A run is still found when comments interrupt it in my notes, or insertions do in my draft.
 
 ## Other rules
 - "em off" means "don't use it at all", and not just "don't name me".
@@ -44,6 +44,8 @@
 - While any passage is not for attribution, the copy has `[nome]` for the source's names throughout.
 - The source's first name, and each whole entry of `[fonte]`, are recognized in any case. Other single words of a name need a capital, so "três dias" isn't Dias. Only that source's names are looked for.
 - A run that crosses into a restricted passage is reported for the restricted part, however short, unless that's one word such as "o" or "de". Such a word isn't reported as a whole passage or quotation either.
-- Restricted words aren't reported if they lie within a longer run that the same source gave on looser terms, in their own words. A run that takes in any word of a `P:` question or of a comment excuses nothing.
+- Restricted words aren't reported if they lie within a longer run that the same source gave on looser terms, in their own words. A run that takes in any word of a `P:` question or of a comment excuses nothing, and nor does one that's found only by skipping a comment or an insertion.
+- Words inside another report on the same terms aren't reported again, even if they're in an insertion that it skips.
+- Only runs are read across comments and insertions. An agreement's passage, a name and a wording aren't, and an insertion's words count toward the 30.
 - The command's messages are in English.
 - Warnings go to standard error, never quote the notes, and don't change the exit code.

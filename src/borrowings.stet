@@ -3,13 +3,16 @@ part taken
 
 import ./drafts { Draft }
 import ./notes { Notes }
+import ./readings { Reading }
 import ./runs { Run }
 import ./spans { Span }
 import ./terms { Standing, Terms }
 import ./words { Word }
 
-// `in_draft` and `in_notes` are ranges of words, which all have the same terms.
-pub data Borrowing { in_draft: Span, in_notes: Span, standing: Standing }
+// `in_draft` and `in_notes` are ranges of words, from the first that's shared to the last. The
+// shared words all have the same terms. If `is_abridged`, they were found by skipping comments or
+// insertions.
+pub data Borrowing { in_draft: Span, in_notes: Span, standing: Standing, is_abridged: Bool = false }
 
 // Any two sentences might begin with one of these, so by itself it shows nothing.
 const function_words: List<Text> = [
@@ -132,7 +135,7 @@ fn origins_of(quotation: Span, written: [Word], said: [Word]) -> List<Run> {
 }
 
 // A run shorter than `min_words` still counts if it's a whole passage, or a whole quotation.
-fn find_runs(draft: Draft, said: [Word], standings: [Standing], min_words: Int) -> List<Run> {
+fn find_runs(draft: Reading, said: [Word], standings: [Standing], min_words: Int) -> List<Run> {
   require min_words > 0, standings.size == said.size
   claim every run in result { counts_as_run(run, draft, said, standings, min_words) }
   claim every part: Run {
@@ -153,7 +156,7 @@ fn find_runs(draft: Draft, said: [Word], standings: [Standing], min_words: Int) 
   whole = passages
     .filter(passage => passage.size() < min_words)
     .flat_map(passage => uses_of(passage, draft.words, said))
-  quoted = draft.quotations
+  quoted = draft.wholes
     .filter(quotation => quotation.size() < min_words)
     .flat_map(quotation => origins_of(quotation, draft.words, said))
   prove every run: Run {
@@ -167,7 +170,7 @@ fn find_runs(draft: Draft, said: [Word], standings: [Standing], min_words: Int) 
   prove every run: Run {
     if are_same_words(draft.words, said, run)
         and run.size < min_words
-        and draft.quotations.has(Span { start: run.draft, end: run.draft + run.size }) {
+        and draft.wholes.has(Span { start: run.draft, end: run.draft + run.size }) {
       quoted.has(run)
     }
   }
@@ -176,12 +179,12 @@ fn find_runs(draft: Draft, said: [Word], standings: [Standing], min_words: Int) 
 }
 
 // A reporter who repeats something in a question or a comment doesn't thereby put it on the record.
+// And a run that skips some words says nothing about their terms.
 fn is_from_source(notes: Notes, borrowing: Borrowing) -> Bool {
   claim result == borrowing.is_sources_own(notes)
 
-  notes.transcript.words[borrowing.in_notes.start..borrowing.in_notes.end].all(word => {
-    not notes.may_be_reporters(word)
-  })
+  said = notes.transcript.words[borrowing.in_notes.start..borrowing.in_notes.end]
+  not borrowing.is_abridged and said.all(word => not notes.may_be_reporters(word))
 }
 
 // Where the very same words were said on two sets of terms, it's unclear which was used, so the
@@ -261,7 +264,12 @@ fn parts_of(run: Run, said: [Word], standings: [Standing]) -> List<Borrowing> {
   found
 }
 
-fn all_taken(draft: Draft, said: [Word], standings: [Standing], min_words: Int) -> List<Borrowing> {
+fn all_taken(
+  draft: Reading,
+  said: [Word],
+  standings: [Standing],
+  min_words: Int,
+) -> List<Borrowing> {
   require min_words > 0, standings.size == said.size
   claim every one in result { one.is_in_a_run(draft, said, standings, min_words) }
   claim every used: Borrowing {
@@ -275,6 +283,26 @@ fn all_taken(draft: Draft, said: [Word], standings: [Standing], min_words: Int) 
   found.flat_map(run => parts_of(run, said, standings))
 }
 
+// Turns ranges of the two readings' words into ranges of the whole texts'.
+fn Borrowing.in_texts(self, written: Reading, said: Reading) -> Borrowing {
+  Borrowing {
+    in_draft: written.in_text(@in_draft),
+    in_notes: said.in_text(@in_notes),
+    standing: @standing,
+    is_abridged: written.is_abridged or said.is_abridged,
+  }
+}
+
+fn taken_between(written: Reading, said: Reading, notes: Notes, min_words: Int) -> List<Borrowing> {
+  standings = said.words.map(word => notes.standing_of(word))
+  prove standings == final_standings(notes, said.words)
+  all_taken(written, said.words, standings, min_words).map(one => one.in_texts(written, said))
+}
+
+fn readings_of(notes: Notes) -> List<Reading> {
+  readings.with_and_without(notes.transcript.words, notes.comments)
+}
+
 // Returns what the draft took from the notes, in the draft's order.
 pub fn find(draft: Draft, notes: Notes, min_words: Int) -> List<Borrowing> {
   claim every one in result { one.is_taken(draft, notes, min_words) }
@@ -284,8 +312,9 @@ pub fn find(draft: Draft, notes: Notes, min_words: Int) -> List<Borrowing> {
     }
   }
 
-  said = notes.transcript.words
-  standings = said.map(word => notes.standing_of(word))
-  prove standings == final_standings(notes)
-  without_echoes(notes, all_taken(draft, said, standings, min_words))
+  candidates = readings_of(notes).flat_map(said => {
+    draft.readings.flat_map(written => taken_between(written, said, notes, min_words))
+  })
+
+  without_echoes(notes, candidates)
 }

@@ -1,6 +1,7 @@
 // The draft of a story.
 import ./asides
 import ./layout { Layout }
+import ./readings { Reading }
 import ./spans { Span }
 import ./words { Word }
 
@@ -8,16 +9,51 @@ pub type Draft {
   pub readonly text: Text,
   pub readonly layout: Layout,
   pub readonly words: List<Word>,
-  pub readonly quotations: List<Span>,
+  pub readonly readings: List<Reading>,  // Their wholes are the quotations.
 }
   claim words.are_in_order(@words)
 
 pub fn Draft.new(text: Str) -> Draft {
   claim result.text == text
 
+  layout = Layout(text)
   written = asides.spoken_words(text)
-  quotations = find_quotations(text, written)
-  Draft { text, layout: Layout(text), words: written, quotations }
+  insertions = find_insertions(text, layout)
+  var ways = readings.with_and_without(written, insertions)
+  for edit reading in ways {
+    shown = if reading.is_abridged { blanked(text, insertions) } else { text }
+    reading.wholes = find_quotations(shown, reading.words)
+  }
+
+  Draft { text, layout, words: written, readings: ways }
+}
+
+// Returns what's inside the parentheses and the square brackets that close within a paragraph, in
+// order.
+fn find_insertions(text: Str, layout: Layout) -> List<Span> {
+  var found = List<Span>(), parentheses = List<Size>(), brackets = List<Size>()
+  for at, byte in text.bytes {
+    edit unclosed = if byte is '(' | ')' { parentheses } else { brackets }
+    if byte is '(' | '[' {
+      unclosed.push(at)
+    } else if byte is ')' | ']'
+        and unclosed.pop() is some(start)
+        and layout.paragraph(start) == layout.paragraph(at) {
+      found.push(Span { start: start + 1, end: at })
+    }
+  }
+
+  spans.merged(found)
+}
+
+// Puts spaces in place of the insertions, so that their punctuation can't end a quotation.
+fn blanked(text: Str, insertions: [Span]) -> Text {
+  var shown = ""
+  for insertion in insertions {
+    shown.add(text[shown.size..insertion.start] + " ".repeat(insertion.size()))
+  }
+
+  shown + text[shown.size..]
 }
 
 // Returns the bytes that a range of words takes up.
@@ -73,7 +109,7 @@ test "quotations are found in any style of quotation mark" {
       "« Falta d'água », disse, 'grave'",
     )
   )
-  expect draft.quotations == [Span { start: 0, end: 3 }, Span { start: 4, end: 5 }]
+  expect draft.readings[0].wholes == [Span { start: 0, end: 3 }, Span { start: 4, end: 5 }]
 }
 
 test "they're the same in every style, whatever punctuation is in and around them" {
@@ -82,6 +118,6 @@ test "they're the same in every style, whatever punctuation is in and around the
   tail = each("", ".", " [...]", "?", " [sic]")
   quotation = "{opening}{lead}b c{tail}{closing}"
   (before, after) = each(("", ""), ("(", ")"), ("**", "**, "), ("\n\n", "."))
-  expect Draft("{before}{quotation}{after} d: {before}{quotation}{after} e").quotations
+  expect Draft("{before}{quotation}{after} d: {before}{quotation}{after} e").readings[0].wholes
     == [Span { start: 0, end: 2 }, Span { start: 3, end: 5 }]
 }

@@ -55,7 +55,7 @@ pub fn show_finding(
   notes_name: Str,
   notes: Notes,
 ) -> Text {
-  Borrowing { in_draft, in_notes, standing } = finding.borrowing
+  Borrowing { in_draft, in_notes, standing, .. } = finding.borrowing
   used = draft.extent(in_draft)
   heading = match finding.breach {
     :off_record => "off the record"

@@ -24,7 +24,7 @@ pub type Notes {
   pub readonly rulings: List<Ruling>,     // in the order in which they were agreed
   pub readonly stretches: List<Stretch>,  // all of the text, apart from the marks
   pub readonly warnings: List<Warning>,
-  comments: List<Span>,  // in order, and none is inside another
+  pub readonly comments: List<Span>,  // in order, and none is inside another
   reading: Reading,
 }
   // Every mark is followed, in the order of the notes, and nothing else is.

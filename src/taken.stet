@@ -27,14 +27,14 @@ spec fn is_passage_of(standings: [Standing], range: Span, part: Span) -> Bool {
 // passage.
 spec fn counts_as_run(
   run: Run,
-  draft: Draft,
+  draft: Reading,
   said: [Word],
   standings: [Standing],
   min_words: Int,
 ) -> Bool {
   are_same_words(draft.words, said, run)
     and (run.size >= min_words
-      or draft.quotations.has(Span { start: run.draft, end: run.draft + run.size })
+      or draft.wholes.has(Span { start: run.draft, end: run.draft + run.size })
       or is_passage_of(
         standings,
         Span { start: 0, end: said.size },
@@ -54,8 +54,8 @@ spec fn Borrowing.is_lone_function_word(self, said: [Word]) -> Bool {
     and function_words.has(word.key)
 }
 
-spec fn final_standings(notes: Notes) -> [Standing] {
-  notes.transcript.words.map(word => terms.standing_at(notes.rulings, word.span.start))
+spec fn final_standings(notes: Notes, said: [Word]) -> [Standing] {
+  said.map(word => terms.standing_at(notes.rulings, word.span.start))
 }
 
 spec fn Borrowing.is_part_of(self, run: Run, said: [Word], standings: [Standing]) -> Bool {
@@ -66,7 +66,7 @@ spec fn Borrowing.is_part_of(self, run: Run, said: [Word], standings: [Standing]
 
 spec fn Borrowing.is_in_a_run(
   self,
-  draft: Draft,
+  draft: Reading,
   said: [Word],
   standings: [Standing],
   min_words: Int,
@@ -76,10 +76,35 @@ spec fn Borrowing.is_in_a_run(
   }
 }
 
-// These words are all or part of a run, they all have these final terms, and they're more than a
-// lone "o" or "de".
+// `part` has these words as ranges of the two readings.
+spec fn Borrowing.is_read_as(self, part: Borrowing, written: Reading, said: Reading) -> Bool {
+  written.places.get(part.in_draft.start) == @in_draft.start
+    and written.places.get(part.in_draft.end - 1) == @in_draft.end - 1
+    and said.places.get(part.in_notes.start) == @in_notes.start
+    and said.places.get(part.in_notes.end - 1) == @in_notes.end - 1
+    and @standing == part.standing
+    and @is_abridged == (written.is_abridged or said.is_abridged)
+}
+
+spec fn Borrowing.is_taken_between(
+  self,
+  written: Reading,
+  said: Reading,
+  notes: Notes,
+  min_words: Int,
+) -> Bool {
+  any part: Borrowing {
+    part.is_in_a_run(written, said.words, final_standings(notes, said.words), min_words)
+      and @is_read_as(part, written, said)
+  }
+}
+
+// In some reading of each text, these words are all or part of a run, they all have these final
+// terms, and they're more than a lone "o" or "de".
 pub spec fn Borrowing.is_taken(self, draft: Draft, notes: Notes, min_words: Int) -> Bool {
-  @is_in_a_run(draft, notes.transcript.words, final_standings(notes), min_words)
+  any said in readings_of(notes) {
+    any written in draft.readings { @is_taken_between(written, said, notes, min_words) }
+  }
 }
 
 // It has all of the other's words in the draft, on the same terms.
@@ -90,7 +115,7 @@ pub spec fn Borrowing.stands_for(self, other: Borrowing) -> Bool {
 }
 
 spec fn Borrowing.is_sources_own(self, notes: Notes) -> Bool {
-  every at in @in_notes.start..@in_notes.end {
+  not @is_abridged and every at in @in_notes.start..@in_notes.end {
     notes.transcript.words.get(at) is some(word) and not notes.may_be_reporters(word)
   }
 }
