@@ -249,3 +249,11 @@ test "neither a comment in the notes nor an insertion in the draft hides a run" 
       == CommandResult { exit_code: 1, stdout: reported }
   })
 }
+
+test "a draft that was saved as RTF is refused" with scenarios {
+  draft = `{\rtf1\ansi O dono \'e9 cunhado do secret\'e1rio.}`
+  with_tool(() => {
+    expect run_on("check materia.txt", "R: [off] O dono é cunhado do secretário. [on]", draft)
+      == refusal("materia.txt: it looks like RTF or HTML; save it as plain text")
+  })
+}
