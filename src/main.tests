@@ -257,3 +257,30 @@ test "a draft that was saved as RTF is refused" with scenarios {
       == refusal("materia.txt: it looks like RTF or HTML; save it as plain text")
   })
 }
+
+const leads: List<Text> = ["", "\u{feff}", " \t\r\n\n", "\u{feff}\n\u{a0}\u{feff}\u{2028}"]
+
+test "every command refuses markup in any of its files, whatever blanks it follows" with scenarios {
+  markup = each(`{\rtf1 b}`, "<!DOCTYPE html>", "<p>b</p>", "<")
+
+  // WordPad ends a file with a zero byte, and Word saves a web page in Windows-1252.
+  ending: List<u8> = each([], [0], [0xe9])
+  with_tool(() => {
+    write_file("good", "[fonte: Ana] b")
+    for lead in leads {
+      write_file("bad", concat([lead, markup, " [fonte: Ana] b", ending]))
+      for command in ["terms bad", "share bad", "check bad good", "check good good bad"] {
+        expect run_command(command)
+          == refusal("bad: it looks like RTF or HTML; save it as plain text")
+      }
+    }
+  })
+}
+
+test "text that only resembles markup, or has it further down, is read as words" with scenarios {
+  text = each("b <p>c</p>", "b\n<p>c</p>", `b {\rtf1 c}`, `{rtf b}`, "> b")
+  with_tool(() => {
+    write_file("plain", text)
+    expect run_command("share plain") == CommandResult { stdout: "{text}\n" }
+  })
+}
