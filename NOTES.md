@@ -7,7 +7,6 @@
 - Should an undated request below a release beat it? Today, after `(ligou e pediu off de novo)`, the released words stay in the copy, with a warning.
 - Should `P: Isso foi em off?` reach back over the answer above it? Today it restricts from that question on, with a warning, and the answer stays in the copy.
 - Should speech after a dash, as in `— Nota fria — disse`, count as a quotation? Today it needs four words to be reported.
-- Should a draft in RTF or HTML be refused? Today it's read as plain text, so escaped accents can hide a run.
 
 ## Rules that must always hold
 1. The shareable copy contains no passage whose final terms are off the record.

@@ -20,6 +20,8 @@ The last prints:
 
 It exits with 0 if the draft is clean, 1 if it has problems, and 2 if it couldn't be checked. **Only the output of `share` is for passing on.** The other two quote restricted passages.
 
+Every command refuses a file that begins with `{\rtf` or `<`, after any whitespace or byte order mark, and exits with 2. **Markup further down a file is read as words,** so an escaped accent there can hide a run.
+
 ## Marking the notes
 Keep one file for each source. Text is on the record until a mark says otherwise.
 

@@ -2,6 +2,7 @@
 import cli
 import io
 import time
+import unicode
 import ./drafts { Draft }
 import ./findings
 import ./listing
@@ -37,18 +38,34 @@ data Outcome { output: Text, exit_code: u8 = 0 }
 const found_problems: u8 = 1
 const could_not_run: u8 = 2
 
-// UTF-16 and binary files can pass for UTF-8, and then no mark or word in them would be recognized.
+// RTF and HTML escape accents, which would hide a run.
+fn begins_with_markup(text: Str) -> Bool {
+  shown = unicode.trim_where(text, c => c.is_space() or c == '\u{feff}')
+  shown.starts_with(`{\rtf`) or shown.starts_with("<")
+}
+
+fn unusable(file: cli.File, why: Str) -> UnusableInput {
+  UnusableInput { message: "{file.text()}: {why}" }
+}
+
 fn read_text(file: cli.File) -> Text {
-  text = io.read_text(file.path()) catch e { fail UnusableInput { message: "{e.unquoted()}" } }
-  if text.has(0) {
-    fail UnusableInput { message: "{file.text()}: it isn't plain UTF-8 text" }
+  contents = io.read(file.path()) catch e { fail UnusableInput { message: "{e.unquoted()}" } }
+  if begins_with_markup(contents.utf8_lossy()) {
+    fail unusable(file, "it looks like RTF or HTML; save it as plain text")
   }
 
+  text = contents.utf8() else fail unusable(file, "it isn't UTF-8 text")
+
+  // UTF-16 and binary files can pass for UTF-8, and then no mark or word in them would be
+  // recognized.
+  if text.has(0) { fail unusable(file, "it isn't plain UTF-8 text") }
   text
 }
 
 fn read_notes(file: cli.File) -> Notes {
-  claim if succeeds { last io.read_text returned text and result.text == text }
+  claim if succeeds {
+    last io.read returned contents and result.text.bytes == contents
+  }
 
   notes = Notes(read_text(file), today: time.date(Clock.now()))
   for warning in notes.warnings {
@@ -60,7 +77,9 @@ fn read_notes(file: cli.File) -> Notes {
 }
 
 fn read_draft(file: cli.File) -> Draft {
-  claim if succeeds { last io.read_text returned text and result.text == text }
+  claim if succeeds {
+    last io.read returned contents and result.text.bytes == contents
+  }
 
   Draft(read_text(file))
 }
@@ -94,9 +113,7 @@ fn check_draft(draft_file: cli.File, notes_files: [cli.File], min_words: RunSize
 
     // This also keeps a draft that's given in place of the notes from passing as all on the record.
     if notes.names.is_empty() {
-      fail UnusableInput {
-        message: "{file.text()}: notes need a [fonte: NAME] mark, so that names can be checked",
-      }
+      fail unusable(file, "notes need a [fonte: NAME] mark, so that names can be checked")
     }
 
     for finding in findings.find(draft, notes, min_words) {
