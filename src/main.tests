@@ -284,3 +284,18 @@ test "text that only resembles markup, or has it further down, is read as words"
     expect run_command("share plain") == CommandResult { stdout: "{text}\n" }
   })
 }
+
+test "speech after a dash is a quotation, but words between dashes in a sentence aren't"
+    with scenarios {
+  draft = "— Nota fria — disse uma servidora.\n\nO termo — nota fria — é comum.\n"
+  reported = """
+    materia.txt:1: off the record: “Nota fria”
+        from notas.txt:2, off the record (mark at line 2)
+    1 problem found.
+
+    """
+  with_tool(() => {
+    expect run_on("check materia.txt", "R: [off] Era tudo nota fria, sabe. [on]", draft)
+      == CommandResult { exit_code: 1, stdout: reported }
+  })
+}
