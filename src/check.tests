@@ -33,6 +33,7 @@ type Remarks = List<Remark> where it.size <= 6
 table Setting | opening: Str | closing: Str {
   plain       | ""           | ""
   quoted      | "“"          | "”"
+  speech      | "\n—"        | "—"
   parentheses | "("          | ")"
   brackets    | "["          | "]"
 }
@@ -117,7 +118,7 @@ fn Story.write_cut(edit self, cut: Cut, interview: Interview) {
 
   @write(taken[before.size..], is_inserted)
   @text.add(cut.setting.closing)
-  if cut.setting is :quoted { @quotations.push((start, @written.size)) }
+  if cut.setting is :quoted | :speech { @quotations.push((start, @written.size)) }
 }
 
 fn Story.add(edit self, step: Step, interview: Interview) {
@@ -285,7 +286,7 @@ test "so it does for a sentence and two repeats, whoever spoke them and on whate
 test "so it does for every cut across a change of terms, in quotation marks or not" {
   first = Remark { label: :answer, given: each(Given.all), content: :fresh([:b, :c, :de]) }
   second = Remark { label: :same_turn, given: each(Given.all), content: :fresh([:d, :c, :c, :b]) }
-  cut = Cut { from: each(0..6), length: each(1..6), setting: each(Setting.plain, :quoted) }
+  cut = Cut { from: each(0..6), length: each(1..6), setting: each(Setting.plain, :quoted, :speech) }
   compare([first, second], [:name, :copied(cut)], 4)
 }
 

@@ -121,3 +121,16 @@ test "they're the same in every style, whatever punctuation is in and around the
   expect Draft("{before}{quotation}{after} d: {before}{quotation}{after} e").readings[0].wholes
     == [Span { start: 0, end: 2 }, Span { start: 3, end: 5 }]
 }
+
+test "speech runs from the dash that begins a line to the next dash, or to the line's end" {
+  line_end = each("\n", "\r\n", "\r", "\u{2028}")
+  above = each("\u{feff}", "", "…{line_end}")
+  opening = each("", " \t", "\u{a0}") + each("—", "– ")
+  closing = each(" — d — e", "–d", ".{line_end}d — e", "")
+  expect Draft("{above}{opening}b-c, [risos] c{closing}").readings[0].wholes
+    == [Span { start: 0, end: 3 }]
+}
+
+test "no other dash begins speech" {
+  expect Draft(each("b — c — d", "- b c", "* — b", "—\nb", "— — b")).readings[0].wholes.is_empty()
+}

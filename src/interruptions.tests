@@ -37,11 +37,15 @@ test "a description is recognized whatever aside interrupts it" {
 }
 
 test "a run is reported whole, whatever comment the notes have in it and insertion the draft has" {
-  // These are four words, a whole quotation and a whole passage.
-  (phrase, margin, opening, closing) =
-    each(("b c d e", "f", "", ""), ("b c", "f", "\"", "\""), ("b c", "", "", ""))
+  // These are four words, a whole quotation of each kind and a whole passage.
+  (phrase, margin, opening, closing) = each(
+    ("b c d e", "f", "", ""),
+    ("b c", "f", "\"", "\""),
+    ("b c", "f", "\n— ", " —"),
+    ("b c", "", "", ""),
+  )
   said = interrupted_by(["(x)", "(x (y)\nz)", "(x) [risos] (y)"], phrase)
-  written = interrupted_by(["[v]", "(v\nw)", "[v (w)]", "(v [u] “w”)", "[v :)] (w)"], phrase)
+  written = interrupted_by(["[v]", "(v\nw)", "[v — (w)]", "(v [u] “w”)", "[v :)] (w)"], phrase)
   draft = Draft("h {opening}{written}{closing} i")
   found = findings.find(draft, notes_of("[off] {margin} {said} {margin} [on]"), 4)
   expect found.map(finding => "{draft.extent(finding.borrowing.in_draft).of(draft.text)}")
