@@ -6,7 +6,6 @@
 - Should a short passage count by itself when the next has the same terms? Today `[off] Foi ele. [on] [off] Eu vi tudo. [on]` is one passage of five words, so "foi ele" is reported only in quotation marks.
 - Should an undated request below a release beat it? Today, after `(ligou e pediu off de novo)`, the released words stay in the copy, with a warning.
 - Should `P: Isso foi em off?` reach back over the answer above it? Today it restricts from that question on, with a warning, and the answer stays in the copy.
-- Should speech after a dash, as in `— Nota fria — disse`, count as a quotation? Today it needs four words to be reported.
 
 ## Rules that must always hold
 1. The shareable copy contains no passage whose final terms are off the record.

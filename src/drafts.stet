@@ -1,6 +1,7 @@
 // The draft of a story.
+import unicode
 import ./asides
-import ./layout { Layout }
+import ./layout { Layout, shows }
 import ./readings { Reading }
 import ./spans { Span }
 import ./words { Word }
@@ -22,7 +23,7 @@ pub fn Draft.new(text: Str) -> Draft {
   var ways = readings.with_and_without(written, insertions)
   for edit reading in ways {
     shown = if reading.is_abridged { blanked(text, insertions) } else { text }
-    reading.wholes = find_quotations(shown, reading.words)
+    reading.wholes = find_quotations(shown, reading.words) + find_speech(shown, reading.words)
   }
 
   Draft { text, layout, words: written, readings: ways }
@@ -96,6 +97,25 @@ fn find_quotations(text: Str, written: [Word]) -> List<Span> {
     }
 
     if opens_quotation(gap) { opened = index }
+  }
+
+  found
+}
+
+fn is_dash(c: Char) -> Bool { c is '—' | '–' }
+
+// Returns the ranges of words from a dash that begins a line to the next dash, or the line's end.
+fn find_speech(text: Str, written: [Word]) -> List<Span> {
+  var found = List<Span>()
+  starts = Layout(text).line_starts
+  for index, line_start in starts {
+    line = text[line_start..(starts.get(index + 1) else text.size)]
+    (indent, shown) = unicode.split_prefix_where(line, c => not shows(c))
+    (dash, dash_size) = shown.bytes.decode_char(0) else continue
+    if not is_dash(dash) { continue }
+    (speech, _) = unicode.split_prefix_where(shown[dash_size..], c => not is_dash(c))
+    start = line_start + indent.size + dash_size
+    found.push(words.range_in(written, Span { start, end: start + speech.size }) else continue)
   }
 
   found

@@ -3,7 +3,7 @@ import unicode
 import ./spans { Span }
 
 pub type Layout {
-  line_starts: List<Size>,
+  pub readonly line_starts: List<Size>,
   pub readonly paragraph_starts: List<Size>,  // Each is at a character that shows.
 }
   claim every later in 0..@paragraph_starts.size {
@@ -19,7 +19,7 @@ fn ends_line(c: Char, rest: Str) -> Bool {
   }
 }
 
-fn shows(c: Char) -> Bool { not c.is_space() and unicode.category(c) is not :format }
+pub fn shows(c: Char) -> Bool { not c.is_space() and unicode.category(c) is not :format }
 
 pub fn Layout.new(text: Str) -> Layout {
   var line_starts: List<Size> = [0], paragraph_starts = List<Size>(), at: Size = 0

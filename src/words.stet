@@ -93,6 +93,13 @@ pub fn extent(words: [Word]) -> Span {
   Span { start: words[0].span.start, end: words[words.size - 1].span.end }
 }
 
+// Returns the range of `words` that begin within `bytes`, or none if there are none.
+pub fn range_in(words: [Word], bytes: Span) -> Span? {
+  start = words.partition_point(word => word.span.start < bytes.start)
+  end = words.partition_point(word => word.span.start < bytes.end)
+  if start < end { Span { start, end } } else { none }
+}
+
 // Returns the text between word `index` and the one before it. `words.size` gives the text's tail.
 pub fn gap_before(text: Str, words: [Word], index: Size) -> Str {
   start = if index == 0 { 0 } else { words[index - 1].span.end }
