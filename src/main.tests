@@ -299,3 +299,17 @@ test "speech after a dash is a quotation, but words between dashes in a sentence
       == CommandResult { exit_code: 1, stdout: reported }
   })
 }
+
+test "a short passage counts by itself when the next has the same terms" with scenarios {
+  body = "R: [off] Foi ele. [on] [off] Eu vi tudo. [on]"
+  reported = """
+    materia.txt:1: off the record: “Foi ele”
+        from notas.txt:2, off the record (mark at line 2)
+    1 problem found.
+
+    """
+  with_tool(() => {
+    expect run_on("check materia.txt", body, "Foi ele, disse alguém.\n")
+      == CommandResult { exit_code: 1, stdout: reported }
+  })
+}
