@@ -70,3 +70,21 @@ test "the reporter's comment doesn't put words on the record" {
   notes = "{interview} (Checar se alguém mandou pagar a nota.)"
   expect taken_off_record("Alguém mandou pagar a nota.", notes) == ["mandou pagar a nota"]
 }
+
+test "what a mark and its closing enclose is a whole passage, whatever is next to it" {
+  neighbors: List<Text> = ["", "d", "[off] d [on]", "[sem nome] d [com nome]", "(d)", "[off] d"]
+  passage = each(
+    "[off] b c [on]",
+    "[off?] b c [/off]",
+    "[off, sem nome] b (x) c [on] e [com nome]",
+    "[off] e [sem nome] b c [com nome] e [on]",
+    "[off] e [off] b c [on] e [on]",
+  )
+  notes = "{each(neighbors)} {passage} {each(neighbors)}{each("", " [depois off: tudo]")}"
+  expect taken_off_record("f b c f", notes) == ["b c"]
+  expect taken_off_record("f b f c", notes).is_empty()
+}
+
+test "a wording with no mark encloses nothing" {
+  expect taken_off_record("Falou em off.", "R: Foi o prefeito, mas em off. [on]").is_empty()
+}

@@ -52,8 +52,8 @@ type Step = copied(Cut) | name | filler(NearLimit) | blank_line
 
 type Steps = List<Step> where it.size <= 6
 
-// `at` is a word's position in its whole text.
-data Said { word: Text, at: Int, given: Given, is_comment: Bool, is_reporters: Bool }
+// `at` is a word's position in its whole text, and `remark` is that of its remark's first word.
+data Said { word: Text, at: Int, remark: Int, given: Given, is_comment: Bool, is_reporters: Bool }
 data Written { word: Text, at: Int, paragraph: Int, is_inserted: Bool }
 
 data Interview { text: Text = "[fonte: Ana]\n", said: List<Said> = [], is_question: Bool = false }
@@ -90,8 +90,9 @@ fn Interview.add(edit self, remark: Remark) {
 
   is_comment = label is :comment
   is_reporters = @is_question or is_comment
-  for word in spoken {
-    @said.push(Said { word, at: @said.size, given, is_comment, is_reporters })
+  first = @said.size
+  for index, word in spoken {
+    @said.push(Said { word, at: first + index, remark: first, given, is_comment, is_reporters })
   }
 }
 
@@ -155,7 +156,10 @@ fn is_run(story: Story, said: [Said], start: Int, end: Int, origin: Int, min_wor
   is_whole_passage = said[origin..after].all(each => each.given == given)
     and said.get(origin - 1)?.given != given
     and said.get(after)?.given != given
-  is_whole_passage or story.quotations.has((start, end))
+  remark = said[origin].remark
+  is_enclosed =
+    given is not :freely and said[origin..after] == said.filter(each => each.remark == remark)
+  is_whole_passage or is_enclosed or story.quotations.has((start, end))
 }
 
 // Tries every part of the draft against every part of the notes.
