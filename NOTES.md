@@ -3,7 +3,6 @@
 ## Open questions
 - A lone `[on?]` with nothing open only gets a warning, while `[on, sem nome?]` also withholds the text before it. Should the lone one do that too?
 - `(pediu off` with no ")" in its paragraph isn't a comment, so it's not noticed and gets no warning. Nor are `(anonimamente)` and `(anônimos)`. Should they be?
-- Should a short passage count by itself when the next has the same terms? Today `[off] Foi ele. [on] [off] Eu vi tudo. [on]` is one passage of five words, so "foi ele" is reported only in quotation marks.
 - Should an undated request below a release beat it? Today, after `(ligou e pediu off de novo)`, the released words stay in the copy, with a warning.
 - Should `P: Isso foi em off?` reach back over the answer above it? Today it restricts from that question on, with a warning, and the answer stays in the copy.
 
@@ -41,6 +40,7 @@
 - The copy has none of the reporter's marks. It has `[...]` for what's withheld, and labels what's not for attribution.
 - While any passage is not for attribution, the copy has `[nome]` for the source's names throughout.
 - The source's first name, and each whole entry of `[fonte]`, are recognized in any case. Other single words of a name need a capital, so "três dias" isn't Dias. Only that source's names are looked for.
+- A doubtful opening such as `[off?]` encloses a whole passage too, from the mark to its closing. A comment, a wording and an opening that's never closed don't.
 - A run that crosses into a restricted passage is reported for the restricted part, however short, unless that's one word such as "o" or "de". Such a word isn't reported as a whole passage or quotation either.
 - Restricted words aren't reported if they lie within a longer run that the same source gave on looser terms, in their own words. A run that takes in any word of a `P:` question or of a comment excuses nothing, and nor does one that's found only by skipping a comment or an insertion.
 - Words inside another report on the same terms aren't reported again, even if they're in an insertion that it skips.

@@ -70,7 +70,7 @@ A comment is the text between "(" and its ")" in one paragraph, outside square b
 The start of a later agreement, which is `depois` or `later` and then either a date and terms, or terms and a colon, is noticed too. It counts as a mark that can't be read.
 
 ## What `check` reports
-It reports a run of words from an off-the-record passage, and the source's name in the same paragraph as a run that's not for attribution, or within 30 words of one. A run is four words in a row (`--words N`), whatever their case, accents, punctuation and asides, or fewer if they're a whole passage or a whole quotation. When a line of the draft begins with "—" or "–", its words up to the next such dash, or else to the line's end, count as a quotation.
+It reports a run of words from an off-the-record passage, and the source's name in the same paragraph as a run that's not for attribution, or within 30 words of one. A run is four words in a row (`--words N`), whatever their case, accents, punctuation and asides, or fewer if they're a whole passage or a whole quotation. A passage runs as far as its terms do, and what an opening mark and its closing enclose is one too, whatever the terms next to it. When a line of the draft begins with "—" or "–", its words up to the next such dash, or else to the line's end, count as a quotation.
 
 Parentheses may hold a comment or the source's own words. So the notes are read both with and without their comments, and the draft both with and without its insertions, which are whatever it has in parentheses or square brackets that close within a paragraph. A run counts if either reading of the one shares it with either reading of the other, and its report quotes the draft from its first word to its last.
 

@@ -135,32 +135,32 @@ fn origins_of(quotation: Span, written: [Word], said: [Word]) -> List<Run> {
 }
 
 // A run shorter than `min_words` still counts if it's a whole passage, or a whole quotation.
-fn find_runs(draft: Reading, said: [Word], standings: [Standing], min_words: Int) -> List<Run> {
-  require min_words > 0, standings.size == said.size
-  claim every run in result { counts_as_run(run, draft, said, standings, min_words) }
+fn find_runs(written: Reading, said: Reading, standings: [Standing], min_words: Int) -> List<Run> {
+  require min_words > 0, standings.size == said.words.size
+  claim every run in result { counts_as_run(run, written, said, standings, min_words) }
   claim every part: Run {
-    if counts_as_run(part, draft, said, standings, min_words) {
+    if counts_as_run(part, written, said, standings, min_words) {
       any run in result { run.includes(part) }
     }
   }
 
-  everything = Span { start: 0, end: said.size }
-  passages = by_terms(standings, everything)
+  everything = Span { start: 0, end: said.words.size }
+  passages = by_terms(standings, everything) + said.wholes
   prove every part: Span {
     if is_passage_of(standings, everything, part) { passages.has(part) }
   } by {
-    prove spans.cover(passages, part.start)
+    prove spans.cover(by_terms(standings, everything), part.start)
   }
 
-  long = long_runs(draft.words, said, min_words)
+  long = long_runs(written.words, said.words, min_words)
   whole = passages
     .filter(passage => passage.size() < min_words)
-    .flat_map(passage => uses_of(passage, draft.words, said))
-  quoted = draft.wholes
+    .flat_map(passage => uses_of(passage, written.words, said.words))
+  quoted = written.wholes
     .filter(quotation => quotation.size() < min_words)
-    .flat_map(quotation => origins_of(quotation, draft.words, said))
+    .flat_map(quotation => origins_of(quotation, written.words, said.words))
   prove every run: Run {
-    if are_same_words(draft.words, said, run)
+    if are_same_words(written.words, said.words, run)
         and run.size < min_words
         and passages.has(Span { start: run.notes, end: run.notes + run.size }) {
       whole.has(run)
@@ -168,9 +168,9 @@ fn find_runs(draft: Reading, said: [Word], standings: [Standing], min_words: Int
   }
 
   prove every run: Run {
-    if are_same_words(draft.words, said, run)
+    if are_same_words(written.words, said.words, run)
         and run.size < min_words
-        and draft.wholes.has(Span { start: run.draft, end: run.draft + run.size }) {
+        and written.wholes.has(Span { start: run.draft, end: run.draft + run.size }) {
       quoted.has(run)
     }
   }
@@ -265,22 +265,22 @@ fn parts_of(run: Run, said: [Word], standings: [Standing]) -> List<Borrowing> {
 }
 
 fn all_taken(
-  draft: Reading,
-  said: [Word],
+  written: Reading,
+  said: Reading,
   standings: [Standing],
   min_words: Int,
 ) -> List<Borrowing> {
-  require min_words > 0, standings.size == said.size
-  claim every one in result { one.is_in_a_run(draft, said, standings, min_words) }
+  require min_words > 0, standings.size == said.words.size
+  claim every one in result { one.is_in_a_run(written, said, standings, min_words) }
   claim every used: Borrowing {
-    if used.is_in_a_run(draft, said, standings, min_words) {
+    if used.is_in_a_run(written, said, standings, min_words) {
       any one in result { one.stands_for(used) }
     }
   }
 
-  found = find_runs(draft, said, standings, min_words)
+  found = find_runs(written, said, standings, min_words)
 
-  found.flat_map(run => parts_of(run, said, standings))
+  found.flat_map(run => parts_of(run, said.words, standings))
 }
 
 // Turns ranges of the two readings' words into ranges of the whole texts'.
@@ -296,11 +296,17 @@ fn Borrowing.in_texts(self, written: Reading, said: Reading) -> Borrowing {
 fn taken_between(written: Reading, said: Reading, notes: Notes, min_words: Int) -> List<Borrowing> {
   standings = said.words.map(word => notes.standing_of(word))
   prove standings == final_standings(notes, said.words)
-  all_taken(written, said.words, standings, min_words).map(one => one.in_texts(written, said))
+  all_taken(written, said, standings, min_words).map(one => one.in_texts(written, said))
 }
 
 fn readings_of(notes: Notes) -> List<Reading> {
-  readings.with_and_without(notes.transcript.words, notes.comments)
+  enclosures = notes.enclosures()
+  var ways = readings.with_and_without(notes.transcript.words, notes.comments)
+  for edit reading in ways {
+    reading.wholes = enclosures.filter_map(bytes => words.range_in(reading.words, bytes))
+  }
+
+  ways
 }
 
 // Returns what the draft took from the notes, in the draft's order.

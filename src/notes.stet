@@ -257,6 +257,15 @@ pub fn Notes.new(text: Str, today: Date) -> Notes {
   }
 }
 
+// Returns the bytes from each opening mark to its closing, for those that have one.
+pub fn Notes.enclosures(self) -> List<Span> {
+  marked =
+    Set.of(@reading.marks.filter(mark => mark.meaning is :terms(_)).map(mark => mark.span.start))
+  @rulings
+    .filter(ruling => marked.has(ruling.mark_at) and ruling.mark_at < ruling.span.end < @text.size)
+    .map(ruling => Span { start: ruling.mark_at, end: ruling.span.end })
+}
+
 // Returns true if the word may be in a question or a comment, and so not the source's own.
 pub fn Notes.may_be_reporters(self, word: Word) -> Bool {
   @transcript.may_be_in_question(word.span.start) or spans.any_contains(@comments, word.span)

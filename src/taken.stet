@@ -27,17 +27,18 @@ spec fn is_passage_of(standings: [Standing], range: Span, part: Span) -> Bool {
 // passage.
 spec fn counts_as_run(
   run: Run,
-  draft: Reading,
-  said: [Word],
+  written: Reading,
+  said: Reading,
   standings: [Standing],
   min_words: Int,
 ) -> Bool {
-  are_same_words(draft.words, said, run)
+  are_same_words(written.words, said.words, run)
     and (run.size >= min_words
-      or draft.wholes.has(Span { start: run.draft, end: run.draft + run.size })
+      or written.wholes.has(Span { start: run.draft, end: run.draft + run.size })
+      or said.wholes.has(Span { start: run.notes, end: run.notes + run.size })
       or is_passage_of(
         standings,
-        Span { start: 0, end: said.size },
+        Span { start: 0, end: said.words.size },
         Span { start: run.notes, end: run.notes + run.size },
       ))
 }
@@ -66,13 +67,14 @@ spec fn Borrowing.is_part_of(self, run: Run, said: [Word], standings: [Standing]
 
 spec fn Borrowing.is_in_a_run(
   self,
-  draft: Reading,
-  said: [Word],
+  written: Reading,
+  said: Reading,
   standings: [Standing],
   min_words: Int,
 ) -> Bool {
   any run: Run {
-    counts_as_run(run, draft, said, standings, min_words) and @is_part_of(run, said, standings)
+    counts_as_run(run, written, said, standings, min_words)
+      and @is_part_of(run, said.words, standings)
   }
 }
 
@@ -94,7 +96,7 @@ spec fn Borrowing.is_taken_between(
   min_words: Int,
 ) -> Bool {
   any part: Borrowing {
-    part.is_in_a_run(written, said.words, final_standings(notes, said.words), min_words)
+    part.is_in_a_run(written, said, final_standings(notes, said.words), min_words)
       and @is_read_as(part, written, said)
   }
 }
