@@ -313,3 +313,30 @@ test "a short passage counts by itself when the next has the same terms" with sc
       == CommandResult { exit_code: 1, stdout: reported }
   })
 }
+
+test "a request counts with no closing parenthesis, and so does anonimamente" with scenarios {
+  body = """
+    P: Quem fiscalizava?
+    R: (fala anonimamente) Ninguém conferia as notas. [com nome]
+
+    P: E o contrato?
+    R: (pediu off O dono é cunhado do secretário.
+
+    P: [off] E o preço?
+    R: Dobrou. [on] Só isso.
+    """
+  shared = """
+    P: Quem fiscalizava?
+    [sem nome] R: (fala anonimamente) Ninguém conferia as notas. [com nome]
+
+    P: E o contrato?
+    [...] Só isso.
+
+    """
+  with_tool(() => {
+    expect run_on("share", body) == CommandResult {
+      stdout: shared,
+      stderr: warned(3, :hedged_restriction) + warned(6, :hedged_restriction),
+    }
+  })
+}
