@@ -88,3 +88,12 @@ test "what a mark and its closing enclose is a whole passage, whatever is next t
 test "a wording with no mark encloses nothing" {
   expect taken_off_record("Falou em off.", "R: Foi o prefeito, mas em off. [on]").is_empty()
 }
+
+test "a parenthesis that's never closed begins no comment and no insertion" {
+  expect taken_off_record("b c d e", "[off] f b c (x\n\nd e f [on]").is_empty()
+  expect taken_off_record("b c (x\n\n) d e", "[off] f b c d e f [on]").is_empty()
+  expect taken_off_record(
+    "Ninguém mandou pagar a nota.",
+    "{interview} (Ninguém mandou pagar a nota.",
+  ).is_empty()
+}

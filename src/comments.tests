@@ -2,17 +2,21 @@
 import ./helpers { notes_of, outline, problems }
 import ./terms { Restriction }
 
-table Listed | written: Str | restriction: Restriction | plain: Str {
-  off        | "off"        | :off_record              | "(off)"
-  off_upper  | "ÓFF"        | :off_record              | "(off)"
-  em_off     | "em off"     | :off_record              | "(off)"
-  sem_nome   | "Sem nome"   | :unnamed                 | "(sem nome)"
-  anonimato  | "anonimato"  | :unnamed                 | "(sem nome)"
-  anonimo    | "anônimo"    | :unnamed                 | "(sem nome)"
-  anonima    | "ANONIMA"    | :unnamed                 | "(sem nome)"
-  unnamed    | "unnamed"    | :unnamed                 | "(sem nome)"
-  anonymous  | "Anonymous"  | :unnamed                 | "(sem nome)"
-  anonymity  | "anonymity"  | :unnamed                 | "(sem nome)"
+table Listed   | written: Str   | restriction: Restriction | plain: Str {
+  off          | "off"          | :off_record              | "(off)"
+  off_upper    | "ÓFF"          | :off_record              | "(off)"
+  em_off       | "em off"       | :off_record              | "(off)"
+  sem_nome     | "Sem nome"     | :unnamed                 | "(sem nome)"
+  anonimato    | "anonimato"    | :unnamed                 | "(sem nome)"
+  anonimo      | "anônimo"      | :unnamed                 | "(sem nome)"
+  anonima      | "ANONIMA"      | :unnamed                 | "(sem nome)"
+  anonimos     | "anônimos"     | :unnamed                 | "(sem nome)"
+  anonimas     | "anonimas"     | :unnamed                 | "(sem nome)"
+  anonimamente | "anonimamente" | :unnamed                 | "(sem nome)"
+  anonymously  | "anonymously"  | :unnamed                 | "(sem nome)"
+  unnamed      | "unnamed"      | :unnamed                 | "(sem nome)"
+  anonymous    | "Anonymous"    | :unnamed                 | "(sem nome)"
+  anonymity    | "anonymity"    | :unnamed                 | "(sem nome)"
 }
 
 // What else a comment may have in it.
@@ -83,4 +87,19 @@ test "the words right after such a comment are restricted, unless a mark closes 
   for word in notes.transcript.words.filter(each => each.span.start > comment_end) {
     expect notes.standing_of(word).has(listed.restriction)
   }
+}
+
+test "a comment that lacks its closing parenthesis protects as if a word and one came next" (
+  before: Context,
+  lead: Context,
+  listed: Listed,
+  after: Context,
+) {
+  begun =
+    "b {context(before)}({context(lead.filter(part => part is not :blank_line))}{listed.written}"
+
+  // The word keeps an opening mark from being the next thing after the closed comment.
+  closed = "{begun}) x{context(after)} b"
+  expect outline_of_b("{begun}{context(after)} b") == outline_of_b(closed)
+  expect problems("{begun}{context(after)} b") == problems(closed)
 }

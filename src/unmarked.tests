@@ -91,17 +91,33 @@ test "a comment inside another is a comment too" {
   expect outline("(b (pediu off) c) [off] d [on] e") == "-b -pediu -off -c -d e"
 }
 
-test "only whole listed words count, and only between parentheses of one paragraph" {
+test "only whole listed words count, and only after a parenthesis that's open in their paragraph" {
   text = each(
     "(mostra o ofício e o coffee break)",
-    "(cartas anônimas)",
+    "(carta anonimizada)",
     "uma carta anônima (b) pediu off",
-    "(pediu off\n\nb)",
-    "(pediu off b",
+    "(b\n\npediu off b)",
+    "pediu off (b",
     "1) pediu off (b)",
-    `b ( pediu off [depois 2027-01-06 off: "b)"]`,
+    `b [depois 2027-01-06 off: "(b"] pediu off c`,
   )
   expect problems(text).is_empty()
+}
+
+test "a parenthesis that's never closed counts to the end of its paragraph" {
+  text = each(
+    "(pediu off\n\nb)",
+    "(pediu off b",
+    "(b (c)\nd pediu off b",
+    `b ( pediu off [depois 2027-01-06 off: "b)"]`,
+  )
+  expect problems(text) == [:hedged_restriction]
+}
+
+test "no opening mark cancels a listed word that follows such a parenthesis" {
+  request = each("(pediu off", "(é em off", "(pediu off\n\n", "(c (pediu off)")
+  expect outline("R: b {request} [off] d [on] e").starts_with("-r -b")
+  expect outline("R: b (c\n\n(pediu off) [off] d [on] e") == "r b c pediu off -d e"
 }
 
 test "a request in the fonte mark isn't taken for one of the source's names" {
