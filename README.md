@@ -61,11 +61,13 @@ These wordings are noticed, as whole words, whatever their case and accents. **N
 
 | Where | Off the record | Not for attribution |
 |-|-|-|
-| Anywhere in a comment | off | sem nome, anonimato, anônimo, anônima, unnamed, anonymous, anonymity |
+| Anywhere in a comment | off | sem nome, anonimato, anônimo, anônima, anônimos, anônimas, anonimamente, unnamed, anonymous, anonymously, anonymity |
 | Anywhere in the notes | em off, é off, era off, foi off, off the record | não me cite, não me identifique, não cite meu nome, not for attribution, don't name me |
 | In capitals, or set apart on both sides by anything but a single space or hyphen, as in `— off —` | off | sem nome, unnamed |
 
 A comment is the text between "(" and its ")" in one paragraph, outside square brackets. A wording adds nothing if its restriction is already open, or if its opening mark is the next thing after it (or after its comment).
+
+After a "(" that isn't closed in its paragraph, a comment's words count to the end of that paragraph, and no opening mark cancels them. For anything else, such a "(" begins no comment.
 
 The start of a later agreement, which is `depois` or `later` and then either a date and terms, or terms and a colon, is noticed too. It counts as a mark that can't be read.
 

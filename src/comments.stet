@@ -4,21 +4,27 @@ import ./layout { Layout }
 import ./marks { Mark }
 import ./spans { Span }
 
-// `proper` has the marks in square brackets, in order. Each comment includes its parentheses, and
-// comes before any that it's inside.
-pub fn find(text: Str, layout: Layout, proper: [Mark]) -> List<Span> {
-  var found = List<Span>(), unclosed = List<Size>()
+pub data Parentheses {
+  comments: List<Span>,  // Each includes its parentheses, and comes before any that it's inside.
+  unclosed: List<Span>,  // from each other "(" to the end of its paragraph, in order
+}
+
+// `proper` has the marks in square brackets, in order.
+pub fn find(text: Str, layout: Layout, proper: [Mark]) -> Parentheses {
+  var comments = List<Span>(), waiting = List<Size>()
   for part in spans.around(proper.map(mark => mark.span), text.size) {
     for at in part.start..part.end {
       if text[at] == '(' {
-        unclosed.push(at)
+        waiting.push(at)
       } else if text[at] == ')'
-          and unclosed.pop() is some(start)
+          and waiting.last() is some(start)
           and layout.paragraph(start) == layout.paragraph(at) {
-        found.push(Span { start, end: at + 1 })
+        comments.push(Span { start, end: at + 1 })
+        _ = waiting.pop()
       }
     }
   }
 
-  found
+  unclosed = waiting.map(start => layout.paragraph_within(Span { start, end: text.size }, start))
+  Parentheses { comments, unclosed }
 }

@@ -56,7 +56,7 @@ pub spec fn Layout.is_one_paragraph(self, a: Int, b: Int) -> Bool {
   every start in @paragraph_starts { (start <= a) == (start <= b) }
 }
 
-// Returns the part of `whole` that's in the same paragraph as `at`, which is in a word.
+// Returns the part of `whole` that's in the same paragraph as `at`, a character that shows.
 pub fn Layout.paragraph_within(self, whole: Span, at: Size) -> Span {
   claim every byte: Size {
     result.has(byte) == (whole.has(byte) and @is_one_paragraph(byte, at))

@@ -237,7 +237,7 @@ pub fn Notes.new(text: Str, today: Date) -> Notes {
   unspoken = found.filter(mark => mark.meaning is not :unreadable).map(mark => mark.span)
   transcript = Transcript(text, layout, spans.around(unspoken, text.size))
   missing = unmarked.find(text, layout, transcript.words, found)
-  commented = spans.merged(comments.find(text, layout, found))
+  commented = spans.merged(comments.find(text, layout, found).comments)
 
   var reader = Reader { layout, transcript }
   reading = reader.read(text, (found + missing).sorted_by(each => each.span.start))

@@ -9,8 +9,9 @@ import ./terms { Restriction }
 import ./wording { comment_hints, hints }
 import ./words { Word }
 
-// A comment that asks for a restriction, which counts as asked for at `at`.
-data Request { comment: Span, restriction: Restriction, at: Size }
+// A comment that asks for a restriction, which counts as asked for at `at`. After a "(" that's
+// never closed, nothing says where the comment ends, so no mark can be the next thing after it.
+data Request { comment: Span, restriction: Restriction, at: Size, follows_unclosed: Bool }
 
 // These are ample for the part of an agreement that comes before its colon.
 const heading_bytes = 100
@@ -43,16 +44,23 @@ fn counts_from(comment: Span, phrase: Span, proper: [Mark]) -> Size {
 }
 
 fn find_requests(text: Str, layout: Layout, said: [Word], proper: [Mark]) -> List<Request> {
-  all_comments = comments.find(text, layout, proper)
+  parentheses = comments.find(text, layout, proper)
   var found = List<Request>()
-  if all_comments.is_empty() { return found }
+  if parentheses.comments.is_empty() and parentheses.unclosed.is_empty() { return found }
   for hint in comment_hints {
     for range in words.occurrences(said, words.keys(hint.phrase)) {
       span = words.extent(said[range.start..range.end])
-      comment = all_comments.first_where(each => each.contains(span)) else continue
+      unclosed = parentheses.unclosed.last_where(each => each.contains(span))
+      comment =
+        parentheses.comments.first_where(each => each.contains(span)) else unclosed else continue
       if proper.any(mark => mark.span.contains(span)) { continue }
       at = counts_from(comment, span, proper)
-      found.push_unique(Request { comment, restriction: hint.restriction, at })
+      found.push_unique(Request {
+        comment,
+        restriction: hint.restriction,
+        at,
+        follows_unclosed: unclosed is not none,
+      })
     }
   }
 
@@ -97,8 +105,8 @@ pub fn find(text: Str, layout: Layout, said: [Word], proper: [Mark]) -> List<Mar
   }
 
   for request in requests {
-    Request { comment, restriction, at } = request
-    if is_marked_next(said, comment, restriction, proper) { continue }
+    Request { comment, restriction, at, follows_unclosed } = request
+    if not follows_unclosed and is_marked_next(said, comment, restriction, proper) { continue }
     found.push(Mark { span: Span { start: at, end: at }, meaning: :unmarked(restriction) })
   }
 

@@ -91,8 +91,12 @@ pub const comment_hints: List<Hint> = [
   Hint { phrase: "anonimato", restriction: :unnamed },
   Hint { phrase: "anônimo", restriction: :unnamed },
   Hint { phrase: "anônima", restriction: :unnamed },
+  Hint { phrase: "anônimos", restriction: :unnamed },
+  Hint { phrase: "anônimas", restriction: :unnamed },
+  Hint { phrase: "anonimamente", restriction: :unnamed },
   Hint { phrase: "unnamed", restriction: :unnamed },
   Hint { phrase: "anonymous", restriction: :unnamed },
+  Hint { phrase: "anonymously", restriction: :unnamed },
   Hint { phrase: "anonymity", restriction: :unnamed },
 ]
 
