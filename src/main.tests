@@ -340,3 +340,19 @@ test "a request counts with no closing parenthesis, and so does anonimamente" wi
     }
   })
 }
+
+test "a doubt in a question takes the answer above it out of the copy" with scenarios {
+  body = """
+    P: Quando faltou?
+    R: Em março.
+    P: E o contrato?
+    R: O dono é cunhado do secretário.
+    P: Isso foi em off?
+    R: Foi. [on] O resto é público.
+    """
+  shared = "P: Quando faltou?\nR: Em março.\nP: E o contrato?\n[...] O resto é público.\n"
+  with_tool(() => {
+    expect run_on("share", body)
+      == CommandResult { stdout: shared, stderr: warned(6, :hedged_restriction) }
+  })
+}
