@@ -17,6 +17,7 @@ test "wrapping an answer takes no protection away" {
     `[depois 6/1/2027 sem nome: resposta "d"]`,
     "[off?]",
     "(pediu anonimato)",
+    "\nP: [off?]",
     `[on] [depois 6/1/2027 on: resposta "c"]`,
   )
   before = "R: c d\nP: e\nR:"
@@ -24,6 +25,15 @@ test "wrapping an answer takes no protection away" {
   for index, word in outline("{before}{wrapped(sentence)} {ending}").words() {
     expect word == on_one_line[index] or word[0] is '-' | '~'
   }
+}
+
+test "nor does wrapping a question that has a doubt, or one above it" {
+  question = "P:{wrapped("c {each(label_words)}: d")} {each("", "\nP: e")} [off?]"
+  expect outline("P: e\nR: b\n{question}").starts_with("p e -r -b -p -c")
+}
+
+test "a doubt in a question reaches an answer whose label may be a wrapped word" {
+  expect outline("P: b\nresposta: c\nP: d [off?]") == "p b -resposta -c -p -d"
 }
 
 test "wrapping a restricted sentence doesn't hide a run" {
