@@ -3,7 +3,6 @@
 ## Open questions
 - A lone `[on?]` with nothing open only gets a warning, while `[on, sem nome?]` also withholds the text before it. Should the lone one do that too?
 - Should an undated request below a release beat it? Today, after `(ligou e pediu off de novo)`, the released words stay in the copy, with a warning.
-- Should `P: Isso foi em off?` reach back over the answer above it? Today it restricts from that question on, with a warning, and the answer stays in the copy.
 
 ## Rules that must always hold
 1. The shareable copy contains no passage whose final terms are off the record.
@@ -25,6 +24,7 @@
 - In the interview, `[sem nome, /off]` closes the off, `[sem nome/off]` opens both, and `[sem nome /off]` can't be read. In an agreement, all three restrict.
 - An aside, in square brackets or parentheses, doesn't count as a word in the notes, an agreement or a draft. So it doesn't interrupt a run, a name or a wording, as in `não me [pausa] cite`. Nor does a mark in the notes.
 - A line ends at LF, CR LF, a bare CR, a vertical tab or a Unicode line separator. It's blank if it has only spaces and zero-width characters.
+- A doubt doesn't stop at a long label in lower case in the middle of a sentence, which may be a wrapped line. It reaches back to the last answer whose label is certain, or else to the first answer.
 - A comment inside another counts by itself. So does one that follows an unclosed "(" in its paragraph, except that no opening mark cancels it.
 - An opening mark is "the next thing" after a comment if no word comes between them. Punctuation, blank lines, labels, asides and other marks may.
 - Agreements apply after all of the interview's marks. Those of one day apply in the order in which they're written.

@@ -49,12 +49,14 @@ Whatever is unclear takes the more protective reading, and gets a warning with i
 |-|-|
 | A restriction is never closed | It lasts to the end. |
 | `[on]` has no `[off]`, or `[com nome]` has no `[sem nome]` | The text before it has that restriction. This goes for half of a pair too, as in `[on, sem nome]`. |
-| `[off?]`, `(pediu off)`, or "em off" with no mark | Off the record from the start of that answer, question or paragraph, until the next `[on]`. |
+| `[off?]`, `(pediu off)`, or "em off" with no mark | Off the record from the start of that answer, question or paragraph, until the next `[on]`. In a question, it's from the start of the last answer above, if there is one. |
 | `[sem nome?]`, `(pediu anonimato)`, or "não me cite" with no mark | The same for the name, until the next `[com nome]`. |
 | A withdrawal fits several passages, or none | It covers them all, or the whole file. |
 | A release is hedged, undated, or doesn't fit exactly one passage | It releases nothing. |
 | The words of a release by `resposta` fit more than one paragraph, or cross a blank line | It releases nothing. |
 | A mark can't be read | The whole file is off the record until it's mended. Asides such as `[risos]`, `[inaudível]` and `[00:12:30]` are fine. Put other comments in parentheses. |
+
+**A doubt reaches no further back than this,** so earlier answers need a withdrawal.
 
 ### Without square brackets
 These wordings are noticed, as whole words, whatever their case and accents. **No other wording is.**

@@ -69,13 +69,14 @@ type Reader {
 }
 
 // A doubt may be about what was just said, so it reaches back over the turn or the paragraph that
-// it's in, or that it follows.
+// it's in, or that it follows. In a question, it may be about the answer above.
 fn doubt_start(layout: Layout, transcript: Transcript, at: Size) -> Size {
   claim result <= at
 
-  transcript.earliest_turn_start(at)
+  own_start = transcript.earliest_turn_start(at)
     else layout.paragraph_starts.last_where(start => start < at)
     else at
+  min(own_start, transcript.last_answer_start(at) else own_start)
 }
 
 fn Reader.doubt(self, at: Size, restriction: Restriction) -> Signal {

@@ -10,6 +10,8 @@ pub type Role = question | answer
 // next. If `is_doubtful`, its label may be just a word in the turn before it.
 pub data Turn { span: Span, role: Role, is_doubtful: Bool }
 
+fn Turn.is_answer_by(self, at: Size) -> Bool { @role is :answer and @span.start <= at }
+
 pub type Transcript {
   pub readonly words: List<Word>,  // without the labels, unless they're doubtful
   turns: List<Turn>,
@@ -65,6 +67,15 @@ pub fn Transcript.earliest_turn_start(self, at: Size) -> Size? {
   claim if result is some(start) { start <= at }
 
   @turns.last_where(turn => not turn.is_doubtful and turn.span.start <= at)?.span.start
+}
+
+// Returns where the last answer at or above `at` begins. One with a doubtful label may be no answer
+// at all, so it counts only if it's the first.
+pub fn Transcript.last_answer_start(self, at: Size) -> Size? {
+  claim if result is some(start) { start <= at }
+
+  @turns.last_where(turn => turn.is_answer_by(at) and not turn.is_doubtful)?.span.start
+    else @turns.first_where(turn => turn.is_answer_by(at))?.span.start
 }
 
 // Returns the turns that are one with the turn at `at`, if no doubtful label is really a label.

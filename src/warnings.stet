@@ -7,7 +7,7 @@ pub table Problem       | message: Str {
   unclosed_off          | "no [on] closes this, so it's off the record to the end of the notes"
   unclosed_unnamed      | "no [com nome] closes this, so it's not for attribution to the end of the notes"
   never_opened          | "this ends a restriction that no mark began, so the text before it is restricted"
-  hedged_restriction    | "this may be a restriction, so it counts as one from the start of the question, answer or paragraph"
+  hedged_restriction    | "this may be a restriction, so it counts as one from the start of the last answer, or else of the question or paragraph"
   hedged_release        | "this is in doubt, so it releases nothing"
   unreadable_mark       | "this mark can't be read, so all of the notes are off the record until it's mended"
   undated               | "the date is missing, wrong or in the future, so this comes last and releases nothing"
