@@ -356,3 +356,14 @@ test "a doubt in a question takes the answer above it out of the copy" with scen
       == CommandResult { stdout: shared, stderr: warned(6, :hedged_restriction) }
   })
 }
+
+test "a doubtful closing with nothing open keeps the words before it out of the copy"
+    with scenarios {
+  body = "P: E o contrato?\nR: O dono é cunhado do secretário. [on?] O preço dobrou."
+  with_tool(() => {
+    expect run_on("share", body) == CommandResult {
+      stdout: "P: [...] O preço dobrou.\n",
+      stderr: warned(3, :hedged_release) + warned(3, :never_opened),
+    }
+  })
+}
