@@ -94,3 +94,18 @@ test "any pair protects at least what its two marks do" (
     }
   }
 }
+
+test "a lone doubtful closing restricts what a firm one does, and changes nothing else" (
+  before: Context,
+  after: Context,
+) {
+  (closing, restriction) =
+    each((each("on", "fim do off"), Restriction.off_record), ("com nome", Restriction.unnamed))
+  doubtful = among(before, "[{hedged(closing, each(Hedge.question_mark, :talvez))}]", after)
+  firm = protection(among(before, "[{closing}]", []), restriction)
+  unmarked = protection(among(before, "", after), restriction)
+
+  for index, is_protected in protection(doubtful, restriction) {
+    expect is_protected == (unmarked[index] or (index < before.size and firm[index]))
+  }
+}
