@@ -1,7 +1,6 @@
 # Notes
 
 ## Open questions
-- A lone `[on?]` with nothing open only gets a warning, while `[on, sem nome?]` also withholds the text before it. Should the lone one do that too?
 - Should an undated request below a release beat it? Today, after `(ligou e pediu off de novo)`, the released words stay in the copy, with a warning.
 
 ## Rules that must always hold

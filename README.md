@@ -48,7 +48,7 @@ Whatever is unclear takes the more protective reading, and gets a warning with i
 | What's unclear | How it's read |
 |-|-|
 | A restriction is never closed | It lasts to the end. |
-| `[on]` has no `[off]`, or `[com nome]` has no `[sem nome]` | The text before it has that restriction. This goes for half of a pair too, as in `[on, sem nome]`. |
+| `[on]` has no `[off]`, or `[com nome]` has no `[sem nome]` | The text before it has that restriction. This goes for half of a pair too, as in `[on, sem nome]`, and for `[on?]` and `[com nome?]`, though they close nothing. |
 | `[off?]`, `(pediu off)`, or "em off" with no mark | Off the record from the start of that answer, question or paragraph, until the next `[on]`. In a question, it's from the start of the last answer above, if there is one. |
 | `[sem nome?]`, `(pediu anonimato)`, or "não me cite" with no mark | The same for the name, until the next `[com nome]`. |
 | A withdrawal fits several passages, or none | It covers them all, or the whole file. |

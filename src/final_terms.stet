@@ -2,8 +2,15 @@
 // proofs use this part.
 part of notes
 
-// A doubtful pair also gives the signals that protect as its firm terms would.
-spec fn change_signals(change: Change, stated: Wording, at: Size, doubted_from: Size) -> [Signal] {
+// A doubtful pair also gives the signals that protect as its firm terms would. So does a lone
+// doubtful closing, if there may be nothing for it to close.
+spec fn change_signals(
+  change: Change,
+  stated: Wording,
+  at: Size,
+  doubted_from: Size,
+  earlier: [Signal],
+) -> [Signal] {
   restriction = change.restriction
   opening = Signal { at, restriction, action: :opens }
   doubt = Signal { at, restriction, action: :doubts(doubted_from) }
@@ -12,8 +19,8 @@ spec fn change_signals(change: Change, stated: Wording, at: Size, doubted_from: 
     (true, true, false) => [doubt]
     (true, true, true) => [doubt, opening]
     (false, false, _) => [Signal { at, restriction, action: :closes }]
-    (false, true, false) => []
-    (false, true, true) => [Signal { at, restriction, action: :may_close }]
+    (false, true, false) if interview.sure_depth(earlier, restriction, earlier.size) > 0 => []
+    (false, true, _) => [Signal { at, restriction, action: :may_close }]
   }
 }
 
@@ -26,7 +33,8 @@ spec fn mark_signals(
   at = mark.span.start
   from = doubt_start(layout, transcript, at)
   match mark.meaning {
-    :terms(stated) => stated.changes.flat_map(change => change_signals(change, stated, at, from))
+    :terms(stated) =>
+      stated.changes.flat_map(change => change_signals(change, stated, at, from, earlier))
     :unmarked(restriction) if interview.sure_depth(earlier, restriction, earlier.size) == 0 => [
       Signal { at, restriction, action: :doubts(from) },
     ]

@@ -86,24 +86,28 @@ fn Reader.doubt(self, at: Size, restriction: Restriction) -> Signal {
 fn Reader.add_terms(edit self, at: Size, stated: Wording) {
   spec from = doubt_start(old @layout, old @transcript, at)
   claim @signals
-    == old @signals + stated.changes.flat_map(change => change_signals(change, stated, at, from))
+    == old @signals
+      + stated.changes.flat_map(change => change_signals(change, stated, at, from, old @signals))
 
+  is_pair = stated.changes.size > 1
   for change in stated.changes {
     restriction = change.restriction
     match (change.applies, stated.is_hedged) {
       (true, false) => @signals.push(Signal { at, restriction, action: :opens })
       (false, false) => @signals.push(Signal { at, restriction, action: :closes })
-      (true, true) => @signals.push(@doubt(at, restriction))
-      (false, true) => @warnings.push(Warning { at, problem: :hedged_release })
-    }
+      (true, true) => {
+        @signals.push(@doubt(at, restriction))
 
-    // The doubt in a pair may be about just the other term, so each protects as a firm one would.
-    if stated.is_hedged and stated.changes.size > 1 {
-      @signals.push(Signal {
-        at,
-        restriction,
-        action: if change.applies { :opens } else { :may_close },
-      })
+        // The doubt in a pair may be about just the other term, so each protects as a firm one
+        // would.
+        if is_pair { @signals.push(Signal { at, restriction, action: :opens }) }
+      }
+      (false, true) => {
+        @warnings.push(Warning { at, problem: :hedged_release })
+        if is_pair or not interview.is_surely_open(@signals, restriction) {
+          @signals.push(Signal { at, restriction, action: :may_close })
+        }
+      }
     }
   }
 }
