@@ -367,3 +367,22 @@ test "a doubtful closing with nothing open keeps the words before it out of the 
     }
   })
 }
+
+test "a release doesn't undo a request below it, but one below the request works" with scenarios {
+  body = """
+    P: E o contrato?
+    R: [off] O preço dobrou em um ano. O dono é cunhado do secretário. [on]
+    [depois 6/1/2027 on: "O dono é cunhado do secretário"]
+    (ligou e pediu off de novo)
+    [depois 7/1/2027 on: "O preço dobrou em um ano"]
+    """
+  with_tool(() => {
+    ran = run_on("share", body)
+    expect ran == CommandResult {
+      stdout: "P: E o contrato?\n[...] O preço dobrou em um ano. [...]\n",
+      stderr: warned(4, :undoes_mark_below) + warned(5, :hedged_restriction),
+    }
+
+    expect ran.stderr.contains("below")
+  })
+}
