@@ -161,23 +161,67 @@ test "a passage may be quoted with its aside" {
   expect outline(`b c [risos] d e [depois 6/1/2027 off: "c [risos] d"]`) == "b -c -risos -d e"
 }
 
-test "a release warns if it undoes a comment that's written below it" {
-  text = "R: [off] b [on]\n[depois 6/1/2027 on: resposta \"b\"]\n(Ligou e pediu off de novo.)"
-  expect outline(text).starts_with("r b -ligou")
+test "a release that would undo a comment below it releases none of its passage" {
+  text = "R: [off] b\nP: c\nR: d [on]\n[depois 6/1/2027 on: tudo]\n(Ligou e pediu off de novo.)"
+  expect outline(text).starts_with("r -b -p -c -r -d -ligou")
   expect problems(text) == [:undoes_mark_below, :hedged_restriction]
 }
 
-test "whatever restricts a passage from below its release holds, or the release gets a warning" {
-  (closing, asked) = each(
-    ("on", each("[off?]", "(pediu off)", "em off", "[on]", "[depois 5/1/2027 off: tudo]")),
-    ("com nome", each("[sem nome?]", "(anônima)", "não me cite", "[off, com nome]")),
+test "whatever restricts a passage holds against a release above it, and not against one below" {
+  (opening, closing, asked) = each(
+    ("off", "on", each("[off?]", "(pediu off)", "(pediu off", "em off", "\nP: foi em off?")),
+    ("sem nome", "com nome", each("[sem nome?]", "(anônima)", "não me cite")),
   )
-  passage = each("tudo", `"b"`, `resposta "b"`)
-  above = "[fonte: Ana] R: b "
-  text = "{above}[depois 6/1/2027 {closing}: {passage}]\n{asked}"
+  release = "[depois 6/1/2027 {closing}: {each("tudo", `"b"`, `resposta "b"`)}]"
+
+  // The restriction may still be open, and a parenthesis may be.
+  above =
+    "[fonte: Ana] R: {each("b", "[{opening}] b [{closing}]", "[{opening}] b")} {each("", "(c")}"
+  expect not is_first_word_free("{above} {release} {asked}")
+  expect problems("{above} {release} {asked}").has(:undoes_mark_below)
+  expect is_first_word_free("{above} {asked} {release}")
+  expect not problems("{above} {asked} {release}").has(:undoes_mark_below)
+}
+
+fn is_first_word_free(text: Str) -> Bool {
   notes = notes_of(text)
-  is_restricted = notes.standing_of(notes.transcript.words[0]).terms() is not :on_record
-  expect is_restricted or notes.warnings.any(each => each.at == above.size)
+  notes.standing_of(notes.transcript.words[0]).terms() is :on_record
+}
+
+test "so does a closing with nothing open" {
+  (closing, asked) =
+    each(("on", each("[on]", "[on?]")), ("com nome", each("[com nome?]", "[off, com nome]")))
+  text = "[fonte: Ana] R: b [depois 6/1/2027 {closing}: tudo] {asked}"
+  expect not is_first_word_free(text) and problems(text).has(:undoes_mark_below)
+}
+
+test "so does a comment that has the release inside it, if it asks again afterward" {
+  comment = `(pediu anonimato [depois 6/1/2027 com nome: "b"]`
+  expect is_first_word_free("R: b {comment} e agradeceu)")
+  expect not is_first_word_free("R: b {comment} {each("mas quer ficar anônima", "não me cite")})")
+}
+
+test "each half of a pair is judged by itself" {
+  above = `R: [off, sem nome] b [on, com nome] [depois 6/1/2027 on, com nome: "b"]`
+  expect outline("{above} (anônima)").starts_with("~r ~b")
+  expect outline("{above} (off)") == "-r -b -off"
+
+  // The last release shows what became of the name.
+  last = `[depois 7/1/2027 on: "b"]`
+  expect outline("{above} (off) {last}") == "-r b -off"
+  expect outline(`R: [off] b [on] [depois 6/1/2027 on, sem nome: "b"] (off) ` + last)
+    == "-r ~b -off"
+}
+
+test "a request below a release leaves it alone if it's about other words" {
+  below = each(
+    "\nR: c (pediu off)",
+    "[off] c [on]",
+    "[off] c, em off [on]",
+    "(off daqui em diante) [off] c [on]",
+  )
+  text = `R: [off] b [on] [depois 6/1/2027 on: "b"] ` + below
+  expect is_first_word_free(text) and not problems(text).has(:undoes_mark_below)
 }
 
 test "a range with one end inside the other doesn't release all the way to a repeat of it" {

@@ -114,16 +114,29 @@ pub proof fn latest_agreement_decides(
   agreements.last_verdict_is_last(notes.reading.agreed, restriction, at)
 }
 
-// Some firm, dated agreement lifts this restriction from one certain passage, which has this byte
-// above the agreement's mark.
+// The agreement is firm and dated, and lifts this restriction from one certain passage, which has
+// this byte above the agreement's mark.
+spec fn clearly_releases(placed: Placed, restriction: Restriction, at: Size) -> Bool {
+  placed.agreement.wording.changes.has(Change { restriction, applies: false })
+    and not placed.agreement.wording.is_hedged
+    and placed.agreement.date is not none
+    and at < placed.agreement.at
+    and placed.place.to_release is :certain(span)
+    and span.start <= at < span.end
+}
+
 spec fn Notes.is_clearly_released(self, restriction: Restriction, at: Size) -> Bool {
+  any placed in @reading.agreed { clearly_releases(placed, restriction, at) }
+}
+
+spec fn Notes.is_released_below(
+  self,
+  restriction: Restriction,
+  at: Size,
+  written_at: Size,
+) -> Bool {
   any placed in @reading.agreed {
-    placed.agreement.wording.changes.has(Change { restriction, applies: false })
-      and not placed.agreement.wording.is_hedged
-      and placed.agreement.date is not none
-      and at < placed.agreement.at
-      and placed.place.to_release is :certain(span)
-      and span.start <= at < span.end
+    clearly_releases(placed, restriction, at) and written_at <= placed.agreement.at
   }
 }
 
@@ -138,6 +151,18 @@ pub proof fn only_a_clear_release_lifts(notes: Notes, restriction: Restriction, 
   claim notes.has(restriction, at) or notes.is_clearly_released(restriction, at)
 
   agreements.last_verdict_is_last(notes.reading.agreed, restriction, at)
+}
+
+// What a mark, a comment or a wording of the interview restricts is never released from above it.
+pub proof fn no_release_undoes_a_mark_below(notes: Notes, index: Size, made: Ruling, at: Size) {
+  require at < notes.text.size, index < notes.reading.signals.size
+  require interview.ruling(notes.reading.signals, index, notes.reading.body) == made
+  require made.span.has(at)
+
+  claim notes.has(made.restriction, at)
+    or notes.is_released_below(made.restriction, at, notes.reading.signals[index].at)
+
+  agreements.last_verdict_is_last(notes.reading.agreed, made.restriction, at)
 }
 
 spec fn asks_for(mark: Mark, restriction: Restriction) -> Bool {
