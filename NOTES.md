@@ -1,7 +1,6 @@
 # Notes
 
 ## Open questions
-- Should an undated request below a release beat it? Today, after `(ligou e pediu off de novo)`, the released words stay in the copy, with a warning.
 
 ## Rules that must always hold
 1. The shareable copy contains no passage whose final terms are off the record.
@@ -14,6 +13,7 @@
 8. A comment that has one of the listed words never leaves the words right after it without that restriction, unless a mark closes or releases it.
 9. Two terms in one interview mark protect at least what the same two protect as separate marks.
 10. A run is still found when comments interrupt it in my notes, or insertions do in my draft.
+11. A release never undoes an undated restriction that I wrote below it.
 
 ## Other rules
 - "em off" means "don't use it at all", and not just "don't name me".
@@ -26,10 +26,11 @@
 - A doubt doesn't stop at a long label in lower case in the middle of a sentence, which may be a wrapped line. It reaches back to the last answer whose label is certain, or else to the first answer.
 - A comment inside another counts by itself. So does one that follows an unclosed "(" in its paragraph, except that no opening mark cancels it.
 - An opening mark is "the next thing" after a comment if no word comes between them. Punctuation, blank lines, labels, asides and other marks may.
-- Agreements apply after all of the interview's marks. Those of one day apply in the order in which they're written.
+- Agreements of one day apply in the order in which they're written.
 - A date that's impossible, has a two-digit year or is after today (in UTC) counts as no date. An undated restriction can't be released until it's given one.
 - An agreement can't be read if its restriction is run together with its date, as in `6/1/2027,off`, if its terms begin with a slash, or if `tudo` follows a symbol, as in `'tudo'`.
-- If a release undoes a restriction that's written below it, which is an agreement of an earlier date or any mark or comment of the interview, the release wins, with a warning.
+- If a release undoes an agreement of an earlier date that's written below it, the release wins, with a warning.
+- A comment or a wording is below a release if any of its listed words is. It stops the release even if its restriction is already open, for the part of that restriction that its doubt reaches.
 - A release covers only text above its own mark. A withdrawal covers its passage wherever it is.
 - A range whose two quotations overlap, as in `"o preço" até "preço dobrou"`, is unclear, even if one of them is also found further off.
 - Withdrawing an answer leaves its question on the record.

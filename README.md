@@ -54,6 +54,7 @@ Whatever is unclear takes the more protective reading, and gets a warning with i
 | A withdrawal fits several passages, or none | It covers them all, or the whole file. |
 | A release is hedged, undated, or doesn't fit exactly one passage | It releases nothing. |
 | The words of a release by `resposta` fit more than one paragraph, or cross a blank line | It releases nothing. |
+| A release would undo a restriction from an interview mark, a comment or a wording that's written below it | It releases nothing. Each half of a pair is judged by itself. If the release came later, write it below the request. |
 | A mark can't be read | The whole file is off the record until it's mended. Asides such as `[risos]`, `[inaudível]` and `[00:12:30]` are fine. Put other comments in parentheses. |
 
 **A doubt reaches no further back than this,** so earlier answers need a withdrawal.
@@ -67,7 +68,7 @@ These wordings are noticed, as whole words, whatever their case and accents. **N
 | Anywhere in the notes | em off, é off, era off, foi off, off the record | não me cite, não me identifique, não cite meu nome, not for attribution, don't name me |
 | In capitals, or set apart on both sides by anything but a single space or hyphen, as in `— off —` | off | sem nome, unnamed |
 
-A comment is the text between "(" and its ")" in one paragraph, outside square brackets. A wording adds nothing if its restriction is already open, or if its opening mark is the next thing after it (or after its comment).
+A comment is the text between "(" and its ")" in one paragraph, outside square brackets. A wording adds nothing if its opening mark is the next thing after it (or after its comment). Nor does it if its restriction is already open, though it still stops a release above it.
 
 After a "(" that isn't closed in its paragraph, a comment's words count to the end of that paragraph, and no opening mark cancels them. For anything else, such a "(" begins no comment.
 

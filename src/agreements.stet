@@ -111,28 +111,65 @@ fn Agreement.rulings(self, change: Change, location: Location, size: Size) -> Li
   })
 }
 
+// One of `requests` restricts some of these bytes, and is written below the agreement.
+pub spec fn Agreement.is_above_request(
+  self,
+  restriction: Restriction,
+  start: Int,
+  end: Int,
+  requests: [Ruling],
+) -> Bool {
+  any request in requests {
+    request.applies
+      and request.restriction == restriction
+      and request.mark_at > @at
+      and request.span.start < end
+      and start < request.span.end
+  }
+}
+
 // A restriction covers all that it might mean. A release covers the part of its passage that's
-// above it, and nothing if it's at all unclear.
-spec fn Agreement.reaches(self, change: Change, place: Place, at: Int) -> Bool {
+// above it, and nothing if it's at all unclear or would undo a request below it.
+spec fn Agreement.reaches(self, change: Change, place: Place, requests: [Ruling], at: Int) -> Bool {
   if change.applies { return might_mean(place.to_restrict, at) }
   @date is not none
     and not @wording.is_hedged
     and place.to_release is :certain(span)
     and span.start <= at < min(span.end, @at)
+    and not @is_above_request(change.restriction, span.start, min(span.end, @at), requests)
 }
 
 // Whether the agreement imposes a restriction on this byte or lifts it. It's none if it does
 // neither.
-pub spec fn Agreement.verdict(self, place: Place, restriction: Restriction, at: Int) -> Bool? {
+pub spec fn Agreement.verdict(
+  self,
+  place: Place,
+  requests: [Ruling],
+  restriction: Restriction,
+  at: Int,
+) -> Bool? {
   @wording.changes.last_where(
-    change => change.restriction == restriction and @reaches(change, place, at)
+    change => change.restriction == restriction and @reaches(change, place, requests, at)
   )?.applies
 }
 
-fn Agreement.all_rulings(self, place: Place, size: Size) -> List<Ruling> {
+// Returns true if the change is a release that would undo one of `requests` that's written below
+// it.
+fn Agreement.is_overruled(
+  self,
+  change: Change,
+  place: Place,
+  requests: [Ruling],
+  size: Size,
+) -> Bool {
+  not change.applies and @rulings(change, place.to_release, size)
+    .any(release => { requests.any(request => undoes_later_mark(release, request)) })
+}
+
+fn Agreement.all_rulings(self, place: Place, requests: [Ruling], size: Size) -> List<Ruling> {
   claim every restriction: Restriction {
     every at in 0..size {
-      terms.verdict(result, restriction, at) == @verdict(place, restriction, at)
+      terms.verdict(result, restriction, at) == @verdict(place, requests, restriction, at)
     }
   }
 
@@ -142,11 +179,12 @@ fn Agreement.all_rulings(self, place: Place, size: Size) -> List<Ruling> {
       every at in 0..size {
         terms.verdict(made, restriction, at)
           == @wording.changes[..index].last_where(
-            done => done.restriction == restriction and @reaches(done, place, at)
+            done => done.restriction == restriction and @reaches(done, place, requests, at)
           )?.applies
       }
     }
 
+    if @is_overruled(change, place, requests, size) { continue }
     more = @rulings(change, place.location(change), size)
 
     made.append(more)
@@ -248,42 +286,53 @@ pub spec fn is_in_agreed_order(agreed: [Placed]) -> Bool {
 }
 
 // The verdict of the last agreement that has one.
-pub spec fn last_verdict(agreed: [Placed], restriction: Restriction, at: Int) -> Bool? {
+pub spec fn last_verdict(
+  agreed: [Placed],
+  requests: [Ruling],
+  restriction: Restriction,
+  at: Int,
+) -> Bool? {
   last = agreed.last() else return none
-  last.agreement.verdict(last.place, restriction, at)
-    else last_verdict(agreed[..agreed.size - 1], restriction, at)
+  last.agreement.verdict(last.place, requests, restriction, at)
+    else last_verdict(agreed[..agreed.size - 1], requests, restriction, at)
 }
 
-pub proof fn last_verdict_is_last(agreed: [Placed], restriction: Restriction, at: Int) {
-  spec last =
-    agreed.last_where(placed => placed.agreement.verdict(placed.place, restriction, at) is not none)
-  claim last_verdict(agreed, restriction, at)
+pub proof fn last_verdict_is_last(
+  agreed: [Placed],
+  requests: [Ruling],
+  restriction: Restriction,
+  at: Int,
+) {
+  spec last = agreed.last_where(
+    placed => placed.agreement.verdict(placed.place, requests, restriction, at) is not none
+  )
+  claim last_verdict(agreed, requests, restriction, at)
     == if last is some(placed) {
-      placed.agreement.verdict(placed.place, restriction, at)
+      placed.agreement.verdict(placed.place, requests, restriction, at)
     } else {
       none
     }
 }
 
-// Returns what the agreements ruled, earliest first, in notes of `size` bytes. `at_the_time` has
-// the interview's rulings, which they override.
+// Returns what the agreements ruled, earliest first, in notes of `size` bytes. `requests` has
+// what the interview asked for, which only a release below it can undo.
 pub fn settle(
   agreed: [Placed],
-  at_the_time: [Ruling],
+  requests: [Ruling],
   size: Size,
   transcript: Transcript,
   edit noticed: List<Warning>,
 ) -> List<Ruling> {
   claim every restriction: Restriction {
     every at in 0..size {
-      terms.verdict(result, restriction, at) == last_verdict(agreed, restriction, at)
+      terms.verdict(result, restriction, at) == last_verdict(agreed, requests, restriction, at)
     }
   }
 
   var rulings = List<Ruling>()
   for placed in agreed {
     Placed { agreement, place } = placed
-    made = agreement.all_rulings(place, size)
+    made = agreement.all_rulings(place, requests, size)
     var problems = agreement.problems(place)
     releases = made.filter(ruling => not ruling.applies)
     if not releases.is_empty() and agreement.leaves_out_words(place, transcript) {
@@ -294,7 +343,9 @@ pub fn settle(
       problems.push(:dates_out_of_order)
     }
 
-    if releases.any(release => at_the_time.any(earlier => undoes_later_mark(release, earlier))) {
+    if agreement.wording.changes.any(
+      change => agreement.is_overruled(change, place, requests, size)
+    ) {
       problems.push(:undoes_mark_below)
     }
 

@@ -73,10 +73,60 @@ spec fn are_agreements_of(agreed: [Placed], found: [Mark]) -> Bool {
     }
 }
 
+// The comment or wording is written where `made` is in force, and about the same restriction.
+spec fn repeats(mark: Mark, made: Ruling) -> Bool {
+  mark.meaning is :unmarked(restriction)
+    and made.restriction == restriction
+    and made.span.has(mark.span.start)
+}
+
+// `request` is made by the last word of `mark`, for the bytes from `start` to there.
+spec fn is_request_by(request: Ruling, mark: Mark, start: Int) -> Bool {
+  mark.meaning is :unmarked(restriction)
+    and request.applies
+    and request.restriction == restriction
+    and request.mark_at == mark.span.end
+    and request.span.start == start
+    and request.span.end == mark.span.end
+}
+
+spec fn Reading.has_its_requests(self, layout: Layout, transcript: Transcript) -> Bool {
+  interview.are_rulings_of(@at_the_time, @signals, @body)
+    and (every mark in @marks {
+      every made in @at_the_time {
+        if repeats(mark, made) {
+          any request in @repeats {
+            is_request_by(request, mark, request.span.start)
+              and request.span.start
+                <= max(made.span.start, doubt_start(layout, transcript, mark.span.start))
+          }
+        }
+      }
+    })
+    and every request in @repeats {
+      any mark in @marks {
+        any made in @at_the_time {
+          repeats(mark, made)
+            and is_request_by(
+              request,
+              mark,
+              max(made.span.start, doubt_start(layout, transcript, mark.span.start)),
+            )
+        }
+      }
+    }
+}
+
+spec fn Reading.requests(self) -> [Ruling] { @at_the_time + @repeats }
+
+spec fn Reading.verdict(self, placed: Placed, restriction: Restriction, at: Int) -> Bool? {
+  placed.agreement.verdict(placed.place, @requests(), restriction, at)
+}
+
 // An unreadable mark overrides the agreements, and they override the interview.
 spec fn Reading.restricts(self, restriction: Restriction, at: Int) -> Bool {
   has_unreadable(@marks)
-    or (agreements.last_verdict(@agreed, restriction, at)
+    or (agreements.last_verdict(@agreed, @requests(), restriction, at)
       else interview.restricts(@signals, @body, restriction, at))
 }
 
@@ -102,16 +152,16 @@ pub proof fn latest_agreement_decides(
 ) {
   require at < notes.text.size, notes.reading.agreed.has(latest)
   require not has_unreadable(notes.reading.marks)
-  require latest.agreement.verdict(latest.place, restriction, at) is not none
+  require notes.reading.verdict(latest, restriction, at) is not none
   require every other in notes.reading.agreed {
     other == latest
-      or other.agreement.verdict(other.place, restriction, at) is none
+      or notes.reading.verdict(other, restriction, at) is none
       or latest.agreement.is_after(other.agreement)
   }
 
-  claim latest.agreement.verdict(latest.place, restriction, at) == notes.has(restriction, at)
+  claim notes.reading.verdict(latest, restriction, at) == notes.has(restriction, at)
 
-  agreements.last_verdict_is_last(notes.reading.agreed, restriction, at)
+  agreements.last_verdict_is_last(notes.reading.agreed, notes.reading.requests(), restriction, at)
 }
 
 // The agreement is firm and dated, and lifts this restriction from one certain passage, which has
@@ -144,13 +194,11 @@ spec fn Notes.is_released_below(
 pub proof fn only_a_clear_release_lifts(notes: Notes, restriction: Restriction, at: Size) {
   require at < notes.text.size
   require interview.restricts(notes.reading.signals, notes.reading.body, restriction, at)
-    or any placed in notes.reading.agreed {
-      placed.agreement.verdict(placed.place, restriction, at) == true
-    }
+    or any placed in notes.reading.agreed { notes.reading.verdict(placed, restriction, at) == true }
 
   claim notes.has(restriction, at) or notes.is_clearly_released(restriction, at)
 
-  agreements.last_verdict_is_last(notes.reading.agreed, restriction, at)
+  agreements.last_verdict_is_last(notes.reading.agreed, notes.reading.requests(), restriction, at)
 }
 
 // What a mark, a comment or a wording of the interview restricts is never released from above it.
@@ -162,7 +210,30 @@ pub proof fn no_release_undoes_a_mark_below(notes: Notes, index: Size, made: Rul
   claim notes.has(made.restriction, at)
     or notes.is_released_below(made.restriction, at, notes.reading.signals[index].at)
 
-  agreements.last_verdict_is_last(notes.reading.agreed, made.restriction, at)
+  agreements.last_verdict_is_last(
+    notes.reading.agreed,
+    notes.reading.requests(),
+    made.restriction,
+    at,
+  )
+}
+
+// Nor is what a comment or a wording asks for, if its restriction was already open or its "(" is
+// above the release.
+pub proof fn no_release_undoes_a_repeat_below(notes: Notes, mark: Mark, made: Ruling, at: Size) {
+  require at < notes.text.size, notes.reading.marks.has(mark)
+  require notes.reading.at_the_time.has(made), repeats(mark, made), made.span.has(at)
+  require doubt_start(notes.layout, notes.transcript, mark.span.start) <= at < mark.span.end
+
+  claim notes.has(made.restriction, at)
+    or notes.is_released_below(made.restriction, at, mark.span.end)
+
+  agreements.last_verdict_is_last(
+    notes.reading.agreed,
+    notes.reading.requests(),
+    made.restriction,
+    at,
+  )
 }
 
 spec fn asks_for(mark: Mark, restriction: Restriction) -> Bool {

@@ -187,7 +187,9 @@ pub fn ruling(signals: [Signal], index: Size, body: Span) -> Ruling? {
 
   // Nothing that's marked during the interview releases a passage.
   claim if result is some(made) {
-    made.applies and made.restriction == signals[index].restriction
+    made.applies
+      and made.restriction == signals[index].restriction
+      and made.mark_at == signals[index].at
   }
 
   // A restriction lasts until its own closing, or to the end if it has none.
@@ -240,7 +242,20 @@ pub spec fn restricts(signals: [Signal], body: Span, restriction: Restriction, a
   }
 }
 
+// `found` has the signals' rulings, and no others.
+pub spec fn are_rulings_of(found: [Ruling], signals: [Signal], body: Span) -> Bool {
+  require signals.size <= 1 << 48
+
+  (every made in found {
+    any index in 0..signals.size { ruling(signals, index, body) == made }
+  })
+    and every index in 0..signals.size {
+      if ruling(signals, index, body) is some(made) { found.has(made) }
+    }
+}
+
 pub fn rulings(signals: [Signal], body: Span) -> List<Ruling> {
+  claim are_rulings_of(result, signals, body)
   claim every restriction: Restriction {
     every at: Size {
       (terms.verdict(result, restriction, at) else false)

@@ -34,6 +34,7 @@ pub type Notes {
   claim @reading.signals == signals_of(@reading.marks, @layout, @transcript)
   claim are_agreements_of(@reading.agreed, @reading.marks)
   claim @reading.body == body_of(@text, @transcript)
+  claim @reading.has_its_requests(@layout, @transcript)
 
   // The rulings give each byte the terms that the marks do.
   claim every restriction: Restriction {
@@ -56,7 +57,14 @@ pub type Notes {
   }
 
 // All that the rulings are made from. `body` runs from the notes' first word to their end.
-type Reading { marks: List<Mark>, signals: List<Signal>, agreed: List<Placed>, body: Span }
+type Reading {
+  marks: List<Mark>,
+  signals: List<Signal>,
+  at_the_time: List<Ruling>,  // what the signals restrict
+  repeats: List<Ruling>,      // what the comments and wordings ask for again
+  agreed: List<Placed>,
+  body: Span,
+}
 
 // What has been gathered from the marks so far.
 type Reader {
@@ -163,19 +171,20 @@ fn unreadable_rulings(found: [Mark], size: Size) -> List<Ruling> {
 
 // Returns the rulings in the order in which they were agreed.
 fn Reader.settle(edit self, reading: Reading) -> List<Ruling> {
+  proved require interview.are_rulings_of(reading.at_the_time, reading.signals, reading.body)
   claim every restriction: Restriction {
     every at in 0..reading.body.end {
       terms.standing_at(result, at).has(restriction) == reading.restricts(restriction, at)
     }
   }
 
-  Reading { signals, agreed, body, .. } = reading
+  Reading { signals, at_the_time, repeats, agreed, body, .. } = reading
   for index in 0..signals.size {
     if interview.warning(signals, index, body) is some(warning) { @warnings.push(warning) }
   }
 
-  at_the_time = interview.rulings(signals, body)
-  afterward = agreements.settle(agreed, at_the_time, body.end, @transcript, edit @warnings)
+  afterward =
+    agreements.settle(agreed, at_the_time + repeats, body.end, @transcript, edit @warnings)
   proof terms.later_verdict_wins(at_the_time, afterward)
   rulings = at_the_time + afterward
 
@@ -188,11 +197,28 @@ fn Reader.settle(edit self, reading: Reading) -> List<Ruling> {
   rulings + overriding
 }
 
+// A comment or a wording asks again for the restriction that's in force where it's written, as far
+// back as a doubt reaches. Even if that adds nothing, a release above its last word mustn't undo
+// it.
+fn repeat_by(mark: Mark, at_the_time: [Ruling], layout: Layout, transcript: Transcript) -> Ruling? {
+  :unmarked(restriction) = mark.meaning else return none
+  Span { start, end } = mark.span
+  in_force = at_the_time.filter(made => made.restriction == restriction and made.span.has(start))
+  begun = try in_force.map(made => made.span.start).min()
+  Ruling {
+    span: Span { start: max(begun, doubt_start(layout, transcript, start)), end },
+    restriction,
+    applies: true,
+    mark_at: end,
+  }
+}
+
 fn Reader.read(edit self, text: Str, take in_order: List<Mark>) -> Reading {
   require @signals.is_empty(), @agreements.is_empty()
   claim result.marks == old in_order and result.body == body_of(text, @transcript)
   claim result.signals == signals_of(result.marks, @layout, @transcript)
   claim are_agreements_of(result.agreed, result.marks)
+  claim result.has_its_requests(@layout, @transcript)
   claim every placed in result.agreed {
     placed.place == placed.agreement.passage.locate(text, @layout, @transcript)
   }
@@ -207,7 +233,10 @@ fn Reader.read(edit self, text: Str, take in_order: List<Mark>) -> Reading {
   }
 
   agreed = agreements.place_all(@agreements, text, @layout, @transcript)
-  Reading { marks: in_order, signals: @signals, agreed, body: body_of(text, @transcript) }
+  body = body_of(text, @transcript)
+  at_the_time = interview.rulings(@signals, body)
+  repeats = in_order.filter_map(mark => repeat_by(mark, at_the_time, @layout, @transcript))
+  Reading { marks: in_order, signals: @signals, at_the_time, repeats, agreed, body }
 }
 
 fn outside_notation(found: [Mark], size: Size) -> List<Span> {
@@ -266,7 +295,7 @@ pub fn Notes.new(text: Str, today: Date) -> Notes {
 pub fn Notes.enclosures(self) -> List<Span> {
   marked =
     Set.of(@reading.marks.filter(mark => mark.meaning is :terms(_)).map(mark => mark.span.start))
-  @rulings
+  @reading.at_the_time
     .filter(ruling => marked.has(ruling.mark_at) and ruling.mark_at < ruling.span.end < @text.size)
     .map(ruling => Span { start: ruling.mark_at, end: ruling.span.end })
 }

@@ -9,9 +9,10 @@ import ./terms { Restriction }
 import ./wording { comment_hints, hints }
 import ./words { Word }
 
-// A comment that asks for a restriction, which counts as asked for at `at`. After a "(" that's
-// never closed, nothing says where the comment ends, so no mark can be the next thing after it.
-data Request { comment: Span, restriction: Restriction, at: Size, follows_unclosed: Bool }
+// A comment that asks for a restriction. `span` runs from where that counts to the last word that
+// asks for it. After a "(" that's never closed, nothing says where the comment ends, so no mark can
+// be the next thing after it.
+data Request { comment: Span, restriction: Restriction, span: Span, follows_unclosed: Bool }
 
 // These are ample for the part of an agreement that comes before its colon.
 const heading_bytes = 100
@@ -43,6 +44,8 @@ fn counts_from(comment: Span, phrase: Span, proper: [Mark]) -> Size {
   max(comment.start + 1, previous?.span.end else 0)
 }
 
+fn Request.extend_over(edit self, phrase: Span) { @span.end = max(@span.end, phrase.end) }
+
 fn find_requests(text: Str, layout: Layout, said: [Word], proper: [Mark]) -> List<Request> {
   parentheses = comments.find(text, layout, proper)
   var found = List<Request>()
@@ -54,13 +57,21 @@ fn find_requests(text: Str, layout: Layout, said: [Word], proper: [Mark]) -> Lis
       comment =
         parentheses.comments.first_where(each => each.contains(span)) else unclosed else continue
       if proper.any(mark => mark.span.contains(span)) { continue }
-      at = counts_from(comment, span, proper)
-      found.push_unique(Request {
-        comment,
-        restriction: hint.restriction,
-        at,
-        follows_unclosed: unclosed is not none,
-      })
+      start = counts_from(comment, span, proper)
+      if edit found.first_where(each => {
+        each.comment == comment
+          and each.restriction == hint.restriction
+          and each.span.start == start
+      }) is some(request) {
+        request.extend_over(span)
+      } else {
+        found.push(Request {
+          comment,
+          restriction: hint.restriction,
+          span: Span { start, end: span.end },
+          follows_unclosed: unclosed is not none,
+        })
+      }
     }
   }
 
@@ -71,7 +82,7 @@ fn find_requests(text: Str, layout: Layout, said: [Word], proper: [Mark]) -> Lis
 fn Request.stands_for(self, phrase: Span, restriction: Restriction, proper: [Mark]) -> Bool {
   @restriction == restriction
     and @comment.overlaps(phrase)
-    and @at == counts_from(@comment, phrase, proper)
+    and @span.start == counts_from(@comment, phrase, proper)
 }
 
 // Returns true if `said` starts with a date and then terms, whatever punctuation they have.
@@ -92,22 +103,19 @@ fn begins_agreement(text: Str, said: [Word], index: Size) -> Bool {
 pub fn find(text: Str, layout: Layout, said: [Word], proper: [Mark]) -> List<Mark> {
   claim every stand_in in result { stand_in.meaning is :unmarked(_) | :unreadable }
 
-  requests = find_requests(text, layout, said, proper)
+  var requests = find_requests(text, layout, said, proper)
   var found = List<Mark>()
   for hint in hints {
     for range in words.occurrences(said, words.keys(hint.phrase)) {
       if hint.must_stand_out and not stands_out(text, said, range) { continue }
       span = words.extent(said[range.start..range.end])
-      if requests.any(request => request.stands_for(span, hint.restriction, proper)) { continue }
-      if is_marked_next(said, span, hint.restriction, proper) { continue }
-      found.push(Mark { span, meaning: :unmarked(hint.restriction) })
+      if edit requests.first_where(each => each.stands_for(span, hint.restriction, proper))
+          is some(request) {
+        request.extend_over(span)
+      } else if not is_marked_next(said, span, hint.restriction, proper) {
+        found.push(Mark { span, meaning: :unmarked(hint.restriction) })
+      }
     }
-  }
-
-  for request in requests {
-    Request { comment, restriction, at, follows_unclosed } = request
-    if not follows_unclosed and is_marked_next(said, comment, restriction, proper) { continue }
-    found.push(Mark { span: Span { start: at, end: at }, meaning: :unmarked(restriction) })
   }
 
   for index, word in said {
@@ -117,7 +125,15 @@ pub fn find(text: Str, layout: Layout, said: [Word], proper: [Mark]) -> List<Mar
   }
 
   // The words in an unreadable mark count as spoken, but that mark already withholds everything.
-  found.filter(stand_in => {
+  found.retain(stand_in => {
     not proper.any(mark => mark.meaning is :unreadable and mark.span.overlaps(stand_in.span))
   })
+
+  for request in requests {
+    Request { comment, restriction, span, follows_unclosed } = request
+    if not follows_unclosed and is_marked_next(said, comment, restriction, proper) { continue }
+    found.push(Mark { span, meaning: :unmarked(restriction) })
+  }
+
+  found
 }

@@ -19,7 +19,7 @@ pub table Problem       | message: Str {
   release_above_passage | "a release has to be written below its passage, so this releases nothing"
   partial_release       | "this releases only the paragraph with the quoted words, and not the rest of the answer"
   dates_out_of_order    | "by its date, this undoes a restriction that's written below it; check both dates"
-  undoes_mark_below     | "this undoes a restriction that's written below it with no date; if that came later, write it as [depois DATE ...]"
+  undoes_mark_below     | "this would undo a restriction that's written below it, so it releases nothing; if the release came later, move it down"
   second_source         | "a file is one source's notes, so these names and the earlier ones share all their terms"
   no_name_to_hide       | "no [fonte: NAME] mark says who the source is, so their name can't be hidden"
 }
