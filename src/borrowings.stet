@@ -285,6 +285,8 @@ fn all_taken(
 
 // Turns ranges of the two readings' words into ranges of the whole texts'.
 fn Borrowing.in_texts(self, written: Reading, said: Reading) -> Borrowing {
+  claim result.is_read_as(self, written, said)
+
   Borrowing {
     in_draft: written.in_text(@in_draft),
     in_notes: said.in_text(@in_notes),
@@ -294,12 +296,22 @@ fn Borrowing.in_texts(self, written: Reading, said: Reading) -> Borrowing {
 }
 
 fn taken_between(written: Reading, said: Reading, notes: Notes, min_words: Int) -> List<Borrowing> {
+  proved require every word in said.words { word.span.start < word.span.end }
+  claim every one in result { one.is_taken_between(written, said, notes, min_words) }
+  claim every used: Borrowing {
+    if used.is_taken_between(written, said, notes, min_words) {
+      any one in result { one.stands_for(used) }
+    }
+  }
+
   standings = said.words.map(word => notes.standing_of(word))
   prove standings == final_standings(notes, said.words)
   all_taken(written, said, standings, min_words).map(one => one.in_texts(written, said))
 }
 
 fn readings_of(notes: Notes) -> List<Reading> {
+  claim readings.are_both_ways(result, notes.transcript.words, notes.comments)
+
   enclosures = notes.enclosures()
   var ways = readings.with_and_without(notes.transcript.words, notes.comments)
   for edit reading in ways {
@@ -307,6 +319,22 @@ fn readings_of(notes: Notes) -> List<Reading> {
   }
 
   ways
+}
+
+fn taken_in_any_reading(draft: Draft, notes: Notes, min_words: Int) -> List<Borrowing> {
+  claim every one in result { one.is_taken(draft, notes, min_words) }
+  claim every used: Borrowing {
+    if used.is_taken(draft, notes, min_words) {
+      any one in result { one.stands_for(used) }
+    }
+  }
+
+  var found = List<Borrowing>()
+  for said in readings_of(notes) {
+    for written in draft.readings { found.append(taken_between(written, said, notes, min_words)) }
+  }
+
+  found
 }
 
 // Returns what the draft took from the notes, in the draft's order.
@@ -318,9 +346,5 @@ pub fn find(draft: Draft, notes: Notes, min_words: Int) -> List<Borrowing> {
     }
   }
 
-  candidates = readings_of(notes).flat_map(said => {
-    draft.readings.flat_map(written => taken_between(written, said, notes, min_words))
-  })
-
-  without_echoes(notes, candidates)
+  without_echoes(notes, taken_in_any_reading(draft, notes, min_words))
 }

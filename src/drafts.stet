@@ -16,6 +16,7 @@ pub type Draft {
 
 pub fn Draft.new(text: Str) -> Draft {
   claim result.text == text
+  claim readings.are_both_ways(result.readings, result.words, find_insertions(text, result.layout))
 
   layout = Layout(text)
   written = asides.spoken_words(text)

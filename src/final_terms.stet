@@ -80,14 +80,32 @@ spec fn repeats(mark: Mark, made: Ruling) -> Bool {
     and made.span.has(mark.span.start)
 }
 
-// `request` is made by the last word of `mark`, for the bytes from `start` to there.
-spec fn is_request_by(request: Ruling, mark: Mark, start: Int) -> Bool {
-  mark.meaning is :unmarked(restriction)
-    and request.applies
-    and request.restriction == restriction
+// `mark` asks by its last word for all of `made` up to there, as far back as a doubt reaches.
+spec fn covers_repeat(
+  request: Ruling,
+  mark: Mark,
+  made: Ruling,
+  layout: Layout,
+  transcript: Transcript,
+) -> Bool {
+  request.applies
+    and request.restriction == made.restriction
     and request.mark_at == mark.span.end
-    and request.span.start == start
+    and request.span.start <= max(made.span.start, doubt_start(layout, transcript, mark.span.start))
     and request.span.end == mark.span.end
+}
+
+// It asks for no more than that.
+spec fn is_repeat(
+  request: Ruling,
+  mark: Mark,
+  made: Ruling,
+  layout: Layout,
+  transcript: Transcript,
+) -> Bool {
+  repeats(mark, made)
+    and covers_repeat(request, mark, made, layout, transcript)
+    and request.span.start >= max(made.span.start, doubt_start(layout, transcript, mark.span.start))
 }
 
 spec fn Reading.has_its_requests(self, layout: Layout, transcript: Transcript) -> Bool {
@@ -95,24 +113,13 @@ spec fn Reading.has_its_requests(self, layout: Layout, transcript: Transcript) -
     and (every mark in @marks {
       every made in @at_the_time {
         if repeats(mark, made) {
-          any request in @repeats {
-            is_request_by(request, mark, request.span.start)
-              and request.span.start
-                <= max(made.span.start, doubt_start(layout, transcript, mark.span.start))
-          }
+          any request in @repeats { covers_repeat(request, mark, made, layout, transcript) }
         }
       }
     })
     and every request in @repeats {
       any mark in @marks {
-        any made in @at_the_time {
-          repeats(mark, made)
-            and is_request_by(
-              request,
-              mark,
-              max(made.span.start, doubt_start(layout, transcript, mark.span.start)),
-            )
-        }
+        any made in @at_the_time { is_repeat(request, mark, made, layout, transcript) }
       }
     }
 }

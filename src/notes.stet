@@ -201,6 +201,16 @@ fn Reader.settle(edit self, reading: Reading) -> List<Ruling> {
 // back as a doubt reaches. Even if that adds nothing, a release above its last word mustn't undo
 // it.
 fn repeat_by(mark: Mark, at_the_time: [Ruling], layout: Layout, transcript: Transcript) -> Ruling? {
+  claim every made in at_the_time {
+    if repeats(mark, made) {
+      result is some(request) and covers_repeat(request, mark, made, layout, transcript)
+    }
+  }
+
+  claim if result is some(request) {
+    any made in at_the_time { is_repeat(request, mark, made, layout, transcript) }
+  }
+
   :unmarked(restriction) = mark.meaning else return none
   Span { start, end } = mark.span
   in_force = at_the_time.filter(made => made.restriction == restriction and made.span.has(start))
