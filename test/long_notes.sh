@@ -53,3 +53,24 @@ test "$(grep -c Liberado copy)" = 1000
 test "$(grep -c Segredo copy)" = 0
 test "$(grep -c 'may be a restriction' warnings)" = 1000
 test "$(grep -c 'only the paragraph' warnings)" = 1000
+
+# Both texts are read in two ways here, and each line of the draft has a short quotation.
+awk 'BEGIN { for (n = 0; n < 300; n++) printf "— Segredo [o tal] s%d — disse (ontem).\n", n }' > speech
+code=0
+"$PROGRAM" check speech commented > report 2> warnings || code=$?
+test "$code" = 1
+test "$(tail -n 1 report)" = "300 problems found."
+
+# Each of these releases has a request below it, whose parenthesis is never closed.
+awk 'BEGIN {
+  for (n = 0; n < 1000; n++) {
+    printf "P: Pergunta %d?\nR: [off] Segredo s%d", n, n
+    for (i = 0; i < 145; i++) printf " de p%d", (n * 145 + i) % 5000
+    printf ". [on]\n[depois 2020-01-06 on: \"Segredo s%d\"]\n(pediu off de novo [on]\n", n
+  }
+}' > withdrawn
+
+"$PROGRAM" share withdrawn > copy 2> warnings
+test "$(grep -c Pergunta copy)" = 1000
+test "$(grep -c Segredo copy)" = 0
+test "$(grep -c 'written below it' warnings)" = 1000
