@@ -1,6 +1,8 @@
 # Notes
 
 ## Open questions
+- Should a text be read in more than two ways? Each reading keeps all of its parentheses or skips them all. So the draft "(Ninguém conferia [na prefeitura] as notas fiscais.)" passes, since one reading has the insertion and the other has none of the sentence.
+- Should an opening mark still cancel a doubt that's about earlier words? After `P: Isso foi em off?`, the reply `R: [off] Foi.` is the next thing, so the wording adds nothing, and the answer above stays in the copy with no warning. In the same way, `(pediu off de novo) [off]` doesn't stop a release above it.
 
 ## Rules that must always hold
 1. The shareable copy contains no passage whose final terms are off the record.

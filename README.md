@@ -77,33 +77,34 @@ The start of a later agreement, which is `depois` or `later` and then either a d
 ## What `check` reports
 It reports a run of words from an off-the-record passage, and the source's name in the same paragraph as a run that's not for attribution, or within 30 words of one. A run is four words in a row (`--words N`), whatever their case, accents, punctuation and asides, or fewer if they're a whole passage or a whole quotation. A passage runs as far as its terms do, and what an opening mark and its closing enclose is one too, whatever the terms next to it. When a line of the draft begins with "—" or "–", its words up to the next such dash, or else to the line's end, count as a quotation.
 
-Parentheses may hold a comment or the source's own words. So the notes are read both with and without their comments, and the draft both with and without its insertions, which are whatever it has in parentheses or square brackets that close within a paragraph. A run counts if either reading of the one shares it with either reading of the other, and its report quotes the draft from its first word to its last.
+Parentheses may hold a comment or the source's own words. So the notes are read both with and without their comments, and the draft both with and without its insertions, which are whatever it has in parentheses or square brackets that close within a paragraph. A run counts if either reading of the one shares it with either reading of the other, and its report quotes the draft from its first word to its last. A run that needs one pair of parentheses read and another skipped, in the same text, isn't found.
 
 It compares words and not meanings. It can't see a paraphrase, and neither it nor `share` can tell that a question or a detail gives the source away. Read the copy before you send it.
 
 ## What's proved, and what's tested
-**The proofs begin once the text has been read.** Telling what a mark says, noticing comments and other wordings with no brackets, and finding words, asides, paragraphs, labels, quotation marks and names are only tested. Given those, the following hold for any notes and any draft. The numbers are those of the rules in NOTES.md.
+**The proofs begin once the text has been read.** Telling what a mark says, noticing comments and other wordings with no brackets, and finding words, asides, insertions, paragraphs, labels, quotations, names and what a mark and its closing enclose are only tested. Given those, the following hold for any notes and any draft. The numbers are those of the rules in NOTES.md.
 
 **The copy (1)**
 - All that `share` writes to standard output, apart from help, is the copy of the notes that it read.
 - Any other bytes in place of those that are off the record give the same copy, as long as the terms and the names to hide stay the same.
 - The copy has each stretch that isn't off the record, in order, with its label, and `[...]` for each gap. If no name is hidden, their text is unchanged apart from whitespace. Hiding names without changing other words, deciding when to hide them, and the spacing are only tested.
 
-**The final terms (2, 3, 4 and 7)**
+**The final terms (2, 3, 4, 7 and 11)**
 - Every square bracket belongs to a mark. Each byte has just the terms that the marks give it, and is in exactly one stretch unless it's part of a `fonte` mark, an interview mark or an agreement.
 - A restriction that's opened in the interview lasts until its own closing, so one is still open after `[off] [off] [on]`. A doubtful one lasts until the next firm closing. With none, either lasts to the end. How far a doubt reaches back is only tested.
-- A closing with nothing open restricts the words since the last firm closing of its kind, or else since the first word. It restricts nothing if it ends a doubt.
+- A closing with nothing open, firm or doubtful, restricts the words since the last firm closing of its kind, or else since the first word. It restricts nothing if it ends a doubt.
 - A mark that can't be read puts both restrictions on the whole file, whatever else was agreed.
 - Otherwise the latest agreement decides the passage and the restriction that it names, and changes nothing else. Agreements go by date, with undated ones last, and then by their written order.
 - A withdrawal covers every passage that was found for it, or everything if none was. Only a firm, dated release of one certain passage lifts a restriction, and only above its own mark.
+- A release lifts nothing if any of its passage is restricted by an interview mark, a comment or a wording below it, even one whose restriction was already open. Each half of a pair is judged by itself. Telling which of a comment's words are below it is only tested.
 - A release by `resposta` stays in the answer and the paragraph where its words were found, and a plain quotation is certain only if it's found once. The rest of finding passages is only tested, including ranges and the extent of a withdrawn answer.
 
-**The check (5 and 6)**
-- Every run is found, whether it's long enough, a whole passage or a whole quotation.
-- Each part of a run that's off the record becomes a finding, and so does each part that's not for attribution and has a recognized name within 30 words or in its paragraph. The only exceptions are a lone word such as "de", and words inside a longer run that the source gave on looser terms, outside a question or a comment.
+**The check (5, 6 and 10)**
+- The notes are read with and without their comments, and the draft with and without its insertions. Every run that any two of those readings share is found, whether it's long enough, a whole passage or a whole quotation.
+- Each part of a run that's off the record becomes a finding, and so does each part that's not for attribution and has a recognized name within 30 words or in its paragraph. The only exceptions are a lone word such as "de", and words inside a longer run that the source gave on looser terms, outside a question or a comment, and that skips nothing.
 - Every finding is of words that the draft shares with a restricted passage.
 - `check` compares the whole draft with every file of notes that it's given. If it finishes, it exits with 1 when any has a finding, and with 0 when none has. The wording, order and line numbers of reports are only tested, as is which repeat of the same words they cite.
 
-Rules 8 and 9, on comments and pairs, are only tested, and so are the warnings and what `terms` prints. The proofs don't rule out a crash. That terms never change in the middle of a word is checked as `check` runs.
+Rules 8 and 9, on comments and pairs, are only tested, and so are the refusal of RTF and HTML, the warnings and what `terms` prints. The proofs don't rule out a crash. That terms never change in the middle of a word is checked as `check` runs.
 
-The tests compare the program with plain models on generated interviews, with hedged agreements and bad dates, and on generated drafts, with repeated words, questions, short quotations and names near the limit. They also try generated answers, comments, pairs and ranges, every wording listed above, and odd punctuation, line ends, wrapping and asides, and run the built program on notes of 300,000 words.
+The tests compare the program with plain models on generated interviews, with hedged agreements and bad dates, and on generated drafts, with repeated words, questions, comments, insertions, short quotations, speech and names near the limit. They also try generated answers, comments, doubts, pairs and ranges, every wording listed above, and odd punctuation, line ends, wrapping and asides, and run the built program on notes of 300,000 words.
