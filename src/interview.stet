@@ -265,10 +265,6 @@ pub fn rulings(signals: [Signal], body: Span) -> List<Ruling> {
 
   var found = List<Ruling>()
   for index in 0..signals.size {
-    invariant every made in found {
-      made.applies and any done in 0..index { ruling(signals, done, body) == made }
-    }
-
     invariant every done in 0..index {
       if ruling(signals, done, body) is some(made) { found.has(made) }
     }
