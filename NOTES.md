@@ -1,8 +1,8 @@
 # Notes
 
 ## Open questions
-- Should a text be read in more than two ways? Each reading keeps all of its parentheses or skips them all. So the draft "(Ninguém conferia [na prefeitura] as notas fiscais.)" passes, since one reading has the insertion and the other has none of the sentence.
-- Should an opening mark still cancel a doubt that's about earlier words? After `P: Isso foi em off?`, the reply `R: [off] Foi.` is the next thing, so the wording adds nothing, and the answer above stays in the copy with no warning. In the same way, `(pediu off de novo) [off]` doesn't stop a release above it.
+- Should more lines begin a turn in a transcript? `00:12:30 João:` (a time with no brackets), `falante 2:` and `João Pires (por telefone):` aren't labels by the rules, so that speech is taken for the speaker's above it, and their release frees it, with no warning.
+- Should the copy hide a surname that an unprotected speaker shares? It does, so if Marta Silva is protected, João Silva becomes `João [nome]`, from which a reader who knows him could guess hers.
 
 ## Rules that must always hold
 1. The shareable copy contains no passage whose final terms are off the record.
@@ -14,8 +14,9 @@
 7. Releasing an answer never releases a word outside the paragraph that I quoted.
 8. A comment that has one of the listed words never leaves the words right after it without that restriction, unless a mark closes or releases it.
 9. Two terms in one interview mark protect at least what the same two protect as separate marks.
-10. A run is still found when comments interrupt it in my notes, or insertions do in my draft.
+10. A run is still found when comments interrupt it in my notes, or insertions do in my draft, within the limit that README.md gives for its two readings of each text.
 11. A release never undoes an undated restriction that I wrote below it.
+12. In a transcript, one source's release never frees words that another source, or an unknown speaker, said.
 
 ## Other rules
 - "em off" means "don't use it at all", and not just "don't name me".
@@ -27,7 +28,7 @@
 - A line ends at LF, CR LF, a bare CR, a vertical tab or a Unicode line separator. It's blank if it has only spaces and zero-width characters.
 - A doubt doesn't stop at a long label in lower case in the middle of a sentence, which may be a wrapped line. It reaches back to the last answer whose label is certain, or else to the first answer.
 - A comment inside another counts by itself. So does one that follows an unclosed "(" in its paragraph, except that no opening mark cancels it.
-- An opening mark is "the next thing" after a comment if no word comes between them. Punctuation, blank lines, labels, asides and other marks may.
+- An opening mark is "the next thing" after a comment or a wording if no word and no label comes between them. Punctuation, blank lines, asides and other marks may.
 - Agreements of one day apply in the order in which they're written.
 - A date that's impossible, has a two-digit year or is after today (in UTC) counts as no date. An undated restriction can't be released until it's given one.
 - An agreement can't be read if its restriction is run together with its date, as in `6/1/2027,off`, if its terms begin with a slash, or if `tudo` follows a symbol, as in `'tudo'`.
@@ -35,16 +36,24 @@
 - A comment or a wording is below a release if any of its listed words is. It stops the release even if its restriction is already open, for the part of that restriction that its doubt reaches.
 - A release covers only text above its own mark. A withdrawal covers its passage wherever it is.
 - A range whose two quotations overlap, as in `"o preço" até "preço dobrou"`, is unclear, even if one of them is also found further off.
-- Withdrawing an answer leaves its question on the record.
-- A `[fonte]` mark that has a listed wording, as in `[fonte: Marta, não me cite]`, can't be read.
-- A second `[fonte]` mark adds names, with a warning. They all share the file's terms.
+- Withdrawing an answer leaves its question on the record, unless its label may be a wrapped line of that question.
+- A `[fonte]` or `[repórter]` mark that has a listed wording, as in `[fonte: Marta, não me cite]`, can't be read.
+- Outside a transcript, a second `[fonte]` mark adds names, with a warning. They all share the file's terms.
 - The copy has none of the reporter's marks. It has `[...]` for what's withheld, and labels what's not for attribution.
-- While any passage is not for attribution, the copy has `[nome]` for the source's names throughout.
+- While any passage is not for attribution, the copy has `[nome]` throughout for the names that it protects. In a transcript, a label or an aside protects none by itself.
 - The source's first name, and each whole entry of `[fonte]`, are recognized in any case. Other single words of a name need a capital, so "três dias" isn't Dias. Only that source's names are looked for.
 - A doubtful opening such as `[off?]` encloses a whole passage too, from the mark to its closing. A comment, a wording and an opening that's never closed don't.
 - A run that crosses into a restricted passage is reported for the restricted part, however short, unless that's one word such as "o" or "de". Such a word isn't reported as a whole passage or quotation either.
 - Restricted words aren't reported if they lie within a longer run that the same source gave on looser terms, in their own words. A run that takes in any word of a `P:` question or of a comment excuses nothing, and nor does one that's found only by skipping a comment or an insertion.
-- Words inside another report on the same terms aren't reported again, even if they're in an insertion that it skips.
+- Words inside another report on the same terms aren't reported again, even if they're in an insertion that it skips, unless they're beside a name that it doesn't give.
 - Only runs are read across comments and insertions. An agreement's passage, a name and a wording aren't, and an insertion's words count toward the 30.
+- In a transcript, a label ends at its line's first colon outside marks and asides. Spaces, punctuation and marks may come before that colon or before the first word, and so may asides in `P:`, `R:` and `Falante 2:`. The turn begins with what the line shows before the label, after any mark there.
+- A label's words all have to name one and the same speaker, and it can't have a "?". So `Marta Pires:` and `Marta (?):` begin an unknown speaker's answer. A label that fits only reporters begins a question.
+- A named label in lower case in the middle of a sentence may be a wrapped line, so its turn may belong to either speaker. It's restricted with the answers of either, protects the names of both, and isn't released by one source if another, or an unknown speaker, may have said it.
+- If a transcript's first label is like `Falante 2:`, and has words above it in its paragraph, withdrawing that answer takes the text above it too.
+- A "?" in the name after `por` makes the agreement doubtful. It releases nothing, and its restriction of `tudo` covers everyone.
+- In a transcript, a request below a release stops it only if the request reaches words that the release would free.
+- In a transcript, an agreement with no brackets is also noticed if `por` and a name come between its terms and a colon on the same line.
+- A run that crosses from one speaker's turn into another's is one run, and protects the names that any of its words do.
 - The command's messages are in English.
 - Warnings go to standard error, never quote the notes, and don't change the exit code.
