@@ -68,7 +68,7 @@ These wordings are noticed, as whole words, whatever their case and accents. **N
 | Anywhere in the notes | em off, é off, era off, foi off, off the record | não me cite, não me identifique, não cite meu nome, not for attribution, don't name me |
 | In capitals, or set apart on both sides by anything but a single space or hyphen, as in `— off —` | off | sem nome, unnamed |
 
-A comment is the text between "(" and its ")" in one paragraph, outside square brackets. A wording adds nothing if its opening mark is the next thing after it (or after its comment). Nor does it if its restriction is already open, though it still stops a release above it.
+A comment is the text between "(" and its ")" in one paragraph, outside square brackets. A wording adds nothing if its opening mark is the next thing after it (or after its comment), with no label between them. Nor does it if its restriction is already open, though it still stops a release above it.
 
 After a "(" that isn't closed in its paragraph, a comment's words count to the end of that paragraph, and no opening mark cancels them. For anything else, such a "(" begins no comment.
 

@@ -386,3 +386,19 @@ test "a release doesn't undo a request below it, but one below the request works
     expect ran.stderr.contains("below")
   })
 }
+
+test "an [off] in the reply doesn't cancel a doubt in the question" with scenarios {
+  body = """
+    P: Quem ganhou a licitação?
+    R: O dono é cunhado do secretário.
+    P: Isso foi em off?
+    R: [off] Foi. [on]
+    P: E o preço?
+    R: Dobrou em um ano.
+    """
+  shared = "P: Quem ganhou a licitação?\n[...]\nP: E o preço?\nR: Dobrou em um ano.\n"
+  with_tool(() => {
+    expect run_on("share", body)
+      == CommandResult { stdout: shared, stderr: warned(4, :hedged_restriction) }
+  })
+}

@@ -268,7 +268,7 @@ pub fn Notes.new(text: Str, today: Date) -> Notes {
   spec proper = marks.find(text, result.layout, today)
   claim is_permutation(
     result.reading.marks,
-    proper + unmarked.find(text, result.layout, result.transcript.words, proper),
+    proper + unmarked.find(text, result.layout, result.transcript, proper),
   )
   claim every placed in result.reading.agreed {
     placed.place == placed.agreement.passage.locate(text, result.layout, result.transcript)
@@ -280,7 +280,7 @@ pub fn Notes.new(text: Str, today: Date) -> Notes {
   // An unreadable mark may hold the source's words, so they count as spoken.
   unspoken = found.filter(mark => mark.meaning is not :unreadable).map(mark => mark.span)
   transcript = Transcript(text, layout, spans.around(unspoken, text.size))
-  missing = unmarked.find(text, layout, transcript.words, found)
+  missing = unmarked.find(text, layout, transcript, found)
   commented = spans.merged(comments.find(text, layout, found).comments)
 
   var reader = Reader { layout, transcript }

@@ -6,6 +6,7 @@ import ./layout { Layout }
 import ./marks { Mark }
 import ./spans { Span }
 import ./terms { Restriction }
+import ./transcript { Transcript }
 import ./wording { comment_hints, hints }
 import ./words { Word }
 
@@ -26,14 +27,22 @@ fn stands_out(text: Str, said: [Word], range: Span) -> Bool {
   })
 }
 
-// Returns true if a proper mark opens the restriction after `span`, before anything else is said.
-fn is_marked_next(said: [Word], span: Span, restriction: Restriction, proper: [Mark]) -> Bool {
+// Returns true if a proper mark opens the restriction after `span`, before anything else is said
+// and before the next label.
+fn is_marked_next(
+  transcript: Transcript,
+  span: Span,
+  restriction: Restriction,
+  proper: [Mark],
+) -> Bool {
+  said = transcript.words
   next = said.partition_point(word => word.span.start < span.end)
   proper.any(mark => {
     mark.span.start >= span.end
       and (next == said.size or mark.span.end <= said[next].span.start)
       and mark.meaning is :terms(stated)
       and stated.changes.any(change => change.applies and change.restriction == restriction)
+      and (transcript.turn_at(mark.span.start)?.span.start else 0) < span.end
   })
 }
 
@@ -100,9 +109,10 @@ fn begins_agreement(text: Str, said: [Word], index: Size) -> Bool {
 }
 
 // Returns a stand-in for each mark that seems to be missing from among the `proper` ones.
-pub fn find(text: Str, layout: Layout, said: [Word], proper: [Mark]) -> List<Mark> {
+pub fn find(text: Str, layout: Layout, transcript: Transcript, proper: [Mark]) -> List<Mark> {
   claim every stand_in in result { stand_in.meaning is :unmarked(_) | :unreadable }
 
+  said = transcript.words
   var requests = find_requests(text, layout, said, proper)
   var found = List<Mark>()
   for hint in hints {
@@ -112,7 +122,7 @@ pub fn find(text: Str, layout: Layout, said: [Word], proper: [Mark]) -> List<Mar
       if edit requests.first_where(each => each.stands_for(span, hint.restriction, proper))
           is some(request) {
         request.extend_over(span)
-      } else if not is_marked_next(said, span, hint.restriction, proper) {
+      } else if not is_marked_next(transcript, span, hint.restriction, proper) {
         found.push(Mark { span, meaning: :unmarked(hint.restriction) })
       }
     }
@@ -131,7 +141,10 @@ pub fn find(text: Str, layout: Layout, said: [Word], proper: [Mark]) -> List<Mar
 
   for request in requests {
     Request { comment, restriction, span, follows_unclosed } = request
-    if not follows_unclosed and is_marked_next(said, comment, restriction, proper) { continue }
+    if not follows_unclosed and is_marked_next(transcript, comment, restriction, proper) {
+      continue
+    }
+
     found.push(Mark { span, meaning: :unmarked(restriction) })
   }
 

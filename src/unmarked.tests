@@ -17,6 +17,19 @@ test "unless a mark already says where it begins" {
   expect outline("b [off] em off c [on] d") == "b -em -off -c d"
 }
 
+test "a mark after the next label doesn't, but one before that label does" {
+  (asked, opening, closing, sign) = each(
+    (each("em off?", "(pediu off)"), "[off]", "[on]", "-"),
+    (each("não me cite", "(anônima)"), "[sem nome]", "[com nome]", "~"),
+  )
+  above = "[fonte: Ana] R: b {each("", "\nP: c")} {asked}{each("\n", "\n\n", "\n[00:12:30] ")}"
+  label = each("P:", "R:")
+  expect outline("{above}{label} {opening} d {closing} e").starts_with("{sign}r {sign}b")
+  expect problems("{above}{label} {opening} d {closing} e") == [:hedged_restriction]
+  expect outline("{above}{opening} {label} d {closing} e").starts_with("r b")
+  expect problems("{above}{opening} {label} d {closing} e").is_empty()
+}
+
 test "an aside in the middle of such words doesn't hide them" {
   aside = each("[risos]", "[00:12:30]", "[...]")
   expect outline("P: b\nR: c em {aside} off d").ends_with("-off -d")
