@@ -16,7 +16,7 @@ pub fn is_aside(content: Str) -> Bool {
 }
 
 // Returns the asides in order. One text may have (risos) where another has [risos].
-fn find(text: Str) -> List<Span> {
+pub fn find(text: Str) -> List<Span> {
   var found = List<Span>(), opened: Size? = none
   for at, byte in text.bytes {
     if byte is '[' | '(' {

@@ -54,7 +54,7 @@ spec fn has_unreadable(found: [Mark]) -> Bool {
 
 spec fn is_in_notation(found: [Mark], at: Size) -> Bool {
   any mark in found {
-    mark.span.has(at) and mark.meaning is :source(_) | :terms(_) | :later(_)
+    mark.span.has(at) and mark.meaning is :source(_) | :reporter(_) | :terms(_) | :later(_)
   }
 }
 

@@ -5,11 +5,14 @@ import ./asides
 import ./layout { Layout }
 import ./names { Name }
 import ./spans { Span }
+import ./speakers { Cast }
 import ./terms { Restriction }
+import ./transcript { Transcript }
 import ./wording { Wording }
 
 pub type Meaning =
   | source(List<Name>)
+  | reporter(List<Name>)
   | terms(Wording)
   | later(Agreement)
   | aside                  // such as [risos] or [00:12:30]
@@ -21,7 +24,7 @@ pub data Mark { span: Span, meaning: Meaning }
 // Notation is never shown as part of a stretch.
 pub fn Mark.is_notation(self) -> Bool {
   match @meaning {
-    :source(_) | :terms(_) | :later(_) => true
+    :source(_) | :reporter(_) | :terms(_) | :later(_) => true
     :aside | :unmarked(_) | :unreadable => false
   }
 }
@@ -30,6 +33,7 @@ fn meaning_of(text: Str, span: Span, today: Date) -> Meaning {
   content = span.of(text).strip_prefix("[")?.strip_suffix("]")?.trim() else return :unreadable
   if asides.is_aside(content) { return :aside }
   if names.parse(content) is some(given) { return :source(given) }
+  if names.parse_reporter(content) is some(given) { return :reporter(given) }
   if agreements.parse(content, span.start, today) is some(agreement) { return :later(agreement) }
   if wording.parse_interview_mark(content) is some(stated) { :terms(stated) } else { :unreadable }
 }
@@ -58,6 +62,19 @@ fn bracketed(text: Str, layout: Layout) -> List<Span> {
   }
 
   found
+}
+
+// Reads what's said around the marks. An unreadable one may hold the source's words, so they count
+// as spoken.
+pub fn transcript_around(found: [Mark], text: Str, layout: Layout) -> Transcript {
+  var reporters = List<List<Name>>(), sources = List<List<Name>>()
+  for mark in found {
+    if mark.meaning is :reporter(given) { reporters.push(given) }
+    if mark.meaning is :source(given) { sources.push(given) }
+  }
+
+  unspoken = found.filter(mark => mark.meaning is not :unreadable).map(mark => mark.span)
+  Transcript(text, layout, Cast(reporters, sources), spans.around(unspoken, text.size))
 }
 
 // Returns the marks in order. They don't overlap.

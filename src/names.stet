@@ -1,4 +1,4 @@
-// The ways in which a text could identify a source, from a mark such as
+// The ways in which a text could identify a speaker, from a mark such as
 // [fonte: Marta da Silva, Tita, diretora de compras].
 import unicode
 import ./asides
@@ -15,7 +15,7 @@ const particles_and_titles: List<Text> = [
   "da", "das", "de", "do", "dos", "dr", "dra", "sr", "sra", "dona", "seu", "the", "of", "mr", "ms",
 ]
 
-fn is_capitalized(text: Str, word: Word) -> Bool {
+pub fn is_capitalized(text: Str, word: Word) -> Bool {
   unicode.is_upper(word.span.of(text).char_list()[0])
 }
 
@@ -35,16 +35,24 @@ fn forms_of(entry: Str, is_own_name: Bool) -> List<Name> {
   forms
 }
 
-// Reads the content of a mark. Returns none unless it gives at least one name, and nothing else.
-pub fn parse(content: Str) -> List<Name>? {
+// Reads the content of a mark that begins with one of `headings`, in any case. Returns none unless
+// it gives at least one name, and nothing else.
+fn parse_under(headings: [Text], content: Str) -> List<Name>? {
   (heading, some(listed)) = content.cut(':') else return none
+  if not headings.has(unicode.lower(heading.trim())) { return none }
   keys = words.keys(listed)
-  if heading.trim().lower_ascii() is not "fonte" | "source" { return none }
   if keys.is_empty() or wording.suggests_restriction(keys) { return none }
 
   var forms = List<Name>()
   for index, entry in listed.split_in(separators) { forms.append(forms_of(entry, index == 0)) }
   forms
+}
+
+pub fn parse(content: Str) -> List<Name>? { parse_under(["fonte", "source"], content) }
+
+// The accent may be written as a combining character.
+pub fn parse_reporter(content: Str) -> List<Name>? {
+  parse_under(["repórter", "repo\u{301}rter", "reporter"], content)
 }
 
 fn matches(text: Str, said: [Word], names: [Name]) -> List<Span> {
@@ -58,6 +66,11 @@ fn matches(text: Str, said: [Word], names: [Name]) -> List<Span> {
 // Returns the ranges of `said` that name the source, in order. Those that touch are joined.
 pub fn mentions(text: Str, said: [Word], names: [Name]) -> List<Span> {
   spans.merged(matches(text, said, names))
+}
+
+// Returns true if there are some words, and every one of them is part of a name.
+pub fn are_all_names(text: Str, said: [Word], names: [Name]) -> Bool {
+  mentions(text, said, names) == [Span { start: 0, end: said.size }]
 }
 
 // Returns the bytes that name the source, in order. Only a space joins one name to the next.

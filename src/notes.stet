@@ -1,4 +1,4 @@
-// One source's notes, with the final terms of every stretch.
+// The notes of one interview, with the final terms of every stretch.
 part final_terms, proofs/notes
 
 import time { Date }
@@ -128,7 +128,10 @@ fn Reader.add(edit self, mark: Mark) {
   at = mark.span.start
   match mark.meaning {
     :source(given) => {
-      if not @names.is_empty() { @warnings.push(Warning { at, problem: :second_source }) }
+      if not @names.is_empty() and not @transcript.cast.is_transcript() {
+        @warnings.push(Warning { at, problem: :second_source })
+      }
+
       @names.append(given)
     }
     :terms(stated) => @add_terms(at, stated)
@@ -136,7 +139,7 @@ fn Reader.add(edit self, mark: Mark) {
     :unmarked(restriction) => if not interview.is_surely_open(@signals, restriction) {
       @signals.push(@doubt(at, restriction))
     }
-    :aside => {}
+    :reporter(_) | :aside => {}
     :unreadable => @warnings.push(Warning { at, problem: :unreadable_mark })
   }
 }
@@ -261,6 +264,12 @@ fn outside_notation(found: [Mark], size: Size) -> List<Span> {
   spans.around(notation, size)
 }
 
+fn unknown_speakers(transcript: Transcript) -> List<Warning> {
+  transcript.turns
+    .filter(turn => turn.speaker is :unknown)
+    .map(turn => Warning { at: turn.span.start, problem: :unknown_speaker })
+}
+
 pub fn Notes.new(text: Str, today: Date) -> Notes {
   claim result.text == text
 
@@ -276,14 +285,11 @@ pub fn Notes.new(text: Str, today: Date) -> Notes {
 
   layout = Layout(text)
   found = marks.find(text, layout, today)
-
-  // An unreadable mark may hold the source's words, so they count as spoken.
-  unspoken = found.filter(mark => mark.meaning is not :unreadable).map(mark => mark.span)
-  transcript = Transcript(text, layout, spans.around(unspoken, text.size))
+  transcript = marks.transcript_around(found, text, layout)
   missing = unmarked.find(text, layout, transcript, found)
   commented = spans.merged(comments.find(text, layout, found).comments)
 
-  var reader = Reader { layout, transcript }
+  var reader = Reader { layout, transcript, warnings: unknown_speakers(transcript) }
   reading = reader.read(text, (found + missing).sorted_by(each => each.span.start))
   rulings = reader.settle(reading)
   stretches = terms.divide(outside_notation(found, text.size), rulings)

@@ -104,14 +104,14 @@ fn either_way(location: Location) -> Place { Place { to_restrict: location, to_r
 // them.
 pub spec fn is_with_quote(at: Size, quote: Span, layout: Layout, transcript: Transcript) -> Bool {
   transcript.turn_at(quote.start) is some(turn)
-    and turn.role is :answer
+    and turn.is_answer()
     and turn.span.has(at)
     and layout.is_one_paragraph(at, quote.start)
     and layout.is_one_paragraph(at, quote.end - 1)
 }
 
 spec fn is_in_answer(quote: Span, transcript: Transcript) -> Bool {
-  transcript.turn_at(quote.start)?.role is some(:answer)
+  transcript.turn_at(quote.start) is some(turn) and turn.is_answer()
 }
 
 // Some answer has the quoted words, and wherever one does, all of `span` is in that paragraph of
@@ -147,9 +147,10 @@ fn locate_answer(layout: Layout, transcript: Transcript, quotes: [Span]) -> Plac
 
     // A doubtful label ends a release, but not a restriction.
     joined = transcript.joined_turns(quote.start)
-    if turn.role is not :answer and joined[0].role is not :answer { continue }
+    if not turn.is_answer() and not joined[0].is_answer() { continue }
+    if joined[0].is_doubtful { answers.push(Span { start: 0, end: joined[0].span.start }) }
     answers.append(joined.map(part => part.span))
-    if turn.role is not :answer {
+    if not turn.is_answer() {
       may_fit_elsewhere = true
       continue
     }

@@ -1,3 +1,5 @@
+import ./speakers { Cast }
+
 const sample = """
   No café.
   P: Quem mandou pagar?
@@ -9,7 +11,8 @@ const sample = """
   """
 
 fn located(name: Str) -> Text {
-  transcript = Transcript(sample, Layout(sample), [Span { start: 0, end: sample.size }])
+  transcript =
+    Transcript(sample, Layout(sample), Cast([], []), [Span { start: 0, end: sample.size }])
   passage = parse(name) else return "unreadable"
   match passage.locate(sample, Layout(sample), transcript).to_restrict {
     :certain(span) => span.of(sample)

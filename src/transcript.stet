@@ -1,59 +1,40 @@
 // The words of an interview, and the questions and answers that they belong to.
 import ./asides
+import ./labels { Label }
 import ./layout { Layout }
 import ./spans { Span }
+import ./speakers { Cast, Speaker }
 import ./words { Word }
 
-pub type Role = question | answer
-
 // A turn begins with a label, such as "P:" or "R:" at the start of a line, and lasts until the
-// next. If `is_doubtful`, its label may be just a word in the turn before it.
-pub data Turn { span: Span, role: Role, is_doubtful: Bool }
+// next. If `is_doubtful`, its label may be just some words in the turn before it.
+pub data Turn { span: Span, speaker: Speaker, is_doubtful: Bool }
 
-fn Turn.is_answer_by(self, at: Size) -> Bool { @role is :answer and @span.start <= at }
+pub fn Turn.is_answer(self) -> Bool { @speaker is not :reporter }
+
+fn Turn.is_answer_by(self, at: Size) -> Bool { @is_answer() and @span.start <= at }
 
 pub type Transcript {
-  pub readonly words: List<Word>,  // without the labels, unless they're doubtful
-  turns: List<Turn>,
+  pub readonly cast: Cast,
+  pub readonly words: List<Word>,  // without the labels, unless they may be speech
+  pub readonly turns: List<Turn>,
 }
   claim every word in @words { word.span.start < word.span.end }
 
-table role_labeled(key: Str) -> Role? {
-  "p" or "pergunta" or "q" or "question" => :question
-  "r" or "resposta" or "a" or "answer"   => :answer
-  else                                   => none
-}
-
-// A line may wrap in the middle of a sentence such as "ele fez uma pergunta: quanto?".
-fn may_continue_sentence(text: Str, layout: Layout, previous: Word, label: Word) -> Bool {
-  label.key.size > 1
-    and label.span.of(text) == label.key
-    and layout.paragraph(previous.span.start) == layout.paragraph(label.span.start)
-    and not text[previous.span.end..label.span.start].char_list().any(c => c is '.' | '?' | '!')
-}
-
 // `spoken` has the parts of `text` that aren't marks, in order.
-pub fn Transcript.new(text: Str, layout: Layout, spoken: [Span]) -> Transcript {
-  var said = List<Word>(), turns = List<Turn>(), previous_line = 0
+pub fn Transcript.new(text: Str, layout: Layout, take cast: Cast, spoken: [Span]) -> Transcript {
   written = asides.leave_out(text, spoken.flat_map(span => words.split_within(text, span)))
-  for index, word in written {
-    line = layout.line(word.span.start)
-    if line != previous_line
-        and text.get(word.span.end) == ':'
-        and role_labeled(word.key) is some(role) {
-      is_doubtful =
-        not turns.is_empty() and may_continue_sentence(text, layout, written[index - 1], word)
-      if edit turns.last() is some(previous) { previous.span.end = word.span.start }
-      turns.push(Turn { span: Span { start: word.span.start, end: text.size }, role, is_doubtful })
-      if is_doubtful { said.push(word) }
-    } else {
-      said.push(word)
-    }
-
-    previous_line = line
+  var said = List<Word>(), turns = List<Turn>(), next_word = 0
+  for label in labels.find(text, layout, cast, spoken, written) {
+    Label { start, speaker, is_doubtful, unspoken } = label
+    said.extend(written[next_word..unspoken.start])
+    next_word = unspoken.end
+    if edit turns.last() is some(previous) { previous.span.end = start }
+    turns.push(Turn { span: Span { start, end: text.size }, speaker, is_doubtful })
   }
 
-  Transcript { words: said, turns }
+  said.extend(written[next_word..])
+  Transcript { cast, words: said, turns }
 }
 
 fn Transcript.turn_index(self, at: Size) -> Int {
@@ -81,20 +62,21 @@ pub fn Transcript.last_answer_start(self, at: Size) -> Size? {
 // Returns the turns that are one with the turn at `at`, if no doubtful label is really a label.
 pub fn Transcript.joined_turns(self, at: Size) -> [Turn] {
   index = @turn_index(at)
-  start = @turns[..index + 1].find_last_where(turn => not turn.is_doubtful) else return @turns[..0]
+  if index < 0 { return @turns[..0] }
+  start = @turns[..index + 1].find_last_where(turn => not turn.is_doubtful) else 0
   below = @turns[index + 1..]
   @turns[start..index + 1 + (below.find_where(turn => not turn.is_doubtful) else below.size)]
 }
 
 pub fn Transcript.may_be_in_question(self, at: Size) -> Bool {
-  @turn_at(at)?.role is some(:question) or @joined_turns(at).first()?.role is some(:question)
+  @turn_at(at)?.speaker is some(:reporter) or @joined_turns(at).first()?.speaker is some(:reporter)
 }
 
 test "a label begins a turn only at the start of a line" {
   text = "Café\nP: Qual?\n  R: O plano A: sair.\n\nSó."
-  transcript = Transcript(text, Layout(text), [Span { start: 0, end: text.size }])
+  transcript = Transcript(text, Layout(text), Cast([], []), [Span { start: 0, end: text.size }])
   expect transcript.words.map(word => word.key).join(" ") == "cafe qual o plano a sair so"
   expect transcript.turn_at(0) is none
-  expect transcript.turn_at(6)?.role == :question
+  expect transcript.turn_at(6)?.speaker == :reporter
   expect transcript.turn_at(text.size - 1)?.span.of(text) == "R: O plano A: sair.\n\nSó."
 }

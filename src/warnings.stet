@@ -21,5 +21,6 @@ pub table Problem       | message: Str {
   dates_out_of_order    | "by its date, this undoes a restriction that's written below it; check both dates"
   undoes_mark_below     | "this would undo a restriction that's written below it, so it releases nothing; if the release came later, move it down"
   second_source         | "a file is one source's notes, so these names and the earlier ones share all their terms"
+  unknown_speaker       | "it isn't clear which speaker this is, so no release covers this answer, and it protects every source"
   no_name_to_hide       | "no [fonte: NAME] mark says who the source is, so their name can't be hidden"
 }

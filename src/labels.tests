@@ -1,0 +1,116 @@
+import ./helpers { notes_of, outline, problems }
+
+const marta = "[fonte: Marta da Silva, Tita, diretora de compras]\n"
+const joao = "[fonte: João Silva Pires]\n"
+const ana = "[repórter: Ana Lima]\n"
+
+fn speakers_in(text: Str) -> List<Speaker> {
+  notes_of(text).transcript.turns.map(turn => turn.speaker)
+}
+
+fn said_in(text: Str) -> Text {
+  notes_of(text).transcript.words.map(word => word.key).join(" ")
+}
+
+test "a reporter's mark is written as a source's is, wherever it stands, and isn't shown" {
+  mark = "[{each("repórter", "REPÓRTER", "repo\u{301}rter", " Reporter ")}: Ana Lima, Aninha]"
+  text = each("{mark}{marta}{joao}Aninha: b", "{marta}Aninha: b {joao}{mark}")
+  expect speakers_in(text) == [:reporter]
+  expect outline(text) == "aninha b"
+  expect problems(text).is_empty()
+}
+
+test "one that gives no name, or hides a restriction, can't be read" {
+  expect problems(
+    each("[repórter]", "[repórter: ?]", "[repórter?: Ana]", "[repórter: Ana, em off]")
+  ) == [:unreadable_mark]
+}
+
+test "a label is any words that all name one speaker, or a role" {
+  (name, speaker) = each(
+    (
+      each(
+        "Marta",
+        "marta",
+        "MARTA DA SILVA",
+        "Tita",
+        "Marta Silva",
+        "Marta (diretora de compras)",
+      ),
+      Speaker.source(0),
+    ),
+    (each("João", "Joao Silva", "Pires"), Speaker.source(1)),
+    (each("Ana", "Lima", "Repórter", "reporter", "P", "Question"), Speaker.reporter),
+  )
+  before = each("", "  ", "[00:12:30] ", "(00:12) ", "- ")
+  after = each("", " ", " (00:12:30)", " [risos]")
+  text = "{marta}{joao}{ana}P: b.\n{before}{name}{after}: c: d"
+  expect speakers_in(text) == [:reporter, speaker]
+  expect said_in(text) == "b c d"
+  expect problems(text).is_empty()
+  expect notes_of(text).transcript.turns[1].span.of(text) == "{before}{name}{after}: c: d".trim()
+}
+
+test "a turn begins after a mark on its line, and a mark's colon makes no label" {
+  text = "{marta}{ana}[00:01] [off] (risos) Marta [on]: b\nSim [depois 6/1/2027 off: \"b\"]"
+  expect notes_of(text).transcript.turns.map(turn => turn.span.of(text).first_bytes(13))
+    == ["(risos) Marta"]
+}
+
+test "the speaker is unknown if the label fits several, or is R: among several sources" {
+  text = "{marta}{joao}{ana}[repórter: Rui Pires]\n{each("Silva", "Pires", "R", "Answer")}: b"
+  expect speakers_in(text) == [:unknown]
+  expect said_in(text) == "b"
+  expect problems(text) == [:unknown_speaker]
+  expect speakers_in("{marta}{ana}R: b\nSilva: c") == [:source(0), :source(0)]
+  expect speakers_in("{marta}{ana}[repórter: Ana Reis]\nAna: b") == [:reporter]
+}
+
+test "so it is if a name is also a role" {
+  expect speakers_in("[fonte: Rui, repórter]{ana}Repórter: b") == [:unknown]
+  expect speakers_in("[fonte: P]{ana}P: b") == [:unknown]
+  expect speakers_in("{marta}[repórter: A]A: b") == [:unknown]
+}
+
+test "any other short heading with a capital begins an unknown speaker's answer, and still counts" {
+  heading = each("Falante 2", "Ele", "É que ele", "Marta Pires", "Dra. Marta", "Marta (?)")
+  text = "{marta}{joao}{ana}Marta: b.\n{each("", "[00:01] ")}{heading}{each("", " (00:02)")}: c"
+  expect speakers_in(text) == [:source(0), :unknown]
+  expect said_in(text) == "b {words.keys(heading).join(" ")} c"
+  expect problems(text) == [:unknown_speaker]
+}
+
+test "no other line begins a turn" {
+  line =
+    each("ele disse: c", "pires: c", "Foi o que disse: c", "2 vezes: c", "Marta\n: c", "Marta - c")
+  expect speakers_in("{marta}{joao}{ana}João: b.\n{line}") == [:source(1)]
+}
+
+test "notes with no reporter have none of these labels" {
+  text = "{marta}{joao}R: b\nMarta: c\nRepórter: d\nFalante 2: e\nP (00:01): f"
+  expect speakers_in(text) == [:source(0)]
+  expect problems(text) == [:second_source]
+}
+
+test "a line that may be wrapped ends a release of an answer, but not a restriction" {
+  line = each("Ele disse", "marta", "joão", "diretora de compras", "repórter")
+  above = "{marta}[repórter: João]\nJoão: b?\nMarta:"
+  withdrawal = `[depois 6/1/2027 off: resposta "c"]`
+  release = `[depois 6/1/2027 on: resposta "c"]`
+  expect outline("{above} c\n{line}: d\nJoão: e {withdrawal}").ends_with("-d joao e")
+  expect outline("{above} c\n{line}: d [off?]").starts_with("joao b -marta -c")
+  released = outline("{above} [off] c\n{line}: d [on] {release}")
+  expect released.starts_with("joao b marta c -") and released.ends_with(" -d")
+}
+
+test "an unknown speaker's answer can be withdrawn even if it's the first turn" {
+  rest = "Falante 2: c\nAna: d" + `[depois 6/1/2027 off: resposta "c"]`
+  expect outline("{marta}{ana}{rest}") == "-falante -2 -c ana d"
+  expect outline("{marta}{ana}b\n\n{rest}") == "b -falante -2 -c ana d"
+  expect outline("{marta}{ana}b\n{rest}") == "-b -falante -2 -c ana d"
+}
+
+test "a doubt in a reporter's turn reaches the answer above it, across the next label" {
+  text = "{marta}{joao}{ana}Marta: b\nJoão: c\nAna: Foi em off?\n[00:01] João: [off] d [on] e"
+  expect outline(text) == "marta b -joao -c -ana -foi -em -off -00 -01 -joao -d e"
+}

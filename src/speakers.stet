@@ -1,0 +1,45 @@
+// Who takes part in an interview, from its [fonte] and [repórter] marks.
+import ./names { Name }
+import ./words { Word }
+
+// Sources are numbered from 0, in the order of their marks.
+pub type Speaker = reporter | source(Size) | unknown
+
+// Each item has one person's names.
+pub type Cast { reporters: List<List<Name>>, pub readonly sources: List<List<Name>> }
+
+// Each item has the names from one mark. With no reporter, they're all one source's.
+pub fn Cast.new(take reporters: List<List<Name>>, take sources: List<List<Name>>) -> Cast {
+  if reporters.is_empty() and sources.size > 1 {
+    Cast { reporters, sources: [sources.flatten()] }
+  } else {
+    Cast { reporters, sources }
+  }
+}
+
+// Only notes that name a reporter are a transcript, and tell their speakers apart.
+pub fn Cast.is_transcript(self) -> Bool { not @reporters.is_empty() }
+
+pub fn Cast.has_several_sources(self) -> Bool { @sources.size > 1 }
+
+// Returns the sources whom all of `said` names.
+pub fn Cast.sources_named(self, text: Str, said: [Word]) -> List<Size> {
+  var found = List<Size>()
+  for source, given in @sources {
+    if names.are_all_names(text, said, given) { found.push(source) }
+  }
+
+  found
+}
+
+// Returns who may be meant by a label such as "R:", which doesn't say which source it is.
+pub fn Cast.any_source(self) -> Speaker {
+  if @has_several_sources() { :unknown } else { :source(0) }
+}
+
+// Returns the speakers whom all of `said` names.
+pub fn Cast.speakers_named(self, text: Str, said: [Word]) -> List<Speaker> {
+  var found = @sources_named(text, said).map(source => Speaker.source(source))
+  if @reporters.any(given => names.are_all_names(text, said, given)) { found.push(:reporter) }
+  found
+}
