@@ -402,3 +402,38 @@ test "an [off] in the reply doesn't cancel a doubt in the question" with scenari
       == CommandResult { stdout: shared, stderr: warned(4, :hedged_restriction) }
   })
 }
+
+const marta_and_ana = "[fonte: Marta Figueiredo]\n[repórter: Ana Lima]\n"
+
+fn run_on_transcript(command: Str, notes: Str, draft: Str = "") -> CommandResult {
+  write_file("notas.txt", "{notes}\n")
+  write_file("materia.txt", draft)
+  run_command("{command} notas.txt")
+}
+
+test "withdrawing an answer in a transcript leaves the other turns in the copy" with scenarios {
+  body = """
+    Ana (00:00:05): Quem ganhou a licitação?
+    Marta (00:00:09): A Alfa. O dono é cunhado do secretário.
+    Ele disse: ninguém vai saber.
+    Repórter: E o preço?
+    [00:00:31] MARTA FIGUEIREDO: Dobrou em um ano.
+    [depois 2027-01-06 off: resposta "cunhado"]
+    """
+  shared = """
+    Ana (00:00:05): Quem ganhou a licitação?
+    [...]
+    Repórter: E o preço?
+    [00:00:31] MARTA FIGUEIREDO: Dobrou em um ano.
+
+    """
+  with_tool(() => {
+    ran = run_on_transcript("share", marta_and_ana + body)
+    expect ran == CommandResult {
+      stdout: shared,
+      stderr: warned(5, :unknown_speaker) + warned(8, :ambiguous_restriction),
+    }
+
+    expect ran.stderr.contains("speaker")
+  })
+}

@@ -1,6 +1,7 @@
 // The copy of the notes that may be shared.
 part proofs/share
 
+import ./layout { shows }
 import ./names { Name }
 import ./notes { Notes }
 import ./spans { Span }
@@ -114,7 +115,26 @@ fn add_spaced(edit written: Text, piece: Str) {
   written.add(if last == '\n' { piece.trim_prefix(" ") } else { piece })
 }
 
-fn write(parts: [Excerpt]) -> Text {
+// Returns true if the first thing that `span` shows is a transcript's turn, on its first line.
+fn begins_turn(notes: Notes, span: Span) -> Bool {
+  turn = notes.transcript.turn_from(span.start) else return false
+  span.has(turn.span.start)
+    and notes.layout.line(span.start) == notes.layout.line(turn.span.start)
+    and not notes.text[span.start..turn.span.start].char_list().any(shows)
+}
+
+// Says for each stretch whether it's shown, and needs a line of its own if it follows a gap.
+fn line_breaks(notes: Notes) -> List<Bool> {
+  notes.stretches.map(stretch => {
+    notes.transcript.cast.is_transcript()
+      and not stretch.standing.has(:off_record)
+      and begins_turn(notes, stretch.span)
+  })
+}
+
+const spaces = ascii_set(" \t")
+
+fn write(parts: [Excerpt], breaks: [Bool]) -> Text {
   claim visible(result) == seen_of(parts)
 
   var written = ""
@@ -124,6 +144,10 @@ fn write(parts: [Excerpt]) -> Text {
       :unnamed(text) => labeled_unnamed(text)
       :withheld if parts.get(index - 1) is some(:withheld) => continue
       :withheld => "[...]"
+    }
+
+    if breaks[index] and written.trim_chars(spaces).ends_with("[...]") {
+      add_spaced(edit written, "\n")
     }
 
     add_spaced(edit written, piece)
@@ -153,13 +177,13 @@ fn shareable_excerpts(notes: Notes) -> List<Excerpt> {
 // The reporter's marks are left out, since an agreement quotes the very words that it withdraws.
 pub fn shareable_copy(notes: Notes) -> Text {
   // Apart from whitespace, the copy is its excerpts and their labels, in order, and nothing else.
-  claim if write(shareable_excerpts(notes)).is_blank() {
+  claim if write(shareable_excerpts(notes), line_breaks(notes)).is_blank() {
     result.is_empty()
   } else {
     visible(result) == seen_of(shareable_excerpts(notes))
   }
 
-  written = write(shareable_excerpts(notes))
+  written = write(shareable_excerpts(notes), line_breaks(notes))
   if written.is_blank() { "" } else { "{written.trim()}\n" }
 }
 
@@ -170,10 +194,11 @@ spec fn differ_only_off_the_record(one: Notes, other: Notes) -> Bool {
 }
 
 // Any other bytes in place of those that are off the record give the same copy, as long as the
-// terms and the names to hide stay as they were.
+// terms, the names to hide and the start of each turn that's shown stay as they were.
 pub proof fn copy_ignores_what_is_off_the_record(one: Notes, other: Notes) {
   require differ_only_off_the_record(one, other), one.stretches == other.stretches
   require one.names == other.names, must_hide_name(one) == must_hide_name(other)
+  require line_breaks(one) == line_breaks(other)
   require excerpts(one) returns _, excerpts(other) returns _
 
   claim shareable_copy(one) == shareable_copy(other)

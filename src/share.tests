@@ -68,3 +68,27 @@ test "wherever the terms change, the copy loses each name and keeps all else" {
   expect shown.filter(word => word != "[nome]").join(" ")
     == "[sem nome] d [com nome] b [nome]. [nome], c"
 }
+
+const cast = "[fonte: Marta]\n[repórter: Ana]\n"
+
+test "in a transcript, a gap just before a turn ends its line" {
+  withdrawn = each(
+    "[off] Marta: b\n[on] ",
+    "[off] Marta: b\n[on]",
+    "[off] Marta: b\n[on] [fonte: Rui] ",
+    "[off] Marta: b [on]\n",
+    `Marta: b [depois 6/1/2027 off: resposta "b"]` + "\n",
+  )
+  turn = each("Ana: c", "[00:12:30] Ana: c", "- P: c")
+  expect copy_of("{cast}{withdrawn}{turn}") == "[...]\n{turn}\n"
+}
+
+test "so it does before a turn that's not for attribution" {
+  expect copy_of("{cast}[off] Ana: b\n[on, sem nome] Marta: c")
+    == "[...]\n[sem nome] [nome]: c [com nome]\n"
+}
+
+test "a gap within a turn doesn't, and nor does any in other notes" {
+  expect copy_of("{cast}Marta: [off] b\n[on] c\nAna: d") == "Marta: [...] c\nAna: d\n"
+  expect copy_of("[fonte: Marta]\n[off] R: b\n[on] P: c") == "[...] P: c\n"
+}

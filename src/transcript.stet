@@ -43,6 +43,11 @@ fn Transcript.turn_index(self, at: Size) -> Int {
 
 pub fn Transcript.turn_at(self, at: Size) -> Turn? { @turns.get(@turn_index(at)) }
 
+// Returns the first turn that begins at `at` or below it.
+pub fn Transcript.turn_from(self, at: Size) -> Turn? {
+  @turns.get(@turns.partition_point(turn => turn.span.start < at))
+}
+
 // Returns where the turn at `at` begins, if no doubtful label is really a label.
 pub fn Transcript.earliest_turn_start(self, at: Size) -> Size? {
   claim if result is some(start) { start <= at }
