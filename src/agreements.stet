@@ -1,4 +1,5 @@
-// Later changes of terms, which are written [depois DATE TERMS: PASSAGE].
+// Later changes of terms, which are written [depois DATE TERMS: PASSAGE]. In a transcript, "por
+// NAME" may follow the terms.
 import time { Date }
 import ./layout { Layout }
 import ./passages { Location, Passage, Place }
@@ -9,7 +10,8 @@ import ./warnings { Problem, Warning }
 import ./wording { Change, Wording }
 import ./words
 
-pub data Agreement { at: Size, date: Date?, wording: Wording, passage: Passage }
+// `by` is the name of whoever made it, as it was written.
+pub data Agreement { at: Size, date: Date?, wording: Wording, by: Text?, passage: Passage }
 
 const digits = ascii_set("0123456789")
 
@@ -21,19 +23,28 @@ fn parse_date(text: Str) -> Date? {
 }
 
 // What comes before the colon. `date` is empty if none was written.
-data Heading { date: Text, terms: Text }
+data Heading { date: Text, terms: Text, by: Text? }
 
 fn split_heading(heading: Str) -> Heading? {
   var fields = heading.words().list()
   if fields.size < 2 or fields.remove(0).lower_ascii() is not "depois" | "later" { return none }
 
   date = if fields[0][0].is_digit() { fields.remove(0).trim_suffix(",") } else { "" }
-  Heading { date, terms: fields.join(" ") }
+  rest = fields.join(" ")
+  link = words.split(rest).first_where(word => word.key is "por" | "by")
+    else return Heading { date, terms: rest, by: none }
+  Heading { date, terms: rest[..link.span.start], by: rest[link.span.end..] }
 }
 
 // Returns true if `text` starts as an agreement does.
-pub fn is_begun(text: Str) -> Bool {
-  split_heading(text.cut(':').0) is some(heading) and wording.parse(heading.terms) is not none
+pub fn is_begun(text: Str, is_transcript: Bool) -> Bool {
+  (before, after) = text.cut(':')
+  heading = split_heading(before) else return false
+
+  // Any words may follow "later on by", and a colon on another line is likely to be a label's.
+  wording.parse(heading.terms) is not none
+    and (heading.by is none
+      or (is_transcript and after is not none and Layout(before).line_starts.size == 1))
 }
 
 // A bad date is dropped, and a restriction mustn't go with it, as in "depois 6/1/2027,off sem
@@ -52,10 +63,12 @@ pub fn parse(content: Str, at: Size, today: Date) -> Agreement? {
   if heading.has_restriction_in_date() or heading.terms.starts_with("/") { return none }
   stated = try wording.parse(heading.terms)
   written = parse_date(heading.date)
+  is_queried = passages.is_queried(passage) or (heading.by is some(name) and name.has('?'))
   Agreement {
     at,
     date: if written is some(date) and date <= today { date } else { none },
-    wording: Wording { ..stated, is_hedged: stated.is_hedged or passages.is_queried(passage) },
+    wording: Wording { ..stated, is_hedged: stated.is_hedged or is_queried },
+    by: heading.by,
     passage: try passages.parse(passage),
   }
 }

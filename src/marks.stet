@@ -29,6 +29,10 @@ pub fn Mark.is_notation(self) -> Bool {
   }
 }
 
+fn Mark.maker(self) -> Text? {
+  if @meaning is :later(agreement) { agreement.by } else { none }
+}
+
 fn meaning_of(text: Str, span: Span, today: Date) -> Meaning {
   content = span.of(text).strip_prefix("[")?.strip_suffix("]")?.trim() else return :unreadable
   if asides.is_aside(content) { return :aside }
@@ -89,5 +93,13 @@ pub fn find(text: Str, layout: Layout, today: Date) -> List<Mark> {
     }
   }
 
-  bracketed(text, layout).map(span => Mark { span, meaning: meaning_of(text, span, today) })
+  found = bracketed(text, layout).map(span => Mark { span, meaning: meaning_of(text, span, today) })
+  if found.all(mark => mark.maker() is none) { return found }
+
+  // Only the labels can tell whether an agreement names a source who has an answer.
+  transcript = transcript_around(found, text, layout)
+  found.map(mark => {
+    is_misnamed = mark.maker() is some(name) and transcript.source_named(name) is none
+    if is_misnamed { Mark { ..mark, meaning: :unreadable } } else { mark }
+  })
 }

@@ -8,7 +8,8 @@ import ./words { Word }
 
 // A turn begins with a label, such as "P:" or "R:" at the start of a line, and lasts until the
 // next. If `is_doubtful`, its label may be just some words in the turn before it.
-pub data Turn { span: Span, speaker: Speaker, is_doubtful: Bool }
+// `possible_speakers` then has that turn's too, as well as the label's.
+pub data Turn { span: Span, speaker: Speaker, is_doubtful: Bool, possible_speakers: List<Speaker> }
 
 pub fn Turn.is_answer(self) -> Bool { @speaker is not :reporter }
 
@@ -29,8 +30,21 @@ pub fn Transcript.new(text: Str, layout: Layout, take cast: Cast, spoken: [Span]
     Label { start, speaker, is_doubtful, unspoken } = label
     said.extend(written[next_word..unspoken.start])
     next_word = unspoken.end
-    if edit turns.last() is some(previous) { previous.span.end = start }
-    turns.push(Turn { span: Span { start, end: text.size }, speaker, is_doubtful })
+
+    var possible_speakers: List<Speaker> = [speaker]
+    if edit turns.last() is some(previous) {
+      previous.span.end = start
+      if is_doubtful {
+        possible_speakers.extend(previous.possible_speakers.filter(other => other != speaker))
+      }
+    }
+
+    turns.push(Turn {
+      span: Span { start, end: text.size },
+      speaker,
+      is_doubtful,
+      possible_speakers,
+    })
   }
 
   said.extend(written[next_word..])
@@ -75,6 +89,13 @@ pub fn Transcript.joined_turns(self, at: Size) -> [Turn] {
 
 pub fn Transcript.may_be_in_question(self, at: Size) -> Bool {
   @turn_at(at)?.speaker is some(:reporter) or @joined_turns(at).first()?.speaker is some(:reporter)
+}
+
+// Returns the source whom an agreement means by `name`, if it fits just one, who has an answer.
+pub fn Transcript.source_named(self, name: Str) -> Size? {
+  if not @cast.is_transcript() { return none }
+  [source] = @cast.sources_named(name, asides.spoken_words(name)) else return none
+  if @turns.any(turn => turn.speaker == :source(source)) { source } else { none }
 }
 
 test "a label begins a turn only at the start of a line" {

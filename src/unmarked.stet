@@ -102,10 +102,13 @@ fn starts_with_dated_terms(text: Str, said: [Word]) -> Bool {
 }
 
 // Matches a later agreement that lacks its square brackets.
-fn begins_agreement(text: Str, said: [Word], index: Size) -> Bool {
+fn begins_agreement(text: Str, transcript: Transcript, index: Size) -> Bool {
+  said = transcript.words
   said[index].key is "depois" | "later"
-    and (agreements.is_begun(text[said[index].span.start..].first_bytes(heading_bytes))
-      or starts_with_dated_terms(text, said[index + 1..].first_items(heading_words)))
+    and (agreements.is_begun(
+      text[said[index].span.start..].first_bytes(heading_bytes),
+      transcript.cast.is_transcript(),
+    ) or starts_with_dated_terms(text, said[index + 1..].first_items(heading_words)))
 }
 
 // Returns a stand-in for each mark that seems to be missing from among the `proper` ones.
@@ -129,7 +132,7 @@ pub fn find(text: Str, layout: Layout, transcript: Transcript, proper: [Mark]) -
   }
 
   for index, word in said {
-    if begins_agreement(text, said, index) {
+    if begins_agreement(text, transcript, index) {
       found.push(Mark { span: word.span, meaning: :unreadable })
     }
   }
