@@ -3,6 +3,7 @@
 import time { Date }
 import ./layout { Layout }
 import ./passages { Location, Passage, Place }
+import ./scopes { Scope }
 import ./spans { Span }
 import ./terms { Restriction, Ruling }
 import ./transcript { Transcript }
@@ -73,7 +74,8 @@ pub fn parse(content: Str, at: Size, today: Date) -> Agreement? {
   }
 }
 
-// Returns the bytes for which one of an agreement's changes holds, in notes of `size` bytes.
+// Returns the bytes for which one of an agreement's changes holds, whoever spoke, in notes of
+// `size` bytes.
 fn Agreement.reach(self, change: Change, location: Location, size: Size) -> List<Span> {
   if change.applies {
     return match location {
@@ -101,27 +103,41 @@ spec fn covers(rulings: [Ruling], at: Int) -> Bool {
   any ruling in rulings { ruling.span.start <= at < ruling.span.end }
 }
 
-fn Agreement.rulings(self, change: Change, location: Location, size: Size) -> List<Ruling> {
+fn Agreement.rulings(
+  self,
+  change: Change,
+  location: Location,
+  scope: Scope,
+  size: Size,
+) -> List<Ruling> {
   claim every ruling in result {
     ruling.restriction == change.restriction and ruling.applies == change.applies
   }
 
-  // A restriction covers all that it might mean, and no more.
+  // Within its scope, a restriction covers all that it might mean, and no more.
   claim if change.applies {
-    every at in 0..size { covers(result, at) == might_mean(location, at) }
+    every at in 0..size {
+      covers(result, at) == (might_mean(location, at) and spans.cover(scope.of(change), at))
+    }
   }
 
   // A release covers the part of its passage that's above it, and nothing if it's at all unclear.
   spec is_clear = @date is not none and not @wording.is_hedged and location is :certain(_)
   claim if not change.applies {
     every at in 0..size {
-      covers(result, at) == (is_clear and might_mean(location, at) and at < @at)
+      covers(result, at)
+        == (is_clear
+          and might_mean(location, at)
+          and at < @at
+          and spans.cover(scope.of(change), at))
     }
   }
 
-  @reach(change, location, size).map(span => {
-    Ruling { span, restriction: change.restriction, applies: change.applies, mark_at: @at }
-  })
+  @reach(change, location, size)
+    .flat_map(span => spans.within(scope.of(change), span))
+    .map(span => {
+      Ruling { span, restriction: change.restriction, applies: change.applies, mark_at: @at }
+    })
 }
 
 // One of `requests` restricts some of these bytes, and is written below the agreement.
@@ -141,15 +157,27 @@ pub spec fn Agreement.is_above_request(
   }
 }
 
-// A restriction covers all that it might mean. A release covers the part of its passage that's
-// above it, and nothing if it's at all unclear or would undo a request below it.
-spec fn Agreement.reaches(self, change: Change, place: Place, requests: [Ruling], at: Int) -> Bool {
+// Within its scope, a restriction covers all that it might mean. A release covers the part of its
+// passage that's above it, and nothing if it's at all unclear or would undo a request below it.
+spec fn Agreement.reaches(
+  self,
+  change: Change,
+  place: Place,
+  scope: Scope,
+  requests: [Ruling],
+  at: Int,
+) -> Bool {
+  if not spans.cover(scope.of(change), at) { return false }
   if change.applies { return might_mean(place.to_restrict, at) }
   @date is not none
     and not @wording.is_hedged
     and place.to_release is :certain(span)
     and span.start <= at < min(span.end, @at)
-    and not @is_above_request(change.restriction, span.start, min(span.end, @at), requests)
+    and every part in scope.to_release {
+      start = max(part.start, span.start)
+      end = min(part.end, min(span.end, @at))
+      start >= end or not @is_above_request(change.restriction, start, end, requests)
+    }
 }
 
 // Whether the agreement imposes a restriction on this byte or lifts it. It's none if it does
@@ -157,12 +185,13 @@ spec fn Agreement.reaches(self, change: Change, place: Place, requests: [Ruling]
 pub spec fn Agreement.verdict(
   self,
   place: Place,
+  scope: Scope,
   requests: [Ruling],
   restriction: Restriction,
   at: Int,
 ) -> Bool? {
   @wording.changes.last_where(
-    change => change.restriction == restriction and @reaches(change, place, requests, at)
+    change => change.restriction == restriction and @reaches(change, place, scope, requests, at)
   )?.applies
 }
 
@@ -172,17 +201,24 @@ fn Agreement.is_overruled(
   self,
   change: Change,
   place: Place,
+  scope: Scope,
   requests: [Ruling],
   size: Size,
 ) -> Bool {
-  not change.applies and @rulings(change, place.to_release, size)
+  not change.applies and @rulings(change, place.to_release, scope, size)
     .any(release => { requests.any(request => undoes_later_mark(release, request)) })
 }
 
-fn Agreement.all_rulings(self, place: Place, requests: [Ruling], size: Size) -> List<Ruling> {
+fn Agreement.all_rulings(
+  self,
+  place: Place,
+  scope: Scope,
+  requests: [Ruling],
+  size: Size,
+) -> List<Ruling> {
   claim every restriction: Restriction {
     every at in 0..size {
-      terms.verdict(result, restriction, at) == @verdict(place, requests, restriction, at)
+      terms.verdict(result, restriction, at) == @verdict(place, scope, requests, restriction, at)
     }
   }
 
@@ -192,13 +228,13 @@ fn Agreement.all_rulings(self, place: Place, requests: [Ruling], size: Size) -> 
       every at in 0..size {
         terms.verdict(made, restriction, at)
           == @wording.changes[..index].last_where(
-            done => done.restriction == restriction and @reaches(done, place, requests, at)
+            done => done.restriction == restriction and @reaches(done, place, scope, requests, at)
           )?.applies
       }
     }
 
-    if @is_overruled(change, place, requests, size) { continue }
-    more = @rulings(change, place.location(change), size)
+    if @is_overruled(change, place, scope, requests, size) { continue }
+    more = @rulings(change, place.location(change), scope, size)
 
     made.append(more)
   }
@@ -223,6 +259,15 @@ fn Agreement.problems(self, place: Place) -> List<Problem> {
   }
 
   found
+}
+
+// Returns why a release has nothing of its maker's to free, if that's so.
+fn Agreement.speaker_problem(self, place: Place, scope: Scope, transcript: Transcript) -> Problem? {
+  if @wording.changes.all(change => change.applies) { return none }
+  if @by is none and transcript.cast.has_several_sources() { return :release_by_nobody }
+  :certain(span) = place.to_release else return none
+  if span.start >= @at or scope.to_release.any(part => part.start < @at) { return none }
+  :release_of_other_speaker
 }
 
 // Returns true if the answer has words above the mark that its release doesn't reach.
@@ -267,8 +312,8 @@ fn undoes_later_mark(release: Ruling, earlier: Ruling) -> Bool {
     and earlier.span.overlaps(release.span)
 }
 
-// An agreement, and where its passage was found.
-pub data Placed { agreement: Agreement, place: Place }
+// An agreement, where its passage was found, and how far into that it may reach.
+pub data Placed { agreement: Agreement, place: Place, scope: Scope }
 
 // Finds each agreement's passage. The result is in the agreed order.
 pub fn place_all(
@@ -285,10 +330,12 @@ pub fn place_all(
   claim every placed in result {
     agreements.has(placed.agreement)
       and placed.place == placed.agreement.passage.locate(text, layout, transcript)
+      and placed.scope == Scope(placed.agreement.by, placed.place, transcript, text.size)
   }
 
   in_agreed_order(agreements).map(agreement => {
-    Placed { agreement, place: agreement.passage.locate(text, layout, transcript) }
+    place = agreement.passage.locate(text, layout, transcript)
+    Placed { agreement, place, scope: Scope(agreement.by, place, transcript, text.size) }
   })
 }
 
@@ -306,7 +353,7 @@ pub spec fn last_verdict(
   at: Int,
 ) -> Bool? {
   last = agreed.last() else return none
-  last.agreement.verdict(last.place, requests, restriction, at)
+  last.agreement.verdict(last.place, last.scope, requests, restriction, at)
     else last_verdict(agreed[..agreed.size - 1], requests, restriction, at)
 }
 
@@ -317,11 +364,12 @@ pub proof fn last_verdict_is_last(
   at: Int,
 ) {
   spec last = agreed.last_where(
-    placed => placed.agreement.verdict(placed.place, requests, restriction, at) is not none
+    placed => placed.agreement.verdict(placed.place, placed.scope, requests, restriction, at)
+      is not none
   )
   claim last_verdict(agreed, requests, restriction, at)
     == if last is some(placed) {
-      placed.agreement.verdict(placed.place, requests, restriction, at)
+      placed.agreement.verdict(placed.place, placed.scope, requests, restriction, at)
     } else {
       none
     }
@@ -344,9 +392,13 @@ pub fn settle(
 
   var rulings = List<Ruling>()
   for placed in agreed {
-    Placed { agreement, place } = placed
-    made = agreement.all_rulings(place, requests, size)
+    Placed { agreement, place, scope } = placed
+    made = agreement.all_rulings(place, scope, requests, size)
     var problems = agreement.problems(place)
+    if agreement.speaker_problem(place, scope, transcript) is some(problem) {
+      problems.push(problem)
+    }
+
     releases = made.filter(ruling => not ruling.applies)
     if not releases.is_empty() and agreement.leaves_out_words(place, transcript) {
       problems.push(:partial_release)
@@ -357,7 +409,7 @@ pub fn settle(
     }
 
     if agreement.wording.changes.any(
-      change => agreement.is_overruled(change, place, requests, size)
+      change => agreement.is_overruled(change, place, scope, requests, size)
     ) {
       problems.push(:undoes_mark_below)
     }

@@ -127,7 +127,7 @@ spec fn Reading.has_its_requests(self, layout: Layout, transcript: Transcript) -
 spec fn Reading.requests(self) -> [Ruling] { @at_the_time + @repeats }
 
 spec fn Reading.verdict(self, placed: Placed, restriction: Restriction, at: Int) -> Bool? {
-  placed.agreement.verdict(placed.place, @requests(), restriction, at)
+  placed.agreement.verdict(placed.place, placed.scope, @requests(), restriction, at)
 }
 
 // An unreadable mark overrides the agreements, and they override the interview.
@@ -172,7 +172,7 @@ pub proof fn latest_agreement_decides(
 }
 
 // The agreement is firm and dated, and lifts this restriction from one certain passage, which has
-// this byte above the agreement's mark.
+// this byte above the agreement's mark and in its scope.
 spec fn clearly_releases(placed: Placed, restriction: Restriction, at: Size) -> Bool {
   placed.agreement.wording.changes.has(Change { restriction, applies: false })
     and not placed.agreement.wording.is_hedged
@@ -180,6 +180,7 @@ spec fn clearly_releases(placed: Placed, restriction: Restriction, at: Size) -> 
     and at < placed.agreement.at
     and placed.place.to_release is :certain(span)
     and span.start <= at < span.end
+    and spans.cover(placed.scope.to_release, at)
 }
 
 spec fn Notes.is_clearly_released(self, restriction: Restriction, at: Size) -> Bool {

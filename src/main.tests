@@ -437,3 +437,40 @@ test "withdrawing an answer in a transcript leaves the other turns in the copy" 
     expect ran.stderr.contains("speaker")
   })
 }
+
+const two_sources = """
+  [fonte: Marta Figueiredo, diretora de compras]
+  [fonte: João Pires]
+  [repórter: Ana Lima]
+
+  """
+
+test "one source's release leaves the other's words out of the copy" with scenarios {
+  body = """
+    Ana: E o contrato? [off]
+    Marta: O dono é cunhado do secretário.
+    João: O preço dobrou em um ano.
+    Falante 4: Eu levei o envelope.
+    Ana: Quando foi assinado?
+    João: Em maio.
+    Marta: Foi em abril. [on]
+    Ana: Obrigada.
+    [depois 2027-01-06 on por João: tudo]
+    [depois 2027-01-07 on: "Foi em abril"]
+    """
+  shared = """
+    Ana: E o contrato? [...]
+    João: O preço dobrou em um ano.
+    [...]
+    João: Em maio.
+    [...]
+    Ana: Obrigada.
+
+    """
+  with_tool(() => {
+    expect run_on_transcript("share", two_sources + body) == CommandResult {
+      stdout: shared,
+      stderr: warned(7, :unknown_speaker) + warned(13, :release_by_nobody),
+    }
+  })
+}

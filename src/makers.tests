@@ -1,5 +1,6 @@
 // Tries agreements that say who made them.
 import ./helpers { outline, problems }
+import ./warnings { Problem }
 
 const marta = "[fonte: Marta Silva, diretora de compras]\n"
 const joao = "[fonte: João Silva]\n"
@@ -39,4 +40,61 @@ test "a transcript's agreement is noticed without its brackets, even if it has a
   expect problems("{marta}{ana}Marta: b.\ndepois off por Marta: tudo") == [:unreadable_mark]
   expect problems("{marta}R: b.\ndepois off por Marta: tudo").is_empty()
   expect problems("{marta}{ana}Marta: Later on by email.{each("", "\nAna: b")}").is_empty()
+}
+
+const all_off = "b\nAna: c?\nMarta: d.\nJoão: e.\nR: f.\nFalante 3: g.\nMarta: h. [on]\n"
+
+fn free_words(text: Str) -> Text {
+  outline(text)
+    .words()
+    .filter(word => word.size == 1 and word != "r")
+    .map(word => "{word}")
+    .join(" ")
+}
+
+test "among several sources, a release frees only its own source's answers" {
+  text = "{marta}{joao}{ana}[off] {all_off}"
+  whole = each("tudo", `"b" até "h"`)
+  expect free_words("{text}[depois 6/1/2027 on por Marta: {whole}]") == "d h"
+  expect free_words("{text}[depois 6/1/2027 on por João: {whole}]") == "e"
+  expect free_words(text + `[depois 6/1/2027 on por Marta: "c d e"]`) == "d"
+  expect free_words(text + `[depois 6/1/2027 on por Marta: resposta "h"]`) == "h"
+}
+
+test "it warns if it has no name, or none of its passage is that source's" {
+  (rest, problem) = each(
+    (each("on: tudo", `on: "d"`), Problem.release_by_nobody),
+    (
+      "on por Marta: {each(`"b"`, `"c"`, `resposta "e"`, `"f"`, `"g"`)}",
+      Problem.release_of_other_speaker,
+    ),
+  )
+  text = "{marta}{joao}{ana}[off] {all_off}[depois 6/1/2027 {rest}]"
+  expect free_words(text) == ""
+  expect problems(text) == [:unknown_speaker, :unknown_speaker, problem]
+  expect problem.message.contains("speaker")
+}
+
+test "so it does if that source's only answer is below it" {
+  text = "{marta}{joao}{ana}[off] João: b [depois 6/1/2027 on por Marta: tudo]\nMarta: c [on]"
+  expect free_words(text) == ""
+  expect problems(text) == [:release_of_other_speaker]
+}
+
+test "the only source's release frees all but unknown speakers' answers" {
+  text = "{marta}{ana}[off] {all_off}[depois 6/1/2027 on{each("", " por Marta")}: tudo]"
+  expect free_words(text) == "b c d f h"
+}
+
+test "a name that may be a wrapped word doesn't hand one source's words to another" {
+  text = "{marta}{joao}{ana}Marta: [off] b.\n{each("João", "Falante 3")}: cc\nmarta: d [on]"
+  expect free_words("{text} [depois 6/1/2027 on por Marta: tudo]") == "b"
+  expect free_words("{text} [depois 6/1/2027 on por Marta: tudo]".replace("cc", "cc.")) == "b d"
+}
+
+test "a request below a release stops it only if it's about words that it would free" {
+  interview = "{marta}{joao}{ana}[off] Marta: b\nJoão: c [on]\n"
+  expect free_words("{interview}[depois 6/1/2027 on por Marta: tudo] (pediu off)") == "b"
+  expect free_words("{interview}[depois 6/1/2027 on por João: tudo] (pediu off)") == ""
+  expect problems("{interview}[depois 6/1/2027 on por João: tudo] (off)").has(:undoes_mark_below)
 }

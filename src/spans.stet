@@ -59,8 +59,23 @@ pub fn any_contains(parts: [Span], inner: Span) -> Bool {
     and next.contains(inner)
 }
 
+// Returns what each of `parts` has of `whole`.
+pub fn within(parts: [Span], whole: Span) -> List<Span> {
+  claim every at: Size {
+    cover(result, at) == (cover(parts, at) and whole.start <= at < whole.end)
+  }
+
+  claim every part in result { part.start < part.end }
+
+  parts
+    .map(part => Span { start: max(part.start, whole.start), end: min(part.end, whole.end) })
+    .filter(part => part.start < part.end)
+}
+
 // Sorts spans, and joins those that touch or overlap.
 pub fn merged(parts: [Span]) -> List<Span> {
+  claim every at: Size { cover(result, at) == cover(parts, at) }
+
   var joined = List<Span>()
   for span in parts.sorted_by(part => part.start) {
     if edit joined.last() is some(last) and span.start <= last.end {
