@@ -330,12 +330,17 @@ pub fn place_all(
   claim every placed in result {
     agreements.has(placed.agreement)
       and placed.place == placed.agreement.passage.locate(text, layout, transcript)
-      and placed.scope == Scope(placed.agreement.by, placed.place, transcript, text.size)
+      and placed.scope
+        == Scope(placed.agreement.by, placed.agreement.passage, placed.place, transcript, text.size)
   }
 
   in_agreed_order(agreements).map(agreement => {
     place = agreement.passage.locate(text, layout, transcript)
-    Placed { agreement, place, scope: Scope(agreement.by, place, transcript, text.size) }
+    Placed {
+      agreement,
+      place,
+      scope: Scope(agreement.by, agreement.passage, place, transcript, text.size),
+    }
   })
 }
 

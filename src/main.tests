@@ -474,3 +474,58 @@ test "one source's release leaves the other's words out of the copy" with scenar
     }
   })
 }
+
+test "a source who withdraws everything takes the heading and unknown answers too" with scenarios {
+  notes = """
+    [source: Marta Figueiredo]
+    [source: João Pires]
+    [reporter: Ana Lima]
+    Entrevista na secretaria, 5 de janeiro.
+    Ana: Quem ganhou a licitação?
+    Marta: A Alfa.
+    João: Foi por pregão.
+    P: E o preço?
+    R: Dobrou em um ano.
+    Pires: Subiu pouco.
+    [later 2027-01-06 off by Marta: everything]
+    """
+  shared = """
+    [...]
+    Ana: Quem ganhou a licitação?
+    [...]
+    João: Foi por pregão.
+    P: E o preço?
+    [...]
+    Pires: Subiu pouco.
+
+    """
+  with_tool(() => {
+    expect run_on_transcript("share", notes)
+      == CommandResult { stdout: shared, stderr: warned(9, :unknown_speaker) }
+  })
+}
+
+test "a shared surname isn't released with either source's answers" with scenarios {
+  notes = """
+    [fonte: Marta Silva]
+    [fonte: João Silva]
+    [repórter: Ana Lima]
+    Ana: E o preço? [off]
+    Marta Silva: Dobrou em um ano.
+    Silva: O dono é cunhado do secretário.
+    João Silva: Subiu pouco. [on]
+    Ana: Obrigada.
+    [depois 6/1/2027 on, sem nome por Marta Silva: tudo]
+    """
+  shared = """
+    Ana: E o preço? [...]
+    [sem nome] [nome]: Dobrou em um ano. [com nome]
+    [...]
+    Ana: Obrigada.
+
+    """
+  with_tool(() => {
+    expect run_on_transcript("share", notes)
+      == CommandResult { stdout: shared, stderr: warned(6, :unknown_speaker) }
+  })
+}

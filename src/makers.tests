@@ -1,5 +1,6 @@
 // Tries agreements that say who made them.
-import ./helpers { outline, problems }
+import ./helpers { notes_of, outline, problems }
+import ./share
 import ./warnings { Problem }
 
 const marta = "[fonte: Marta Silva, diretora de compras]\n"
@@ -97,4 +98,39 @@ test "a request below a release stops it only if it's about words that it would 
   expect free_words("{interview}[depois 6/1/2027 on por Marta: tudo] (pediu off)") == "b"
   expect free_words("{interview}[depois 6/1/2027 on por João: tudo] (pediu off)") == ""
   expect problems("{interview}[depois 6/1/2027 on por João: tudo] (off)").has(:undoes_mark_below)
+}
+
+const open_interview =
+  "{marta}{joao}{ana}b\nAna: c?\nMarta: d.\nJoão: e.\nR: f.\nAna: g?\nEle: h.\n"
+
+test "a source's restriction of everything covers their answers and every unknown speaker's" {
+  expect free_words("{open_interview}[depois 6/1/2027 sem nome por Marta: tudo]") == "b c e g"
+  expect free_words("{open_interview}[depois 6/1/2027 off por Marta: tudo]") == "c e g"
+  expect free_words("{open_interview}[depois off? por João: tudo]") == "c d g"
+  expect free_words("{marta}{ana}[depois 6/1/2027 off por Marta: tudo] b\nAna: c\nR: d") == "c"
+}
+
+test "it doesn't end at a line that may be wrapped" {
+  text = "{marta}{joao}{ana}Marta: b\n{each("joão", "ana")}: c.\nJoão: d"
+  expect free_words("{text} [depois 6/1/2027 off por Marta: tudo]") == "d"
+}
+
+test "it leaves no gap above the first label if nothing is said there" {
+  text = "{marta}{ana}\nAna: b\nMarta: c\n[depois 6/1/2027 off por Marta: tudo]"
+  expect share.shareable_copy(notes_of(text)) == "Ana: b\n[...]\n"
+}
+
+test "any other restriction covers its passage, whoever speaks" {
+  expect free_words(open_interview + `[depois 6/1/2027 off por Marta: "c" até "e"]`) == "b f g h"
+  expect free_words(open_interview + `[depois 6/1/2027 off por Marta: resposta "e"]`)
+    == "b c d f g h"
+  rest = each(": tudo", ` por Marta: "z"`, " por Marta?: tudo")
+  expect free_words("{open_interview}[depois 6/1/2027 off{rest}]") == ""
+}
+
+test "each half of a pair follows its own rule" {
+  text = "{marta}{joao}{ana}[off] Ana: b\nMarta: c\nR: d\nJoão: e [on]"
+  expect outline("{text} [depois 6/1/2027 on, sem nome por Marta: tudo]")
+    == "-ana -b ~marta ~c -r -d -joao -e"
+  expect outline("{open_interview}[depois 6/1/2027 on, sem nome: tudo]").starts_with("~b ~ana ~c")
 }

@@ -1,14 +1,19 @@
 // How far an agreement may reach into its passage, given who made it and who spoke there.
-import ./passages { Place }
+import ./passages { Passage, Place }
 import ./spans { Span }
 import ./transcript { Transcript, Turn }
 import ./wording { Change }
+import ./words
 
 // An agreement changes nothing outside these bytes.
-pub data Scope { to_release: List<Span>, to_restrict: List<Span> }
+pub data Scope { to_release: List<Span>, to_withhold: List<Span>, to_unname: List<Span> }
 
 pub fn Scope.of(self, change: Change) -> [Span] {
-  if change.applies { @to_restrict } else { @to_release }
+  match (change.applies, change.restriction) {
+    (false, _) => @to_release
+    (true, :off_record) => @to_withhold
+    (true, :unnamed) => @to_unname
+  }
 }
 
 // It's the source's answer, and no other source or unknown speaker may have said it.
@@ -30,15 +35,48 @@ fn releasable(transcript: Transcript, maker: Size?, passage: Span, size: Size) -
   spans.within(spans.merged(own.map(turn => turn.span)), passage)
 }
 
-// `by` is the name after "por", and the notes have `size` bytes.
-pub fn Scope.new(by: Text?, place: Place, transcript: Transcript, size: Size) -> Scope {
+// Returns the turns that are the source's or an unknown speaker's, or may be part of one.
+fn possible_answers(transcript: Transcript, source: Size) -> List<Span> {
+  turns = transcript.turns.filter(turn => {
+    turn.possible_speakers.has(:source(source)) or turn.possible_speakers.has(:unknown)
+  })
+
+  spans.merged(turns.map(turn => turn.span))
+}
+
+// Returns the text above the first label, unless nothing is said there.
+fn above_labels(transcript: Transcript) -> List<Span> {
+  first = transcript.turns.first() else return []
+  above = Span { start: 0, end: first.span.start }
+  if words.range_in(transcript.words, above) is none { [] } else { [above] }
+}
+
+// `by` is the name after "por", `place` is where `passage` was found, and the notes have `size`
+// bytes.
+pub fn Scope.new(
+  by: Text?,
+  passage: Passage,
+  place: Place,
+  transcript: Transcript,
+  size: Size,
+) -> Scope {
   maker = if by is some(name) { transcript.source_named(name) } else { none }
-  Scope {
-    to_release: if place.to_release is :certain(passage) {
-      releasable(transcript, maker, passage, size)
-    } else {
-      []
-    },
-    to_restrict: [Span { start: 0, end: size }],
+  to_release = if place.to_release is :certain(span) {
+    releasable(transcript, maker, span, size)
+  } else {
+    List<Span>()
   }
+
+  // A restriction whose maker is in doubt may be anyone's.
+  if passage is :everything and maker is some(source) and by is some(name) and not name.has('?') {
+    answers = possible_answers(transcript, source)
+    return Scope {
+      to_release,
+      to_withhold: spans.merged(above_labels(transcript) + answers),
+      to_unname: answers,
+    }
+  }
+
+  whole = Span { start: 0, end: size }
+  Scope { to_release, to_withhold: [whole], to_unname: [whole] }
 }
