@@ -529,3 +529,25 @@ test "a shared surname isn't released with either source's answers" with scenari
       == CommandResult { stdout: shared, stderr: warned(6, :unknown_speaker) }
   })
 }
+
+test "the copy hides the name of the source who asked, and not the other's" with scenarios {
+  body = """
+    Entrevista com Marta Figueiredo e João Pires.
+
+    Ana: Quem fiscalizava?
+    Marta: Ninguém conferia as notas.
+    João: A Marta avisou em maio.
+    [depois 2027-01-06 sem nome por Marta: tudo]
+    """
+  shared = """
+    Entrevista com [nome] e João Pires.
+
+    Ana: Quem fiscalizava?
+    [sem nome] [nome]: Ninguém conferia as notas. [com nome]
+    João: A [nome] avisou em maio.
+
+    """
+  with_tool(() => {
+    expect run_on_transcript("share", two_sources + body) == CommandResult { stdout: shared }
+  })
+}

@@ -156,22 +156,34 @@ fn write(parts: [Excerpt], breaks: [Bool]) -> Text {
   written
 }
 
-// One name anywhere in the copy would attribute all of it.
-fn must_hide_name(notes: Notes) -> Bool {
-  notes.stretches.any(stretch => {
-    stretch.standing.has(:unnamed) and not words.split_within(notes.text, stretch.span).is_empty()
-  })
+// A transcript's labels and asides aren't anyone's words.
+fn protects(notes: Notes, span: Span, source: Size) -> Bool {
+  transcript = notes.transcript
+  if not transcript.cast.is_transcript() {
+    return not words.split_within(notes.text, span).is_empty()
+  }
+
+  words.range_in(transcript.words, span) is some(range) and transcript.protects(range, source)
+}
+
+// One name anywhere in the copy would attribute all that protects it.
+fn names_to_hide(notes: Notes) -> List<Name> {
+  cast = notes.transcript.cast
+  cast.names_of(cast.sources_where(source => notes.stretches.any(stretch => {
+    stretch.standing.has(:unnamed) and protects(notes, stretch.span, source)
+  })))
 }
 
 fn shareable_excerpts(notes: Notes) -> List<Excerpt> {
-  claim if not must_hide_name(notes) { result == excerpts(notes) }
+  claim if names_to_hide(notes).is_empty() { result == excerpts(notes) }
 
   // Hiding names neither drops an excerpt nor changes its label.
   claim result.size == notes.stretches.size
   claim every index, excerpt in result { excerpt.terms() == excerpts(notes)[index].terms() }
 
   parts = excerpts(notes)
-  if must_hide_name(notes) { without_names(parts, notes.names) } else { parts }
+  hidden = names_to_hide(notes)
+  if hidden.is_empty() { parts } else { without_names(parts, hidden) }
 }
 
 // The reporter's marks are left out, since an agreement quotes the very words that it withdraws.
@@ -197,7 +209,7 @@ spec fn differ_only_off_the_record(one: Notes, other: Notes) -> Bool {
 // terms, the names to hide and the start of each turn that's shown stay as they were.
 pub proof fn copy_ignores_what_is_off_the_record(one: Notes, other: Notes) {
   require differ_only_off_the_record(one, other), one.stretches == other.stretches
-  require one.names == other.names, must_hide_name(one) == must_hide_name(other)
+  require names_to_hide(one) == names_to_hide(other)
   require line_breaks(one) == line_breaks(other)
   require excerpts(one) returns _, excerpts(other) returns _
 

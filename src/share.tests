@@ -92,3 +92,33 @@ test "a gap within a turn doesn't, and nor does any in other notes" {
   expect copy_of("{cast}Marta: [off] b\n[on] c\nAna: d") == "Marta: [...] c\nAna: d\n"
   expect copy_of("[fonte: Marta]\n[off] R: b\n[on] P: c") == "[...] P: c\n"
 }
+
+const roll_call = "{cast}[fonte: João]\nCom Marta e João.\nAna: b\nMarta: c\nJoão: d\nR: e\nAna: f"
+
+test "words that are not for attribution hide the names of whoever may have said them" {
+  (quoted, heading) = each(
+    ("c", "Com [nome] e João."),
+    ("d", "Com Marta e [nome]."),
+    (each("b", "c d", "e f"), "Com [nome] e [nome]."),
+  )
+  shared = copy_of("{roll_call} [depois 6/1/2027 sem nome: \"{quoted}\"]")
+  expect shared.starts_with(heading)
+  expect shared.contains("Marta:") == heading.contains("Marta")
+  expect shared.contains("João:") == heading.contains("João")
+  expect shared.contains("Ana:")
+}
+
+test "words above the first label, or from an unknown speaker, hide every source's" {
+  shared = copy_of(each("[sem nome] g [com nome]\n{roll_call}", "{roll_call}\nR: [sem nome] g"))
+  expect not shared.contains("Marta") and not shared.contains("João")
+}
+
+test "a label that's not for attribution hides no name by itself" {
+  expect copy_of("{cast}[fonte: João]\nMarta: [sem nome] b\n[00:01] João: [com nome] c")
+    == "[nome]: [sem nome] b\n[00:01] João: [com nome] c\n"
+}
+
+test "words below a name that may be a wrapped word protect both sources" {
+  expect copy_of("{cast}[fonte: João]\nJoão: b\nmarta: [sem nome] c")
+    == "[nome]: b\n[nome]: [sem nome] c [com nome]\n"
+}

@@ -22,14 +22,22 @@ pub fn Cast.is_transcript(self) -> Bool { not @reporters.is_empty() }
 
 pub fn Cast.has_several_sources(self) -> Bool { @sources.size > 1 }
 
-// Returns the sources whom all of `said` names.
-pub fn Cast.sources_named(self, text: Str, said: [Word]) -> List<Size> {
+pub fn Cast.names_of(self, sources: [Size]) -> List<Name> {
+  sources.flat_map(source => @sources[source])
+}
+
+pub fn Cast.sources_where(self, is_wanted: fn(Size) -> Bool) -> List<Size> {
   var found = List<Size>()
-  for source, given in @sources {
-    if names.are_all_names(text, said, given) { found.push(source) }
+  for source in 0..@sources.size {
+    if is_wanted(source) { found.push(source) }
   }
 
   found
+}
+
+// Returns the sources whom all of `said` names.
+pub fn Cast.sources_named(self, text: Str, said: [Word]) -> List<Size> {
+  @sources_where(source => names.are_all_names(text, said, @sources[source]))
 }
 
 // Returns who may be meant by a label such as "R:", which doesn't say which source it is.

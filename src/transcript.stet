@@ -55,10 +55,10 @@ fn Transcript.turn_index(self, at: Size) -> Int {
   @turns.partition_point(turn => turn.span.start <= at) - 1
 }
 
-pub fn Transcript.turn_at(self, at: Size) -> Turn? { @turns.get(@turn_index(at)) }
+pub fn Transcript.turn_at(self, at: Size) -> read Turn? { @turns.get(@turn_index(at)) }
 
 // Returns the first turn that begins at `at` or below it.
-pub fn Transcript.turn_from(self, at: Size) -> Turn? {
+pub fn Transcript.turn_from(self, at: Size) -> read Turn? {
   @turns.get(@turns.partition_point(turn => turn.span.start < at))
 }
 
@@ -89,6 +89,19 @@ pub fn Transcript.joined_turns(self, at: Size) -> [Turn] {
 
 pub fn Transcript.may_be_in_question(self, at: Size) -> Bool {
   @turn_at(at)?.speaker is some(:reporter) or @joined_turns(at).first()?.speaker is some(:reporter)
+}
+
+// A question, an unknown speaker's answer or the text above the first label may be about anyone.
+fn Transcript.may_point_to(self, word: Word, source: Size) -> Bool {
+  turn = @turn_at(word.span.start) else return true
+  turn.possible_speakers.any(speaker => speaker is not :source(_) or speaker == :source(source))
+}
+
+// Returns true if a range of the words would protect the source's names, were it not for
+// attribution.
+pub fn Transcript.protects(self, range: Span, source: Size) -> Bool {
+  not @cast.is_transcript()
+    or any at in range.start..range.end { @may_point_to(@words[at], source) }
 }
 
 // Returns the source whom an agreement means by `name`, if it fits just one, who has an answer.
