@@ -195,35 +195,44 @@ fn is_longer_and_looser(other: Borrowing, borrowing: Borrowing) -> Bool {
     and other.standing.terms().strictness < borrowing.standing.terms().strictness
 }
 
-// `furthest` has the borrowing on each set of terms that reaches furthest into the draft.
-fn is_echo(furthest: Map<Terms, Borrowing>, borrowing: Borrowing) -> Bool {
-  furthest.get(borrowing.standing.terms()) is some(other)
-    and other.in_draft.contains(borrowing.in_draft)
+// `furthest` is the borrowing of its kind that reaches furthest into the draft.
+fn is_echo(furthest: read Borrowing?, borrowing: Borrowing) -> Bool {
+  furthest is some(other) and other.in_draft.contains(borrowing.in_draft)
 }
 
-// Keeps one origin for each use, where the source said the same words more than once.
+// Keeps one origin for each use, where the same words were said more than once.
 fn without_echoes(notes: Notes, candidates: [Borrowing]) -> List<Borrowing> {
   claim every one in result { candidates.has(one) }
   claim every one in candidates { one.is_accounted_for(result, candidates, notes) }
 
   var kept = List<Borrowing>(), furthest_kept = Map<Terms, Borrowing>()
-  var excuses = Map<Terms, Borrowing>()
+  var excuses = Map<(Terms, Size), Borrowing>()
   in_order =
     candidates.sorted_by(each => (each.in_draft.start, -each.in_draft.end, each.in_notes.start))
   for index, borrowing in in_order {
     invariant every given, one in furthest_kept { kept.has(one) and one.standing.terms() == given }
-    invariant every _, one in excuses { candidates.has(one) and one.is_sources_own(notes) }
-    invariant every one in in_order[..index] { one.is_accounted_for(kept, candidates, notes) }
-
-    if excuses.any((_, other) => is_longer_and_looser(other, borrowing)) { continue }
-
-    // An answer is an excuse even if it isn't kept, because a question had its words first.
-    if not is_echo(excuses, borrowing) and is_from_source(notes, borrowing) {
-      excuses[borrowing.standing.terms()] = borrowing
+    invariant every key, one in excuses {
+      candidates.has(one)
+        and one.is_sources_own(notes)
+        and notes.transcript.is_all_by(one.in_notes, key.1)
     }
 
-    if not is_echo(furthest_kept, borrowing) {
-      furthest_kept[borrowing.standing.terms()] = borrowing
+    invariant every one in in_order[..index] { one.is_accounted_for(kept, candidates, notes) }
+
+    given = borrowing.standing.terms()
+    if notes.transcript.sole_source(borrowing.in_notes) is some(source) {
+      if excuses.any((key, other) => key.1 == source and is_longer_and_looser(other, borrowing)) {
+        continue
+      }
+
+      // An answer is an excuse even if it isn't kept, because a question had its words first.
+      if not is_echo(excuses.get((given, source)), borrowing) and is_from_source(notes, borrowing) {
+        excuses[(given, source)] = borrowing
+      }
+    }
+
+    if not is_echo(furthest_kept.get(given), borrowing) {
+      furthest_kept[given] = borrowing
       kept.push(borrowing)
     }
   }

@@ -97,3 +97,28 @@ test "a parenthesis that's never closed begins no comment and no insertion" {
     "{interview} (Ninguém mandou pagar a nota.",
   ).is_empty()
 }
+
+const cast = "[fonte: Marta]\n[fonte: João]\n[repórter: Ana]\n"
+
+test "in a transcript, a longer run excuses only what the same known source said" {
+  restricted = each("Marta:", "João:", "Ana:", "R:", "Falante 3:", "")
+  looser = each("Marta:", "João:", "Ana:", "R:", "Falante 3:")
+  notes = "{cast}{restricted} [off] b c d e [on]\n{looser} f b c d e"
+  is_excused = restricted == looser and looser is "Marta:" | "João:"
+  expect taken_off_record("f b c d e", notes).is_empty() == is_excused
+}
+
+test "that source has to have said all of both" {
+  notes = each(
+    "Marta: [off] b c d e [on]\nJoão: f\nMarta: b c d e",
+    "Marta: [off] b c\nJoão: d e [on]\nMarta: f b c d e",
+    "Marta: [off] b c d e [on]\nJoão: g\nmarta: f b c d e",
+    "Marta: [off] b c d e [on]\nJoão: [off] b c d e [on]\nMarta: f b c d e",
+  )
+  expect taken_off_record("f b c d e", cast + notes) == ["b c d e"]
+}
+
+test "another source's longer run doesn't get in the way of the excuse" {
+  notes = "{cast}João: g f b c d e\nMarta: [off] h b c d e [on]\nMarta: f b c d e"
+  expect taken_off_record("g f b c d e", notes).is_empty()
+}

@@ -551,3 +551,29 @@ test "the copy hides the name of the source who asked, and not the other's" with
     expect run_on_transcript("share", two_sources + body) == CommandResult { stdout: shared }
   })
 }
+
+test "one source's words on the record don't excuse the other's" with scenarios {
+  body = """
+    Ana: E o contrato?
+    Marta: [off] O dono é cunhado. [on]
+    João: Dizem que o dono é cunhado de alguém.
+    Marta: [off] O preço dobrou. [on]
+    Ana: E o que posso publicar?
+    Marta: Todos sabem que o preço dobrou em um ano.
+    """
+  draft = """
+    “Dizem que o dono é cunhado de alguém”, afirma João Pires.
+    “Todos sabem que o preço dobrou em um ano”, afirma Marta Figueiredo.
+
+    """
+  reported = """
+    materia.txt:1: off the record: “o dono é cunhado”
+        from notas.txt:5, off the record (mark at line 5)
+    1 problem found.
+
+    """
+  with_tool(() => {
+    expect run_on_transcript("check materia.txt", two_sources + body, draft)
+      == CommandResult { exit_code: 1, stdout: reported }
+  })
+}

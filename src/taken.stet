@@ -122,7 +122,8 @@ spec fn Borrowing.is_sources_own(self, notes: Notes) -> Bool {
   }
 }
 
-// It has all of the other's words in the draft and more, on looser terms, from the source.
+// It has all of the other's words in the draft and more, on looser terms, and one source said
+// all of both.
 spec fn Borrowing.excuses(self, other: Borrowing, notes: Notes) -> Bool {
   @in_draft.start <= other.in_draft.start
     and other.in_draft.end <= @in_draft.end
@@ -130,6 +131,10 @@ spec fn Borrowing.excuses(self, other: Borrowing, notes: Notes) -> Bool {
     and (@standing.terms(), other.standing.terms()) is (:on_record, :unnamed)
       | (:on_record | :unnamed, :off_record)
     and @is_sources_own(notes)
+    and any source: Size {
+      notes.transcript.is_all_by(@in_notes, source)
+        and notes.transcript.is_all_by(other.in_notes, source)
+    }
 }
 
 pub spec fn Borrowing.is_excused(self, draft: Draft, notes: Notes, min_words: Int) -> Bool {

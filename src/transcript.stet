@@ -104,6 +104,28 @@ pub fn Transcript.protects(self, range: Span, source: Size) -> Bool {
     or any at in range.start..range.end { @may_point_to(@words[at], source) }
 }
 
+fn Transcript.is_surely_by(self, word: Word, source: Size) -> Bool {
+  @turn_at(word.span.start) is some(turn)
+    and turn.possible_speakers.all(speaker => speaker == :source(source))
+}
+
+// One known source said all of a range of the words. Outside a transcript, there's only one.
+pub spec fn Transcript.is_all_by(self, range: Span, source: Size) -> Bool {
+  if not @cast.is_transcript() { return source == 0 }
+  every at in range.start..range.end {
+    @words.get(at) is some(word) and @is_surely_by(word, source)
+  }
+}
+
+pub fn Transcript.sole_source(self, range: Span) -> Size? {
+  claim if result is some(source) { @is_all_by(range, source) }
+
+  if not @cast.is_transcript() { return 0 }
+  :source(source) = try @turn_at(@words[range.start].span.start)?.speaker else return none
+  is_sole = every at in range.start..range.end { @is_surely_by(@words[at], source) }
+  if is_sole { source } else { none }
+}
+
 // Returns the source whom an agreement means by `name`, if it fits just one, who has an answer.
 pub fn Transcript.source_named(self, name: Str) -> Size? {
   if not @cast.is_transcript() { return none }
