@@ -195,22 +195,36 @@ fn is_longer_and_looser(other: Borrowing, borrowing: Borrowing) -> Bool {
     and other.standing.terms().strictness < borrowing.standing.terms().strictness
 }
 
+// Returns the sources whose names mustn't be beside these words.
+pub fn Borrowing.protected(self, notes: Notes) -> List<Size> {
+  claim every source: Size { result.has(source) == @protects(source, notes) }
+
+  if @standing.terms() is not :unnamed { return [] }
+  notes.transcript.cast.sources_where(source => notes.transcript.protects(@in_notes, source))
+}
+
 // `furthest` is the borrowing of its kind that reaches furthest into the draft.
 fn is_echo(furthest: read Borrowing?, borrowing: Borrowing) -> Bool {
   furthest is some(other) and other.in_draft.contains(borrowing.in_draft)
 }
 
-// Keeps one origin for each use, where the same words were said more than once.
+// Keeps one origin for each use, where the same words were said more than once on the same terms,
+// and protect the same sources.
 fn without_echoes(notes: Notes, candidates: [Borrowing]) -> List<Borrowing> {
   claim every one in result { candidates.has(one) }
   claim every one in candidates { one.is_accounted_for(result, candidates, notes) }
 
-  var kept = List<Borrowing>(), furthest_kept = Map<Terms, Borrowing>()
+  var kept = List<Borrowing>(), furthest_kept = Map<(Terms, List<Size>), Borrowing>()
   var excuses = Map<(Terms, Size), Borrowing>()
   in_order =
     candidates.sorted_by(each => (each.in_draft.start, -each.in_draft.end, each.in_notes.start))
   for index, borrowing in in_order {
-    invariant every given, one in furthest_kept { kept.has(one) and one.standing.terms() == given }
+    invariant every kind, one in furthest_kept {
+      kept.has(one)
+        and one.standing.terms() == kind.0
+        and every source in kind.1 { one.protects(source, notes) }
+    }
+
     invariant every key, one in excuses {
       candidates.has(one)
         and one.is_sources_own(notes)
@@ -231,8 +245,9 @@ fn without_echoes(notes: Notes, candidates: [Borrowing]) -> List<Borrowing> {
       }
     }
 
-    if not is_echo(furthest_kept.get(given), borrowing) {
-      furthest_kept[given] = borrowing
+    kind = (given, borrowing.protected(notes))
+    if not is_echo(furthest_kept.get(kind), borrowing) {
+      furthest_kept[kind] = borrowing
       kept.push(borrowing)
     }
   }
@@ -245,7 +260,7 @@ fn parts_of(run: Run, said: [Word], standings: [Standing]) -> List<Borrowing> {
   claim every one in result { one.is_part_of(run, said, standings) }
   claim every used: Borrowing {
     if used.is_part_of(run, said, standings) {
-      any one in result { one.stands_for(used) }
+      any one in result { one.includes(used) }
     }
   }
 
@@ -260,7 +275,7 @@ fn parts_of(run: Run, said: [Word], standings: [Standing]) -> List<Borrowing> {
     invariant every used: Borrowing {
       if used.is_part_of(run, said, standings)
           and spans.cover(parts[..index], used.in_notes.start) {
-        any one in found { one.stands_for(used) }
+        any one in found { one.includes(used) }
       }
     }
 
@@ -283,7 +298,7 @@ fn all_taken(
   claim every one in result { one.is_in_a_run(written, said, standings, min_words) }
   claim every used: Borrowing {
     if used.is_in_a_run(written, said, standings, min_words) {
-      any one in result { one.stands_for(used) }
+      any one in result { one.includes(used) }
     }
   }
 
@@ -309,7 +324,7 @@ fn taken_between(written: Reading, said: Reading, notes: Notes, min_words: Int) 
   claim every one in result { one.is_taken_between(written, said, notes, min_words) }
   claim every used: Borrowing {
     if used.is_taken_between(written, said, notes, min_words) {
-      any one in result { one.stands_for(used) }
+      any one in result { one.includes(used) }
     }
   }
 
@@ -334,7 +349,7 @@ fn taken_in_any_reading(draft: Draft, notes: Notes, min_words: Int) -> List<Borr
   claim every one in result { one.is_taken(draft, notes, min_words) }
   claim every used: Borrowing {
     if used.is_taken(draft, notes, min_words) {
-      any one in result { one.stands_for(used) }
+      any one in result { one.includes(used) }
     }
   }
 
@@ -351,7 +366,7 @@ pub fn find(draft: Draft, notes: Notes, min_words: Int) -> List<Borrowing> {
   claim every one in result { one.is_taken(draft, notes, min_words) }
   claim every used: Borrowing {
     if used.is_taken(draft, notes, min_words) {
-      used.is_excused(draft, notes, min_words) or any one in result { one.stands_for(used) }
+      used.is_excused(draft, notes, min_words) or any one in result { one.answers_for(used, notes) }
     }
   }
 

@@ -5,7 +5,7 @@ import ./names
 import ./notes { Notes }
 import ./spans { Span }
 
-// `names` are ranges of the draft's words.
+// `names` are ranges of the draft's words, a source at a time. Two sources' may overlap.
 pub type Breach = off_record | attributed(names: List<Span>)
 
 pub data Finding { borrowing: Borrowing, breach: Breach }
@@ -42,7 +42,7 @@ fn is_beside(draft: Draft, a: Span, b: Span) -> Bool {
   max(a.start - b.end, b.start - a.end) <= nearby_words or share_paragraph(draft, a, b)
 }
 
-// `mentions` are the ranges of the draft's words that name the source.
+// `mentions` are the ranges of the draft's words that name a source whom it protects.
 fn breach(draft: Draft, borrowing: Borrowing, mentions: [Span]) -> Breach? {
   spec used = borrowing.in_draft
   spec is_name_beside = any name in mentions {
@@ -75,6 +75,31 @@ fn breach(draft: Draft, borrowing: Borrowing, mentions: [Span]) -> Breach? {
   }
 }
 
+// Returns true if `earlier` has all of this one's words, and all of the names beside them.
+fn Finding.repeats(self, earlier: Finding) -> Bool {
+  earlier.borrowing.in_draft.contains(@borrowing.in_draft)
+    and @breach is :attributed(beside)
+    and earlier.breach is :attributed(reported)
+    and beside.all(name => reported.has(name))
+}
+
+// The same words may be in one source's answer and in a question, which protects that source too.
+fn without_repeats(candidates: [Finding]) -> List<Finding> {
+  claim every one in result { candidates.has(one) }
+  claim every one in candidates {
+    result.has(one) or any earlier in result { one.repeats(earlier) }
+  }
+
+  var kept = List<Finding>()
+  for finding in candidates {
+    if finding.breach is :off_record or not kept.any(earlier => finding.repeats(earlier)) {
+      kept.push(finding)
+    }
+  }
+
+  kept
+}
+
 pub fn find(draft: Draft, notes: Notes, min_words: Int) -> List<Finding> {
   // Words taken from an off-the-record passage are reported, unless they're excused.
   claim every used: Borrowing {
@@ -85,16 +110,18 @@ pub fn find(draft: Draft, notes: Notes, min_words: Int) -> List<Finding> {
     }
   }
 
-  // So is each mention of the source near words that are not for attribution.
-  claim every name in names.mentions(draft.text, draft.words, notes.names) {
-    every used: Borrowing {
-      if used.is_taken(draft, notes, min_words)
-          and used.standing.terms() is :unnamed
-          and is_near(draft, name, used.in_draft) {
-        used.is_excused(draft, notes, min_words) or any found in result {
-          found.borrowing.stands_for(used)
-            and found.breach is :attributed(beside)
-            and beside.has(name)
+  // So is each mention of a source near words that are not for attribution, and may be theirs.
+  claim every source, given in notes.transcript.cast.sources {
+    every name in names.mentions(draft.text, draft.words, given) {
+      every used: Borrowing {
+        if used.is_taken(draft, notes, min_words)
+            and used.protects(source, notes)
+            and is_near(draft, name, used.in_draft) {
+          used.is_excused(draft, notes, min_words) or any found in result {
+            found.borrowing.stands_for(used)
+              and found.breach is :attributed(beside)
+              and beside.has(name)
+          }
         }
       }
     }
@@ -106,8 +133,22 @@ pub fn find(draft: Draft, notes: Notes, min_words: Int) -> List<Finding> {
       and found.borrowing.standing.terms() is not :on_record
   }
 
-  mentions = names.mentions(draft.text, draft.words, notes.names)
-  borrowings.find(draft, notes, min_words).filter_map(borrowing => {
-    Finding { borrowing, breach: try breach(draft, borrowing, mentions) }
-  })
+  // And only the names that those words protect.
+  claim every found in result {
+    if found.breach is :attributed(beside) {
+      every name in beside {
+        any source, given in notes.transcript.cast.sources {
+          found.borrowing.protects(source, notes)
+            and names.mentions(draft.text, draft.words, given).has(name)
+        }
+      }
+    }
+  }
+
+  mentions =
+    notes.transcript.cast.sources.map(given => names.mentions(draft.text, draft.words, given))
+  without_repeats(borrowings.find(draft, notes, min_words).filter_map(borrowing => {
+    protected = borrowing.protected(notes).flat_map(source => mentions[source])
+    Finding { borrowing, breach: try breach(draft, borrowing, protected) }
+  }))
 }

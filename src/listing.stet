@@ -59,7 +59,8 @@ pub fn show_finding(
   used = draft.extent(in_draft)
   heading = match finding.breach {
     :off_record => "off the record"
-    :attributed(ranges) => "{ranges.map(range => show_name(draft, range)).join(", ")} named beside"
+    :attributed(ranges) =>
+      "{spans.merged(ranges).map(range => show_name(draft, range)).join(", ")} named beside"
   }
 
   origin = notes.layout.line(notes.transcript.words[in_notes.start].span.start)

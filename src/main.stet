@@ -112,7 +112,7 @@ fn check_draft(draft_file: cli.File, notes_files: [cli.File], min_words: RunSize
     notes = read_notes(file)
 
     // This also keeps a draft that's given in place of the notes from passing as all on the record.
-    if notes.names.is_empty() {
+    if notes.transcript.cast.sources.is_empty() {
       fail unusable(file, "notes need a [fonte: NAME] mark, so that names can be checked")
     }
 

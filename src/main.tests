@@ -577,3 +577,30 @@ test "one source's words on the record don't excuse the other's" with scenarios 
       == CommandResult { exit_code: 1, stdout: reported }
   })
 }
+
+test "a source may be named beside another's words, but not an unknown speaker's" with scenarios {
+  body = """
+    Ana: Quem fiscalizava?
+    Marta: [sem nome] Ninguém conferia as notas fiscais. [com nome]
+    João: Havia um fiscal.
+    R: [sem nome] O arroz chegou vencido. [com nome]
+    """
+  draft = """
+    “Ninguém conferia as notas fiscais”, diz uma servidora. João Pires nega.
+    A diretora de compras não comentou.
+    “O arroz chegou vencido”, conta alguém.
+
+    """
+  reported = """
+    materia.txt:1: “diretora de compras” (line 2) named beside: “Ninguém conferia as notas fiscais”
+        from notas.txt:5, not for attribution (mark at line 5)
+    materia.txt:3: “João Pires” (line 1), “diretora de compras” (line 2) named beside: “O arroz chegou vencido”
+        from notas.txt:7, not for attribution (mark at line 7)
+    2 problems found.
+
+    """
+  with_tool(() => {
+    expect run_on_transcript("check materia.txt", two_sources + body, draft)
+      == CommandResult { exit_code: 1, stdout: reported, stderr: warned(7, :unknown_speaker) }
+  })
+}

@@ -7,7 +7,6 @@ import ./comments
 import ./interview { Signal }
 import ./layout { Layout }
 import ./marks { Mark }
-import ./names { Name }
 import ./spans { Span }
 import ./terms { Restriction, Ruling, Standing, Stretch }
 import ./transcript { Transcript }
@@ -20,7 +19,6 @@ pub type Notes {
   pub readonly text: Text,
   pub readonly layout: Layout,
   pub readonly transcript: Transcript,
-  pub readonly names: List<Name>,
   pub readonly rulings: List<Ruling>,     // in the order in which they were agreed
   pub readonly stretches: List<Stretch>,  // all of the text, apart from the marks
   pub readonly warnings: List<Warning>,
@@ -70,7 +68,7 @@ type Reading {
 type Reader {
   layout: Layout,
   transcript: Transcript,
-  names: List<Name> = [],
+  has_source: Bool = false,
   signals: List<Signal> = [],
   agreements: List<Agreement> = [],
   warnings: List<Warning> = [],
@@ -127,12 +125,12 @@ fn Reader.add(edit self, mark: Mark) {
 
   at = mark.span.start
   match mark.meaning {
-    :source(given) => {
-      if not @names.is_empty() and not @transcript.cast.is_transcript() {
+    :source(_) => {
+      if @has_source and not @transcript.cast.is_transcript() {
         @warnings.push(Warning { at, problem: :second_source })
       }
 
-      @names.append(given)
+      @has_source = true
     }
     :terms(stated) => @add_terms(at, stated)
     :later(agreement) => @agreements.push(agreement)
@@ -191,7 +189,7 @@ fn Reader.settle(edit self, reading: Reading) -> List<Ruling> {
   proof terms.later_verdict_wins(at_the_time, afterward)
   rulings = at_the_time + afterward
 
-  if @names.is_empty() and request_not_to_be_named(rulings) is some(request) {
+  if not @has_source and request_not_to_be_named(rulings) is some(request) {
     @warnings.push(Warning { at: request.mark_at, problem: :no_name_to_hide })
   }
 
@@ -298,7 +296,6 @@ pub fn Notes.new(text: Str, today: Date) -> Notes {
     text,
     layout: reader.layout,
     transcript: reader.transcript,
-    names: reader.names,
     rulings,
     stretches,
     warnings: reader.warnings.sorted_by(warning => warning.at),

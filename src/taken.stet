@@ -116,6 +116,26 @@ pub spec fn Borrowing.stands_for(self, other: Borrowing) -> Bool {
     and @standing.terms() == other.standing.terms()
 }
 
+// It has all of the other's words in both texts.
+spec fn Borrowing.includes(self, other: Borrowing) -> Bool {
+  @stands_for(other)
+    and @in_notes.start <= other.in_notes.start < other.in_notes.end <= @in_notes.end
+}
+
+// These words are not for attribution, and the source may have said one of them.
+pub spec fn Borrowing.protects(self, source: Size, notes: Notes) -> Bool {
+  @standing.terms() is :unnamed
+    and source < notes.transcript.cast.sources.size
+    and notes.transcript.may_be_from(@in_notes, source)
+}
+
+// It stands for the other, and protects every source that the other does.
+pub spec fn Borrowing.answers_for(self, other: Borrowing, notes: Notes) -> Bool {
+  @stands_for(other) and every source: Size {
+    if other.protects(source, notes) { @protects(source, notes) }
+  }
+}
+
 spec fn Borrowing.is_sources_own(self, notes: Notes) -> Bool {
   not @is_abridged and every at in @in_notes.start..@in_notes.end {
     notes.transcript.words.get(at) is some(word) and not notes.may_be_reporters(word)
@@ -149,6 +169,6 @@ spec fn Borrowing.is_accounted_for(
   candidates: [Borrowing],
   notes: Notes,
 ) -> Bool {
-  (any one in kept { one.stands_for(self) })
+  (any one in kept { one.answers_for(self, notes) })
     or any other in candidates { other.excuses(self, notes) }
 }

@@ -97,9 +97,17 @@ fn Transcript.may_point_to(self, word: Word, source: Size) -> Bool {
   turn.possible_speakers.any(speaker => speaker is not :source(_) or speaker == :source(source))
 }
 
+pub spec fn Transcript.may_be_from(self, range: Span, source: Size) -> Bool {
+  not @cast.is_transcript() or any at in range.start..range.end {
+    @words.get(at) is some(word) and @may_point_to(word, source)
+  }
+}
+
 // Returns true if a range of the words would protect the source's names, were it not for
 // attribution.
 pub fn Transcript.protects(self, range: Span, source: Size) -> Bool {
+  claim result == @may_be_from(range, source)
+
   not @cast.is_transcript()
     or any at in range.start..range.end { @may_point_to(@words[at], source) }
 }
