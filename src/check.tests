@@ -18,11 +18,14 @@ table Given | opening: Str | closing: Str | strictness: Int {
   off       | "[off]"      | "[on]"       | 2
 }
 
-table Label | written: Str {
-  same_turn | " "
-  question  | "\nP: "
-  answer    | "\nR: "
-  comment   | " ("
+// A transcript has two sources. Other notes have only Ana, and label all her answers alike.
+table Label | written: Str | in_transcript: Str {
+  same_turn | " "          | " "
+  question  | "\nP: "      | "\nLia: "
+  answer    | "\nR: "      | "\nAna: "
+  other     | "\nR: "      | "\nRui: "
+  unknown   | "\nR: "      | "\nR: "
+  comment   | " ("         | " ("
 }
 
 type Content = fresh(Tokens) | repeated(Position, Length)
@@ -48,15 +51,30 @@ data Cut {
   inserts_after: Length? = none,
 }
 
-type Step = copied(Cut) | name | filler(NearLimit) | blank_line
+type Step = copied(Cut) | name | other_name | filler(NearLimit) | blank_line
 
 type Steps = List<Step> where it.size <= 6
 
 // `at` is a word's position in its whole text, and `remark` is that of its remark's first word.
-data Said { word: Text, at: Int, remark: Int, given: Given, is_comment: Bool, is_reporters: Bool }
+// `source` is who said it, if that's a known source.
+data Said {
+  word: Text,
+  at: Int,
+  remark: Int,
+  given: Given,
+  is_comment: Bool,
+  is_reporters: Bool,
+  source: Text?,
+}
+
 data Written { word: Text, at: Int, paragraph: Int, is_inserted: Bool }
 
-data Interview { text: Text = "[fonte: Ana]\n", said: List<Said> = [], is_question: Bool = false }
+data Interview {
+  is_transcript: Bool,
+  text: Text = "[fonte: Ana]\n",
+  said: List<Said> = [],
+  turn: Label? = none,
+}
 
 data Story {
   text: Text = "",
@@ -65,10 +83,17 @@ data Story {
   paragraph: Int = 0,
 }
 
-// The draft's words `start..end` are the notes' words from `origin` on.
-data Use { start: Int, end: Int, origin: Int, given: Given, may_excuse: Bool }
+// The draft's words `start..end` are the notes' words from `origin` on. `sources` has each one's.
+data Use {
+  start: Int,
+  end: Int,
+  origin: Int,
+  given: Given,
+  may_excuse: Bool,
+  sources: List<Text?> = [],
+}
 
-// `names` has the position of each word that names the source beside the use.
+// `names` has the position of each word that names a source beside the use.
 data Report { start: Int, end: Int, origin: Int, names: List<Int> }
 
 fn Interview.cut(self, cut: Cut) -> List<Text> {
@@ -84,15 +109,30 @@ fn Interview.add(edit self, remark: Remark) {
   }
 
   Remark { label, given, .. } = remark
-  if label is :question | :answer { @is_question = label is :question }
-  @text.add("{label.written}{given.opening} {spoken.join(" ")}. {given.closing}")
+  if label is not :same_turn | :comment { @turn = label }
+  @text.add(if @is_transcript { label.in_transcript } else { label.written })
+  @text.add("{given.opening} {spoken.join(" ")}. {given.closing}")
   if label is :comment { @text.add(")") }
 
   is_comment = label is :comment
-  is_reporters = @is_question or is_comment
+  is_reporters = @turn is some(:question) or is_comment
+  source: Text? = match (@is_transcript, @turn) {
+    (false, _) | (true, some(:answer)) => "Ana"
+    (true, some(:other)) => "Rui"
+    else => none
+  }
+
   first = @said.size
   for index, word in spoken {
-    @said.push(Said { word, at: first + index, remark: first, given, is_comment, is_reporters })
+    @said.push(Said {
+      word,
+      at: first + index,
+      remark: first,
+      given,
+      is_comment,
+      is_reporters,
+      source,
+    })
   }
 }
 
@@ -126,6 +166,7 @@ fn Story.add(edit self, step: Step, interview: Interview) {
   match step {
     :copied(cut) => @write_cut(cut, interview)
     :name => @write(["Ana"])
+    :other_name => @write(["Rui"])
     :filler(count) => @write(List.filled_by(count, n => "x{n}"))
     :blank_line => {
       @text.add("\n\n")
@@ -183,6 +224,7 @@ fn uses(story: Story, said: [Said], min_words: Int, is_as_written: Bool) -> List
 
         edit part = parts[parts.size - 1]
         part.end = word.at + 1
+        part.sources.push_unique(next.source)
         if next.is_reporters { part.may_excuse = false }
         if is_run(story, said, start, start + offset + 1, origin, min_words) { found.extend(parts) }
       }
@@ -198,26 +240,46 @@ fn all_uses(story: Story, said: [Said], min_words: Int) -> List<Use> {
   uninterrupted = story.without_insertions()
   uncommented = said.filter(each => not each.is_comment)
   found = uses(story, said, min_words, is_as_written: true)
-    + uses(story, uncommented, min_words, is_as_written: false)
     + uses(uninterrupted, said, min_words, is_as_written: false)
+    + uses(story, uncommented, min_words, is_as_written: false)
     + uses(uninterrupted, uncommented, min_words, is_as_written: false)
   found.filter(part => part.end - part.start > 1 or said[part.origin].word != "de")
 }
 
-// A use gives way to a longer one on the same terms, or to an earlier origin of the same words.
-// It's excused by a longer one that the source gave on looser terms.
+// Words protect the source who said them, or every source if no known one did.
+fn Use.protected(self) -> List<Text> {
+  everyone: List<Text> = ["Ana", "Rui"]
+  everyone.filter(name => @given is :unnamed and (@sources.has(name) or @sources.has(none)))
+}
+
+fn Use.lies_in(self, other: Use) -> Bool { other.start <= @start and @end <= other.end }
+
+fn Use.size(self) -> Int { @end - @start }
+
+// A use is excused by a longer one on looser terms, if one known source said all of both.
+fn Use.is_excused_by(self, other: Use) -> Bool {
+  @lies_in(other)
+    and other.size() > @size()
+    and other.given.strictness < @given.strictness
+    and other.may_excuse
+    and @sources is [some(_)]
+    and other.sources == @sources
+}
+
+// It gives way to a longer one on the same terms, or to an earlier origin of the same words, if
+// that protects the same names.
 fn Use.gives_way_to(self, other: Use) -> Bool {
-  if other.start > @start or other.end < @end { return false }
-  is_longer = other.end - other.start > @end - @start
-  if other.given == @given { return is_longer or other.origin < @origin }
-  is_longer and other.given.strictness < @given.strictness and other.may_excuse
+  @lies_in(other)
+    and other.given == @given
+    and (other.size() > @size() or other.origin < @origin)
+    and other.protected() == @protected()
 }
 
 // Words of the name that touch make one mention.
-fn Use.names_beside(self, written: [Written]) -> List<Int> {
+fn Use.names_beside(self, written: [Written], source: Str) -> List<Int> {
   var found = List<Int>()
   positions: List<Int> = List.filled_by(written.size, at => at)
-  for mention in positions.split_where(at => written[at].word != "Ana") {
+  for mention in positions.split_where(at => written[at].word != source) {
     is_beside = mention.any(name => any at in @start..@end {
       (at - name).abs() - 1 <= 30 or written[at].paragraph == written[name].paragraph
     })
@@ -229,17 +291,20 @@ fn Use.names_beside(self, written: [Written]) -> List<Int> {
 }
 
 fn expected_reports(story: Story, said: [Said], min_words: Int) -> List<Report> {
-  taken = all_uses(story, said, min_words)
+  found = all_uses(story, said, min_words)
+  taken = found.filter(one => not found.any(other => one.is_excused_by(other)))
   var reports = List<Report>()
-  for one in taken {
+  for one in taken.sorted_by(each => (each.start, -each.end, each.origin)) {
     if taken.any(other => one.gives_way_to(other)) { continue }
-    names = if one.given is :unnamed { one.names_beside(story.written) } else { List<Int>() }
-    if one.given is :off or not names.is_empty() {
+    names = one.protected().flat_map(source => one.names_beside(story.written, source))
+    is_told =
+      reports.any(earlier => earlier.end >= one.end and names.all(at => earlier.names.has(at)))
+    if one.given is :off or not (names.is_empty() or is_told) {
       reports.push_unique(Report { start: one.start, end: one.end, origin: one.origin, names })
     }
   }
 
-  reports.sorted_by(report => (report.start, -report.end, report.origin))
+  reports
 }
 
 fn actual_reports(story: Story, interview: Interview, min_words: Int) -> List<Report> {
@@ -256,8 +321,9 @@ fn actual_reports(story: Story, interview: Interview, min_words: Int) -> List<Re
   })
 }
 
-fn compare(remarks: [Remark], steps: [Step], min_words: Int) {
-  var interview = Interview {}, story = Story {}
+fn compare(remarks: [Remark], steps: [Step], min_words: Int, is_transcript: Bool = false) {
+  var interview = Interview { is_transcript }, story = Story {}
+  if is_transcript { interview.text.add("[fonte: Rui] [repórter: Lia]\n") }
   for remark in remarks { interview.add(remark) }
   for step in steps { story.add(step, interview) }
   expect actual_reports(story, interview, min_words)
@@ -270,6 +336,14 @@ test "the check reports just what the model does" (
   min_words: RunSize,
 ) {
   compare(remarks, steps, min_words)
+}
+
+test "so it does for a transcript with two sources" (
+  remarks: Remarks,
+  steps: Steps,
+  min_words: RunSize,
+) {
+  compare(remarks, steps, min_words, is_transcript: true)
 }
 
 const sentence: Tokens = [:b, :c, :de, :d, :b]
@@ -285,6 +359,21 @@ test "so it does for a sentence and two repeats, whoever spoke them and on whate
   }
 
   compare(remarks, [:name, :copied(Cut { from: 0, length: 5 })], 3)
+}
+
+test "so it does in a transcript, whichever of its speakers gave the sentence and the repeats" {
+  var remarks = List<Remark>()
+  for content in [Content.fresh(sentence), :repeated(0, each(4, 5)), :repeated(1, 3)] {
+    label = each(Label.question, :answer, :other, :unknown)
+    remarks.push(Remark { label, given: each(Given.all), content })
+  }
+
+  compare(
+    remarks,
+    [:name, :copied(Cut { from: 0, length: 5 }), :other_name],
+    3,
+    is_transcript: true,
+  )
 }
 
 test "so it does for every cut across a change of terms, in quotation marks or not" {
