@@ -74,3 +74,31 @@ awk 'BEGIN {
 test "$(grep -c Pergunta copy)" = 1000
 test "$(grep -c Segredo copy)" = 0
 test "$(grep -c 'written below it' warnings)" = 1000
+
+# A transcript of 20,000 turns, all off the record, in which one of two sources releases everything
+# and then keeps her name off it. The other releases 1,000 answers, one at a time.
+awk 'BEGIN {
+  print "[fonte: Marta Reis]\n[fonte: João Pires]\n[repórter: Ana Lima]\n[off]"
+  for (n = 0; n < 5000; n++) {
+    printf "[00:00:01] Ana: Pergunta q%d?\nMarta (00:00:02): Liberado l%d m%d n%d", n, n, n, n
+    for (i = 0; i < 40; i++) printf " w%d", n * 40 + i
+    printf ".\nJoão: Reservado r%d v%d x%d.\nFalante 4: Segredo s%d t%d u%d.\n", n, n, n, n, n, n
+  }
+  print "[on]\n[depois 2020-01-06 on, sem nome por Marta: tudo]"
+  for (n = 0; n < 1000; n++) printf "[depois 2020-01-07 on por João: resposta \"r%d\"]\n", n
+}' > transcript
+
+"$PROGRAM" share transcript > copy 2> warnings
+test "$(grep -c '^\[sem nome\] \[nome\] .*Liberado' copy)" = 5000
+test "$(grep -c Reservado copy)" = 1000
+test "$(grep -c -e Segredo -e Pergunta -e Marta copy)" = 0
+test "$(grep -c speaker warnings)" = 5000
+
+"$PROGRAM" terms transcript > terms 2> warnings
+test "$(grep -c 'not for attribution' terms)" = 5000
+
+printf 'Liberado l7 m7 n7, diz Reis.\nReservado r7 v7 x7.\nReservado r4999 v4999 x4999.\n' > draft
+code=0
+"$PROGRAM" check draft transcript > report 2> warnings || code=$?
+test "$code" = 1
+test "$(tail -n 1 report)" = "2 problems found."
