@@ -209,6 +209,30 @@ pub proof fn only_a_clear_release_lifts(notes: Notes, restriction: Restriction, 
   agreements.last_verdict_is_last(notes.reading.agreed, notes.reading.requests(), restriction, at)
 }
 
+// In a transcript, restricted words that an unknown speaker may have said stay restricted. So do
+// those that one of several sources may have said, unless that very source released them.
+pub proof fn only_their_speaker_releases(
+  notes: Notes,
+  turn: Turn,
+  speaker: Speaker,
+  restriction: Restriction,
+  at: Size,
+) {
+  require notes.transcript.cast.is_transcript(), notes.transcript.turns.has(turn)
+  require at < notes.text.size, turn.span.has(at), turn.possible_speakers.has(speaker)
+  require interview.restricts(notes.reading.signals, notes.reading.body, restriction, at)
+    or any placed in notes.reading.agreed { notes.reading.verdict(placed, restriction, at) == true }
+
+  claim if speaker is :unknown { notes.has(restriction, at) }
+  claim if speaker is :source(source) and notes.transcript.cast.sources.size > 1 {
+    notes.has(restriction, at) or any placed in notes.reading.agreed {
+      placed.scope.maker == source and clearly_releases(placed, restriction, at)
+    }
+  }
+
+  only_a_clear_release_lifts(notes, restriction, at)
+}
+
 // What a mark, a comment or a wording of the interview restricts is never released from above it.
 pub proof fn no_release_undoes_a_mark_below(notes: Notes, index: Size, made: Ruling, at: Size) {
   require at < notes.text.size, index < notes.reading.signals.size

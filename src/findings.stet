@@ -65,6 +65,10 @@ fn breach(draft: Draft, borrowing: Borrowing, mentions: [Span]) -> Breach? {
     }
   }
 
+  claim if result is some(:attributed(named)) {
+    every name in named { mentions.has(name) }
+  }
+
   match borrowing.standing.terms() {
     :on_record => none
     :off_record => :off_record
@@ -73,6 +77,66 @@ fn breach(draft: Draft, borrowing: Borrowing, mentions: [Span]) -> Breach? {
       if beside.is_empty() { none } else { :attributed(beside) }
     }
   }
+}
+
+// `mentions` has each source's.
+fn protected_mentions(notes: Notes, borrowing: Borrowing, mentions: [List<Span>]) -> List<Span> {
+  proved require mentions.size == notes.transcript.cast.sources.size
+  claim every name: Span {
+    result.has(name) == is_protected(name, notes, borrowing, mentions)
+  }
+
+  borrowing.protected(notes).flat_map(source => mentions[source])
+}
+
+spec fn is_protected(
+  name: Span,
+  notes: Notes,
+  borrowing: Borrowing,
+  mentions: [List<Span>],
+) -> Bool {
+  any source, named in mentions { borrowing.protects(source, notes) and named.has(name) }
+}
+
+fn breaches(
+  draft: Draft,
+  notes: Notes,
+  taken: [Borrowing],
+  mentions: [List<Span>],
+) -> List<Finding> {
+  proved require mentions.size == notes.transcript.cast.sources.size
+  claim every one in taken {
+    if one.standing.terms() is :off_record {
+      result.has(Finding { borrowing: one, breach: :off_record })
+    }
+  }
+
+  claim every one in taken {
+    every name: Span {
+      every part: Span {
+        if is_protected(name, notes, one, mentions)
+            and one.in_draft.contains(part)
+            and is_near(draft, name, part) {
+          any found in result {
+            found.borrowing == one and found.breach is :attributed(beside) and beside.has(name)
+          }
+        }
+      }
+    }
+  }
+
+  claim every found in result {
+    taken.has(found.borrowing) and match found.breach {
+      :off_record => found.borrowing.standing.terms() is :off_record
+      :attributed(beside) => found.borrowing.standing.terms() is :unnamed
+        and every name in beside { is_protected(name, notes, found.borrowing, mentions) }
+    }
+  }
+
+  taken.filter_map(borrowing => {
+    protected = protected_mentions(notes, borrowing, mentions)
+    Finding { borrowing, breach: try breach(draft, borrowing, protected) }
+  })
 }
 
 // Returns true if `earlier` has all of this one's words, and all of the names beside them.
@@ -145,10 +209,11 @@ pub fn find(draft: Draft, notes: Notes, min_words: Int) -> List<Finding> {
     }
   }
 
-  mentions =
-    notes.transcript.cast.sources.map(given => names.mentions(draft.text, draft.words, given))
-  without_repeats(borrowings.find(draft, notes, min_words).filter_map(borrowing => {
-    protected = borrowing.protected(notes).flat_map(source => mentions[source])
-    Finding { borrowing, breach: try breach(draft, borrowing, protected) }
-  }))
+  sources = notes.transcript.cast.sources
+  mentions = sources.map(given => names.mentions(draft.text, draft.words, given))
+  prove every source, given in sources {
+    mentions[source] == names.mentions(draft.text, draft.words, given)
+  }
+
+  without_repeats(breaches(draft, notes, borrowings.find(draft, notes, min_words), mentions))
 }

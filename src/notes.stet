@@ -7,9 +7,11 @@ import ./comments
 import ./interview { Signal }
 import ./layout { Layout }
 import ./marks { Mark }
+import ./scopes { Scope }
 import ./spans { Span }
+import ./speakers { Speaker }
 import ./terms { Restriction, Ruling, Standing, Stretch }
-import ./transcript { Transcript }
+import ./transcript { Transcript, Turn }
 import ./unmarked
 import ./warnings { Warning }
 import ./wording { Change, Wording }
@@ -31,6 +33,7 @@ pub type Notes {
   }
   claim @reading.signals == signals_of(@reading.marks, @layout, @transcript)
   claim are_agreements_of(@reading.agreed, @reading.marks)
+  claim every placed in @reading.agreed { placed.keeps_to_its_maker(@transcript) }
   claim @reading.body == body_of(@text, @transcript)
   claim @reading.has_its_requests(@layout, @transcript)
 
@@ -230,8 +233,12 @@ fn Reader.read(edit self, text: Str, take in_order: List<Mark>) -> Reading {
   claim result.signals == signals_of(result.marks, @layout, @transcript)
   claim are_agreements_of(result.agreed, result.marks)
   claim result.has_its_requests(@layout, @transcript)
+  claim every placed in result.agreed { placed.keeps_to_its_maker(@transcript) }
   claim every placed in result.agreed {
     placed.place == placed.agreement.passage.locate(text, @layout, @transcript)
+      and placed.scope == Scope(
+        placed.agreement.by, placed.agreement.passage, placed.place, @transcript, text.size,
+      )
   }
 
   for index, mark in in_order {
@@ -279,6 +286,9 @@ pub fn Notes.new(text: Str, today: Date) -> Notes {
   )
   claim every placed in result.reading.agreed {
     placed.place == placed.agreement.passage.locate(text, result.layout, result.transcript)
+      and placed.scope == Scope(
+        placed.agreement.by, placed.agreement.passage, placed.place, result.transcript, text.size,
+      )
   }
 
   layout = Layout(text)

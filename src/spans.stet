@@ -29,6 +29,13 @@ pub spec fn are_in_order(parts: [Span]) -> Bool {
   }
 }
 
+// Each ends by the start of every later one.
+pub spec fn are_apart(parts: [Span]) -> Bool {
+  every late, part in parts {
+    every early in 0..late { parts[early].end <= part.start }
+  }
+}
+
 // Returns the parts of 0..size that lie outside `holes`, which are in order and don't overlap.
 pub fn around(holes: [Span], size: Size) -> List<Span> {
   spec fit = are_in_order(holes) and every hole in holes { hole.end <= size }
@@ -65,11 +72,22 @@ pub fn within(parts: [Span], whole: Span) -> List<Span> {
     cover(result, at) == (cover(parts, at) and whole.start <= at < whole.end)
   }
 
-  claim every part in result { part.start < part.end }
+  claim every part in result { whole.start <= part.start < part.end <= whole.end }
+  claim if are_apart(parts) { are_in_order(result) }
 
   parts
     .map(part => Span { start: max(part.start, whole.start), end: min(part.end, whole.end) })
     .filter(part => part.start < part.end)
+}
+
+// Returns the parts of `whole` that lie outside `holes`.
+pub fn without(whole: Span, holes: [Span]) -> List<Span> {
+  proved require are_apart(holes)
+  claim every at: Size {
+    cover(result, at) == (whole.start <= at < whole.end and not cover(holes, at))
+  }
+
+  within(around(within(holes, whole), whole.end), whole)
 }
 
 // Sorts spans, and joins those that touch or overlap.
@@ -77,7 +95,13 @@ pub fn merged(parts: [Span]) -> List<Span> {
   claim every at: Size { cover(result, at) == cover(parts, at) }
 
   var joined = List<Span>()
-  for span in parts.sorted_by(part => part.start) {
+  in_order = parts.sorted_by(part => part.start)
+  for index, span in in_order {
+    invariant every at: Size { cover(joined, at) == cover(in_order[..index], at) }
+    invariant if joined.last() is some(last) {
+      every later in in_order[index..] { last.start <= later.start }
+    }
+
     if edit joined.last() is some(last) and span.start <= last.end {
       last.end = max(last.end, span.end)
     } else {

@@ -21,6 +21,7 @@ pub type Transcript {
   pub readonly turns: List<Turn>,
 }
   claim every word in @words { word.span.start < word.span.end }
+  claim spans.are_apart(@turns.map(turn => turn.span))
 
 // `spoken` has the parts of `text` that aren't marks, in order.
 pub fn Transcript.new(text: Str, layout: Layout, take cast: Cast, spoken: [Span]) -> Transcript {
@@ -33,6 +34,7 @@ pub fn Transcript.new(text: Str, layout: Layout, take cast: Cast, spoken: [Span]
 
     var possible_speakers: List<Speaker> = [speaker]
     if edit turns.last() is some(previous) {
+      if start <= previous.span.start { panic("labels are found in order") }
       previous.span.end = start
       if is_doubtful {
         possible_speakers.extend(previous.possible_speakers.filter(other => other != speaker))
