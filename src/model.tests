@@ -1,4 +1,5 @@
 // Compares all three commands' logic with a plain model of the spec, on generated interviews.
+import arrays
 import ./drafts { Draft }
 import ./findings
 import ./helpers { notes_of, outline }
@@ -180,4 +181,31 @@ test "nothing around a mark that can't be read gets into the copy" (
   release = "[depois 2027-01-08 on, com nome: tudo]"
   text = "{jumble(before)}\n\n{mark}\n\n{jumble(after)}\n\n{release}"
   expect share.shareable_copy(notes_of(text)) == "[...]\n"
+}
+
+const transcript_scraps: List<Text> = [
+  "\nMarta: ",
+  "\nmarta: ",
+  "\n[00:01] João (ri): ",
+  "\nAna: ",
+  "\nÉ 2: ",
+  ":",
+  "[depois 2027-01-06 on por Marta: tudo]",
+  "[depois 2027-01-06 sem nome por Marta: resposta \"b\"]",
+]
+
+test "no jumble in a transcript lets one source release another's secret" (
+  before: List<u8>,
+  after: List<u8>,
+) {
+  pieces = transcript_scraps + scraps
+  [above, below] =
+    arrays.map([before, after], picks => picks.map(pick => pieces[pick % pieces.size]).join(""))
+  label = each("João:", "Falante 3:", "R:", "João: b\nmarta:")
+  cast = "[fonte: Marta] [fonte: João] [repórter: Ana]\nMarta: c"
+  release =
+    "[depois 2027-01-08 on por Marta: {each("tudo", `"c" até "segredo"`, `resposta "segredo"`)}]"
+  notes = notes_of("{cast}{above}\n\n{label} [off] o segredo [on]\n\n{below}\n\n{release}")
+  expect not share.shareable_copy(notes).contains("segredo")
+  expect findings.find(Draft("“segredo”"), notes, 4).any(finding => finding.breach is :off_record)
 }
