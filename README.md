@@ -23,7 +23,7 @@ It exits with 0 if the draft is clean, 1 if it has problems, and 2 if it couldn'
 Every command refuses a file that begins with `{\rtf` or `<`, after any whitespace or byte order mark, and exits with 2. **Markup further down a file is read as words,** so an escaped accent there can hide a run.
 
 ## Marking the notes
-Keep one file for each source. Text is on the record until a mark says otherwise.
+Keep one file for each source, unless it's a [transcript](#transcripts). Text is on the record until a mark says otherwise.
 
 | Mark | In English | Meaning |
 |-|-|-|
@@ -74,6 +74,49 @@ After a "(" that isn't closed in its paragraph, a comment's words count to the e
 
 The start of a later agreement, which is `depois` or `later` and then either a date and terms, or terms and a colon, is noticed too. It counts as a mark that can't be read.
 
+## Transcripts
+Notes with a `[repórter: Ana Lima]` mark (or `reporter`) are a transcript. That mark is written as `[fonte]` is, and is left out of the output too. Each such mark and each `[fonte]` is one speaker.
+
+    [fonte: Marta Figueiredo, diretora de compras]
+    [fonte: João Pires]
+    [repórter: Ana Lima]
+    Ana: E o contrato? [off]
+    Marta (00:12:30): O dono é cunhado do secretário.
+    João: O preço dobrou em um ano. [on]
+    Ana: Obrigada.
+    [depois 2027-01-06 on por João: tudo]
+
+Its copy has João's answer and not Marta's. A `[...]` just before a turn ends its line.
+
+    Ana: E o contrato? [...]
+    João: O preço dobrou em um ano.
+    Ana: Obrigada.
+
+### Turns
+A line's first words and a colon are a label if they all name a speaker, as `check` recognizes names. An aside may come before the name or the colon. All that's said above of questions, answers and labels goes for these too, and interview marks cover whatever lies between them, whoever speaks.
+
+| The label | Begins |
+|-|-|
+| A reporter's name, `Repórter:`, `Reporter:`, or `P:` and the like | a question |
+| A source's name, or `R:` and the like if there's only one source | that source's answer |
+| A name that fits several speakers, or `R:` and the like among several sources | an unknown speaker's answer |
+| Any other one to three words that begin with a capital, such as `Falante 2:` | an unknown speaker's answer. It may be a wrapped line, so its words still count, and it ends a release but not a restriction. |
+
+Each unknown speaker's answer gets a warning. **Labels are trusted, so speech with none is taken for the speaker's above it,** and is released with theirs. That includes a line such as `00:12:30 João:`, whose time has no brackets.
+
+### Who agreed
+An agreement may say who made it, with `por` (or `by`) and a name after its terms. If the name doesn't fit exactly one source, or that source has no answer, the mark can't be read. Passages are found as in other notes, and each half of a pair follows its own rule.
+
+| Agreement | Covers |
+|-|-|
+| A release, among several sources | only the part of its passage that's in its own source's answers. If there's none, or it has no `por`, it releases nothing, with a warning. |
+| A release, with one source | all of its passage but unknown speakers' answers. `por` is optional. |
+| A restriction of `tudo`, with `por` | that source's answers and every unknown speaker's, and for `off`, the text above the first label |
+| Any other restriction | its passage, whoever speaks |
+
+### Whose names are protected
+Words that are not for attribution protect the names of the source who said them. In a question, above the first label or from an unknown speaker, they protect every source's. `check` reports only the names that a run's words protect, and `share` hides only protected names, throughout the copy and in labels too. A longer run on looser terms excuses restricted words only if one known source said all of both.
+
 ## What `check` reports
 It reports a run of words from an off-the-record passage, and the source's name in the same paragraph as a run that's not for attribution, or within 30 words of one. A run is four words in a row (`--words N`), whatever their case, accents, punctuation and asides, or fewer if they're a whole passage or a whole quotation. A passage runs as far as its terms do, and what an opening mark and its closing enclose is one too, whatever the terms next to it. When a line of the draft begins with "—" or "–", its words up to the next such dash, or else to the line's end, count as a quotation.
 
@@ -82,29 +125,30 @@ Parentheses may hold a comment or the source's own words. So the notes are read 
 It compares words and not meanings. It can't see a paraphrase, and neither it nor `share` can tell that a question or a detail gives the source away. Read the copy before you send it.
 
 ## What's proved, and what's tested
-**The proofs begin once the text has been read.** Telling what a mark says, noticing comments and other wordings with no brackets, and finding words, asides, insertions, paragraphs, labels, quotations, names and what a mark and its closing enclose are only tested. Given those, the following hold for any notes and any draft. The numbers are those of the rules in NOTES.md.
+**The proofs begin once the text has been read.** Telling what a mark says, noticing comments and other wordings with no brackets, and finding words, asides, insertions, paragraphs, labels, quotations, names, who may have said which words, whom `por` names and what a mark and its closing enclose are only tested. Given those, the following hold for any notes and any draft. The numbers are those of the rules in NOTES.md.
 
 **The copy (1)**
 - All that `share` writes to standard output, apart from help, is the copy of the notes that it read.
-- Any other bytes in place of those that are off the record give the same copy, as long as the terms and the names to hide stay the same.
-- The copy has each stretch that isn't off the record, in order, with its label, and `[...]` for each gap. If no name is hidden, their text is unchanged apart from whitespace. Hiding names without changing other words, deciding when to hide them, and the spacing are only tested.
+- Any other bytes in place of those that are off the record give the same copy, as long as the terms, the names to hide and, in a transcript, which of the shown stretches begin a turn stay the same.
+- The copy has each stretch that isn't off the record, in order, with its label, and `[...]` for each gap. If no name is hidden, their text is unchanged apart from whitespace. Hiding names without changing other words, deciding which to hide, and the spacing are only tested.
 
-**The final terms (2, 3, 4, 7 and 11)**
-- Every square bracket belongs to a mark. Each byte has just the terms that the marks give it, and is in exactly one stretch unless it's part of a `fonte` mark, an interview mark or an agreement.
+**The final terms (2, 3, 4, 7, 11 and 12)**
+- Every square bracket belongs to a mark. Each byte has just the terms that the marks give it, and is in exactly one stretch unless it's part of a `fonte` or `repórter` mark, an interview mark or an agreement.
 - A restriction that's opened in the interview lasts until its own closing, so one is still open after `[off] [off] [on]`. A doubtful one lasts until the next firm closing. With none, either lasts to the end. How far a doubt reaches back is only tested.
 - A closing with nothing open, firm or doubtful, restricts the words since the last firm closing of its kind, or else since the first word. It restricts nothing if it ends a doubt.
 - A mark that can't be read puts both restrictions on the whole file, whatever else was agreed.
 - Otherwise the latest agreement decides the passage and the restriction that it names, and changes nothing else. Agreements go by date, with undated ones last, and then by their written order.
-- A withdrawal covers every passage that was found for it, or everything if none was. Only a firm, dated release of one certain passage lifts a restriction, and only above its own mark.
-- A release lifts nothing if any of its passage is restricted by an interview mark, a comment or a wording below it, even one whose restriction was already open. Each half of a pair is judged by itself. Telling which of a comment's words are below it is only tested.
+- A withdrawal covers every passage that was found for it, or everything if none was. The exception is `tudo` with a firm `por`, which covers the turns that may be that source's or an unknown speaker's. That `off` also takes the text above the first label is only tested. Only a firm, dated release of one certain passage lifts a restriction, and only above its own mark.
+- In a transcript, no release frees a turn that an unknown speaker may have said. Among several sources, none frees a turn that a source may have said, unless its `por` names that source. A release covers just the part of its passage that the table above gives it.
+- A release lifts nothing if any of what it covers is restricted by an interview mark, a comment or a wording below it, even one whose restriction was already open. Each half of a pair is judged by itself. Telling which of a comment's words are below it is only tested.
 - A release by `resposta` stays in the answer and the paragraph where its words were found, and a plain quotation is certain only if it's found once. The rest of finding passages is only tested, including ranges and the extent of a withdrawn answer.
 
 **The check (5, 6 and 10)**
 - The notes are read with and without their comments, and the draft with and without its insertions. Every run that any two of those readings share is found, whether it's long enough, a whole passage or a whole quotation.
-- Each part of a run that's off the record becomes a finding, and so does each part that's not for attribution and has a recognized name within 30 words or in its paragraph. The only exceptions are a lone word such as "de", and words inside a longer run that the source gave on looser terms, outside a question or a comment, and that skips nothing.
-- Every finding is of words that the draft shares with a restricted passage.
+- Each part of a run that's off the record becomes a finding, and so does each part that's not for attribution and has a recognized name that it protects within 30 words or in its paragraph. The only exceptions are a lone word such as "de", and words inside a longer run that the same known source gave on looser terms, outside a question or a comment, and that skips nothing. Telling which sources a word of a transcript protects is only tested.
+- Every finding is of words that the draft shares with a restricted passage, and gives only names that they protect.
 - `check` compares the whole draft with every file of notes that it's given. If it finishes, it exits with 1 when any has a finding, and with 0 when none has. The wording, order and line numbers of reports are only tested, as is which repeat of the same words they cite.
 
-Rules 8 and 9, on comments and pairs, are only tested, and so are the refusal of RTF and HTML, the warnings and what `terms` prints. The proofs don't rule out a crash. That terms never change in the middle of a word is checked as `check` runs.
+Rules 8 and 9, on comments and pairs, are only tested, and so are the refusal of RTF and HTML, the warnings and what `terms` prints. The proofs don't rule out a crash. That terms never change in the middle of a word is checked as `check` runs, and that labels come in order as the notes are read.
 
-The tests compare the program with plain models on generated interviews, with hedged agreements and bad dates, and on generated drafts, with repeated words, questions, comments, insertions, short quotations, speech and names near the limit. They also try generated answers, comments, doubts, pairs and ranges, every wording listed above, and odd punctuation, line ends, wrapping and asides, and run the built program on notes of 300,000 words.
+The tests compare the program with plain models on generated interviews, with hedged agreements and bad dates, on generated transcripts, with one source or two, and on generated drafts, with repeated words, questions, comments, insertions, short quotations, speech and names near the limit. They also try generated answers, comments, doubts, pairs and ranges, every wording listed above, and odd punctuation, line ends, wrapping and asides, and run the built program on notes and a transcript of 300,000 words.

@@ -15,6 +15,18 @@ import ./share
 // At the time: [off] ... [on], and [sem nome] ... [com nome]
 // Afterward:   [depois DATE TERMS: PASSAGE]
 // A passage:   "words", "first" até "last", resposta "words", or tudo
+//
+// A transcript has [repórter: NAME], and a [fonte] for each source.
+// Its turns:   NAME:, NAME (00:12:30): or Repórter: at the start of a line
+// Afterward:   [depois DATE TERMS por NAME: PASSAGE]
+// Among several sources, a release needs "por", and frees only that source's
+// answers. With "por", restricting tudo covers their answers and every unknown
+// speaker's. A speaker is unknown if their label fits several, or is like
+// "Falante 2:", and no release frees their words.
+// What's not for attribution protects the names of the source who said it, or
+// every source's if no known one did. Only the same source's longer run on
+// looser terms excuses restricted words.
+// Labels are trusted: speech with none is taken for the speaker's above it.
 type Command =
   | terms(notes: cli.File)  // list every stretch of the notes with its final terms
   | share(notes: cli.File)  // print a copy of the notes with nothing that's off the record
