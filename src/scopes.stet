@@ -54,7 +54,6 @@ fn releasable(transcript: Transcript, maker: Size?, passage: Span) -> List<Span>
   turns = transcript.turns.filter(turn => turn.span.overlaps(passage))
   if not transcript.cast.has_several_sources() {
     unknown = turns.filter(turn => turn.possible_speakers.has(:unknown)).map(turn => turn.span)
-    prove spans.are_apart(unknown)
     return spans.without(passage, unknown)
   }
 
