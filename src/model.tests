@@ -1,5 +1,4 @@
 // Compares all three commands' logic with a plain model of the spec, on generated interviews.
-import arrays
 import ./drafts { Draft }
 import ./findings
 import ./helpers { notes_of, outline }
@@ -194,13 +193,16 @@ const transcript_scraps: List<Text> = [
   "[depois 2027-01-06 sem nome por Marta: resposta \"b\"]",
 ]
 
+fn transcript_jumble(picks: [u8]) -> Text {
+  pieces = transcript_scraps + scraps
+  picks.map(pick => pieces[pick % pieces.size]).join("")
+}
+
 test "no jumble in a transcript lets one source release another's secret" (
   before: List<u8>,
   after: List<u8>,
 ) {
-  pieces = transcript_scraps + scraps
-  [above, below] =
-    arrays.map([before, after], picks => picks.map(pick => pieces[pick % pieces.size]).join(""))
+  (above, below) = (transcript_jumble(before), transcript_jumble(after))
   label = each("João:", "Falante 3:", "R:", "João: b\nmarta:")
   cast = "[fonte: Marta] [fonte: João] [repórter: Ana]\nMarta: c"
   release =
