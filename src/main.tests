@@ -604,3 +604,95 @@ test "a source may be named beside another's words, but not an unknown speaker's
       == CommandResult { exit_code: 1, stdout: reported, stderr: warned(7, :unknown_speaker) }
   })
 }
+
+const plain_cast = "[fonte: Marta Figueiredo]\n[fonte: João Pires]\n[repórter: Ana Lima]\n"
+
+test "a withdrawal of everything takes an answer whose label has a comment" with scenarios {
+  body = """
+    Ana: E o contrato?
+    Marta: Não sei.
+    João: Foi por pregão.
+    Marta (baixa a voz): O dono é cunhado do secretário.
+    Ana: Obrigada.
+    [depois 2027-01-06 off por Marta: tudo]
+    """
+  shared = "Ana: E o contrato?\n[...]\nJoão: Foi por pregão.\n[...]\nAna: Obrigada.\n"
+  with_tool(() => {
+    expect run_on_transcript("share", plain_cast + body) == CommandResult { stdout: shared }
+  })
+}
+
+test "such an answer protects its own source's name, and not the one above" with scenarios {
+  body = """
+    Ana: Quem fiscalizava?
+    João: Havia um fiscal.
+    Marta (baixa a voz): [sem nome] Ninguém conferia as notas fiscais. [com nome]
+    """
+  shared = """
+    Ana: Quem fiscalizava?
+    João: Havia um fiscal.
+    [nome] (baixa a voz): [sem nome] Ninguém conferia as notas fiscais. [com nome]
+
+    """
+  draft = "“Ninguém conferia as notas fiscais”, diz Marta Figueiredo. João Pires nega.\n"
+  reported = """
+    materia.txt:1: “Marta Figueiredo” (line 1) named beside: “Ninguém conferia as notas fiscais”
+        from notas.txt:6, not for attribution (mark at line 6)
+    1 problem found.
+
+    """
+  with_tool(() => {
+    expect run_on_transcript("share", plain_cast + body) == CommandResult { stdout: shared }
+    expect run_on_transcript("check materia.txt", plain_cast + body, draft)
+      == CommandResult { exit_code: 1, stdout: reported }
+  })
+}
+
+test "a release frees its source's labels with comments, unless one names another" with scenarios {
+  body = """
+    Ana: E o contrato? [off]
+    João (irritado): Foi por pregão.
+    Falante 2 (ao fundo): Eu levei o envelope.
+    João Pires (obs: por telefone): O preço subiu.
+    Ana (insiste na pergunta): Quanto?
+    João: Pouco.
+    João (ou será a Marta): Dobrou.
+    João: Foi em maio.
+    Marta Figueiredo 00:12:30
+    O dono é cunhado. [on]
+    Ana: Obrigada.
+    [depois 2027-01-06 on por João: tudo]
+    """
+  shared = """
+    Ana: E o contrato? [...]
+    João (irritado): Foi por pregão.
+    [...]
+    João Pires (obs: por telefone): O preço subiu.
+    [...]
+    João: Pouco.
+    [...]
+    João: Foi em maio.
+    [...]
+    Ana: Obrigada.
+
+    """
+  warnings = [6, 10, 12].map(line => warned(line, :unknown_speaker)).join("")
+  with_tool(() => {
+    expect run_on_transcript("share", plain_cast + body)
+      == CommandResult { stdout: shared, stderr: warnings }
+  })
+}
+
+test "a request in a label counts from the start of its own line" with scenarios {
+  body = """
+    Ana: E o contrato?
+    João: Foi por pregão.
+    Marta (em off): O dono é cunhado do secretário. [on]
+    Ana: Obrigada.
+    """
+  shared = "Ana: E o contrato?\nJoão: Foi por pregão.\n[...]\nAna: Obrigada.\n"
+  with_tool(() => {
+    expect run_on_transcript("share", plain_cast + body)
+      == CommandResult { stdout: shared, stderr: warned(6, :hedged_restriction) }
+  })
+}
