@@ -1,8 +1,7 @@
 # Notes
 
 ## Open questions
-- Should more lines begin a turn in a transcript? `00:12:30 João:` (a time with no brackets), `falante 2:` and `João Pires (por telefone):` aren't labels by the rules, so that speech is taken for the speaker's above it, and their release frees it, with no warning.
-- Should the copy hide a surname that an unprotected speaker shares? It does, so if Marta Silva is protected, João Silva becomes `João [nome]`, from which a reader who knows him could guess hers.
+None.
 
 ## Rules that must always hold
 1. The shareable copy contains no passage whose final terms are off the record.
@@ -17,6 +16,8 @@
 10. A run is still found when comments interrupt it in my notes, or insertions do in my draft, within the limit that README.md gives for its two readings of each text.
 11. A release never undoes an undated restriction that I wrote below it.
 12. In a transcript, one source's release never frees words that another source, or an unknown speaker, said.
+13. In a transcript, a comment in a label never makes that turn's words count as those of the speaker above.
+14. A line that would begin a turn with its comments read as words still begins one.
 
 ## Other rules
 - "em off" means "don't use it at all", and not just "don't name me".
@@ -28,7 +29,7 @@
 - A line ends at LF, CR LF, a bare CR, a vertical tab or a Unicode line separator. It's blank if it has only spaces and zero-width characters.
 - A doubt doesn't stop at a long label in lower case in the middle of a sentence, which may be a wrapped line. It reaches back to the last answer whose label is certain, or else to the first answer.
 - A comment inside another counts by itself. So does one that follows an unclosed "(" in its paragraph, except that no opening mark cancels it.
-- An opening mark is "the next thing" after a comment or a wording if no word and no label comes between them. Punctuation, blank lines, asides and other marks may.
+- An opening mark is "the next thing" after a comment or a wording if no word and no label comes between them. Punctuation, blank lines, asides and other marks may. So the mark cancels the comment in `Ana (em off): [off]`, but not in `(em off) Ana: [off]`.
 - Agreements of one day apply in the order in which they're written.
 - A date that's impossible, has a two-digit year or is after today (in UTC) counts as no date. An undated restriction can't be released until it's given one.
 - An agreement can't be read if its restriction is run together with its date, as in `6/1/2027,off`, if its terms begin with a slash, or if `tudo` follows a symbol, as in `'tudo'`.
@@ -46,9 +47,12 @@
 - A run that crosses into a restricted passage is reported for the restricted part, however short, unless that's one word such as "o" or "de". Such a word isn't reported as a whole passage or quotation either.
 - Restricted words aren't reported if they lie within a longer run that the same source gave on looser terms, in their own words. A run that takes in any word of a `P:` question or of a comment excuses nothing, and nor does one that's found only by skipping a comment or an insertion.
 - Words inside another report on the same terms aren't reported again, even if they're in an insertion that it skips, unless they're beside a name that it doesn't give.
-- Only runs are read across comments and insertions. An agreement's passage, a name and a wording aren't, and an insertion's words count toward the 30.
-- In a transcript, a label ends at its line's first colon outside marks and asides. Spaces, punctuation and marks may come before that colon or before the first word, and so may asides in `P:`, `R:` and `Falante 2:`. The turn begins with what the line shows before the label, after any mark there.
+- Only runs and a transcript's labels are read across comments, and only runs across insertions. An agreement's passage, a name and a wording aren't, and an insertion's words count toward the 30.
+- In a transcript, a label ends at its line's first colon outside marks, asides and the comments that it skips. Spaces, punctuation and marks may come before that colon or before the first word, and so may asides in `P:`, `R:` and `Falante 2:`. The turn begins with what the line shows before the label, after any mark there.
 - A label's words all have to name one and the same speaker, and it can't have a "?". So `Marta Pires:` and `Marta (?):` begin an unknown speaker's answer. A label that fits only reporters begins a question.
+- A label's comment names another speaker if it has any name of theirs, even a reporter's or a shared surname, unless it only completes the label's own name, as in `Marta (Silva):`. A role isn't a name, and `P (Ana):` is a question.
+- The words of a label's comment count as any comment's do, so they can be quoted, and protect names if they're not for attribution. One that only completes the name is just part of the label.
+- A line that's no label without its comments is read with them, so `João (obs: rindo) negou` begins an unknown speaker's answer. A name that's itself in parentheses, as in `(Marta):`, isn't skipped.
 - A named label in lower case in the middle of a sentence may be a wrapped line, so its turn may belong to either speaker. It's restricted with the answers of either, protects the names of both, and isn't released by one source if another, or an unknown speaker, may have said it.
 - If a transcript's first label is like `Falante 2:`, and has words above it in its paragraph, withdrawing that answer takes the text above it too.
 - A "?" in the name after `por` makes the agreement doubtful. It releases nothing, and its restriction of `tudo` covers everyone.

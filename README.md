@@ -95,14 +95,17 @@ Its copy has João's answer and not Marta's. A `[...]` just before a turn ends i
 ### Turns
 A line's first words and a colon are a label if they all name a speaker, as `check` recognizes names. An aside may come before the name or the colon. All that's said above of questions, answers and labels goes for these too, and interview marks cover whatever lies between them, whoever speaks.
 
+Comments before the colon are skipped, if they open and close on that line, and a colon inside one doesn't end the label. So `João Pires (obs: por telefone):` begins João's answer. Each is still a comment, in the turn that its line begins, so `Marta (em off):` is off the record from the start of that line.
+
 | The label | Begins |
 |-|-|
 | A reporter's name, `Repórter:`, `Reporter:`, or `P:` and the like | a question |
 | A source's name, or `R:` and the like if there's only one source | that source's answer |
 | A name that fits several speakers, or `R:` and the like among several sources | an unknown speaker's answer |
 | Any other one to three words that begin with a capital, such as `Falante 2:` | an unknown speaker's answer. It may be a wrapped line, so its words still count, and it ends a release but not a restriction. |
+| Any label whose comment has a "?" or names another speaker, such as `João (ou será a Marta):` | an unknown speaker's answer, as `Falante 2:` does |
 
-Each unknown speaker's answer gets a warning. **Labels are trusted, so speech with none is taken for the speaker's above it,** and is released with theirs. That includes a line such as `00:12:30 João:`, whose time has no brackets.
+Each unknown speaker's answer gets a warning. **Labels are trusted, so speech with none is taken for the speaker's above it,** and is released with theirs. That includes a line such as `00:12:30 João:`, whose time has no brackets. `falante 2:` in lower case isn't a label. Nor is `João Pires, advogado da Alfa:`, unless his `[fonte]` has those words.
 
 ### Who agreed
 An agreement may say who made it, with `por` (or `by`) and a name after its terms. If the name doesn't fit exactly one source, or that source has no answer, the mark can't be read. Passages are found as in other notes, and each half of a pair follows its own rule.
@@ -116,6 +119,8 @@ An agreement may say who made it, with `por` (or `by`) and a name after its term
 
 ### Whose names are protected
 Words that are not for attribution protect the names of the source who said them. In a question, above the first label or from an unknown speaker, they protect every source's. `check` reports only the names that a run's words protect, and `share` hides only protected names, throughout the copy and in labels too. A longer run on looser terms excuses restricted words only if one known source said all of both.
+
+A surname that two speakers share is hidden for both. If Marta Silva is protected, João Silva becomes `João [nome]`, which **can hint at her surname** to a reader who knows his.
 
 ## What `check` reports
 It reports a run of words from an off-the-record passage, and the source's name in the same paragraph as a run that's not for attribution, or within 30 words of one. A run is four words in a row (`--words N`), whatever their case, accents, punctuation and asides, or fewer if they're a whole passage or a whole quotation. A passage runs as far as its terms do, and what an opening mark and its closing enclose is one too, whatever the terms next to it. When a line of the draft begins with "—" or "–", its words up to the next such dash, or else to the line's end, count as a quotation.

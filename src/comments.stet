@@ -9,10 +9,10 @@ pub data Parentheses {
   unclosed: List<Span>,  // from each other "(" to the end of its paragraph, in order
 }
 
-// `proper` has the marks in square brackets, in order.
-pub fn find(text: Str, layout: Layout, proper: [Mark]) -> Parentheses {
+// `parts` has the text between the marks, in order.
+pub fn find_in(text: Str, layout: Layout, parts: [Span]) -> Parentheses {
   var comments = List<Span>(), waiting = List<Size>()
-  for part in spans.around(proper.map(mark => mark.span), text.size) {
+  for part in parts {
     for at in part.start..part.end {
       if text[at] == '(' {
         waiting.push(at)
@@ -27,4 +27,9 @@ pub fn find(text: Str, layout: Layout, proper: [Mark]) -> Parentheses {
 
   unclosed = waiting.map(start => layout.paragraph_within(Span { start, end: text.size }, start))
   Parentheses { comments, unclosed }
+}
+
+// `proper` has the marks in square brackets, in order.
+pub fn find(text: Str, layout: Layout, proper: [Mark]) -> Parentheses {
+  find_in(text, layout, spans.around(proper.map(mark => mark.span), text.size))
 }

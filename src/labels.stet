@@ -1,20 +1,29 @@
 // Finds the labels that begin turns, such as "P:" and "R:", or "Marta (00:12:30):" in a transcript.
 import unicode
 import ./asides
+import ./comments
 import ./layout { Layout, shows }
 import ./names
 import ./spans { Span }
 import ./speakers { Cast, Speaker }
 import ./words { Word }
 
-// `start` is the byte at which its turn begins. If `is_doubtful`, it may be just some words of the
-// turn before. `unspoken` is the range of the text's words that are only a label.
-pub data Label { start: Size, speaker: Speaker, is_doubtful: Bool, unspoken: Span }
+// `start` is the byte at which its turn begins, and `name_at` is that of its name or role. If
+// `is_doubtful`, it may be just some words of the turn before. `unspoken` has the bytes of the
+// words that are only a label, in order.
+pub data Label {
+  start: Size,
+  name_at: Size,
+  speaker: Speaker,
+  is_doubtful: Bool,
+  unspoken: List<Span>,
+}
 
 // The most words in the label of a speaker whom no mark names, such as "Falante 2:".
 const longest_unknown_label = 3
 
-// `written` has the words outside marks and asides, and `colons` has the colons there.
+// `written` has the words outside marks and asides, and `colons` has the colons there. `comments`
+// has those that open and close on one line. Each list is in order.
 data Page {
   text: Str,
   layout: read Layout,
@@ -22,6 +31,14 @@ data Page {
   written: [Word],
   asides: List<Span> = [],
   colons: List<Size> = [],
+  comments: List<Span> = [],
+}
+
+// One line's share of a transcript's page. `index` is that of its first word among the page's.
+data Line { index: Size, is_above_labels: Bool, words: [Word], colons: [Size], comments: [Span] }
+
+fn is_within(parts: [Span], at: Size) -> Bool {
+  spans.any_contains(parts, Span { start: at, end: at + 1 })
 }
 
 fn speaker_by_role(key: Str, cast: Cast) -> Speaker? {
@@ -45,9 +62,9 @@ fn Page.may_continue_sentence(self, index: Size) -> Bool {
 }
 
 // A doubtful label's words still count.
-fn Label.new(start: Size, speaker: Speaker, is_doubtful: Bool, range: Span) -> Label {
-  unspoken = if is_doubtful { Span { ..range, end: range.start } } else { range }
-  Label { start, speaker, is_doubtful, unspoken }
+fn Label.new(start: Size, name: Word, speaker: Speaker, is_doubtful: Bool, own: [Word]) -> Label {
+  unspoken = if is_doubtful { List<Span>() } else { own.map(word => word.span) }
+  Label { start, name_at: name.span.start, speaker, is_doubtful, unspoken }
 }
 
 // Outside a transcript, a label is one word with a colon right after it.
@@ -59,77 +76,152 @@ fn Page.plain_label(self, index: Size, is_first: Bool) -> Label? {
     and word.key.size > 1
     and word.span.of(@text) == word.key
     and @may_continue_sentence(index)
-  Label(word.span.start, speaker, is_doubtful, Span { start: index, end: index + 1 })
+  Label(word.span.start, word, speaker, is_doubtful, @written[index..index + 1])
 }
 
 // A transcript's turn takes in what its line shows before the label, such as a time, but no mark.
 fn Page.turn_start(self, first: Word) -> Size {
   var start = @layout.line_starts[@layout.line(first.span.start) - 1]
   for at in start..first.span.start {
-    if @text[at] == ']' and not spans.any_contains(@asides, Span { start: at, end: at + 1 }) {
-      start = at + 1
-    }
+    if @text[at] == ']' and not is_within(@asides, at) { start = at + 1 }
   }
 
   start + unicode.split_prefix_where(@text[start..first.span.start], c => not shows(c)).0.size
 }
 
-// Returns whose label `heading` is, or none if it isn't a role or a speaker's name.
-fn Page.speaker_of(self, heading: [Word], colon: Size) -> Speaker? {
-  if @text[heading[0].span.start..colon].has('?') { return none }
-  var fits = @cast.speakers_named(@text, heading)
-  if heading is [only] and speaker_by_role(only.key, @cast) is some(role) { fits.push_unique(role) }
+// Returns whose label `name` is, or none if it isn't a role or a speaker's name.
+fn Page.speaker_of(self, name: [Word]) -> Speaker? {
+  var fits = @cast.speakers_named(@text, name)
+  if name is [only] and speaker_by_role(only.key, @cast) is some(role) { fits.push_unique(role) }
   if fits.size > 1 { :unknown } else { fits.first() }
 }
 
-fn Page.transcript_label(self, index: Size, is_first: Bool) -> Label? {
-  first = @written[index]
-  colon = try @colons.get(@colons.partition_point(at => at < first.span.start))
-  if @layout.line(colon) != @layout.line(first.span.start) { return none }
-  range = Span { start: index, end: @written.partition_point(word => word.span.start < colon) }
-  start = @turn_start(first)
+fn Page.may_name_stranger(self, name: [Word]) -> Bool {
+  name.size <= longest_unknown_label and names.is_capitalized(@text, name[0])
+}
 
-  if @speaker_of(@written[range.start..range.end], colon) is some(speaker) {
-    shown = first.span.of(@text)
-    is_doubtful = not is_first
-      and (first.key.size > 1 or range.size() > 1)
-      and shown == unicode.lower(shown)
-      and @may_continue_sentence(index)
-    return Label(start, speaker, is_doubtful, range)
-  }
+// What a line has before its label's colon. `name` is those of its `words` that are outside
+// `comments`.
+data Heading { words: [Word], name: List<Word>, comments: [Span], colon: Size }
 
-  if range.size() > longest_unknown_label or not names.is_capitalized(@text, first) { return none }
-  Label {
-    start,
-    speaker: :unknown,
-    is_doubtful: not is_first or @continues_paragraph(index),
-    unspoken: Span { start: index, end: index },
+// `skipped` has some of the line's comments. A colon in one of them ends no heading.
+fn heading_of(line: Line, skipped: [Span]) -> Heading? {
+  first = try line.words.first_where(word => not is_within(skipped, word.span.start))
+  colon = try line.colons.first_where(at => at > first.span.start and not is_within(skipped, at))
+  before = line.words[..line.words.partition_point(word => word.span.start < colon)]
+  Heading {
+    words: before,
+    name: before.filter(word => not is_within(skipped, word.span.start)),
+    comments: skipped[..skipped.partition_point(comment => comment.start < colon)],
+    colon,
   }
 }
 
-fn Page.find_colons(edit self, spoken: [Span]) {
+// Returns true if a "?" follows the start of the name, outside the comments.
+fn Page.is_queried(self, heading: Heading) -> Bool {
+  any at in heading.name[0].span.start..heading.colon {
+    @text[at] == '?' and not is_within(heading.comments, at)
+  }
+}
+
+// Returns true if the comments only add to the speaker's name, as in "Marta (diretora de compras)".
+fn Page.is_all_name(self, heading: Heading, speaker: Speaker) -> Bool {
+  heading.words.size == heading.name.size or @speaker_of(heading.words) == speaker
+}
+
+// Returns true if a comment has a "?", or names someone else.
+fn Page.is_disputed(self, heading: Heading, speaker: Speaker) -> Bool {
+  if heading.comments.any(comment => comment.of(@text).has('?')) { return true }
+  if @is_all_name(heading, speaker) { return false }
+  commented = heading.words.filter(word => is_within(heading.comments, word.span.start))
+  @cast.names_another(@text, commented, speaker, heading.name)
+}
+
+fn Page.label_skipping(self, line: Line, skipped: [Span]) -> Label? {
+  heading = try heading_of(line, skipped)
+  first = heading.name[0]
+  named = if @is_queried(heading) { none } else { @speaker_of(heading.name) }
+  if named is none and not @may_name_stranger(heading.name) { return none }
+  start = @turn_start(line.words[0])
+
+  if named is some(speaker) and not @is_disputed(heading, speaker) {
+    shown = first.span.of(@text)
+    is_doubtful = not line.is_above_labels
+      and (first.key.size > 1 or heading.name.size > 1)
+      and shown == unicode.lower(shown)
+      and @may_continue_sentence(line.index)
+    own = if @is_all_name(heading, speaker) { heading.words } else { heading.name[..] }
+    return Label(start, first, speaker, is_doubtful, own)
+  }
+
+  is_doubtful = not line.is_above_labels or @continues_paragraph(line.index)
+  Label(start, first, :unknown, is_doubtful, own: [])
+}
+
+// Returns the line's comments, apart from one that's itself the label, as in "(Marta):".
+fn Page.skippable(self, line: Line) -> List<Span> {
+  colon = line.colons.first_where(at => not is_within(line.comments, at)) else return []
+  has_name = line.words.any(
+    word => word.span.start < colon and not is_within(line.comments, word.span.start)
+  )
+  if has_name { return line.comments }
+
+  label = line.comments.first_where(comment => {
+    range = words.range_in(line.words, comment) else return false
+    name = line.words[range.start..range.end]
+    comment.end <= colon and (@speaker_of(name) is not none or @may_name_stranger(name))
+  })
+
+  line.comments.filter(comment => comment != label)
+}
+
+// A line such as "João (obs: rindo) negou" has a label only if its comment isn't skipped.
+fn Page.label_on(self, line: Line) -> Label? {
+  skipped = @skippable(line)
+  @label_skipping(line, skipped)
+    else if skipped.is_empty() { none } else { @label_skipping(line, []) }
+}
+
+fn Page.line_from(self, index: Size, is_above_labels: Bool) -> Line {
+  number = @layout.line(@written[index].span.start)
+  start = @layout.line_starts[number - 1]
+  end = @layout.line_starts.get(number) else @text.size
+  colons = @colons[@colons.partition_point(at => at < start)..]
+  commented = @comments[@comments.partition_point(comment => comment.start < start)..]
+  Line {
+    index,
+    is_above_labels,
+    words: @written[index..@written.partition_point(word => word.span.start < end)],
+    colons: colons[..colons.partition_point(at => at < end)],
+    comments: commented[..commented.partition_point(comment => comment.start < end)],
+  }
+}
+
+fn Page.find_punctuation(edit self, spoken: [Span]) {
   @asides = asides.find(@text)
   for part in spoken {
     for at in part.start..part.end {
-      if @text[at] == ':' and not spans.any_contains(@asides, Span { start: at, end: at + 1 }) {
-        @colons.push(at)
-      }
+      if @text[at] == ':' and not is_within(@asides, at) { @colons.push(at) }
     }
   }
+
+  found = comments.find_in(@text, @layout, spoken).comments
+  @comments =
+    spans.merged(found.filter(each => @layout.line(each.start) == @layout.line(each.end - 1)))
 }
 
 // Returns the labels in order. `spoken` has the parts of `text` that aren't marks, and `written`
 // has their words, apart from asides.
 pub fn find(text: Str, layout: Layout, cast: Cast, spoken: [Span], written: [Word]) -> List<Label> {
   var page = Page { text, layout, cast, written }
-  if cast.is_transcript() { page.find_colons(spoken) }
+  if cast.is_transcript() { page.find_punctuation(spoken) }
 
   var found = List<Label>(), previous_line = 0
   for index, word in written {
     line = layout.line(word.span.start)
     if replace(edit previous_line, line) == line { continue }
     label = if cast.is_transcript() {
-      page.transcript_label(index, is_first: found.is_empty())
+      page.label_on(page.line_from(index, is_above_labels: found.is_empty()))
     } else {
       page.plain_label(index, is_first: found.is_empty())
     }

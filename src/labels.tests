@@ -80,14 +80,70 @@ test "any other short heading with a capital begins an unknown speaker's answer,
   expect problems(text) == [:unknown_speaker]
 }
 
+test "a label's comment is still a comment, and its colon doesn't end the label" {
+  (heading, speaker) = each(
+    (each("Marta (obs: c)", "(obs: c) Marta", "Marta (obs) da (c) Silva"), Speaker.source(0)),
+    (each("Ana (obs: c)", "P (obs: c)"), Speaker.reporter),
+  )
+  text = "{marta}{joao}{ana}João: b.\n{heading}: d (Ana?): e"
+  expect speakers_in(text) == [:source(1), speaker]
+  expect said_in(text) == "b obs c d ana e"
+  expect problems(text).is_empty()
+}
+
+test "it may name its own speaker, but not another, even another reporter" {
+  (heading, speaker) = each(
+    (each("Marta (a Tita, rindo)", "Marta (Silva)", "Marta (três pires)"), Speaker.source(0)),
+    (each("Repórter (Rui)", "Ana (a Lima, rindo)"), Speaker.reporter),
+    (each("Marta (ou o Silva)", "Ana (para Rui)", "(?) Marta", "marta (?)"), Speaker.unknown),
+  )
+  expect speakers_in("{marta}{joao}{ana}[repórter: Rui]\n{heading}: b") == [speaker]
+  expect speakers_in("{marta}{ana}R (Marta, rindo): b\nR (Ana): c") == [:source(0), :unknown]
+}
+
+test "a line that's no label without its comments is read with them" {
+  (line, speaker) = each(
+    (each("(Marta): Ele disse: c", "(Marta: c)", "Marta (Tita: c) d"), Speaker.source(0)),
+    (each("Marta (obs: c) d", "(Obs: c)", "Marta (obs: c\nd): e"), Speaker.unknown),
+  )
+  expect speakers_in("{marta}{joao}{ana}João: b.\n{line}") == [:source(1), speaker]
+}
+
+test "a request in a label is about its own turn, or in a question, the answer above too" {
+  above = "{marta}{joao}{ana}João: b\n"
+  expect outline("{above}(em off) Marta: c") == "joao b -em -off -marta -c"
+  expect outline("{above}Marta (pediu anonimato): c") == "joao b ~marta ~pediu ~anonimato ~c"
+  expect outline("{above}Ana (em off): c") == "-joao -b -ana -em -off -c"
+}
+
+test "an opening mark cancels it, unless the label's name comes between them" {
+  above = "{marta}{joao}{ana}João: b\n"
+  expect outline("{above}Ana (em off): [off] c [on] d") == "joao b ana em off -c d"
+  expect outline("{above}(em off) [off] Ana: c [on] d") == "joao b em off -ana -c d"
+  expect outline("{above}(em off) Ana: [off] c [on] d") == "-joao -b -em -off -ana -c d"
+}
+
 test "no other line begins a turn" {
-  line =
-    each("ele disse: c", "pires: c", "Foi o que disse: c", "2 vezes: c", "Marta\n: c", "Marta - c")
+  line = each(
+    "falante 2 (ao fundo): c",
+    "João Pires, advogado da Alfa: c",
+    "marta? (b): c",
+    "(rindo): c",
+    "Marta (baixa a\nvoz): c",
+    "Marta (baixa a voz: c",
+    "Marta (baixa a voz) c",
+    "ele disse: c",
+    "pires: c",
+    "Foi o que disse: c",
+    "2 vezes: c",
+    "Marta\n: c",
+    "Marta - c",
+  )
   expect speakers_in("{marta}{joao}{ana}João: b.\n{line}") == [:source(1)]
 }
 
 test "notes with no reporter have none of these labels" {
-  text = "{marta}{joao}R: b\nMarta: c\nRepórter: d\nFalante 2: e\nP (00:01): f"
+  text = "{marta}{joao}R: b\nMarta: c\nRepórter: d\nFalante 2: e\nP (00:01): f\nP (insiste): g"
   expect speakers_in(text) == [:source(0)]
   expect problems(text) == [:second_source]
 }

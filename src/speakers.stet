@@ -51,3 +51,16 @@ pub fn Cast.speakers_named(self, text: Str, said: [Word]) -> List<Speaker> {
   if @reporters.any(given => names.are_all_names(text, said, given)) { found.push(:reporter) }
   found
 }
+
+// Returns true if `said` names anyone but `speaker`, whose label is `label`. A role such as "P" may
+// be any reporter's.
+pub fn Cast.names_another(self, text: Str, said: [Word], speaker: Speaker, label: [Word]) -> Bool {
+  var others = @names_of(@sources_where(source => speaker != :source(source)))
+  is_role = not @reporters.any(given => names.are_all_names(text, label, given))
+  for given in @reporters {
+    is_speaker = speaker is :reporter and (is_role or names.are_all_names(text, label, given))
+    if not is_speaker { others.extend(given) }
+  }
+
+  not names.mentions(text, said, others).is_empty()
+}

@@ -8,8 +8,15 @@ import ./words { Word }
 
 // A turn begins with a label, such as "P:" or "R:" at the start of a line, and lasts until the
 // next. If `is_doubtful`, its label may be just some words in the turn before it.
-// `possible_speakers` then has that turn's too, as well as the label's.
-pub data Turn { span: Span, speaker: Speaker, is_doubtful: Bool, possible_speakers: List<Speaker> }
+// `possible_speakers` then has that turn's too, as well as the label's. `name_at` is the byte at
+// which the label's name or role begins.
+pub data Turn {
+  span: Span,
+  name_at: Size,
+  speaker: Speaker,
+  is_doubtful: Bool,
+  possible_speakers: List<Speaker>,
+}
 
 pub fn Turn.is_answer(self) -> Bool { @speaker is not :reporter }
 
@@ -26,11 +33,10 @@ pub type Transcript {
 // `spoken` has the parts of `text` that aren't marks, in order.
 pub fn Transcript.new(text: Str, layout: Layout, take cast: Cast, spoken: [Span]) -> Transcript {
   written = asides.leave_out(text, spoken.flat_map(span => words.split_within(text, span)))
-  var said = List<Word>(), turns = List<Turn>(), next_word = 0
+  var turns = List<Turn>(), unspoken = List<Span>()
   for label in labels.find(text, layout, cast, spoken, written) {
-    Label { start, speaker, is_doubtful, unspoken } = label
-    said.extend(written[next_word..unspoken.start])
-    next_word = unspoken.end
+    Label { start, name_at, speaker, is_doubtful, .. } = label
+    unspoken.extend(label.unspoken)
 
     var possible_speakers: List<Speaker> = [speaker]
     if edit turns.last() is some(previous) {
@@ -43,13 +49,14 @@ pub fn Transcript.new(text: Str, layout: Layout, take cast: Cast, spoken: [Span]
 
     turns.push(Turn {
       span: Span { start, end: text.size },
+      name_at,
       speaker,
       is_doubtful,
       possible_speakers,
     })
   }
 
-  said.extend(written[next_word..])
+  said = written.filter(word => not spans.any_contains(unspoken, word.span))
   Transcript { cast, words: said, turns }
 }
 

@@ -27,6 +27,12 @@ fn stands_out(text: Str, said: [Word], range: Span) -> Bool {
   })
 }
 
+// A comment may come before the name in its own turn's label, as in "(em off) Ana:".
+fn has_label_between(transcript: Transcript, start: Size, end: Size) -> Bool {
+  transcript.turn_at(end) is some(turn)
+    and (start <= turn.span.start or start <= turn.name_at < end)
+}
+
 // Returns true if a proper mark opens the restriction after `span`, before anything else is said
 // and before the next label.
 fn is_marked_next(
@@ -42,7 +48,7 @@ fn is_marked_next(
       and (next == said.size or mark.span.end <= said[next].span.start)
       and mark.meaning is :terms(stated)
       and stated.changes.any(change => change.applies and change.restriction == restriction)
-      and (transcript.turn_at(mark.span.start)?.span.start else 0) < span.end
+      and not has_label_between(transcript, span.end, mark.span.start)
   })
 }
 
