@@ -696,3 +696,47 @@ test "a request in a label counts from the start of its own line" with scenarios
       == CommandResult { stdout: shared, stderr: warned(6, :hedged_restriction) }
   })
 }
+
+test "a release doesn't free the answer below it whose label has a time" with scenarios {
+  body = """
+    Ana: E o contrato? [off]
+    Marta: O preço dobrou.
+    00:12:30 João: O dono é cunhado.
+    12:41 - Marta: Assinaram em maio, e
+    10:30 foi a hora da reunião. [on]
+    Ana: Obrigada.
+    [depois 2027-01-06 on por Marta: tudo]
+    """
+  shared = """
+    Ana: E o contrato? [...]
+    Marta: O preço dobrou.
+    [...]
+    12:41 - Marta: Assinaram em maio, e
+    10:30 foi a hora da reunião.
+    Ana: Obrigada.
+
+    """
+  with_tool(() => {
+    expect run_on_transcript("share", plain_cast + body) == CommandResult { stdout: shared }
+  })
+}
+
+test "a label's time is shown or withheld with its turn" with scenarios {
+  body = """
+    00:00:01 Ana: Quem ganhou a licitação?
+    00:00:09 Marta (baixa a voz): O dono é cunhado do secretário.
+    00:00:15 Ana (insiste): E o preço?
+    00:00:21 João Pires: Subiu pouco.
+    [depois 2027-01-06 off: resposta "cunhado"]
+    """
+  shared = """
+    00:00:01 Ana: Quem ganhou a licitação?
+    [...]
+    00:00:15 Ana (insiste): E o preço?
+    00:00:21 João Pires: Subiu pouco.
+
+    """
+  with_tool(() => {
+    expect run_on_transcript("share", plain_cast + body) == CommandResult { stdout: shared }
+  })
+}
