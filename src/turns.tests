@@ -2,6 +2,7 @@
 import ./helpers { notes_of }
 import ./share
 import ./speakers { Speaker }
+import ./words
 
 const cast =
   "[fonte: Marta da Silva, diretora de compras][fonte: João Silva Pires][repórter: Ana Lima]\n"
@@ -31,11 +32,22 @@ table Filler | written: Str {
   mark       | "x [fonte: Rui]"
 }
 
+// A time with no brackets, and what comes between it and the label.
+table Time | digits: Str  | gap: Str {
+  untimed  | ""           | ""
+  hours    | "00:12:30"   | " "
+  minutes  | "0:15"       | " - "
+  colon    | "00:12:30"   | ": "
+  dash     | "125:07"     | "—"
+  aside    | "1:02:03:04" | "\t[risos] "
+  touching | "0:15"       | ""
+}
+
 type Place = before | within | after
 type Fillers = List<Filler> where it.size <= 3
 data Comment { place: Place, fillers: Fillers }
 type Comments = List<Comment> where it.size <= 3
-data Line { label: Label, comments: Comments, ends_sentence: Bool }
+data Line { time: Time, label: Label, comments: Comments, ends_sentence: Bool }
 type Lines = List<Line> where 1 <= it.size <= 5
 
 fn Line.comments_at(self, place: Place) -> Text {
@@ -45,11 +57,11 @@ fn Line.comments_at(self, place: Place) -> Text {
     .join("")
 }
 
-fn Line.bare(self) -> Line { Line { ..self, comments: [] } }
+fn Line.bare(self) -> Line { Line { ..self, time: :untimed, comments: [] } }
 
 // `extra` goes just before the colon.
 fn Line.heading(self, extra: Str = "") -> Text {
-  "{@comments_at(:before)}{@label.first} {@comments_at(:within)}"
+  "{@time.digits}{@time.gap}{@comments_at(:before)}{@label.first} {@comments_at(:within)}"
     + "{@label.rest} {@comments_at(:after)}{extra}:"
 }
 
@@ -66,6 +78,8 @@ fn turns_in(text: Str) -> List<(Int, Int, List<Speaker>)> {
     (line, turn.span.start - notes.layout.line_starts[line - 1], turn.possible_speakers)
   })
 }
+
+fn said_in(text: Str) -> List<Text> { notes_of(text).transcript.words.map(word => word.key) }
 
 test "the turns and their speakers are those of the bare labels" (lines: Lines) {
   bare = turns_in(written(lines.map(line => line.bare())))
@@ -125,4 +139,19 @@ test "up to three words with a capital and a colon begin a turn, wherever parent
   line =
     "{punctuation(before)}{first} {punctuation(between)}{more}{punctuation(after)}: b{jumble(rest)}"
   expect turns_in("{cast}João: b.\n{line}").any(turn => turn.0 == 3)
+}
+
+test "a time makes a turn just where one in brackets does, and is otherwise words" (
+  time: Time,
+  scraps: Scraps,
+) {
+  if time is :untimed { return }
+  rest = "{time.gap} {each("", "Marta", "marta", "Obs", "(Marta)")}{jumble(scraps.filter(scrap => scrap is not :time))}: c"
+  above = "{cast}João: b{each("", ".")}\n{each("", "- ", "[off] ")}"
+  (plain, bracketed) = ("{above}{time.digits}{rest}", "{above}[{time.digits}]{rest}")
+  expect turns_in(plain) == turns_in(bracketed)
+
+  has_label = turns_in(plain).any(turn => turn.0 == 3)
+  counted = if has_label { List<Text>() } else { words.keys(time.digits) }
+  expect said_in(plain) == ["b"] + counted + said_in(bracketed)[1..]
 }
