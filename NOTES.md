@@ -1,7 +1,7 @@
 # Notes
 
 ## Open questions
-None.
+- Should a label's time take more forms? `00:12:30 - 00:12:45 João:`, `00:12:30.500 João:` and `Marta da Silva 00:12:30:` aren't labels, since only one time, at the start of its line, is skipped. That speech is taken for the speaker's above it, and their release frees it, with no warning.
 
 ## Rules that must always hold
 1. The shareable copy contains no passage whose final terms are off the record.
@@ -16,8 +16,8 @@ None.
 10. A run is still found when comments interrupt it in my notes, or insertions do in my draft, within the limit that README.md gives for its two readings of each text.
 11. A release never undoes an undated restriction that I wrote below it.
 12. In a transcript, one source's release never frees words that another source, or an unknown speaker, said.
-13. In a transcript, a comment in a label never makes that turn's words count as those of the speaker above.
-14. A line that would begin a turn with its comments read as words still begins one.
+13. In a transcript, a comment or a time in a label never makes that turn's words count as those of the speaker above.
+14. A line that would begin a turn with its comments and times read as words still begins one.
 
 ## Other rules
 - "em off" means "don't use it at all", and not just "don't name me".
@@ -49,6 +49,7 @@ None.
 - Words inside another report on the same terms aren't reported again, even if they're in an insertion that it skips, unless they're beside a name that it doesn't give.
 - Only runs and a transcript's labels are read across comments, and only runs across insertions. An agreement's passage, a name and a wording aren't, and an insertion's words count toward the 30.
 - In a transcript, a label ends at its line's first colon outside marks, asides and the comments that it skips. Spaces, punctuation and marks may come before that colon or before the first word, and so may asides in `P:`, `R:` and `Falante 2:`. The turn begins with what the line shows before the label, after any mark there.
+- A time with no brackets starts its line if only punctuation, marks, asides and comments come before it. Like an aside, it stays with the turn above if a mark comes between it and the label.
 - A label's words all have to name one and the same speaker, and it can't have a "?". So `Marta Pires:` and `Marta (?):` begin an unknown speaker's answer. A label that fits only reporters begins a question.
 - A label's comment names another speaker if it has any name of theirs, even a reporter's or a shared surname, unless it only completes the label's own name, as in `Marta (Silva):`. A role isn't a name, and `P (Ana):` is a question.
 - The words of a label's comment count as any comment's do, so they can be quoted, and protect names if they're not for attribution. One that only completes the name is just part of the label.

@@ -97,6 +97,8 @@ A line's first words and a colon are a label if they all name a speaker, as `che
 
 Comments before the colon are skipped, if they open and close on that line, and a colon inside one doesn't end the label. So `João Pires (obs: por telefone):` begins João's answer. Each is still a comment, in the turn that its line begins, so `Marta (em off):` is off the record from the start of that line.
 
+A time with no brackets at the start of a line counts as an aside if a label follows it, as in `00:12:30 João:` or `0:15 - João:`. It's shown or withheld with its turn. Any other such time is read as words.
+
 | The label | Begins |
 |-|-|
 | A reporter's name, `Repórter:`, `Reporter:`, or `P:` and the like | a question |
@@ -105,7 +107,7 @@ Comments before the colon are skipped, if they open and close on that line, and 
 | Any other one to three words that begin with a capital, such as `Falante 2:` | an unknown speaker's answer. It may be a wrapped line, so its words still count, and it ends a release but not a restriction. |
 | Any label whose comment has a "?" or names another speaker, such as `João (ou será a Marta):` | an unknown speaker's answer, as `Falante 2:` does |
 
-Each unknown speaker's answer gets a warning. **Labels are trusted, so speech with none is taken for the speaker's above it,** and is released with theirs. That includes a line such as `00:12:30 João:`, whose time has no brackets. `falante 2:` in lower case isn't a label. Nor is `João Pires, advogado da Alfa:`, unless his `[fonte]` has those words.
+Each unknown speaker's answer gets a warning. **Labels are trusted, so speech with none is taken for the speaker's above it,** and is released with theirs. `falante 2:` in lower case isn't a label, and neither is `00:12:30 - 00:12:45 João:`. Nor is `João Pires, advogado da Alfa:`, unless his `[fonte]` has those words.
 
 ### Who agreed
 An agreement may say who made it, with `por` (or `by`) and a name after its terms. If the name doesn't fit exactly one source, or that source has no answer, the mark can't be read. Passages are found as in other notes, and each half of a pair follows its own rule.

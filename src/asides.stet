@@ -15,6 +15,13 @@ pub fn is_aside(content: Str) -> Bool {
   is_time or content == "..." or content == "…" or listed.has(words.keys(content).join(" "))
 }
 
+// Returns the time with no brackets that begins at `word`, such as 0:15, if one does.
+pub fn bare_time_at(text: Str, word: Word) -> Span? {
+  start = word.span.start
+  time = text[start..text.skip(start, clock_bytes)].trim_chars(":")
+  if time.has(':') { Span { start, end: start + time.size } } else { none }
+}
+
 // Returns the asides in order. One text may have (risos) where another has [risos].
 pub fn find(text: Str) -> List<Span> {
   var found = List<Span>(), opened: Size? = none

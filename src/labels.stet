@@ -41,6 +41,10 @@ fn is_within(parts: [Span], at: Size) -> Bool {
   spans.any_contains(parts, Span { start: at, end: at + 1 })
 }
 
+fn Line.colon_after(self, word: Word, skipped: [Span]) -> Size? {
+  @colons.first_where(at => at > word.span.start and not is_within(skipped, at))
+}
+
 fn speaker_by_role(key: Str, cast: Cast) -> Speaker? {
   match key {
     "p" | "pergunta" | "q" | "question" => :reporter
@@ -56,9 +60,11 @@ fn Page.continues_paragraph(self, index: Size) -> Bool {
 }
 
 // A line may wrap in the middle of a sentence such as "ele fez uma pergunta: quanto?".
-fn Page.may_continue_sentence(self, index: Size) -> Bool {
-  @continues_paragraph(index)
-    and not words.gap_before(@text, @written, index).char_list().any(c => c is '.' | '?' | '!')
+// The label begins with `first`, which is word `index` unless a time comes before it.
+fn Page.may_continue_sentence(self, index: Size, first: Word) -> Bool {
+  if not @continues_paragraph(index) { return false }
+  gap = @text[@written[index - 1].span.end..first.span.start]
+  not gap.char_list().any(c => c is '.' | '?' | '!')
 }
 
 // A doubtful label's words still count.
@@ -75,7 +81,7 @@ fn Page.plain_label(self, index: Size, is_first: Bool) -> Label? {
   is_doubtful = not is_first
     and word.key.size > 1
     and word.span.of(@text) == word.key
-    and @may_continue_sentence(index)
+    and @may_continue_sentence(index, word)
   Label(word.span.start, word, speaker, is_doubtful, @written[index..index + 1])
 }
 
@@ -107,7 +113,7 @@ data Heading { words: [Word], name: List<Word>, comments: [Span], colon: Size }
 // `skipped` has some of the line's comments. A colon in one of them ends no heading.
 fn heading_of(line: Line, skipped: [Span]) -> Heading? {
   first = try line.words.first_where(word => not is_within(skipped, word.span.start))
-  colon = try line.colons.first_where(at => at > first.span.start and not is_within(skipped, at))
+  colon = try line.colon_after(first, skipped)
   before = line.words[..line.words.partition_point(word => word.span.start < colon)]
   Heading {
     words: before,
@@ -149,7 +155,7 @@ fn Page.label_skipping(self, line: Line, skipped: [Span]) -> Label? {
     is_doubtful = not line.is_above_labels
       and (first.key.size > 1 or heading.name.size > 1)
       and shown == unicode.lower(shown)
-      and @may_continue_sentence(line.index)
+      and @may_continue_sentence(line.index, line.words[0])
     own = if @is_all_name(heading, speaker) { heading.words } else { heading.name[..] }
     return Label(start, first, speaker, is_doubtful, own)
   }
@@ -160,7 +166,8 @@ fn Page.label_skipping(self, line: Line, skipped: [Span]) -> Label? {
 
 // Returns the line's comments, apart from one that's itself the label, as in "(Marta):".
 fn Page.skippable(self, line: Line) -> List<Span> {
-  colon = line.colons.first_where(at => not is_within(line.comments, at)) else return []
+  first = line.words.first() else return []
+  colon = line.colon_after(first, line.comments) else return []
   has_name = line.words.any(
     word => word.span.start < colon and not is_within(line.comments, word.span.start)
   )
@@ -182,6 +189,24 @@ fn Page.label_on(self, line: Line) -> Label? {
     else if skipped.is_empty() { none } else { @label_skipping(line, []) }
 }
 
+// A time that begins a line counts as an aside, if a label follows it.
+fn Page.label_after_time(self, line: Line) -> Label? {
+  first = try line.words.first_where(word => not is_within(line.comments, word.span.start))
+  time = try asides.bare_time_at(@text, first)
+  colons = line.colons.filter(at => not time.has(at))
+
+  // The label may touch the time, as in "0:15Ana:".
+  others = line.words.filter_map(word => {
+    if not time.overlaps(word.span) { return word }
+    words.split_within(@text, Span { start: min(time.end, word.span.end), end: word.span.end })
+      .first()
+  })
+
+  label = try @label_on(Line { ..line, words: others, colons })
+  if label.name_at < time.end { return none }
+  Label { ..label, unspoken: spans.merged([time] + label.unspoken) }
+}
+
 fn Page.line_from(self, index: Size, is_above_labels: Bool) -> Line {
   number = @layout.line(@written[index].span.start)
   start = @layout.line_starts[number - 1]
@@ -195,6 +220,11 @@ fn Page.line_from(self, index: Size, is_above_labels: Bool) -> Line {
     colons: colons[..colons.partition_point(at => at < end)],
     comments: commented[..commented.partition_point(comment => comment.start < end)],
   }
+}
+
+fn Page.transcript_label(self, index: Size, is_first: Bool) -> Label? {
+  line = @line_from(index, is_above_labels: is_first)
+  @label_after_time(line) else @label_on(line)
 }
 
 fn Page.find_punctuation(edit self, spoken: [Span]) {
@@ -221,7 +251,7 @@ pub fn find(text: Str, layout: Layout, cast: Cast, spoken: [Span], written: [Wor
     line = layout.line(word.span.start)
     if replace(edit previous_line, line) == line { continue }
     label = if cast.is_transcript() {
-      page.label_on(page.line_from(index, is_above_labels: found.is_empty()))
+      page.transcript_label(index, is_first: found.is_empty())
     } else {
       page.plain_label(index, is_first: found.is_empty())
     }

@@ -42,7 +42,7 @@ test "a label is any words that all name one speaker, or a role" {
     (each("João", "Joao Silva", "Pires"), Speaker.source(1)),
     (each("Ana", "Lima", "Repórter", "reporter", "P", "Question"), Speaker.reporter),
   )
-  before = each("", "  ", "[00:12:30] ", "(00:12) ", "- ")
+  before = each("", "  ", "[00:12:30] ", "(00:12) ", "- ", "00:12:30 ", "0:15 - ", "0:15")
   after = each("", " ", " (00:12:30)", " [risos]")
   text = "{marta}{joao}{ana}P: b.\n{before}{name}{after}: c: d"
   expect speakers_in(text) == [:reporter, speaker]
@@ -109,6 +109,21 @@ test "a line that's no label without its comments is read with them" {
   expect speakers_in("{marta}{joao}{ana}João: b.\n{line}") == [:source(1), speaker]
 }
 
+test "a time is no word only if it's the line's first, apart from comments, and a label follows" {
+  (line, said) = each(
+    ("(c) 10:30 Marta: d", "c d"),
+    ("10:30 Falante 2: d", "falante 2 d"),
+    ("Marta: 10:30 João: d", "10 30 joao d"),
+    ("(Marta): 10:30 João: d", "10 30 joao d"),
+    ("(Obs: c) 10:30 d", "obs c 10 30 d"),
+    ("0:15 Marta 10:30", "marta 10 30"),
+    ("0:15: (Marta) (c d e): f", "c d e f"),
+  )
+  text = "{marta}{joao}{ana}João: b.\n{line}"
+  expect speakers_in(text).size == 2
+  expect said_in(text) == "b {said}"
+}
+
 test "a request in a label is about its own turn, or in a question, the answer above too" {
   above = "{marta}{joao}{ana}João: b\n"
   expect outline("{above}(em off) Marta: c") == "joao b -em -off -marta -c"
@@ -129,6 +144,13 @@ test "no other line begins a turn" {
     "João Pires, advogado da Alfa: c",
     "marta? (b): c",
     "(rindo): c",
+    "10:30 foi a hora: c",
+    "10:30\nde: c",
+    "10 Marta: c",
+    "10: Marta: c",
+    "às 10:30 Marta: c",
+    "10:30 falante 2: c",
+    "10:30 10:45 Marta: c",
     "Marta (baixa a\nvoz): c",
     "Marta (baixa a voz: c",
     "Marta (baixa a voz) c",
@@ -143,7 +165,7 @@ test "no other line begins a turn" {
 }
 
 test "notes with no reporter have none of these labels" {
-  text = "{marta}{joao}R: b\nMarta: c\nRepórter: d\nFalante 2: e\nP (00:01): f\nP (insiste): g"
+  text = "{marta}{joao}R: b\nMarta: c\nRepórter: d\nFalante 2: e\nP (00:01): f\nP (insiste): g\n00:01 P: h"
   expect speakers_in(text) == [:source(0)]
   expect problems(text) == [:second_source]
 }

@@ -17,7 +17,7 @@ import ./share
 // A passage:   "words", "first" até "last", resposta "words", or tudo
 //
 // A transcript has [repórter: NAME], and a [fonte] for each source.
-// Its turns:   NAME:, NAME (a comment): or Repórter: at the start of a line
+// Its turns:   a line that begins NAME:, 0:15 NAME (a comment): or Repórter:
 // Afterward:   [depois DATE TERMS por NAME: PASSAGE]
 // Among several sources, a release needs "por", and frees only that source's
 // answers. With "por", restricting tudo covers their answers and every unknown

@@ -187,6 +187,8 @@ const transcript_scraps: List<Text> = [
   "\nmarta: ",
   "\n[00:01] João (ri): ",
   "\nAna: ",
+  "\n0:15 Marta (b: c): ",
+  "\n0:15",
   "\nÉ 2: ",
   ":",
   "[depois 2027-01-06 on por Marta: tudo]",
@@ -203,7 +205,7 @@ test "no jumble in a transcript lets one source release another's secret" (
   after: List<u8>,
 ) {
   (above, below) = (transcript_jumble(before), transcript_jumble(after))
-  label = each("João:", "Falante 3:", "R:", "João: b\nmarta:")
+  label = each("João:", "Falante 3:", "R:", "João: b\nmarta:", "0:15 João (b c d):")
   cast = "[fonte: Marta] [fonte: João] [repórter: Ana]\nMarta: c"
   release =
     "[depois 2027-01-08 on por Marta: {each("tudo", `"c" até "segredo"`, `resposta "segredo"`)}]"
