@@ -102,3 +102,15 @@ code=0
 "$PROGRAM" check draft transcript > report 2> warnings || code=$?
 test "$code" = 1
 test "$(tail -n 1 report)" = "2 problems found."
+
+# The same, with a time and a comment in every label. The unknown answers protect both names.
+sed -e 's/^\[00:00:01\] Ana:/00:00:01 Ana (insiste):/' \
+  -e 's/^Marta (00:00:02):/0:02 - Marta (obs: baixa a voz):/' \
+  -e 's/^João:/00:00:03 (rindo) João:/' \
+  -e 's/^Falante 4:/00:00:04 João (ou será a Marta):/' transcript > timed
+
+"$PROGRAM" share timed > copy 2> warnings
+test "$(grep -c '^\[sem nome\] 0:02 - \[nome\] (obs: baixa a voz): Liberado' copy)" = 5000
+test "$(grep -c '^00:00:03 (rindo) \[nome\]: Reservado' copy)" = 1000
+test "$(grep -c -e Segredo -e Pergunta -e Marta -e 00:00:01 -e 00:00:04 copy)" = 0
+test "$(grep -c speaker warnings)" = 5000
