@@ -1,4 +1,5 @@
-// Finds the labels that begin turns, such as "P:" and "R:", or "Marta (00:12:30):" in a transcript.
+// Finds the labels that begin turns, such as "P:" and "R:", or "0:15 Marta (rindo):" in a
+// transcript.
 import unicode
 import ./asides
 import ./comments
@@ -34,8 +35,9 @@ data Page {
   comments: List<Span> = [],
 }
 
-// One line's share of a transcript's page. `index` is that of its first word among the page's.
-data Line { index: Size, is_above_labels: Bool, words: [Word], colons: [Size], comments: [Span] }
+// One line's share of a transcript's page. `index` is that of its first word among the page's, and
+// `is_first` says that no earlier line has a label.
+data Line { index: Size, is_first: Bool, words: [Word], colons: [Size], comments: [Span] }
 
 fn is_within(parts: [Span], at: Size) -> Bool {
   spans.any_contains(parts, Span { start: at, end: at + 1 })
@@ -152,7 +154,7 @@ fn Page.label_skipping(self, line: Line, skipped: [Span]) -> Label? {
 
   if named is some(speaker) and not @is_disputed(heading, speaker) {
     shown = first.span.of(@text)
-    is_doubtful = not line.is_above_labels
+    is_doubtful = not line.is_first
       and (first.key.size > 1 or heading.name.size > 1)
       and shown == unicode.lower(shown)
       and @may_continue_sentence(line.index, line.words[0])
@@ -160,7 +162,7 @@ fn Page.label_skipping(self, line: Line, skipped: [Span]) -> Label? {
     return Label(start, first, speaker, is_doubtful, own)
   }
 
-  is_doubtful = not line.is_above_labels or @continues_paragraph(line.index)
+  is_doubtful = not line.is_first or @continues_paragraph(line.index)
   Label(start, first, :unknown, is_doubtful, own: [])
 }
 
@@ -207,7 +209,7 @@ fn Page.label_after_time(self, line: Line) -> Label? {
   Label { ..label, unspoken: spans.merged([time] + label.unspoken) }
 }
 
-fn Page.line_from(self, index: Size, is_above_labels: Bool) -> Line {
+fn Page.line_from(self, index: Size, is_first: Bool) -> Line {
   number = @layout.line(@written[index].span.start)
   start = @layout.line_starts[number - 1]
   end = @layout.line_starts.get(number) else @text.size
@@ -215,7 +217,7 @@ fn Page.line_from(self, index: Size, is_above_labels: Bool) -> Line {
   commented = @comments[@comments.partition_point(comment => comment.start < start)..]
   Line {
     index,
-    is_above_labels,
+    is_first,
     words: @written[index..@written.partition_point(word => word.span.start < end)],
     colons: colons[..colons.partition_point(at => at < end)],
     comments: commented[..commented.partition_point(comment => comment.start < end)],
@@ -223,7 +225,7 @@ fn Page.line_from(self, index: Size, is_above_labels: Bool) -> Line {
 }
 
 fn Page.transcript_label(self, index: Size, is_first: Bool) -> Label? {
-  line = @line_from(index, is_above_labels: is_first)
+  line = @line_from(index, is_first)
   @label_after_time(line) else @label_on(line)
 }
 
