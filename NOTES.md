@@ -2,6 +2,7 @@
 
 ## Open questions
 - Should a label's time take more forms? `00:12:30 - 00:12:45 João:`, `00:12:30.500 João:` and `Marta da Silva 00:12:30:` aren't labels, since only one time, at the start of its line, is skipped. That speech is taken for the speaker's above it, and their release frees it, with no warning.
+- Should the copy hide a name that touches its time? `0:15Marta:` begins her answer, but `15Marta` is one word, which the copy shows.
 
 ## Rules that must always hold
 1. The shareable copy contains no passage whose final terms are off the record.

@@ -122,7 +122,7 @@ An agreement may say who made it, with `por` (or `by`) and a name after its term
 ### Whose names are protected
 Words that are not for attribution protect the names of the source who said them. In a question, above the first label or from an unknown speaker, they protect every source's. `check` reports only the names that a run's words protect, and `share` hides only protected names, throughout the copy and in labels too. A longer run on looser terms excuses restricted words only if one known source said all of both.
 
-A surname that two speakers share is hidden for both. If Marta Silva is protected, João Silva becomes `João [nome]`, which **can hint at her surname** to a reader who knows his.
+A surname that two speakers share is hidden for both. If Marta Silva is protected, João Silva becomes `João [nome]`, which **can hint at her surname** to a reader who knows his. Names are found only as whole words, so **one that touches its time, as in `0:15Marta:`, isn't hidden,** though it's a label.
 
 ## What `check` reports
 It reports a run of words from an off-the-record passage, and the source's name in the same paragraph as a run that's not for attribution, or within 30 words of one. A run is four words in a row (`--words N`), whatever their case, accents, punctuation and asides, or fewer if they're a whole passage or a whole quotation. A passage runs as far as its terms do, and what an opening mark and its closing enclose is one too, whatever the terms next to it. When a line of the draft begins with "—" or "–", its words up to the next such dash, or else to the line's end, count as a quotation.
@@ -156,6 +156,6 @@ It compares words and not meanings. It can't see a paraphrase, and neither it no
 - Every finding is of words that the draft shares with a restricted passage, and gives only names that they protect.
 - `check` compares the whole draft with every file of notes that it's given. If it finishes, it exits with 1 when any has a finding, and with 0 when none has. The wording, order and line numbers of reports are only tested, as is which repeat of the same words they cite.
 
-Rules 8 and 9, on comments and pairs, are only tested, and so are the refusal of RTF and HTML, the warnings and what `terms` prints. The proofs don't rule out a crash. That terms never change in the middle of a word is checked as `check` runs, and that labels come in order as the notes are read.
+Rules 8 and 9, on comments and pairs, and 13 and 14, on a label's comments and times, are only tested, and so are the refusal of RTF and HTML, the warnings and what `terms` prints. The proofs don't rule out a crash. That terms never change in the middle of a word is checked as `check` runs, and that labels come in order as the notes are read.
 
-The tests compare the program with plain models on generated interviews, with hedged agreements and bad dates, on generated transcripts, with one source or two, and on generated drafts, with repeated words, questions, comments, insertions, short quotations, speech and names near the limit. They also try generated answers, comments, doubts, pairs and ranges, every wording listed above, and odd punctuation, line ends, wrapping and asides, and run the built program on notes and a transcript of 300,000 words.
+The tests compare the program with plain models on generated interviews, with hedged agreements and bad dates, on generated transcripts, with one source or two, and on generated drafts, with repeated words, questions, comments, insertions, short quotations, speech and names near the limit. They compare generated labels that have comments and times with bare ones. They also try generated answers, comments, doubts, pairs and ranges, every wording listed above, and odd punctuation, line ends, wrapping and asides, and run the built program on notes and a transcript of 300,000 words.
