@@ -1,8 +1,7 @@
 # Notes
 
 ## Open questions
-- Should a label's time take more forms? `00:12:30 - 00:12:45 João:`, `00:12:30.500 João:` and `Marta da Silva 00:12:30:` aren't labels, since only one time, at the start of its line, is skipped. That speech is taken for the speaker's above it, and their release frees it, with no warning.
-- Should the copy hide a name that touches its time? `0:15Marta:` begins her answer, but `15Marta` is one word, which the copy shows.
+- Should the copy give back a label such as `Falante 2:` when a gap takes it? Such a label may be a wrapped line of speech, as in `Ele roubou:`, and so may `marta:` in the middle of a sentence. Writing it would break rule 1, so the copy has `[desconhecido]:` in its place. An editor then can't tell one such speaker from another.
 
 ## Rules that must always hold
 1. The shareable copy contains no passage whose final terms are off the record.
@@ -19,6 +18,8 @@
 12. In a transcript, one source's release never frees words that another source, or an unknown speaker, said.
 13. In a transcript, a comment or a time in a label never makes that turn's words count as those of the speaker above.
 14. A line that would begin a turn with its comments and times read as words still begins one.
+15. In a transcript's copy, what's shown of a speaker's words never stands under the label of the turn above.
+16. A turn that's withheld whole gets no label.
 
 ## Other rules
 - "em off" means "don't use it at all", and not just "don't name me".
@@ -57,6 +58,11 @@
 - A line that's no label without its comments is read with them, so `João (obs: rindo) negou` begins an unknown speaker's answer. A name that's itself in parentheses, as in `(Marta):`, isn't skipped.
 - A named label in lower case in the middle of a sentence may be a wrapped line, so its turn may belong to either speaker. It's restricted with the answers of either, protects the names of both, and isn't released by one source if another, or an unknown speaker, may have said it.
 - If a transcript's first label is like `Falante 2:`, and has words above it in its paragraph, withdrawing that answer takes the text above it too.
+- When a gap takes any of a label's name, or its colon, the copy writes both at the start of the turn. What else the label shows, such as a time or a comment, follows them, so `0:15 Marta [off]:` becomes `Marta: 0:15 [...]`.
+- That label is `[desconhecido]:` if a word of its name may be speech and is off the record, or if a "?" or a comment disputes the name. `R:` and a shared surname are written as they are.
+- A turn that shows words begins a line of the copy, even if its label is shown and only the line end above it was withheld or was inside a mark.
+- In deciding whether a turn shows only comments, parentheses that open in one turn and close in another are no comment.
+- A protected name that runs into or out of a label, as in `Marta: Figueiredo`, is hidden in two parts, so that the label keeps its line and its colon.
 - A "?" in the name after `por` makes the agreement doubtful. It releases nothing, and its restriction of `tudo` covers everyone.
 - In a transcript, a request below a release stops it only if the request reaches words that the release would free.
 - In a transcript, an agreement with no brackets is also noticed if `por` and a name come between its terms and a colon on the same line.
