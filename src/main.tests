@@ -740,3 +740,20 @@ test "a label's time is shown or withheld with its turn" with scenarios {
     expect run_on_transcript("share", plain_cast + body) == CommandResult { stdout: shared }
   })
 }
+
+test "a protected name that touches its label's time is hidden" with scenarios {
+  body = """
+    0:09João: Havia um fiscal.
+    0:15Marta: [sem nome] Ninguém conferia as notas. [com nome]
+    Ana: Obrigada.
+    """
+  shared = """
+    0:09João: Havia um fiscal.
+    0:15[nome]: [sem nome] Ninguém conferia as notas. [com nome]
+    Ana: Obrigada.
+
+    """
+  with_tool(() => {
+    expect run_on_transcript("share", plain_cast + body) == CommandResult { stdout: shared }
+  })
+}

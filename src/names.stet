@@ -73,9 +73,15 @@ pub fn are_all_names(text: Str, said: [Word], names: [Name]) -> Bool {
   mentions(text, said, names) == [Span { start: 0, end: said.size }]
 }
 
+// Returns the spoken words of `text`. None runs across one of `fences`, which are in order.
+fn fenced_words(text: Str, fences: [Size]) -> List<Word> {
+  between = spans.around(fences.map(at => Span { start: at, end: at }), text.size)
+  asides.leave_out(text, between.flat_map(span => words.split_within(text, span)))
+}
+
 // Returns the bytes that name the source, in order. Only a space joins one name to the next.
-fn naming_bytes(text: Str, names: [Name]) -> List<Span> {
-  said = asides.spoken_words(text)
+fn naming_bytes(text: Str, fences: [Size], names: [Name]) -> List<Span> {
+  said = fenced_words(text, fences)
   var found = List<Span>()
   for range in matches(text, said, names).sorted_by(each => each.start) {
     span = words.extent(said[range.start..range.end])
@@ -90,15 +96,29 @@ fn naming_bytes(text: Str, names: [Name]) -> List<Span> {
   found
 }
 
+// A piece of a text. `fences` has some of its bytes, in order, at which any word ends.
+pub data Piece { text: Text, fences: List<Size> = [] }
+
+// Returns where the fences are once the pieces have been joined by spaces.
+fn joined_fences(pieces: [Piece]) -> List<Size> {
+  var fences = List<Size>(), start = 0
+  for piece in pieces {
+    for at in piece.fences { fences.push(start + at) }
+    start += piece.text.size + 1
+  }
+
+  fences
+}
+
 // Hides the names in the pieces of one text. A name may run from one piece into the next.
-pub fn hide(pieces: [Text], names: [Name]) -> List<Text> {
+pub fn hide(pieces: [Piece], names: [Name]) -> List<Text> {
   claim result.size == pieces.size
 
-  text = pieces.join(" ")
-  named = naming_bytes(text, names)
+  text = pieces.map(piece => piece.text).join(" ")
+  named = naming_bytes(text, joined_fences(pieces), names)
   var hidden = List<Text>(), start = 0
   for piece in pieces {
-    end = start + piece.size
+    end = start + piece.text.size
     var shown = "", copied = start
     for name in named[named.partition_point(each => each.end <= start)..] {
       if name.start >= end { break }

@@ -1,7 +1,7 @@
 fn hidden(text: Str) -> Text {
   names =
     parse("fonte: Dra. Lúcia da Silva Dias (Tita), diretora de Compras") else panic("it's valid")
-  hide([text], names)[0]
+  hide([Piece { text }], names)[0]
 }
 
 test "a source is recognized by any part of a name, a nickname or a whole description" {

@@ -60,8 +60,25 @@ fn Excerpt.showing(self, text: Str) -> Excerpt {
   }
 }
 
-fn without_names(parts: [Excerpt], hidden_names: [Name]) -> List<Excerpt> {
-  hidden = names.hide(parts.map(part => part.shown()), hidden_names)
+// Returns where each stretch shows the name of a transcript's label, counting from its own start.
+// That name is a word by itself, even if it touches its time, as in "0:15Ana:".
+fn label_fences(notes: Notes) -> List<List<Size>> {
+  notes.stretches.map(stretch => {
+    if not notes.transcript.cast.is_transcript() or stretch.standing.has(:off_record) { return [] }
+    notes.transcript.turns_in(stretch.span)
+      .map(turn => turn.name_at)
+      .filter(at => stretch.span.has(at))
+      .map(at => at - stretch.span.start)
+  })
+}
+
+fn without_names(parts: [Excerpt], fences: [List<Size>], hidden_names: [Name]) -> List<Excerpt> {
+  pieces = List.filled_by(parts.size, index => names.Piece {
+    text: parts[index].shown(),
+    fences: fences[index],
+  })
+
+  hidden = names.hide(pieces, hidden_names)
   List.filled_by(parts.size, index => parts[index].showing(hidden[index]))
 }
 
@@ -183,7 +200,7 @@ fn shareable_excerpts(notes: Notes) -> List<Excerpt> {
 
   parts = excerpts(notes)
   hidden = names_to_hide(notes)
-  if hidden.is_empty() { parts } else { without_names(parts, hidden) }
+  if hidden.is_empty() { parts } else { without_names(parts, label_fences(notes), hidden) }
 }
 
 // The reporter's marks are left out, since an agreement quotes the very words that it withdraws.
@@ -206,11 +223,11 @@ spec fn differ_only_off_the_record(one: Notes, other: Notes) -> Bool {
 }
 
 // Any other bytes in place of those that are off the record give the same copy, as long as the
-// terms, the names to hide and the start of each turn that's shown stay as they were.
+// terms, the names to hide and the places of the labels that are shown stay as they were.
 pub proof fn copy_ignores_what_is_off_the_record(one: Notes, other: Notes) {
   require differ_only_off_the_record(one, other), one.stretches == other.stretches
   require names_to_hide(one) == names_to_hide(other)
-  require line_breaks(one) == line_breaks(other)
+  require line_breaks(one) == line_breaks(other), label_fences(one) == label_fences(other)
   require excerpts(one) returns _, excerpts(other) returns _
 
   claim shareable_copy(one) == shareable_copy(other)

@@ -122,3 +122,23 @@ test "words below a name that may be a wrapped word protect both sources" {
   expect copy_of("{cast}[fonte: João]\nJoão: b\nmarta: [sem nome] c")
     == "[nome]: b\n[nome]: [sem nome] c [com nome]\n"
 }
+
+const two_sources = "[fonte: Marta Reis, diretora de compras][fonte: João][repórter: Ana]\n"
+
+test "a protected name is hidden even if it touches its label's time" {
+  time = each("0:15", "(rindo) 00:12:30", "0:15\u{200b}")
+  (label, hidden) = each(
+    (each("Marta", "MARTA REIS", "marta", "diretora de compras"), "[nome]"),
+    ("Marta (?)", "[nome] (?)"),
+    ("João", "João"),
+  )
+  expect copy_of("{two_sources}Marta: [sem nome] b [com nome]\n{time}{label}: c")
+    == "[nome]: [sem nome] b [com nome]\n{time}{hidden}: c\n"
+}
+
+test "a name that touches any other digits is part of another word" {
+  expect copy_of("{two_sources}Marta: [sem nome] 0:15Marta b")
+    == "[nome]: [sem nome] 0:15Marta b [com nome]\n"
+  expect copy_of("[fonte: Marta]\n0:15Marta: [sem nome] b")
+    == "0:15Marta: [sem nome] b [com nome]\n"
+}

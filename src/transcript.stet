@@ -71,6 +71,12 @@ pub fn Transcript.turn_from(self, at: Size) -> read Turn? {
   @turns.get(@turns.partition_point(turn => turn.span.start < at))
 }
 
+// Returns the turns that have any byte of `span`.
+pub fn Transcript.turns_in(self, span: Span) -> [Turn] {
+  below = @turns[@turns.partition_point(turn => turn.span.end <= span.start)..]
+  below[..below.partition_point(turn => turn.span.start < span.end)]
+}
+
 // Returns where the turn at `at` begins, if no doubtful label is really a label.
 pub fn Transcript.earliest_turn_start(self, at: Size) -> Size? {
   claim if result is some(start) { start <= at }
