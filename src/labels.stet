@@ -9,12 +9,13 @@ import ./spans { Span }
 import ./speakers { Cast, Speaker }
 import ./words { Word }
 
-// `start` is the byte at which its turn begins, and `name_at` is that of its name or role. If
-// `is_doubtful`, it may be just some words of the turn before. `unspoken` has the bytes of the
-// words that are only a label, in order.
+// `start` is the byte at which its turn begins, `name_at` is that of its name or role, and `colon`
+// is its last. If `is_doubtful`, it may be just some words of the turn before. `unspoken` has the
+// bytes of the words that are only a label, in order.
 pub data Label {
   start: Size,
   name_at: Size,
+  colon: Size,
   speaker: Speaker,
   is_doubtful: Bool,
   unspoken: List<Span>,
@@ -70,9 +71,22 @@ fn Page.may_continue_sentence(self, index: Size, first: Word) -> Bool {
 }
 
 // A doubtful label's words still count.
-fn Label.new(start: Size, name: Word, speaker: Speaker, is_doubtful: Bool, own: [Word]) -> Label {
+fn Label.new(
+  start: Size,
+  heading: Heading,
+  speaker: Speaker,
+  is_doubtful: Bool,
+  own: [Word],
+) -> Label {
   unspoken = if is_doubtful { List<Span>() } else { own.map(word => word.span) }
-  Label { start, name_at: name.span.start, speaker, is_doubtful, unspoken }
+  Label {
+    start,
+    name_at: heading.name[0].span.start,
+    colon: heading.colon,
+    speaker,
+    is_doubtful,
+    unspoken,
+  }
 }
 
 // Outside a transcript, a label is one word with a colon right after it.
@@ -84,7 +98,14 @@ fn Page.plain_label(self, index: Size, is_first: Bool) -> Label? {
     and word.key.size > 1
     and word.span.of(@text) == word.key
     and @may_continue_sentence(index, word)
-  Label(word.span.start, word, speaker, is_doubtful, @written[index..index + 1])
+  heading = Heading {
+    words: @written[index..index + 1],
+    name: [word],
+    comments: [],
+    colon: word.span.end,
+  }
+
+  Label(word.span.start, heading, speaker, is_doubtful, heading.words)
 }
 
 // A transcript's turn takes in what its line shows before the label, such as a time, but no mark.
@@ -159,11 +180,11 @@ fn Page.label_skipping(self, line: Line, skipped: [Span]) -> Label? {
       and shown == unicode.lower(shown)
       and @may_continue_sentence(line.index, line.words[0])
     own = if @is_all_name(heading, speaker) { heading.words } else { heading.name[..] }
-    return Label(start, first, speaker, is_doubtful, own)
+    return Label(start, heading, speaker, is_doubtful, own)
   }
 
   is_doubtful = not line.is_first or @continues_paragraph(line.index)
-  Label(start, first, :unknown, is_doubtful, own: [])
+  Label(start, heading, :unknown, is_doubtful, own: [])
 }
 
 // Returns the line's comments, apart from one that's itself the label, as in "(Marta):".

@@ -82,9 +82,14 @@ fn fenced_words(text: Str, fences: [Size]) -> List<Word> {
 // Returns the bytes that name the source, in order. Only a space joins one name to the next.
 fn naming_bytes(text: Str, fences: [Size], names: [Name]) -> List<Span> {
   said = fenced_words(text, fences)
+  parts = matches(text, said, names).flat_map(range => {
+    said[range.start..range.end]
+      .chunks_by(word => fences.partition_point(at => at <= word.span.start))
+      .map(part => words.extent(part))
+  })
+
   var found = List<Span>()
-  for range in matches(text, said, names).sorted_by(each => each.start) {
-    span = words.extent(said[range.start..range.end])
+  for span in parts.sorted_by(each => each.start) {
     if edit found.last() is some(last)
         and (span.start <= last.end or text[last.end..span.start] == " ") {
       last.end = max(last.end, span.end)
@@ -96,7 +101,8 @@ fn naming_bytes(text: Str, fences: [Size], names: [Name]) -> List<Span> {
   found
 }
 
-// A piece of a text. `fences` has some of its bytes, in order, at which any word ends.
+// A piece of a text. `fences` has some of its bytes, in order, at which any word ends. A name that
+// runs across one is hidden in two parts, so what's between them stays.
 pub data Piece { text: Text, fences: List<Size> = [] }
 
 // Returns where the fences are once the pieces have been joined by spaces.

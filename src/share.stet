@@ -60,13 +60,14 @@ fn Excerpt.showing(self, text: Str) -> Excerpt {
   }
 }
 
-// Returns where each stretch shows the name of a transcript's label, counting from its own start.
-// That name is a word by itself, even if it touches its time, as in "0:15Ana:".
+// Returns where each stretch shows the name or the colon of a transcript's label, counting from its
+// own start. That name is a word by itself, even if it touches its time, as in "0:15Ana:", and
+// hiding it mustn't join its turn to the one above.
 fn label_fences(notes: Notes) -> List<List<Size>> {
   notes.stretches.map(stretch => {
     if not notes.transcript.cast.is_transcript() or stretch.standing.has(:off_record) { return [] }
     notes.transcript.turns_in(stretch.span)
-      .map(turn => turn.name_at)
+      .flat_map(turn => [turn.name_at, turn.colon])
       .filter(at => stretch.span.has(at))
       .map(at => at - stretch.span.start)
   })

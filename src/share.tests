@@ -142,3 +142,11 @@ test "a name that touches any other digits is part of another word" {
   expect copy_of("[fonte: Marta]\n0:15Marta: [sem nome] b")
     == "0:15Marta: [sem nome] b [com nome]\n"
 }
+
+test "hiding a name that runs into a label, or out of one, leaves its line and its colon" {
+  (said, hidden) = each(
+    ("Ana: E você, Marta?\n[00:01] Reis:", "Ana: E você, [nome]?\n[00:01] [nome]:"),
+    ("Marta: Reis.", "[nome]: [nome]."),
+  )
+  expect copy_of("{two_sources}{said} [sem nome] b") == "{hidden} [sem nome] b [com nome]\n"
+}
