@@ -11,10 +11,12 @@ import ./words { Word }
 
 // `start` is the byte at which its turn begins, `name_at` is that of its name or role, and `colon`
 // is its last. If `is_doubtful`, it may be just some words of the turn before. `unspoken` has the
-// bytes of the words that are only a label, in order.
+// bytes of the words that are only a label, in order. `name` has those of the name or role, around
+// any comments, asides and marks, and is empty if a "?" or a comment disputes it.
 pub data Label {
   start: Size,
   name_at: Size,
+  name: List<Span>,
   colon: Size,
   speaker: Speaker,
   is_doubtful: Bool,
@@ -70,8 +72,26 @@ fn Page.may_continue_sentence(self, index: Size, first: Word) -> Bool {
   not gap.char_list().any(c => c is '.' | '?' | '!')
 }
 
+const brackets = ascii_set("()[]")
+
+// Joins the words, with the punctuation between them, unless a bracket comes between them.
+fn Page.unbroken_parts(self, name: [Word]) -> List<Span> {
+  var parts = List<Span>()
+  for word in name {
+    if edit parts.last() is some(last)
+        and @text[last.end..word.span.start].find_in(brackets) is none {
+      last.end = word.span.end
+    } else {
+      parts.push(word.span)
+    }
+  }
+
+  parts
+}
+
 // A doubtful label's words still count.
-fn Label.new(
+fn Page.label(
+  self,
   start: Size,
   heading: Heading,
   speaker: Speaker,
@@ -82,6 +102,7 @@ fn Label.new(
   Label {
     start,
     name_at: heading.name[0].span.start,
+    name: @unbroken_parts(heading.name),
     colon: heading.colon,
     speaker,
     is_doubtful,
@@ -105,7 +126,7 @@ fn Page.plain_label(self, index: Size, is_first: Bool) -> Label? {
     colon: word.span.end,
   }
 
-  Label(word.span.start, heading, speaker, is_doubtful, heading.words)
+  @label(word.span.start, heading, speaker, is_doubtful, heading.words)
 }
 
 // A transcript's turn takes in what its line shows before the label, such as a time, but no mark.
@@ -180,11 +201,13 @@ fn Page.label_skipping(self, line: Line, skipped: [Span]) -> Label? {
       and shown == unicode.lower(shown)
       and @may_continue_sentence(line.index, line.words[0])
     own = if @is_all_name(heading, speaker) { heading.words } else { heading.name[..] }
-    return Label(start, heading, speaker, is_doubtful, own)
+    return @label(start, heading, speaker, is_doubtful, own)
   }
 
   is_doubtful = not line.is_first or @continues_paragraph(line.index)
-  Label(start, heading, :unknown, is_doubtful, own: [])
+  label = @label(start, heading, :unknown, is_doubtful, own: [])
+  is_unsure = @is_queried(heading) or @is_disputed(heading, named else :unknown)
+  if is_unsure { Label { ..label, name: [] } } else { label }
 }
 
 // Returns the line's comments, apart from one that's itself the label, as in "(Marta):".

@@ -192,3 +192,17 @@ test "a doubt in a reporter's turn reaches the answer above it, across the next 
   text = "{marta}{joao}{ana}Marta: b\nJoão: c\nAna: Foi em off?\n[00:01] João: [off] d [on] e"
   expect outline(text) == "marta b -joao -c -ana -foi -em -off -00 -01 -joao -d e"
 }
+
+test "a label's name leaves out its time, comments, asides and marks, and is empty if disputed" {
+  (label, parts) = each(
+    (each("0:15Marta", "(obs: c) Marta [risos]", "(Marta)", "Marta (Silva)"), "Marta"),
+    ("- Marta, diretora de compras ", "Marta, diretora de compras"),
+    (each("Marta (c) da [00:01] Silva", "Marta [off] da (c) Silva"), "Marta|da|Silva"),
+    ("Falante 2 (ao fundo)", "Falante 2"),
+    (each("Marta?", "Marta (?)", "Dra. Marta (?)", "João (ou será a Marta)"), ""),
+  )
+  text = "{marta}{joao}{ana}{label}: b: c"
+  [turn] = notes_of(text).transcript.turns else panic("there's one label")
+  expect turn.name.map(part => part.of(text)).join("|") == parts
+  expect text[turn.colon..] == ": b: c"
+}

@@ -9,10 +9,12 @@ import ./words { Word }
 // A turn begins with a label, such as "P:" or "R:" at the start of a line, and lasts until the
 // next. If `is_doubtful`, its label may be just some words in the turn before it.
 // `possible_speakers` then has that turn's too, as well as the label's. `name_at` is the byte at
-// which the label's name or role begins, and `colon` is the label's last.
+// which the label's name or role begins, and `colon` is the label's last. `name` has the parts
+// of that name or role, and is empty if the label disputes it.
 pub data Turn {
   span: Span,
   name_at: Size,
+  name: List<Span>,
   colon: Size,
   speaker: Speaker,
   is_doubtful: Bool,
@@ -36,7 +38,7 @@ pub fn Transcript.new(text: Str, layout: Layout, take cast: Cast, spoken: [Span]
   written = asides.leave_out(text, spoken.flat_map(span => words.split_within(text, span)))
   var turns = List<Turn>(), unspoken = List<Span>()
   for label in labels.find(text, layout, cast, spoken, written) {
-    Label { start, name_at, colon, speaker, is_doubtful, .. } = label
+    Label { start, name_at, name, colon, speaker, is_doubtful, .. } = label
     unspoken.extend(label.unspoken)
 
     var possible_speakers: List<Speaker> = [speaker]
@@ -51,6 +53,7 @@ pub fn Transcript.new(text: Str, layout: Layout, take cast: Cast, spoken: [Span]
     turns.push(Turn {
       span: Span { start, end: text.size },
       name_at,
+      name,
       colon,
       speaker,
       is_doubtful,
