@@ -11,7 +11,7 @@ pub type Layout {
   }
 
 // `rest` is the text after `c`. A file that was converted twice has CR CR LF for one line end.
-fn ends_line(c: Char, rest: Str) -> Bool {
+pub fn ends_line(c: Char, rest: Str) -> Bool {
   match c {
     '\r' => not rest.starts_with("\n") and not rest.starts_with("\r\n")
     '\n' | '\u{b}' | '\u{85}' | '\u{2028}' | '\u{2029}' => true

@@ -1,6 +1,7 @@
 // The copy of the notes that may be shared.
 part proofs/share
 
+import ./captions { Caption }
 import ./layout { shows }
 import ./names { Name }
 import ./notes { Notes }
@@ -8,8 +9,15 @@ import ./spans { Span }
 import ./terms { Stretch, Terms }
 import ./words
 
-// The copy is written from these alone, so the code that writes it never sees what's withheld.
+// The copy is written from excerpts and leads alone, so the code that writes it never sees what's
+// withheld.
 type Excerpt = on_record(Text) | unnamed(Text) | withheld
+
+// What goes before an excerpt.
+type Lead = nothing | line_after_gap | caption(Text)
+
+// The stretches as the copy has them, each with its lead and its fences for hiding names.
+data Plan { stretches: List<Stretch>, leads: List<Lead>, fences: List<List<Size>> }
 
 spec fn Excerpt.terms(self) -> Terms {
   match self {
@@ -29,12 +37,12 @@ spec fn is_faithful(excerpt: Excerpt, notes: Notes, span: Span) -> Bool {
   }
 }
 
-fn excerpts(notes: Notes) -> List<Excerpt> {
+fn excerpts(notes: Notes, stretches: [Stretch]) -> List<Excerpt> {
   // A stretch is withheld if any byte of it ends up off the record, and is otherwise kept whole.
-  claim result.size == notes.stretches.size
-  claim every index, excerpt in result { is_faithful(excerpt, notes, notes.stretches[index].span) }
+  claim result.size == stretches.size
+  claim every index, excerpt in result { is_faithful(excerpt, notes, stretches[index].span) }
 
-  notes.stretches.map(stretch => excerpt_of(notes.text, stretch))
+  stretches.map(stretch => excerpt_of(notes.text, stretch))
 }
 
 fn excerpt_of(text: Str, stretch: Stretch) -> Excerpt {
@@ -60,17 +68,15 @@ fn Excerpt.showing(self, text: Str) -> Excerpt {
   }
 }
 
-// Returns where each stretch shows the name or the colon of a transcript's label, counting from its
+// Returns where a stretch shows the name or the colon of a transcript's label, counting from its
 // own start. That name is a word by itself, even if it touches its time, as in "0:15Ana:", and
 // hiding it mustn't join its turn to the one above.
-fn label_fences(notes: Notes) -> List<List<Size>> {
-  notes.stretches.map(stretch => {
-    if not notes.transcript.cast.is_transcript() or stretch.standing.has(:off_record) { return [] }
-    notes.transcript.turns_in(stretch.span)
-      .flat_map(turn => [turn.name_at, turn.colon])
-      .filter(at => stretch.span.has(at))
-      .map(at => at - stretch.span.start)
-  })
+fn label_fences(notes: Notes, stretch: Stretch) -> List<Size> {
+  if not notes.transcript.cast.is_transcript() or stretch.standing.has(:off_record) { return [] }
+  notes.transcript.turns_in(stretch.span)
+    .flat_map(turn => [turn.name_at, turn.colon])
+    .filter(at => stretch.span.has(at))
+    .map(at => at - stretch.span.start)
 }
 
 fn without_names(parts: [Excerpt], fences: [List<Size>], hidden_names: [Name]) -> List<Excerpt> {
@@ -86,15 +92,18 @@ fn without_names(parts: [Excerpt], fences: [List<Size>], hidden_names: [Name]) -
 // All of a text but its whitespace, which the layout is free to change.
 spec fn visible(text: [u8]) -> [u8] { text.filter(byte => not byte.is_space()) }
 
-// What a reader sees of these excerpts. One gap stands for any number that are withheld in a row.
-spec fn seen_of(parts: [Excerpt]) -> [u8] {
+// What a reader sees of these excerpts. One gap stands for any number that are withheld in a row,
+// with no caption between them.
+spec fn seen_of(parts: [Excerpt], leads: [Lead]) -> [u8] {
   last = parts.last() else return []
   earlier = parts[..parts.size - 1]
+  lead = leads.get(earlier.size)
+  above = seen_of(earlier, leads) + if lead is some(:caption(label)) { visible(label) } else { [] }
   match last {
-    :on_record(text) => seen_of(earlier) + visible(text)
-    :unnamed(text) => seen_of(earlier) + seen_unnamed(text)
-    :withheld if earlier.last() is some(:withheld) => seen_of(earlier)
-    :withheld => seen_of(earlier) + visible("[...]")
+    :on_record(text) => above + visible(text)
+    :unnamed(text) => above + seen_unnamed(text)
+    :withheld if earlier.last() is some(:withheld) and lead is not some(:caption(_)) => above
+    :withheld => above + visible("[...]")
   }
 }
 
@@ -141,33 +150,66 @@ fn begins_turn(notes: Notes, span: Span) -> Bool {
     and not notes.text[span.start..turn.span.start].char_list().any(shows)
 }
 
-// Says for each stretch whether it's shown, and needs a line of its own if it follows a gap.
-fn line_breaks(notes: Notes) -> List<Bool> {
-  notes.stretches.map(stretch => {
-    notes.transcript.cast.is_transcript()
-      and not stretch.standing.has(:off_record)
-      and begins_turn(notes, stretch.span)
+fn caption_text(caption: Caption, hidden_names: [Name]) -> Text {
+  name = caption.name else return "[desconhecido]:"
+  "{names.hide([names.Piece { text: name }], hidden_names)[0]}:"
+}
+
+// A turn that's shown needs a line of its own if it follows a gap.
+fn spacing_before(notes: Notes, stretch: Stretch) -> Lead {
+  is_turn = notes.transcript.cast.is_transcript()
+    and not stretch.standing.has(:off_record)
+    and begins_turn(notes, stretch.span)
+  if is_turn { :line_after_gap } else { :nothing }
+}
+
+fn Plan.new(notes: Notes, hidden_names: [Name]) -> Plan {
+  found = captions.find(notes)
+  stretches = captions.make_room(notes.stretches, found)
+  leads = List.filled_by(stretches.size, index => {
+    caption =
+      captions.before(stretches, index, found) else return spacing_before(notes, stretches[index])
+    Lead.caption(caption_text(caption, hidden_names))
   })
+
+  fences = stretches.map(stretch => label_fences(notes, stretch))
+  Plan { stretches, leads, fences }
 }
 
 const spaces = ascii_set(" \t")
 
-fn write(parts: [Excerpt], breaks: [Bool]) -> Text {
-  claim visible(result) == seen_of(parts)
+fn begin_line(edit written: Text) {
+  claim visible(written) == visible(old written)
+
+  last = written.trim_chars(spaces).last_bytes(4).char_list().last() else return
+  if not layout.ends_line(last, rest: "") { add_spaced(edit written, "\n") }
+}
+
+fn add_lead(edit written: Text, lead: Lead) {
+  match lead {
+    :nothing => {}
+    :line_after_gap => if written.trim_chars(spaces).ends_with("[...]") { begin_line(edit written) }
+    :caption(label) => {
+      begin_line(edit written)
+      written.add(label)
+    }
+  }
+}
+
+fn write(parts: [Excerpt], leads: [Lead]) -> Text {
+  claim visible(result) == seen_of(parts, leads)
 
   var written = ""
   for index, part in parts {
+    lead = leads[index]
     piece = match part {
       :on_record(text) => text
       :unnamed(text) => labeled_unnamed(text)
-      :withheld if parts.get(index - 1) is some(:withheld) => continue
+      :withheld if parts.get(index - 1) is some(:withheld) and lead is not :caption(_) => continue
       :withheld => "[...]"
     }
 
-    if breaks[index] and written.trim_chars(spaces).ends_with("[...]") {
-      add_spaced(edit written, "\n")
-    }
-
+    add_lead(edit written, lead)
     add_spaced(edit written, piece)
   }
 
@@ -192,28 +234,36 @@ fn names_to_hide(notes: Notes) -> List<Name> {
   })))
 }
 
-fn shareable_excerpts(notes: Notes) -> List<Excerpt> {
-  claim if names_to_hide(notes).is_empty() { result == excerpts(notes) }
+fn shareable_excerpts(notes: Notes, plan: Plan, hidden: [Name]) -> List<Excerpt> {
+  claim if hidden.is_empty() { result == excerpts(notes, plan.stretches) }
 
   // Hiding names neither drops an excerpt nor changes its label.
-  claim result.size == notes.stretches.size
-  claim every index, excerpt in result { excerpt.terms() == excerpts(notes)[index].terms() }
+  claim result.size == plan.stretches.size
+  claim every index, excerpt in result {
+    excerpt.terms() == excerpts(notes, plan.stretches)[index].terms()
+  }
 
-  parts = excerpts(notes)
-  hidden = names_to_hide(notes)
-  if hidden.is_empty() { parts } else { without_names(parts, label_fences(notes), hidden) }
+  parts = excerpts(notes, plan.stretches)
+  if hidden.is_empty() { parts } else { without_names(parts, plan.fences, hidden) }
 }
+
+spec fn plan_of(notes: Notes) -> Plan { Plan(notes, names_to_hide(notes)) }
 
 // The reporter's marks are left out, since an agreement quotes the very words that it withdraws.
 pub fn shareable_copy(notes: Notes) -> Text {
-  // Apart from whitespace, the copy is its excerpts and their labels, in order, and nothing else.
-  claim if write(shareable_excerpts(notes), line_breaks(notes)).is_blank() {
+  // Apart from whitespace, the copy is its excerpts, their labels and their captions, in order, and
+  // nothing else.
+  spec planned = plan_of(notes)
+  spec shown = shareable_excerpts(notes, planned, names_to_hide(notes))
+  claim if write(shown, planned.leads).is_blank() {
     result.is_empty()
   } else {
-    visible(result) == seen_of(shareable_excerpts(notes))
+    visible(result) == seen_of(shown, planned.leads)
   }
 
-  written = write(shareable_excerpts(notes), line_breaks(notes))
+  hidden = names_to_hide(notes)
+  plan = Plan(notes, hidden)
+  written = write(shareable_excerpts(notes, plan, hidden), plan.leads)
   if written.is_blank() { "" } else { "{written.trim()}\n" }
 }
 
@@ -224,18 +274,23 @@ spec fn differ_only_off_the_record(one: Notes, other: Notes) -> Bool {
 }
 
 // Any other bytes in place of those that are off the record give the same copy, as long as the
-// terms, the names to hide and the places of the labels that are shown stay as they were.
+// terms, the names to hide, the captions and the places of the labels that are shown stay as they
+// were.
 pub proof fn copy_ignores_what_is_off_the_record(one: Notes, other: Notes) {
   require differ_only_off_the_record(one, other), one.stretches == other.stretches
-  require names_to_hide(one) == names_to_hide(other)
-  require line_breaks(one) == line_breaks(other), label_fences(one) == label_fences(other)
-  require excerpts(one) returns _, excerpts(other) returns _
+  require names_to_hide(one) == names_to_hide(other), plan_of(one) == plan_of(other)
+
+  spec planned = plan_of(one).stretches
+
+  require excerpts(one, planned) returns _, excerpts(other, planned) returns _
 
   claim shareable_copy(one) == shareable_copy(other)
 
-  prove every index in 0..one.stretches.size { excerpts(one)[index] == excerpts(other)[index] } by {
-    same_excerpt(one, other, index)
+  prove every index in 0..planned.size {
+    excerpts(one, planned)[index] == excerpts(other, planned)[index]
+  } by {
+    same_excerpt(one, other, planned, index)
   }
 
-  prove excerpts(one) == excerpts(other)
+  prove excerpts(one, planned) == excerpts(other, planned)
 }

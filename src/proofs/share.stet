@@ -14,15 +14,12 @@ proof fn label_is_seen(lead: [u8], opening: [u8], inner: [u8], closing: [u8], ta
     == visible(opening) + visible(inner) + visible(closing)
 }
 
-proof fn same_excerpt(one: Notes, other: Notes, index: Size) {
-  require one.stretches == other.stretches,
-    index < one.stretches.size,
-    differ_only_off_the_record(one, other)
-  require excerpts(one) returns _, excerpts(other) returns _
-  claim excerpts(one)[index] == excerpts(other)[index]
+proof fn same_excerpt(one: Notes, other: Notes, stretches: [Stretch], index: Size) {
+  require index < stretches.size, differ_only_off_the_record(one, other)
+  require excerpts(one, stretches) returns _, excerpts(other, stretches) returns _
+  claim excerpts(one, stretches)[index] == excerpts(other, stretches)[index]
 
-  Stretch { span, standing } = one.stretches[index]
-  prove span.start < span.end and spans.cover(terms.spans_of(one.stretches), span.end - 1)
+  Stretch { span, standing } = stretches[index]
   if not standing.has(:off_record) {
     prove every at in span.start..span.end { one.text[at] == other.text[at] }
   }

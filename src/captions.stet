@@ -1,0 +1,146 @@
+// A gap in a transcript's copy may take a turn's label and leave some of its words. The copy then
+// writes a caption, which is a label of its own, so that they aren't taken for someone else's.
+import unicode
+import ./layout { shows }
+import ./notes { Notes }
+import ./spans { Span }
+import ./terms { Stretch }
+import ./transcript { Turn }
+import ./words { Word }
+
+// `turn` has the bytes of the turn that it begins. `name` is none if the copy mustn't give the one
+// in the label. The caption stands for what's shown of `moved`, and for what's withheld of
+// `gapless`, so neither is written after it.
+pub data Caption { turn: Span, name: Text?, moved: List<Span>, gapless: Span }
+
+fn is_shown(stretch: Stretch) -> Bool { not stretch.standing.has(:off_record) }
+
+fn stretches_in(notes: Notes, span: Span) -> [Stretch] {
+  below = notes.stretches[notes.stretches.partition_point(each => each.span.end <= span.start)..]
+  below[..below.partition_point(each => each.span.start < span.end)]
+}
+
+fn is_all_shown(notes: Notes, span: Span) -> Bool {
+  stretches_in(notes, span).all(stretch => is_shown(stretch))
+}
+
+// Returns what each stretch has of `span`, from its first character that isn't whitespace.
+fn filled_parts(notes: Notes, span: Span) -> List<Stretch> {
+  stretches_in(notes, span).filter_map(stretch => {
+    end = min(stretch.span.end, span.end)
+    part = notes.text[max(stretch.span.start, span.start)..end]
+    filled = unicode.split_prefix_where(part, c => not shows(c)).1
+    if filled.is_empty() { return none }
+    Stretch { ..stretch, span: Span { start: end - filled.size, end } }
+  })
+}
+
+// Returns the words of a turn that count, which a doubtful label's do.
+fn words_of(notes: Notes, turn: Turn) -> [Word] {
+  range = words.range_in(notes.transcript.words, turn.span) else Span { start: 0, end: 0 }
+  notes.transcript.words[range.start..range.end]
+}
+
+fn is_in_name(turn: Turn, word: Word) -> Bool { turn.name.any(part => part.overlaps(word.span)) }
+
+// A label such as "Ele roubou:" may be a wrapped line, and then its words are a passage too.
+fn may_give_name(notes: Notes, turn: Turn) -> Bool {
+  not turn.name.is_empty()
+    and words_of(notes, turn)
+      .all(word => not is_in_name(turn, word) or is_all_shown(notes, word.span))
+}
+
+// A stray "(" in one turn and ")" in another would otherwise make a comment of all that's between.
+fn is_in_comment(notes: Notes, turn: Turn, word: Word) -> Bool {
+  found = notes.comments
+  found.get(found.partition_point(each => each.end <= word.span.start)) is some(comment)
+    and comment.contains(word.span)
+    and turn.span.contains(comment)
+}
+
+fn shows_speech(notes: Notes, turn: Turn) -> Bool {
+  has_name = may_give_name(notes, turn)
+  words_of(notes, turn).any(word => {
+    is_all_shown(notes, word.span)
+      and not is_in_comment(notes, turn, word)
+      and not (has_name and is_in_name(turn, word))
+  })
+}
+
+fn colon_of(turn: Turn) -> Span { Span { start: turn.colon, end: turn.colon + 1 } }
+
+// A disputed name would mislead without the rest of its label.
+fn shows_label(notes: Notes, turn: Turn) -> Bool {
+  if turn.name.is_empty() {
+    return is_all_shown(notes, Span { start: turn.span.start, end: turn.colon + 1 })
+  }
+
+  turn.name.all(part => is_all_shown(notes, part)) and is_all_shown(notes, colon_of(turn))
+}
+
+fn caption_of(notes: Notes, turn: Turn) -> Caption {
+  has_name = may_give_name(notes, turn)
+  var moved = if has_name { turn.name } else { List<Span>() }
+
+  // What else the label has, such as a time or a comment, leaves no gap if it's all withheld.
+  var following = spans.around(moved, turn.colon)
+    .flat_map(part => filled_parts(notes, Span { ..part, start: max(part.start, turn.span.start) }))
+  shows_more = following.any(part => is_shown(part))
+  if not shows_more {
+    following = filled_parts(notes, Span { start: turn.colon + 1, end: turn.span.end })
+  }
+
+  if has_name or not shows_more { moved.push(colon_of(turn)) }
+  Caption {
+    turn: turn.span,
+    name: if has_name { turn.name.map(part => part.of(notes.text)).join(" ") } else { none },
+    moved,
+    gapless: Span { start: turn.span.start, end: following.first()?.span.start else turn.span.end },
+  }
+}
+
+// Returns the captions in order.
+pub fn find(notes: Notes) -> List<Caption> {
+  if not notes.transcript.cast.is_transcript() { return [] }
+  notes.transcript.turns
+    .filter(turn => not shows_label(notes, turn) and shows_speech(notes, turn))
+    .map(turn => caption_of(notes, turn))
+}
+
+// Returns the bytes that the caption takes out of a stretch, in order. The first begins its turn.
+fn Caption.holes_in(self, stretch: Stretch) -> List<Span> {
+  if not is_shown(stretch) { return [@gapless] }
+  [Span { start: @turn.start, end: @turn.start }] + @moved
+}
+
+fn add_around(edit parts: List<Stretch>, stretch: Stretch, holes: [Span]) {
+  var start = stretch.span.start
+  for hole in holes {
+    end = min(hole.start, stretch.span.end)
+    if start < end { parts.push(Stretch { ..stretch, span: Span { start, end } }) }
+    start = max(start, hole.end)
+  }
+
+  if start < stretch.span.end {
+    parts.push(Stretch { ..stretch, span: Span { ..stretch.span, start } })
+  }
+}
+
+// Divides the stretches where each caption goes, and leaves out what it stands for.
+pub fn make_room(stretches: [Stretch], captions: [Caption]) -> List<Stretch> {
+  var parts = List<Stretch>()
+  for stretch in stretches {
+    below = captions[captions.partition_point(each => each.turn.end <= stretch.span.start)..]
+    near = below[..below.partition_point(each => each.turn.start < stretch.span.end)]
+    add_around(edit parts, stretch, near.flat_map(caption => caption.holes_in(stretch)))
+  }
+
+  parts
+}
+
+// Returns the caption that goes before part `index` of those that `make_room` gave, if any does.
+pub fn before(parts: [Stretch], index: Size, captions: [Caption]) -> read Caption? {
+  start = parts[index].span.start
+  caption = try captions.get(captions.partition_point(each => each.turn.start <= start) - 1)
+  if index > 0 and parts[index - 1].span.start >= caption.turn.start { none } else { caption }
+}
