@@ -107,6 +107,25 @@ pub fn find(notes: Notes) -> List<Caption> {
     .map(turn => caption_of(notes, turn))
 }
 
+// The line end above a label may be withheld, or be inside a mark.
+fn has_lost_its_line(notes: Notes, turn: Turn) -> Bool {
+  start = notes.layout.line_starts[notes.layout.line(turn.span.start) - 1]
+  start > 0 and not stretches_in(notes, Span { start: start - 1, end: start }).any(is_shown)
+}
+
+// Returns true if a stretch has the first thing that a turn shows, and that turn's words would
+// otherwise go on the line of the one above.
+pub fn needs_new_line(notes: Notes, stretch: Stretch) -> Bool {
+  first = filled_parts(notes, stretch.span).first() else return false
+  turn = notes.transcript.turn_at(first.span.start) else return false
+  first.span.start <= turn.name_at
+    and has_lost_its_line(notes, turn)
+    and filled_parts(notes, Span { ..turn.span, end: first.span.end }).first_where(is_shown)
+      == first
+    and shows_label(notes, turn)
+    and shows_speech(notes, turn)
+}
+
 // Returns the bytes that the caption takes out of a stretch, in order. The first begins its turn.
 fn Caption.holes_in(self, stretch: Stretch) -> List<Span> {
   if not is_shown(stretch) { return [@gapless] }

@@ -77,3 +77,15 @@ test "a turn gets none if it shows no words, apart from comments and its own nam
 test "stray parentheses in other turns don't make its words a comment" {
   expect copy_below(" ( [off]\nMarta: x [on] c\nAna: a) d") == " ( [...]\nMarta: [...] c\nAna: a) d"
 }
+
+test "a label that's shown begins a line, even if the line end above it isn't in the copy" {
+  (body, shown) = each(
+    (" [off]\n(x) [on] Marta: c", " [...]\nMarta: c"),
+    (" [off]\n(x [on] rindo) [off][on] Marta: c", " [...]\nrindo) Marta: c"),
+    (" [off]\n[on] [00:01] [off][on] Marta: c", " [...] [00:01]\nMarta: c"),
+    (" [fonte:\nRui] Marta: c", "\nMarta: c"),
+    ("\n[00:01] [off][on] Marta: c", "\n[00:01] Marta: c"),
+    (" [off]\n(x) [on] Marta: [risos]", " [...] Marta: [risos]"),
+  )
+  expect copy_below(body) == shown
+}

@@ -14,7 +14,7 @@ import ./words
 type Excerpt = on_record(Text) | unnamed(Text) | withheld
 
 // What goes before an excerpt.
-type Lead = nothing | line_after_gap | caption(Text)
+type Lead = nothing | line_after_gap | line | caption(Text)
 
 // The stretches as the copy has them, each with its lead and its fences for hiding names.
 data Plan { stretches: List<Stretch>, leads: List<Lead>, fences: List<List<Size>> }
@@ -155,12 +155,13 @@ fn caption_text(caption: Caption, hidden_names: [Name]) -> Text {
   "{names.hide([names.Piece { text: name }], hidden_names)[0]}:"
 }
 
-// A turn that's shown needs a line of its own if it follows a gap.
 fn spacing_before(notes: Notes, stretch: Stretch) -> Lead {
-  is_turn = notes.transcript.cast.is_transcript()
-    and not stretch.standing.has(:off_record)
-    and begins_turn(notes, stretch.span)
-  if is_turn { :line_after_gap } else { :nothing }
+  if not notes.transcript.cast.is_transcript() or stretch.standing.has(:off_record) {
+    return :nothing
+  }
+
+  if captions.needs_new_line(notes, stretch) { return :line }
+  if begins_turn(notes, stretch.span) { :line_after_gap } else { :nothing }
 }
 
 fn Plan.new(notes: Notes, hidden_names: [Name]) -> Plan {
@@ -189,6 +190,7 @@ fn add_lead(edit written: Text, lead: Lead) {
   match lead {
     :nothing => {}
     :line_after_gap => if written.trim_chars(spaces).ends_with("[...]") { begin_line(edit written) }
+    :line => begin_line(edit written)
     :caption(label) => {
       begin_line(edit written)
       written.add(label)
