@@ -114,3 +114,20 @@ test "$(grep -c '^\[sem nome\] 0:02 - \[nome\] (obs: baixa a voz): Liberado' cop
 test "$(grep -c '^00:00:03 (rindo) \[nome\]: Reservado' copy)" = 1000
 test "$(grep -c -e Segredo -e Pergunta -e Marta -e 00:00:01 -e 00:00:04 copy)" = 0
 test "$(grep -c speaker warnings)" = 5000
+
+# A gap takes the label of each of these 20,000 turns, and leaves the last words of most.
+awk 'BEGIN {
+  print "[fonte: Marta Reis]\n[fonte: João Pires]\n[repórter: Ana Lima]\n[off]"
+  for (n = 0; n < 5000; n++) {
+    printf "Ana: Pergunta q%d?\n0:15Marta: Segredo", n
+    for (i = 0; i < 50; i++) printf " w%d", n * 50 + i
+    printf ". [on] Liberado. [off]\nJoão: Segredo.\nEle roubou: [on] Ouvido. [off]\n"
+  }
+  print "[on]\n0:15João: [sem nome] Fim. [com nome]"
+}' > gapped
+
+"$PROGRAM" share gapped > copy 2> warnings
+test "$(grep -c '^Marta: \[...\] Liberado' copy)" = 5000
+test "$(grep -c '^\[desconhecido\]: Ouvido' copy)" = 5000
+test "$(grep -c -e Segredo -e Pergunta -e Ana -e João -e roubou copy)" = 0
+test "$(tail -n 1 copy)" = '0:15[nome]: [sem nome] Fim. [com nome]'
