@@ -4,7 +4,7 @@ import unicode
 import ./layout { shows }
 import ./notes { Notes }
 import ./spans { Span }
-import ./terms { Stretch }
+import ./terms { Standing, Stretch }
 import ./transcript { Turn }
 import ./words { Word }
 
@@ -13,9 +13,28 @@ import ./words { Word }
 // `gapless`, so neither is written after it.
 pub data Caption { turn: Span, name: Text?, moved: List<Span>, gapless: Span }
 
+spec fn Caption.stands_for(self, at: Int, standing: Standing) -> Bool {
+  if standing.has(:off_record) { @gapless.has(at) } else { spans.cover(@moved, at) }
+}
+
+// All that's shown, and that the caption stands for, is the name and the colon of its own turn.
+spec fn Caption.fits(self, turn: Turn) -> Bool {
+  @turn == turn.span and every part in @moved {
+    turn.name.has(part) or (part.start == turn.colon and part.end == turn.colon + 1)
+  }
+}
+
+spec fn shows_some_of(notes: Notes, span: Span) -> Bool {
+  any stretch in notes.stretches {
+    not stretch.standing.has(:off_record) and stretch.span.overlaps(span)
+  }
+}
+
 fn is_shown(stretch: Stretch) -> Bool { not stretch.standing.has(:off_record) }
 
 fn stretches_in(notes: Notes, span: Span) -> [Stretch] {
+  claim every stretch in result { notes.stretches.has(stretch) and stretch.span.overlaps(span) }
+
   below = notes.stretches[notes.stretches.partition_point(each => each.span.end <= span.start)..]
   below[..below.partition_point(each => each.span.start < span.end)]
 }
@@ -59,6 +78,9 @@ fn is_in_comment(notes: Notes, turn: Turn, word: Word) -> Bool {
 }
 
 fn shows_speech(notes: Notes, turn: Turn) -> Bool {
+  claim if result { shows_some_of(notes, turn.span) }
+
+  if not stretches_in(notes, turn.span).any(is_shown) { return false }
   has_name = may_give_name(notes, turn)
   words_of(notes, turn).any(word => {
     is_all_shown(notes, word.span)
@@ -79,6 +101,8 @@ fn shows_label(notes: Notes, turn: Turn) -> Bool {
 }
 
 fn caption_of(notes: Notes, turn: Turn) -> Caption {
+  claim result.fits(turn)
+
   has_name = may_give_name(notes, turn)
   var moved = if has_name { turn.name } else { List<Span>() }
 
@@ -101,6 +125,14 @@ fn caption_of(notes: Notes, turn: Turn) -> Caption {
 
 // Returns the captions in order.
 pub fn find(notes: Notes) -> List<Caption> {
+  claim notes.transcript.cast.is_transcript() or result.is_empty()
+  claim every caption in result {
+    any turn in notes.transcript.turns { caption.fits(turn) }
+  }
+
+  // A turn that's withheld whole gets none.
+  claim every caption in result { shows_some_of(notes, caption.turn) }
+
   if not notes.transcript.cast.is_transcript() { return [] }
   notes.transcript.turns
     .filter(turn => not shows_label(notes, turn) and shows_speech(notes, turn))
@@ -128,30 +160,84 @@ pub fn needs_new_line(notes: Notes, stretch: Stretch) -> Bool {
 
 // Returns the bytes that the caption takes out of a stretch, in order. The first begins its turn.
 fn Caption.holes_in(self, stretch: Stretch) -> List<Span> {
+  claim every at: Size { spans.cover(result, at) == @stands_for(at, stretch.standing) }
+
   if not is_shown(stretch) { return [@gapless] }
   [Span { start: @turn.start, end: @turn.start }] + @moved
 }
 
-fn add_around(edit parts: List<Stretch>, stretch: Stretch, holes: [Span]) {
-  var start = stretch.span.start
+spec fn is_part_of(part: Stretch, whole: Stretch) -> Bool {
+  part.standing == whole.standing
+    and whole.span.start <= part.span.start < part.span.end <= whole.span.end
+}
+
+// Returns the parts of `stretch` that lie outside `holes`, which are in order. An empty hole
+// divides it.
+fn around(stretch: Stretch, holes: [Span]) -> List<Stretch> {
+  claim spans.are_in_order(terms.spans_of(result))
+  claim every part in result { is_part_of(part, stretch) }
+  claim every at in stretch.span.start..stretch.span.end {
+    spans.cover(terms.spans_of(result), at) or spans.cover(holes, at)
+  }
+
+  var parts = List<Stretch>(), start = stretch.span.start
   for hole in holes {
+    invariant stretch.span.start <= start and spans.are_in_order(terms.spans_of(parts))
+    invariant every part in parts { is_part_of(part, stretch) and part.span.end <= start }
+    invariant every at in stretch.span.start..min(start, stretch.span.end) {
+      spans.cover(terms.spans_of(parts), at) or spans.cover(holes, at)
+    }
+
     end = min(hole.start, stretch.span.end)
     if start < end { parts.push(Stretch { ..stretch, span: Span { start, end } }) }
-    start = max(start, hole.end)
+    start = max(start, max(end, hole.end))
   }
 
   if start < stretch.span.end {
     parts.push(Stretch { ..stretch, span: Span { ..stretch.span, start } })
   }
+
+  parts
+}
+
+pub spec fn is_taken(at: Int, stretch: Stretch, captions: [Caption]) -> Bool {
+  any caption in captions { caption.stands_for(at, stretch.standing) }
+}
+
+// `parts` has every byte of `stretches`, in order and on the same terms, apart from those that a
+// caption stands for.
+pub spec fn are_parts_of(parts: [Stretch], stretches: [Stretch], captions: [Caption]) -> Bool {
+  spans.are_in_order(terms.spans_of(parts))
+    and (every part in parts {
+      any whole in stretches { is_part_of(part, whole) }
+    })
+    and every stretch in stretches {
+      every at in stretch.span.start..stretch.span.end {
+        spans.cover(terms.spans_of(parts), at) or is_taken(at, stretch, captions)
+      }
+    }
+}
+
+fn parts_of(stretch: Stretch, captions: [Caption]) -> List<Stretch> {
+  claim are_parts_of(result, [stretch], captions)
+
+  below = captions[captions.partition_point(each => each.turn.end <= stretch.span.start)..]
+  near = below[..below.partition_point(each => each.turn.start < stretch.span.end)]
+  around(stretch, near.flat_map(caption => caption.holes_in(stretch)))
 }
 
 // Divides the stretches where each caption goes, and leaves out what it stands for.
 pub fn make_room(stretches: [Stretch], captions: [Caption]) -> List<Stretch> {
+  proved require spans.are_in_order(terms.spans_of(stretches))
+  claim are_parts_of(result, stretches, captions)
+  claim if captions.is_empty() { result == stretches }
+
+  if captions.is_empty() { return copy stretches }
   var parts = List<Stretch>()
-  for stretch in stretches {
-    below = captions[captions.partition_point(each => each.turn.end <= stretch.span.start)..]
-    near = below[..below.partition_point(each => each.turn.start < stretch.span.end)]
-    add_around(edit parts, stretch, near.flat_map(caption => caption.holes_in(stretch)))
+  for index, stretch in stretches {
+    invariant are_parts_of(parts, stretches[..index], captions)
+
+    parts.append(parts_of(stretch, captions))
   }
 
   parts

@@ -17,7 +17,12 @@ type Excerpt = on_record(Text) | unnamed(Text) | withheld
 type Lead = nothing | line_after_gap | line | caption(Text)
 
 // The stretches as the copy has them, each with its lead and its fences for hiding names.
-data Plan { stretches: List<Stretch>, leads: List<Lead>, fences: List<List<Size>> }
+data Plan {
+  stretches: List<Stretch>,
+  leads: List<Lead>,
+  fences: List<List<Size>>,
+  hidden_names: List<Name>,
+}
 
 spec fn Excerpt.terms(self) -> Terms {
   match self {
@@ -37,7 +42,18 @@ spec fn is_faithful(excerpt: Excerpt, notes: Notes, span: Span) -> Bool {
   }
 }
 
+spec fn have_final_terms(stretches: [Stretch], notes: Notes) -> Bool {
+  every stretch in stretches {
+    stretch.span.start < stretch.span.end <= notes.text.size
+      and every at in stretch.span.start..stretch.span.end {
+        terms.standing_at(notes.rulings, at) == stretch.standing
+      }
+  }
+}
+
 fn excerpts(notes: Notes, stretches: [Stretch]) -> List<Excerpt> {
+  proved require have_final_terms(stretches, notes)
+
   // A stretch is withheld if any byte of it ends up off the record, and is otherwise kept whole.
   claim result.size == stretches.size
   claim every index, excerpt in result { is_faithful(excerpt, notes, stretches[index].span) }
@@ -164,9 +180,17 @@ fn spacing_before(notes: Notes, stretch: Stretch) -> Lead {
   if begins_turn(notes, stretch.span) { :line_after_gap } else { :nothing }
 }
 
-fn Plan.new(notes: Notes, hidden_names: [Name]) -> Plan {
+fn Plan.new(notes: Notes) -> Plan {
+  claim captions.are_parts_of(result.stretches, notes.stretches, captions.find(notes))
+  claim have_final_terms(result.stretches, notes) and result.hidden_names == names_to_hide(notes)
+  claim if not notes.transcript.cast.is_transcript() {
+    result.stretches == notes.stretches and every lead in result.leads { lead is :nothing }
+  }
+
   found = captions.find(notes)
   stretches = captions.make_room(notes.stretches, found)
+  proof parts_have_final_terms(stretches, notes, found)
+  hidden_names = names_to_hide(notes)
   leads = List.filled_by(stretches.size, index => {
     caption =
       captions.before(stretches, index, found) else return spacing_before(notes, stretches[index])
@@ -174,7 +198,7 @@ fn Plan.new(notes: Notes, hidden_names: [Name]) -> Plan {
   })
 
   fences = stretches.map(stretch => label_fences(notes, stretch))
-  Plan { stretches, leads, fences }
+  Plan { stretches, leads, fences, hidden_names }
 }
 
 const spaces = ascii_set(" \t")
@@ -187,6 +211,9 @@ fn begin_line(edit written: Text) {
 }
 
 fn add_lead(edit written: Text, lead: Lead) {
+  claim visible(written)
+    == visible(old written) + if lead is :caption(label) { visible(label) } else { [] }
+
   match lead {
     :nothing => {}
     :line_after_gap => if written.trim_chars(spaces).ends_with("[...]") { begin_line(edit written) }
@@ -236,8 +263,9 @@ fn names_to_hide(notes: Notes) -> List<Name> {
   })))
 }
 
-fn shareable_excerpts(notes: Notes, plan: Plan, hidden: [Name]) -> List<Excerpt> {
-  claim if hidden.is_empty() { result == excerpts(notes, plan.stretches) }
+fn shareable_excerpts(notes: Notes, plan: Plan) -> List<Excerpt> {
+  proved require have_final_terms(plan.stretches, notes)
+  claim if plan.hidden_names.is_empty() { result == excerpts(notes, plan.stretches) }
 
   // Hiding names neither drops an excerpt nor changes its label.
   claim result.size == plan.stretches.size
@@ -246,26 +274,22 @@ fn shareable_excerpts(notes: Notes, plan: Plan, hidden: [Name]) -> List<Excerpt>
   }
 
   parts = excerpts(notes, plan.stretches)
+  hidden = plan.hidden_names
   if hidden.is_empty() { parts } else { without_names(parts, plan.fences, hidden) }
 }
-
-spec fn plan_of(notes: Notes) -> Plan { Plan(notes, names_to_hide(notes)) }
 
 // The reporter's marks are left out, since an agreement quotes the very words that it withdraws.
 pub fn shareable_copy(notes: Notes) -> Text {
   // Apart from whitespace, the copy is its excerpts, their labels and their captions, in order, and
   // nothing else.
-  spec planned = plan_of(notes)
-  spec shown = shareable_excerpts(notes, planned, names_to_hide(notes))
-  claim if write(shown, planned.leads).is_blank() {
+  claim if write(shareable_excerpts(notes, Plan(notes)), Plan(notes).leads).is_blank() {
     result.is_empty()
   } else {
-    visible(result) == seen_of(shown, planned.leads)
+    visible(result) == seen_of(shareable_excerpts(notes, Plan(notes)), Plan(notes).leads)
   }
 
-  hidden = names_to_hide(notes)
-  plan = Plan(notes, hidden)
-  written = write(shareable_excerpts(notes, plan, hidden), plan.leads)
+  plan = Plan(notes)
+  written = write(shareable_excerpts(notes, plan), plan.leads)
   if written.is_blank() { "" } else { "{written.trim()}\n" }
 }
 
@@ -280,9 +304,9 @@ spec fn differ_only_off_the_record(one: Notes, other: Notes) -> Bool {
 // were.
 pub proof fn copy_ignores_what_is_off_the_record(one: Notes, other: Notes) {
   require differ_only_off_the_record(one, other), one.stretches == other.stretches
-  require names_to_hide(one) == names_to_hide(other), plan_of(one) == plan_of(other)
+  require Plan(one) == Plan(other)
 
-  spec planned = plan_of(one).stretches
+  spec planned = Plan(one).stretches
 
   require excerpts(one, planned) returns _, excerpts(other, planned) returns _
 

@@ -14,8 +14,19 @@ proof fn label_is_seen(lead: [u8], opening: [u8], inner: [u8], closing: [u8], ta
     == visible(opening) + visible(inner) + visible(closing)
 }
 
+proof fn parts_have_final_terms(parts: [Stretch], notes: Notes, found: [Caption]) {
+  require captions.are_parts_of(parts, notes.stretches, found)
+  claim have_final_terms(parts, notes)
+
+  prove every whole in notes.stretches { whole.span.end <= notes.text.size } by {
+    prove whole.span.start < whole.span.end
+      and spans.cover(terms.spans_of(notes.stretches), whole.span.end - 1)
+  }
+}
+
 proof fn same_excerpt(one: Notes, other: Notes, stretches: [Stretch], index: Size) {
   require index < stretches.size, differ_only_off_the_record(one, other)
+  require have_final_terms(stretches, one), have_final_terms(stretches, other)
   require excerpts(one, stretches) returns _, excerpts(other, stretches) returns _
   claim excerpts(one, stretches)[index] == excerpts(other, stretches)[index]
 
