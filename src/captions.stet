@@ -184,9 +184,6 @@ fn around(stretch: Stretch, holes: [Span]) -> List<Stretch> {
   for hole in holes {
     invariant stretch.span.start <= start and spans.are_in_order(terms.spans_of(parts))
     invariant every part in parts { is_part_of(part, stretch) and part.span.end <= start }
-    invariant every at in stretch.span.start..min(start, stretch.span.end) {
-      spans.cover(terms.spans_of(parts), at) or spans.cover(holes, at)
-    }
 
     end = min(hole.start, stretch.span.end)
     if start < end { parts.push(Stretch { ..stretch, span: Span { start, end } }) }

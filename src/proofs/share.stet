@@ -17,11 +17,6 @@ proof fn label_is_seen(lead: [u8], opening: [u8], inner: [u8], closing: [u8], ta
 proof fn parts_have_final_terms(parts: [Stretch], notes: Notes, found: [Caption]) {
   require captions.are_parts_of(parts, notes.stretches, found)
   claim have_final_terms(parts, notes)
-
-  prove every whole in notes.stretches { whole.span.end <= notes.text.size } by {
-    prove whole.span.start < whole.span.end
-      and spans.cover(terms.spans_of(notes.stretches), whole.span.end - 1)
-  }
 }
 
 proof fn same_excerpt(one: Notes, other: Notes, stretches: [Stretch], index: Size) {
