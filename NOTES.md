@@ -4,7 +4,7 @@
 - Should the copy give back a label such as `Falante 2:` when a gap takes it? Such a label may be a wrapped line of speech, as in `Ele roubou:`, and so may `marta:` in the middle of a sentence. Writing it would break rule 1, so the copy has `[desconhecido]:` in its place. An editor then can't tell one such speaker from another.
 
 ## Rules that must always hold
-1. The shareable copy contains no passage whose final terms are off the record.
+1. The shareable copy contains no passage whose final terms are off the record. A label's name or role is no passage, unless it may be speech.
 2. A later agreement overrides an earlier one, and only for the passage that it names.
 3. A restriction that nobody closed lasts to the end of the notes.
 4. An unclear mark or agreement never releases anything, and an unclear restriction takes the more protective reading.

@@ -107,7 +107,17 @@ A time with no brackets at the start of a line counts as an aside if a label fol
 | Any other one to three words that begin with a capital, such as `Falante 2:` | an unknown speaker's answer. It may be a wrapped line, so its words still count, and it ends a release but not a restriction. |
 | Any label whose comment has a "?" or names another speaker, such as `João (ou será a Marta):` | an unknown speaker's answer, as `Falante 2:` does |
 
-Each unknown speaker's answer gets a warning. **Labels are trusted, so speech with none is taken for the speaker's above it,** and is released with theirs. `falante 2:` in lower case isn't a label, and neither is `00:12:30 - 00:12:45 João:`. Nor is `João Pires, advogado da Alfa:`, unless his `[fonte]` has those words.
+Each unknown speaker's answer gets a warning. **Labels are trusted, so speech with none is taken for the speaker's above it,** and is released with theirs. `falante 2:` in lower case isn't a label. Nor is `João Pires, advogado da Alfa:`, unless his `[fonte]` has those words. Only one time is skipped, at the start of its line, so **`00:12:30 - 00:12:45 João:`, `00:12:30.500 João:` and `Marta da Silva 00:12:30:` aren't labels either,** and get no warning.
+
+### Who speaks after a gap
+If a gap takes a turn's label but leaves some of its words, the copy gives the label back, once, at the start of a line. It has the name or role as the notes write it, with no time or comment, and a colon.
+
+    João: Não sei de nada. [...]
+    Marta: [...] O preço dobrou em um ano. [...]
+
+Whatever is withheld above the turn keeps its `[...]`. Another follows the colon, unless only whitespace is withheld between the colon and what's shown next. A protected name is `[nome]` here too, and this label is never inside `[sem nome]` … `[com nome]`. A turn that's withheld whole gets no label, and nor does one that shows only punctuation, asides or comments.
+
+A label that may be a wrapped line, such as `Falante 2:` or `Ele roubou:`, may be words that are off the record, so it comes back as `[desconhecido]:` (unknown). So does one that doubts its own name, such as `Marta (?):`.
 
 ### Who agreed
 An agreement may say who made it, with `por` (or `by`) and a name after its terms. If the name doesn't fit exactly one source, or that source has no answer, the mark can't be read. Passages are found as in other notes, and each half of a pair follows its own rule.
@@ -122,7 +132,7 @@ An agreement may say who made it, with `por` (or `by`) and a name after its term
 ### Whose names are protected
 Words that are not for attribution protect the names of the source who said them. In a question, above the first label or from an unknown speaker, they protect every source's. `check` reports only the names that a run's words protect, and `share` hides only protected names, throughout the copy and in labels too. A longer run on looser terms excuses restricted words only if one known source said all of both.
 
-A surname that two speakers share is hidden for both. If Marta Silva is protected, João Silva becomes `João [nome]`, which **can hint at her surname** to a reader who knows his. Names are found only as whole words, so **one that touches its time, as in `0:15Marta:`, isn't hidden,** though it's a label.
+A surname that two speakers share is hidden for both. If Marta Silva is protected, João Silva becomes `João [nome]`, which **can hint at her surname** to a reader who knows his. A name that touches its label's time is hidden too, so `0:15Marta:` becomes `0:15[nome]:`.
 
 ## What `check` reports
 It reports a run of words from an off-the-record passage, and the source's name in the same paragraph as a run that's not for attribution, or within 30 words of one. A run is four words in a row (`--words N`), whatever their case, accents, punctuation and asides, or fewer if they're a whole passage or a whole quotation. A passage runs as far as its terms do, and what an opening mark and its closing enclose is one too, whatever the terms next to it. When a line of the draft begins with "—" or "–", its words up to the next such dash, or else to the line's end, count as a quotation.
@@ -134,10 +144,11 @@ It compares words and not meanings. It can't see a paraphrase, and neither it no
 ## What's proved, and what's tested
 **The proofs begin once the text has been read.** Telling what a mark says, noticing comments and other wordings with no brackets, and finding words, asides, insertions, paragraphs, labels, quotations, names, who may have said which words, whom `por` names and what a mark and its closing enclose are only tested. Given those, the following hold for any notes and any draft. The numbers are those of the rules in NOTES.md.
 
-**The copy (1)**
+**The copy (1 and 16)**
 - All that `share` writes to standard output, apart from help, is the copy of the notes that it read.
-- Any other bytes in place of those that are off the record give the same copy, as long as the terms, the names to hide and, in a transcript, which of the shown stretches begin a turn stay the same.
+- Any other bytes in place of those that are off the record give the same copy, as long as the terms and the names to hide stay the same. In a transcript, so must the places of the turns and labels that are shown, and the labels that are given back, with the bytes that they stand for.
 - The copy has each stretch that isn't off the record, in order, with its label, and `[...]` for each gap. If no name is hidden, their text is unchanged apart from whitespace. Hiding names without changing other words, deciding which to hide, and the spacing are only tested.
+- A transcript's copy also has the labels that it gives back. Each stands for its own turn's name and colon, if they were shown, and for nothing else that's shown. None is made for a turn that's withheld whole. Which other turns get one, where it goes, which gaps it stands for, and that it says nothing off the record but a speaker's name or role are only tested.
 
 **The final terms (2, 3, 4, 7, 11 and 12)**
 - Every square bracket belongs to a mark. Each byte has just the terms that the marks give it, and is in exactly one stretch unless it's part of a `fonte` or `repórter` mark, an interview mark or an agreement.
@@ -156,6 +167,6 @@ It compares words and not meanings. It can't see a paraphrase, and neither it no
 - Every finding is of words that the draft shares with a restricted passage, and gives only names that they protect.
 - `check` compares the whole draft with every file of notes that it's given. If it finishes, it exits with 1 when any has a finding, and with 0 when none has. The wording, order and line numbers of reports are only tested, as is which repeat of the same words they cite.
 
-Rules 8 and 9, on comments and pairs, and 13 and 14, on a label's comments and times, are only tested, and so are the refusal of RTF and HTML, the warnings and what `terms` prints. The proofs don't rule out a crash. That terms never change in the middle of a word is checked as `check` runs, and that labels come in order as the notes are read.
+Rules 8 and 9, on comments and pairs, 13 and 14, on a label's comments and times, and 15, on whose label words stand under, are only tested, and so are the refusal of RTF and HTML, the warnings and what `terms` prints. The proofs don't rule out a crash. That terms never change in the middle of a word is checked as `check` runs, and that labels come in order as the notes are read.
 
-The tests compare the program with plain models on generated interviews, with hedged agreements and bad dates, on generated transcripts, with one source or two, and on generated drafts, with repeated words, questions, comments, insertions, short quotations, speech and names near the limit. They compare generated labels that have comments and times with bare ones. They also try generated answers, comments, doubts, pairs and ranges, every wording listed above, and odd punctuation, line ends, wrapping and asides, and run the built program on notes and a transcript of 300,000 words.
+The tests compare the program with plain models on generated interviews, with hedged agreements and bad dates, on generated transcripts, with one source or two, and on generated drafts, with repeated words, questions, comments, insertions, short quotations, speech and names near the limit. They compare generated labels that have comments and times with bare ones, and read who speaks in copies whose gaps fall anywhere, even inside a label. They also try generated answers, comments, doubts, pairs and ranges, every wording listed above, and odd punctuation, line ends, wrapping and asides, and run the built program on notes and a transcript of 300,000 words.

@@ -26,6 +26,8 @@ import ./share
 // What's not for attribution protects the names of the source who said it, or
 // every source's if no known one did. Only the same source's longer run on
 // looser terms excuses restricted words.
+// If a gap takes a turn's label and leaves some of its words, the copy gives
+// the label back, or writes [desconhecido]: if it may be speech or is in doubt.
 // Labels are trusted: speech with none is taken for the speaker's above it.
 type Command =
   | terms(notes: cli.File)  // list every stretch of the notes with its final terms
