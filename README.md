@@ -142,13 +142,20 @@ Parentheses may hold a comment or the source's own words. So the notes are read 
 It compares words and not meanings. It can't see a paraphrase, and neither it nor `share` can tell that a question or a detail gives the source away. Read the copy before you send it.
 
 ## What's proved, and what's tested
-**The proofs begin once the text has been read.** Telling what a mark says, noticing comments and other wordings with no brackets, and finding words, asides, insertions, paragraphs, labels, quotations, names, who may have said which words, whom `por` names and what a mark and its closing enclose are only tested. Given those, the following hold for any notes and any draft. The numbers are those of the rules in NOTES.md.
+**The proofs begin once the text has been read.** That reading is only tested, and a mistake in it can put restricted words in the copy, or let a draft pass. It includes:
+- telling what a mark says, whom its `por` names, and what it and its closing enclose
+- noticing comments and other wordings with no brackets
+- finding words, asides, insertions, paragraphs, quotations and names
+- finding labels, and so who may have said which words
 
-**The copy (1 and 16)**
+Given that reading, the following hold for any notes and any draft. The numbers are those of the rules in NOTES.md.
+
+**The copy (1, and part of 16)**
 - All that `share` writes to standard output, apart from help, is the copy of the notes that it read.
-- Any other bytes in place of those that are off the record give the same copy, as long as the terms and the names to hide stay the same. In a transcript, so must the places of the turns and labels that are shown, and the labels that are given back, with the bytes that they stand for.
-- The copy has each stretch that isn't off the record, in order, with its label, and `[...]` for each gap. If no name is hidden, their text is unchanged apart from whitespace. Hiding names without changing other words, deciding which to hide, and the spacing are only tested.
-- A transcript's copy also has the labels that it gives back. Each stands for its own turn's name and colon, if they were shown, and for nothing else that's shown. None is made for a turn that's withheld whole. Which other turns get one, where it goes, which gaps it stands for, and that it says nothing off the record but a speaker's name or role are only tested.
+- Changing the text that's off the record doesn't change the copy, as long as its length, the terms and the names to hide stay the same. In a transcript, the labels that are shown or given back must stay the same too, and in the same places.
+- The copy has each stretch that isn't off the record, in order, and `[...]` for each gap. What's not for attribution is inside `[sem nome]` … `[com nome]`. If no name is hidden, the text is unchanged apart from whitespace. **Hiding names is only tested:** that every protected name is hidden, and that no other word changes.
+- A label that's given back replaces nothing that's shown but its own turn's name and colon. **The rest of giving labels back is only tested:** which turns get one, where it goes, which gaps it replaces, and that it says nothing off the record but a speaker's name or role.
+- A turn that's withheld whole gets no label. All that's proved of this is that none is chosen for a turn whose every byte is withheld. The usual case, where the line end after `[on]` is still shown, is only tested.
 
 **The final terms (2, 3, 4, 7, 11 and 12)**
 - Every square bracket belongs to a mark. Each byte has just the terms that the marks give it, and is in exactly one stretch unless it's part of a `fonte` or `repórter` mark, an interview mark or an agreement.
@@ -165,8 +172,8 @@ It compares words and not meanings. It can't see a paraphrase, and neither it no
 - The notes are read with and without their comments, and the draft with and without its insertions. Every run that any two of those readings share is found, whether it's long enough, a whole passage or a whole quotation.
 - Each part of a run that's off the record becomes a finding, and so does each part that's not for attribution and has a recognized name that it protects within 30 words or in its paragraph. The only exceptions are a lone word such as "de", and words inside a longer run that the same known source gave on looser terms, outside a question or a comment, and that skips nothing. Telling which sources a word of a transcript protects is only tested.
 - Every finding is of words that the draft shares with a restricted passage, and gives only names that they protect.
-- `check` compares the whole draft with every file of notes that it's given. If it finishes, it exits with 1 when any has a finding, and with 0 when none has. The wording, order and line numbers of reports are only tested, as is which repeat of the same words they cite.
+- `check` compares the whole draft with every file of notes that it's given. If it finishes, it exits with 1 when any has a finding, and with 0 when none has. Printing the reports is only tested, including that every finding gets one, and which lines it cites.
 
-Rules 8 and 9, on comments and pairs, 13 and 14, on a label's comments and times, and 15, on whose label words stand under, are only tested, and so are the refusal of RTF and HTML, the warnings and what `terms` prints. The proofs don't rule out a crash. That terms never change in the middle of a word is checked as `check` runs, and that labels come in order as the notes are read.
+Rules 8 and 9, on comments and pairs, 13 and 14, on a label's comments and times, and 15, on whose label words stand under, are only tested, and so are the refusal of RTF and HTML, the copy's spacing, the warnings and what `terms` prints. The proofs don't rule out a crash. That terms never change in the middle of a word is checked as `check` runs, and that labels come in order as the notes are read.
 
 The tests compare the program with plain models on generated interviews, with hedged agreements and bad dates, on generated transcripts, with one source or two, and on generated drafts, with repeated words, questions, comments, insertions, short quotations, speech and names near the limit. They compare generated labels that have comments and times with bare ones, and read who speaks in copies whose gaps fall anywhere, even inside a label. They also try generated answers, comments, doubts, pairs and ranges, every wording listed above, and odd punctuation, line ends, wrapping and asides, and run the built program on notes and a transcript of 300,000 words.
