@@ -87,3 +87,70 @@ README.md, NOTES.md or the ticket allows each of these, but each could hurt a so
 8. **Should an unknown speaker's own label be hidden?** With no `[fonte]` for him, `Carlos Souza: [sem nome] …` is copied with his name, and a draft may name him. The warning says that the answer "protects every source".
 9. **Is `João [nome]` acceptable?** It gives away a protected Marta Silva's surname to anyone who knows João Silva.
 10. **Should `check` find these?** It misses the second speech in `— Não sei — disse ela. — Nota fria.`, and `Dono Zé quem pagou` from `dono (Zé) quem (rindo) pagou`. It also misses `O dono &eacute; cunhado` in HTML below a plain first line.
+
+## 2027-01-08, at 1a79c24
+
+The code is the same as in the review above, so its seven bugs still stand, and they aren't repeated here. I ran about 45 inputs by hand where it didn't look: later entries of `[fonte]`, notes with no labels, headings, what excuses a run, answers with no words, and slips in dates and quotation marks. Bad arguments, links, pipes, and a closed or full standard error gave no fault. 4,000 notes and drafts built from a known answer, with either form of accent, five line ends and seven styles of quotation, gave the right words in the copy and the right exit code, apart from question 8 below. Twelve large inputs, with up to 30,000 turns, 10,000 doubts, 1,000 releases or `--words 1`, each took under 9 s.
+
+Each of these bugs exposes a source **with no warning**.
+
+### Bugs
+
+**1. A name in `[fonte]` isn't protected if its entry begins in lower case,** unless that entry is the first.
+
+    [fonte: Tita, dona Marta Figueiredo]
+    Entrevista com Marta Figueiredo.
+    P: O que viu?
+    R: [sem nome] Ninguém conferia as notas fiscais. [com nome]
+
+- Right: `Entrevista com [nome].`, and her name is reported beside those words (rule 6), as it is with `Dona`. The mark has her name, and NOTES.md says that a single word of a name is recognized if it has a capital.
+- Seen: the copy has her full name, and `check` passes `“Ninguém conferia as notas fiscais”, diz Marta Figueiredo.`
+- `[fonte: Marta Figueiredo, a Tita]` and `[fonte: Marta Figueiredo (conhecida como Tita)]` leave `Tita` unprotected in the same way.
+
+**2. The reporter's own heading excuses words that are off the record.**
+
+    [fonte: Marta Figueiredo]
+    Pauta: confirmar que o dono é cunhado do secretário.
+
+    P: E o contrato?
+    R: [off] O dono é cunhado do secretário. [on]
+
+- Right: the draft `Marta disse que “o dono é cunhado do secretário”.` is reported (rule 5), as it is with no heading. Only a longer run that the source gave "in their own words" excuses one, and this is above the first question. In a transcript, such a heading excuses nothing.
+- Seen: "No problems found.", with exit code 0. It's the same if the answer is in `[sem nome]` … `[com nome]`.
+
+**3. In notes with no labels, a line that wraps before `resposta:` cuts a restriction short.**
+
+    [fonte: Marta Figueiredo]
+    O dono é cunhado do secretário, e ele só me deu uma
+    resposta: fica quieta.
+
+    [depois 2027-01-06 off: resposta "fica quieta"]
+
+- Right: the whole sentence is withheld, as it is on one line. README.md says that a long label in lower case, in the middle of a sentence, "ends a release but not a restriction".
+- Seen: the copy has `O dono é cunhado do secretário, e ele só me deu uma`, and `check` passes a draft of those words. `(pediu off)` after `quieta.`, in place of the agreement, leaves them in the copy too, though it gets its usual warning.
+- A transcript's first label is trusted in the same way. With two sources, take `[off] Marta contou que quem levou o dinheiro foi o` and then the line `joão: cem mil em notas frias. [on]`, above any other label. `on por João: tudo` frees that line, though NOTES.md says that it may be someone else's.
+
+**4. An answer that's only an emoji doesn't count as one.** An interview by chat can have such answers.
+
+    [fonte: Marta Figueiredo]
+    Conversa com Marta Figueiredo.
+    P: O prefeito recebeu propina?
+    R: [sem nome] 👍 [com nome]
+
+- Right: `Conversa com [nome].`, as with `Sim`. NOTES.md says that names are hidden "while any passage is not for attribution".
+- Seen: the copy has her name and her answer.
+- In a transcript, `João: Não sei. [off]` and then `Marta: Olha, eu vi. [on] 👍` is copied as `João: Não sei. [...] 👍`, so her answer reads as his (rule 15). It isn't punctuation, an aside or a comment.
+
+### For the owner to decide
+
+README.md or NOTES.md allows each of these, or doesn't say. I saw them all. They give no warning unless one is mentioned.
+
+1. **Should a denial on the record excuse what was said off it?** Marta says `Nunca disse que o dono é cunhado do secretário.`, and later `[off] O dono é cunhado do secretário. [on]`. `check` passes `Marta Figueiredo disse que “o dono é cunhado do secretário”.`, because `que` makes the first run longer.
+2. **Should `on, sem nome por Marta: tudo` free more than it keeps unnamed?** In a transcript where she's the only source, it frees the questions and the text above the first label, but keeps her name off her answers alone. So off-the-record words at the top go fully on the record, and `check` lets a draft attribute them to her. With no `por`, they're not for attribution.
+3. **Should a line that's nearly `R:` get a warning outside a transcript?** `R (rindo): É o cunhado do secretário.` counts as part of the question, and so does `R [00:12:30]: …`. If another answer has the word too, `off: resposta "cunhado"` withholds only that one.
+4. **Should one letter be trusted as a label?** An answer that wraps as `o plano` and then `A: fraudar a licitação` is withdrawn only as far as `plano`. In a transcript that shortens `Paulo Souza:` to `P:` after his first turn, those turns are questions, and survive `off por Paulo: tudo`.
+5. **Should a request on a line of its own reach the paragraph above?** In notes with no labels, `[off?]` after a blank line does, but `(pediu off)` doesn't, though README.md gives them one rule. Both get the same warning.
+6. **Should a withdrawal lose to a slip in its year?** After `[depois 2027-01-05 on: tudo]`, a withdrawal of 7 January that's dated `2026-01-07` withholds nothing. It gets a warning only if it's written below the release.
+7. **Should `share` warn when the copy repeats what it withholds?** The next question, `P: Se o dono é cunhado do secretário, quem fiscaliza?`, is copied right below the gap that hides those very words. Also, a protected Marco turns `Em março` into `Em [nome]`, which gives his name away.
+8. **Should every space and line end work in an agreement?** A no-break space, a vertical tab or U+2028 between its date and `off` makes it unreadable, though LF doesn't. That withholds everything, with a warning, but the mark looks right on the screen.
+9. **Should `check` find these?** It misses `“nota fria“` and `”nota fria”`, whose marks face one way, and speech after a hyphen, as in `- Nota fria - disse Marta.` It also misses a run around a Markdown link, as in `Dono é [cunhado](https://x.example/a) do secretário.`
