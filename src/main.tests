@@ -888,3 +888,23 @@ test "notes that aren't a transcript get no label back" with scenarios {
     expect run_on_transcript("share", body) == CommandResult { stdout: shared }
   })
 }
+
+test "the reporter's heading doesn't excuse what the source said off the record" with scenarios {
+  body = """
+    Pauta: confirmar que o dono é cunhado do secretário.
+
+    P: E o contrato?
+    R: [off] O dono é cunhado do secretário. [on]
+    """
+  draft = "Marta disse que “o dono é cunhado do secretário”.\n"
+  reported = """
+    materia.txt:1: off the record: “o dono é cunhado do secretário”
+        from notas.txt:5, off the record (mark at line 5)
+    1 problem found.
+
+    """
+  with_tool(() => {
+    expect run_on("check materia.txt", body, draft)
+      == CommandResult { exit_code: 1, stdout: reported }
+  })
+}
