@@ -109,7 +109,15 @@ fn Interview.add(edit self, remark: Remark) {
   }
 
   Remark { label, given, .. } = remark
-  if label is not :same_turn | :comment { @turn = label }
+  if label is not :same_turn | :comment {
+    // What's above the first label turns out to be the reporter's heading.
+    if @turn is none {
+      for edit above in @said { above.is_reporters = true }
+    }
+
+    @turn = label
+  }
+
   @text.add(if @is_transcript { label.in_transcript } else { label.written })
   @text.add("{given.opening} {spoken.join(" ")}. {given.closing}")
   if label is :comment { @text.add(")") }
@@ -352,7 +360,7 @@ test "so it does for a sentence and two repeats, whoever spoke them and on whate
   var remarks = List<Remark>()
   for content in [Content.fresh(sentence), :repeated(0, each(4, 5)), :repeated(1, each(3, 4))] {
     remarks.push(Remark {
-      label: each(Label.question, :answer, :comment),
+      label: each(Label.same_turn, :question, :answer, :comment),
       given: each(Given.all),
       content,
     })

@@ -136,9 +136,17 @@ pub spec fn Borrowing.answers_for(self, other: Borrowing, notes: Notes) -> Bool 
   }
 }
 
+// Where the notes have any label, a source speaks only in an answer.
+spec fn may_be_in_answer(word: Word, notes: Notes) -> Bool {
+  notes.transcript.turns.is_empty()
+    or (notes.transcript.turn_at(word.span.start) is some(turn) and turn.is_answer())
+}
+
 spec fn Borrowing.is_sources_own(self, notes: Notes) -> Bool {
   not @is_abridged and every at in @in_notes.start..@in_notes.end {
-    notes.transcript.words.get(at) is some(word) and not notes.may_be_reporters(word)
+    notes.transcript.words.get(at) is some(word)
+      and may_be_in_answer(word, notes)
+      and not notes.may_be_reporters(word)
   }
 }
 
