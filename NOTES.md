@@ -20,6 +20,7 @@
 14. A line that would begin a turn with its comments and times read as words still begins one.
 15. In a transcript's copy, what's shown of a speaker's words never stands under the label of the turn above.
 16. A turn that's withheld whole gets no label.
+17. Only a source's own words excuse a run that they restricted.
 
 ## Other rules
 - "em off" means "don't use it at all", and not just "don't name me".
@@ -47,7 +48,7 @@
 - The source's first name, and each whole entry of `[fonte]`, are recognized in any case. Other single words of a name need a capital, so "três dias" isn't Dias. Only that source's names are looked for.
 - A doubtful opening such as `[off?]` encloses a whole passage too, from the mark to its closing. A comment, a wording and an opening that's never closed don't.
 - A run that crosses into a restricted passage is reported for the restricted part, however short, unless that's one word such as "o" or "de". Such a word isn't reported as a whole passage or quotation either.
-- Restricted words aren't reported if they lie within a longer run that the same source gave on looser terms, in their own words. A run that takes in any word of a `P:` question or of a comment excuses nothing, and nor does one that's found only by skipping a comment or an insertion.
+- Restricted words aren't reported if they lie within a longer run that the same source gave on looser terms, in their own words. A run that takes in any word of a question, of a comment or from above the first label excuses nothing, and nor does one that's found only by skipping a comment or an insertion.
 - Words inside another report on the same terms aren't reported again, even if they're in an insertion that it skips, unless they're beside a name that it doesn't give.
 - Only runs and a transcript's labels are read across comments, and only runs across insertions. An agreement's passage, a name and a wording aren't, and an insertion's words count toward the 30.
 - In a transcript, a label ends at its line's first colon outside marks, asides and the comments that it skips. Spaces, punctuation and marks may come before that colon or before the first word, and so may asides in `P:`, `R:` and `Falante 2:`. The turn begins with what the line shows before the label, after any mark there.

@@ -139,6 +139,8 @@ It reports a run of words from an off-the-record passage, and the source's name 
 
 Parentheses may hold a comment or the source's own words. So the notes are read both with and without their comments, and the draft both with and without its insertions, which are whatever it has in parentheses or square brackets that close within a paragraph. A run counts if either reading of the one shares it with either reading of the other, and its report quotes the draft from its first word to its last. A run that needs one pair of parentheses read and another skipped, in the same text, isn't found.
 
+Restricted words are excused if they're inside a longer run that the same source gave on looser terms. A question, a comment or the text above the first label excuses nothing. **In notes with no labels, all but the comments counts as the source's words,** so a heading or a question of yours can excuse a run there.
+
 It compares words and not meanings. It can't see a paraphrase, and neither it nor `share` can tell that a question or a detail gives the source away. Read the copy before you send it.
 
 ## What's proved, and what's tested
@@ -168,9 +170,9 @@ Given that reading, the following hold for any notes and any draft. The numbers 
 - A release lifts nothing if any of what it covers is restricted by an interview mark, a comment or a wording below it, even one whose restriction was already open. Each half of a pair is judged by itself. Telling which of a comment's words are below it is only tested.
 - A release by `resposta` stays in the answer and the paragraph where its words were found, and a plain quotation is certain only if it's found once. The rest of finding passages is only tested, including ranges and the extent of a withdrawn answer.
 
-**The check (5, 6 and 10)**
+**The check (5, 6, 10 and 17)**
 - The notes are read with and without their comments, and the draft with and without its insertions. Every run that any two of those readings share is found, whether it's long enough, a whole passage or a whole quotation.
-- Each part of a run that's off the record becomes a finding, and so does each part that's not for attribution and has a recognized name that it protects within 30 words or in its paragraph. The only exceptions are a lone word such as "de", and words inside a longer run that the same known source gave on looser terms, outside a question or a comment, and that skips nothing. Telling which sources a word of a transcript protects is only tested.
+- Each part of a run that's off the record becomes a finding, and so does each part that's not for attribution and has a recognized name that it protects within 30 words or in its paragraph. The only exceptions are a lone word such as "de", and words inside a longer run that the same known source gave on looser terms, and that skips nothing. All of that run is outside comments, and in answers if the notes have any label. Telling which sources a word of a transcript protects is only tested.
 - Every finding is of words that the draft shares with a restricted passage, and gives only names that they protect.
 - `check` compares the whole draft with every file of notes that it's given. If it finishes, it exits with 1 when any has a finding, and with 0 when none has. Printing the reports is only tested, including that every finding gets one, and which lines it cites.
 

@@ -178,8 +178,8 @@ fn find_runs(written: Reading, said: Reading, standings: [Standing], min_words: 
   long + whole + quoted
 }
 
-// A reporter who repeats something in a question or a comment doesn't thereby put it on the record.
-// And a run that skips some words says nothing about their terms.
+// A reporter who writes something in a heading, a question or a comment doesn't thereby put it on
+// the record. And a run that skips some words says nothing about their terms.
 fn is_from_source(notes: Notes, borrowing: Borrowing) -> Bool {
   claim result == borrowing.is_sources_own(notes)
 

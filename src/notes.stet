@@ -323,9 +323,12 @@ pub fn Notes.enclosures(self) -> List<Span> {
     .map(ruling => Span { start: ruling.mark_at, end: ruling.span.end })
 }
 
-// Returns true if the word may be in a question or a comment, and so not the source's own.
+// Returns true if the word may be in a heading, a question or a comment, and so not the source's
+// own.
 pub fn Notes.may_be_reporters(self, word: Word) -> Bool {
-  @transcript.may_be_in_question(word.span.start) or spans.any_contains(@comments, word.span)
+  @transcript.is_above_first_label(word.span.start)
+    or @transcript.may_be_in_question(word.span.start)
+    or spans.any_contains(@comments, word.span)
 }
 
 // `word` is one of the transcript's, each of which lies within a single stretch.

@@ -107,6 +107,10 @@ pub fn Transcript.joined_turns(self, at: Size) -> [Turn] {
   @turns[start..index + 1 + (below.find_where(turn => not turn.is_doubtful) else below.size)]
 }
 
+pub fn Transcript.is_above_first_label(self, at: Size) -> Bool {
+  not @turns.is_empty() and @turn_at(at) is none
+}
+
 pub fn Transcript.may_be_in_question(self, at: Size) -> Bool {
   @turn_at(at)?.speaker is some(:reporter) or @joined_turns(at).first()?.speaker is some(:reporter)
 }
