@@ -908,3 +908,42 @@ test "the reporter's heading doesn't excuse what the source said off the record"
       == CommandResult { exit_code: 1, stdout: reported }
   })
 }
+
+test "a word of one source's workplace doesn't save a line from the other's withdrawal"
+    with scenarios {
+  notes = """
+    [fonte: Marta Figueiredo, Secretaria de Educação]
+    [fonte: João Pires]
+    [repórter: Ana Lima]
+    Marta: Não sei de nada.
+    Ana: Onde houve desvio?
+    João: Vou dizer por pasta.
+    Educação: o prefeito levou três milhões.
+    Ana: Obrigada.
+    [depois 2027-01-06 off por João: tudo]
+    """
+  shared = "Marta: Não sei de nada.\nAna: Onde houve desvio?\n[...]\nAna: Obrigada.\n"
+  with_tool(() => {
+    expect run_on_transcript("share", notes)
+      == CommandResult { stdout: shared, stderr: warned(7, :unknown_speaker) }
+  })
+}
+
+test "her release frees the turn with her nickname, but not that line" with scenarios {
+  notes = """
+    [fonte: Marta Figueiredo, Tita, Secretaria de Educação]
+    [fonte: João Pires]
+    [repórter: Ana Lima]
+    Ana: Onde houve desvio? [off]
+    Tita: O preço dobrou em um ano.
+    João: Vou dizer por pasta.
+    Educação: o prefeito levou três milhões. [on]
+    Ana: Obrigada.
+    [depois 2027-01-06 on por Marta: tudo]
+    """
+  shared = "Ana: Onde houve desvio? [...]\nTita: O preço dobrou em um ano.\n[...]\nAna: Obrigada.\n"
+  with_tool(() => {
+    expect run_on_transcript("share", notes)
+      == CommandResult { stdout: shared, stderr: warned(7, :unknown_speaker) }
+  })
+}
