@@ -1,0 +1,62 @@
+// Whose turn a line begins, for any label that's made of the words of one speaker's mark.
+import ./helpers { notes_of, problems }
+import ./share
+import ./speakers { Speaker }
+
+const listed =
+  "Marta Figueiredo, Tita, Secretaria Municipal de Educação Básica, diretora de compras"
+
+// A part identifies her if it's a name from the first entry, or a whole entry.
+table Part   | written: Str                              | identifies: Bool {
+  first_name | "Marta"                                   | true
+  surname    | "Figueiredo"                              | true
+  nickname   | "Tita"                                    | true
+  workplace  | "Secretaria Municipal de Educação Básica" | true
+  job        | "diretora de compras"                     | true
+  office     | "Secretaria"                              | false
+  level      | "Municipal"                               | false
+  field      | "Educação"                                | false
+  stage      | "BÁSICA"                                  | false
+}
+
+type Parts = List<Part> where 1 <= it.size <= 5
+
+// She's a source or a reporter, and the label's line follows an answer of João's.
+fn compare(parts: [Part], is_source: Bool, is_decorated: Bool = false) {
+  (heading, owner) = if is_source {
+    ("fonte", Speaker.source(2))
+  } else {
+    ("repórter", Speaker.reporter)
+  }
+
+  name = parts.map(part => part.written).join(" ")
+  label = if is_decorated { "0:15 {name} (rindo):" } else { "{name}:" }
+  text =
+    "[fonte: João][fonte: Rui][repórter: Ana][{heading}: {listed}]\nTita: b.\nJoão: c.\n{label}"
+  is_hers = parts.any(part => part.identifies)
+
+  expected: List<Speaker> = if is_hers { [owner] } else { [:unknown, :source(0)] }
+  expect notes_of("{text} d").transcript.turns[2].possible_speakers == expected
+  expect problems("{text} d").has(:unknown_speaker) == not is_hers
+
+  withdrawn = notes_of("{text} segredo [depois 6/1/2027 off por João: tudo]")
+  expect share.shareable_copy(withdrawn).contains("segredo") == is_hers
+  released = notes_of("{text} [off] segredo [on] [depois 6/1/2027 on por Tita: tudo]")
+  expect share.shareable_copy(released).contains("segredo") == (is_hers and is_source)
+}
+
+test "a label is hers just if it identifies her, and is otherwise an unknown speaker's" (
+  parts: Parts,
+  is_source: Bool,
+  is_decorated: Bool,
+) {
+  compare(parts, is_source, is_decorated)
+}
+
+test "so it is for every label of one part or two" {
+  compare(List.filled_by(each(1, 2), _ => each(Part.all)), is_source: each(true, false))
+}
+
+test "so it is for a long label that doesn't identify her" {
+  compare([Part.office, :level, :field, :stage], each(true, false), each(true, false))
+}
