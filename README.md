@@ -93,7 +93,7 @@ Its copy has João's answer and not Marta's. A `[...]` just before a turn ends i
     Ana: Obrigada.
 
 ### Turns
-A line's first words and a colon are a label if they all name a speaker, as `check` recognizes names. An aside may come before the name or the colon. All that's said above of questions, answers and labels goes for these too, and interview marks cover whatever lies between them, whoever speaks.
+A line's first words and a colon are a label if they all name a speaker, as `check` recognizes names. **It's that speaker's only if it has a name from their mark's first entry, or a whole entry,** so put their own name first. With `[fonte: Marta Figueiredo, Tita, Secretaria de Educação]`, `Figueiredo:` and `Tita:` are hers, and `Educação:` isn't. An aside may come before the name or the colon. All that's said above of questions, answers and labels goes for these too, and interview marks cover whatever lies between them, whoever speaks.
 
 Comments before the colon are skipped, if they open and close on that line, and a colon inside one doesn't end the label. So `João Pires (obs: por telefone):` begins João's answer. Each is still a comment, in the turn that its line begins, so `Marta (em off):` is off the record from the start of that line.
 
@@ -105,6 +105,7 @@ A time with no brackets at the start of a line counts as an aside if a label fol
 | A source's name, or `R:` and the like if there's only one source | that source's answer |
 | A name that fits several speakers, or `R:` and the like among several sources | an unknown speaker's answer |
 | Any other one to three words that begin with a capital, such as `Falante 2:` | an unknown speaker's answer. It may be a wrapped line, so its words still count, and it ends a release but not a restriction. |
+| Any other label that's made of a speaker's names, such as `Educação:` | an unknown speaker's answer, as `Falante 2:` does |
 | Any label whose comment has a "?" or names another speaker, such as `João (ou será a Marta):` | an unknown speaker's answer, as `Falante 2:` does |
 
 Each unknown speaker's answer gets a warning. **Labels are trusted, so speech with none is taken for the speaker's above it,** and is released with theirs. `falante 2:` in lower case isn't a label. Nor is `João Pires, advogado da Alfa:`, unless his `[fonte]` has those words. Only one time is skipped, at the start of its line, so **`00:12:30 - 00:12:45 João:`, `00:12:30.500 João:` and `Marta da Silva 00:12:30:` aren't labels either,** and get no warning.

@@ -60,3 +60,14 @@ test "so it is for every label of one part or two" {
 test "so it is for a long label that doesn't identify her" {
   compare([Part.office, :level, :field, :stage], each(true, false), each(true, false))
 }
+
+test "a label that identifies one speaker, and may be another's too, is neither's" {
+  cast = "[fonte: Tita, Marta Silva][fonte: João Silva][repórter: Ana]\n"
+  expect problems("{cast}João Silva: b\nMarta Silva: c").is_empty()
+  expect problems("{cast}Silva: b") == [:unknown_speaker]
+}
+
+test "an agreement may name her by any of her names, even one that's no label of hers" {
+  text = "[fonte: Tita, Marta Silva][repórter: Ana]\nAna: b\nTita: c [depois 6/1/2027 off por Marta: tudo]"
+  expect share.shareable_copy(notes_of(text)) == "Ana: b\n[...]\n"
+}

@@ -139,15 +139,23 @@ fn Page.turn_start(self, first: Word) -> Size {
   start + unicode.split_prefix_where(@text[start..first.span.start], c => not shows(c)).0.size
 }
 
-// Returns whose label `name` is, or none if it isn't a role or a speaker's name.
+// Returns whose label `name` is, or none if it isn't a role and identifies no speaker.
 fn Page.speaker_of(self, name: [Word]) -> Speaker? {
   var fits = @cast.speakers_named(@text, name)
-  if name is [only] and speaker_by_role(only.key, @cast) is some(role) { fits.push_unique(role) }
+  if name is [only] and speaker_by_role(only.key, @cast) is some(role) {
+    fits.push_unique(role)
+  } else if not @cast.any_mark(given => names.identify(@text, name, given)) {
+    return none
+  }
+
   if fits.size > 1 { :unknown } else { fits.first() }
 }
 
+// One that's made of a speaker's names may have any length, and its capital anywhere.
 fn Page.may_name_stranger(self, name: [Word]) -> Bool {
-  name.size <= longest_unknown_label and names.is_capitalized(@text, name[0])
+  if name.size <= longest_unknown_label and names.is_capitalized(@text, name[0]) { return true }
+  name.any(word => names.is_capitalized(@text, word))
+    and @cast.any_mark(given => names.are_all_names(@text, name, given))
 }
 
 // What a line has before its label's colon. `name` is those of its `words` that are outside

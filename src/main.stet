@@ -28,6 +28,7 @@ import ./share
 // looser terms excuses restricted words.
 // If a gap takes a turn's label and leaves some of its words, the copy gives
 // the label back, or writes [desconhecido]: if it may be speech or is in doubt.
+// A label needs a name from its speaker's first entry, or a whole entry.
 // Labels are trusted: speech with none is taken for the speaker's above it.
 type Command =
   | terms(notes: cli.File)  // list every stretch of the notes with its final terms

@@ -6,8 +6,12 @@ import ./spans { Span }
 import ./wording
 import ./words { Word }
 
+// Only a whole entry or a word of the first `identifies` a speaker. A word of a later one may be
+// part of their own name or of their workplace's.
+pub type Bearing = identifies | may_identify
+
 // `needs_capital` tells the surname Dias from "três dias".
-pub data Name { keys: List<Text>, needs_capital: Bool }
+pub data Name { keys: List<Text>, needs_capital: Bool, bearing: Bearing }
 
 const separators = ascii_set(",;()")
 
@@ -24,11 +28,14 @@ fn forms_of(entry: Str, is_own_name: Bool) -> List<Name> {
   found = words.split(entry)
   first = found.first() else return []
 
-  var forms: List<Name> = [Name { keys: found.map(word => word.key), needs_capital: false }]
+  var forms: List<Name> = [
+    Name { keys: found.map(word => word.key), needs_capital: false, bearing: :identifies },
+  ]
   if is_own_name or is_capitalized(entry, first) {
     parts = found.filter(word => word.key.size > 1 and not particles_and_titles.has(word.key))
+    bearing = if is_own_name { Bearing.identifies } else { :may_identify }
     for index, part in parts {
-      forms.push(Name { keys: [part.key], needs_capital: index > 0 or not is_own_name })
+      forms.push(Name { keys: [part.key], needs_capital: index > 0 or not is_own_name, bearing })
     }
   }
 
@@ -71,6 +78,12 @@ pub fn mentions(text: Str, said: [Word], names: [Name]) -> List<Span> {
 // Returns true if there are some words, and every one of them is part of a name.
 pub fn are_all_names(text: Str, said: [Word], names: [Name]) -> Bool {
   mentions(text, said, names) == [Span { start: 0, end: said.size }]
+}
+
+// Returns true if they all are, and one of those names identifies its speaker.
+pub fn identify(text: Str, said: [Word], names: [Name]) -> Bool {
+  are_all_names(text, said, names)
+    and not matches(text, said, names.filter(name => name.bearing is :identifies)).is_empty()
 }
 
 // Returns the spoken words of `text`. None runs across one of `fences`, which are in order.

@@ -52,6 +52,10 @@ pub fn Cast.speakers_named(self, text: Str, said: [Word]) -> List<Speaker> {
   found
 }
 
+pub fn Cast.any_mark(self, fits: fn([Name]) -> Bool) -> Bool {
+  @sources.any(given => fits(given)) or @reporters.any(given => fits(given))
+}
+
 // Returns true if `said` names anyone but `speaker`, whose label is `label`. A role such as "P" may
 // be any reporter's.
 pub fn Cast.names_another(self, text: Str, said: [Word], speaker: Speaker, label: [Word]) -> Bool {
