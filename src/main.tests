@@ -947,3 +947,30 @@ test "her release frees the turn with her nickname, but not that line" with scen
       == CommandResult { stdout: shared, stderr: warned(7, :unknown_speaker) }
   })
 }
+
+test "a shorter form of a source's name begins her answer, which protects her name" with scenarios {
+  notes = """
+    [fonte: Maria de Fátima da Silva Souza]
+    [fonte: João Pires]
+    [repórter: Ana Lima]
+    João: Não sei.
+    Maria de Fátima Souza: [sem nome] O dono é cunhado do secretário. [com nome]
+    """
+  draft = "“O dono é cunhado do secretário”, diz Fátima Souza. João Pires não comentou.\n"
+  reported = """
+    materia.txt:1: “Fátima Souza” (line 1) named beside: “O dono é cunhado do secretário”
+        from notas.txt:5, not for attribution (mark at line 5)
+    1 problem found.
+
+    """
+  shared = """
+    João: Não sei.
+    [nome] de [nome]: [sem nome] O dono é cunhado do secretário. [com nome]
+
+    """
+  with_tool(() => {
+    expect run_on_transcript("check materia.txt", notes, draft)
+      == CommandResult { exit_code: 1, stdout: reported }
+    expect run_on_transcript("share", notes) == CommandResult { stdout: shared }
+  })
+}
