@@ -71,3 +71,26 @@ test "an agreement may name her by any of her names, even one that's no label of
   text = "[fonte: Tita, Marta Silva][repórter: Ana]\nAna: b\nTita: c [depois 6/1/2027 off por Marta: tudo]"
   expect share.shareable_copy(notes_of(text)) == "Ana: b\n[...]\n"
 }
+
+const full_names: List<Text> = [
+  "Dra. Maria de Fátima da Silva Souza",
+  "dona Lúcia dos Reis e Melo",
+  "Sr. Rui J. d'Ávila",
+  "Jan van der Berg Dias",
+]
+
+test "every way of shortening a name is its speaker's label, if it keeps more than little words" {
+  full_name = each(full_names)
+  kept = full_name.words().map(word => "{word}").filter(_ => each(true, false))
+  has_name =
+    kept.any(word => word.size > 2 and word is not "Dra." | "Sr." | "dona" | "dos" | "van" | "der")
+  cast = "[fonte: João][repórter: Ana][fonte: {full_name}]\n"
+  notes = notes_of("{cast}João: b.\n{kept.join(" ")}: [sem nome] c [com nome]\nAna: João?")
+
+  expect notes.transcript.turns.any(turn => turn.possible_speakers == [:source(1)]) == has_name
+  if has_name {
+    expect notes.warnings.is_empty()
+    expect share.shareable_copy(notes).contains("[nome]")
+    expect share.shareable_copy(notes).ends_with("João?\n")
+  }
+}
