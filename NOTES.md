@@ -55,7 +55,8 @@
 - A time with no brackets starts its line if only punctuation, marks, asides and comments come before it. Like an aside, it stays with the turn above if a mark comes between it and the label.
 - A label's words all have to name one and the same speaker, and it can't have a "?". So `Marta Pires:` and `Marta (?):` begin an unknown speaker's answer. A label that fits only reporters begins a question.
 - A label that identifies one speaker is still an unknown speaker's if it's also made of another's names. So is `Silva:` with `[fonte: João Silva]` and `[fonte: Tita, Marta Silva]`.
-- The name after `por` needn't be from the first entry, or be a whole one, as a label's does.
+- A little word or title is "dona" or any word of up to three letters. It's allowed in a label, but isn't hidden or reported with the name, so the copy has `[nome] de [nome]:`.
+- The name after `por` may have those too. It needn't be from the first entry, or be a whole one, as a label's does.
 - A label's comment names another speaker if it has any name of theirs, even a reporter's or a shared surname, unless it only completes the label's own name, as in `Marta (Silva):`. A role isn't a name, and `P (Ana):` is a question.
 - The words of a label's comment count as any comment's do, so they can be quoted, and protect names if they're not for attribution. One that only completes the name is just part of the label.
 - A line that's no label without its comments is read with them, so `João (obs: rindo) negou` begins an unknown speaker's answer. A name that's itself in parentheses, as in `(Marta):`, isn't skipped.

@@ -93,7 +93,7 @@ Its copy has João's answer and not Marta's. A `[...]` just before a turn ends i
     Ana: Obrigada.
 
 ### Turns
-A line's first words and a colon are a label if they all name a speaker, as `check` recognizes names. **It's that speaker's only if it has a name from their mark's first entry, or a whole entry,** so put their own name first. With `[fonte: Marta Figueiredo, Tita, Secretaria de Educação]`, `Figueiredo:` and `Tita:` are hers, and `Educação:` isn't. An aside may come before the name or the colon. All that's said above of questions, answers and labels goes for these too, and interview marks cover whatever lies between them, whoever speaks.
+A line's first words and a colon are a label if they all name a speaker, as `check` recognizes names. **It's that speaker's only if it has a name from their mark's first entry, or a whole entry,** so put their own name first. With `[fonte: Marta Figueiredo, Tita, Secretaria de Educação]`, `Figueiredo:` and `Tita:` are hers, and `Educação:` isn't. It may also have any little word or title from their mark, such as "de" or "Dra.", so `Maria da Silva:` is a label of `[fonte: Maria de Fátima da Silva Souza]`. An aside may come before the name or the colon. All that's said above of questions, answers and labels goes for these too, and interview marks cover whatever lies between them, whoever speaks.
 
 Comments before the colon are skipped, if they open and close on that line, and a colon inside one doesn't end the label. So `João Pires (obs: por telefone):` begins João's answer. Each is still a comment, in the turn that its line begins, so `Marta (em off):` is off the record from the start of that line.
 

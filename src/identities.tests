@@ -94,3 +94,16 @@ test "every way of shortening a name is its speaker's label, if it keeps more th
     expect share.shareable_copy(notes).ends_with("João?\n")
   }
 }
+
+test "a little word has to be from her own mark, and doesn't make a label hers by itself" {
+  cast = "[fonte: Sr. João dos Reis][fonte: Marta, Secretaria de Educação, sala 2][repórter: Ana]\n"
+  label =
+    each("Marta dos", "Sr. Marta", "Marta 2", "De", "de Educação", "Secretaria de Educação de Reis")
+  expect notes_of("{cast}João: b.\n{label}: c").transcript.turns
+    .all(turn => turn.speaker != :source(1))
+}
+
+test "an agreement may shorten her name as a label does" {
+  text = "[fonte: Maria de Fátima da Silva][repórter: Ana]\nMaria: b [depois 6/1/2027 off por Maria da Silva: tudo]"
+  expect problems(text).is_empty()
+}

@@ -75,9 +75,22 @@ pub fn mentions(text: Str, said: [Word], names: [Name]) -> List<Span> {
   spans.merged(matches(text, said, names))
 }
 
-// Returns true if there are some words, and every one of them is part of a name.
+// Particles that aren't listed, such as "e" and "van", are no longer than this.
+const longest_little_word = 3
+
+// A number isn't one, since "Marta 2" may be another Marta.
+fn is_little_word_of(names: [Name], key: Str) -> Bool {
+  is_short = key.size <= longest_little_word and key.bytes.all(byte => byte.is_letter())
+  (is_short or particles_and_titles.has(key)) and names.any(name => name.keys.has(key))
+}
+
+// Returns true if the words have some of the names, and nothing else but little words and titles
+// from the same mark.
 pub fn are_all_names(text: Str, said: [Word], names: [Name]) -> Bool {
-  mentions(text, said, names) == [Span { start: 0, end: said.size }]
+  named = mentions(text, said, names)
+  not named.is_empty() and spans.around(named, said.size).all(rest => {
+    said[rest.start..rest.end].all(word => is_little_word_of(names, word.key))
+  })
 }
 
 // Returns true if they all are, and one of those names identifies its speaker.
