@@ -974,3 +974,30 @@ test "a shorter form of a source's name begins her answer, which protects her na
     expect run_on_transcript("share", notes) == CommandResult { stdout: shared }
   })
 }
+
+test "a name is protected even if its entry begins in lower case" with scenarios {
+  notes = """
+    [fonte: Tita, dona Marta Figueiredo (conhecida como Martinha)]
+    Entrevista com Marta Figueiredo.
+    P: Como foi, Martinha?
+    R: [sem nome] Ninguém conferia as notas fiscais. [com nome]
+    """
+  shared = """
+    Entrevista com [nome].
+    P: Como foi, [nome]?
+    R: [sem nome] Ninguém conferia as notas fiscais. [com nome]
+
+    """
+  draft = "“Ninguém conferia as notas fiscais”, diz Marta Figueiredo, a Martinha.\n"
+  reported = """
+    materia.txt:1: “Marta Figueiredo” (line 1), “Martinha” (line 1) named beside: “Ninguém conferia as notas fiscais”
+        from notas.txt:4, not for attribution (mark at line 4)
+    1 problem found.
+
+    """
+  with_tool(() => {
+    expect run_on_transcript("share", notes) == CommandResult { stdout: shared }
+    expect run_on_transcript("check materia.txt", notes, draft)
+      == CommandResult { exit_code: 1, stdout: reported }
+  })
+}
