@@ -1,0 +1,43 @@
+// Whatever else a [fonte] mark has, and in whatever order, each of its entries is protected.
+import ./drafts { Draft }
+import ./findings
+import ./helpers { notes_of }
+import ./share
+
+// `name` is how a text would refer to the source by that entry.
+table Entry | written: Str            | name: Str {
+  full_name | "Marta Figueiredo"      | "Figueiredo"
+  titled    | "dona Lúcia Reis"       | "Lúcia Reis"
+  nickname  | "a Tita"                | "Tita"
+  alias     | "conhecida como Zefa"   | "ZEFA"
+  employer  | "advogado da Alfa"      | "Alfa"
+  workplace | "Secretaria de Obras"   | "Obras"
+  numbered  | "2ª Vara Cível"         | "Cível"
+  job       | "diretora de compras"   | "diretora de compras"
+  former    | "ex-vereadora de Ipirá" | "Ipirá"
+}
+
+table Separator | written: Str {
+  comma         | ", "
+  semicolon     | ";"
+  opening       | " ("
+  closing       | ") "
+}
+
+// Each entry is followed by its separator.
+type Listed = List<(Entry, Separator)> where 1 <= it.size <= 5
+
+fn expect_protected(listed: [(Entry, Separator)]) {
+  mark = listed.map(((entry, separator)) => "{entry.written}{separator.written}").join("")
+  for (entry, _) in listed {
+    notes = notes_of("[fonte: {mark}]\nP: E {entry.name}?\nR: [sem nome] b c d e")
+    expect share.shareable_copy(notes).starts_with("P: E [nome]?\n")
+    expect findings.find(Draft("b c d e, diz {entry.name}."), notes, 4).size == 1
+  }
+}
+
+test "every entry's name is hidden and reported" (listed: Listed) { expect_protected(listed) }
+
+test "so it is for every two entries" {
+  expect_protected([(each(Entry.all), each(Separator.all)), (each(Entry.all), Separator.comma)])
+}
