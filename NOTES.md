@@ -21,6 +21,7 @@
 15. In a transcript's copy, what's shown of a speaker's words never stands under the label of the turn above.
 16. A turn that's withheld whole gets no label.
 17. Only a source's own words excuse a run that they restricted.
+18. A name in `[fonte]` is protected whichever entry has it.
 
 ## Other rules
 - "em off" means "don't use it at all", and not just "don't name me".
@@ -54,7 +55,7 @@
 - In a transcript, a label ends at its line's first colon outside marks, asides and the comments that it skips. Spaces, punctuation and marks may come before that colon or before the first word, and so may asides in `P:`, `R:` and `Falante 2:`. The turn begins with what the line shows before the label, after any mark there.
 - A time with no brackets starts its line if only punctuation, marks, asides and comments come before it. Like an aside, it stays with the turn above if a mark comes between it and the label.
 - A label's words all have to name one and the same speaker, and it can't have a "?". So `Marta Pires:` and `Marta (?):` begin an unknown speaker's answer. A label that fits only reporters begins a question.
-- A label that identifies one speaker is still an unknown speaker's if it's also made of another's names. So is `Silva:` with `[fonte: João Silva]` and `[fonte: Tita, Marta Silva]`.
+- A label that identifies one speaker is still an unknown speaker's if it's also made of another's names. So is `Silva:` with `[fonte: João Silva]` and `[fonte: Tita, Marta Silva]`. A word of a description doesn't count for this, or after `por`, so `João:` stays João's beside `[fonte: Marta, assessora de João Pires]`. A description is an entry that's in lower case up to and including its first word that's no particle or title.
 - A little word or title is "dona" or any word of up to three letters. It's allowed in a label, but isn't hidden or reported with the name, so the copy has `[nome] de [nome]:`.
 - The name after `por` may have those too. It needn't be from the first entry, or be a whole one, as a label's does.
 - A label's comment names another speaker if it has any name of theirs, even a reporter's or a shared surname, unless it only completes the label's own name, as in `Marta (Silva):`. A role isn't a name, and `P (Ana):` is a question.

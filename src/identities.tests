@@ -62,9 +62,26 @@ test "so it is for a long label that doesn't identify her" {
 }
 
 test "a label that identifies one speaker, and may be another's too, is neither's" {
-  cast = "[fonte: Tita, Marta Silva][fonte: João Silva][repórter: Ana]\n"
-  expect problems("{cast}João Silva: b\nMarta Silva: c").is_empty()
+  entry = each("Marta Silva", "dona Marta Silva")
+  cast = "[fonte: Tita, {entry}][fonte: João Silva][repórter: Ana]\n"
+  expect problems("{cast}João Silva: b.\n{entry}: c").is_empty()
   expect problems("{cast}Silva: b") == [:unknown_speaker]
+}
+
+test "but describing one source by another's name takes neither his label nor his agreements" {
+  cast = "[fonte: Marta, assessora de João Pires][fonte: João Pires][repórter: Ana]\n"
+  text = "{cast}Marta: b.\n{each("João", "João Pires")}: c. [depois 6/1/2027 off por João: tudo]"
+  expect problems(text).is_empty()
+  expect share.shareable_copy(notes_of(text)) == "Marta: b.\n[...]\n"
+}
+
+test "a name from an entry that begins in lower case is no label of hers by itself" {
+  cast = "[fonte: Tita, dona Marta Figueiredo, advogada da Alfa][fonte: João][repórter: Ana]\n"
+  (label, speaker) = each(
+    (each("Marta", "dona Marta", "Marta Figueiredo", "Alfa"), Speaker.unknown),
+    (each("Dona Marta Figueiredo", "dona Tita", "Tita da Alfa"), Speaker.source(0)),
+  )
+  expect notes_of("{cast}João: b.\n{label}: c").transcript.turns[1].speaker == speaker
 }
 
 test "an agreement may name her by any of her names, even one that's no label of hers" {

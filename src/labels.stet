@@ -144,7 +144,7 @@ fn Page.speaker_of(self, name: [Word]) -> Speaker? {
   var fits = @cast.speakers_named(@text, name)
   if name is [only] and speaker_by_role(only.key, @cast) is some(role) {
     fits.push_unique(role)
-  } else if not @cast.any_mark(given => names.identify(@text, name, given)) {
+  } else if not @cast.any_mark(given => names.bearing_of(@text, name, given) == :identifies) {
     return none
   }
 

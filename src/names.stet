@@ -6,9 +6,11 @@ import ./spans { Span }
 import ./wording
 import ./words { Word }
 
-// Only a whole entry or a word of the first `identifies` a speaker. A word of a later one may be
-// part of their own name or of their workplace's.
-pub type Bearing = identifies | may_identify
+// How closely a name bears on its speaker, closest first.
+pub type Bearing =
+  | identifies    // a whole entry, or a word of the first
+  | may_identify  // a word of a later proper name, which may be their own or their workplace's
+  | describes     // a word such as "Alfa" in "advogado da Alfa"
 
 // `needs_capital` tells the surname Dias from "três dias".
 pub data Name { keys: List<Text>, needs_capital: Bool, bearing: Bearing }
@@ -23,7 +25,8 @@ pub fn is_capitalized(text: Str, word: Word) -> Bool {
   unicode.is_upper(word.span.of(text).char_list()[0])
 }
 
-// A description counts only whole, while each word of a proper name counts by itself.
+// An entry counts whole. So does each word of a proper name by itself, and each word with a capital
+// in any other entry.
 fn forms_of(entry: Str, is_own_name: Bool) -> List<Name> {
   found = words.split(entry)
   first = found.first() else return []
@@ -31,12 +34,21 @@ fn forms_of(entry: Str, is_own_name: Bool) -> List<Name> {
   var forms: List<Name> = [
     Name { keys: found.map(word => word.key), needs_capital: false, bearing: :identifies },
   ]
-  if is_own_name or is_capitalized(entry, first) {
-    parts = found.filter(word => word.key.size > 1 and not particles_and_titles.has(word.key))
-    bearing = if is_own_name { Bearing.identifies } else { :may_identify }
-    for index, part in parts {
-      forms.push(Name { keys: [part.key], needs_capital: index > 0 or not is_own_name, bearing })
+  parts = found.filter(word => word.key.size > 1 and not particles_and_titles.has(word.key))
+  for index, part in parts {
+    bearing = if is_own_name {
+      Bearing.identifies
+    } else if is_capitalized(entry, first) {
+      :may_identify
+    } else if not is_capitalized(entry, part) {
+      continue
+    } else if is_capitalized(entry, parts[0]) {
+      :may_identify  // as in "dona Marta Figueiredo"
+    } else {
+      :describes
     }
+
+    forms.push(Name { keys: [part.key], needs_capital: index > 0 or not is_own_name, bearing })
   }
 
   forms
@@ -93,10 +105,12 @@ pub fn are_all_names(text: Str, said: [Word], names: [Name]) -> Bool {
   })
 }
 
-// Returns true if they all are, and one of those names identifies its speaker.
-pub fn identify(text: Str, said: [Word], names: [Name]) -> Bool {
-  are_all_names(text, said, names)
-    and not matches(text, said, names.filter(name => name.bearing is :identifies)).is_empty()
+// Returns the bearing of the closest name among the words, or none if they aren't all names.
+pub fn bearing_of(text: Str, said: [Word], names: [Name]) -> Bearing? {
+  if not are_all_names(text, said, names) { return none }
+  Bearing.all.first_where(bearing => {
+    not matches(text, said, names.filter(name => name.bearing == bearing)).is_empty()
+  })
 }
 
 // Returns the spoken words of `text`. None runs across one of `fences`, which are in order.

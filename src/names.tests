@@ -13,16 +13,21 @@ test "a source is recognized by any part of a name, a nickname or a whole descri
     "Dra. Lúcia da Silva Dias",
     "tita",
     "Diretora de compras",
+    "Compras",
   )
   expect hidden("Segundo {name}, sim.") == "Segundo [nome], sim."
 }
 
 test "everyday words aren't names" {
-  text = "Da sala, a diretora viu três dias de Compras com a Dra. Luciana."
+  text = "Da sala, a diretora viu três dias de compras com a Dra. Luciana."
   expect hidden(text) == text
 }
 
 test "a mark that gives no name, or hides a restriction, isn't accepted" {
   expect parse(each("fonte", "fonte: ?", "nota: Ana", "fonte: Ana, em off", "fonte: Ana (anônima)"))
     is none
+}
+
+test "a word in lower case in an entry that begins so doesn't count by itself" {
+  expect hidden("Diretora, sim.") == "Diretora, sim."
 }

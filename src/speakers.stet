@@ -35,9 +35,14 @@ pub fn Cast.sources_where(self, is_wanted: fn(Size) -> Bool) -> List<Size> {
   found
 }
 
+// "João" means João, and not the source whose mark has "assessora de João Pires".
+fn may_mean(text: Str, said: [Word], given: [Name]) -> Bool {
+  names.bearing_of(text, said, given) is some(:identifies | :may_identify)
+}
+
 // Returns the sources whom all of `said` names.
 pub fn Cast.sources_named(self, text: Str, said: [Word]) -> List<Size> {
-  @sources_where(source => names.are_all_names(text, said, @sources[source]))
+  @sources_where(source => may_mean(text, said, @sources[source]))
 }
 
 // Returns who may be meant by a label such as "R:", which doesn't say which source it is.
@@ -48,7 +53,7 @@ pub fn Cast.any_source(self) -> Speaker {
 // Returns the speakers whom all of `said` names.
 pub fn Cast.speakers_named(self, text: Str, said: [Word]) -> List<Speaker> {
   var found = @sources_named(text, said).map(source => Speaker.source(source))
-  if @reporters.any(given => names.are_all_names(text, said, given)) { found.push(:reporter) }
+  if @reporters.any(given => may_mean(text, said, given)) { found.push(:reporter) }
   found
 }
 
