@@ -1001,3 +1001,28 @@ test "a name is protected even if its entry begins in lower case" with scenarios
       == CommandResult { exit_code: 1, stdout: reported }
   })
 }
+
+test "a job title after a dash or a slash is protected" with scenarios {
+  notes = """
+    [fonte: Marta Figueiredo - diretora de compras / ex-vereadora]
+    P: Como diretora de compras e ex-vereadora, o que viu?
+    R: [sem nome] Ninguém conferia as compras. [com nome]
+    """
+  shared = """
+    P: Como [nome] e [nome], o que viu?
+    R: [sem nome] Ninguém conferia as compras. [com nome]
+
+    """
+  draft = "“Ninguém conferia as compras”, diz a diretora de compras.\n"
+  reported = """
+    materia.txt:1: “diretora de compras” (line 1) named beside: “Ninguém conferia as compras”
+        from notas.txt:3, not for attribution (mark at line 3)
+    1 problem found.
+
+    """
+  with_tool(() => {
+    expect run_on_transcript("share", notes) == CommandResult { stdout: shared }
+    expect run_on_transcript("check materia.txt", notes, draft)
+      == CommandResult { exit_code: 1, stdout: reported }
+  })
+}
