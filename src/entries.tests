@@ -2,6 +2,7 @@
 import ./drafts { Draft }
 import ./findings
 import ./helpers { notes_of }
+import ./names
 import ./share
 
 // `name` is how a text would refer to the source by that entry.
@@ -22,6 +23,15 @@ table Separator | written: Str {
   semicolon     | ";"
   opening       | " ("
   closing       | ") "
+  line_feed     | "\n"
+  windows       | "\r\n  "
+  bare_return   | "\r"
+  unicode_line  | "\u{2028}"
+  hyphen        | " - "
+  en_dash       | "  – "
+  em_dash       | "\u{a0}—\u{a0}"
+  slash         | " / "
+  bar           | "\t| "
 }
 
 // Each entry is followed by its separator.
@@ -40,4 +50,20 @@ test "every entry's name is hidden and reported" (listed: Listed) { expect_prote
 
 test "so it is for every two entries" {
   expect_protected([(each(Entry.all), each(Separator.all)), (each(Entry.all), Separator.comma)])
+}
+
+test "a mark gives the same names whatever separates its entries, or comes before the first" (
+  lead: Separator?,
+  listed: Listed,
+) {
+  mark = listed.map(((entry, separator)) => "{entry.written}{separator.written}").join("")
+  with_commas = listed.map(((entry, _)) => "{entry.written}").join(", ")
+  expect names.parse("fonte:{lead?.written else ""}{mark}") == names.parse("fonte: {with_commas}")
+}
+
+test "a dash, a slash or a bar separates nothing without a space on each side" {
+  symbol = each("-", "–", "—", "/", "|")
+  joint = each("{symbol}", " {symbol}", "{symbol} ")
+  expect names.parse("fonte: Marta, ex{joint}vereadora")
+    == names.parse("fonte: Marta, ex vereadora")
 }
