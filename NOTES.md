@@ -46,6 +46,7 @@
 - Outside a transcript, a second `[fonte]` mark adds names, with a warning. They all share the file's terms.
 - The copy has none of the reporter's marks. It has `[...]` for what's withheld, and labels what's not for attribution.
 - While any passage is not for attribution, the copy has `[nome]` throughout for the names that it protects. In a transcript, a label or an aside protects none by itself.
+- A mark's first entry is the first that has any words, so it may be on the line below `[fonte:`.
 - The source's first name, and each whole entry of `[fonte]`, are recognized in any case. Other single words of a name need a capital, so "três dias" isn't Dias. Only that source's names are looked for.
 - A doubtful opening such as `[off?]` encloses a whole passage too, from the mark to its closing. A comment, a wording and an opening that's never closed don't.
 - A run that crosses into a restricted passage is reported for the restricted part, however short, unless that's one word such as "o" or "de". Such a word isn't reported as a whole passage or quotation either.

@@ -32,7 +32,7 @@ Keep one file for each source, unless it's a [transcript](#transcripts). Text is
 | `[sem nome]` … `[com nome]` | `unnamed`, `named` | Not for attribution: may be used, without the name. |
 | `[depois 2027-01-06 off: "these words"]` | `later` | A later agreement, with its date, its terms and its passage. |
 
-Each entry of `[fonte]` is protected as a whole. So is each word of it by itself, apart from little words and titles, if it's the first entry or begins with a capital. In any other entry, each word with a capital is, so `dona Marta Figueiredo` protects `Marta`, and `advogado da Alfa` protects `Alfa`.
+The entries of `[fonte]` are separated by a comma, a semicolon, a parenthesis or a line end, or by "-", "–", "—", "/" or "|" between spaces. **Nothing else separates them.** Each entry is protected as a whole. So is each word of it by itself, apart from little words and titles, if it's the first entry or begins with a capital. In any other entry, each word with a capital is, so `dona Marta Figueiredo` protects `Marta`, and `advogado da Alfa` protects `Alfa`.
 
 An agreement's date may also be written 6/1/2027. Its terms are `off`, `on`, `sem nome`, `com nome` or a pair, such as `on, sem nome`. The two restrictions are separate: `sem nome` never releases what's off the record, and `on` never gives the name back. Its passage is one of these:
 

@@ -2,6 +2,7 @@
 // [fonte: Marta da Silva, Tita, diretora de compras].
 import unicode
 import ./asides
+import ./layout
 import ./spans { Span }
 import ./wording
 import ./words { Word }
@@ -15,8 +16,6 @@ pub type Bearing =
 // `needs_capital` tells the surname Dias from "três dias".
 pub data Name { keys: List<Text>, needs_capital: Bool, bearing: Bearing }
 
-const separators = ascii_set(",;()")
-
 const particles_and_titles: List<Text> = [
   "da", "das", "de", "do", "dos", "dr", "dra", "sr", "sra", "dona", "seu", "the", "of", "mr", "ms",
 ]
@@ -25,24 +24,46 @@ pub fn is_capitalized(text: Str, word: Word) -> Bool {
   unicode.is_upper(word.span.of(text).char_list()[0])
 }
 
+// `gap` is the text between two words of a mark.
+fn separates_entries(gap: Str) -> Bool {
+  chars = gap.char_list()
+  any at, c in chars {
+    match c {
+      ',' | ';' | '(' | ')' => true
+      '-' | '–' | '—' | '/' | '|' =>
+        0 < at < chars.size - 1 and chars[at - 1].is_space() and chars[at + 1].is_space()
+      else => layout.ends_line(c, rest: "")
+    }
+  }
+}
+
+// Returns the words of each entry that has any.
+fn entries_in(listed: Str) -> List<List<Word>> {
+  var entries = List<List<Word>>()
+  found = words.split(listed)
+  for index, word in found {
+    if index == 0 or separates_entries(words.gap_before(listed, found, index)) { entries.push([]) }
+    entries[entries.size - 1].push(word)
+  }
+
+  entries
+}
+
 // An entry counts whole. So does each word of a proper name by itself, and each word with a capital
 // in any other entry.
-fn forms_of(entry: Str, is_own_name: Bool) -> List<Name> {
-  found = words.split(entry)
-  first = found.first() else return []
-
+fn forms_of(listed: Str, entry: [Word], is_own_name: Bool) -> List<Name> {
   var forms: List<Name> = [
-    Name { keys: found.map(word => word.key), needs_capital: false, bearing: :identifies },
+    Name { keys: entry.map(word => word.key), needs_capital: false, bearing: :identifies },
   ]
-  parts = found.filter(word => word.key.size > 1 and not particles_and_titles.has(word.key))
+  parts = entry.filter(word => word.key.size > 1 and not particles_and_titles.has(word.key))
   for index, part in parts {
     bearing = if is_own_name {
       Bearing.identifies
-    } else if is_capitalized(entry, first) {
+    } else if is_capitalized(listed, entry[0]) {
       :may_identify
-    } else if not is_capitalized(entry, part) {
+    } else if not is_capitalized(listed, part) {
       continue
-    } else if is_capitalized(entry, parts[0]) {
+    } else if is_capitalized(listed, parts[0]) {
       :may_identify  // as in "dona Marta Figueiredo"
     } else {
       :describes
@@ -63,7 +84,7 @@ fn parse_under(headings: [Text], content: Str) -> List<Name>? {
   if keys.is_empty() or wording.suggests_restriction(keys) { return none }
 
   var forms = List<Name>()
-  for index, entry in listed.split_in(separators) { forms.append(forms_of(entry, index == 0)) }
+  for index, entry in entries_in(listed) { forms.append(forms_of(listed, entry, index == 0)) }
   forms
 }
 
