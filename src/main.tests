@@ -1026,3 +1026,17 @@ test "a job title after a dash or a slash is protected" with scenarios {
       == CommandResult { exit_code: 1, stdout: reported }
   })
 }
+
+test "a mark that can't be read doesn't hide a run" with scenarios {
+  body = "R: [off] O dono [o prefeito] é cunhado dele. [on]"
+  reported = """
+    materia.txt:1: off the record: “O dono é cunhado dele”
+        from notas.txt:2, off the record (mark at line 2)
+    1 problem found.
+
+    """
+  with_tool(() => {
+    expect run_on("check materia.txt", body, "O dono é cunhado dele, diz Marta.\n")
+      == CommandResult { exit_code: 1, stdout: reported, stderr: warned(2, :unreadable_mark) }
+  })
+}
