@@ -1,9 +1,10 @@
 // An aside isn't speech, so one between two words changes nothing, whichever text it's in. Nor does
-// a comment or an insertion hide a run.
+// a comment, an insertion or a mark that can't be read hide a run.
 import ./drafts { Draft }
 import ./findings
 import ./helpers { notes_of }
 import ./share
+import ./words
 
 // A test that calls this runs with no interruption, and with each at each of the phrase's spaces.
 fn interrupted_by(interruptions: [Text], phrase: Str) -> Text {
@@ -50,4 +51,54 @@ test "a run is reported whole, whatever comment the notes have in it and inserti
   found = findings.find(draft, notes_of("[off] {margin} {said} {margin} [on]"), 4)
   expect found.map(finding => "{draft.extent(finding.borrowing.in_draft).of(draft.text)}")
     == [written]
+}
+
+// What may come between two words of the notes.
+table Between | opening: Str            | closing: Str | is_comment: Bool {
+  comment     | "("                     | ")"          | true
+  bracket     | "["                     | "]"          | false
+  nested      | "[[risos] ("            | ")\n]"       | false
+  misnamed    | `[depois off por Zé: "` | `"]`         | false
+}
+
+type Betweens = List<Between?> where 3 <= it.size <= 6
+
+fn expect_whole_run(betweens: [Between?], keeps_comments: Bool, keeps_marks: Bool) {
+  var said = "b", written = "b"
+  for n, between in betweens {
+    if between is some(kind) {
+      part = " {kind.opening}x{n}{kind.closing}"
+      said.add(part)
+      is_kept = if kind.is_comment { keeps_comments } else { keeps_marks }
+      if is_kept {
+        written.add(" {words.keys(part.replace("risos", "")).join(" ")}")
+      }
+    }
+
+    said.add(" c{n}")
+    written.add(" c{n}")
+  }
+
+  draft = Draft("h {written} i")
+  found = findings.find(draft, notes_of("[off] f {said} g [on]"), 4)
+  expect found.map(finding => "{draft.extent(finding.borrowing.in_draft).of(draft.text)}")
+    == [written]
+}
+
+test "a run is reported whole, with or without the comments and the marks that can't be read" (
+  betweens: Betweens,
+  keeps_comments: Bool,
+  keeps_marks: Bool,
+) {
+  expect_whole_run(betweens, keeps_comments, keeps_marks)
+}
+
+test "so it is for every two of those" {
+  betweens: List<Between?> = [each(Between.all), none, each(Between.all)]
+  expect_whole_run(betweens, each(true, false), each(true, false))
+}
+
+test "a short passage or quotation is found across a mark that can't be read" {
+  (said, written) = each(("f [off] b [x] c [on] g", "b c"), ("f b [x] c g", "“b c”"))
+  expect findings.find(Draft("h {written} i"), notes_of(said), 4).size == 1
 }
