@@ -13,7 +13,7 @@
 7. Releasing an answer never releases a word outside the paragraph that I quoted.
 8. A comment that has one of the listed words never leaves the words right after it without that restriction, unless a mark closes or releases it.
 9. Two terms in one interview mark protect at least what the same two protect as separate marks.
-10. A run is still found when comments interrupt it in my notes, or insertions do in my draft, within the limit that README.md gives for its two readings of each text.
+10. A run is still found when comments or marks that can't be read interrupt it in my notes, or insertions do in my draft, within the limit that README.md gives for its readings of each text.
 11. A release never undoes an undated restriction that I wrote below it.
 12. In a transcript, one source's release never frees words that another source, or an unknown speaker, said.
 13. In a transcript, a comment or a time in a label never makes that turn's words count as those of the speaker above.
@@ -52,7 +52,7 @@
 - A run that crosses into a restricted passage is reported for the restricted part, however short, unless that's one word such as "o" or "de". Such a word isn't reported as a whole passage or quotation either.
 - Restricted words aren't reported if they lie within a longer run that the same source gave on looser terms, in their own words. A run that takes in any word of a question, of a comment or from above the first label excuses nothing, and nor does one that's found only by skipping a comment or an insertion.
 - Words inside another report on the same terms aren't reported again, even if they're in an insertion that it skips, unless they're beside a name that it doesn't give.
-- Only runs and a transcript's labels are read across comments, and only runs across insertions. An agreement's passage, a name and a wording aren't, and an insertion's words count toward the 30.
+- Only runs and a transcript's labels are read across comments, and only runs across insertions and marks that can't be read. An agreement's passage, a name and a wording aren't, and an insertion's words count toward the 30.
 - In a transcript, a label ends at its line's first colon outside marks, asides and the comments that it skips. Spaces, punctuation and marks may come before that colon or before the first word, and so may asides in `P:`, `R:` and `Falante 2:`. The turn begins with what the line shows before the label, after any mark there.
 - A time with no brackets starts its line if only punctuation, marks, asides and comments come before it. Like an aside, it stays with the turn above if a mark comes between it and the label.
 - A label's words all have to name one and the same speaker, and it can't have a "?". So `Marta Pires:` and `Marta (?):` begin an unknown speaker's answer. A label that fits only reporters begins a question.

@@ -140,7 +140,7 @@ A surname that two speakers share is hidden for both. If Marta Silva is protecte
 ## What `check` reports
 It reports a run of words from an off-the-record passage, and the source's name in the same paragraph as a run that's not for attribution, or within 30 words of one. A run is four words in a row (`--words N`), whatever their case, accents, punctuation and asides, or fewer if they're a whole passage or a whole quotation. A passage runs as far as its terms do, and what an opening mark and its closing enclose is one too, whatever the terms next to it. When a line of the draft begins with "—" or "–", its words up to the next such dash, or else to the line's end, count as a quotation.
 
-Parentheses may hold a comment or the source's own words. So the notes are read both with and without their comments, and the draft both with and without its insertions, which are whatever it has in parentheses or square brackets that close within a paragraph. A run counts if either reading of the one shares it with either reading of the other, and its report quotes the draft from its first word to its last. A run that needs one pair of parentheses read and another skipped, in the same text, isn't found.
+Parentheses may hold a comment or the source's own words. So may a mark in square brackets that can't be read. The notes are read both with and without their comments, each with and without such marks, and the draft both with and without its insertions, which are whatever it has in parentheses or square brackets that close within a paragraph. A run counts if any reading of the one shares it with any reading of the other, and its report quotes the draft from its first word to its last. A run that needs one pair of parentheses read and another skipped, in the same text, isn't found. Nor is one that needs that of two marks.
 
 Restricted words are excused if they're inside a longer run that the same source gave on looser terms. A question, a comment or the text above the first label excuses nothing. **In notes with no labels, all but the comments counts as the source's words,** so a heading or a question of yours can excuse a run there.
 
@@ -174,7 +174,7 @@ Given that reading, the following hold for any notes and any draft. The numbers 
 - A release by `resposta` stays in the answer and the paragraph where its words were found, and a plain quotation is certain only if it's found once. The rest of finding passages is only tested, including ranges and the extent of a withdrawn answer.
 
 **The check (5, 6, 10 and 17)**
-- The notes are read with and without their comments, and the draft with and without its insertions. Every run that any two of those readings share is found, whether it's long enough, a whole passage or a whole quotation.
+- The notes are read with and without their comments, each with and without the marks that can't be read, and the draft with and without its insertions. Every run that any two of those readings share is found, whether it's long enough, a whole passage or a whole quotation.
 - Each part of a run that's off the record becomes a finding, and so does each part that's not for attribution and has a recognized name that it protects within 30 words or in its paragraph. The only exceptions are a lone word such as "de", and words inside a longer run that the same known source gave on looser terms, and that skips nothing. All of that run is outside comments, and in answers if the notes have any label. Telling which sources a word of a transcript protects is only tested.
 - Every finding is of words that the draft shares with a restricted passage, and gives only names that they protect.
 - `check` compares the whole draft with every file of notes that it's given. If it finishes, it exits with 1 when any has a finding, and with 0 when none has. Printing the reports is only tested, including that every finding gets one, and which lines it cites.

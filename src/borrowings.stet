@@ -10,8 +10,8 @@ import ./terms { Standing, Terms }
 import ./words { Word }
 
 // `in_draft` and `in_notes` are ranges of words, from the first that's shared to the last. The
-// shared words all have the same terms. If `is_abridged`, they were found by skipping comments or
-// insertions.
+// shared words all have the same terms. If `is_abridged`, they were found by skipping comments,
+// insertions or marks that can't be read.
 pub data Borrowing { in_draft: Span, in_notes: Span, standing: Standing, is_abridged: Bool = false }
 
 // Any two sentences might begin with one of these, so by itself it shows nothing.
@@ -334,10 +334,16 @@ fn taken_between(written: Reading, said: Reading, notes: Notes, min_words: Int) 
 }
 
 fn readings_of(notes: Notes) -> List<Reading> {
-  claim readings.are_both_ways(result, notes.transcript.words, notes.comments)
+  claim are_all_ways(result, notes)
+
+  said = notes.transcript.words
+  var ways = readings.with_and_without(said, notes.comments)
+  if not notes.unreadable.is_empty() {
+    ways.push_unique(Reading(said, notes.unreadable))
+    ways.push_unique(Reading(said, spans.merged(notes.comments + notes.unreadable)))
+  }
 
   enclosures = notes.enclosures()
-  var ways = readings.with_and_without(notes.transcript.words, notes.comments)
   for edit reading in ways {
     reading.wholes = enclosures.filter_map(bytes => words.range_in(reading.words, bytes))
   }

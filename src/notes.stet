@@ -24,7 +24,8 @@ pub type Notes {
   pub readonly rulings: List<Ruling>,     // in the order in which they were agreed
   pub readonly stretches: List<Stretch>,  // all of the text, apart from the marks
   pub readonly warnings: List<Warning>,
-  pub readonly comments: List<Span>,  // in order, and none is inside another
+  pub readonly comments: List<Span>,    // in order, and none is inside another
+  pub readonly unreadable: List<Span>,  // the marks in square brackets that can't be read, in order
   reading: Reading,
 }
   // Every mark is followed, in the order of the notes, and nothing else is.
@@ -310,6 +311,7 @@ pub fn Notes.new(text: Str, today: Date) -> Notes {
     stretches,
     warnings: reader.warnings.sorted_by(warning => warning.at),
     comments: commented,
+    unreadable: found.filter(mark => mark.meaning is :unreadable).map(mark => mark.span),
     reading,
   }
 }

@@ -29,7 +29,7 @@ pub spec fn are_both_ways(ways: [Reading], all: [Word], bracketed: [Span]) -> Bo
 }
 
 // Reads those of a text's words that are outside `skipped`, which are in order.
-fn Reading.new(all: [Word], skipped: [Span]) -> Reading {
+pub fn Reading.new(all: [Word], skipped: [Span]) -> Reading {
   claim result.is_of(all, skipped)
 
   var kept = List<Word>(), places = List<Size>()

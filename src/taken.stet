@@ -101,6 +101,24 @@ spec fn Borrowing.is_taken_between(
   }
 }
 
+// The notes are read with and without their comments, each both with and without the marks that
+// can't be read, and in no other way.
+spec fn are_all_ways(ways: [Reading], notes: Notes) -> Bool {
+  said = notes.transcript.words
+  both = spans.merged(notes.comments + notes.unreadable)
+  (any way in ways { way.is_of(said, []) })
+    and (any way in ways { way.is_of(said, notes.comments) })
+    and (notes.unreadable.is_empty()
+      or ((any way in ways { way.is_of(said, notes.unreadable) })
+        and any way in ways { way.is_of(said, both) }))
+    and every way in ways {
+      way.is_of(said, [])
+        or way.is_of(said, notes.comments)
+        or way.is_of(said, notes.unreadable)
+        or way.is_of(said, both)
+    }
+}
+
 // In some reading of each text, these words are all or part of a run, they all have these final
 // terms, and they're more than a lone "o" or "de".
 pub spec fn Borrowing.is_taken(self, draft: Draft, notes: Notes, min_words: Int) -> Bool {
