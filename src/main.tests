@@ -1040,3 +1040,15 @@ test "a mark that can't be read doesn't hide a run" with scenarios {
       == CommandResult { exit_code: 1, stdout: reported, stderr: warned(2, :unreadable_mark) }
   })
 }
+
+test "a release that ends inside a number releases nothing" with scenarios {
+  body = """
+    R: [off] Foram R$ 1.500.000 desviados. [on]
+    [depois 2027-01-06 on: "Foram R$ 1.500"]
+    """
+  with_tool(() => {
+    ran = run_on("share", body)
+    expect ran.exit_code == 0 and ran.stdout == "R: [...]\n"
+    expect ran.stderr.starts_with("notas.txt:3: warning: ") and ran.stderr.contains("number")
+  })
+}
