@@ -167,7 +167,25 @@ fn locate_answer(layout: Layout, transcript: Transcript, quotes: [Span]) -> Plac
   Place { to_restrict: among(answers), to_release }
 }
 
+// These bytes are digits, or digits joined by "." or ",".
+spec fn is_number(text: [u8], number: Span) -> Bool {
+  number.start < number.end <= text.size and every at in number.start..number.end {
+    text[at].is_digit()
+      or (text[at] is '.' | ','
+        and number.start < at < number.end - 1
+        and text[at - 1].is_digit()
+        and text[at + 1].is_digit())
+  }
+}
+
 pub fn Passage.locate(self, text: Str, layout: Layout, transcript: Transcript) -> Place {
+  // A release's passage has all of a number, or none of it.
+  claim if result.to_release is :certain(span) {
+    every number: Span {
+      if is_number(text, number) and span.overlaps(number) { span.contains(number) }
+    }
+  }
+
   // A release by `resposta` never reaches outside the paragraph that was quoted.
   claim if self is :answer(quote) and result.to_release is :certain(span) {
     stays_with(span, find_quote(text, transcript, quote), layout, transcript)
