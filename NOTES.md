@@ -22,6 +22,7 @@
 16. A turn that's withheld whole gets no label.
 17. Only a source's own words excuse a run that they restricted.
 18. A name in `[fonte]` is protected whichever entry has it.
+19. A release never frees just part of a number.
 
 ## Other rules
 - "em off" means "don't use it at all", and not just "don't name me".
@@ -40,6 +41,7 @@
 - If a release undoes an agreement of an earlier date that's written below it, the release wins, with a warning.
 - A comment or a wording is below a release if any of its listed words is. It stops the release even if its restriction is already open, for the part of that restriction that its doubt reaches.
 - A release covers only text above its own mark. A withdrawal covers its passage wherever it is.
+- Words that are found twice are unclear, even if one of the two places is inside a number. In a pair whose passage ends inside a number, the restriction still applies.
 - A range whose two quotations overlap, as in `"o preço" até "preço dobrou"`, is unclear, even if one of them is also found further off.
 - Withdrawing an answer leaves its question on the record, unless its label may be a wrapped line of that question.
 - A `[fonte]` or `[repórter]` mark that has a listed wording, as in `[fonte: Marta, não me cite]`, can't be read.

@@ -55,6 +55,7 @@ Whatever is unclear takes the more protective reading, and gets a warning with i
 | `[sem nome?]`, `(pediu anonimato)`, or "não me cite" with no mark | The same for the name, until the next `[com nome]`. |
 | A withdrawal fits several passages, or none | It covers them all, or the whole file. |
 | A release is hedged, undated, or doesn't fit exactly one passage | It releases nothing. |
+| A release begins or ends inside a number, which is digits joined by "." or ",", as `"R$ 1.500"` does in `R$ 1.500.000` | It releases nothing. |
 | The words of a release by `resposta` fit more than one paragraph, or cross a blank line | It releases nothing. |
 | A release would undo a restriction from an interview mark, a comment or a wording that's written below it | It releases nothing. Each half of a pair is judged by itself. If the release came later, write it below the request. |
 | A mark can't be read | The whole file is off the record until it's mended. Asides such as `[risos]`, `[inaudível]` and `[00:12:30]` are fine. Put other comments in parentheses. |
@@ -162,7 +163,7 @@ Given that reading, the following hold for any notes and any draft. The numbers 
 - A label that's given back replaces nothing that's shown but its own turn's name and colon. **The rest of giving labels back is only tested:** which turns get one, where it goes, which gaps it replaces, and that it says nothing off the record but a speaker's name or role.
 - A turn that's withheld whole gets no label. All that's proved of this is that none is chosen for a turn whose every byte is withheld. The usual case, where the line end after `[on]` is still shown, is only tested.
 
-**The final terms (2, 3, 4, 7, 11 and 12)**
+**The final terms (2, 3, 4, 7, 11, 12 and 19)**
 - Every square bracket belongs to a mark. Each byte has just the terms that the marks give it, and is in exactly one stretch unless it's part of a `fonte` or `repórter` mark, an interview mark or an agreement.
 - A restriction that's opened in the interview lasts until its own closing, so one is still open after `[off] [off] [on]`. A doubtful one lasts until the next firm closing. With none, either lasts to the end. How far a doubt reaches back is only tested.
 - A closing with nothing open, firm or doubtful, restricts the words since the last firm closing of its kind, or else since the first word. It restricts nothing if it ends a doubt.
@@ -171,6 +172,7 @@ Given that reading, the following hold for any notes and any draft. The numbers 
 - A withdrawal covers every passage that was found for it, or everything if none was. The exception is `tudo` with a firm `por`, which covers the turns that may be that source's or an unknown speaker's. That `off` also takes the text above the first label is only tested. Only a firm, dated release of one certain passage lifts a restriction, and only above its own mark.
 - In a transcript, no release frees a turn that an unknown speaker may have said. Among several sources, none frees a turn that a source may have said, unless its `por` names that source. A release covers just the part of its passage that the table above gives it.
 - A release lifts nothing if any of what it covers is restricted by an interview mark, a comment or a wording below it, even one whose restriction was already open. Each half of a pair is judged by itself. Telling which of a comment's words are below it is only tested.
+- A release lifts nothing if its passage has just part of a number. It also stops at its own mark and at a turn's edge, and it isn't proved that those never fall inside a number.
 - A release by `resposta` stays in the answer and the paragraph where its words were found, and a plain quotation is certain only if it's found once. The rest of finding passages is only tested, including ranges and the extent of a withdrawn answer.
 
 **The check (5, 6, 10 and 17)**

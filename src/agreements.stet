@@ -81,7 +81,7 @@ fn Agreement.reach(self, change: Change, location: Location, size: Size) -> List
     return match location {
       :certain(span) => [span]
       :ambiguous(candidates) => candidates
-      :unknown => [Span { start: 0, end: size }]
+      :unknown | :inside_number => [Span { start: 0, end: size }]
     }
   }
 
@@ -95,7 +95,7 @@ spec fn might_mean(location: Location, at: Int) -> Bool {
   match location {
     :certain(span) => span.start <= at < span.end
     :ambiguous(candidates) => any span in candidates { span.start <= at < span.end }
-    :unknown => true
+    :unknown | :inside_number => true
   }
 }
 
@@ -271,6 +271,7 @@ fn Agreement.problems(self, place: Place) -> List<Problem> {
       }
       (:ambiguous(_), true) => found.push(:ambiguous_restriction)
       (:ambiguous(_), false) => found.push(:ambiguous_release)
+      (:inside_number, _) => found.push(:release_inside_number)
       (:unknown, true) => found.push(:unplaced_restriction)
       (:unknown, false) => found.push(:unplaced_release)
     }

@@ -1047,8 +1047,7 @@ test "a release that ends inside a number releases nothing" with scenarios {
     [depois 2027-01-06 on: "Foram R$ 1.500"]
     """
   with_tool(() => {
-    ran = run_on("share", body)
-    expect ran.exit_code == 0 and ran.stdout == "R: [...]\n"
-    expect ran.stderr.starts_with("notas.txt:3: warning: ") and ran.stderr.contains("number")
+    expect run_on("share", body)
+      == CommandResult { stdout: "R: [...]\n", stderr: warned(3, :release_inside_number) }
   })
 }

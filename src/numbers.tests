@@ -1,5 +1,6 @@
 // Releases every run of words of a sentence that has numbers, and compares with a plain model.
 import ./helpers { outline, problems }
+import ./warnings { Problem }
 
 // What comes between two groups of digits.
 table Joint | written: Str | is_in_number: Bool {
@@ -32,7 +33,8 @@ test "a release frees its words, unless it begins or ends inside a number" {
   })
 
   expect outline(text) == expected.join(" ")
-  expect problems(text).size == if is_refused { 1 } else { 0 }
+  warned: List<Problem> = if is_refused { [:release_inside_number] } else { [] }
+  expect problems(text) == warned
 }
 
 test "nor does it give the name back, and the other half of a pair still restricts" {

@@ -16,6 +16,7 @@ pub type Passage =
 pub type Location =
   | certain(Span)
   | ambiguous(List<Span>)  // These cover every passage that might be meant.
+  | inside_number          // It begins or ends in one, which only stops a release.
   | unknown
 
 // The same words may name less for a release than for a restriction.
@@ -178,6 +179,18 @@ spec fn is_number(text: [u8], number: Span) -> Bool {
   }
 }
 
+fn is_digit_at(text: Str, at: Int) -> Bool { text.get(at) is some(byte) and byte.is_digit() }
+
+fn is_in_number(text: Str, at: Int) -> Bool {
+  is_digit_at(text, at)
+    or (text.get(at) is some('.' | ',') and is_digit_at(text, at - 1) and is_digit_at(text, at + 1))
+}
+
+// "1.500" out of "1.500.000" would be a number that the source never gave.
+fn splits_number(text: Str, span: Span) -> Bool {
+  [span.start, span.end].any(edge => is_in_number(text, edge - 1) and is_in_number(text, edge))
+}
+
 pub fn Passage.locate(self, text: Str, layout: Layout, transcript: Transcript) -> Place {
   // A release's passage has all of a number, or none of it.
   claim if result.to_release is :certain(span) {
@@ -196,12 +209,18 @@ pub fn Passage.locate(self, text: Str, layout: Layout, transcript: Transcript) -
     find_quote(text, transcript, quote) == [span]
   }
 
-  match self {
+  place = match self {
     :quoted(quote) => either_way(among(find_quote(text, transcript, quote)))
     :range(first, last) => either_way(
       locate_range(find_quote(text, transcript, first), find_quote(text, transcript, last))
     )
     :answer(quote) => locate_answer(layout, transcript, find_quote(text, transcript, quote))
     :everything => either_way(:certain(Span { start: 0, end: text.size }))
+  }
+
+  if place.to_release is :certain(span) and splits_number(text, span) {
+    Place { ..place, to_release: :inside_number }
+  } else {
+    place
   }
 }

@@ -17,6 +17,7 @@ pub table Problem          | message: Str {
   unplaced_restriction     | "the passage wasn't found, so this restricts all of the notes"
   unplaced_release         | "the passage wasn't found, so this releases nothing"
   release_above_passage    | "a release has to be written below its passage, so this releases nothing"
+  release_inside_number    | "this begins or ends inside a number, so it releases nothing; quote all of the number"
   release_by_nobody        | "there are several sources, and no \"por NAME\" says which speaker agreed, so this releases nothing"
   release_of_other_speaker | "none of this passage is surely from the speaker who agreed, so this releases nothing"
   partial_release          | "this releases only the paragraph with the quoted words, and not the rest of the answer"
