@@ -24,6 +24,25 @@ spec fn Caption.fits(self, turn: Turn) -> Bool {
   }
 }
 
+spec fn has_nothing_off_the_record(notes: Notes, span: Span) -> Bool {
+  every stretch in notes.stretches {
+    not (stretch.standing.has(:off_record) and stretch.span.overlaps(span))
+  }
+}
+
+// It gives no name, or else just the one in the turn's label, and then no word of that name that
+// may be speech is off the record, even in part.
+pub spec fn Caption.may_be_given_to(self, turn: Turn, notes: Notes) -> Bool {
+  @turn == turn.span
+    and if @name is some(given) {
+      given == name_of(notes, turn) and every word in notes.transcript.words {
+        every part in turn.name {
+          if part.overlaps(word.span) { has_nothing_off_the_record(notes, word.span) }
+        }
+      }
+    }
+}
+
 spec fn shows_some_of(notes: Notes, span: Span) -> Bool {
   any stretch in notes.stretches {
     not stretch.standing.has(:off_record) and stretch.span.overlaps(span)
@@ -34,12 +53,17 @@ fn is_shown(stretch: Stretch) -> Bool { not stretch.standing.has(:off_record) }
 
 fn stretches_in(notes: Notes, span: Span) -> [Stretch] {
   claim every stretch in result { notes.stretches.has(stretch) and stretch.span.overlaps(span) }
+  claim every stretch in notes.stretches {
+    if stretch.span.overlaps(span) { result.has(stretch) }
+  }
 
   below = notes.stretches[notes.stretches.partition_point(each => each.span.end <= span.start)..]
   below[..below.partition_point(each => each.span.start < span.end)]
 }
 
 fn is_all_shown(notes: Notes, span: Span) -> Bool {
+  claim result == has_nothing_off_the_record(notes, span)
+
   stretches_in(notes, span).all(stretch => is_shown(stretch))
 }
 
@@ -64,9 +88,13 @@ fn is_in_name(turn: Turn, word: Word) -> Bool { turn.name.any(part => part.overl
 
 // A label such as "Ele roubou:" may be a wrapped line, and then its words are a passage too.
 fn may_give_name(notes: Notes, turn: Turn) -> Bool {
-  not turn.name.is_empty()
-    and words_of(notes, turn)
-      .all(word => not is_in_name(turn, word) or is_all_shown(notes, word.span))
+  not turn.name.is_empty() and turn.name.all(part => {
+    words.overlapping(notes.transcript.words, part).all(word => is_all_shown(notes, word.span))
+  })
+}
+
+fn name_of(notes: Notes, turn: Turn) -> Text {
+  turn.name.map(part => part.of(notes.text)).join(" ")
 }
 
 // A stray "(" in one turn and ")" in another would otherwise make a comment of all that's between.
@@ -101,7 +129,7 @@ fn shows_label(notes: Notes, turn: Turn) -> Bool {
 }
 
 fn caption_of(notes: Notes, turn: Turn) -> Caption {
-  claim result.fits(turn)
+  claim result.fits(turn) and result.may_be_given_to(turn, notes)
 
   has_name = may_give_name(notes, turn)
   var moved = if has_name { turn.name } else { List<Span>() }
@@ -117,7 +145,7 @@ fn caption_of(notes: Notes, turn: Turn) -> Caption {
   if has_name or not shows_more { moved.push(colon_of(turn)) }
   Caption {
     turn: turn.span,
-    name: if has_name { turn.name.map(part => part.of(notes.text)).join(" ") } else { none },
+    name: if has_name { name_of(notes, turn) } else { none },
     moved,
     gapless: Span { start: turn.span.start, end: following.first()?.span.start else turn.span.end },
   }
@@ -127,7 +155,9 @@ fn caption_of(notes: Notes, turn: Turn) -> Caption {
 pub fn find(notes: Notes) -> List<Caption> {
   claim notes.transcript.cast.is_transcript() or result.is_empty()
   claim every caption in result {
-    any turn in notes.transcript.turns { caption.fits(turn) }
+    any turn in notes.transcript.turns {
+      caption.fits(turn) and caption.may_be_given_to(turn, notes)
+    }
   }
 
   // A turn that's withheld whole gets none.

@@ -71,6 +71,9 @@ fn bracketed(text: Str, layout: Layout) -> List<Span> {
 // Reads what's said around the marks. An unreadable one may hold the source's words, so they count
 // as spoken.
 pub fn transcript_around(found: [Mark], text: Str, layout: Layout) -> Transcript {
+  proved require spans.are_in_order(found.map(mark => mark.span))
+  proved require every mark in found { mark.span.end <= text.size }
+
   var reporters = List<List<Name>>(), sources = List<List<Name>>()
   for mark in found {
     if mark.meaning is :reporter(given) { reporters.push(given) }

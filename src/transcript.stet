@@ -30,12 +30,14 @@ pub type Transcript {
   pub readonly words: List<Word>,  // without the labels, unless they may be speech
   pub readonly turns: List<Turn>,
 }
-  claim every word in @words { word.span.start < word.span.end }
+  claim words.are_in_order(@words)
   claim spans.are_apart(@turns.map(turn => turn.span))
 
 // `spoken` has the parts of `text` that aren't marks, in order.
 pub fn Transcript.new(text: Str, layout: Layout, take cast: Cast, spoken: [Span]) -> Transcript {
-  written = asides.leave_out(text, spoken.flat_map(span => words.split_within(text, span)))
+  proved require spans.are_in_order(spoken)
+
+  written = asides.leave_out(text, words.split_parts(text, spoken))
   var turns = List<Turn>(), unspoken = List<Span>()
   for label in labels.find(text, layout, cast, spoken, written) {
     Label { start, name_at, name, colon, speaker, is_doubtful, .. } = label

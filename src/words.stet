@@ -33,10 +33,12 @@ pub spec fn are_in_order(words: [Word]) -> Bool {
 
 pub fn split_within(text: Str, span: Span) -> List<Word> {
   claim are_in_order(result)
+  claim every word in result { span.contains(word.span) }
 
   var found = List<Word>(), word_start: Size? = none, at: Size = span.start
   for c in span.of(text).chars {
-    invariant if word_start is some(begun) { begun < at }
+    invariant span.start <= at and at + _rest.size == span.end
+    invariant if word_start is some(begun) { span.start <= begun < at }
     invariant are_in_order(found) and every word in found { word.span.end <= (word_start else at) }
 
     if is_alphanumeric(c) {
@@ -50,6 +52,21 @@ pub fn split_within(text: Str, span: Span) -> List<Word> {
   }
 
   if word_start is some(start) { found.push(word_at(text, Span { start, end: span.end })) }
+  found
+}
+
+pub fn split_parts(text: Str, parts: [Span]) -> List<Word> {
+  proved require spans.are_in_order(parts)
+  claim are_in_order(result)
+
+  var found = List<Word>()
+  for index, part in parts {
+    invariant are_in_order(found)
+    invariant every word in found { index > 0 and word.span.end <= parts[index - 1].end }
+
+    found.append(split_within(text, part))
+  }
+
   found
 }
 
@@ -98,6 +115,15 @@ pub fn range_in(words: [Word], bytes: Span) -> Span? {
   start = words.partition_point(word => word.span.start < bytes.start)
   end = words.partition_point(word => word.span.start < bytes.end)
   if start < end { Span { start, end } } else { none }
+}
+
+// Returns those of `words` that have any of `bytes`.
+pub fn overlapping(words: [Word], bytes: Span) -> [Word] {
+  proved require are_in_order(words)
+  claim every word in words { result.has(word) == word.span.overlaps(bytes) }
+
+  below = words[words.partition_point(word => word.span.end <= bytes.start)..]
+  below[..below.partition_point(word => word.span.start < bytes.end)]
 }
 
 // Returns the text between word `index` and the one before it. `words.size` gives the text's tail.
