@@ -160,7 +160,7 @@ Given that reading, the following hold for any notes and any draft. The numbers 
 - All that `share` writes to standard output, apart from help, is the copy of the notes that it read.
 - Changing the text that's off the record doesn't change the copy, as long as its length, the terms and the names to hide stay the same. In a transcript, the labels that are shown or given back must stay the same too, and in the same places.
 - The copy has each stretch that isn't off the record, in order, and `[...]` for each gap. What's not for attribution is inside `[sem nome]` … `[com nome]`. If no name is hidden, the text is unchanged apart from whitespace. **Hiding names is only tested:** that every protected name is hidden, and that no other word changes.
-- A label that's given back replaces nothing that's shown but its own turn's name and colon. **The rest of giving labels back is only tested:** which turns get one, where it goes, which gaps it replaces, and that it says nothing off the record but a speaker's name or role.
+- A label that's given back replaces nothing that's shown but its own turn's name and colon. It's either `[desconhecido]:`, or that name with a colon, where `[nome]` may stand for any of the name. It has the name only if no word of it that may be speech is off the record, and it's written before a stretch that begins in its own turn. Telling which bytes are a label's name, and which of its words may be speech, is part of the reading. **The rest of giving labels back is only tested:** which turns get one, where in the turn it goes, and which gaps it replaces.
 - A turn that's withheld whole gets no label. All that's proved of this is that none is chosen for a turn whose every byte is withheld. The usual case, where the line end after `[on]` is still shown, is only tested.
 
 **The final terms (2, 3, 4, 7, 11, 12 and 19)**

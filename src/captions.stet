@@ -30,16 +30,27 @@ spec fn has_nothing_off_the_record(notes: Notes, span: Span) -> Bool {
   }
 }
 
-// It gives no name, or else just the one in the turn's label, and then no word of that name that
-// may be speech is off the record, even in part.
+// What the text has in each of `parts`, with a space between them.
+pub spec fn spelled(text: [u8], parts: [Span]) -> [u8] {
+  last = parts.last() else return []
+  written = text.slice(last.start, last.end) else []
+  if parts.size == 1 { written } else { spelled(text, parts[..parts.size - 1]) + [' '] + written }
+}
+
+// No word of the label's name that may be speech is off the record, even in part.
+pub spec fn has_harmless_name(notes: Notes, turn: Turn) -> Bool {
+  every word in notes.transcript.words {
+    every part in turn.name {
+      if part.overlaps(word.span) { has_nothing_off_the_record(notes, word.span) }
+    }
+  }
+}
+
+// It gives no name, or else just the one in its own turn's label.
 pub spec fn Caption.may_be_given_to(self, turn: Turn, notes: Notes) -> Bool {
   @turn == turn.span
     and if @name is some(given) {
-      given == name_of(notes, turn) and every word in notes.transcript.words {
-        every part in turn.name {
-          if part.overlaps(word.span) { has_nothing_off_the_record(notes, word.span) }
-        }
-      }
+      given.bytes == spelled(notes.text, turn.name) and has_harmless_name(notes, turn)
     }
 }
 
@@ -94,6 +105,8 @@ fn may_give_name(notes: Notes, turn: Turn) -> Bool {
 }
 
 fn name_of(notes: Notes, turn: Turn) -> Text {
+  claim result.bytes == spelled(notes.text, turn.name)
+
   turn.name.map(part => part.of(notes.text)).join(" ")
 }
 
@@ -272,7 +285,12 @@ pub fn make_room(stretches: [Stretch], captions: [Caption]) -> List<Stretch> {
 
 // Returns the caption that goes before part `index` of those that `make_room` gave, if any does.
 pub fn before(parts: [Stretch], index: Size, captions: [Caption]) -> read Caption? {
+  claim if result is some(caption) {
+    captions.has(caption) and caption.turn.has(parts[index].span.start)
+  }
+
   start = parts[index].span.start
   caption = try captions.get(captions.partition_point(each => each.turn.start <= start) - 1)
-  if index > 0 and parts[index - 1].span.start >= caption.turn.start { none } else { caption }
+  is_first = index == 0 or parts[index - 1].span.start < caption.turn.start
+  if is_first and caption.turn.has(start) { caption } else { none }
 }

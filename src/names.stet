@@ -162,6 +162,42 @@ fn naming_bytes(text: Str, fences: [Size], names: [Name]) -> List<Span> {
   found
 }
 
+spec fn between(text: [u8], start: Int, end: Int) -> [u8] { text.slice(start, end) else [] }
+
+// The text up to `end`, with "[nome]" in place of each of `parts`.
+spec fn masked(text: [u8], parts: [Span], end: Int) -> [u8] {
+  last = parts.last() else return between(text, 0, end)
+  masked(text, parts[..parts.size - 1], last.start) + "[nome]".bytes + between(text, last.end, end)
+}
+
+// `shown` is `text`, apart from any parts that "[nome]" stands for.
+pub spec fn is_masked(shown: [u8], text: [u8]) -> Bool {
+  any parts: [Span] { shown == masked(text, parts, text.size) }
+}
+
+// `parts` are in order.
+fn mask(text: Str, parts: [Span]) -> Text {
+  claim result.bytes == masked(text, parts, text.size)
+
+  var shown = "", copied = 0
+  for index, part in parts {
+    invariant every end: Int {
+      masked(text, parts[..index], end) == shown.bytes + between(text, copied, end)
+    }
+
+    shown.add("{text[copied..part.start]}[nome]")
+    copied = part.end
+  }
+
+  shown + text[copied..]
+}
+
+pub fn hide_in(text: Str, names: [Name]) -> Text {
+  claim is_masked(result, text)
+
+  mask(text, naming_bytes(text, fences: [], names))
+}
+
 // A piece of a text. `fences` has some of its bytes, in order, at which any word ends. A name that
 // runs across one is hidden in two parts, so what's between them stays.
 pub data Piece { text: Text, fences: List<Size> = [] }
@@ -186,16 +222,15 @@ pub fn hide(pieces: [Piece], names: [Name]) -> List<Text> {
   var hidden = List<Text>(), start = 0
   for piece in pieces {
     end = start + piece.text.size
-    var shown = "", copied = start
+    var parts = List<Span>()
     for name in named[named.partition_point(each => each.end <= start)..] {
       if name.start >= end { break }
       part =
         Span { start: max(name.start, start), end: min(name.end, end) }.trimmed(text) else continue
-      shown.add("{text[copied..part.start]}[nome]")
-      copied = part.end
+      parts.push(Span { start: part.start - start, end: part.end - start })
     }
 
-    hidden.push(shown + text[copied..end])
+    hidden.push(mask(piece.text, parts))
     start = end + 1
   }
 

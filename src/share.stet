@@ -166,9 +166,29 @@ fn begins_turn(notes: Notes, span: Span) -> Bool {
     and not notes.text[span.start..turn.span.start].char_list().any(shows)
 }
 
+// The label is a placeholder, or else the name of the turn that has byte `at`, with "[nome]" for
+// any of it. That name has no word that's off the record and may be speech.
+spec fn is_own_label(label: [u8], notes: Notes, at: Size) -> Bool {
+  label == "[desconhecido]:".bytes or any turn in notes.transcript.turns {
+    turn.span.has(at)
+      and captions.has_harmless_name(notes, turn)
+      and is_label_of(label, captions.spelled(notes.text, turn.name))
+  }
+}
+
+spec fn is_label_of(label: [u8], name: [u8]) -> Bool {
+  label.last() == ':' and names.is_masked(label[..label.size - 1], name)
+}
+
 fn caption_text(caption: Caption, hidden_names: [Name]) -> Text {
+  claim if caption.name is some(name) {
+    is_label_of(result, name)
+  } else {
+    result == "[desconhecido]:"
+  }
+
   name = caption.name else return "[desconhecido]:"
-  "{names.hide([names.Piece { text: name }], hidden_names)[0]}:"
+  "{names.hide_in(name, hidden_names)}:"
 }
 
 fn spacing_before(notes: Notes, stretch: Stretch) -> Lead {
@@ -185,6 +205,13 @@ fn Plan.new(notes: Notes) -> Plan {
   claim have_final_terms(result.stretches, notes) and result.hidden_names == names_to_hide(notes)
   claim if not notes.transcript.cast.is_transcript() {
     result.stretches == notes.stretches and every lead in result.leads { lead is :nothing }
+  }
+
+  // A label that's given back says nothing off the record but its own speaker's name or role.
+  claim result.leads.size == result.stretches.size and every index, lead in result.leads {
+    if lead is :caption(label) {
+      is_own_label(label, notes, result.stretches[index].span.start)
+    }
   }
 
   found = captions.find(notes)
