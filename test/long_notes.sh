@@ -131,3 +131,31 @@ test "$(grep -c '^Marta: \[...\] Liberado' copy)" = 5000
 test "$(grep -c '^\[desconhecido\]: Ouvido' copy)" = 5000
 test "$(grep -c -e Segredo -e Pergunta -e Ana -e João -e roubou copy)" = 0
 test "$(tail -n 1 copy)" = '0:15[nome]: [sem nome] Fim. [com nome]'
+
+# Each of these 15,000 turns has a shortened name or a word of a workplace for its label, and 1,000
+# releases end inside a number.
+awk 'BEGIN {
+  print "[fonte: Maria de Fátima da Silva Souza - Secretaria de Educação\ndona Tita]"
+  print "[fonte: João Pires / advogado da Alfa]\n[repórter: Ana Lima]\n[off]"
+  for (n = 0; n < 5000; n++) {
+    printf "Maria da Silva: Liberado l%d (ri muito) m%d", n, n
+    for (i = 0; i < 45; i++) printf " w%d", n * 45 + i
+    printf ".\nJoão: Custou c%d 1.500.000.\nEducação: Segredo s%d t%d u%d.\n", n, n, n, n
+  }
+  print "[on]\n[depois 2020-01-06 on por Maria: tudo]"
+  for (n = 0; n < 1000; n++) printf "[depois 2020-01-07 on por João: \"c%d 1.500\"]\n", n
+}' > shortened
+
+"$PROGRAM" share shortened > copy 2> warnings
+test "$(grep -c '^Maria da Silva: Liberado' copy)" = 5000
+test "$(grep -c -e Segredo -e Custou copy)" = 0
+test "$(grep -c speaker warnings)" = 5000
+test "$(grep -c 'inside a number' warnings)" = 1000
+
+# With a mark that can't be read in 5,000 of them, the notes are read in four ways.
+sed -e 's/Segredo/Segredo [o tal]/' shortened > unreadable
+printf 'Segredo s7 t7 u7.\n\nOu l9 m9 w405 w406.\n' > draft
+code=0
+"$PROGRAM" check draft unreadable > report 2> warnings || code=$?
+test "$code" = 1
+test "$(tail -n 1 report)" = "2 problems found."
