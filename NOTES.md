@@ -1,7 +1,9 @@
 # Notes
 
 ## Open questions
-- Should the copy give back a label such as `Falante 2:` when a gap takes it? Such a label may be a wrapped line of speech, as in `Ele roubou:`, and so may `marta:` in the middle of a sentence. Writing it would break rule 1, so the copy has `[desconhecido]:` in its place. An editor then can't tell one such speaker from another.
+- Should a withdrawal of part of a number take all of it? Only a release is checked, so `off: "Foram R$ 1.500"` still leaves `000 desviados` in the copy.
+- Should a word of a description make another speaker's label unclear? It doesn't, so that `João:` stays João's beside `[fonte: Marta, assessora de João Pires]`. But then `Silva:` is João Silva's even beside `[fonte: Tita, vereadora Marta Silva]`.
+- Should the name after `por` follow the rule for labels? It needn't be from the first entry, or be a whole one, so `on por Educação: tudo` frees the answers of `[fonte: Marta, Secretaria de Educação]`.
 
 ## Rules that must always hold
 1. The shareable copy contains no passage whose final terms are off the record. A label's name or role is no passage, unless it may be speech.
@@ -58,9 +60,8 @@
 - In a transcript, a label ends at its line's first colon outside marks, asides and the comments that it skips. Spaces, punctuation and marks may come before that colon or before the first word, and so may asides in `P:`, `R:` and `Falante 2:`. The turn begins with what the line shows before the label, after any mark there.
 - A time with no brackets starts its line if only punctuation, marks, asides and comments come before it. Like an aside, it stays with the turn above if a mark comes between it and the label.
 - A label's words all have to name one and the same speaker, and it can't have a "?". So `Marta Pires:` and `Marta (?):` begin an unknown speaker's answer. A label that fits only reporters begins a question.
-- A label that identifies one speaker is still an unknown speaker's if it's also made of another's names. So is `Silva:` with `[fonte: João Silva]` and `[fonte: Tita, Marta Silva]`. A word of a description doesn't count for this, or after `por`, so `João:` stays João's beside `[fonte: Marta, assessora de João Pires]`. A description is an entry that's in lower case up to and including its first word that's no particle or title.
-- A little word or title is "dona" or any word of up to three letters. It's allowed in a label, but isn't hidden or reported with the name, so the copy has `[nome] de [nome]:`.
-- The name after `por` may have those too. It needn't be from the first entry, or be a whole one, as a label's does.
+- A label that identifies one speaker is still an unknown speaker's if it's also made of another's names. That goes for `Silva:` with `[fonte: João Silva]` and `[fonte: Tita, Marta Silva]`. A word of a description doesn't count for this, or after `por`, so `João:` stays João's beside `[fonte: Marta, assessora de João Pires]`. A description is an entry that's in lower case up to and including its first word that's no particle or title.
+- The little words and titles that a label, or the name after `por`, may take from its speaker's mark are "dona" and any word of up to three letters. One such as "de" isn't hidden or reported with a shortened name, so the copy has `[nome] de [nome]:`.
 - A label's comment names another speaker if it has any name of theirs, even a reporter's or a shared surname, unless it only completes the label's own name, as in `Marta (Silva):`. A role isn't a name, and `P (Ana):` is a question.
 - The words of a label's comment count as any comment's do, so they can be quoted, and protect names if they're not for attribution. One that only completes the name is just part of the label.
 - A line that's no label without its comments is read with them, so `João (obs: rindo) negou` begins an unknown speaker's answer. A name that's itself in parentheses, as in `(Marta):`, isn't skipped.

@@ -32,7 +32,7 @@ Keep one file for each source, unless it's a [transcript](#transcripts). Text is
 | `[sem nome]` … `[com nome]` | `unnamed`, `named` | Not for attribution: may be used, without the name. |
 | `[depois 2027-01-06 off: "these words"]` | `later` | A later agreement, with its date, its terms and its passage. |
 
-The entries of `[fonte]` are separated by a comma, a semicolon, a parenthesis or a line end, or by "-", "–", "—", "/" or "|" between spaces. **Nothing else separates them.** Each entry is protected as a whole. So is each word of it by itself, apart from little words and titles, if it's the first entry or begins with a capital. In any other entry, each word with a capital is, so `dona Marta Figueiredo` protects `Marta`, and `advogado da Alfa` protects `Alfa`.
+The entries of `[fonte]` are separated by a comma, a semicolon, a parenthesis or a line end, or by "-", "–", "—", "/" or "|" between spaces. **Nothing else separates them.** Each entry is protected as a whole. So is each word of it by itself, apart from a few such as "de" and "Dra.", if it's the first entry or begins with a capital. In any other entry, each word with a capital is, so `dona Marta Figueiredo` protects `Marta`, and `advogado da Alfa` protects `Alfa`.
 
 An agreement's date may also be written 6/1/2027. Its terms are `off`, `on`, `sem nome`, `com nome` or a pair, such as `on, sem nome`. The two restrictions are separate: `sem nome` never releases what's off the record, and `on` never gives the name back. Its passage is one of these:
 
@@ -149,7 +149,7 @@ It compares words and not meanings. It can't see a paraphrase, and neither it no
 
 ## What's proved, and what's tested
 **The proofs begin once the text has been read.** That reading is only tested, and a mistake in it can put restricted words in the copy, or let a draft pass. It includes:
-- telling what a mark says, whom its `por` names, and what it and its closing enclose
+- telling whether a mark can be read, what it says, whom its `por` names, and what it and its closing enclose
 - noticing comments and other wordings with no brackets
 - finding words, asides, insertions, paragraphs, quotations and names
 - finding labels, and so who may have said which words
@@ -183,4 +183,4 @@ Given that reading, the following hold for any notes and any draft. The numbers 
 
 Rules 8 and 9, on comments and pairs, 13 and 14, on a label's comments and times, 15, on whose label words stand under, and 18, on the entries of `[fonte]`, are only tested, and so are the refusal of RTF and HTML, the copy's spacing, the warnings and what `terms` prints. The proofs don't rule out a crash. That terms never change in the middle of a word is checked as `check` runs, and that labels come in order as the notes are read.
 
-The tests compare the program with plain models on generated interviews, with hedged agreements and bad dates, on generated transcripts, with one source or two, and on generated drafts, with repeated words, questions, comments, insertions, short quotations, speech and names near the limit. They compare generated labels that have comments and times with bare ones, and read who speaks in copies whose gaps fall anywhere, even inside a label. They also try generated answers, comments, doubts, pairs and ranges, every wording listed above, and odd punctuation, line ends, wrapping and asides, and run the built program on notes and a transcript of 300,000 words.
+The tests compare the program with plain models on generated interviews, with hedged agreements and bad dates, on generated transcripts, with one source or two, and on generated drafts, with repeated words, questions, comments, insertions, short quotations, speech and names near the limit. They compare generated labels that have comments and times with bare ones, and read who speaks in copies whose gaps fall anywhere, even inside a label. They draw labels from the words of a speaker's mark, marks from entries and separators, and runs from words, comments and marks that can't be read, and release every run of a sentence with numbers. They also try generated answers, comments, doubts, pairs and ranges, every wording listed above, and odd punctuation, line ends, wrapping and asides, and run the built program on notes and a transcript of 300,000 words.
