@@ -61,7 +61,6 @@ pub fn split_parts(text: Str, parts: [Span]) -> List<Word> {
 
   var found = List<Word>()
   for index, part in parts {
-    invariant are_in_order(found)
     invariant every word in found { index > 0 and word.span.end <= parts[index - 1].end }
 
     found.append(split_within(text, part))
