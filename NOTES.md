@@ -1,10 +1,5 @@
 # Notes
 
-## Open questions
-- Should a withdrawal of part of a number take all of it? Only a release is checked, so `off: "Foram R$ 1.500"` still leaves `000 desviados` in the copy.
-- Should a word of a description make another speaker's label unclear? It doesn't, so that `João:` stays João's beside `[fonte: Marta, assessora de João Pires]`. But then `Silva:` is João Silva's even beside `[fonte: Tita, vereadora Marta Silva]`.
-- Should the name after `por` follow the rule for labels? It needn't be from the first entry, or be a whole one, so `on por Educação: tudo` frees the answers of `[fonte: Marta, Secretaria de Educação]`.
-
 ## Rules that must always hold
 1. The shareable copy contains no passage whose final terms are off the record. A label's name or role is no passage, unless it may be speech.
 2. A later agreement overrides an earlier one, and only for the passage that it names.
@@ -76,5 +71,7 @@
 - In a transcript, a request below a release stops it only if the request reaches words that the release would free.
 - In a transcript, an agreement with no brackets is also noticed if `por` and a name come between its terms and a colon on the same line.
 - A run that crosses from one speaker's turn into another's is one run, and protects the names that any of its words do.
+- A withdrawal may split a number, so `off: "Foram R$ 1.500"` leaves `000 desviados` in the copy.
+- The name after `por` may be a word of a workplace, so `on por Educação: tudo` frees the answers of `[fonte: Marta, Secretaria de Educação]`.
 - The command's messages are in English.
 - Warnings go to standard error, never quote the notes, and don't change the exit code.
