@@ -1051,3 +1051,144 @@ test "a release that ends inside a number releases nothing" with scenarios {
       == CommandResult { stdout: "R: [...]\n", stderr: warned(3, :release_inside_number) }
   })
 }
+
+test "terms cites the release that freed part of a passage" with scenarios {
+  body = """
+    P: Quem fiscalizava?
+    R: [sem nome] Ninguém conferia as notas. [com nome]
+    P: E o contrato?
+    R: [off] O dono é cunhado. O preço dobrou. [on]
+    [depois 2027-01-06 on: "O preço dobrou"]
+    """
+  listed = """
+    2-3: on the record
+        P: Quem fiscalizava? R:
+    3: not for attribution (mark at line 3)
+        Ninguém conferia as notas.
+    4-5: on the record
+        P: E o contrato? R:
+    5: off the record (mark at line 5)
+        O dono é cunhado.
+    5: on the record (mark at line 6)
+        O preço dobrou.
+
+    """
+  with_tool(() => {
+    expect run_on("terms", body) == CommandResult { stdout: listed }
+  })
+}
+
+test "--words goes for every file of notes" with scenarios {
+  reported = """
+    materia.txt:1: off the record: “assinei sem ler”
+        from joao.txt:2, off the record (mark at line 2)
+    materia.txt:2: “Marta” (line 2) named beside: “ninguém conferia as”
+        from marta.txt:2, not for attribution (mark at line 2)
+    2 problems found.
+
+    """
+  with_tool(() => {
+    write_file(
+      "marta.txt",
+      "[fonte: Marta Figueiredo]\nR: [sem nome] Ninguém conferia as notas fiscais. [com nome]\n",
+    )
+    write_file("joao.txt", "[fonte: João Pires]\nR: [off] Eu assinei sem ler nada. [on]\n")
+    write_file(
+      "materia.txt",
+      "Um servidor diz: assinei sem ler.\nSegundo Marta, ninguém conferia as entregas.\n",
+    )
+    expect run_command("check materia.txt marta.txt joao.txt --words 3")
+      == CommandResult { exit_code: 1, stdout: reported }
+  })
+}
+
+test "check refuses notes with no source, even if they restrict nothing" with scenarios {
+  notes = "P: E o contrato?\nR: Foi por pregão."
+  with_tool(() => {
+    expect run_on_transcript("check materia.txt", notes, "Foi por pregão.\n")
+      == refusal("notas.txt: notes need a [fonte: NAME] mark, so that names can be checked")
+  })
+}
+
+test "agreements go by their dates, and a release with none frees nothing" with scenarios {
+  body = """
+    P: E o contrato?
+    R: [off] O dono é cunhado. O preço dobrou. Eu assinei. [on]
+    [depois 2027-01-07 off: "O dono é cunhado"]
+    [depois 2027-01-06 on: "O dono" até "dobrou"]
+    [depois on: "Eu assinei"]
+    """
+  shared = "P: E o contrato?\nR: [...] O preço dobrou. [...]\n"
+  with_tool(() => {
+    expect run_on("share", body) == CommandResult { stdout: shared, stderr: warned(6, :undated) }
+  })
+}
+
+test "a stranger's label and a disputed one come back as [desconhecido]" with scenarios {
+  body = """
+    João: Não sei de nada. [off]
+    Falante 2: Eu levei o envelope. [on] Foi em maio. [off]
+    Marta (?): O dono é cunhado. [on] O preço dobrou.
+    """
+  shared = """
+    João: Não sei de nada. [...]
+    [desconhecido]: [...] Foi em maio. [...]
+    [desconhecido]: [...] O preço dobrou.
+
+    """
+  with_tool(() => {
+    expect run_on_transcript("share", plain_cast + body) == CommandResult {
+      stdout: shared,
+      stderr: warned(5, :unknown_speaker) + warned(6, :unknown_speaker),
+    }
+  })
+}
+
+test "a turn begins a line of the copy when a gap takes the line end above it" with scenarios {
+  body = """
+    João: Não sei de nada. [off]
+    (sai da sala) [on] Marta: O preço dobrou.
+    [off] Marta: O dono é cunhado.
+    [on] Ana: Obrigada.
+    """
+  shared = "João: Não sei de nada. [...]\nMarta: O preço dobrou.\n[...]\nAna: Obrigada.\n"
+  with_tool(() => {
+    expect run_on_transcript("share", plain_cast + body) == CommandResult { stdout: shared }
+  })
+}
+
+test "por may use a word of a workplace, and a description doesn't make it unclear" with scenarios {
+  notes = """
+    [fonte: Marta Figueiredo, Secretaria de Educação, assessora de João Pires]
+    [fonte: João Pires]
+    [repórter: Ana Lima]
+    Ana: E o contrato? [off]
+    Marta: O preço dobrou.
+    João: O dono é cunhado.
+    João: Foi por pregão. [on]
+    Ana: Obrigada.
+    [depois 2027-01-06 on por Educação: tudo]
+    [depois 2027-01-06 on por João: resposta "pregão"]
+    """
+  shared = """
+    Ana: E o contrato? [...]
+    Marta: O preço dobrou.
+    [...]
+    João: Foi por pregão.
+    Ana: Obrigada.
+
+    """
+  with_tool(() => {
+    expect run_on_transcript("share", notes) == CommandResult { stdout: shared }
+  })
+}
+
+test "a withdrawal may end inside a number" with scenarios {
+  body = """
+    R: Foram R$ 1.500.000 desviados.
+    [depois 2027-01-06 off: "Foram R$ 1.500"]
+    """
+  with_tool(() => {
+    expect run_on("share", body) == CommandResult { stdout: "R: [...] 000 desviados.\n" }
+  })
+}
