@@ -17,10 +17,11 @@ spec fn Caption.stands_for(self, at: Int, standing: Standing) -> Bool {
   if standing.has(:off_record) { @gapless.has(at) } else { spans.cover(@moved, at) }
 }
 
-// All that's shown, and that the caption stands for, is the name and the colon of its own turn.
+// All that's shown, and that the caption stands for, is its own turn's colon and undisputed name.
 spec fn Caption.fits(self, turn: Turn) -> Bool {
   @turn == turn.span and every part in @moved {
-    turn.name.has(part) or (part.start == turn.colon and part.end == turn.colon + 1)
+    (not turn.label.is_disputed and turn.label.name.has(part))
+      or (part.start == turn.label.colon and part.end == turn.label.colon + 1)
   }
 }
 
@@ -40,17 +41,19 @@ pub spec fn spelled(text: [u8], parts: [Span]) -> [u8] {
 // No word of the label's name that may be speech is off the record, even in part.
 pub spec fn has_harmless_name(notes: Notes, turn: Turn) -> Bool {
   every word in notes.transcript.words {
-    every part in turn.name {
+    every part in turn.label.name {
       if part.overlaps(word.span) { has_nothing_off_the_record(notes, word.span) }
     }
   }
 }
 
-// It gives no name, or else just the one in its own turn's label.
+// It gives no name, or else just the one in its own turn's label, which doesn't dispute it.
 pub spec fn Caption.may_be_given_to(self, turn: Turn, notes: Notes) -> Bool {
   @turn == turn.span
     and if @name is some(given) {
-      given.bytes == spelled(notes.text, turn.name) and has_harmless_name(notes, turn)
+      not turn.label.is_disputed
+        and given.bytes == spelled(notes.text, turn.label.name)
+        and has_harmless_name(notes, turn)
     }
 }
 
@@ -95,19 +98,21 @@ fn words_of(notes: Notes, turn: Turn) -> [Word] {
   notes.transcript.words[range.start..range.end]
 }
 
-fn is_in_name(turn: Turn, word: Word) -> Bool { turn.name.any(part => part.overlaps(word.span)) }
+fn is_in_name(turn: Turn, word: Word) -> Bool {
+  turn.label.name.any(part => part.overlaps(word.span))
+}
 
 // A label such as "Ele roubou:" may be a wrapped line, and then its words are a passage too.
 fn may_give_name(notes: Notes, turn: Turn) -> Bool {
-  not turn.name.is_empty() and turn.name.all(part => {
+  not turn.label.is_disputed and turn.label.name.all(part => {
     words.overlapping(notes.transcript.words, part).all(word => is_all_shown(notes, word.span))
   })
 }
 
 fn name_of(notes: Notes, turn: Turn) -> Text {
-  claim result.bytes == spelled(notes.text, turn.name)
+  claim result.bytes == spelled(notes.text, turn.label.name)
 
-  turn.name.map(part => part.of(notes.text)).join(" ")
+  turn.label.name.map(part => part.of(notes.text)).join(" ")
 }
 
 // A stray "(" in one turn and ")" in another would otherwise make a comment of all that's between.
@@ -130,29 +135,29 @@ fn shows_speech(notes: Notes, turn: Turn) -> Bool {
   })
 }
 
-fn colon_of(turn: Turn) -> Span { Span { start: turn.colon, end: turn.colon + 1 } }
+fn colon_of(turn: Turn) -> Span { Span { start: turn.label.colon, end: turn.label.colon + 1 } }
 
 // A disputed name would mislead without the rest of its label.
 fn shows_label(notes: Notes, turn: Turn) -> Bool {
-  if turn.name.is_empty() {
-    return is_all_shown(notes, Span { start: turn.span.start, end: turn.colon + 1 })
+  if turn.label.is_disputed {
+    return is_all_shown(notes, Span { start: turn.span.start, end: turn.label.colon + 1 })
   }
 
-  turn.name.all(part => is_all_shown(notes, part)) and is_all_shown(notes, colon_of(turn))
+  turn.label.name.all(part => is_all_shown(notes, part)) and is_all_shown(notes, colon_of(turn))
 }
 
 fn caption_of(notes: Notes, turn: Turn) -> Caption {
   claim result.fits(turn) and result.may_be_given_to(turn, notes)
 
   has_name = may_give_name(notes, turn)
-  var moved = if has_name { turn.name } else { List<Span>() }
+  var moved = if has_name { turn.label.name } else { List<Span>() }
 
   // What else the label has, such as a time or a comment, leaves no gap if it's all withheld.
-  var following = spans.around(moved, turn.colon)
+  var following = spans.around(moved, turn.label.colon)
     .flat_map(part => filled_parts(notes, Span { ..part, start: max(part.start, turn.span.start) }))
   shows_more = following.any(part => is_shown(part))
   if not shows_more {
-    following = filled_parts(notes, Span { start: turn.colon + 1, end: turn.span.end })
+    following = filled_parts(notes, Span { start: turn.label.colon + 1, end: turn.span.end })
   }
 
   if has_name or not shows_more { moved.push(colon_of(turn)) }
@@ -193,7 +198,7 @@ fn has_lost_its_line(notes: Notes, turn: Turn) -> Bool {
 pub fn needs_new_line(notes: Notes, stretch: Stretch) -> Bool {
   first = filled_parts(notes, stretch.span).first() else return false
   turn = notes.transcript.turn_at(first.span.start) else return false
-  first.span.start <= turn.name_at
+  first.span.start <= turn.label.name_at()
     and has_lost_its_line(notes, turn)
     and filled_parts(notes, Span { ..turn.span, end: first.span.end }).first_where(is_shown)
       == first

@@ -81,7 +81,7 @@ test "a name from an entry that begins in lower case is no label of hers by itse
     (each("Marta", "dona Marta", "Marta Figueiredo", "Alfa"), Speaker.unknown),
     (each("Dona Marta Figueiredo", "dona Tita", "Tita da Alfa"), Speaker.source(0)),
   )
-  expect notes_of("{cast}João: b.\n{label}: c").transcript.turns[1].speaker == speaker
+  expect notes_of("{cast}João: b.\n{label}: c").transcript.turns[1].label.speaker == speaker
 }
 
 test "an agreement may name her by any of her names, even one that's no label of hers" {
@@ -117,7 +117,7 @@ test "a little word has to be from her own mark, and doesn't make a label hers b
   label =
     each("Marta dos", "Sr. Marta", "Marta 2", "De", "de Educação", "Secretaria de Educação de Reis")
   expect notes_of("{cast}João: b.\n{label}: c").transcript.turns
-    .all(turn => turn.speaker != :source(1))
+    .all(turn => turn.label.speaker != :source(1))
 }
 
 test "an agreement may shorten her name as a label does" {

@@ -9,19 +9,19 @@ import ./spans { Span }
 import ./speakers { Cast, Speaker }
 import ./words { Word }
 
-// `start` is the byte at which its turn begins, `name_at` is that of its name or role, and `colon`
-// is its last. If `is_doubtful`, it may be just some words of the turn before. `unspoken` has the
-// bytes of the words that are only a label, in order. `name` has those of the name or role, around
-// any comments, asides and marks, and is empty if a "?" or a comment disputes it.
 pub data Label {
-  start: Size,
-  name_at: Size,
-  name: List<Span>,
-  colon: Size,
+  name: List<Span>,  // the parts of its name or role, around any comments, asides and marks
+  colon: Size,       // its last byte
   speaker: Speaker,
-  is_doubtful: Bool,
-  unspoken: List<Span>,
+  is_doubtful: Bool,  // It may be just a wrapped line of the turn above.
+  is_disputed: Bool,  // A "?" or a comment questions its name, so its speaker is unknown.
 }
+
+pub fn Label.name_at(self) -> Size { @name[0].start }
+
+// The label's turn begins at byte `start`. `unspoken` has the bytes of the words that can't be
+// speech, in order.
+pub data LabeledLine { start: Size, label: Label, unspoken: List<Span> }
 
 // The most words in the label of a speaker whom no mark names, such as "Falante 2:".
 const longest_unknown_label = 3
@@ -89,29 +89,8 @@ fn Page.unbroken_parts(self, name: [Word]) -> List<Span> {
   parts
 }
 
-// A doubtful label's words still count.
-fn Page.label(
-  self,
-  start: Size,
-  heading: Heading,
-  speaker: Speaker,
-  is_doubtful: Bool,
-  own: [Word],
-) -> Label {
-  unspoken = if is_doubtful { List<Span>() } else { own.map(word => word.span) }
-  Label {
-    start,
-    name_at: heading.name[0].span.start,
-    name: @unbroken_parts(heading.name),
-    colon: heading.colon,
-    speaker,
-    is_doubtful,
-    unspoken,
-  }
-}
-
 // Outside a transcript, a label is one word with a colon right after it.
-fn Page.plain_label(self, index: Size, is_first: Bool) -> Label? {
+fn Page.plain_label(self, index: Size, is_first: Bool) -> LabeledLine? {
   word = @written[index]
   if @text.get(word.span.end) != ':' { return none }
   speaker = try speaker_by_role(word.key, @cast)
@@ -119,14 +98,17 @@ fn Page.plain_label(self, index: Size, is_first: Bool) -> Label? {
     and word.key.size > 1
     and word.span.of(@text) == word.key
     and @may_continue_sentence(index, word)
-  heading = Heading {
-    words: @written[index..index + 1],
-    name: [word],
-    comments: [],
-    colon: word.span.end,
+  LabeledLine {
+    start: word.span.start,
+    label: Label {
+      name: [word.span],
+      colon: word.span.end,
+      speaker,
+      is_doubtful,
+      is_disputed: false,
+    },
+    unspoken: if is_doubtful { [] } else { [word.span] },
   }
-
-  @label(word.span.start, heading, speaker, is_doubtful, heading.words)
 }
 
 // A transcript's turn takes in what its line shows before the label, such as a time, but no mark.
@@ -195,27 +177,41 @@ fn Page.is_disputed(self, heading: Heading, speaker: Speaker) -> Bool {
   @cast.names_another(@text, commented, speaker, heading.name)
 }
 
-fn Page.label_skipping(self, line: Line, skipped: [Span]) -> Label? {
-  heading = try heading_of(line, skipped)
-  first = heading.name[0]
-  named = if @is_queried(heading) { none } else { @speaker_of(heading.name) }
-  if named is none and not @may_name_stranger(heading.name) { return none }
-  start = @turn_start(line.words[0])
+// A label that isn't trusted may continue any words above it. One that is may only do so in lower
+// case, in the middle of a sentence.
+fn Page.may_be_wrapped(self, line: Line, name: [Word], is_trusted: Bool) -> Bool {
+  if not is_trusted { return not line.is_first or @continues_paragraph(line.index) }
+  shown = name[0].span.of(@text)
+  not line.is_first
+    and (name[0].key.size > 1 or name.size > 1)
+    and shown == unicode.lower(shown)
+    and @may_continue_sentence(line.index, line.words[0])
+}
 
-  if named is some(speaker) and not @is_disputed(heading, speaker) {
-    shown = first.span.of(@text)
-    is_doubtful = not line.is_first
-      and (first.key.size > 1 or heading.name.size > 1)
-      and shown == unicode.lower(shown)
-      and @may_continue_sentence(line.index, line.words[0])
+fn Page.label_skipping(self, line: Line, skipped: [Span]) -> LabeledLine? {
+  heading = try heading_of(line, skipped)
+  is_queried = @is_queried(heading)
+  named = if is_queried { none } else { @speaker_of(heading.name) }
+  if named is none and not @may_name_stranger(heading.name) { return none }
+
+  is_disputed = is_queried or @is_disputed(heading, named else :unknown)
+  trusted = if is_disputed { none } else { named }
+  is_doubtful = @may_be_wrapped(line, heading.name, is_trusted: trusted is not none)
+  var unspoken = List<Span>()
+  if trusted is some(speaker) and not is_doubtful {
     own = if @is_all_name(heading, speaker) { heading.words } else { heading.name[..] }
-    return @label(start, heading, speaker, is_doubtful, own)
+    unspoken = own.map(word => word.span)
   }
 
-  is_doubtful = not line.is_first or @continues_paragraph(line.index)
-  label = @label(start, heading, :unknown, is_doubtful, own: [])
-  is_unsure = @is_queried(heading) or @is_disputed(heading, named else :unknown)
-  if is_unsure { Label { ..label, name: [] } } else { label }
+  label = Label {
+    name: @unbroken_parts(heading.name),
+    colon: heading.colon,
+    speaker: trusted else :unknown,
+    is_doubtful,
+    is_disputed,
+  }
+
+  LabeledLine { start: @turn_start(line.words[0]), label, unspoken }
 }
 
 // Returns the line's comments, apart from one that's itself the label, as in "(Marta):".
@@ -237,14 +233,14 @@ fn Page.skippable(self, line: Line) -> List<Span> {
 }
 
 // A line such as "João (obs: rindo) negou" has a label only if its comment isn't skipped.
-fn Page.label_on(self, line: Line) -> Label? {
+fn Page.label_on(self, line: Line) -> LabeledLine? {
   skipped = @skippable(line)
   @label_skipping(line, skipped)
     else if skipped.is_empty() { none } else { @label_skipping(line, []) }
 }
 
 // A time that begins a line counts as an aside, if a label follows it.
-fn Page.label_after_time(self, line: Line) -> Label? {
+fn Page.label_after_time(self, line: Line) -> LabeledLine? {
   first = try line.words.first_where(word => not is_within(line.comments, word.span.start))
   time = try asides.bare_time_at(@text, first)
   colons = line.colons.filter(at => not time.has(at))
@@ -256,9 +252,9 @@ fn Page.label_after_time(self, line: Line) -> Label? {
       .first()
   })
 
-  label = try @label_on(Line { ..line, words: others, colons })
-  if label.name_at < time.end { return none }
-  Label { ..label, unspoken: spans.merged([time] + label.unspoken) }
+  labeled = try @label_on(Line { ..line, words: others, colons })
+  if labeled.label.name_at() < time.end { return none }
+  LabeledLine { ..labeled, unspoken: spans.merged([time] + labeled.unspoken) }
 }
 
 fn Page.line_from(self, index: Size, is_first: Bool) -> Line {
@@ -276,7 +272,7 @@ fn Page.line_from(self, index: Size, is_first: Bool) -> Line {
   }
 }
 
-fn Page.transcript_label(self, index: Size, is_first: Bool) -> Label? {
+fn Page.transcript_label(self, index: Size, is_first: Bool) -> LabeledLine? {
   line = @line_from(index, is_first)
   @label_after_time(line) else @label_on(line)
 }
@@ -294,23 +290,29 @@ fn Page.find_punctuation(edit self, spoken: [Span]) {
     spans.merged(found.filter(each => @layout.line(each.start) == @layout.line(each.end - 1)))
 }
 
-// Returns the labels in order. `spoken` has the parts of `text` that aren't marks, and `written`
-// has their words, apart from asides.
-pub fn find(text: Str, layout: Layout, cast: Cast, spoken: [Span], written: [Word]) -> List<Label> {
+// Returns the lines that have labels, in order. `spoken` has the parts of `text` that aren't marks,
+// and `written` has their words, apart from asides.
+pub fn find(
+  text: Str,
+  layout: Layout,
+  cast: Cast,
+  spoken: [Span],
+  written: [Word],
+) -> List<LabeledLine> {
   var page = Page { text, layout, cast, written }
   if cast.is_transcript() { page.find_punctuation(spoken) }
 
-  var found = List<Label>(), previous_line = 0
+  var found = List<LabeledLine>(), previous_line = 0
   for index, word in written {
     line = layout.line(word.span.start)
     if replace(edit previous_line, line) == line { continue }
-    label = if cast.is_transcript() {
+    labeled = if cast.is_transcript() {
       page.transcript_label(index, is_first: found.is_empty())
     } else {
       page.plain_label(index, is_first: found.is_empty())
     }
 
-    found.push(label else continue)
+    found.push(labeled else continue)
   }
 
   found

@@ -5,7 +5,7 @@ const joao = "[fonte: João Silva Pires]\n"
 const ana = "[repórter: Ana Lima]\n"
 
 fn speakers_in(text: Str) -> List<Speaker> {
-  notes_of(text).transcript.turns.map(turn => turn.speaker)
+  notes_of(text).transcript.turns.map(turn => turn.label.speaker)
 }
 
 fn said_in(text: Str) -> Text {
@@ -193,16 +193,19 @@ test "a doubt in a reporter's turn reaches the answer above it, across the next 
   expect outline(text) == "marta b -joao -c -ana -foi -em -off -00 -01 -joao -d e"
 }
 
-test "a label's name leaves out its time, comments, asides and marks, and is empty if disputed" {
-  (label, parts) = each(
-    (each("0:15Marta", "(obs: c) Marta [risos]", "(Marta)", "Marta (Silva)"), "Marta"),
-    ("- Marta, diretora de compras ", "Marta, diretora de compras"),
-    (each("Marta (c) da [00:01] Silva", "Marta [off] da (c) Silva"), "Marta|da|Silva"),
-    ("Falante 2 (ao fundo)", "Falante 2"),
-    (each("Marta?", "Marta (?)", "Dra. Marta (?)", "João (ou será a Marta)"), ""),
+test "a label's name leaves out its time, comments, asides and marks, and may be disputed" {
+  (written, parts, is_disputed) = each(
+    (each("0:15Marta", "(obs: c) Marta [risos]", "(Marta)", "Marta (Silva)"), "Marta", false),
+    ("- Marta, diretora de compras ", "Marta, diretora de compras", false),
+    (each("Marta (c) da [00:01] Silva", "Marta [off] da (c) Silva"), "Marta|da|Silva", false),
+    ("Falante 2 (ao fundo)", "Falante 2", false),
+    (each("Marta?", "Marta (?)"), "Marta", true),
+    ("Dra. Marta (?)", "Dra. Marta", true),
+    ("João (ou será a Marta)", "João", true),
   )
-  text = "{marta}{joao}{ana}{label}: b: c"
+  text = "{marta}{joao}{ana}{written}: b: c"
   [turn] = notes_of(text).transcript.turns else panic("there's one label")
-  expect turn.name.map(part => part.of(text)).join("|") == parts
-  expect text[turn.colon..] == ": b: c"
+  expect turn.label.name.map(part => part.of(text)).join("|") == parts
+  expect turn.label.is_disputed == is_disputed
+  expect text[turn.label.colon..] == ": b: c"
 }

@@ -272,7 +272,7 @@ fn outside_notation(found: [Mark], size: Size) -> List<Span> {
 
 fn unknown_speakers(transcript: Transcript) -> List<Warning> {
   transcript.turns
-    .filter(turn => turn.speaker is :unknown)
+    .filter(turn => turn.label.speaker is :unknown)
     .map(turn => Warning { at: turn.span.start, problem: :unknown_speaker })
 }
 

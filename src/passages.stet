@@ -149,7 +149,7 @@ fn locate_answer(layout: Layout, transcript: Transcript, quotes: [Span]) -> Plac
     // A doubtful label ends a release, but not a restriction.
     joined = transcript.joined_turns(quote.start)
     if not turn.is_answer() and not joined[0].is_answer() { continue }
-    if joined[0].is_doubtful { answers.push(Span { start: 0, end: joined[0].span.start }) }
+    if joined[0].label.is_doubtful { answers.push(Span { start: 0, end: joined[0].span.start }) }
     answers.append(joined.map(part => part.span))
     if not turn.is_answer() {
       may_fit_elsewhere = true

@@ -23,8 +23,8 @@ pub fn Scope.of(self, change: Change) -> [Span] {
 
 // It's the source's answer, and no other source or unknown speaker may have said it.
 fn is_own_answer(turn: Turn, source: Size) -> Bool {
-  turn.speaker == :source(source)
-    and turn.possible_speakers.all(other => other == turn.speaker or other is :reporter)
+  turn.label.speaker == :source(source)
+    and turn.possible_speakers.all(other => other == turn.label.speaker or other is :reporter)
 }
 
 // Among several sources, a release frees only its maker's answers. With one, it frees all but the
@@ -39,7 +39,7 @@ pub spec fn may_free(transcript: Transcript, maker: Size?, at: Int) -> Bool {
 
   maker is some(source) and any turn in transcript.turns {
     turn.span.has(at)
-      and turn.speaker == :source(source)
+      and turn.label.speaker == :source(source)
       and every other in turn.possible_speakers { other == :source(source) or other is :reporter }
   }
 }

@@ -90,7 +90,7 @@ fn Excerpt.showing(self, text: Str) -> Excerpt {
 fn label_fences(notes: Notes, stretch: Stretch) -> List<Size> {
   if not notes.transcript.cast.is_transcript() or stretch.standing.has(:off_record) { return [] }
   notes.transcript.turns_in(stretch.span)
-    .flat_map(turn => [turn.name_at, turn.colon])
+    .flat_map(turn => [turn.label.name_at(), turn.label.colon])
     .filter(at => stretch.span.has(at))
     .map(at => at - stretch.span.start)
 }
@@ -172,7 +172,7 @@ spec fn is_own_label(label: [u8], notes: Notes, at: Size) -> Bool {
   label == "[desconhecido]:".bytes or any turn in notes.transcript.turns {
     turn.span.has(at)
       and captions.has_harmless_name(notes, turn)
-      and is_label_of(label, captions.spelled(notes.text, turn.name))
+      and is_label_of(label, captions.spelled(notes.text, turn.label.name))
   }
 }
 

@@ -1,27 +1,17 @@
 // The words of an interview, and the questions and answers that they belong to.
 import ./asides
-import ./labels { Label }
+import ./labels { Label, LabeledLine }
 import ./layout { Layout }
 import ./spans { Span }
 import ./speakers { Cast, Speaker }
 import ./words { Word }
 
 // A turn begins with a label, such as "P:" or "R:" at the start of a line, and lasts until the
-// next. If `is_doubtful`, its label may be just some words in the turn before it.
-// `possible_speakers` then has that turn's too, as well as the label's. `name_at` is the byte at
-// which the label's name or role begins, and `colon` is the label's last. `name` has the parts
-// of that name or role, and is empty if the label disputes it.
-pub data Turn {
-  span: Span,
-  name_at: Size,
-  name: List<Span>,
-  colon: Size,
-  speaker: Speaker,
-  is_doubtful: Bool,
-  possible_speakers: List<Speaker>,
-}
+// next. `possible_speakers` has its label's speaker, and if that label is doubtful, those of the
+// turn above too.
+pub data Turn { span: Span, label: Label, possible_speakers: List<Speaker> }
 
-pub fn Turn.is_answer(self) -> Bool { @speaker is not :reporter }
+pub fn Turn.is_answer(self) -> Bool { @label.speaker is not :reporter }
 
 fn Turn.is_answer_by(self, at: Size) -> Bool { @is_answer() and @span.start <= at }
 
@@ -38,32 +28,24 @@ pub fn Transcript.new(text: Str, layout: Layout, take cast: Cast, spoken: [Span]
   proved require spans.are_in_order(spoken)
 
   written = asides.leave_out(text, words.split_parts(text, spoken))
-  var turns = List<Turn>(), unspoken = List<Span>()
-  for label in labels.find(text, layout, cast, spoken, written) {
-    Label { start, name_at, name, colon, speaker, is_doubtful, .. } = label
-    unspoken.extend(label.unspoken)
+  var turns = List<Turn>(), all_unspoken = List<Span>()
+  for line in take labels.find(text, layout, cast, spoken, written) {
+    LabeledLine { start, label, unspoken } = take line
+    all_unspoken.append(unspoken)
 
-    var possible_speakers: List<Speaker> = [speaker]
+    var possible_speakers: List<Speaker> = [label.speaker]
     if edit turns.last() is some(previous) {
       if start <= previous.span.start { panic("labels are found in order") }
       previous.span.end = start
-      if is_doubtful {
-        possible_speakers.extend(previous.possible_speakers.filter(other => other != speaker))
+      if label.is_doubtful {
+        possible_speakers.extend(previous.possible_speakers.filter(other => other != label.speaker))
       }
     }
 
-    turns.push(Turn {
-      span: Span { start, end: text.size },
-      name_at,
-      name,
-      colon,
-      speaker,
-      is_doubtful,
-      possible_speakers,
-    })
+    turns.push(Turn { span: Span { start, end: text.size }, label, possible_speakers })
   }
 
-  said = written.filter(word => not spans.any_contains(unspoken, word.span))
+  said = written.filter(word => not spans.any_contains(all_unspoken, word.span))
   Transcript { cast, words: said, turns }
 }
 
@@ -88,7 +70,7 @@ pub fn Transcript.turns_in(self, span: Span) -> [Turn] {
 pub fn Transcript.earliest_turn_start(self, at: Size) -> Size? {
   claim if result is some(start) { start <= at }
 
-  @turns.last_where(turn => not turn.is_doubtful and turn.span.start <= at)?.span.start
+  @turns.last_where(turn => not turn.label.is_doubtful and turn.span.start <= at)?.span.start
 }
 
 // Returns where the last answer at or above `at` begins. One with a doubtful label may be no answer
@@ -96,7 +78,7 @@ pub fn Transcript.earliest_turn_start(self, at: Size) -> Size? {
 pub fn Transcript.last_answer_start(self, at: Size) -> Size? {
   claim if result is some(start) { start <= at }
 
-  @turns.last_where(turn => turn.is_answer_by(at) and not turn.is_doubtful)?.span.start
+  @turns.last_where(turn => turn.is_answer_by(at) and not turn.label.is_doubtful)?.span.start
     else @turns.first_where(turn => turn.is_answer_by(at))?.span.start
 }
 
@@ -104,9 +86,9 @@ pub fn Transcript.last_answer_start(self, at: Size) -> Size? {
 pub fn Transcript.joined_turns(self, at: Size) -> [Turn] {
   index = @turn_index(at)
   if index < 0 { return @turns[..0] }
-  start = @turns[..index + 1].find_last_where(turn => not turn.is_doubtful) else 0
+  start = @turns[..index + 1].find_last_where(turn => not turn.label.is_doubtful) else 0
   below = @turns[index + 1..]
-  @turns[start..index + 1 + (below.find_where(turn => not turn.is_doubtful) else below.size)]
+  @turns[start..index + 1 + (below.find_where(turn => not turn.label.is_doubtful) else below.size)]
 }
 
 pub fn Transcript.is_above_first_label(self, at: Size) -> Bool {
@@ -114,7 +96,8 @@ pub fn Transcript.is_above_first_label(self, at: Size) -> Bool {
 }
 
 pub fn Transcript.may_be_in_question(self, at: Size) -> Bool {
-  @turn_at(at)?.speaker is some(:reporter) or @joined_turns(at).first()?.speaker is some(:reporter)
+  @turn_at(at)?.label.speaker is some(:reporter)
+    or @joined_turns(at).first()?.label.speaker is some(:reporter)
 }
 
 // A question, an unknown speaker's answer or the text above the first label may be about anyone.
@@ -155,7 +138,7 @@ pub fn Transcript.sole_source(self, range: Span) -> Size? {
   claim if result is some(source) { @is_all_by(range, source) }
 
   if not @cast.is_transcript() { return 0 }
-  :source(source) = try @turn_at(@words[range.start].span.start)?.speaker else return none
+  :source(source) = try @turn_at(@words[range.start].span.start)?.label.speaker else return none
   is_sole = every at in range.start..range.end { @is_surely_by(@words[at], source) }
   if is_sole { source } else { none }
 }
@@ -164,7 +147,7 @@ pub fn Transcript.sole_source(self, range: Span) -> Size? {
 pub fn Transcript.source_named(self, name: Str) -> Size? {
   if not @cast.is_transcript() { return none }
   [source] = @cast.sources_named(name, asides.spoken_words(name)) else return none
-  if @turns.any(turn => turn.speaker == :source(source)) { source } else { none }
+  if @turns.any(turn => turn.label.speaker == :source(source)) { source } else { none }
 }
 
 test "a label begins a turn only at the start of a line" {
@@ -172,6 +155,6 @@ test "a label begins a turn only at the start of a line" {
   transcript = Transcript(text, Layout(text), Cast([], []), [Span { start: 0, end: text.size }])
   expect transcript.words.map(word => word.key).join(" ") == "cafe qual o plano a sair so"
   expect transcript.turn_at(0) is none
-  expect transcript.turn_at(6)?.speaker == :reporter
+  expect transcript.turn_at(6)?.label.speaker == :reporter
   expect transcript.turn_at(text.size - 1)?.span.of(text) == "R: O plano A: sair.\n\nSó."
 }

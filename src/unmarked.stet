@@ -30,7 +30,7 @@ fn stands_out(text: Str, said: [Word], range: Span) -> Bool {
 // A comment may come before the name in its own turn's label, as in "(em off) Ana:".
 fn has_label_between(transcript: Transcript, start: Size, end: Size) -> Bool {
   transcript.turn_at(end) is some(turn)
-    and (start <= turn.span.start or start <= turn.name_at < end)
+    and (start <= turn.span.start or start <= turn.label.name_at() < end)
 }
 
 // Returns true if a proper mark opens the restriction after `span`, before anything else is said
