@@ -1,10 +1,9 @@
 // Finds the labels that begin turns, such as "P:" and "R:", or "0:15 Marta (rindo):" in a
-// transcript.
+// transcript. `Cast.owner_of` says whose name a label has.
 import unicode
 import ./asides
 import ./comments
 import ./layout { Layout, shows }
-import ./names
 import ./spans { Span }
 import ./speakers { Cast, Speaker }
 import ./words { Word }
@@ -22,9 +21,6 @@ pub fn Label.name_at(self) -> Size { @name[0].start }
 // The label's turn begins at byte `start`. `unspoken` has the bytes of the words that can't be
 // speech, in order.
 pub data LabeledLine { start: Size, label: Label, unspoken: List<Span> }
-
-// The most words in the label of a speaker whom no mark names, such as "Falante 2:".
-const longest_unknown_label = 3
 
 // `written` has the words outside marks and asides, and `colons` has the colons there. `comments`
 // has those that open and close on one line. Each list is in order.
@@ -48,15 +44,6 @@ fn is_within(parts: [Span], at: Size) -> Bool {
 
 fn Line.colon_after(self, word: Word, skipped: [Span]) -> Size? {
   @colons.first_where(at => at > word.span.start and not is_within(skipped, at))
-}
-
-fn speaker_by_role(key: Str, cast: Cast) -> Speaker? {
-  match key {
-    "p" | "pergunta" | "q" | "question" => :reporter
-    "reporter" if cast.is_transcript() => :reporter
-    "r" | "resposta" | "a" | "answer" => cast.any_source()
-    else => none
-  }
 }
 
 fn Page.continues_paragraph(self, index: Size) -> Bool {
@@ -93,7 +80,7 @@ fn Page.unbroken_parts(self, name: [Word]) -> List<Span> {
 fn Page.plain_label(self, index: Size, is_first: Bool) -> LabeledLine? {
   word = @written[index]
   if @text.get(word.span.end) != ':' { return none }
-  speaker = try speaker_by_role(word.key, @cast)
+  speaker = try @cast.speaker_by_role(word.key)
   is_doubtful = not is_first
     and word.key.size > 1
     and word.span.of(@text) == word.key
@@ -121,25 +108,6 @@ fn Page.turn_start(self, first: Word) -> Size {
   start + unicode.split_prefix_where(@text[start..first.span.start], c => not shows(c)).0.size
 }
 
-// Returns whose label `name` is, or none if it isn't a role and identifies no speaker.
-fn Page.speaker_of(self, name: [Word]) -> Speaker? {
-  var fits = @cast.speakers_named(@text, name)
-  if name is [only] and speaker_by_role(only.key, @cast) is some(role) {
-    fits.push_unique(role)
-  } else if not @cast.any_mark(given => names.bearing_of(@text, name, given) == :identifies) {
-    return none
-  }
-
-  if fits.size > 1 { :unknown } else { fits.first() }
-}
-
-// One that's made of a speaker's names may have any length, and its capital anywhere.
-fn Page.may_name_stranger(self, name: [Word]) -> Bool {
-  if name.size <= longest_unknown_label and names.is_capitalized(@text, name[0]) { return true }
-  name.any(word => names.is_capitalized(@text, word))
-    and @cast.any_mark(given => names.are_all_names(@text, name, given))
-}
-
 // What a line has before its label's colon. `name` is those of its `words` that are outside
 // `comments`.
 data Heading { words: [Word], name: List<Word>, comments: [Span], colon: Size }
@@ -164,17 +132,20 @@ fn Page.is_queried(self, heading: Heading) -> Bool {
   }
 }
 
-// Returns true if the comments only add to the speaker's name, as in "Marta (diretora de compras)".
-fn Page.is_all_name(self, heading: Heading, speaker: Speaker) -> Bool {
-  heading.words.size == heading.name.size or @speaker_of(heading.words) == speaker
-}
+// What the rest of a label does to its name.
+type Commentary =
+  | completes  // There's nothing else, or only more of the name: "Marta (diretora de compras):"
+  | remarks    // "Marta (rindo):"
+  | disputes   // "Marta?:", "Marta (?):" or "João (ou será a Marta):"
 
-// Returns true if a comment has a "?", or names someone else.
-fn Page.is_disputed(self, heading: Heading, speaker: Speaker) -> Bool {
-  if heading.comments.any(comment => comment.of(@text).has('?')) { return true }
-  if @is_all_name(heading, speaker) { return false }
+fn Page.commentary(self, heading: Heading, speaker: Speaker) -> Commentary {
+  if heading.comments.any(comment => comment.of(@text).has('?')) { return :disputes }
   commented = heading.words.filter(word => is_within(heading.comments, word.span.start))
-  @cast.names_another(@text, commented, speaker, heading.name)
+  if commented.is_empty() or @cast.owner_of(@text, heading.words) == :named(speaker) {
+    return :completes
+  }
+
+  if @cast.names_another(@text, commented, speaker, heading.name) { :disputes } else { :remarks }
 }
 
 // A label that isn't trusted may continue any words above it. One that is may only do so in lower
@@ -191,27 +162,25 @@ fn Page.may_be_wrapped(self, line: Line, name: [Word], is_trusted: Bool) -> Bool
 fn Page.label_skipping(self, line: Line, skipped: [Span]) -> LabeledLine? {
   heading = try heading_of(line, skipped)
   is_queried = @is_queried(heading)
-  named = if is_queried { none } else { @speaker_of(heading.name) }
-  if named is none and not @may_name_stranger(heading.name) { return none }
+  owner = try @cast.owner_of(@text, heading.name, is_queried)
+  commentary = if is_queried { Commentary.disputes } else { @commentary(heading, owner.speaker()) }
 
-  is_disputed = is_queried or @is_disputed(heading, named else :unknown)
-  trusted = if is_disputed { none } else { named }
-  is_doubtful = @may_be_wrapped(line, heading.name, is_trusted: trusted is not none)
-  var unspoken = List<Span>()
-  if trusted is some(speaker) and not is_doubtful {
-    own = if @is_all_name(heading, speaker) { heading.words } else { heading.name[..] }
-    unspoken = own.map(word => word.span)
-  }
-
+  is_trusted = owner is :named(_) and commentary is not :disputes
   label = Label {
     name: @unbroken_parts(heading.name),
     colon: heading.colon,
-    speaker: trusted else :unknown,
-    is_doubtful,
-    is_disputed,
+    speaker: if is_trusted { owner.speaker() } else { :unknown },
+    is_doubtful: @may_be_wrapped(line, heading.name, is_trusted),
+    is_disputed: commentary is :disputes,
   }
 
-  LabeledLine { start: @turn_start(line.words[0]), label, unspoken }
+  may_be_speech = not is_trusted or label.is_doubtful
+  naming = if commentary is :completes { heading.words } else { heading.name[..] }
+  LabeledLine {
+    start: @turn_start(line.words[0]),
+    label,
+    unspoken: if may_be_speech { [] } else { naming.map(word => word.span) },
+  }
 }
 
 // Returns the line's comments, apart from one that's itself the label, as in "(Marta):".
@@ -226,7 +195,7 @@ fn Page.skippable(self, line: Line) -> List<Span> {
   label = line.comments.first_where(comment => {
     range = words.range_in(line.words, comment) else return false
     name = line.words[range.start..range.end]
-    comment.end <= colon and (@speaker_of(name) is not none or @may_name_stranger(name))
+    comment.end <= colon and @cast.owner_of(@text, name) is not none
   })
 
   line.comments.filter(comment => comment != label)

@@ -117,18 +117,15 @@ fn is_little_word_of(names: [Name], key: Str) -> Bool {
   (is_short or particles_and_titles.has(key)) and names.any(name => name.keys.has(key))
 }
 
-// Returns true if the words have some of the names, and nothing else but little words and titles
-// from the same mark.
-pub fn are_all_names(text: Str, said: [Word], names: [Name]) -> Bool {
+// Returns the bearing of the closest of the names that `said` has. It's none unless `said` has
+// some, and nothing else but little words and titles from the same mark.
+pub fn bearing_of(text: Str, said: [Word], names: [Name]) -> Bearing? {
   named = mentions(text, said, names)
-  not named.is_empty() and spans.around(named, said.size).all(rest => {
+  are_all_names = not named.is_empty() and spans.around(named, said.size).all(rest => {
     said[rest.start..rest.end].all(word => is_little_word_of(names, word.key))
   })
-}
 
-// Returns the bearing of the closest name among the words, or none if they aren't all names.
-pub fn bearing_of(text: Str, said: [Word], names: [Name]) -> Bearing? {
-  if not are_all_names(text, said, names) { return none }
+  if not are_all_names { return none }
   Bearing.all.first_where(bearing => {
     not matches(text, said, names.filter(name => name.bearing == bearing)).is_empty()
   })
