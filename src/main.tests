@@ -86,9 +86,16 @@ test "check doesn't pass a draft without notes that name their source" with scen
   })
 }
 
-// The notes begin with a line for their source, so `body` begins at line 2.
-fn run_on(command: Str, body: Str, draft: Str = "") -> CommandResult {
-  write_file("notas.txt", "[fonte: Marta Figueiredo]\n{body}\n")
+// Each mark takes a line.
+const marta = "[fonte: Marta Figueiredo]\n"
+const joao = "[fonte: João Pires]\n"
+const ana = "[repórter: Ana Lima]\n"
+const cast = "{marta}{joao}{ana}"
+const cast_with_job = "[fonte: Marta Figueiredo, diretora de compras]\n{joao}{ana}"
+
+// Runs the command on notas.txt. The draft is in materia.txt.
+fn run_on(command: Str, notes: Str, draft: Str = "") -> CommandResult {
+  write_file("notas.txt", "{notes}\n")
   write_file("materia.txt", draft)
   run_command("{command} notas.txt")
 }
@@ -113,7 +120,7 @@ test "releasing the price leaves a later phone call off the record" with scenari
 
     """
   with_tool(() => {
-    ran = run_on("check materia.txt", body, draft)
+    ran = run_on("check materia.txt", marta + body, draft)
     expect ran
       == CommandResult { exit_code: 1, stdout: reported, stderr: warned(8, :partial_release) }
     expect ran.stderr.contains("paragraph")
@@ -140,7 +147,7 @@ test "a pair releases one paragraph, and restricts the whole answer" with scenar
 
     """
   with_tool(() => {
-    expect run_on("check materia.txt", body, draft)
+    expect run_on("check materia.txt", marta + body, draft)
       == CommandResult { exit_code: 1, stdout: reported, stderr: warned(8, :partial_release) }
   })
 }
@@ -155,7 +162,7 @@ test "a release that fits two paragraphs leaves both out of the copy" with scena
     """
   shared = "P: E o contrato?\nR: [...] Só isso.\n"
   with_tool(() => {
-    expect run_on("share", body)
+    expect run_on("share", marta + body)
       == CommandResult { stdout: shared, stderr: warned(6, :ambiguous_release) }
   })
 }
@@ -165,13 +172,13 @@ test "a comment takes its answer off the record, unless the mark comes next" wit
   signed = "P: E o contrato?\nR: Foi assinado em maio. (off daqui em diante)"
   secret = "O dono é cunhado do secretário."
   with_tool(() => {
-    expect run_on("share", "P: E o contrato?\nR: (pediu off) {secret} [on] {public}")
+    expect run_on("share", "{marta}P: E o contrato?\nR: (pediu off) {secret} [on] {public}")
       == CommandResult {
         stdout: "P: E o contrato?\n[...] {public}\n",
         stderr: warned(3, :hedged_restriction),
       }
 
-    expect run_on("share", "{signed} [off] {secret} [on] Só isso.")
+    expect run_on("share", "{marta}{signed} [off] {secret} [on] Só isso.")
       == CommandResult { stdout: "{signed} [...] Só isso.\n" }
   })
 }
@@ -186,7 +193,7 @@ test "a comment can keep the source's name off an answer" with scenarios {
 
     """
   with_tool(() => {
-    expect run_on("check materia.txt", body, draft)
+    expect run_on("check materia.txt", marta + body, draft)
       == CommandResult { exit_code: 1, stdout: reported, stderr: warned(3, :hedged_restriction) }
   })
 }
@@ -195,7 +202,7 @@ test "a pair that ends a forgotten [off] keeps the words before it out of the co
   answer = "O dono é cunhado do secretário. [fim do off, sem nome] O preço dobrou. [com nome]"
   shared = "P: [...] [sem nome] O preço dobrou. [com nome]\n"
   with_tool(() => {
-    expect run_on("share", "P: E o contrato?\nR: {answer}")
+    expect run_on("share", "{marta}P: E o contrato?\nR: {answer}")
       == CommandResult { stdout: shared, stderr: warned(3, :never_opened) }
   })
 }
@@ -214,7 +221,7 @@ test "a pair that ends a forgotten [sem nome] keeps the name off the words befor
 
     """
   with_tool(() => {
-    expect run_on("check materia.txt", body, draft)
+    expect run_on("check materia.txt", marta + body, draft)
       == CommandResult { exit_code: 1, stdout: reported, stderr: warned(3, :never_opened) }
   })
 }
@@ -245,7 +252,7 @@ test "neither a comment in the notes nor an insertion in the draft hides a run" 
 
     """
   with_tool(() => {
-    expect run_on("check materia.txt", body, draft)
+    expect run_on("check materia.txt", marta + body, draft)
       == CommandResult { exit_code: 1, stdout: reported }
   })
 }
@@ -253,8 +260,11 @@ test "neither a comment in the notes nor an insertion in the draft hides a run" 
 test "a draft that was saved as RTF is refused" with scenarios {
   draft = `{\rtf1\ansi O dono \'e9 cunhado do secret\'e1rio.}`
   with_tool(() => {
-    expect run_on("check materia.txt", "R: [off] O dono é cunhado do secretário. [on]", draft)
-      == refusal("materia.txt: it looks like RTF or HTML; save it as plain text")
+    expect run_on(
+      "check materia.txt",
+      "{marta}R: [off] O dono é cunhado do secretário. [on]",
+      draft,
+    ) == refusal("materia.txt: it looks like RTF or HTML; save it as plain text")
   })
 }
 
@@ -295,7 +305,7 @@ test "speech after a dash is a quotation, but words between dashes in a sentence
 
     """
   with_tool(() => {
-    expect run_on("check materia.txt", "R: [off] Era tudo nota fria, sabe. [on]", draft)
+    expect run_on("check materia.txt", "{marta}R: [off] Era tudo nota fria, sabe. [on]", draft)
       == CommandResult { exit_code: 1, stdout: reported }
   })
 }
@@ -309,7 +319,7 @@ test "a short passage counts by itself when the next has the same terms" with sc
 
     """
   with_tool(() => {
-    expect run_on("check materia.txt", body, "Foi ele, disse alguém.\n")
+    expect run_on("check materia.txt", marta + body, "Foi ele, disse alguém.\n")
       == CommandResult { exit_code: 1, stdout: reported }
   })
 }
@@ -334,7 +344,7 @@ test "a request counts with no closing parenthesis, and so does anonimamente" wi
 
     """
   with_tool(() => {
-    expect run_on("share", body) == CommandResult {
+    expect run_on("share", marta + body) == CommandResult {
       stdout: shared,
       stderr: warned(3, :hedged_restriction) + warned(6, :hedged_restriction),
     }
@@ -352,7 +362,7 @@ test "a doubt in a question takes the answer above it out of the copy" with scen
     """
   shared = "P: Quando faltou?\nR: Em março.\nP: E o contrato?\n[...] O resto é público.\n"
   with_tool(() => {
-    expect run_on("share", body)
+    expect run_on("share", marta + body)
       == CommandResult { stdout: shared, stderr: warned(6, :hedged_restriction) }
   })
 }
@@ -361,7 +371,7 @@ test "a doubtful closing with nothing open keeps the words before it out of the 
     with scenarios {
   body = "P: E o contrato?\nR: O dono é cunhado do secretário. [on?] O preço dobrou."
   with_tool(() => {
-    expect run_on("share", body) == CommandResult {
+    expect run_on("share", marta + body) == CommandResult {
       stdout: "P: [...] O preço dobrou.\n",
       stderr: warned(3, :hedged_release) + warned(3, :never_opened),
     }
@@ -377,7 +387,7 @@ test "a release doesn't undo a request below it, but one below the request works
     [depois 7/1/2027 on: "O preço dobrou em um ano"]
     """
   with_tool(() => {
-    ran = run_on("share", body)
+    ran = run_on("share", marta + body)
     expect ran == CommandResult {
       stdout: "P: E o contrato?\n[...] O preço dobrou em um ano. [...]\n",
       stderr: warned(4, :undoes_mark_below) + warned(5, :hedged_restriction),
@@ -398,17 +408,9 @@ test "an [off] in the reply doesn't cancel a doubt in the question" with scenari
     """
   shared = "P: Quem ganhou a licitação?\n[...]\nP: E o preço?\nR: Dobrou em um ano.\n"
   with_tool(() => {
-    expect run_on("share", body)
+    expect run_on("share", marta + body)
       == CommandResult { stdout: shared, stderr: warned(4, :hedged_restriction) }
   })
-}
-
-const marta_and_ana = "[fonte: Marta Figueiredo]\n[repórter: Ana Lima]\n"
-
-fn run_on_transcript(command: Str, notes: Str, draft: Str = "") -> CommandResult {
-  write_file("notas.txt", "{notes}\n")
-  write_file("materia.txt", draft)
-  run_command("{command} notas.txt")
 }
 
 test "withdrawing an answer in a transcript leaves the other turns in the copy" with scenarios {
@@ -428,7 +430,7 @@ test "withdrawing an answer in a transcript leaves the other turns in the copy" 
 
     """
   with_tool(() => {
-    ran = run_on_transcript("share", marta_and_ana + body)
+    ran = run_on("share", marta + ana + body)
     expect ran == CommandResult {
       stdout: shared,
       stderr: warned(5, :unknown_speaker) + warned(8, :ambiguous_restriction),
@@ -437,13 +439,6 @@ test "withdrawing an answer in a transcript leaves the other turns in the copy" 
     expect ran.stderr.contains("speaker")
   })
 }
-
-const two_sources = """
-  [fonte: Marta Figueiredo, diretora de compras]
-  [fonte: João Pires]
-  [repórter: Ana Lima]
-
-  """
 
 test "one source's release leaves the other's words out of the copy" with scenarios {
   body = """
@@ -468,7 +463,7 @@ test "one source's release leaves the other's words out of the copy" with scenar
 
     """
   with_tool(() => {
-    expect run_on_transcript("share", two_sources + body) == CommandResult {
+    expect run_on("share", cast_with_job + body) == CommandResult {
       stdout: shared,
       stderr: warned(7, :unknown_speaker) + warned(13, :release_by_nobody),
     }
@@ -500,7 +495,7 @@ test "a source who withdraws everything takes the heading and unknown answers to
 
     """
   with_tool(() => {
-    expect run_on_transcript("share", notes)
+    expect run_on("share", notes)
       == CommandResult { stdout: shared, stderr: warned(9, :unknown_speaker) }
   })
 }
@@ -525,7 +520,7 @@ test "a shared surname isn't released with either source's answers" with scenari
 
     """
   with_tool(() => {
-    expect run_on_transcript("share", notes)
+    expect run_on("share", notes)
       == CommandResult { stdout: shared, stderr: warned(6, :unknown_speaker) }
   })
 }
@@ -548,7 +543,7 @@ test "the copy hides the name of the source who asked, and not the other's" with
 
     """
   with_tool(() => {
-    expect run_on_transcript("share", two_sources + body) == CommandResult { stdout: shared }
+    expect run_on("share", cast_with_job + body) == CommandResult { stdout: shared }
   })
 }
 
@@ -573,7 +568,7 @@ test "one source's words on the record don't excuse the other's" with scenarios 
 
     """
   with_tool(() => {
-    expect run_on_transcript("check materia.txt", two_sources + body, draft)
+    expect run_on("check materia.txt", cast_with_job + body, draft)
       == CommandResult { exit_code: 1, stdout: reported }
   })
 }
@@ -600,12 +595,10 @@ test "a source may be named beside another's words, but not an unknown speaker's
 
     """
   with_tool(() => {
-    expect run_on_transcript("check materia.txt", two_sources + body, draft)
+    expect run_on("check materia.txt", cast_with_job + body, draft)
       == CommandResult { exit_code: 1, stdout: reported, stderr: warned(7, :unknown_speaker) }
   })
 }
-
-const plain_cast = "[fonte: Marta Figueiredo]\n[fonte: João Pires]\n[repórter: Ana Lima]\n"
 
 test "a withdrawal of everything takes an answer whose label has a comment" with scenarios {
   body = """
@@ -618,7 +611,7 @@ test "a withdrawal of everything takes an answer whose label has a comment" with
     """
   shared = "Ana: E o contrato?\n[...]\nJoão: Foi por pregão.\n[...]\nAna: Obrigada.\n"
   with_tool(() => {
-    expect run_on_transcript("share", plain_cast + body) == CommandResult { stdout: shared }
+    expect run_on("share", cast + body) == CommandResult { stdout: shared }
   })
 }
 
@@ -642,8 +635,8 @@ test "such an answer protects its own source's name, and not the one above" with
 
     """
   with_tool(() => {
-    expect run_on_transcript("share", plain_cast + body) == CommandResult { stdout: shared }
-    expect run_on_transcript("check materia.txt", plain_cast + body, draft)
+    expect run_on("share", cast + body) == CommandResult { stdout: shared }
+    expect run_on("check materia.txt", cast + body, draft)
       == CommandResult { exit_code: 1, stdout: reported }
   })
 }
@@ -678,8 +671,7 @@ test "a release frees its source's labels with comments, unless one names anothe
     """
   warnings = [6, 10, 12].map(line => warned(line, :unknown_speaker)).join("")
   with_tool(() => {
-    expect run_on_transcript("share", plain_cast + body)
-      == CommandResult { stdout: shared, stderr: warnings }
+    expect run_on("share", cast + body) == CommandResult { stdout: shared, stderr: warnings }
   })
 }
 
@@ -692,7 +684,7 @@ test "a request in a label counts from the start of its own line" with scenarios
     """
   shared = "Ana: E o contrato?\nJoão: Foi por pregão.\n[...]\nAna: Obrigada.\n"
   with_tool(() => {
-    expect run_on_transcript("share", plain_cast + body)
+    expect run_on("share", cast + body)
       == CommandResult { stdout: shared, stderr: warned(6, :hedged_restriction) }
   })
 }
@@ -717,7 +709,7 @@ test "a release doesn't free the answer below it whose label has a time" with sc
 
     """
   with_tool(() => {
-    expect run_on_transcript("share", plain_cast + body) == CommandResult { stdout: shared }
+    expect run_on("share", cast + body) == CommandResult { stdout: shared }
   })
 }
 
@@ -737,7 +729,7 @@ test "a label's time is shown or withheld with its turn" with scenarios {
 
     """
   with_tool(() => {
-    expect run_on_transcript("share", plain_cast + body) == CommandResult { stdout: shared }
+    expect run_on("share", cast + body) == CommandResult { stdout: shared }
   })
 }
 
@@ -754,7 +746,7 @@ test "a protected name that touches its label's time is hidden" with scenarios {
 
     """
   with_tool(() => {
-    expect run_on_transcript("share", plain_cast + body) == CommandResult { stdout: shared }
+    expect run_on("share", cast + body) == CommandResult { stdout: shared }
   })
 }
 
@@ -775,7 +767,7 @@ test "a released sentence follows its own speaker's label" with scenarios {
 
     """
   with_tool(() => {
-    expect run_on_transcript("share", plain_cast + body) == CommandResult { stdout: shared }
+    expect run_on("share", cast + body) == CommandResult { stdout: shared }
   })
 }
 
@@ -795,7 +787,7 @@ test "a label that a gap took is written as it was, with no gap if the answer's 
 
     """
   with_tool(() => {
-    expect run_on_transcript("share", plain_cast + body) == CommandResult { stdout: shared }
+    expect run_on("share", cast + body) == CommandResult { stdout: shared }
   })
 }
 
@@ -814,7 +806,7 @@ test "a protected name is hidden in such a label, which is outside [sem nome]" w
 
     """
   with_tool(() => {
-    expect run_on_transcript("share", plain_cast + body) == CommandResult { stdout: shared }
+    expect run_on("share", cast + body) == CommandResult { stdout: shared }
   })
 }
 
@@ -834,7 +826,7 @@ test "a question gets its label back too, and only once" with scenarios {
 
     """
   with_tool(() => {
-    expect run_on_transcript("share", plain_cast + body) == CommandResult { stdout: shared }
+    expect run_on("share", cast + body) == CommandResult { stdout: shared }
   })
 }
 
@@ -854,7 +846,7 @@ test "a range that ends in the next turn leaves that turn its label" with scenar
 
     """
   with_tool(() => {
-    expect run_on_transcript("share", plain_cast + body) == CommandResult { stdout: shared }
+    expect run_on("share", cast + body) == CommandResult { stdout: shared }
   })
 }
 
@@ -870,7 +862,7 @@ test "a turn that shows only asides and comments gets no label" with scenarios {
 
     """
   with_tool(() => {
-    expect run_on_transcript("share", plain_cast + body) == CommandResult { stdout: shared }
+    expect run_on("share", cast + body) == CommandResult { stdout: shared }
   })
 }
 
@@ -885,7 +877,7 @@ test "notes that aren't a transcript get no label back" with scenarios {
 
     """
   with_tool(() => {
-    expect run_on_transcript("share", body) == CommandResult { stdout: shared }
+    expect run_on("share", body) == CommandResult { stdout: shared }
   })
 }
 
@@ -904,7 +896,7 @@ test "the reporter's heading doesn't excuse what the source said off the record"
 
     """
   with_tool(() => {
-    expect run_on("check materia.txt", body, draft)
+    expect run_on("check materia.txt", marta + body, draft)
       == CommandResult { exit_code: 1, stdout: reported }
   })
 }
@@ -924,7 +916,7 @@ test "a word of one source's workplace doesn't save a line from the other's with
     """
   shared = "Marta: Não sei de nada.\nAna: Onde houve desvio?\n[...]\nAna: Obrigada.\n"
   with_tool(() => {
-    expect run_on_transcript("share", notes)
+    expect run_on("share", notes)
       == CommandResult { stdout: shared, stderr: warned(7, :unknown_speaker) }
   })
 }
@@ -943,7 +935,7 @@ test "her release frees the turn with her nickname, but not that line" with scen
     """
   shared = "Ana: Onde houve desvio? [...]\nTita: O preço dobrou em um ano.\n[...]\nAna: Obrigada.\n"
   with_tool(() => {
-    expect run_on_transcript("share", notes)
+    expect run_on("share", notes)
       == CommandResult { stdout: shared, stderr: warned(7, :unknown_speaker) }
   })
 }
@@ -969,9 +961,9 @@ test "a shorter form of a source's name begins her answer, which protects her na
 
     """
   with_tool(() => {
-    expect run_on_transcript("check materia.txt", notes, draft)
+    expect run_on("check materia.txt", notes, draft)
       == CommandResult { exit_code: 1, stdout: reported }
-    expect run_on_transcript("share", notes) == CommandResult { stdout: shared }
+    expect run_on("share", notes) == CommandResult { stdout: shared }
   })
 }
 
@@ -996,8 +988,8 @@ test "a name is protected even if its entry begins in lower case" with scenarios
 
     """
   with_tool(() => {
-    expect run_on_transcript("share", notes) == CommandResult { stdout: shared }
-    expect run_on_transcript("check materia.txt", notes, draft)
+    expect run_on("share", notes) == CommandResult { stdout: shared }
+    expect run_on("check materia.txt", notes, draft)
       == CommandResult { exit_code: 1, stdout: reported }
   })
 }
@@ -1021,8 +1013,8 @@ test "a job title after a dash or a slash is protected" with scenarios {
 
     """
   with_tool(() => {
-    expect run_on_transcript("share", notes) == CommandResult { stdout: shared }
-    expect run_on_transcript("check materia.txt", notes, draft)
+    expect run_on("share", notes) == CommandResult { stdout: shared }
+    expect run_on("check materia.txt", notes, draft)
       == CommandResult { exit_code: 1, stdout: reported }
   })
 }
@@ -1036,7 +1028,7 @@ test "a mark that can't be read doesn't hide a run" with scenarios {
 
     """
   with_tool(() => {
-    expect run_on("check materia.txt", body, "O dono é cunhado dele, diz Marta.\n")
+    expect run_on("check materia.txt", marta + body, "O dono é cunhado dele, diz Marta.\n")
       == CommandResult { exit_code: 1, stdout: reported, stderr: warned(2, :unreadable_mark) }
   })
 }
@@ -1047,7 +1039,7 @@ test "a release that ends inside a number releases nothing" with scenarios {
     [depois 2027-01-06 on: "Foram R$ 1.500"]
     """
   with_tool(() => {
-    expect run_on("share", body)
+    expect run_on("share", marta + body)
       == CommandResult { stdout: "R: [...]\n", stderr: warned(3, :release_inside_number) }
   })
 }
@@ -1074,7 +1066,7 @@ test "terms cites the release that freed part of a passage" with scenarios {
 
     """
   with_tool(() => {
-    expect run_on("terms", body) == CommandResult { stdout: listed }
+    expect run_on("terms", marta + body) == CommandResult { stdout: listed }
   })
 }
 
@@ -1105,7 +1097,7 @@ test "--words goes for every file of notes" with scenarios {
 test "check refuses notes with no source, even if they restrict nothing" with scenarios {
   notes = "P: E o contrato?\nR: Foi por pregão."
   with_tool(() => {
-    expect run_on_transcript("check materia.txt", notes, "Foi por pregão.\n")
+    expect run_on("check materia.txt", notes, "Foi por pregão.\n")
       == refusal("notas.txt: notes need a [fonte: NAME] mark, so that names can be checked")
   })
 }
@@ -1120,7 +1112,8 @@ test "agreements go by their dates, and a release with none frees nothing" with 
     """
   shared = "P: E o contrato?\nR: [...] O preço dobrou. [...]\n"
   with_tool(() => {
-    expect run_on("share", body) == CommandResult { stdout: shared, stderr: warned(6, :undated) }
+    expect run_on("share", marta + body)
+      == CommandResult { stdout: shared, stderr: warned(6, :undated) }
   })
 }
 
@@ -1137,7 +1130,7 @@ test "a stranger's label and a disputed one come back as [desconhecido]" with sc
 
     """
   with_tool(() => {
-    expect run_on_transcript("share", plain_cast + body) == CommandResult {
+    expect run_on("share", cast + body) == CommandResult {
       stdout: shared,
       stderr: warned(5, :unknown_speaker) + warned(6, :unknown_speaker),
     }
@@ -1153,7 +1146,7 @@ test "a turn begins a line of the copy when a gap takes the line end above it" w
     """
   shared = "João: Não sei de nada. [...]\nMarta: O preço dobrou.\n[...]\nAna: Obrigada.\n"
   with_tool(() => {
-    expect run_on_transcript("share", plain_cast + body) == CommandResult { stdout: shared }
+    expect run_on("share", cast + body) == CommandResult { stdout: shared }
   })
 }
 
@@ -1179,7 +1172,7 @@ test "por may use a word of a workplace, and a description doesn't make it uncle
 
     """
   with_tool(() => {
-    expect run_on_transcript("share", notes) == CommandResult { stdout: shared }
+    expect run_on("share", notes) == CommandResult { stdout: shared }
   })
 }
 
@@ -1189,6 +1182,6 @@ test "a withdrawal may end inside a number" with scenarios {
     [depois 2027-01-06 off: "Foram R$ 1.500"]
     """
   with_tool(() => {
-    expect run_on("share", body) == CommandResult { stdout: "R: [...] 000 desviados.\n" }
+    expect run_on("share", marta + body) == CommandResult { stdout: "R: [...] 000 desviados.\n" }
   })
 }
