@@ -1,5 +1,5 @@
 // Whose turn a line begins, for any label that's made of the words of one speaker's mark.
-import ./helpers { notes_of, problems }
+import ./helpers { copy_of, notes_of, problems }
 import ./share
 import ./speakers { Speaker }
 
@@ -39,10 +39,10 @@ fn compare(parts: [Part], is_source: Bool, is_decorated: Bool = false) {
   expect notes_of("{text} d").transcript.turns[2].possible_speakers == expected
   expect problems("{text} d").has(:unknown_speaker) == not is_hers
 
-  withdrawn = notes_of("{text} segredo [depois 6/1/2027 off por João: tudo]")
-  expect share.shareable_copy(withdrawn).contains("segredo") == is_hers
-  released = notes_of("{text} [off] segredo [on] [depois 6/1/2027 on por Tita: tudo]")
-  expect share.shareable_copy(released).contains("segredo") == (is_hers and is_source)
+  withdrawn = copy_of("{text} segredo [depois 6/1/2027 off por João: tudo]")
+  expect withdrawn.contains("segredo") == is_hers
+  released = copy_of("{text} [off] segredo [on] [depois 6/1/2027 on por Tita: tudo]")
+  expect released.contains("segredo") == (is_hers and is_source)
 }
 
 test "a label is hers just if it identifies her, and is otherwise an unknown speaker's" (
@@ -72,7 +72,7 @@ test "but describing one source by another's name takes neither his label nor hi
   cast = "[fonte: Marta, assessora de João Pires][fonte: João Pires][repórter: Ana]\n"
   text = "{cast}Marta: b.\n{each("João", "João Pires")}: c. [depois 6/1/2027 off por João: tudo]"
   expect problems(text).is_empty()
-  expect share.shareable_copy(notes_of(text)) == "Marta: b.\n[...]\n"
+  expect copy_of(text) == "Marta: b.\n[...]\n"
 }
 
 test "a name from an entry that begins in lower case is no label of hers by itself" {
@@ -86,7 +86,7 @@ test "a name from an entry that begins in lower case is no label of hers by itse
 
 test "an agreement may name her by any of her names, even one that's no label of hers" {
   text = "[fonte: Tita, Marta Silva][repórter: Ana]\nAna: b\nTita: c [depois 6/1/2027 off por Marta: tudo]"
-  expect share.shareable_copy(notes_of(text)) == "Ana: b\n[...]\n"
+  expect copy_of(text) == "Ana: b\n[...]\n"
 }
 
 const full_names: List<Text> = [

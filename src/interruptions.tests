@@ -2,7 +2,7 @@
 // a comment, an insertion or a mark that can't be read hide a run.
 import ./drafts { Draft }
 import ./findings
-import ./helpers { notes_of }
+import ./helpers { copy_of, notes_of }
 import ./share
 import ./words
 
@@ -26,8 +26,8 @@ test "a run is reported whatever asides the notes and the draft have" {
 }
 
 test "an agreement finds its passage whatever asides the two have" {
-  notes = notes_of("f {interrupted("b c d")} g [depois 6/1/2027 off: \"{interrupted("b c d")}\"]")
-  expect share.shareable_copy(notes) == "f [...] g\n"
+  text = "f {interrupted("b c d")} g [depois 6/1/2027 off: \"{interrupted("b c d")}\"]"
+  expect copy_of(text) == "f [...] g\n"
 }
 
 test "a description is recognized whatever aside interrupts it" {

@@ -1,4 +1,4 @@
-import ./helpers { notes_of, outline, problems }
+import ./helpers { notes_of, outline, problems, said_in }
 
 const marta = "[fonte: Marta da Silva, Tita, diretora de compras]\n"
 const joao = "[fonte: João Silva Pires]\n"
@@ -6,10 +6,6 @@ const ana = "[repórter: Ana Lima]\n"
 
 fn speakers_in(text: Str) -> List<Speaker> {
   notes_of(text).transcript.turns.map(turn => turn.label.speaker)
-}
-
-fn said_in(text: Str) -> Text {
-  notes_of(text).transcript.words.map(word => word.key).join(" ")
 }
 
 test "a reporter's mark is written as a source's is, wherever it stands, and isn't shown" {
@@ -46,7 +42,7 @@ test "a label is any words that all name one speaker, or a role" {
   after = each("", " ", " (00:12:30)", " [risos]")
   text = "{marta}{joao}{ana}P: b.\n{before}{name}{after}: c: d"
   expect speakers_in(text) == [:reporter, speaker]
-  expect said_in(text) == "b c d"
+  expect said_in(text).join(" ") == "b c d"
   expect problems(text).is_empty()
   expect notes_of(text).transcript.turns[1].span.of(text) == "{before}{name}{after}: c: d".trim()
 }
@@ -60,7 +56,7 @@ test "a turn begins after a mark on its line, and a mark's colon makes no label"
 test "the speaker is unknown if the label fits several, or is R: among several sources" {
   text = "{marta}{joao}{ana}[repórter: Rui Pires]\n{each("Silva", "Pires", "R", "Answer")}: b"
   expect speakers_in(text) == [:unknown]
-  expect said_in(text) == "b"
+  expect said_in(text).join(" ") == "b"
   expect problems(text) == [:unknown_speaker]
   expect speakers_in("{marta}{ana}R: b\nSilva: c") == [:source(0), :source(0)]
   expect speakers_in("{marta}{ana}[repórter: Ana Reis]\nAna: b") == [:reporter]
@@ -76,7 +72,7 @@ test "any other short heading with a capital begins an unknown speaker's answer,
   heading = each("Falante 2", "Ele", "É que ele", "Marta Pires", "Dra. Marta", "Marta (?)")
   text = "{marta}{joao}{ana}Marta: b.\n{each("", "[00:01] ")}{heading}{each("", " (00:02)")}: c"
   expect speakers_in(text) == [:source(0), :unknown]
-  expect said_in(text) == "b {words.keys(heading).join(" ")} c"
+  expect said_in(text).join(" ") == "b {words.keys(heading).join(" ")} c"
   expect problems(text) == [:unknown_speaker]
 }
 
@@ -87,7 +83,7 @@ test "a label's comment is still a comment, and its colon doesn't end the label"
   )
   text = "{marta}{joao}{ana}João: b.\n{heading}: d (Ana?): e"
   expect speakers_in(text) == [:source(1), speaker]
-  expect said_in(text) == "b obs c d ana e"
+  expect said_in(text).join(" ") == "b obs c d ana e"
   expect problems(text).is_empty()
 }
 
@@ -121,7 +117,7 @@ test "a time is no word only if it's the line's first, apart from comments, and 
   )
   text = "{marta}{joao}{ana}João: b.\n{line}"
   expect speakers_in(text).size == 2
-  expect said_in(text) == "b {said}"
+  expect said_in(text).join(" ") == "b {said}"
 }
 
 test "a request in a label is about its own turn, or in a question, the answer above too" {

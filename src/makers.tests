@@ -1,6 +1,5 @@
 // Tries agreements that say who made them.
-import ./helpers { notes_of, outline, problems }
-import ./share
+import ./helpers { copy_of, outline, problems }
 import ./warnings { Problem }
 
 const marta = "[fonte: Marta Silva, diretora de compras]\n"
@@ -117,7 +116,7 @@ test "it doesn't end at a line that may be wrapped" {
 
 test "it leaves no gap above the first label if nothing is said there" {
   text = "{marta}{ana}\nAna: b\nMarta: c\n[depois 6/1/2027 off por Marta: tudo]"
-  expect share.shareable_copy(notes_of(text)) == "Ana: b\n[...]\n"
+  expect copy_of(text) == "Ana: b\n[...]\n"
 }
 
 test "any other restriction covers its passage, whoever speaks" {

@@ -1,18 +1,11 @@
 // Compares all three commands' logic with a plain model of the spec, on generated interviews.
 import ./drafts { Draft }
 import ./findings
-import ./helpers { notes_of, outline }
+import ./helpers { Stated, copy_of, notes_of, outline }
 import ./listing
 import ./share
 
 type Count = Int where 0 <= it <= 5
-
-table Request | mark: Str  | is_about_name: Bool | restricts: Bool {
-  off         | "off"      | false               | true
-  on          | "on"       | false               | false
-  unnamed     | "sem nome" | true                | true
-  named       | "com nome" | true                | false
-}
 
 // The tests' today is 2027-01-08. `turn` is the date's place in the agreed order.
 table Dated  | written: Str | turn: Int {
@@ -36,17 +29,17 @@ table Hedge | before: Str | after: Str | at_end: Str {
 }
 
 data Sentence { text: Text, is_off: Bool, is_unnamed: Bool }
-data Later { date: Dated, request: Request, hedge: Hedge?, first: Count, more: Count }
+data Later { date: Dated, stated: Stated, hedge: Hedge?, first: Count, more: Count }
 
 // Each sentence has four words that no other has, and follows a mark. No mark closes what isn't
 // open.
-fn hold_interview(requests: [Request], edit text: Text) -> List<Sentence> {
+fn hold_interview(marked: [Stated], edit text: Text) -> List<Sentence> {
   var sentences = List<Sentence>(), open = [0, 0]
-  for n, request in requests {
-    edit count = open[if request.is_about_name { 1 } else { 0 }]
-    if request.restricts or count > 0 {
-      count += if request.restricts { 1 } else { -1 }
-      text.add("[{request.mark}] ")
+  for n, stated in marked {
+    edit count = open[if stated.is_about_name { 1 } else { 0 }]
+    if stated.restricts or count > 0 {
+      count += if stated.restricts { 1 } else { -1 }
+      text.add("[{stated.mark}] ")
     }
 
     said = "b{n} c{n} d{n} e{n}"
@@ -58,7 +51,7 @@ fn hold_interview(requests: [Request], edit text: Text) -> List<Sentence> {
 }
 
 fn Later.mark(self) -> Text {
-  terms = "{@hedge?.before else ""}{@request.mark}{@hedge?.after else ""}"
+  terms = "{@hedge?.before else ""}{@stated.mark}{@hedge?.after else ""}"
   passage = "\"b{@first}\" até \"e{@first + @more}\"{@hedge?.at_end else ""}"
   "[depois {@date.written} {terms}: {passage}]\n"
 }
@@ -70,21 +63,21 @@ fn agree_later(changes: [Later], edit sentences: List<Sentence>, edit text: Text
   for turn in 1..=undated {
     for change in possible.filter(each => each.date.turn == turn) {
       is_unclear = turn == undated or change.hedge is not none
-      if is_unclear and not change.request.restricts { continue }
+      if is_unclear and not change.stated.restricts { continue }
       for n in change.first..=change.first + change.more {
-        if change.request.is_about_name {
-          sentences[n].is_unnamed = change.request.restricts
+        if change.stated.is_about_name {
+          sentences[n].is_unnamed = change.stated.restricts
         } else {
-          sentences[n].is_off = change.request.restricts
+          sentences[n].is_off = change.stated.restricts
         }
       }
     }
   }
 }
 
-fn compare(requests: [Request], changes: [Later]) {
+fn compare(marked: [Stated], changes: [Later]) {
   var text = "[fonte: Ana]\n"
-  var sentences = hold_interview(requests, edit text)
+  var sentences = hold_interview(marked, edit text)
   agree_later(changes, edit sentences, edit text)
 
   notes = notes_of(text)
@@ -105,28 +98,28 @@ fn compare(requests: [Request], changes: [Later]) {
 }
 
 test "terms, the copy and the check all match the model" (
-  requests: List<Request>,
+  marked: List<Stated>,
   changes: List<Later>,
 ) {
-  compare(requests, changes)
+  compare(marked, changes)
 }
 
 test "they match for a release and a withdrawal of one sentence, with any dates and doubts" {
-  (restrict, release) = each((Request.off, Request.on), (Request.unnamed, Request.named))
+  (restrict, release) = each((Stated.off, Stated.on), (Stated.unnamed, Stated.named))
   hedge: Hedge? = if each(true, false) { each(Hedge.all) } else { none }
-  withdrawal = Later { date: each(Dated.all), request: restrict, hedge, first: 0, more: 0 }
-  released = Later { date: each(Dated.all), request: release, hedge, first: 0, more: 1 }
+  withdrawal = Later { date: each(Dated.all), stated: restrict, hedge, first: 0, more: 0 }
+  released = Later { date: each(Dated.all), stated: release, hedge, first: 0, more: 1 }
   compare([release, restrict], each([withdrawal, released], [released, withdrawal]))
 }
 
 test "many agreements of one day keep their written order" {
   changes = List.filled_by(each(200, 201), n => {
     date = if n % 3 == 0 { Dated.last_year } else { :sixth }
-    request = if n % 2 == 0 { Request.off } else { :on }
-    Later { date, request, hedge: none, first: n % 5, more: 0 }
+    stated = if n % 2 == 0 { Stated.off } else { :on }
+    Later { date, stated, hedge: none, first: n % 5, more: 0 }
   })
 
-  compare([Request.on; 5], changes)
+  compare([Stated.on; 5], changes)
 }
 
 const scraps: List<Text> = [
@@ -179,7 +172,7 @@ test "nothing around a mark that can't be read gets into the copy" (
   mark = each("[of]", "[off", "on]", "depois 2027-01-06 off: tudo")
   release = "[depois 2027-01-08 on, com nome: tudo]"
   text = "{jumble(before)}\n\n{mark}\n\n{jumble(after)}\n\n{release}"
-  expect share.shareable_copy(notes_of(text)) == "[...]\n"
+  expect copy_of(text) == "[...]\n"
 }
 
 const transcript_scraps: List<Text> = [

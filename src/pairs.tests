@@ -1,5 +1,5 @@
 // Compares two terms in one interview mark with the same two as separate marks.
-import ./helpers { notes_of, outline, problems }
+import ./helpers { expect_as_protective, notes_of, outline, problems, protection }
 import ./terms { Restriction }
 
 table RecordTerm | written: Str {
@@ -55,14 +55,6 @@ fn among(before: [Around], marks: Str, after: [Around]) -> Text {
   "[fonte: Ana] {above}{marks}{below} b"
 }
 
-// Lists whether each word that isn't part of a mark or a comment has the restriction.
-fn protection(text: Str, restriction: Restriction) -> List<Bool> {
-  notes = notes_of(text)
-  notes.transcript.words
-    .filter(word => word.key == "b")
-    .map(word => notes.standing_of(word).has(restriction))
-}
-
 test "a clear pair is read just as its two marks are" (
   before: Context,
   pair: Pair,
@@ -87,12 +79,7 @@ test "any pair protects at least what its two marks do" (
   second = hedged(pair.terms().1, hedges.1)
   together = among(before, "[{first}{if has_comma { "," } else { "" }} {second}]", after)
   apart = among(before, "[{first}] [{second}]", after)
-  for restriction in Restriction.all {
-    protected = protection(together, restriction)
-    for index, is_protected_apart in protection(apart, restriction) {
-      expect protected[index] or not is_protected_apart
-    }
-  }
+  expect_as_protective(together, apart, ["b"])
 }
 
 test "a lone doubtful closing restricts what a firm one does, and changes nothing else" (
@@ -102,10 +89,10 @@ test "a lone doubtful closing restricts what a firm one does, and changes nothin
   (closing, restriction) =
     each((each("on", "fim do off"), Restriction.off_record), ("com nome", Restriction.unnamed))
   doubtful = among(before, "[{hedged(closing, each(Hedge.question_mark, :talvez))}]", after)
-  firm = protection(among(before, "[{closing}]", []), restriction)
-  unmarked = protection(among(before, "", after), restriction)
+  firm = protection(notes_of(among(before, "[{closing}]", [])), restriction, ["b"])
+  unmarked = protection(notes_of(among(before, "", after)), restriction, ["b"])
 
-  for index, is_protected in protection(doubtful, restriction) {
+  for index, is_protected in protection(notes_of(doubtful), restriction, ["b"]) {
     expect is_protected == (unmarked[index] or (index < before.size and firm[index]))
   }
 }

@@ -1,22 +1,12 @@
 // However an agreement is punctuated, it protects at least what it does when it's written plainly.
-import ./helpers { notes_of }
-import ./terms { Restriction }
+import ./helpers { expect_as_protective }
 
 const interview = "[fonte: Ana]\nR: b c [off, sem nome] tudo d\nR: e [on, com nome]\n"
 const symbols = "!\"#$%&'()*+,-./:;<=>?@[\\]^_`\{|}~«»‘’“”–—…"
 
-fn protection(agreement: Str) -> List<Bool> {
-  notes = notes_of("{interview}[{agreement}]")
-  notes.transcript.words.first_items(5).flat_map(word => {
-    Restriction.all.map(restriction => notes.standing_of(word).has(restriction))
-  })
-}
-
-fn expect_as_protective(written: Str, plain: Str) {
-  protected = protection(written)
-  for index, is_protected_plainly in protection(plain) {
-    expect protected[index] or not is_protected_plainly
-  }
+fn expect_as_plain(written: Str, plain: Str) {
+  spoken: List<Text> = ["b", "c", "tudo", "d", "e"]
+  expect_as_protective("{interview}[{written}]", "{interview}[{plain}]", spoken)
 }
 
 test "a stray symbol between an agreement's parts takes no protection away" {
@@ -31,7 +21,7 @@ test "a stray symbol between an agreement's parts takes no protection away" {
   (before, after) = each((" ", " "), ("", " "), (" ", ""))
   for symbol in symbols.chars {
     written = "{parts[..at].join(" ")}{before}{symbol}{after}{parts[at..].join(" ")}"
-    expect_as_protective(written, parts.join(" "))
+    expect_as_plain(written, parts.join(" "))
   }
 }
 
@@ -40,7 +30,7 @@ test "nor do other symbols in place of its quotation marks" {
   quoted = each("tudo", "d")
   for opening in "'‘«„‹<(*_`".chars {
     for closing in symbols.chars {
-      expect_as_protective("{heading} {opening}{quoted}{closing}", "{heading} \"{quoted}\"")
+      expect_as_plain("{heading} {opening}{quoted}{closing}", "{heading} \"{quoted}\"")
     }
   }
 }

@@ -1,6 +1,4 @@
-import ./helpers { notes_of, problems }
-
-fn copy_of(text: Str) -> Text { shareable_copy(notes_of(text)) }
+import ./helpers { copy_of, problems }
 
 test "what's off the record leaves only a gap" {
   expect copy_of("") == ""

@@ -1,7 +1,6 @@
 // Whatever a transcript's gaps take, its copy says who speaks. These compare generated transcripts
 // with a plain model of the copy, and with what a reader would make of it.
-import ./helpers { notes_of }
-import ./share
+import ./helpers { copy_of }
 
 const cast = "[fonte: Marta Silva][fonte: João Silva][repórter: Ana]\n"
 
@@ -90,7 +89,7 @@ test "the copy matches the model" (turns: Turns) {
     }
   }
 
-  shared = share.shareable_copy(notes_of("{cast}.\n{turns.map(turn => turn.written()).join("")}"))
+  shared = copy_of("{cast}.\n{turns.map(turn => turn.written()).join("")}")
   expect squeezed(shared) == squeezed(items.join(""))
 
   is_protected = turns.any(turn => {
@@ -115,7 +114,7 @@ test "wherever the gaps fall, words stand under their own label, and a withheld 
     for index, piece in pieces { text.add(shown_if(not line.withholds[index + 1], piece)) }
   }
 
-  shared = share.shareable_copy(notes_of(text))
+  shared = copy_of(text)
   var rest = shared.cut_text("w.").1 else panic("the first question is shown")
   for n, line in lines {
     word = ["b{n}", "c{n}"].first_where(each => shared.contains(each)) else continue

@@ -1,7 +1,6 @@
 // Compares the terms and the copy of generated transcripts with a plain model of who may agree to
 // what.
-import ./helpers { notes_of, outline }
-import ./share
+import ./helpers { Stated, copy_of, outline }
 
 type Who = nobody | reporter | marta | joao | stranger
 
@@ -24,17 +23,10 @@ table Maker | written: Str | who: Who {
   joao      | " by João"   | :joao
 }
 
-table Request | mark: Str  | is_about_name: Bool | restricts: Bool {
-  off         | "off"      | false               | true
-  on          | "on"       | false               | false
-  unnamed     | "sem nome" | true                | true
-  named       | "com nome" | true                | false
-}
-
 type Position = Int where 0 <= it <= 7
 type Passage = everything | lines(Position, Position)
 data Remark { start: Start, is_off: Bool, is_unnamed: Bool }
-data Later { request: Request, maker: Maker, passage: Passage }
+data Later { stated: Stated, maker: Maker, passage: Passage }
 type Remarks = List<Remark> where 1 <= it.size <= 8
 type Laters = List<Later> where it.size <= 4
 
@@ -60,7 +52,7 @@ fn hold_interview(remarks: [Remark], has_two: Bool, edit text: Text) -> List<Lin
 
 // Returns true if the agreement changes a line of its passage that `who` said.
 fn Later.covers(self, who: Who, has_two: Bool) -> Bool {
-  if not @request.restricts {
+  if not @stated.restricts {
     return if has_two {
       @maker is not :unstated and who == @maker.who
     } else {
@@ -72,7 +64,7 @@ fn Later.covers(self, who: Who, has_two: Bool) -> Bool {
     or @maker is :unstated
     or who == @maker.who
     or who is :stranger
-    or (who is :nobody and @request is :off)
+    or (who is :nobody and @stated is :off)
 }
 
 fn agree(later: Later, has_two: Bool, edit lines: List<Line>, edit text: Text) {
@@ -82,13 +74,13 @@ fn agree(later: Later, has_two: Bool, edit lines: List<Line>, edit text: Text) {
   }
 
   passage = if later.passage is :everything { "tudo" } else { "\"b{first}\" até \"c{last}\"" }
-  text.add("[depois 6/1/2027 {later.request.mark}{later.maker.written}: {passage}]")
+  text.add("[depois 6/1/2027 {later.stated.mark}{later.maker.written}: {passage}]")
   for edit line in lines[first..last + 1] {
     if not later.covers(line.who, has_two) { continue }
-    if later.request.is_about_name {
-      line.is_unnamed = later.request.restricts
+    if later.stated.is_about_name {
+      line.is_unnamed = later.stated.restricts
     } else {
-      line.is_off = later.request.restricts
+      line.is_off = later.stated.restricts
     }
   }
 }
@@ -104,7 +96,7 @@ fn compare(remarks: [Remark], laters: [Later], has_two: Bool) {
   })
 
   listed = outline(text).words().map(word => "{word}")
-  shared = share.shareable_copy(notes_of(text))
+  shared = copy_of(text)
   for n, line in lines {
     is_off = line.is_off or is_unreadable
     sign = if is_off { "-" } else if line.is_unnamed { "~" } else { "" }
@@ -113,7 +105,7 @@ fn compare(remarks: [Remark], laters: [Later], has_two: Bool) {
   }
 
   // A last question shows which names the copy hides, unless it's restricted itself.
-  closed = share.shareable_copy(notes_of("{text}\nAna: Marta, João?"))
+  closed = copy_of("{text}\nAna: Marta, João?")
   if not closed.ends_with("?\n") { return }
   for (name, source, other) in [("Marta,", Who.marta, Who.joao), ("João?", Who.joao, Who.marta)] {
     is_protected =
@@ -127,10 +119,10 @@ test "the terms and the copy match the model" (remarks: Remarks, laters: Laters,
 }
 
 test "they match for every agreement on a transcript that has every kind of label" {
-  request = each(Request.all)
-  was_restricted = not request.restricts
+  stated = each(Stated.all)
+  was_restricted = not stated.restricts
   remarks =
-    Start.all.map(start => Remark { start, is_off: request is :on, is_unnamed: was_restricted })
+    Start.all.map(start => Remark { start, is_off: stated is :on, is_unnamed: was_restricted })
   passage = if each(true, false) { Passage.everything } else { :lines(each(0..8), each(3, 7)) }
-  compare(remarks, [Later { request, maker: each(Maker.all), passage }], each(true, false))
+  compare(remarks, [Later { stated, maker: each(Maker.all), passage }], each(true, false))
 }

@@ -1,6 +1,5 @@
 // Whatever a transcriber adds to a label, its turn stays with its own speaker.
-import ./helpers { notes_of }
-import ./share
+import ./helpers { copy_of, notes_of, said_in }
 import ./speakers { Speaker }
 import ./words
 
@@ -79,8 +78,6 @@ fn turns_in(text: Str) -> List<(Int, Int, List<Speaker>)> {
   })
 }
 
-fn said_in(text: Str) -> List<Text> { notes_of(text).transcript.words.map(word => word.key) }
-
 test "the turns and their speakers are those of the bare labels" (lines: Lines) {
   bare = turns_in(written(lines.map(line => line.bare())))
   expect bare.size == lines.size
@@ -101,10 +98,10 @@ test "the source above can't release a turn, and its own source can withdraw it"
   is_martas = line.label is :marta | :full_name | :job | :bracketed
   (above, own) = if is_martas { ("João", "Marta") } else { ("Marta", "João") }
   text = "{cast}{own}: b.\n{above}: c.\n{line.heading()}"
-  released = notes_of("{text} [off] segredo [on]\n[depois 6/1/2027 on por {above}: tudo]")
-  expect not share.shareable_copy(released).contains("segredo")
-  withdrawn = notes_of("{text} segredo\n[depois 6/1/2027 off por {own}: tudo]")
-  expect share.shareable_copy(withdrawn).contains("segredo") == (line.label is :ana | :question)
+  released = copy_of("{text} [off] segredo [on]\n[depois 6/1/2027 on por {above}: tudo]")
+  expect not released.contains("segredo")
+  withdrawn = copy_of("{text} segredo\n[depois 6/1/2027 off por {own}: tudo]")
+  expect withdrawn.contains("segredo") == (line.label is :ana | :question)
 }
 
 table Scrap | written: Str {
