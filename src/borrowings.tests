@@ -1,3 +1,4 @@
+import ./cast { two_sources }
 import ./helpers { notes_of }
 
 fn taken_off_record(draft_text: Str, notes_text: Str) -> List<Text> {
@@ -98,12 +99,10 @@ test "a parenthesis that's never closed begins no comment and no insertion" {
   ).is_empty()
 }
 
-const cast = "[fonte: Marta]\n[fonte: João]\n[repórter: Ana]\n"
-
 test "in a transcript, a longer run excuses only what the same known source said" {
   restricted = each("Marta:", "João:", "Ana:", "R:", "Falante 3:", "")
   looser = each("Marta:", "João:", "Ana:", "R:", "Falante 3:")
-  notes = "{cast}{restricted} [off] b c d e [on]\n{looser} f b c d e"
+  notes = "{two_sources}{restricted} [off] b c d e [on]\n{looser} f b c d e"
   is_excused = restricted == looser and looser is "Marta:" | "João:"
   expect taken_off_record("f b c d e", notes).is_empty() == is_excused
 }
@@ -115,10 +114,10 @@ test "that source has to have said all of both" {
     "Marta: [off] b c d e [on]\nJoão: g\nmarta: f b c d e",
     "Marta: [off] b c d e [on]\nJoão: [off] b c d e [on]\nMarta: f b c d e",
   )
-  expect taken_off_record("f b c d e", cast + notes) == ["b c d e"]
+  expect taken_off_record("f b c d e", two_sources + notes) == ["b c d e"]
 }
 
 test "another source's longer run doesn't get in the way of the excuse" {
-  notes = "{cast}João: g f b c d e\nMarta: [off] h b c d e [on]\nMarta: f b c d e"
+  notes = "{two_sources}João: g f b c d e\nMarta: [off] h b c d e [on]\nMarta: f b c d e"
   expect taken_off_record("g f b c d e", notes).is_empty()
 }

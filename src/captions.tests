@@ -1,10 +1,9 @@
+import ./cast { two_sources }
 import ./helpers { copy_of }
-
-const cast = "[fonte: Marta da Silva, diretora de compras][fonte: João Silva][repórter: Ana]\n"
 
 // Returns the copy of `body`, after the answer that's above it.
 fn copy_below(body: Str) -> Text {
-  copy_of("{cast}João: b.{body}").trim_prefix("João: b.").trim_suffix("\n")
+  copy_of("{two_sources}João: b.{body}").trim_prefix("João: b.").trim_suffix("\n")
 }
 
 test "a caption has the name or role as its label writes it, and nothing else of the label" {

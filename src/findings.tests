@@ -1,3 +1,4 @@
+import ./cast { two_sources }
 import ./helpers { notes_of }
 import ./listing
 
@@ -40,7 +41,7 @@ test "beside means in the same paragraph, or within thirty words" {
 // Returns each report's first line, for a draft that has the quotation and then `named`.
 fn reports(transcript: Str, named: Str) -> List<Text> {
   draft = Draft("b c d e, {named}")
-  notes = notes_of("[fonte: Marta Silva][fonte: João Silva Pires][repórter: Ana]\n{transcript}")
+  notes = notes_of("{two_sources}{transcript}")
   find(draft, notes, 4).map(finding => {
     shown = listing.show_finding(finding, "draft", draft, "notes", notes)
     shown.cut_text(" named beside").0.replace("draft:1: ", "").replace(" (line 1)", "")

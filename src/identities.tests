@@ -1,4 +1,5 @@
 // Whose turn a line begins, for any label that's made of the words of one speaker's mark.
+import ./cast { ana }
 import ./helpers { copy_of, notes_of, problems }
 import ./share
 import ./speakers { Speaker }
@@ -31,8 +32,7 @@ fn compare(parts: [Part], is_source: Bool, is_decorated: Bool = false) {
 
   name = parts.map(part => part.written).join(" ")
   label = if is_decorated { "0:15 {name} (rindo):" } else { "{name}:" }
-  text =
-    "[fonte: João][fonte: Rui][repórter: Ana][{heading}: {listed}]\nTita: b.\nJoão: c.\n{label}"
+  text = "[fonte: João][fonte: Rui]{ana}[{heading}: {listed}]\nTita: b.\nJoão: c.\n{label}"
   is_hers = parts.any(part => part.identifies)
 
   expected: List<Speaker> = if is_hers { [owner] } else { [:unknown, :source(0)] }
@@ -63,29 +63,29 @@ test "so it is for a long label that doesn't identify her" {
 
 test "a label that identifies one speaker, and may be another's too, is neither's" {
   entry = each("Marta Silva", "dona Marta Silva")
-  cast = "[fonte: Tita, {entry}][fonte: João Silva][repórter: Ana]\n"
-  expect problems("{cast}João Silva: b.\n{entry}: c").is_empty()
-  expect problems("{cast}Silva: b") == [:unknown_speaker]
+  marks = "[fonte: Tita, {entry}][fonte: João Silva]{ana}\n"
+  expect problems("{marks}João Silva: b.\n{entry}: c").is_empty()
+  expect problems("{marks}Silva: b") == [:unknown_speaker]
 }
 
 test "but describing one source by another's name takes neither his label nor his agreements" {
-  cast = "[fonte: Marta, assessora de João Pires][fonte: João Pires][repórter: Ana]\n"
-  text = "{cast}Marta: b.\n{each("João", "João Pires")}: c. [depois 6/1/2027 off por João: tudo]"
+  marks = "[fonte: Marta, assessora de João Pires][fonte: João Pires]{ana}\n"
+  text = "{marks}Marta: b.\n{each("João", "João Pires")}: c. [depois 6/1/2027 off por João: tudo]"
   expect problems(text).is_empty()
   expect copy_of(text) == "Marta: b.\n[...]\n"
 }
 
 test "a name from an entry that begins in lower case is no label of hers by itself" {
-  cast = "[fonte: Tita, dona Marta Figueiredo, advogada da Alfa][fonte: João][repórter: Ana]\n"
+  marks = "[fonte: Tita, dona Marta Figueiredo, advogada da Alfa][fonte: João]{ana}\n"
   (label, speaker) = each(
     (each("Marta", "dona Marta", "Marta Figueiredo", "Alfa"), Speaker.unknown),
     (each("Dona Marta Figueiredo", "dona Tita", "Tita da Alfa"), Speaker.source(0)),
   )
-  expect notes_of("{cast}João: b.\n{label}: c").transcript.turns[1].label.speaker == speaker
+  expect notes_of("{marks}João: b.\n{label}: c").transcript.turns[1].label.speaker == speaker
 }
 
 test "an agreement may name her by any of her names, even one that's no label of hers" {
-  text = "[fonte: Tita, Marta Silva][repórter: Ana]\nAna: b\nTita: c [depois 6/1/2027 off por Marta: tudo]"
+  text = "[fonte: Tita, Marta Silva]{ana}\nAna: b\nTita: c [depois 6/1/2027 off por Marta: tudo]"
   expect copy_of(text) == "Ana: b\n[...]\n"
 }
 
@@ -101,8 +101,8 @@ test "every way of shortening a name is its speaker's label, if it keeps more th
   kept = full_name.words().map(word => "{word}").filter(_ => each(true, false))
   has_name =
     kept.any(word => word.size > 2 and word is not "Dra." | "Sr." | "dona" | "dos" | "van" | "der")
-  cast = "[fonte: João][repórter: Ana][fonte: {full_name}]\n"
-  notes = notes_of("{cast}João: b.\n{kept.join(" ")}: [sem nome] c [com nome]\nAna: João?")
+  marks = "[fonte: João]{ana}[fonte: {full_name}]\n"
+  notes = notes_of("{marks}João: b.\n{kept.join(" ")}: [sem nome] c [com nome]\nAna: João?")
 
   expect notes.transcript.turns.any(turn => turn.possible_speakers == [:source(1)]) == has_name
   if has_name {
@@ -113,14 +113,14 @@ test "every way of shortening a name is its speaker's label, if it keeps more th
 }
 
 test "a little word has to be from her own mark, and doesn't make a label hers by itself" {
-  cast = "[fonte: Sr. João dos Reis][fonte: Marta, Secretaria de Educação, sala 2][repórter: Ana]\n"
+  marks = "[fonte: Sr. João dos Reis][fonte: Marta, Secretaria de Educação, sala 2]{ana}\n"
   label =
     each("Marta dos", "Sr. Marta", "Marta 2", "De", "de Educação", "Secretaria de Educação de Reis")
-  expect notes_of("{cast}João: b.\n{label}: c").transcript.turns
+  expect notes_of("{marks}João: b.\n{label}: c").transcript.turns
     .all(turn => turn.label.speaker != :source(1))
 }
 
 test "an agreement may shorten her name as a label does" {
-  text = "[fonte: Maria de Fátima da Silva][repórter: Ana]\nMaria: b [depois 6/1/2027 off por Maria da Silva: tudo]"
+  text = "[fonte: Maria de Fátima da Silva]{ana}\nMaria: b [depois 6/1/2027 off por Maria da Silva: tudo]"
   expect problems(text).is_empty()
 }

@@ -1,45 +1,42 @@
 // Tries agreements that say who made them.
+import ./cast { marta, one_source, two_sources }
 import ./helpers { copy_of, outline, problems }
 import ./warnings { Problem }
 
-const marta = "[fonte: Marta Silva, diretora de compras]\n"
-const joao = "[fonte: João Silva]\n"
-const ana = "[repórter: Ana Lima]\n"
-
 test "an agreement may name its source in any way that a label can" {
-  by = each(" por", ", POR", " by") + each(" Marta", " marta silva", " diretora de compras")
-  text = "{marta}{joao}{ana}Marta: b c\nJoão: d [depois 6/1/2027 off{by}: \"b\"]"
+  by = each(" por", ", POR", " by") + each(" Marta", " marta da silva", " diretora de compras")
+  text = "{two_sources}Marta: b c\nJoão: d [depois 6/1/2027 off{by}: \"b\"]"
   expect outline(text) == "marta -b c joao d"
   expect problems(text).is_empty()
 }
 
 test "it can't be read unless the name fits just one source, who has an answer" {
   name = each("", "Zé", "Ana", "Silva", "João", "Marta e João", "Marta, sem nome", "Marta talvez")
-  text = "{marta}{joao}{ana}Ana: b\nMarta: c [depois 6/1/2027 on por {name}: \"c\"]"
+  text = "{two_sources}Ana: b\nMarta: c [depois 6/1/2027 on por {name}: \"c\"]"
   expect outline(text).starts_with("-ana -b -marta -c")
   expect problems(text).has(:unreadable_mark)
 }
 
 test "R: is an answer of the only source, but of neither of two" {
   withdrawal = `R: b [depois 6/1/2027 off por Marta: "b"]`
-  expect problems("{marta}{ana}{withdrawal}").is_empty()
-  expect problems("{marta}{joao}{ana}{withdrawal}").has(:unreadable_mark)
+  expect problems("{one_source}{withdrawal}").is_empty()
+  expect problems("{two_sources}{withdrawal}").has(:unreadable_mark)
 }
 
 test "nor can it be read in notes that aren't a transcript" {
-  expect problems(marta + `R: b [depois 6/1/2027 off por Marta: "b"]`) == [:unreadable_mark]
+  expect problems("{marta}\nR: b [depois 6/1/2027 off por Marta: \"b\"]") == [:unreadable_mark]
 }
 
 test "a doubt about the name releases nothing" {
-  text = "{marta}{ana}Marta: [off] b [on] [depois 6/1/2027 on por Marta{each("?", " (?)")}: tudo]"
+  text = "{one_source}Marta: [off] b [on] [depois 6/1/2027 on por Marta{each("?", " (?)")}: tudo]"
   expect outline(text) == "marta -b"
   expect problems(text) == [:hedged_agreement]
 }
 
 test "a transcript's agreement is noticed without its brackets, even if it has a name and no date" {
-  expect problems("{marta}{ana}Marta: b.\ndepois off por Marta: tudo") == [:unreadable_mark]
-  expect problems("{marta}R: b.\ndepois off por Marta: tudo").is_empty()
-  expect problems("{marta}{ana}Marta: Later on by email.{each("", "\nAna: b")}").is_empty()
+  expect problems("{one_source}Marta: b.\ndepois off por Marta: tudo") == [:unreadable_mark]
+  expect problems("{marta}\nR: b.\ndepois off por Marta: tudo").is_empty()
+  expect problems("{one_source}Marta: Later on by email.{each("", "\nAna: b")}").is_empty()
 }
 
 const all_off = "b\nAna: c?\nMarta: d.\nJoão: e.\nR: f.\nFalante 3: g.\nMarta: h. [on]\n"
@@ -53,7 +50,7 @@ fn free_words(text: Str) -> Text {
 }
 
 test "among several sources, a release frees only its own source's answers" {
-  text = "{marta}{joao}{ana}[off] {all_off}"
+  text = "{two_sources}[off] {all_off}"
   whole = each("tudo", `"b" até "h"`)
   expect free_words("{text}[depois 6/1/2027 on por Marta: {whole}]") == "d h"
   expect free_words("{text}[depois 6/1/2027 on por João: {whole}]") == "e"
@@ -69,53 +66,52 @@ test "it warns if it has no name, or none of its passage is that source's" {
       Problem.release_of_other_speaker,
     ),
   )
-  text = "{marta}{joao}{ana}[off] {all_off}[depois 6/1/2027 {rest}]"
+  text = "{two_sources}[off] {all_off}[depois 6/1/2027 {rest}]"
   expect free_words(text) == ""
   expect problems(text) == [:unknown_speaker, :unknown_speaker, problem]
   expect problem.message.contains("speaker")
 }
 
 test "so it does if that source's only answer is below it" {
-  text = "{marta}{joao}{ana}[off] João: b [depois 6/1/2027 on por Marta: tudo]\nMarta: c [on]"
+  text = "{two_sources}[off] João: b [depois 6/1/2027 on por Marta: tudo]\nMarta: c [on]"
   expect free_words(text) == ""
   expect problems(text) == [:release_of_other_speaker]
 }
 
 test "the only source's release frees all but unknown speakers' answers" {
-  text = "{marta}{ana}[off] {all_off}[depois 6/1/2027 on{each("", " por Marta")}: tudo]"
+  text = "{one_source}[off] {all_off}[depois 6/1/2027 on{each("", " por Marta")}: tudo]"
   expect free_words(text) == "b c d f h"
 }
 
 test "a name that may be a wrapped word doesn't hand one source's words to another" {
-  text = "{marta}{joao}{ana}Marta: [off] b.\n{each("João", "Falante 3")}: cc\nmarta: d [on]"
+  text = "{two_sources}Marta: [off] b.\n{each("João", "Falante 3")}: cc\nmarta: d [on]"
   expect free_words("{text} [depois 6/1/2027 on por Marta: tudo]") == "b"
   expect free_words("{text} [depois 6/1/2027 on por Marta: tudo]".replace("cc", "cc.")) == "b d"
 }
 
 test "a request below a release stops it only if it's about words that it would free" {
-  interview = "{marta}{joao}{ana}[off] Marta: b\nJoão: c [on]\n"
+  interview = "{two_sources}[off] Marta: b\nJoão: c [on]\n"
   expect free_words("{interview}[depois 6/1/2027 on por Marta: tudo] (pediu off)") == "b"
   expect free_words("{interview}[depois 6/1/2027 on por João: tudo] (pediu off)") == ""
   expect problems("{interview}[depois 6/1/2027 on por João: tudo] (off)").has(:undoes_mark_below)
 }
 
-const open_interview =
-  "{marta}{joao}{ana}b\nAna: c?\nMarta: d.\nJoão: e.\nR: f.\nAna: g?\nEle: h.\n"
+const open_interview = "{two_sources}b\nAna: c?\nMarta: d.\nJoão: e.\nR: f.\nAna: g?\nEle: h.\n"
 
 test "a source's restriction of everything covers their answers and every unknown speaker's" {
   expect free_words("{open_interview}[depois 6/1/2027 sem nome por Marta: tudo]") == "b c e g"
   expect free_words("{open_interview}[depois 6/1/2027 off por Marta: tudo]") == "c e g"
   expect free_words("{open_interview}[depois off? por João: tudo]") == "c d g"
-  expect free_words("{marta}{ana}[depois 6/1/2027 off por Marta: tudo] b\nAna: c\nR: d") == "c"
+  expect free_words("{one_source}[depois 6/1/2027 off por Marta: tudo] b\nAna: c\nR: d") == "c"
 }
 
 test "it doesn't end at a line that may be wrapped" {
-  text = "{marta}{joao}{ana}Marta: b\n{each("joão", "ana")}: c.\nJoão: d"
+  text = "{two_sources}Marta: b\n{each("joão", "ana")}: c.\nJoão: d"
   expect free_words("{text} [depois 6/1/2027 off por Marta: tudo]") == "d"
 }
 
 test "it leaves no gap above the first label if nothing is said there" {
-  text = "{marta}{ana}\nAna: b\nMarta: c\n[depois 6/1/2027 off por Marta: tudo]"
+  text = "{one_source}\nAna: b\nMarta: c\n[depois 6/1/2027 off por Marta: tudo]"
   expect copy_of(text) == "Ana: b\n[...]\n"
 }
 
@@ -128,7 +124,7 @@ test "any other restriction covers its passage, whoever speaks" {
 }
 
 test "each half of a pair follows its own rule" {
-  text = "{marta}{joao}{ana}[off] Ana: b\nMarta: c\nR: d\nJoão: e [on]"
+  text = "{two_sources}[off] Ana: b\nMarta: c\nR: d\nJoão: e [on]"
   expect outline("{text} [depois 6/1/2027 on, sem nome por Marta: tudo]")
     == "-ana -b ~marta ~c -r -d -joao -e"
   expect outline("{open_interview}[depois 6/1/2027 on, sem nome: tudo]").starts_with("~b ~ana ~c")

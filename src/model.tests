@@ -1,4 +1,5 @@
 // Compares all three commands' logic with a plain model of the spec, on generated interviews.
+import ./cast { two_sources }
 import ./drafts { Draft }
 import ./findings
 import ./helpers { Stated, copy_of, notes_of, outline }
@@ -199,10 +200,10 @@ test "no jumble in a transcript lets one source release another's secret" (
 ) {
   (above, below) = (transcript_jumble(before), transcript_jumble(after))
   label = each("João:", "Falante 3:", "R:", "João: b\nmarta:", "0:15 João (b c d):")
-  cast = "[fonte: Marta] [fonte: João] [repórter: Ana]\nMarta: c"
   release =
     "[depois 2027-01-08 on por Marta: {each("tudo", `"c" até "segredo"`, `resposta "segredo"`)}]"
-  notes = notes_of("{cast}{above}\n\n{label} [off] o segredo [on]\n\n{below}\n\n{release}")
+  notes =
+    notes_of("{two_sources}Marta: c{above}\n\n{label} [off] o segredo [on]\n\n{below}\n\n{release}")
   expect not share.shareable_copy(notes).contains("segredo")
   expect findings.find(Draft("“segredo”"), notes, 4).any(finding => finding.breach is :off_record)
 }

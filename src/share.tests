@@ -1,3 +1,4 @@
+import ./cast { marta, one_source, two_sources }
 import ./helpers { copy_of, problems }
 
 test "what's off the record leaves only a gap" {
@@ -67,8 +68,6 @@ test "wherever the terms change, the copy loses each name and keeps all else" {
     == "[sem nome] d [com nome] b [nome]. [nome], c"
 }
 
-const cast = "[fonte: Marta]\n[repórter: Ana]\n"
-
 test "in a transcript, a gap just before a turn ends its line" {
   withdrawn = each(
     "[off] Marta: b\n[on] ",
@@ -78,20 +77,20 @@ test "in a transcript, a gap just before a turn ends its line" {
     `Marta: b [depois 6/1/2027 off: resposta "b"]` + "\n",
   )
   turn = each("Ana: c", "[00:12:30] Ana: c", "- P: c")
-  expect copy_of("{cast}{withdrawn}{turn}") == "[...]\n{turn}\n"
+  expect copy_of("{one_source}{withdrawn}{turn}") == "[...]\n{turn}\n"
 }
 
 test "so it does before a turn that's not for attribution" {
-  expect copy_of("{cast}[off] Ana: b\n[on, sem nome] Marta: c")
+  expect copy_of("{one_source}[off] Ana: b\n[on, sem nome] Marta: c")
     == "[...]\n[sem nome] [nome]: c [com nome]\n"
 }
 
 test "a gap within a turn doesn't, and nor does any in other notes" {
-  expect copy_of("{cast}Marta: [off] b\n[on] c\nAna: d") == "Marta: [...] c\nAna: d\n"
-  expect copy_of("[fonte: Marta]\n[off] R: b\n[on] P: c") == "[...] P: c\n"
+  expect copy_of("{one_source}Marta: [off] b\n[on] c\nAna: d") == "Marta: [...] c\nAna: d\n"
+  expect copy_of("{marta}\n[off] R: b\n[on] P: c") == "[...] P: c\n"
 }
 
-const roll_call = "{cast}[fonte: João]\nCom Marta e João.\nAna: b\nMarta: c\nJoão: d\nR: e\nAna: f"
+const roll_call = "{two_sources}Com Marta e João.\nAna: b\nMarta: c\nJoão: d\nR: e\nAna: f"
 
 test "words that are not for attribution hide the names of whoever may have said them" {
   (quoted, heading) = each(
@@ -112,21 +111,19 @@ test "words above the first label, or from an unknown speaker, hide every source
 }
 
 test "a label that's not for attribution hides no name by itself" {
-  expect copy_of("{cast}[fonte: João]\nMarta: [sem nome] b\n[00:01] João: [com nome] c")
+  expect copy_of("{two_sources}Marta: [sem nome] b\n[00:01] João: [com nome] c")
     == "[nome]: [sem nome] b\n[00:01] João: [com nome] c\n"
 }
 
 test "words below a name that may be a wrapped word protect both sources" {
-  expect copy_of("{cast}[fonte: João]\nJoão: b\nmarta: [sem nome] c")
+  expect copy_of("{two_sources}João: b\nmarta: [sem nome] c")
     == "[nome]: b\n[nome]: [sem nome] c [com nome]\n"
 }
-
-const two_sources = "[fonte: Marta Reis, diretora de compras][fonte: João][repórter: Ana]\n"
 
 test "a protected name is hidden even if it touches its label's time" {
   time = each("0:15", "(rindo) 00:12:30", "0:15\u{200b}")
   (label, hidden) = each(
-    (each("Marta", "MARTA REIS", "marta", "diretora de compras"), "[nome]"),
+    (each("Marta", "MARTA DA SILVA", "marta", "diretora de compras"), "[nome]"),
     ("Marta (?)", "[nome] (?)"),
     ("João", "João"),
   )
@@ -137,14 +134,13 @@ test "a protected name is hidden even if it touches its label's time" {
 test "a name that touches any other digits is part of another word" {
   expect copy_of("{two_sources}Marta: [sem nome] 0:15Marta b")
     == "[nome]: [sem nome] 0:15Marta b [com nome]\n"
-  expect copy_of("[fonte: Marta]\n0:15Marta: [sem nome] b")
-    == "0:15Marta: [sem nome] b [com nome]\n"
+  expect copy_of("{marta}\n0:15Marta: [sem nome] b") == "0:15Marta: [sem nome] b [com nome]\n"
 }
 
 test "hiding a name that runs into a label, or out of one, leaves its line and its colon" {
   (said, hidden) = each(
-    ("Ana: E você, Marta?\n[00:01] Reis:", "Ana: E você, [nome]?\n[00:01] [nome]:"),
-    ("Marta: Reis.", "[nome]: [nome]."),
+    ("Ana: E você, Marta?\n[00:01] da Silva:", "Ana: E você, [nome]?\n[00:01] [nome]:"),
+    ("Marta: da Silva.", "[nome]: [nome]."),
   )
   expect copy_of("{two_sources}{said} [sem nome] b") == "{hidden} [sem nome] b [com nome]\n"
 }

@@ -1,8 +1,7 @@
 // Whatever a transcript's gaps take, its copy says who speaks. These compare generated transcripts
 // with a plain model of the copy, and with what a reader would make of it.
+import ./cast { two_sources }
 import ./helpers { copy_of }
-
-const cast = "[fonte: Marta Silva][fonte: João Silva][repórter: Ana]\n"
 
 // `caption` is for a gap that takes the whole label. Every line ends with a full stop.
 table Label | written: Str       | name: Str | caption: Str     | may_be_martas: Bool {
@@ -89,7 +88,7 @@ test "the copy matches the model" (turns: Turns) {
     }
   }
 
-  shared = copy_of("{cast}.\n{turns.map(turn => turn.written()).join("")}")
+  shared = copy_of("{two_sources}.\n{turns.map(turn => turn.written()).join("")}")
   expect squeezed(shared) == squeezed(items.join(""))
 
   is_protected = turns.any(turn => {
@@ -107,7 +106,7 @@ type TornLines = List<Torn> where 1 <= it.size <= 4
 test "wherever the gaps fall, words stand under their own label, and a withheld turn has none" (
   lines: TornLines,
 ) {
-  var text = "{cast}Ana: w."
+  var text = "{two_sources}Ana: w."
   for n, line in lines {
     text.add(shown_if(not line.withholds[0], "\n"))
     pieces = line.label.written.words().map(word => "{word} ") + [":", " b{n}", " c{n}", "."]

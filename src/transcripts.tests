@@ -1,5 +1,6 @@
 // Compares the terms and the copy of generated transcripts with a plain model of who may agree to
 // what.
+import ./cast { one_source, two_sources }
 import ./helpers { Stated, copy_of, outline }
 
 type Who = nobody | reporter | marta | joao | stranger
@@ -86,8 +87,7 @@ fn agree(later: Later, has_two: Bool, edit lines: List<Line>, edit text: Text) {
 }
 
 fn compare(remarks: [Remark], laters: [Later], has_two: Bool) {
-  var text =
-    "[fonte: Marta Silva]{if has_two { "[fonte: João Silva]" } else { "" }}[repórter: Ana]\n"
+  var text: Text = if has_two { two_sources } else { one_source }
   var lines = hold_interview(remarks, has_two, edit text)
   for later in laters { agree(later, has_two, edit lines, edit text) }
 

@@ -1,10 +1,8 @@
 // Whatever a transcriber adds to a label, its turn stays with its own speaker.
+import ./cast { two_sources }
 import ./helpers { copy_of, notes_of, said_in }
 import ./speakers { Speaker }
 import ./words
-
-const cast =
-  "[fonte: Marta da Silva, diretora de compras][fonte: João Silva Pires][repórter: Ana Lima]\n"
 
 // `other` is a speaker whom the label doesn't name.
 table Label | first: Str | rest: Str     | other: Str {
@@ -65,7 +63,7 @@ fn Line.heading(self, extra: Str = "") -> Text {
 }
 
 fn written(lines: [Line]) -> Text {
-  cast
+  two_sources
     + lines.map(line => "{line.heading()} b{if line.ends_sentence { "." } else { "" }}\n").join("")
 }
 
@@ -97,7 +95,7 @@ test "a comment that doubts its label or names another speaker makes the speaker
 test "the source above can't release a turn, and its own source can withdraw it" (line: Line) {
   is_martas = line.label is :marta | :full_name | :job | :bracketed
   (above, own) = if is_martas { ("João", "Marta") } else { ("Marta", "João") }
-  text = "{cast}{own}: b.\n{above}: c.\n{line.heading()}"
+  text = "{two_sources}{own}: b.\n{above}: c.\n{line.heading()}"
   released = copy_of("{text} [off] segredo [on]\n[depois 6/1/2027 on por {above}: tudo]")
   expect not released.contains("segredo")
   withdrawn = copy_of("{text} segredo\n[depois 6/1/2027 off por {own}: tudo]")
@@ -135,7 +133,7 @@ test "up to three words with a capital and a colon begin a turn, wherever parent
   more = each("", "x", "Silva 2")
   line =
     "{punctuation(before)}{first} {punctuation(between)}{more}{punctuation(after)}: b{jumble(rest)}"
-  expect turns_in("{cast}João: b.\n{line}").any(turn => turn.0 == 3)
+  expect turns_in("{two_sources}João: b.\n{line}").any(turn => turn.0 == 3)
 }
 
 test "a time makes a turn just where one in brackets does, and is otherwise words" (
@@ -144,7 +142,7 @@ test "a time makes a turn just where one in brackets does, and is otherwise word
 ) {
   if time is :untimed { return }
   rest = "{time.gap} {each("", "Marta", "marta", "Obs", "(Marta)")}{jumble(scraps.filter(scrap => scrap is not :time))}: c"
-  above = "{cast}João: b{each("", ".")}\n{each("", "- ", "[off] ")}"
+  above = "{two_sources}João: b{each("", ".")}\n{each("", "- ", "[off] ")}"
   (plain, bracketed) = ("{above}{time.digits}{rest}", "{above}[{time.digits}]{rest}")
   expect turns_in(plain) == turns_in(bracketed)
 
