@@ -1,7 +1,8 @@
 // Whatever else a [fonte] mark has, and in whatever order, each of its entries is protected.
+import ./cast { joao, marta }
 import ./drafts { Draft }
 import ./findings
-import ./helpers { notes_of }
+import ./helpers { notes_of, outline, problems, speakers_in }
 import ./names
 import ./share
 
@@ -66,4 +67,18 @@ test "a dash, a slash or a bar separates nothing without a space on each side" {
   joint = each("{symbol}", " {symbol}", "{symbol} ")
   expect names.parse("fonte: Marta, ex{joint}vereadora")
     == names.parse("fonte: Marta, ex vereadora")
+}
+
+test "a reporter's mark is written as a source's is, wherever it stands, and isn't shown" {
+  mark = "[{each("repórter", "REPÓRTER", "repo\u{301}rter", " Reporter ")}: Ana Lima, Aninha]"
+  text = each("{mark}{marta}\n{joao}\nAninha: b", "{marta}\nAninha: b {joao}\n{mark}")
+  expect speakers_in(text) == [:reporter]
+  expect outline(text) == "aninha b"
+  expect problems(text).is_empty()
+}
+
+test "one that gives no name, or hides a restriction, can't be read" {
+  expect problems(
+    each("[repórter]", "[repórter: ?]", "[repórter?: Ana]", "[repórter: Ana, em off]")
+  ) == [:unreadable_mark]
 }

@@ -2,6 +2,7 @@
 import time { Date }
 import ./notes { Notes }
 import ./share
+import ./speakers { Speaker }
 import ./terms { Restriction }
 import ./warnings { Problem }
 import ./words
@@ -48,6 +49,10 @@ pub fn expect_as_protective(text: Str, other: Str, keys: [Text]) {
       expect protected[index] or not is_protected_in_other
     }
   }
+}
+
+pub fn speakers_in(text: Str) -> List<Speaker> {
+  notes_of(text).transcript.turns.map(turn => turn.label.speaker)
 }
 
 // The terms that a generated mark may state.

@@ -1,3 +1,4 @@
+import ./cast { two_sources }
 import ./helpers { notes_of, outline, problems }
 
 test "a restriction without square brackets is still a restriction" {
@@ -179,4 +180,23 @@ test "depois with only a date, or with other numbers, isn't an agreement" {
     "Later on we left.",
   )
   expect problems(text).is_empty()
+}
+
+test "a request in a label is about its own turn, or in a question, the answer above too" {
+  above = "{two_sources}João: b\n"
+  expect outline("{above}(em off) Marta: c") == "joao b -em -off -marta -c"
+  expect outline("{above}Marta (pediu anonimato): c") == "joao b ~marta ~pediu ~anonimato ~c"
+  expect outline("{above}Ana (em off): c") == "-joao -b -ana -em -off -c"
+}
+
+test "an opening mark cancels it, unless the label's name comes between them" {
+  above = "{two_sources}João: b\n"
+  expect outline("{above}Ana (em off): [off] c [on] d") == "joao b ana em off -c d"
+  expect outline("{above}(em off) [off] Ana: c [on] d") == "joao b em off -ana -c d"
+  expect outline("{above}(em off) Ana: [off] c [on] d") == "-joao -b -em -off -ana -c d"
+}
+
+test "a doubt in a reporter's turn reaches the answer above it, across the next label" {
+  text = "{two_sources}Marta: b\nJoão: c\nAna: Foi em off?\n[00:01] João: [off] d [on] e"
+  expect outline(text) == "marta b -joao -c -ana -foi -em -off -00 -01 -joao -d e"
 }

@@ -1,4 +1,5 @@
 // Wherever an editor wraps a sentence, its words keep the protection that they have on one line.
+import ./cast { marta, one_source }
 import ./drafts { Draft }
 import ./findings
 import ./helpers { notes_of, outline, problems }
@@ -58,4 +59,22 @@ test "words that may be in another answer, below a doubtful label, release nothi
   text = "R: [off] b\npergunta: c.\nR: c d [on] [depois 6/1/2027 on: resposta \"c\"]"
   expect outline(text) == "r -b -pergunta -c -r -c -d"
   expect problems(text) == [:ambiguous_release]
+}
+
+test "a line that may be wrapped ends a release of an answer, but not a restriction" {
+  line = each("Ele disse", "marta", "joão", "diretora de compras", "repórter")
+  above = "{marta}\n[repórter: João]\nJoão: b?\nMarta:"
+  withdrawal = `[depois 6/1/2027 off: resposta "c"]`
+  release = `[depois 6/1/2027 on: resposta "c"]`
+  expect outline("{above} c\n{line}: d\nJoão: e {withdrawal}").ends_with("-d joao e")
+  expect outline("{above} c\n{line}: d [off?]").starts_with("joao b -marta -c")
+  released = outline("{above} [off] c\n{line}: d [on] {release}")
+  expect released.starts_with("joao b marta c -") and released.ends_with(" -d")
+}
+
+test "an unknown speaker's answer can be withdrawn even if it's the first turn" {
+  rest = "Falante 2: c\nAna: d" + `[depois 6/1/2027 off: resposta "c"]`
+  expect outline("{one_source}{rest}") == "-falante -2 -c ana d"
+  expect outline("{one_source}b\n\n{rest}") == "b -falante -2 -c ana d"
+  expect outline("{one_source}b\n{rest}") == "-b -falante -2 -c ana d"
 }

@@ -73,7 +73,7 @@ fn Turn.items(self) -> List<Text> {
   items + [if @shows_end { ".\n" } else { "[...]" }]
 }
 
-// Leaves out spaces, and the names, since transcripts.tests says which are hidden.
+// Leaves out spaces, and the names, since who_agreed_model.tests says which are hidden.
 fn squeezed(text: Str) -> Text {
   text.replace(" ", "").replace("Marta", "[nome]").replace("JOÃO", "[nome]").trim()
 }

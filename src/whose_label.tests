@@ -1,9 +1,69 @@
-// Whose turn a line begins, for any label that's made of the words of one speaker's mark.
-import ./cast { ana }
-import ./helpers { copy_of, notes_of, problems }
+// Whose turn a label begins.
+import ./cast { ana, marta, one_source, two_sources }
+import ./helpers { copy_of, notes_of, problems, said_in, speakers_in }
 import ./share
 import ./speakers { Speaker }
+import ./words
 
+test "a label is any words that all name one speaker, or a role" {
+  (name, speaker) = each(
+    (
+      each(
+        "Marta",
+        "marta",
+        "MARTA DA SILVA",
+        "Tita",
+        "Marta Silva",
+        "Marta (diretora de compras)",
+      ),
+      Speaker.source(0),
+    ),
+    (each("João", "Joao Silva", "Pires"), Speaker.source(1)),
+    (each("Ana", "Lima", "Repórter", "reporter", "P", "Question"), Speaker.reporter),
+  )
+  before = each("", "  ", "[00:12:30] ", "(00:12) ", "- ", "00:12:30 ", "0:15 - ", "0:15")
+  after = each("", " ", " (00:12:30)", " [risos]")
+  text = "{two_sources}P: b.\n{before}{name}{after}: c: d"
+  expect speakers_in(text) == [:reporter, speaker]
+  expect said_in(text).join(" ") == "b c d"
+  expect problems(text).is_empty()
+  expect notes_of(text).transcript.turns[1].span.of(text) == "{before}{name}{after}: c: d".trim()
+}
+
+test "the speaker is unknown if the label fits several, or is R: among several sources" {
+  text = "{two_sources}[repórter: Rui Pires]\n{each("Silva", "Pires", "R", "Answer")}: b"
+  expect speakers_in(text) == [:unknown]
+  expect said_in(text).join(" ") == "b"
+  expect problems(text) == [:unknown_speaker]
+  expect speakers_in("{one_source}R: b\nSilva: c") == [:source(0), :source(0)]
+  expect speakers_in("{one_source}[repórter: Ana Reis]\nAna: b") == [:reporter]
+}
+
+test "so it is if a name is also a role" {
+  expect speakers_in("[fonte: Rui, repórter]{ana}\nRepórter: b") == [:unknown]
+  expect speakers_in("[fonte: P]{ana}\nP: b") == [:unknown]
+  expect speakers_in("{marta}\n[repórter: A]A: b") == [:unknown]
+}
+
+test "any other short heading with a capital begins an unknown speaker's answer, and still counts" {
+  heading = each("Falante 2", "Ele", "É que ele", "Marta Pires", "Dra. Marta", "Marta (?)")
+  text = "{two_sources}Marta: b.\n{each("", "[00:01] ")}{heading}{each("", " (00:02)")}: c"
+  expect speakers_in(text) == [:source(0), :unknown]
+  expect said_in(text).join(" ") == "b {words.keys(heading).join(" ")} c"
+  expect problems(text) == [:unknown_speaker]
+}
+
+test "a label's comment may name its own speaker, but not another, even another reporter" {
+  (heading, speaker) = each(
+    (each("Marta (a Tita, rindo)", "Marta (Silva)", "Marta (três pires)"), Speaker.source(0)),
+    (each("Repórter (Rui)", "Ana (a Lima, rindo)"), Speaker.reporter),
+    (each("Marta (ou o Silva)", "Ana (para Rui)", "(?) Marta", "marta (?)"), Speaker.unknown),
+  )
+  expect speakers_in("{two_sources}[repórter: Rui]\n{heading}: b") == [speaker]
+  expect speakers_in("{one_source}R (Marta, rindo): b\nR (Ana): c") == [:source(0), :unknown]
+}
+
+// The next tests draw their labels from the words of this mark.
 const listed =
   "Marta Figueiredo, Tita, Secretaria Municipal de Educação Básica, diretora de compras"
 
