@@ -3,7 +3,6 @@ import ./cast { joao, marta }
 import ./drafts { Draft }
 import ./findings
 import ./helpers { notes_of, outline, problems, speakers_in }
-import ./names
 import ./share
 
 // `name` is how a text would refer to the source by that entry.
@@ -59,14 +58,13 @@ test "a mark gives the same names whatever separates its entries, or comes befor
 ) {
   mark = listed.map(((entry, separator)) => "{entry.written}{separator.written}").join("")
   with_commas = listed.map(((entry, _)) => "{entry.written}").join(", ")
-  expect names.parse("fonte:{lead?.written else ""}{mark}") == names.parse("fonte: {with_commas}")
+  expect parse("fonte:{lead?.written else ""}{mark}") == parse("fonte: {with_commas}")
 }
 
 test "a dash, a slash or a bar separates nothing without a space on each side" {
   symbol = each("-", "–", "—", "/", "|")
   joint = each("{symbol}", " {symbol}", "{symbol} ")
-  expect names.parse("fonte: Marta, ex{joint}vereadora")
-    == names.parse("fonte: Marta, ex vereadora")
+  expect parse("fonte: Marta, ex{joint}vereadora") == parse("fonte: Marta, ex vereadora")
 }
 
 test "a reporter's mark is written as a source's is, wherever it stands, and isn't shown" {
@@ -81,4 +79,9 @@ test "one that gives no name, or hides a restriction, can't be read" {
   expect problems(
     each("[repórter]", "[repórter: ?]", "[repórter?: Ana]", "[repórter: Ana, em off]")
   ) == [:unreadable_mark]
+}
+
+test "a mark that gives no name, or hides a restriction, isn't accepted" {
+  expect parse(each("fonte", "fonte: ?", "nota: Ana", "fonte: Ana, em off", "fonte: Ana (anônima)"))
+    is none
 }

@@ -9,6 +9,7 @@ import ./speakers { Cast }
 import ./terms { Restriction }
 import ./transcript { Transcript }
 import ./wording { Wording }
+import ./entries
 
 pub type Meaning =
   | source(List<Name>)
@@ -36,8 +37,8 @@ fn Mark.maker(self) -> Text? {
 fn meaning_of(text: Str, span: Span, today: Date) -> Meaning {
   content = span.of(text).strip_prefix("[")?.strip_suffix("]")?.trim() else return :unreadable
   if asides.is_aside(content) { return :aside }
-  if names.parse(content) is some(given) { return :source(given) }
-  if names.parse_reporter(content) is some(given) { return :reporter(given) }
+  if entries.parse(content) is some(given) { return :source(given) }
+  if entries.parse_reporter(content) is some(given) { return :reporter(given) }
   if agreements.parse(content, span.start, today) is some(agreement) { return :later(agreement) }
   if wording.parse_interview_mark(content) is some(stated) { :terms(stated) } else { :unreadable }
 }

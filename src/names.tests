@@ -1,6 +1,9 @@
+import ./entries
+import ./hiding { Piece, hide }
+
 fn hidden(text: Str) -> Text {
-  names =
-    parse("fonte: Dra. Lúcia da Silva Dias (Tita), diretora de Compras") else panic("it's valid")
+  names = entries.parse("fonte: Dra. Lúcia da Silva Dias (Tita), diretora de Compras")
+    else panic("it's valid")
   hide([Piece { text }], names)[0]
 }
 
@@ -21,11 +24,6 @@ test "a source is recognized by any part of a name, a nickname or a whole descri
 test "everyday words aren't names" {
   text = "Da sala, a diretora viu três dias de compras com a Dra. Luciana."
   expect hidden(text) == text
-}
-
-test "a mark that gives no name, or hides a restriction, isn't accepted" {
-  expect parse(each("fonte", "fonte: ?", "nota: Ana", "fonte: Ana, em off", "fonte: Ana (anônima)"))
-    is none
 }
 
 test "a word in lower case in an entry that begins so doesn't count by itself" {

@@ -2,6 +2,7 @@
 part proofs/share
 
 import ./captions { Caption }
+import ./hiding
 import ./layout { shows }
 import ./names { Name }
 import ./notes { Notes }
@@ -96,12 +97,12 @@ fn label_fences(notes: Notes, stretch: Stretch) -> List<Size> {
 }
 
 fn without_names(parts: [Excerpt], fences: [List<Size>], hidden_names: [Name]) -> List<Excerpt> {
-  pieces = List.filled_by(parts.size, index => names.Piece {
+  pieces = List.filled_by(parts.size, index => hiding.Piece {
     text: parts[index].shown(),
     fences: fences[index],
   })
 
-  hidden = names.hide(pieces, hidden_names)
+  hidden = hiding.hide(pieces, hidden_names)
   List.filled_by(parts.size, index => parts[index].showing(hidden[index]))
 }
 
@@ -177,7 +178,7 @@ spec fn is_own_label(label: [u8], notes: Notes, at: Size) -> Bool {
 }
 
 spec fn is_label_of(label: [u8], name: [u8]) -> Bool {
-  label.last() == ':' and names.is_masked(label[..label.size - 1], name)
+  label.last() == ':' and hiding.is_masked(label[..label.size - 1], name)
 }
 
 fn caption_text(caption: Caption, hidden_names: [Name]) -> Text {
@@ -188,7 +189,7 @@ fn caption_text(caption: Caption, hidden_names: [Name]) -> Text {
   }
 
   name = caption.name else return "[desconhecido]:"
-  "{names.hide_in(name, hidden_names)}:"
+  "{hiding.hide_in(name, hidden_names)}:"
 }
 
 fn spacing_before(notes: Notes, stretch: Stretch) -> Lead {
