@@ -31,42 +31,54 @@ fn entries_in(listed: Str) -> List<List<Word>> {
   entries
 }
 
-// An entry counts whole. So does each word of a proper name by itself, and each word with a capital
-// in any other entry.
-fn forms_of(listed: Str, entry: [Word], is_own_name: Bool) -> List<Name> {
-  var forms: List<Name> = [
-    Name { keys: entry.map(word => word.key), needs_capital: false, bearing: :identifies },
-  ]
-  parts = entry.filter(word => word.key.size > 1 and not names.is_particle_or_title(word.key))
-  for index, part in parts {
-    bearing = if is_own_name {
-      Bearing.identifies
-    } else if names.is_capitalized(listed, entry[0]) {
-      :may_identify
-    } else if not names.is_capitalized(listed, part) {
-      continue
-    } else if names.is_capitalized(listed, parts[0]) {
-      :may_identify  // as in "dona Marta Figueiredo"
-    } else {
-      :describes
-    }
+// An entry is always a name as a whole. Its kind says whether each of its words is one too, or only
+// those with a capital, and how closely such a word bears on the speaker.
+table Kind    | takes_every_word: Bool | bearing: Bearing {
+  own_name    | true                   | :identifies    // the first entry
+  proper_name | true                   | :may_identify  // "Secretaria de Educação"
+  titled_name | false                  | :may_identify  // "dona Marta Figueiredo"
+  description | false                  | :describes     // "advogado da Alfa"
+}
 
-    forms.push(Name { keys: [part.key], needs_capital: index > 0 or not is_own_name, bearing })
+fn may_be_name(word: Word) -> Bool {
+  word.key.size > 1 and not names.is_particle_or_title(word.key)
+}
+
+fn kind_of(listed: Str, entry: [Word], is_first: Bool) -> Kind {
+  if is_first { return :own_name }
+  if names.is_capitalized(listed, entry[0]) { return :proper_name }
+  after_titles = entry.first_where(may_be_name) else return :description
+  if names.is_capitalized(listed, after_titles) { :titled_name } else { :description }
+}
+
+fn forms_of(listed: Str, entry: [Word], kind: Kind) -> List<Name> {
+  whole = Name { keys: entry.map(word => word.key), needs_capital: false, bearing: :identifies }
+  parts = entry.filter(word => {
+    may_be_name(word) and (kind.takes_every_word or names.is_capitalized(listed, word))
+  })
+
+  var forms: List<Name> = [whole]
+  for index, part in parts {
+    is_first_name = kind is :own_name and index == 0
+    forms.push(Name { keys: [part.key], needs_capital: not is_first_name, bearing: kind.bearing })
   }
 
   forms
 }
 
-// Reads the content of a mark that begins with one of `headings`, in any case. Returns none unless
+// Reads the content of a mark that begins with one of `keywords`, in any case. Returns none unless
 // it gives at least one name, and nothing else.
-fn parse_under(headings: [Text], content: Str) -> List<Name>? {
-  (heading, some(listed)) = content.cut(':') else return none
-  if not headings.has(unicode.lower(heading.trim())) { return none }
+fn parse_under(keywords: [Text], content: Str) -> List<Name>? {
+  (keyword, some(listed)) = content.cut(':') else return none
+  if not keywords.has(unicode.lower(keyword.trim())) { return none }
   keys = words.keys(listed)
   if keys.is_empty() or wording.suggests_restriction(keys) { return none }
 
   var forms = List<Name>()
-  for index, entry in entries_in(listed) { forms.append(forms_of(listed, entry, index == 0)) }
+  for index, entry in entries_in(listed) {
+    forms.append(forms_of(listed, entry, kind_of(listed, entry, is_first: index == 0)))
+  }
+
   forms
 }
 
