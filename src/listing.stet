@@ -18,9 +18,9 @@ fn cite(terms: Terms, deciding: [Ruling?], layout: Layout) -> Text {
   var lines = deciding.filter_map(ruling => ruling?.mark_at).map(at => layout.line(at)).sorted()
   lines.dedup()
   match lines {
-    [line] => "{terms.label} (mark at line {line})"
-    [first, second] => "{terms.label} (marks at lines {first} and {second})"
-    else => terms.label
+    [line] => "{terms.title} (mark at line {line})"
+    [first, second] => "{terms.title} (marks at lines {first} and {second})"
+    else => terms.title
   }
 }
 

@@ -132,13 +132,13 @@ spec fn seen_unnamed(text: Str) -> [u8] {
   }
 }
 
-fn labeled_unnamed(text: Str) -> Text {
+fn marked_unnamed(text: Str) -> Text {
   claim visible(result) == seen_unnamed(text)
 
   inner = Span { start: 0, end: text.size }.trimmed(text) else return text
   quoted = inner.of(text)
   proof margins_are_invisible(text, inner.start, inner.end)
-  proof label_is_seen(
+  proof marks_are_seen(
     text.bytes[..inner.start],
     "[sem nome] ",
     quoted,
@@ -261,7 +261,7 @@ fn write(parts: [Excerpt], leads: [Lead]) -> Text {
     lead = leads[index]
     piece = match part {
       :on_record(text) => text
-      :unnamed(text) => labeled_unnamed(text)
+      :unnamed(text) => marked_unnamed(text)
       :withheld if parts.get(index - 1) is some(:withheld) and lead is not :caption(_) => continue
       :withheld => "[...]"
     }
@@ -295,7 +295,7 @@ fn shareable_excerpts(notes: Notes, plan: Plan) -> List<Excerpt> {
   proved require have_final_terms(plan.stretches, notes)
   claim if plan.hidden_names.is_empty() { result == excerpts(notes, plan.stretches) }
 
-  // Hiding names neither drops an excerpt nor changes its label.
+  // Hiding names neither drops an excerpt nor changes its terms.
   claim result.size == plan.stretches.size
   claim every index, excerpt in result {
     excerpt.terms() == excerpts(notes, plan.stretches)[index].terms()
@@ -308,8 +308,8 @@ fn shareable_excerpts(notes: Notes, plan: Plan) -> List<Excerpt> {
 
 // The reporter's marks are left out, since an agreement quotes the very words that it withdraws.
 pub fn shareable_copy(notes: Notes) -> Text {
-  // Apart from whitespace, the copy is its excerpts, their labels and their captions, in order, and
-  // nothing else.
+  // Apart from whitespace, the copy is its excerpts, their [sem nome] marks and their captions, in
+  // order, and nothing else.
   claim if write(shareable_excerpts(notes, Plan(notes)), Plan(notes).leads).is_blank() {
     result.is_empty()
   } else {

@@ -8,7 +8,7 @@ pub type Restriction = off_record | unnamed
 // What one mark settled about one restriction, for some bytes of the notes.
 pub data Ruling { span: Span, restriction: Restriction, applies: Bool, mark_at: Size }
 
-pub table Terms | label: Str            | strictness: Int {
+pub table Terms | title: Str            | strictness: Int {
   on_record     | "on the record"       | 0
   unnamed       | "not for attribution" | 1
   off_record    | "off the record"      | 2

@@ -8,7 +8,7 @@ proof fn margins_are_invisible(text: [u8], start: Int, end: Int) {
   claim visible(text[start..end]) == visible(text)
 }
 
-proof fn label_is_seen(lead: [u8], opening: [u8], inner: [u8], closing: [u8], tail: [u8]) {
+proof fn marks_are_seen(lead: [u8], opening: [u8], inner: [u8], closing: [u8], tail: [u8]) {
   require visible(lead) == [], visible(tail) == []
   claim visible(lead + opening + inner + closing + tail)
     == visible(opening) + visible(inner) + visible(closing)
