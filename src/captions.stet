@@ -63,9 +63,9 @@ spec fn shows_some_of(notes: Notes, span: Span) -> Bool {
   }
 }
 
-fn is_shown(stretch: Stretch) -> Bool { not stretch.standing.has(:off_record) }
+pub fn is_shown(stretch: Stretch) -> Bool { not stretch.standing.has(:off_record) }
 
-fn stretches_in(notes: Notes, span: Span) -> [Stretch] {
+pub fn stretches_in(notes: Notes, span: Span) -> [Stretch] {
   claim every stretch in result { notes.stretches.has(stretch) and stretch.span.overlaps(span) }
   claim every stretch in notes.stretches {
     if stretch.span.overlaps(span) { result.has(stretch) }
@@ -82,7 +82,7 @@ fn is_all_shown(notes: Notes, span: Span) -> Bool {
 }
 
 // Returns what each stretch has of `span`, from its first character that isn't whitespace.
-fn filled_parts(notes: Notes, span: Span) -> List<Stretch> {
+pub fn filled_parts(notes: Notes, span: Span) -> List<Stretch> {
   stretches_in(notes, span).filter_map(stretch => {
     end = min(stretch.span.end, span.end)
     part = notes.text[max(stretch.span.start, span.start)..end]
@@ -123,7 +123,7 @@ fn is_in_comment(notes: Notes, turn: Turn, word: Word) -> Bool {
     and turn.span.contains(comment)
 }
 
-fn shows_speech(notes: Notes, turn: Turn) -> Bool {
+pub fn shows_speech(notes: Notes, turn: Turn) -> Bool {
   claim if result { shows_some_of(notes, turn.span) }
 
   if not stretches_in(notes, turn.span).any(is_shown) { return false }
@@ -138,7 +138,7 @@ fn shows_speech(notes: Notes, turn: Turn) -> Bool {
 fn colon_of(turn: Turn) -> Span { Span { start: turn.label.colon, end: turn.label.colon + 1 } }
 
 // A disputed name would mislead without the rest of its label.
-fn shows_label(notes: Notes, turn: Turn) -> Bool {
+pub fn shows_label(notes: Notes, turn: Turn) -> Bool {
   if turn.label.is_disputed {
     return is_all_shown(notes, Span { start: turn.span.start, end: turn.label.colon + 1 })
   }
@@ -185,25 +185,6 @@ pub fn find(notes: Notes) -> List<Caption> {
   notes.transcript.turns
     .filter(turn => not shows_label(notes, turn) and shows_speech(notes, turn))
     .map(turn => caption_of(notes, turn))
-}
-
-// The line end above a label may be withheld, or be inside a mark.
-fn has_lost_its_line(notes: Notes, turn: Turn) -> Bool {
-  start = notes.layout.line_starts[notes.layout.line(turn.span.start) - 1]
-  start > 0 and not stretches_in(notes, Span { start: start - 1, end: start }).any(is_shown)
-}
-
-// Returns true if a stretch has the first thing that a turn shows, and that turn's words would
-// otherwise go on the line of the one above.
-pub fn needs_new_line(notes: Notes, stretch: Stretch) -> Bool {
-  first = filled_parts(notes, stretch.span).first() else return false
-  turn = notes.transcript.turn_at(first.span.start) else return false
-  first.span.start <= turn.label.name_at()
-    and has_lost_its_line(notes, turn)
-    and filled_parts(notes, Span { ..turn.span, end: first.span.end }).first_where(is_shown)
-      == first
-    and shows_label(notes, turn)
-    and shows_speech(notes, turn)
 }
 
 // Returns the bytes that the caption takes out of a stretch, in order. The first begins its turn.

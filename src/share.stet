@@ -1,5 +1,5 @@
 // The copy of the notes that may be shared.
-part proofs/share
+part line_starts, proofs/share
 
 import ./captions { Caption }
 import ./hiding
@@ -10,18 +10,15 @@ import ./spans { Span }
 import ./terms { Stretch, Terms }
 import ./words
 
-// The copy is written from excerpts and leads alone, so the code that writes it never sees what's
+// The code that writes the copy is given excerpts and not the notes, so it never sees what's
 // withheld.
 type Excerpt = on_record(Text) | unnamed(Text) | withheld
 
-// What goes before an excerpt.
-type Lead = nothing | line_after_gap | line | caption(Text)
-
-// The stretches as the copy has them, each with its lead and its fences for hiding names.
+// The stretches as the copy has them. `given_labels` and `fences` have an item for each.
 data Plan {
   stretches: List<Stretch>,
-  leads: List<Lead>,
-  fences: List<List<Size>>,
+  given_labels: List<Text?>,  // the text of any caption that goes before it
+  fences: List<List<Size>>,   // where a name that's hidden in it has to end
   hidden_names: List<Name>,
 }
 
@@ -70,7 +67,7 @@ fn excerpt_of(text: Str, stretch: Stretch) -> Excerpt {
   }
 }
 
-fn Excerpt.shown(self) -> Text {
+fn Excerpt.shown(self) -> Str {
   match self {
     :on_record(text) | :unnamed(text) => text
     :withheld => ""
@@ -111,15 +108,16 @@ spec fn visible(text: [u8]) -> [u8] { text.filter(byte => not byte.is_space()) }
 
 // What a reader sees of these excerpts. One gap stands for any number that are withheld in a row,
 // with no caption between them.
-spec fn seen_of(parts: [Excerpt], leads: [Lead]) -> [u8] {
+spec fn seen_of(parts: [Excerpt], given_labels: [Text?]) -> [u8] {
   last = parts.last() else return []
   earlier = parts[..parts.size - 1]
-  lead = leads.get(earlier.size)
-  above = seen_of(earlier, leads) + if lead is some(:caption(label)) { visible(label) } else { [] }
+  given = given_labels.get(earlier.size)
+  above = seen_of(earlier, given_labels)
+    + if given is some(some(label)) { visible(label) } else { [] }
   match last {
     :on_record(text) => above + visible(text)
     :unnamed(text) => above + seen_unnamed(text)
-    :withheld if earlier.last() is some(:withheld) and lead is not some(:caption(_)) => above
+    :withheld if earlier.last() is some(:withheld) and given is not some(some(_)) => above
     :withheld => above + visible("[...]")
   }
 }
@@ -159,14 +157,6 @@ fn add_spaced(edit written: Text, piece: Str) {
   written.add(if last == '\n' { piece.trim_prefix(" ") } else { piece })
 }
 
-// Returns true if the first thing that `span` shows is a transcript's turn, on its first line.
-fn begins_turn(notes: Notes, span: Span) -> Bool {
-  turn = notes.transcript.turn_from(span.start) else return false
-  span.has(turn.span.start)
-    and notes.layout.line(span.start) == notes.layout.line(turn.span.start)
-    and not notes.text[span.start..turn.span.start].char_list().any(shows)
-}
-
 // The label is a placeholder, or else the name of the turn that has byte `at`, with "[nome]" for
 // any of it. That name has no word that's off the record and may be speech.
 spec fn is_own_label(label: [u8], notes: Notes, at: Size) -> Bool {
@@ -192,25 +182,17 @@ fn caption_text(caption: Caption, hidden_names: [Name]) -> Text {
   "{hiding.hide_in(name, hidden_names)}:"
 }
 
-fn spacing_before(notes: Notes, stretch: Stretch) -> Lead {
-  if not notes.transcript.cast.is_transcript() or stretch.standing.has(:off_record) {
-    return :nothing
-  }
-
-  if captions.needs_new_line(notes, stretch) { return :line }
-  if begins_turn(notes, stretch.span) { :line_after_gap } else { :nothing }
-}
-
 fn Plan.new(notes: Notes) -> Plan {
   claim captions.are_parts_of(result.stretches, notes.stretches, captions.find(notes))
   claim have_final_terms(result.stretches, notes) and result.hidden_names == names_to_hide(notes)
   claim if not notes.transcript.cast.is_transcript() {
-    result.stretches == notes.stretches and every lead in result.leads { lead is :nothing }
+    result.stretches == notes.stretches and every given in result.given_labels { given is none }
   }
 
   // A label that's given back says nothing off the record but its own speaker's name or role.
-  claim result.leads.size == result.stretches.size and every index, lead in result.leads {
-    if lead is :caption(label) {
+  claim result.given_labels.size == result.stretches.size
+  claim every index, given in result.given_labels {
+    if given is some(label) {
       is_own_label(label, notes, result.stretches[index].span.start)
     }
   }
@@ -219,14 +201,12 @@ fn Plan.new(notes: Notes) -> Plan {
   stretches = captions.make_room(notes.stretches, found)
   proof parts_have_final_terms(stretches, notes, found)
   hidden_names = names_to_hide(notes)
-  leads = List.filled_by(stretches.size, index => {
-    caption =
-      captions.before(stretches, index, found) else return spacing_before(notes, stretches[index])
-    Lead.caption(caption_text(caption, hidden_names))
+  given_labels: List<Text?> = List.filled_by(stretches.size, index => {
+    caption_text(try captions.before(stretches, index, found), hidden_names)
   })
 
   fences = stretches.map(stretch => label_fences(notes, stretch))
-  Plan { stretches, leads, fences, hidden_names }
+  Plan { stretches, given_labels, fences, hidden_names }
 }
 
 const spaces = ascii_set(" \t")
@@ -238,39 +218,31 @@ fn begin_line(edit written: Text) {
   if not layout.ends_line(last, rest: "") { add_spaced(edit written, "\n") }
 }
 
-fn add_lead(edit written: Text, lead: Lead) {
-  claim visible(written)
-    == visible(old written) + if lead is :caption(label) { visible(label) } else { [] }
-
-  match lead {
-    :nothing => {}
-    :line_after_gap => if written.trim_chars(spaces).ends_with("[...]") { begin_line(edit written) }
-    :line => begin_line(edit written)
-    :caption(label) => {
-      begin_line(edit written)
-      written.add(label)
-    }
-  }
-}
-
-fn write(parts: [Excerpt], leads: [Lead]) -> Text {
-  claim visible(result) == seen_of(parts, leads)
+fn write(parts: [Excerpt], given_labels: [Text?], starts_line: [Bool]) -> Text {
+  claim visible(result) == seen_of(parts, given_labels)
 
   var written = ""
   for index, part in parts {
-    lead = leads[index]
+    given = given_labels[index]
     piece = match part {
       :on_record(text) => text
       :unnamed(text) => marked_unnamed(text)
-      :withheld if parts.get(index - 1) is some(:withheld) and lead is not :caption(_) => continue
+      :withheld if parts.get(index - 1) is some(:withheld) and given is none => continue
       :withheld => "[...]"
     }
 
-    add_lead(edit written, lead)
+    if starts_line[index] { begin_line(edit written) }
+    if given is some(label) { written.add(label) }
     add_spaced(edit written, piece)
   }
 
   written
+}
+
+fn without_margins(written: Str) -> Text {
+  claim if written.is_blank() { result.is_empty() } else { visible(result) == visible(written) }
+
+  if written.is_blank() { "" } else { "{written.trim()}\n" }
 }
 
 // A transcript's labels and asides aren't anyone's words.
@@ -310,15 +282,17 @@ fn shareable_excerpts(notes: Notes, plan: Plan) -> List<Excerpt> {
 pub fn shareable_copy(notes: Notes) -> Text {
   // Apart from whitespace, the copy is its excerpts, their [sem nome] marks and their captions, in
   // order, and nothing else.
-  claim if write(shareable_excerpts(notes, Plan(notes)), Plan(notes).leads).is_blank() {
+  spec shown = shareable_excerpts(notes, Plan(notes))
+  claim if write(shown, Plan(notes).given_labels, line_starts(notes, Plan(notes), shown))
+      .is_blank() {
     result.is_empty()
   } else {
-    visible(result) == seen_of(shareable_excerpts(notes, Plan(notes)), Plan(notes).leads)
+    visible(result) == seen_of(shown, Plan(notes).given_labels)
   }
 
   plan = Plan(notes)
-  written = write(shareable_excerpts(notes, plan), plan.leads)
-  if written.is_blank() { "" } else { "{written.trim()}\n" }
+  parts = shareable_excerpts(notes, plan)
+  without_margins(write(parts, plan.given_labels, line_starts(notes, plan, parts)))
 }
 
 spec fn differ_only_off_the_record(one: Notes, other: Notes) -> Bool {
@@ -328,8 +302,8 @@ spec fn differ_only_off_the_record(one: Notes, other: Notes) -> Bool {
 }
 
 // Any other bytes in place of those that are off the record give the same copy, as long as the
-// terms, the names to hide, the captions and the places of the labels that are shown stay as they
-// were.
+// terms, the names to hide, the captions, the places of the labels that are shown and the excerpts
+// that begin a line stay as they were.
 pub proof fn copy_ignores_what_is_off_the_record(one: Notes, other: Notes) {
   require differ_only_off_the_record(one, other), one.stretches == other.stretches
   require Plan(one) == Plan(other)
@@ -337,6 +311,10 @@ pub proof fn copy_ignores_what_is_off_the_record(one: Notes, other: Notes) {
   spec planned = Plan(one).stretches
 
   require excerpts(one, planned) returns _, excerpts(other, planned) returns _
+
+  spec shown = shareable_excerpts(one, Plan(one))
+
+  require line_starts(one, Plan(one), shown) == line_starts(other, Plan(one), shown)
 
   claim shareable_copy(one) == shareable_copy(other)
 

@@ -85,6 +85,18 @@ test "so it does before a turn that's not for attribution" {
     == "[...]\n[sem nome] [nome]: c [com nome]\n"
 }
 
+test "so does the notes' own [...], unless it's not for attribution or is inside a hidden name" {
+  (body, shared) = each(
+    ("[...] [off][on] Ana: c", "[...]\nAna: c"),
+    ("[sem nome] [...] [com nome] Ana: c", "[sem nome] [...] [com nome] Ana: c"),
+    (
+      "[sem nome] b [com nome] diretora de\n[...] [off][on] (compras x) Marta: c",
+      "[sem nome] b [com nome] [nome] [nome] x) [nome]: c",
+    ),
+  )
+  expect copy_of(one_source + body) == "{shared}\n"
+}
+
 test "a gap within a turn doesn't, and nor does any in other notes" {
   expect copy_of("{one_source}Marta: [off] b\n[on] c\nAna: d") == "Marta: [...] c\nAna: d\n"
   expect copy_of("{marta}\n[off] R: b\n[on] P: c") == "[...] P: c\n"
