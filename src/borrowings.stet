@@ -336,13 +336,9 @@ fn taken_between(written: Reading, said: Reading, notes: Notes, min_words: Int) 
 fn readings_of(notes: Notes) -> List<Reading> {
   claim are_all_ways(result, notes)
 
-  said = notes.transcript.words
-  var ways = readings.with_and_without(said, notes.comments)
-  if not notes.unreadable.is_empty() {
-    ways.push_unique(Reading(said, notes.unreadable))
-    ways.push_unique(Reading(said, spans.merged(notes.comments + notes.unreadable)))
-  }
-
+  both = spans.merged(notes.comments + notes.unreadable)
+  var ways =
+    readings.skipping_each(notes.transcript.words, [[], notes.comments, notes.unreadable, both])
   enclosures = notes.enclosures()
   for edit reading in ways {
     reading.wholes = enclosures.filter_map(bytes => words.range_in(reading.words, bytes))

@@ -21,7 +21,7 @@ pub fn Draft.new(text: Str) -> Draft {
   layout = Layout(text)
   written = asides.spoken_words(text)
   insertions = find_insertions(text, layout)
-  var ways = readings.with_and_without(written, insertions)
+  var ways = readings.skipping_each(written, [[], insertions])
   for edit reading in ways {
     shown = if reading.is_abridged { blanked(text, insertions) } else { text }
     reading.wholes = find_quotations(shown, reading.words) + find_speech(shown, reading.words)

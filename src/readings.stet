@@ -28,29 +28,53 @@ pub spec fn are_both_ways(ways: [Reading], all: [Word], bracketed: [Span]) -> Bo
   1 <= ways.size <= 2 and ways[0].is_of(all, []) and ways[ways.size - 1].is_of(all, bracketed)
 }
 
-// Reads those of a text's words that are outside `skipped`, which are in order.
-pub fn Reading.new(all: [Word], skipped: [Span]) -> Reading {
-  claim result.is_of(all, skipped)
-
-  var kept = List<Word>(), places = List<Size>()
-  for at, word in all {
-    if spans.any_contains(skipped, word.span) { continue }
-    kept.push(word)
-    places.push(at)
+// Returns where a text's words that are outside `skipped` are among all of them.
+fn places_outside(all: [Word], skipped: [Span]) -> List<Size> {
+  claim every at, word in all { result.has(at) == not spans.any_contains(skipped, word.span) }
+  claim every late, place in result {
+    place < all.size and every early in 0..late { result[early] < place }
   }
 
-  Reading { words: kept, places, is_abridged: kept.size < all.size }
+  var places = List<Size>()
+  for at, word in all {
+    if not spans.any_contains(skipped, word.span) { places.push(at) }
+  }
+
+  places
 }
 
-// Returns the reading with the words in `bracketed`, and then the one without them if it differs.
-pub fn with_and_without(all: [Word], bracketed: [Span]) -> List<Reading> {
-  claim are_both_ways(result, all, bracketed)
-
-  if all.any(word => spans.any_contains(bracketed, word.span)) {
-    [Reading(all, []), Reading(all, bracketed)]
-  } else {
-    [Reading(all, [])]
+// Reads a text once for each of `choices`, which has the bytes to skip, in order. A choice that
+// leaves the same words as an earlier one adds no reading.
+pub fn skipping_each(all: [Word], choices: [List<Span>]) -> List<Reading> {
+  claim every index, way in result {
+    any choice in index..choices.size { way.is_of(all, choices[choice]) }
   }
+
+  claim every choice, skipped in choices {
+    any index, way in result { index <= choice and way.is_of(all, skipped) }
+  }
+
+  var ways = List<Reading>()
+  for done, skipped in choices {
+    invariant ways.size <= done
+    invariant every index, way in ways {
+      any choice in index..choices.size { way.is_of(all, choices[choice]) }
+    }
+
+    invariant every choice in 0..done {
+      any index, way in ways { index <= choice and way.is_of(all, choices[choice]) }
+    }
+
+    places = places_outside(all, skipped)
+    if ways.any(way => way.places == places) { continue }
+    ways.push(Reading {
+      words: places.map(at => all[at]),
+      is_abridged: places.size < all.size,
+      places,
+    })
+  }
+
+  ways
 }
 
 // Returns the range of the text's words from the first of `range` to its last.

@@ -108,9 +108,8 @@ spec fn are_all_ways(ways: [Reading], notes: Notes) -> Bool {
   both = spans.merged(notes.comments + notes.unreadable)
   (any way in ways { way.is_of(said, []) })
     and (any way in ways { way.is_of(said, notes.comments) })
-    and (notes.unreadable.is_empty()
-      or ((any way in ways { way.is_of(said, notes.unreadable) })
-        and any way in ways { way.is_of(said, both) }))
+    and (any way in ways { way.is_of(said, notes.unreadable) })
+    and (any way in ways { way.is_of(said, both) })
     and every way in ways {
       way.is_of(said, [])
         or way.is_of(said, notes.comments)
