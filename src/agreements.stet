@@ -2,7 +2,7 @@
 // NAME" may follow the terms.
 import time { Date }
 import ./layout { Layout }
-import ./passages { Location, Passage, Place }
+import ./passages { Location, Passage, Place, Releasable }
 import ./scopes { Scope }
 import ./spans { Span }
 import ./terms { Restriction, Ruling }
@@ -76,17 +76,17 @@ pub fn parse(content: Str, at: Size, today: Date) -> Agreement? {
 
 // Returns the bytes for which one of an agreement's changes holds, whoever spoke, in notes of
 // `size` bytes.
-fn Agreement.reach(self, change: Change, location: Location, size: Size) -> List<Span> {
+fn Agreement.reach(self, change: Change, place: Place, size: Size) -> List<Span> {
   if change.applies {
-    return match location {
+    return match place.to_restrict {
       :certain(span) => [span]
       :ambiguous(candidates) => candidates
-      :unknown | :inside_number => [Span { start: 0, end: size }]
+      :unknown => [Span { start: 0, end: size }]
     }
   }
 
   // What's written below a release may have been said after it.
-  :certain(span) = location else return []
+  :certain(span) = place.to_release else return []
   if @date is none or @wording.is_hedged or span.start >= @at { return [] }
   [Span { start: span.start, end: min(span.end, @at) }]
 }
@@ -95,7 +95,7 @@ spec fn might_mean(location: Location, at: Int) -> Bool {
   match location {
     :certain(span) => span.start <= at < span.end
     :ambiguous(candidates) => any span in candidates { span.start <= at < span.end }
-    :unknown | :inside_number => true
+    :unknown => true
   }
 }
 
@@ -103,13 +103,7 @@ spec fn covers(rulings: [Ruling], at: Int) -> Bool {
   any ruling in rulings { ruling.span.start <= at < ruling.span.end }
 }
 
-fn Agreement.rulings(
-  self,
-  change: Change,
-  location: Location,
-  scope: Scope,
-  size: Size,
-) -> List<Ruling> {
+fn Agreement.rulings(self, change: Change, place: Place, scope: Scope, size: Size) -> List<Ruling> {
   claim every ruling in result {
     ruling.restriction == change.restriction and ruling.applies == change.applies
   }
@@ -117,27 +111,27 @@ fn Agreement.rulings(
   // Within its scope, a restriction covers all that it might mean, and no more.
   claim if change.applies {
     every at in 0..size {
-      covers(result, at) == (might_mean(location, at) and spans.cover(scope.of(change), at))
+      covers(result, at)
+        == (might_mean(place.to_restrict, at) and spans.cover(scope.of(change), at))
     }
   }
 
   // A release covers the part of its passage that's above it, and nothing if it's at all unclear.
-  spec is_clear = @date is not none and not @wording.is_hedged and location is :certain(_)
+  spec is_clear = @date is not none and not @wording.is_hedged
   claim if not change.applies {
     every at in 0..size {
       covers(result, at)
         == (is_clear
-          and might_mean(location, at)
+          and place.to_release is :certain(span)
+          and span.start <= at < span.end
           and at < @at
           and spans.cover(scope.of(change), at))
     }
   }
 
-  @reach(change, location, size)
-    .flat_map(span => spans.within(scope.of(change), span))
-    .map(span => {
-      Ruling { span, restriction: change.restriction, applies: change.applies, mark_at: @at }
-    })
+  @reach(change, place, size).flat_map(span => spans.within(scope.of(change), span)).map(span => {
+    Ruling { span, restriction: change.restriction, applies: change.applies, mark_at: @at }
+  })
 }
 
 // One of `requests` restricts some of these bytes, and is written below the agreement.
@@ -223,7 +217,7 @@ fn Agreement.is_overruled(
       and place.to_release is :certain(span)
       and @would_undo(change.restriction, span, scope, requests))
 
-  not change.applies and @rulings(change, place.to_release, scope, size)
+  not change.applies and @rulings(change, place, scope, size)
     .any(release => { requests.any(request => undoes_later_mark(release, request)) })
 }
 
@@ -252,7 +246,7 @@ fn Agreement.all_rulings(
     }
 
     if @is_overruled(change, place, scope, requests, size) { continue }
-    more = @rulings(change, place.location(change), scope, size)
+    more = @rulings(change, place, scope, size)
 
     made.append(more)
   }
@@ -260,21 +254,35 @@ fn Agreement.all_rulings(
   made
 }
 
+fn restriction_problem(location: Location) -> Problem? {
+  match location {
+    :certain(_) => none
+    :ambiguous(_) => :ambiguous_restriction
+    :unknown => :unplaced_restriction
+  }
+}
+
+fn Agreement.release_problem(self, releasable: Releasable) -> Problem? {
+  match releasable {
+    :certain(span) => if span.start >= @at { :release_above_passage } else { none }
+    :ambiguous => :ambiguous_release
+    :unknown => :unplaced_release
+    :inside_number => :release_inside_number
+  }
+}
+
 fn Agreement.problems(self, place: Place) -> List<Problem> {
   var found = List<Problem>()
   if @date is none { found.push(:undated) }
   if @wording.is_hedged { found.push(:hedged_agreement) }
   for change in @wording.changes {
-    match (place.location(change), change.applies) {
-      (:certain(span), applies) => if not applies and span.start >= @at {
-        found.push(:release_above_passage)
-      }
-      (:ambiguous(_), true) => found.push(:ambiguous_restriction)
-      (:ambiguous(_), false) => found.push(:ambiguous_release)
-      (:inside_number, _) => found.push(:release_inside_number)
-      (:unknown, true) => found.push(:unplaced_restriction)
-      (:unknown, false) => found.push(:unplaced_release)
+    problem = if change.applies {
+      restriction_problem(place.to_restrict)
+    } else {
+      @release_problem(place.to_release)
     }
+
+    found.push(problem else continue)
   }
 
   found

@@ -3,7 +3,7 @@ import ./asides
 import ./layout { Layout }
 import ./spans { Span }
 import ./transcript { Transcript }
-import ./wording { Change }
+import ./wording
 import ./words
 
 // The lists hold the keys of the words that were quoted.
@@ -13,18 +13,14 @@ pub type Passage =
   | answer(List<Text>)                          // resposta "with these words"
   | everything                                  // tudo
 
-pub type Location =
-  | certain(Span)
-  | ambiguous(List<Span>)  // These cover every passage that might be meant.
-  | inside_number          // It begins or ends in one, which only stops a release.
-  | unknown
+// `ambiguous` has spans that cover every passage that might be meant.
+pub type Location = certain(Span) | ambiguous(List<Span>) | unknown
+
+// The one passage that a release may free, or else why there's none.
+pub type Releasable = certain(Span) | ambiguous | unknown | inside_number
 
 // The same words may name less for a release than for a restriction.
-pub data Place { to_restrict: Location, to_release: Location }
-
-pub fn Place.location(self, change: Change) -> read Location {
-  if change.applies { @to_restrict } else { @to_release }
-}
+pub data Place { to_restrict: Location, to_release: Releasable }
 
 // The parts at odd indexes are those inside quotation marks.
 fn split_at_quotes(text: Str) -> List<Text> {
@@ -99,7 +95,17 @@ fn locate_range(firsts: [Span], lasts: [Span]) -> Location {
   if is_only_reading { :certain(widest) } else { :ambiguous([widest]) }
 }
 
-fn either_way(location: Location) -> Place { Place { to_restrict: location, to_release: location } }
+fn Location.releasable(self) -> Releasable {
+  match self {
+    :certain(span) => :certain(span)
+    :ambiguous(_) => :ambiguous
+    :unknown => :unknown
+  }
+}
+
+fn either_way(location: Location) -> Place {
+  Place { to_restrict: location, to_release: location.releasable() }
+}
 
 // The byte at `at` is in the same answer as the quoted words, and in the same paragraph as all of
 // them.
@@ -164,7 +170,7 @@ fn locate_answer(layout: Layout, transcript: Transcript, quotes: [Span]) -> Plac
 
   answers.dedup()
   paragraphs.dedup()
-  to_release = if may_fit_elsewhere { Location.ambiguous(answers) } else { among(paragraphs) }
+  to_release = if may_fit_elsewhere { Releasable.ambiguous } else { among(paragraphs).releasable() }
   Place { to_restrict: among(answers), to_release }
 }
 

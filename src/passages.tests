@@ -17,7 +17,6 @@ fn located(name: Str) -> Text {
   match passage.locate(sample, Layout(sample), transcript).to_restrict {
     :certain(span) => span.of(sample)
     :ambiguous(candidates) => "any of: {candidates.map(span => span.of(sample)).join(" | ")}"
-    :inside_number => "inside a number"
     :unknown => "unknown"
   }
 }
