@@ -1,8 +1,10 @@
 // Later changes of terms, which are written [depois DATE TERMS: PASSAGE]. In a transcript, "por
 // NAME" may follow the terms.
+part agreement_warnings
+
 import time { Date }
 import ./layout { Layout }
-import ./passages { Location, Passage, Place, Releasable }
+import ./passages { Location, Passage, Place }
 import ./scopes { Scope }
 import ./spans { Span }
 import ./terms { Restriction, Ruling }
@@ -254,57 +256,6 @@ fn Agreement.all_rulings(
   made
 }
 
-fn restriction_problem(location: Location) -> Problem? {
-  match location {
-    :certain(_) => none
-    :ambiguous(_) => :ambiguous_restriction
-    :unknown => :unplaced_restriction
-  }
-}
-
-fn Agreement.release_problem(self, releasable: Releasable) -> Problem? {
-  match releasable {
-    :certain(span) => if span.start >= @at { :release_above_passage } else { none }
-    :ambiguous => :ambiguous_release
-    :unknown => :unplaced_release
-    :inside_number => :release_inside_number
-  }
-}
-
-fn Agreement.problems(self, place: Place) -> List<Problem> {
-  var found = List<Problem>()
-  if @date is none { found.push(:undated) }
-  if @wording.is_hedged { found.push(:hedged_agreement) }
-  for change in @wording.changes {
-    problem = if change.applies {
-      restriction_problem(place.to_restrict)
-    } else {
-      @release_problem(place.to_release)
-    }
-
-    found.push(problem else continue)
-  }
-
-  found
-}
-
-// Returns why a release has nothing of its maker's to free, if that's so.
-fn Agreement.speaker_problem(self, place: Place, scope: Scope, transcript: Transcript) -> Problem? {
-  if @wording.changes.all(change => change.applies) { return none }
-  if @by is none and transcript.cast.has_several_sources() { return :release_by_nobody }
-  :certain(span) = place.to_release else return none
-  if span.start >= @at or scope.to_release.any(part => part.start < @at) { return none }
-  :release_of_other_speaker
-}
-
-// Returns true if the answer has words above the mark that its release doesn't reach.
-fn Agreement.leaves_out_words(self, place: Place, transcript: Transcript) -> Bool {
-  (:certain(whole), :certain(part)) = (place.to_restrict, place.to_release) else return false
-  part != whole and transcript.words.any(word => {
-    whole.contains(word.span) and not part.contains(word.span) and word.span.start < @at
-  })
-}
-
 // An agreement with no date can only restrict, so the protective reading is that it came last.
 fn Agreement.rank(self) -> Int {
   if @date is some(date) { date.day_number() } else { Int.max_value() }
@@ -417,13 +368,7 @@ pub proof fn last_verdict_is_last(
 
 // Returns what the agreements ruled, earliest first, in notes of `size` bytes. `requests` has
 // what the interview asked for, which only a release below it can undo.
-pub fn settle(
-  agreed: [Placed],
-  requests: [Ruling],
-  size: Size,
-  transcript: Transcript,
-  edit noticed: List<Warning>,
-) -> List<Ruling> {
+pub fn settle(agreed: [Placed], requests: [Ruling], size: Size) -> List<Ruling> {
   claim every restriction: Restriction {
     every at in 0..size {
       terms.verdict(result, restriction, at) == last_verdict(agreed, requests, restriction, at)
@@ -432,29 +377,7 @@ pub fn settle(
 
   var rulings = List<Ruling>()
   for placed in agreed {
-    Placed { agreement, place, scope } = placed
-    made = agreement.all_rulings(place, scope, requests, size)
-    var problems = agreement.problems(place)
-    if agreement.speaker_problem(place, scope, transcript) is some(problem) {
-      problems.push(problem)
-    }
-
-    releases = made.filter(ruling => not ruling.applies)
-    if not releases.is_empty() and agreement.leaves_out_words(place, transcript) {
-      problems.push(:partial_release)
-    }
-
-    if releases.any(release => rulings.any(earlier => undoes_later_mark(release, earlier))) {
-      problems.push(:dates_out_of_order)
-    }
-
-    if agreement.wording.changes.any(
-      change => agreement.is_overruled(change, place, scope, requests, size)
-    ) {
-      problems.push(:undoes_mark_below)
-    }
-
-    for problem in problems { noticed.push(Warning { at: agreement.at, problem }) }
+    made = placed.agreement.all_rulings(placed.place, placed.scope, requests, size)
     proof terms.later_verdict_wins(rulings, made)
     rulings.append(made)
   }

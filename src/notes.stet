@@ -188,8 +188,9 @@ fn Reader.settle(edit self, reading: Reading) -> List<Ruling> {
     if interview.warning(signals, index, body) is some(warning) { @warnings.push(warning) }
   }
 
-  afterward =
-    agreements.settle(agreed, at_the_time + repeats, body.end, @transcript, edit @warnings)
+  requests = at_the_time + repeats
+  afterward = agreements.settle(agreed, requests, body.end)
+  @warnings.append(agreements.find_warnings(agreed, requests, body.end, afterward, @transcript))
   proof terms.later_verdict_wins(at_the_time, afterward)
   rulings = at_the_time + afterward
 
