@@ -26,33 +26,33 @@ fn parse_date(text: Str) -> Date? {
 }
 
 // What comes before the colon. `date` is empty if none was written.
-data Heading { date: Text, terms: Text, by: Text? }
+data Preamble { date: Text, terms: Text, by: Text? }
 
-fn split_heading(heading: Str) -> Heading? {
-  var fields = heading.words().list()
+fn split_preamble(preamble: Str) -> Preamble? {
+  var fields = preamble.words().list()
   if fields.size < 2 or fields.remove(0).lower_ascii() is not "depois" | "later" { return none }
 
   date = if fields[0][0].is_digit() { fields.remove(0).trim_suffix(",") } else { "" }
   rest = fields.join(" ")
   link = words.split(rest).first_where(word => word.key is "por" | "by")
-    else return Heading { date, terms: rest, by: none }
-  Heading { date, terms: rest[..link.span.start], by: rest[link.span.end..] }
+    else return Preamble { date, terms: rest, by: none }
+  Preamble { date, terms: rest[..link.span.start], by: rest[link.span.end..] }
 }
 
 // Returns true if `text` starts as an agreement does.
 pub fn is_begun(text: Str, is_transcript: Bool) -> Bool {
   (before, after) = text.cut(':')
-  heading = split_heading(before) else return false
+  preamble = split_preamble(before) else return false
 
   // Any words may follow "later on by", and a colon on another line is likely to be a label's.
-  wording.parse(heading.terms) is not none
-    and (heading.by is none
+  wording.parse(preamble.terms) is not none
+    and (preamble.by is none
       or (is_transcript and after is not none and Layout(before).line_starts.size == 1))
 }
 
 // A bad date is dropped, and a restriction mustn't go with it, as in "depois 6/1/2027,off sem
 // nome".
-fn Heading.has_restriction_in_date(self) -> Bool {
+fn Preamble.has_restriction_in_date(self) -> Bool {
   keys = @date.split_in(digits).list().flat_map(part => words.keys(part))
   wording.suggests_restriction(keys) or keys.has("not")
 }
@@ -60,18 +60,18 @@ fn Heading.has_restriction_in_date(self) -> Bool {
 // Reads the content of the mark at `at`. A date after `today` must be a slip, and counts as none.
 pub fn parse(content: Str, at: Size, today: Date) -> Agreement? {
   (before, some(passage)) = content.cut(':') else return none
-  heading = try split_heading(before)
+  preamble = try split_preamble(before)
 
   // A slash before the terms might reverse them, as in [/off], or just set them apart.
-  if heading.has_restriction_in_date() or heading.terms.starts_with("/") { return none }
-  stated = try wording.parse(heading.terms)
-  written = parse_date(heading.date)
-  is_queried = passages.is_queried(passage) or (heading.by is some(name) and name.has('?'))
+  if preamble.has_restriction_in_date() or preamble.terms.starts_with("/") { return none }
+  stated = try wording.parse(preamble.terms)
+  written = parse_date(preamble.date)
+  is_queried = passages.is_queried(passage) or (preamble.by is some(name) and name.has('?'))
   Agreement {
     at,
     date: if written is some(date) and date <= today { date } else { none },
     wording: Wording { ..stated, is_hedged: stated.is_hedged or is_queried },
-    by: heading.by,
+    by: preamble.by,
     passage: try passages.parse(passage),
   }
 }
@@ -136,7 +136,8 @@ fn Agreement.rulings(self, change: Change, place: Place, scope: Scope, size: Siz
   })
 }
 
-// One of `requests` restricts some of these bytes, and is written below the agreement.
+// One of `requests` restricts some of these bytes, and is written below the agreement. A request is
+// the ruling of an interview mark, a comment or a wording, which has no date.
 pub spec fn Agreement.is_above_request(
   self,
   restriction: Restriction,

@@ -108,7 +108,7 @@ spec fn is_repeat(
     and request.span.start >= max(made.span.start, doubt_start(layout, transcript, mark.span.start))
 }
 
-spec fn Reading.has_its_requests(self, layout: Layout, transcript: Transcript) -> Bool {
+spec fn Grounds.has_its_requests(self, layout: Layout, transcript: Transcript) -> Bool {
   interview.are_rulings_of(@at_the_time, @signals, @body)
     and (every mark in @marks {
       every made in @at_the_time {
@@ -124,14 +124,14 @@ spec fn Reading.has_its_requests(self, layout: Layout, transcript: Transcript) -
     }
 }
 
-spec fn Reading.requests(self) -> [Ruling] { @at_the_time + @repeats }
+spec fn Grounds.requests(self) -> [Ruling] { @at_the_time + @repeats }
 
-spec fn Reading.verdict(self, placed: Placed, restriction: Restriction, at: Int) -> Bool? {
+spec fn Grounds.verdict(self, placed: Placed, restriction: Restriction, at: Int) -> Bool? {
   placed.agreement.verdict(placed.place, placed.scope, @requests(), restriction, at)
 }
 
 // An unreadable mark overrides the agreements, and they override the interview.
-spec fn Reading.restricts(self, restriction: Restriction, at: Int) -> Bool {
+spec fn Grounds.restricts(self, restriction: Restriction, at: Int) -> Bool {
   has_unreadable(@marks)
     or (agreements.last_verdict(@agreed, @requests(), restriction, at)
       else interview.restricts(@signals, @body, restriction, at))
@@ -144,7 +144,7 @@ spec fn Notes.has(self, restriction: Restriction, at: Size) -> Bool {
 // A mark that can't be read puts both restrictions on every byte, whatever else was agreed.
 pub proof fn unreadable_mark_withholds_everything(notes: Notes, at: Size) {
   require at < notes.text.size
-  require any mark in notes.reading.marks { mark.meaning is :unreadable }
+  require any mark in notes.grounds.marks { mark.meaning is :unreadable }
 
   claim notes.has(:off_record, at) and notes.has(:unnamed, at)
 }
@@ -157,18 +157,18 @@ pub proof fn latest_agreement_decides(
   restriction: Restriction,
   at: Size,
 ) {
-  require at < notes.text.size, notes.reading.agreed.has(latest)
-  require not has_unreadable(notes.reading.marks)
-  require notes.reading.verdict(latest, restriction, at) is not none
-  require every other in notes.reading.agreed {
+  require at < notes.text.size, notes.grounds.agreed.has(latest)
+  require not has_unreadable(notes.grounds.marks)
+  require notes.grounds.verdict(latest, restriction, at) is not none
+  require every other in notes.grounds.agreed {
     other == latest
-      or notes.reading.verdict(other, restriction, at) is none
+      or notes.grounds.verdict(other, restriction, at) is none
       or latest.agreement.is_after(other.agreement)
   }
 
-  claim notes.reading.verdict(latest, restriction, at) == notes.has(restriction, at)
+  claim notes.grounds.verdict(latest, restriction, at) == notes.has(restriction, at)
 
-  agreements.last_verdict_is_last(notes.reading.agreed, notes.reading.requests(), restriction, at)
+  agreements.last_verdict_is_last(notes.grounds.agreed, notes.grounds.requests(), restriction, at)
 }
 
 // The agreement is firm and dated, and lifts this restriction from one certain passage, which has
@@ -184,7 +184,7 @@ spec fn clearly_releases(placed: Placed, restriction: Restriction, at: Size) -> 
 }
 
 spec fn Notes.is_clearly_released(self, restriction: Restriction, at: Size) -> Bool {
-  any placed in @reading.agreed { clearly_releases(placed, restriction, at) }
+  any placed in @grounds.agreed { clearly_releases(placed, restriction, at) }
 }
 
 spec fn Notes.is_released_below(
@@ -193,7 +193,7 @@ spec fn Notes.is_released_below(
   at: Size,
   written_at: Size,
 ) -> Bool {
-  any placed in @reading.agreed {
+  any placed in @grounds.agreed {
     clearly_releases(placed, restriction, at) and written_at <= placed.agreement.at
   }
 }
@@ -201,12 +201,12 @@ spec fn Notes.is_released_below(
 // Nothing but a clear release takes away what the interview or an agreement restricted.
 pub proof fn only_a_clear_release_lifts(notes: Notes, restriction: Restriction, at: Size) {
   require at < notes.text.size
-  require interview.restricts(notes.reading.signals, notes.reading.body, restriction, at)
-    or any placed in notes.reading.agreed { notes.reading.verdict(placed, restriction, at) == true }
+  require interview.restricts(notes.grounds.signals, notes.grounds.body, restriction, at)
+    or any placed in notes.grounds.agreed { notes.grounds.verdict(placed, restriction, at) == true }
 
   claim notes.has(restriction, at) or notes.is_clearly_released(restriction, at)
 
-  agreements.last_verdict_is_last(notes.reading.agreed, notes.reading.requests(), restriction, at)
+  agreements.last_verdict_is_last(notes.grounds.agreed, notes.grounds.requests(), restriction, at)
 }
 
 // In a transcript, restricted words that an unknown speaker may have said stay restricted. So do
@@ -220,12 +220,12 @@ pub proof fn only_their_speaker_releases(
 ) {
   require notes.transcript.cast.is_transcript(), notes.transcript.turns.has(turn)
   require at < notes.text.size, turn.span.has(at), turn.possible_speakers.has(speaker)
-  require interview.restricts(notes.reading.signals, notes.reading.body, restriction, at)
-    or any placed in notes.reading.agreed { notes.reading.verdict(placed, restriction, at) == true }
+  require interview.restricts(notes.grounds.signals, notes.grounds.body, restriction, at)
+    or any placed in notes.grounds.agreed { notes.grounds.verdict(placed, restriction, at) == true }
 
   claim if speaker is :unknown { notes.has(restriction, at) }
   claim if speaker is :source(source) and notes.transcript.cast.sources.size > 1 {
-    notes.has(restriction, at) or any placed in notes.reading.agreed {
+    notes.has(restriction, at) or any placed in notes.grounds.agreed {
       placed.scope.maker == source and clearly_releases(placed, restriction, at)
     }
   }
@@ -235,16 +235,16 @@ pub proof fn only_their_speaker_releases(
 
 // What a mark, a comment or a wording of the interview restricts is never released from above it.
 pub proof fn no_release_undoes_a_mark_below(notes: Notes, index: Size, made: Ruling, at: Size) {
-  require at < notes.text.size, index < notes.reading.signals.size
-  require interview.ruling(notes.reading.signals, index, notes.reading.body) == made
+  require at < notes.text.size, index < notes.grounds.signals.size
+  require interview.ruling(notes.grounds.signals, index, notes.grounds.body) == made
   require made.span.has(at)
 
   claim notes.has(made.restriction, at)
-    or notes.is_released_below(made.restriction, at, notes.reading.signals[index].at)
+    or notes.is_released_below(made.restriction, at, notes.grounds.signals[index].at)
 
   agreements.last_verdict_is_last(
-    notes.reading.agreed,
-    notes.reading.requests(),
+    notes.grounds.agreed,
+    notes.grounds.requests(),
     made.restriction,
     at,
   )
@@ -253,16 +253,16 @@ pub proof fn no_release_undoes_a_mark_below(notes: Notes, index: Size, made: Rul
 // Nor is what a comment or a wording asks for, if its restriction was already open or its "(" is
 // above the release.
 pub proof fn no_release_undoes_a_repeat_below(notes: Notes, mark: Mark, made: Ruling, at: Size) {
-  require at < notes.text.size, notes.reading.marks.has(mark)
-  require notes.reading.at_the_time.has(made), repeats(mark, made), made.span.has(at)
+  require at < notes.text.size, notes.grounds.marks.has(mark)
+  require notes.grounds.at_the_time.has(made), repeats(mark, made), made.span.has(at)
   require doubt_start(notes.layout, notes.transcript, mark.span.start) <= at < mark.span.end
 
   claim notes.has(made.restriction, at)
     or notes.is_released_below(made.restriction, at, mark.span.end)
 
   agreements.last_verdict_is_last(
-    notes.reading.agreed,
-    notes.reading.requests(),
+    notes.grounds.agreed,
+    notes.grounds.requests(),
     made.restriction,
     at,
   )
@@ -290,7 +290,7 @@ pub proof fn unclosed_restriction_lasts(
   restriction: Restriction,
   at: Size,
 ) {
-  spec found = notes.reading.marks
+  spec found = notes.grounds.marks
 
   require asked < found.size, asks_for(found[asked], restriction)
   require every later in asked..found.size { not firmly_closes(found[later], restriction) }

@@ -110,14 +110,14 @@ fn Page.turn_start(self, first: Word) -> Size {
 
 // What a line has before its label's colon. `name` is those of its `words` that are outside
 // `comments`.
-data Heading { words: [Word], name: List<Word>, comments: [Span], colon: Size }
+data Prefix { words: [Word], name: List<Word>, comments: [Span], colon: Size }
 
-// `skipped` has some of the line's comments. A colon in one of them ends no heading.
-fn heading_of(line: Line, skipped: [Span]) -> Heading? {
+// `skipped` has some of the line's comments. A colon in one of them ends no prefix.
+fn prefix_of(line: Line, skipped: [Span]) -> Prefix? {
   first = try line.words.first_where(word => not is_within(skipped, word.span.start))
   colon = try line.colon_after(first, skipped)
   before = line.words[..line.words.partition_point(word => word.span.start < colon)]
-  Heading {
+  Prefix {
     words: before,
     name: before.filter(word => not is_within(skipped, word.span.start)),
     comments: skipped[..skipped.partition_point(comment => comment.start < colon)],
@@ -126,9 +126,9 @@ fn heading_of(line: Line, skipped: [Span]) -> Heading? {
 }
 
 // Returns true if a "?" follows the start of the name, outside the comments.
-fn Page.is_queried(self, heading: Heading) -> Bool {
-  any at in heading.name[0].span.start..heading.colon {
-    @text[at] == '?' and not is_within(heading.comments, at)
+fn Page.is_queried(self, prefix: Prefix) -> Bool {
+  any at in prefix.name[0].span.start..prefix.colon {
+    @text[at] == '?' and not is_within(prefix.comments, at)
   }
 }
 
@@ -138,14 +138,14 @@ type Commentary =
   | remarks    // "Marta (rindo):"
   | disputes   // "Marta?:", "Marta (?):" or "João (ou será a Marta):"
 
-fn Page.commentary(self, heading: Heading, speaker: Speaker) -> Commentary {
-  if heading.comments.any(comment => comment.of(@text).has('?')) { return :disputes }
-  commented = heading.words.filter(word => is_within(heading.comments, word.span.start))
-  if commented.is_empty() or @cast.owner_of(@text, heading.words) == :named(speaker) {
+fn Page.commentary(self, prefix: Prefix, speaker: Speaker) -> Commentary {
+  if prefix.comments.any(comment => comment.of(@text).has('?')) { return :disputes }
+  commented = prefix.words.filter(word => is_within(prefix.comments, word.span.start))
+  if commented.is_empty() or @cast.owner_of(@text, prefix.words) == :named(speaker) {
     return :completes
   }
 
-  if @cast.names_another(@text, commented, speaker, heading.name) { :disputes } else { :remarks }
+  if @cast.names_another(@text, commented, speaker, prefix.name) { :disputes } else { :remarks }
 }
 
 // A label that isn't trusted may continue any words above it. One that is may only do so in lower
@@ -160,22 +160,22 @@ fn Page.may_be_wrapped(self, line: Line, name: [Word], is_trusted: Bool) -> Bool
 }
 
 fn Page.label_skipping(self, line: Line, skipped: [Span]) -> LabeledLine? {
-  heading = try heading_of(line, skipped)
-  is_queried = @is_queried(heading)
-  owner = try @cast.owner_of(@text, heading.name, is_queried)
-  commentary = if is_queried { Commentary.disputes } else { @commentary(heading, owner.speaker()) }
+  prefix = try prefix_of(line, skipped)
+  is_queried = @is_queried(prefix)
+  owner = try @cast.owner_of(@text, prefix.name, is_queried)
+  commentary = if is_queried { Commentary.disputes } else { @commentary(prefix, owner.speaker()) }
 
   is_trusted = owner is :named(_) and commentary is not :disputes
   label = Label {
-    name: @unbroken_parts(heading.name),
-    colon: heading.colon,
+    name: @unbroken_parts(prefix.name),
+    colon: prefix.colon,
     speaker: if is_trusted { owner.speaker() } else { :unknown },
-    is_doubtful: @may_be_wrapped(line, heading.name, is_trusted),
+    is_doubtful: @may_be_wrapped(line, prefix.name, is_trusted),
     is_disputed: commentary is :disputes,
   }
 
   may_be_speech = not is_trusted or label.is_doubtful
-  naming = if commentary is :completes { heading.words } else { heading.name[..] }
+  naming = if commentary is :completes { prefix.words } else { prefix.name[..] }
   LabeledLine {
     start: @turn_start(line.words[0]),
     label,

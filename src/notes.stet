@@ -26,22 +26,22 @@ pub type Notes {
   pub readonly warnings: List<Warning>,
   pub readonly comments: List<Span>,    // in order, and none is inside another
   pub readonly unreadable: List<Span>,  // the marks in square brackets that can't be read, in order
-  reading: Reading,
+  grounds: Grounds,
 }
   // Every mark is followed, in the order of the notes, and nothing else is.
-  claim every late, mark in @reading.marks {
-    every early in 0..late { @reading.marks[early].span.start <= mark.span.start }
+  claim every late, mark in @grounds.marks {
+    every early in 0..late { @grounds.marks[early].span.start <= mark.span.start }
   }
-  claim @reading.signals == signals_of(@reading.marks, @layout, @transcript)
-  claim are_agreements_of(@reading.agreed, @reading.marks)
-  claim every placed in @reading.agreed { placed.keeps_to_its_maker(@transcript) }
-  claim @reading.body == body_of(@text, @transcript)
-  claim @reading.has_its_requests(@layout, @transcript)
+  claim @grounds.signals == signals_of(@grounds.marks, @layout, @transcript)
+  claim are_agreements_of(@grounds.agreed, @grounds.marks)
+  claim every placed in @grounds.agreed { placed.keeps_to_its_maker(@transcript) }
+  claim @grounds.body == body_of(@text, @transcript)
+  claim @grounds.has_its_requests(@layout, @transcript)
 
   // The rulings give each byte the terms that the marks do.
   claim every restriction: Restriction {
     every at in 0..@text.size {
-      terms.standing_at(@rulings, at).has(restriction) == @reading.restricts(restriction, at)
+      terms.standing_at(@rulings, at).has(restriction) == @grounds.restricts(restriction, at)
     }
   }
 
@@ -49,7 +49,7 @@ pub type Notes {
   claim spans.are_in_order(terms.spans_of(@stretches))
   claim every at: Size {
     spans.cover(terms.spans_of(@stretches), at)
-      == (at < @text.size and not is_in_notation(@reading.marks, at))
+      == (at < @text.size and not is_in_notation(@grounds.marks, at))
   }
 
   claim every stretch in @stretches {
@@ -59,7 +59,7 @@ pub type Notes {
   }
 
 // All that the rulings are made from. `body` runs from the notes' first word to their end.
-type Reading {
+type Grounds {
   marks: List<Mark>,
   signals: List<Signal>,
   at_the_time: List<Ruling>,  // what the signals restrict
@@ -175,15 +175,15 @@ fn unreadable_rulings(found: [Mark], size: Size) -> List<Ruling> {
 }
 
 // Returns the rulings in the order in which they were agreed.
-fn Reader.settle(edit self, reading: Reading) -> List<Ruling> {
-  proved require interview.are_rulings_of(reading.at_the_time, reading.signals, reading.body)
+fn Reader.settle(edit self, grounds: Grounds) -> List<Ruling> {
+  proved require interview.are_rulings_of(grounds.at_the_time, grounds.signals, grounds.body)
   claim every restriction: Restriction {
-    every at in 0..reading.body.end {
-      terms.standing_at(result, at).has(restriction) == reading.restricts(restriction, at)
+    every at in 0..grounds.body.end {
+      terms.standing_at(result, at).has(restriction) == grounds.restricts(restriction, at)
     }
   }
 
-  Reading { signals, at_the_time, repeats, agreed, body, .. } = reading
+  Grounds { signals, at_the_time, repeats, agreed, body, .. } = grounds
   for index in 0..signals.size {
     if interview.warning(signals, index, body) is some(warning) { @warnings.push(warning) }
   }
@@ -198,7 +198,7 @@ fn Reader.settle(edit self, reading: Reading) -> List<Ruling> {
     @warnings.push(Warning { at: request.mark_at, problem: :no_name_to_hide })
   }
 
-  overriding = unreadable_rulings(reading.marks, body.end)
+  overriding = unreadable_rulings(grounds.marks, body.end)
   proof terms.later_verdict_wins(rulings, overriding)
   rulings + overriding
 }
@@ -229,7 +229,7 @@ fn repeat_by(mark: Mark, at_the_time: [Ruling], layout: Layout, transcript: Tran
   }
 }
 
-fn Reader.read(edit self, text: Str, take in_order: List<Mark>) -> Reading {
+fn Reader.read(edit self, text: Str, take in_order: List<Mark>) -> Grounds {
   require @signals.is_empty(), @agreements.is_empty()
   claim result.marks == old in_order and result.body == body_of(text, @transcript)
   claim result.signals == signals_of(result.marks, @layout, @transcript)
@@ -256,7 +256,7 @@ fn Reader.read(edit self, text: Str, take in_order: List<Mark>) -> Reading {
   body = body_of(text, @transcript)
   at_the_time = interview.rulings(@signals, body)
   repeats = in_order.filter_map(mark => repeat_by(mark, at_the_time, @layout, @transcript))
-  Reading { marks: in_order, signals: @signals, at_the_time, repeats, agreed, body }
+  Grounds { marks: in_order, signals: @signals, at_the_time, repeats, agreed, body }
 }
 
 fn outside_notation(found: [Mark], size: Size) -> List<Span> {
@@ -283,10 +283,10 @@ pub fn Notes.new(text: Str, today: Date) -> Notes {
   // The marks are those in brackets and the stand-ins for those without, in the order of the notes.
   spec proper = marks.find(text, result.layout, today)
   claim is_permutation(
-    result.reading.marks,
+    result.grounds.marks,
     proper + unmarked.find(text, result.layout, result.transcript, proper),
   )
-  claim every placed in result.reading.agreed {
+  claim every placed in result.grounds.agreed {
     placed.place == placed.agreement.passage.locate(text, result.layout, result.transcript)
       and placed.scope == Scope(
         placed.agreement.by, placed.agreement.passage, placed.place, result.transcript, text.size,
@@ -300,8 +300,8 @@ pub fn Notes.new(text: Str, today: Date) -> Notes {
   commented = spans.merged(comments.find(text, layout, found).comments)
 
   var reader = Reader { layout, transcript, warnings: unknown_speakers(transcript) }
-  reading = reader.read(text, (found + missing).sorted_by(each => each.span.start))
-  rulings = reader.settle(reading)
+  grounds = reader.read(text, (found + missing).sorted_by(each => each.span.start))
+  rulings = reader.settle(grounds)
   stretches = terms.divide(outside_notation(found, text.size), rulings)
 
   Notes {
@@ -313,15 +313,15 @@ pub fn Notes.new(text: Str, today: Date) -> Notes {
     warnings: reader.warnings.sorted_by(warning => warning.at),
     comments: commented,
     unreadable: found.filter(mark => mark.meaning is :unreadable).map(mark => mark.span),
-    reading,
+    grounds,
   }
 }
 
 // Returns the bytes from each opening mark to its closing, for those that have one.
 pub fn Notes.enclosures(self) -> List<Span> {
   marked =
-    Set.of(@reading.marks.filter(mark => mark.meaning is :terms(_)).map(mark => mark.span.start))
-  @reading.at_the_time
+    Set.of(@grounds.marks.filter(mark => mark.meaning is :terms(_)).map(mark => mark.span.start))
+  @grounds.at_the_time
     .filter(ruling => marked.has(ruling.mark_at) and ruling.mark_at < ruling.span.end < @text.size)
     .map(ruling => Span { start: ruling.mark_at, end: ruling.span.end })
 }

@@ -13,11 +13,16 @@ import ./words { Word }
 // A comment that asks for a restriction. `span` runs from where that counts to the last word that
 // asks for it. After a "(" that's never closed, nothing says where the comment ends, so no mark can
 // be the next thing after it.
-data Request { comment: Span, restriction: Restriction, span: Span, follows_unclosed: Bool }
+data RestrictingComment {
+  comment: Span,
+  restriction: Restriction,
+  span: Span,
+  follows_unclosed: Bool,
+}
 
 // These are ample for the part of an agreement that comes before its colon.
-const heading_bytes = 100
-const heading_words = 10
+const preamble_bytes = 100
+const preamble_words = 10
 
 // Returns true if the words in `range` are in capitals, or are set apart on both sides.
 fn stands_out(text: Str, said: [Word], range: Span) -> Bool {
@@ -59,11 +64,18 @@ fn counts_from(comment: Span, phrase: Span, proper: [Mark]) -> Size {
   max(comment.start + 1, previous?.span.end else 0)
 }
 
-fn Request.extend_over(edit self, phrase: Span) { @span.end = max(@span.end, phrase.end) }
+fn RestrictingComment.extend_over(edit self, phrase: Span) {
+  @span.end = max(@span.end, phrase.end)
+}
 
-fn find_requests(text: Str, layout: Layout, said: [Word], proper: [Mark]) -> List<Request> {
+fn restricting_comments(
+  text: Str,
+  layout: Layout,
+  said: [Word],
+  proper: [Mark],
+) -> List<RestrictingComment> {
   parentheses = comments.find(text, layout, proper)
-  var found = List<Request>()
+  var found = List<RestrictingComment>()
   if parentheses.comments.is_empty() and parentheses.unclosed.is_empty() { return found }
   for hint in comment_hints {
     for range in words.occurrences(said, words.keys(hint.phrase)) {
@@ -77,10 +89,10 @@ fn find_requests(text: Str, layout: Layout, said: [Word], proper: [Mark]) -> Lis
         each.comment == comment
           and each.restriction == hint.restriction
           and each.span.start == start
-      }) is some(request) {
-        request.extend_over(span)
+      }) is some(asking) {
+        asking.extend_over(span)
       } else {
-        found.push(Request {
+        found.push(RestrictingComment {
           comment,
           restriction: hint.restriction,
           span: Span { start, end: span.end },
@@ -94,7 +106,12 @@ fn find_requests(text: Str, layout: Layout, said: [Word], proper: [Mark]) -> Lis
 }
 
 // Returns true if `phrase` only repeats what its comment asks for.
-fn Request.stands_for(self, phrase: Span, restriction: Restriction, proper: [Mark]) -> Bool {
+fn RestrictingComment.stands_for(
+  self,
+  phrase: Span,
+  restriction: Restriction,
+  proper: [Mark],
+) -> Bool {
   @restriction == restriction
     and @comment.overlaps(phrase)
     and @span.start == counts_from(@comment, phrase, proper)
@@ -112,9 +129,9 @@ fn begins_agreement(text: Str, transcript: Transcript, index: Size) -> Bool {
   said = transcript.words
   said[index].key is "depois" | "later"
     and (agreements.is_begun(
-      text[said[index].span.start..].first_bytes(heading_bytes),
+      text[said[index].span.start..].first_bytes(preamble_bytes),
       transcript.cast.is_transcript(),
-    ) or starts_with_dated_terms(text, said[index + 1..].first_items(heading_words)))
+    ) or starts_with_dated_terms(text, said[index + 1..].first_items(preamble_words)))
 }
 
 // Returns a stand-in for each mark that seems to be missing from among the `proper` ones.
@@ -122,15 +139,15 @@ pub fn find(text: Str, layout: Layout, transcript: Transcript, proper: [Mark]) -
   claim every stand_in in result { stand_in.meaning is :unmarked(_) | :unreadable }
 
   said = transcript.words
-  var requests = find_requests(text, layout, said, proper)
+  var commented = restricting_comments(text, layout, said, proper)
   var found = List<Mark>()
   for hint in hints {
     for range in words.occurrences(said, words.keys(hint.phrase)) {
       if hint.must_stand_out and not stands_out(text, said, range) { continue }
       span = words.extent(said[range.start..range.end])
-      if edit requests.first_where(each => each.stands_for(span, hint.restriction, proper))
-          is some(request) {
-        request.extend_over(span)
+      if edit commented.first_where(each => each.stands_for(span, hint.restriction, proper))
+          is some(asking) {
+        asking.extend_over(span)
       } else if not is_marked_next(transcript, span, hint.restriction, proper) {
         found.push(Mark { span, meaning: :unmarked(hint.restriction) })
       }
@@ -148,8 +165,8 @@ pub fn find(text: Str, layout: Layout, transcript: Transcript, proper: [Mark]) -
     not proper.any(mark => mark.meaning is :unreadable and mark.span.overlaps(stand_in.span))
   })
 
-  for request in requests {
-    Request { comment, restriction, span, follows_unclosed } = request
+  for asking in commented {
+    RestrictingComment { comment, restriction, span, follows_unclosed } = asking
     if not follows_unclosed and is_marked_next(transcript, comment, restriction, proper) {
       continue
     }
