@@ -71,8 +71,7 @@ pub fn stretches_in(notes: Notes, span: Span) -> [Stretch] {
     if stretch.span.overlaps(span) { result.has(stretch) }
   }
 
-  below = notes.stretches[notes.stretches.partition_point(each => each.span.end <= span.start)..]
-  below[..below.partition_point(each => each.span.start < span.end)]
+  spans.overlapping(notes.stretches, span, stretch => stretch.span)
 }
 
 fn is_all_shown(notes: Notes, span: Span) -> Bool {
@@ -247,8 +246,7 @@ pub spec fn are_parts_of(parts: [Stretch], stretches: [Stretch], captions: [Capt
 fn parts_of(stretch: Stretch, captions: [Caption]) -> List<Stretch> {
   claim are_parts_of(result, [stretch], captions)
 
-  below = captions[captions.partition_point(each => each.turn.end <= stretch.span.start)..]
-  near = below[..below.partition_point(each => each.turn.start < stretch.span.end)]
+  near = spans.overlapping(captions, stretch.span, caption => caption.turn)
   around(stretch, near.flat_map(caption => caption.holes_in(stretch)))
 }
 

@@ -228,16 +228,17 @@ fn Page.label_after_time(self, line: Line) -> LabeledLine? {
 
 fn Page.line_from(self, index: Size, is_first: Bool) -> Line {
   number = @layout.line(@written[index].span.start)
-  start = @layout.line_starts[number - 1]
-  end = @layout.line_starts.get(number) else @text.size
-  colons = @colons[@colons.partition_point(at => at < start)..]
-  commented = @comments[@comments.partition_point(comment => comment.start < start)..]
+  line = Span {
+    start: @layout.line_starts[number - 1],
+    end: @layout.line_starts.get(number) else @text.size,
+  }
+
   Line {
     index,
     is_first,
-    words: @written[index..@written.partition_point(word => word.span.start < end)],
-    colons: colons[..colons.partition_point(at => at < end)],
-    comments: commented[..commented.partition_point(comment => comment.start < end)],
+    words: spans.overlapping(@written, line, word => word.span),
+    colons: spans.overlapping(@colons, line, at => Span { start: at, end: at + 1 }),
+    comments: spans.overlapping(@comments, line, comment => comment),
   }
 }
 

@@ -66,6 +66,12 @@ pub fn any_contains(parts: [Span], inner: Span) -> Bool {
     and next.contains(inner)
 }
 
+// Returns those of `items` that have any of `whole`. Their spans are in order.
+pub inline fn overlapping<T>(items: [T], whole: Span, span_of: fn(T) -> Span) -> [T] {
+  below = items[items.partition_point(item => span_of(item).end <= whole.start)..]
+  below[..below.partition_point(item => span_of(item).start < whole.end)]
+}
+
 // Returns what each of `parts` has of `whole`.
 pub fn within(parts: [Span], whole: Span) -> List<Span> {
   claim every at: Size {

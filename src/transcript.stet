@@ -62,8 +62,7 @@ pub fn Transcript.turn_from(self, at: Size) -> read Turn? {
 
 // Returns the turns that have any byte of `span`.
 pub fn Transcript.turns_in(self, span: Span) -> [Turn] {
-  below = @turns[@turns.partition_point(turn => turn.span.end <= span.start)..]
-  below[..below.partition_point(turn => turn.span.start < span.end)]
+  spans.overlapping(@turns, span, turn => turn.span)
 }
 
 // Returns where the turn at `at` begins, if no doubtful label is really a label.

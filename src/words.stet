@@ -121,8 +121,7 @@ pub fn overlapping(words: [Word], bytes: Span) -> [Word] {
   proved require are_in_order(words)
   claim every word in words { result.has(word) == word.span.overlaps(bytes) }
 
-  below = words[words.partition_point(word => word.span.end <= bytes.start)..]
-  below[..below.partition_point(word => word.span.start < bytes.end)]
+  spans.overlapping(words, bytes, word => word.span)
 }
 
 // Returns the text between word `index` and the one before it. `words.size` gives the text's tail.
