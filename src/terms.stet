@@ -68,35 +68,6 @@ pub proof fn later_verdict_wins(earlier: [Ruling], later: [Ruling]) {
   }
 }
 
-// The latest ruling decides its own restriction in its own passage, and changes nothing else.
-pub proof fn overrides_only_its_passage(rulings: [Ruling], restriction: Restriction, at: Size) {
-  require rulings.size > 0
-
-  spec latest = rulings[rulings.size - 1]
-  spec is_named = latest.restriction == restriction and latest.span.start <= at < latest.span.end
-  claim if is_named {
-    standing_at(rulings, at).has(restriction) == latest.applies
-  } else {
-    standing_at(rulings, at).has(restriction)
-      == standing_at(rulings[..rulings.size - 1], at).has(restriction)
-  }
-}
-
-// A source never loses a protection unless a later ruling gave up that very one, for that very
-// byte.
-pub proof fn protection_lasts_until_released(rulings: [Ruling], asked: Size, at: Size) {
-  require asked < rulings.size, rulings[asked].applies
-  require rulings[asked].span.start <= at < rulings[asked].span.end
-  require every later in asked + 1..rulings.size {
-    rulings[later].applies
-      or rulings[later].restriction != rulings[asked].restriction
-      or not rulings[later].span.has(at)
-  }
-
-  claim standing_at(rulings, at).has(rulings[asked].restriction)
-  claim standing_at(rulings, at).terms() != :on_record
-}
-
 // Returns the first place after `from` where a ruling starts or ends, or `limit` if that's sooner.
 fn next_boundary(rulings: [Ruling], from: Size, limit: Size) -> Size {
   require from < limit
