@@ -233,10 +233,11 @@ fn Page.line_from(self, index: Size, is_first: Bool) -> Line {
     end: @layout.line_starts.get(number) else @text.size,
   }
 
+  rest = @written[index..]
   Line {
     index,
     is_first,
-    words: spans.overlapping(@written, line, word => word.span),
+    words: rest[..(rest.find_where(word => word.span.start >= line.end) else rest.size)],
     colons: spans.overlapping(@colons, line, at => Span { start: at, end: at + 1 }),
     comments: spans.overlapping(@comments, line, comment => comment),
   }
