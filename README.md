@@ -262,14 +262,14 @@ Restricted words are excused if they're inside a longer run that the same source
 
 Given that reading, the following hold for any notes and any draft. The numbers are those of the rules in NOTES.md.
 
-**The copy (1, and part of 16)**
+**The copy (1, and part of 13)**
 - All that `share` writes to standard output, apart from help, is the copy of the notes that it read.
 - Changing the text that's off the record doesn't change the copy, as long as its length, the terms and the names to hide stay the same. In a transcript, the labels that are shown or given back must stay the same too, in the same places and with the same line ends before them.
 - The copy has each stretch that isn't off the record, in order, and `[...]` for each gap. What's not for attribution is inside `[sem nome]` … `[com nome]`. If no name is hidden, the text is unchanged apart from whitespace. **Hiding names is only tested:** that every protected name is hidden, and that no other word changes.
 - A label that's given back replaces nothing that's shown but its own turn's name and colon. It's either `[desconhecido]:`, or that name with a colon, where `[nome]` may stand for any of the name. It has the name only if the label doesn't dispute it, and no word of it that may be speech is off the record, and it's written before a stretch that begins in its own turn. Telling which bytes are a label's name, and which of its words may be speech, is part of the reading. **The rest of giving labels back is only tested:** which turns get one, where in the turn it goes, and which gaps it replaces.
 - A turn that's withheld whole gets no label. All that's proved of this is that none is chosen for a turn whose every byte is withheld. The usual case, where the line end after `[on]` is still shown, is only tested.
 
-**The final terms (2, 3, 4, 7, 11, 12 and 19)**
+**The final terms (2, 3, 4, 7, 10, 11 and 15)**
 - Every square bracket belongs to a mark. Each byte has just the terms that the marks give it, and is in exactly one stretch unless it's part of a `fonte` or `repórter` mark, an interview mark or an agreement.
 - A restriction that's opened in the interview lasts until its own closing, so one is still open after `[off] [off] [on]`. A doubtful one lasts until the next firm closing. With none, either lasts to the end. How far a doubt reaches back is only tested.
 - A closing with nothing open, firm or doubtful, restricts the words since the last firm closing of its kind, or else since the first word. It restricts nothing if it ends a doubt.
@@ -281,13 +281,13 @@ Given that reading, the following hold for any notes and any draft. The numbers 
 - A release lifts nothing if its passage has just part of a number. It also stops at its own mark and at a turn's edge, and it isn't proved that those never fall inside a number.
 - A release by `resposta` stays in the answer and the paragraph where its words were found, and a plain quotation is certain only if it's found once. The rest of finding passages is only tested, including ranges and the extent of a withdrawn answer.
 
-**The check (5, 6, 10 and 17)**
+**The check (5, 6 and 14)**
 - The notes are read with and without their comments, each with and without the marks that can't be read, and the draft with and without its insertions. Every run that any two of those readings share is found, whether it's long enough, a whole passage or a whole quotation.
 - Each part of a run that's off the record becomes a finding, and so does each part that's not for attribution and has a recognized name that it protects within 30 words or in its paragraph. The only exceptions are a lone word such as "de", and words inside a longer run that the same known source gave on looser terms, and that skips nothing. All of that run is outside comments, and in answers if the notes have any label. Telling which sources a word of a transcript protects is only tested.
 - Every finding is of words that the draft shares with a restricted passage, and gives only names that they protect.
 - `check` compares the whole draft with every file of notes that it's given. If it finishes, it exits with 1 when any has a finding, and with 0 when none has. Printing the reports is only tested, including that every finding gets one, and which lines it cites.
 
-Rules 8 and 9, on comments and pairs, 13 and 14, on a label's comments and times, 15, on whose label words stand under, and 18, on the entries of `[fonte]`, are only tested, and so are the refusal of RTF and HTML, the copy's spacing, the warnings and what `terms` prints. The proofs don't rule out a crash. That terms never change in the middle of a word is checked as `check` runs, and that labels come in order as the notes are read.
+Rules 8 and 9, on comments and pairs, and 12, on a label's comments and times, are only tested. So are the part of 6 on the entries of `[fonte]`, and the part of 13 on whose label words stand under. The same goes for the refusal of RTF and HTML, the copy's spacing, the warnings and what `terms` prints. The proofs don't rule out a crash. That terms never change in the middle of a word is checked as `check` runs, and that labels come in order as the notes are read.
 
 The tests compare the program with plain models on generated interviews, with hedged agreements and bad dates, on generated transcripts, with one source or two, and on generated drafts, with repeated words, questions, comments, insertions, short quotations, speech and names near the limit. They compare generated labels that have comments and times with bare ones, and read who speaks in copies whose gaps fall anywhere, even inside a label. They draw labels from the words of a speaker's mark, marks from entries and separators, and runs from words, comments and marks that can't be read, and release every run of a sentence with numbers. They also try generated answers, comments, doubts, pairs and ranges, every wording listed above, and odd punctuation, line ends, wrapping and asides, and run the built program on notes and a transcript of 300,000 words.
 
