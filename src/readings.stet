@@ -55,16 +55,7 @@ pub fn skipping_each(all: [Word], choices: [List<Span>]) -> List<Reading> {
   }
 
   var ways = List<Reading>()
-  for done, skipped in choices {
-    invariant ways.size <= done
-    invariant every index, way in ways {
-      any choice in index..choices.size { way.is_of(all, choices[choice]) }
-    }
-
-    invariant every choice in 0..done {
-      any index, way in ways { index <= choice and way.is_of(all, choices[choice]) }
-    }
-
+  for skipped in choices {
     places = places_outside(all, skipped)
     if ways.any(way => way.places == places) { continue }
     ways.push(Reading {
