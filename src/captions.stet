@@ -38,22 +38,21 @@ pub spec fn spelled(text: [u8], parts: [Span]) -> [u8] {
   if parts.size == 1 { written } else { spelled(text, parts[..parts.size - 1]) + [' '] + written }
 }
 
-// No word of the label's name that may be speech is off the record, even in part.
+// The label doesn't dispute its name, and no word of that name that may be speech is off the
+// record, even in part.
 pub spec fn has_harmless_name(notes: Notes, turn: Turn) -> Bool {
-  every word in notes.transcript.words {
+  not turn.label.is_disputed and every word in notes.transcript.words {
     every part in turn.label.name {
       if part.overlaps(word.span) { has_nothing_off_the_record(notes, word.span) }
     }
   }
 }
 
-// It gives no name, or else just the one in its own turn's label, which doesn't dispute it.
+// It gives no name, or else just the one in its own turn's label.
 pub spec fn Caption.may_be_given_to(self, turn: Turn, notes: Notes) -> Bool {
   @turn == turn.span
     and if @name is some(given) {
-      not turn.label.is_disputed
-        and given.bytes == spelled(notes.text, turn.label.name)
-        and has_harmless_name(notes, turn)
+      given.bytes == spelled(notes.text, turn.label.name) and has_harmless_name(notes, turn)
     }
 }
 
