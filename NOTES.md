@@ -40,6 +40,7 @@ These are the ones that neither SPEC.md nor README.md gives.
 - If a release undoes an agreement of an earlier date that's written below it, the release wins, with a warning.
 - An agreement can't be read if its restriction is run together with its date, as in `6/1/2027,off`, if its terms begin with a slash, or if `tudo` follows a symbol, as in `'tudo'`.
 - A passage is unclear if its words are found twice, even if one of the two places is inside a number. So is a range whose two quotations overlap, as in `"o preço" até "preço dobrou"`, even if one of them is also found further off.
+- Withdrawing an answer leaves its question on the record, unless its label may be a wrapped line of that question.
 - A comment or a wording is below a release if any of its listed words is. It stops the release only if its doubt reaches words that the release would free, and that have its restriction.
 - A "?" in the name after `por` makes the agreement doubtful. It releases nothing, and its restriction of `tudo` covers everyone.
 - In a transcript, an agreement with no brackets is also noticed if `por` and a name come between its terms and a colon on the same line.
